@@ -1,0 +1,88 @@
+// A fixed number of bits, one for each block of an image. Searches go a word at a time.
+
+pub type Bits { pub readonly size: Size, words: List<u64> } where words.size == (size + 63) / 64
+
+pub fn Bits.filled(size: Size, value: Bool) -> Bits {
+  claim result.size == size
+  claim every i in 0..size { result.has(i) == value }
+
+  Bits { size, words: List.filled((size + 63) / 64, word_of(value)) }
+}
+
+pub fn Bits.has(self, i: Int) -> Bool { 0 <= i < @size and (@words[i / 64] >> (i % 64)) & 1 == 1 }
+
+pub fn Bits.set(edit self, i: Size, value: Bool) {
+  require i < @size
+  claim @size == old @size
+  claim every j in 0..@size {
+    @has(j) == if j == i { value } else { (old self).has(j) }
+  }
+
+  @words[i / 64] = with_span(@words[i / 64], i % 64, i % 64 + 1, value)
+}
+
+// Gives `value` to the bits in from..to.
+pub fn Bits.fill(edit self, from: Size, to: Size, value: Bool) {
+  require from <= to <= @size
+  claim @size == old @size
+  claim every j in 0..@size {
+    @has(j) == if from <= j < to { value } else { (old self).has(j) }
+  }
+
+  var at = from
+  while at < to {
+    invariant from <= at <= to and @size == old @size
+    invariant every j in 0..@size {
+      @has(j) == if from <= j < at { value } else { (old self).has(j) }
+    }
+
+    word = at / 64
+    stop = min(to, word * 64 + 64)
+    @words[word] = with_span(@words[word], at % 64, stop - word * 64, value)
+    at = stop
+  }
+}
+
+// Returns the first position in from..to whose bit is `value`, or `to` if there is none.
+pub fn Bits.find(self, value: Bool, from: Size, to: Size) -> Size {
+  require from <= to <= @size
+  claim from <= result <= to
+  claim result == to or @has(result) == value
+  claim every j in from..result { @has(j) != value }
+
+  var at = from
+  while at < to {
+    word = at / 64
+    found = find_in_word(@words[word], value, at % 64)
+    if found < 64 { return min(word * 64 + found, to) }
+    at = min(to, word * 64 + 64)
+  }
+
+  to
+}
+
+fn word_of(value: Bool) -> u64 {
+  if value { u64.max_value() } else { 0 }
+}
+
+inline fn with_span(word: u64, from: Int, to: Int, value: Bool) -> u64 {
+  require 0 <= from < to <= 64
+  claim every k in 0..64 {
+    has_bit(result, k) == if from <= k < to { value } else { has_bit(word, k) }
+  }
+
+  mask = (u64.max_value() <<% from) & (u64.max_value() >> (64 - to))
+  if value { word | mask } else { word & ~mask }
+}
+
+// Returns 64 if no bit from `from` on is `value`.
+inline fn find_in_word(word: u64, value: Bool, from: Int) -> Int {
+  require 0 <= from < 64
+  claim from <= result <= 64
+  claim result == 64 or has_bit(word, result) == value
+  claim every k in 0..64 {
+    if from <= k < result { has_bit(word, k) != value }
+  }
+
+  ((word ^ word_of(not value)) & (u64.max_value() <<% from)).trailing_zeros()
+}
