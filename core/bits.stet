@@ -61,6 +61,37 @@ pub fn Bits.find(self, value: Bool, from: Size, to: Size) -> Size {
   to
 }
 
+// Returns a copy of the bits in from..to.
+pub fn Bits.slice(self, from: Size, to: Size) -> Bits {
+  require from <= to <= @size
+  claim result.size == to - from
+  claim every j in from..to { result.has(j - from) == @has(j) }
+
+  size = to - from
+  Bits { size, words: List.filled_by((size + 63) / 64, i => @word_from(from + 64 * i)) }
+}
+
+// Returns the 64 bits that begin at any position.
+fn Bits.word_from(self, at: Size) -> u64 {
+  require at < @size
+  claim every k in 0..64 {
+    if at + k < @size { has_bit(result, k) == @has(at + k) }
+  }
+
+  word = at / 64
+  next = if word + 1 < @words.size { @words[word + 1] } else { 0 }
+  straddle(@words[word], next, at % 64)
+}
+
+inline fn straddle(low: u64, high: u64, shift: Int) -> u64 {
+  require 0 <= shift < 64
+  claim every k in 0..64 {
+    has_bit(result, k) == (has_bit(low, k + shift) or has_bit(high, k + shift - 64))
+  }
+
+  if shift == 0 { low } else { (low >> shift) | (high <<% (64 - shift)) }
+}
+
 fn word_of(value: Bool) -> u64 {
   if value { u64.max_value() } else { 0 }
 }

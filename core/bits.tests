@@ -20,6 +20,8 @@ test "Bits agrees with a list of Bools" (size: Position, start: Bool, steps: Lis
   expect List.filled_by(size, i => bits.has(i)) == model
   expect not bits.has(-1) and not bits.has(size)
   for from in 0..=size by 7 {
+    part = bits.slice(from, size)
+    expect List.filled_by(part.size, i => part.has(i)) == model[from..]
     for value in [false, true] {
       expect bits.find(value, from, size) == from + (model[from..].find(value) else (size - from))
     }

@@ -1,0 +1,105 @@
+// Describes which blocks of an image are missing, as ranges or as a bitmap.
+//
+// A report names the span of blocks that it covers, and says nothing about any other. So one that
+// runs out of room just ends sooner.
+import ./bits { Bits }
+
+// The blocks from..to are missing.
+pub data Hole { from: Size, to: Size } where from < to
+
+// Bit i of a bitmap is set if the span's block i is stored.
+pub type Holes = ranges(List<Hole>) | bitmap(Bits)
+
+// The most bytes that a report's holes may take. A datagram's length has 16 bits.
+pub type Room = Int where 1 <= it <= 65_535
+
+pub data Report { start: Size, end: Size, holes: Holes } where start <= end
+
+pub spec fn Report.says_stored(self, block: Int) -> Bool {
+  @start <= block < @end and match @holes {
+    :ranges(holes) => not is_in_a_hole(holes, block)
+    :bitmap(bits) => bits.has(block - @start)
+  }
+}
+
+spec fn is_in_a_hole(holes: [Hole], block: Int) -> Bool {
+  any hole in holes { hole.from <= block < hole.to }
+}
+
+// Describes as many blocks from `start` on as `room` allows, in whichever form is shorter.
+pub fn describe(stored: Bits, start: Size, room: Room) -> Report {
+  require start <= stored.size
+
+  // A missing block is never said to have arrived, wherever the report stops.
+  claim every block: Int {
+    if result.says_stored(block) { stored.has(block) }
+  }
+
+  // Nor is a stored one asked for.
+  claim every block in result.start..result.end {
+    if stored.has(block) { result.says_stored(block) }
+  }
+
+  // It reaches at least as far as a bitmap would, so a series of reports gets to the end.
+  claim result.start == start and min(stored.size, start + 8 * room) <= result.end <= stored.size
+
+  (holes, end, size) = list_holes(stored, start, room)
+  bitmap_end = min(stored.size, start + 8 * room)
+  if end >= bitmap_end and size <= (end - start).ceil_div(8) {
+    return Report { start, end, holes: :ranges(holes) }
+  }
+
+  Report { start, end: bitmap_end, holes: :bitmap(stored.slice(start, bitmap_end)) }
+}
+
+// Returns the holes that fit, the block at which the list stops being complete, and its size.
+//
+// Each hole takes two varints: the stored blocks before it, and its own length. The length of a
+// hole that runs to the end of the span is left out.
+fn list_holes(stored: Bits, start: Size, room: Room) -> (List<Hole>, Size, Size) {
+  require start <= stored.size
+  claim start <= result.1 <= stored.size
+  claim every block in start..result.1 { stored.has(block) != is_in_a_hole(result.0, block) }
+
+  var holes = List<Hole>(), at = start, size: Size = 0
+  loop {
+    invariant start <= at <= stored.size and every hole in holes { hole.to <= at }
+    invariant every block in start..at { stored.has(block) != is_in_a_hole(holes, block) }
+
+    from = stored.find(false, at, stored.size)
+    if from == stored.size or size + varint_size(from - at) > room { return (holes, from, size) }
+    size += varint_size(from - at)
+
+    to = stored.find(true, from, stored.size)
+    holes.push(Hole { from, to })
+    if to == stored.size or size + varint_size(to - from) > room { return (holes, to, size) }
+    size += varint_size(to - from)
+    at = to
+  }
+}
+
+fn varint_size(n: Size) -> Size { max(1, u64(n).bit_width().ceil_div(7)) }
+
+// Makes `stored` agree with this report, for the blocks of its span from `first` on.
+pub fn Report.copy_into(self, edit stored: Bits, first: Size) {
+  require @end <= stored.size
+  claim stored.size == old stored.size
+  claim every block in 0..stored.size {
+    is_covered = max(first, @start) <= block < @end
+    stored.has(block) == if is_covered { @says_stored(block) } else { (old stored).has(block) }
+  }
+
+  from = max(first, @start)
+  if from >= @end { return }
+
+  match @holes {
+    :ranges(holes) => {
+      stored.fill(from, @end, true)
+      for hole in holes {
+        (low, high) = (max(hole.from, from), min(hole.to, @end))
+        if low < high { stored.fill(low, high, false) }
+      }
+    }
+    :bitmap(bits) => for block in from..@end { stored.set(block, bits.has(block - @start)) }
+  }
+}

@@ -1,0 +1,31 @@
+// Block maps for the tests of several modules.
+import ./bits { Bits }
+
+// Long runs need a varint of two bytes, and short ones favor a bitmap.
+pub type Run = short(ShortRun) | long(LongRun)
+pub type ShortRun = Int where 0 <= it <= 4
+pub type LongRun = Int where 0 <= it <= 300
+pub type Runs = List<Run> where it.size <= 30
+
+// The runs are stored and missing by turns.
+pub fn flags_of(runs: [Run]) -> List<Bool> {
+  var flags = List<Bool>()
+  for i, run in runs {
+    length: Size = match run {
+      :short(n) => n
+      :long(n) => n
+    }
+
+    flags.grow_by(length, i % 2 == 0)
+  }
+
+  flags
+}
+
+pub fn bits_of(flags: [Bool]) -> Bits {
+  var bits = Bits.filled(flags.size, false)
+  for i, flag in flags { bits.set(i, flag) }
+  bits
+}
+
+pub fn list_of(bits: Bits) -> List<Bool> { List.filled_by(bits.size, i => bits.has(i)) }
