@@ -71,6 +71,32 @@ pub fn Bits.slice(self, from: Size, to: Size) -> Bits {
   Bits { size, words: List.filled_by((size + 63) / 64, i => @word_from(from + 64 * i)) }
 }
 
+// Appends the bits, eight to a byte and lowest first, with zeros for padding.
+pub fn Bits.put_bytes(self, edit out: List<u8>) {
+  out.put_le64s(@words[..@size / 64], word => word)
+
+  spare = @size % 64
+  if spare > 0 {
+    last = with_span(@words[@size / 64], spare, 64, false).le_bytes()
+    out.extend(last[..spare.ceil_div(8)])
+  }
+}
+
+// Reads what `put_bytes` wrote. Returns none if there are too many bytes or too few.
+pub fn Bits.from_bytes(size: Size, bytes: [u8]) -> Bits? {
+  claim if result is some(bits) { bits.size == size }
+
+  if bytes.size != size.ceil_div(8) { return none }
+  Bits { size, words: List.filled_by((size + 63) / 64, i => padded_word(bytes[8 * i..])) }
+}
+
+fn padded_word(bytes: [u8]) -> u64 {
+  if bytes.size >= 8 { return bytes.load_le64(0) }
+  var padded = [u8(0); 8]
+  padded[..bytes.size].copy_from(bytes)
+  padded.load_le64(0)
+}
+
 // Returns the 64 bits that begin at any position.
 fn Bits.word_from(self, at: Size) -> u64 {
   require at < @size

@@ -2,6 +2,7 @@
 //
 // A report names the span of blocks that it covers, and says nothing about any other. So one that
 // runs out of room just ends sooner.
+import leb128
 import ./bits { Bits }
 
 // The blocks from..to are missing.
@@ -13,7 +14,16 @@ pub type Holes = ranges(List<Hole>) | bitmap(Bits)
 // The most bytes that a report's holes may take. A datagram's length has 16 bits.
 pub type Room = Int where 1 <= it <= 65_535
 
-pub data Report { start: Size, end: Size, holes: Holes } where start <= end
+pub type Report { pub readonly start: Size, pub readonly end: Size, pub readonly holes: Holes }
+  where start <= end
+  claim if @holes is :ranges(holes) { are_in_order(holes, @start, @end) }
+
+// Whether each hole is inside start..end, and after the one before it.
+spec fn are_in_order(holes: [Hole], start: Int, end: Int) -> Bool {
+  every i in 0..holes.size {
+    (if i == 0 { start } else { holes[i - 1].to }) <= holes[i].from and holes[i].to <= end
+  }
+}
 
 pub spec fn Report.says_stored(self, block: Int) -> Bool {
   @start <= block < @end and match @holes {
@@ -58,12 +68,12 @@ pub fn describe(stored: Bits, start: Size, room: Room) -> Report {
 // hole that runs to the end of the span is left out.
 fn list_holes(stored: Bits, start: Size, room: Room) -> (List<Hole>, Size, Size) {
   require start <= stored.size
-  claim start <= result.1 <= stored.size
+  claim start <= result.1 <= stored.size and are_in_order(result.0, start, result.1)
   claim every block in start..result.1 { stored.has(block) != is_in_a_hole(result.0, block) }
 
   var holes = List<Hole>(), at = start, size: Size = 0
   loop {
-    invariant start <= at <= stored.size and every hole in holes { hole.to <= at }
+    invariant start <= at <= stored.size and are_in_order(holes, start, at)
     invariant every block in start..at { stored.has(block) != is_in_a_hole(holes, block) }
 
     from = stored.find(false, at, stored.size)
@@ -96,10 +106,55 @@ pub fn Report.copy_into(self, edit stored: Bits, first: Size) {
     :ranges(holes) => {
       stored.fill(from, @end, true)
       for hole in holes {
-        (low, high) = (max(hole.from, from), min(hole.to, @end))
-        if low < high { stored.fill(low, high, false) }
+        if hole.to > from { stored.fill(max(hole.from, from), hole.to, false) }
       }
     }
     :bitmap(bits) => for block in from..@end { stored.set(block, bits.has(block - @start)) }
   }
+}
+
+// Appends the holes as they go on the wire. The span and the form are the caller's to write.
+pub fn Report.put_holes(self, edit out: List<u8>) {
+  match @holes {
+    :ranges(holes) => {
+      var at = @start
+      for hole in holes {
+        leb128.put(edit out, u64(hole.from - at))
+        if hole.to < @end { leb128.put(edit out, u64(hole.to - hole.from)) }
+        at = hole.to
+      }
+    }
+    :bitmap(bits) => bits.put_bytes(edit out)
+  }
+}
+
+// Returns none unless `bytes` is a list of holes inside start..end.
+pub fn from_ranges(start: Size, end: Size, bytes: [u8]) -> Report? {
+  require start <= end
+  claim if result is some(report) { report.start == start and report.end == end }
+
+  var holes = List<Hole>(), at = start, offset = 0
+  while offset < bytes.size {
+    invariant are_in_order(holes, start, at) and start <= at <= end
+
+    from = at + try read_length(bytes, edit offset)
+    to = if offset == bytes.size { end } else { from + try read_length(bytes, edit offset) }
+    if not from < to <= end { return none }
+    holes.push(Hole { from, to })
+    at = to
+  }
+
+  Report { start, end, holes: :ranges(holes) }
+}
+
+fn read_length(bytes: [u8], edit offset: Int) -> Size? {
+  Size.of(try leb128.read(bytes, edit offset))
+}
+
+// Returns none unless `bytes` has just enough bits for start..end.
+pub fn from_bitmap(start: Size, end: Size, bytes: [u8]) -> Report? {
+  require start <= end
+  claim if result is some(report) { report.start == start and report.end == end }
+
+  Report { start, end, holes: :bitmap(try Bits.from_bytes(end - start, bytes)) }
 }

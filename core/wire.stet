@@ -1,0 +1,250 @@
+// The datagrams. Numbers are little-endian, and each datagram is
+//
+//   1 byte    its kind
+//   4 bytes   the sender's session
+//   the rest  as below
+//   4 bytes   the CRC-32C of all that came before
+//
+// From the sender, where an image is its id (8), size (8) and block size (2):
+//
+//   1 block     sequence (8), image, block (8), the block's bytes
+//   2 poll      sequence (8), image, pass (8), first block to report on (8)
+//
+// From the receiver:
+//
+//   3 ranges    image, pass (8), start (8), end (8), varints as report.stet describes
+//   4 bitmap    image, pass (8), start (8), end (8), a bit for each block, lowest first
+//   5 complete  image
+//   6 refused   image, reason (1)
+//   7 status    first sequence (8), blocks taken (8), blocks dropped (8)
+//
+// Every datagram about an image describes it in full, so none depends on another having arrived.
+must not panic
+
+import crc
+import cursor { Cursor }
+import ./image { BlockSize, Image }
+import ./report { Report, from_bitmap, from_ranges }
+
+table Kind | code: u8 {
+  block    | 1
+  poll     | 2
+  ranges   | 3
+  bitmap   | 4
+  complete | 5
+  refused  | 6
+  status   | 7
+}
+
+const checksum_size = 4
+const block_header_size = 39
+
+// What a datagram takes, besides a block's bytes or a report's holes.
+pub const block_overhead = block_header_size + checksum_size
+pub const report_overhead = 47 + checksum_size
+
+// A session tells one run of the sender from another. Its datagrams are numbered from 0.
+pub data Header { session: u32, sequence: Size, image: Image }
+
+pub data Request { header: Header, body: RequestBody }
+pub type RequestBody = block(Size, [u8]) | poll(Poll)
+
+// Asks for reports on the blocks from `from` to the end of the image.
+pub data Poll { pass: Size, from: Size }
+
+pub data Reply { session: u32, body: ReplyBody }
+
+pub type ReplyBody =
+  | report(Image, Size, Report)  // The number is the pass whose poll this answers.
+  | complete(Image)
+  | refused(Image, Refusal)
+  | status(Status)
+
+// Why a receiver won't take an image.
+// - `too_many_blocks`: it has more blocks than the receiver's `max_blocks`.
+// - `id_in_use`: the receiver knows its id, but with another size or block size.
+pub type Refusal = too_many_blocks | id_in_use
+
+// What became of the blocks that reached the receiver, from `first_sequence` on. The dropped ones
+// are those that its disk had no time for. Blocks that the line lost are in neither count.
+pub data Status { first_sequence: Size, taken: Size, dropped: Size }
+
+// A datagram was cut short, fails its checksum or makes no sense.
+pub data Damaged {}
+
+// Replaces `out` with a block's datagram. `fill` puts the block's bytes straight into it.
+pub fn encode_block<E>(header: Header, block: Size, edit out: List<u8>, fill: fn(edit [u8]) fails E)
+    fails E {
+  require block < header.image.block_count()
+
+  // A buffer that last held a full block is already the right size, and isn't cleared.
+  end = block_header_size + header.image.size_of(block)
+  out.truncate(end + checksum_size)
+  out.grow_to(end + checksum_size, 0)
+
+  out[0] = Kind.block.code
+  out.store_le32(1, header.session)
+  out.store_le64(5, u64(header.sequence))
+  out.store_le64(13, header.image.id)
+  out.store_le64(21, u64(header.image.size))
+  out.store_le16(29, u16(header.image.block_size))
+  out.store_le64(31, u64(block))
+  fill(edit out[block_header_size..end])
+  out.store_le32(end, crc.crc32c(0, out[..end]))
+}
+
+pub fn encode_poll(header: Header, poll: Poll, edit out: List<u8>) {
+  begin(edit out, :poll, header.session)
+  put_sizes(edit out, [header.sequence])
+  put_image(edit out, header.image)
+  put_sizes(edit out, [poll.pass, poll.from])
+  seal(edit out)
+}
+
+pub fn decode_request(datagram: [u8]) -> Request fails Damaged {
+  // A block that's accepted exactly fills its own place in the image.
+  claim if succeeds and result.body is :block(block, bytes) {
+    block < result.header.image.block_count() and bytes.size == result.header.image.size_of(block)
+  }
+
+  claim if succeeds and result.body is :poll(poll) {
+    poll.from <= result.header.image.block_count()
+  }
+
+  var input = cursor.new(unseal(datagram))
+  read_request(edit input) catch _ { fail Damaged {} }
+}
+
+fn read_request(edit input: Cursor) -> Request {
+  kind = read_kind(edit input)
+  session = input.le32()
+  sequence = read_size(edit input)
+  image = read_image(edit input)
+  header = Header { session, sequence, image }
+
+  if kind == :block {
+    block = read_size(edit input)
+    if block >= image.block_count() or input.rest.size != image.size_of(block) { fail Damaged {} }
+    return Request { header, body: :block(block, input.rest) }
+  }
+
+  pass = read_size(edit input)
+  from = read_size(edit input)
+  if kind != :poll or from > image.block_count() or not input.is_at_end() { fail Damaged {} }
+  Request { header, body: :poll(Poll { pass, from }) }
+}
+
+pub fn encode_reply(reply: Reply, edit out: List<u8>) {
+  match reply.body {
+    :report(image, pass, report) => {
+      kind: Kind = if report.holes is :ranges(_) { :ranges } else { :bitmap }
+      begin(edit out, kind, reply.session)
+      put_image(edit out, image)
+      put_sizes(edit out, [pass, report.start, report.end])
+      report.put_holes(edit out)
+    }
+    :complete(image) => {
+      begin(edit out, :complete, reply.session)
+      put_image(edit out, image)
+    }
+    :refused(image, reason) => {
+      begin(edit out, :refused, reply.session)
+      put_image(edit out, image)
+      out.push(u8(Int(reason)))
+    }
+    :status(status) => {
+      begin(edit out, :status, reply.session)
+      put_sizes(edit out, [status.first_sequence, status.taken, status.dropped])
+    }
+  }
+
+  seal(edit out)
+}
+
+pub fn decode_reply(datagram: [u8]) -> Reply fails Damaged {
+  claim if succeeds and result.body is :report(image, _, report) {
+    report.end <= image.block_count()
+  }
+
+  var input = cursor.new(unseal(datagram))
+  read_reply(edit input) catch _ { fail Damaged {} }
+}
+
+fn read_reply(edit input: Cursor) -> Reply {
+  kind = read_kind(edit input)
+  session = input.le32()
+  body: ReplyBody = match kind {
+    :ranges | :bitmap => read_report(edit input, kind)
+    :complete => :complete(read_image(edit input))
+    :refused => :refused(read_image(edit input), read_refusal(edit input))
+    :status => :status(read_status(edit input))
+    :block | :poll => fail Damaged {}
+  }
+
+  if not input.is_at_end() { fail Damaged {} }
+  Reply { session, body }
+}
+
+fn read_report(edit input: Cursor, kind: Kind) -> ReplyBody {
+  image = read_image(edit input)
+  pass = read_size(edit input)
+  start = read_size(edit input)
+  end = read_size(edit input)
+  if not start <= end <= image.block_count() { fail Damaged {} }
+
+  holes = input.bytes(input.remaining())
+  read = if kind == :ranges {
+    from_ranges(start, end, holes)
+  } else {
+    from_bitmap(start, end, holes)
+  }
+
+  :report(image, pass, read else fail Damaged {})
+}
+
+fn read_kind(edit input: Cursor) -> Kind {
+  code = input.u8()
+  Kind.all.first_where(kind => kind.code == code) else fail Damaged {}
+}
+
+fn read_refusal(edit input: Cursor) -> Refusal { Refusal.all.get(input.u8()) else fail Damaged {} }
+
+fn read_status(edit input: Cursor) -> Status {
+  first_sequence = read_size(edit input)
+  taken = read_size(edit input)
+  Status { first_sequence, taken, dropped: read_size(edit input) }
+}
+
+pub fn put_image(edit out: List<u8>, image: Image) {
+  out.put_le64(image.id)
+  out.put_le64(u64(image.size))
+  out.put_le16(u16(image.block_size))
+}
+
+pub fn read_image(edit input: Cursor) -> Image {
+  id = input.le64()
+  size = read_size(edit input)
+  Image { id, size, block_size: BlockSize.of(input.le16()) else fail Damaged {} }
+}
+
+fn put_sizes(edit out: List<u8>, sizes: [Size]) {
+  for size in sizes { out.put_le64(u64(size)) }
+}
+
+fn read_size(edit input: Cursor) -> Size { Size.of(input.le64()) else fail Damaged {} }
+
+fn begin(edit out: List<u8>, kind: Kind, session: u32) {
+  out.clear()
+  out.push(kind.code)
+  out.put_le32(session)
+}
+
+// Appends the checksum.
+pub fn seal(edit out: List<u8>) { out.put_le32(crc.crc32c(0, out)) }
+
+// Returns what comes before the checksum, if that matches.
+pub fn unseal(sealed: [u8]) -> [u8] fails Damaged {
+  end = sealed.size - checksum_size
+  if end < 0 or sealed.load_le32(end) != crc.crc32c(0, sealed[..end]) { fail Damaged {} }
+  sealed[..end]
+}

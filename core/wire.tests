@@ -1,0 +1,152 @@
+import ./bits { Bits }
+import ./report { describe }
+import ./samples { Runs, bits_of, flags_of, list_of }
+
+type SmallRoom = Int where 1 <= it <= 24
+
+const sample = Image { id: 7, size: 10, block_size: 4 }
+const sample_header = Header { session: 9, sequence: 5, image: sample }
+
+fn encoded(body: ReplyBody) -> List<u8> {
+  var out = List<u8>()
+  encode_reply(Reply { session: 9, body }, edit out)
+  out
+}
+
+fn last_block() -> List<u8> {
+  var out = List.filled(100, u8(0xee))
+  encode_block(sample_header, 2, edit out, (edit into) => into.copy_from([0xaa, 0xbb]))
+  out
+}
+
+fn resealed(datagram: [u8], change: fn(edit List<u8>)) -> List<u8> {
+  var out = copy datagram[..datagram.size - 4]
+  change(edit out)
+  seal(edit out)
+  out
+}
+
+fn report_on(flags: [Bool], start: Size, room: SmallRoom) -> List<u8> {
+  image = Image { id: 7, size: flags.size, block_size: 1 }
+  encoded(:report(image, 1, describe(bits_of(flags), start, room)))
+}
+
+test "a block, worked by hand" {
+  datagram = last_block()
+  expect datagram[..13] == [1, 9, 0, 0, 0, 5, 0, 0, 0, 0, 0, 0, 0]
+  expect datagram[13..31] == [7, 0, 0, 0, 0, 0, 0, 0, 10, 0, 0, 0, 0, 0, 0, 0, 4, 0]
+  expect datagram[31..41] == [2, 0, 0, 0, 0, 0, 0, 0, 0xaa, 0xbb]
+  expect datagram.size == 2 + block_overhead
+
+  request = decode_request(datagram)
+  expect request.header == sample_header
+  expect request.body is :block(2, bytes) and bytes == [0xaa, 0xbb]
+}
+
+test "holes, worked by hand" {
+  ranges = report_on(List.filled_by(400, i => not (3 <= i < 5 or i >= 205)), 0, 9)
+  expect ranges[0] == 3 and ranges[47..ranges.size - 4] == [3, 2, 0xc8, 1]
+
+  bitmap = report_on(List.filled_by(11, i => i % 2 == 0), 0, 9)
+  expect bitmap[0] == 4 and bitmap[47..bitmap.size - 4] == [0b0101_0101, 0b101]
+}
+
+test "a poll reads back" (session: u32, sequence: Size, image: Image, pass: Size) {
+  header = Header { session, sequence, image }
+  poll = Poll { pass, from: image.block_count() / 2 }
+  var out = List<u8>()
+  encode_poll(header, poll, edit out)
+
+  request = decode_request(out)
+  expect request.header == header and request.body is :poll(read) and read == poll
+}
+
+test "the short replies read back" (image: Image, reason: Refusal, status: Status) {
+  for body in [ReplyBody.complete(image), :refused(image, reason), :status(status)] {
+    expect decode_reply(encoded(body)) == Reply { session: 9, body }
+  }
+}
+
+// The size of a list of ranges, worked out a block at a time. Each change between stored and
+// missing takes a varint of the distance from the one before.
+fn plain_ranges_size(flags: [Bool]) -> Int {
+  var size = 0, run = 0, previous = true
+  for flag in flags {
+    if flag != previous {
+      size += if run < 128 { 1 } else if run < 16_384 { 2 } else { 3 }
+      (run, previous) = (0, flag)
+    }
+
+    run += 1
+  }
+
+  size
+}
+
+test "a report fits its room, takes the shorter form and reads back" (runs: Runs, room: SmallRoom) {
+  flags = flags_of(runs)
+  var start: Size = 0
+  while start < flags.size {
+    datagram = report_on(flags, start, room)
+    :report(_, _, read) = decode_reply(datagram).body else panic("a report was written")
+    span = flags[start..read.end]
+
+    size = datagram.size - report_overhead
+    expect size <= room and size == min(plain_ranges_size(span), span.size.ceil_div(8))
+
+    // It only stops early if neither form has room for another block.
+    if read.end < flags.size {
+      longer = flags[start..read.end + 1]
+      expect min(plain_ranges_size(longer), longer.size.ceil_div(8)) > room
+    }
+
+    var learned = Bits.filled(flags.size, false)
+    read.copy_into(edit learned, 0)
+    expect list_of(learned) == List.filled_by(flags.size, i => start <= i < read.end and flags[i])
+    start = read.end
+  }
+}
+
+test "a datagram that's cut short or has a flipped bit is refused" {
+  block = last_block()
+  for size in 0..block.size { expect decode_request(block[..size]) fails Damaged {} }
+
+  ranges = report_on(List.filled_by(400, i => i % 100 != 0), 0, 20)
+  for size in 0..ranges.size { expect decode_reply(ranges[..size]) fails Damaged {} }
+
+  for bit in 0..8 * block.size {
+    var flipped = copy block
+    flipped[bit / 8] ^= u8(1) << (bit % 8)
+    expect decode_request(flipped) fails Damaged {}
+  }
+}
+
+test "a request that makes no sense is refused, though its checksum is right" {
+  block = last_block()
+  expect decode_request(resealed(block, (edit out) => out.push(0))) fails Damaged {}
+  expect decode_request(resealed(block, (edit out) => { out[31] = 3 })) fails Damaged {}
+  expect decode_request(resealed(block, (edit out) => { out[29] = 0 })) fails Damaged {}
+  expect decode_reply(block) fails Damaged {}
+
+  var poll = List<u8>()
+  encode_poll(sample_header, Poll { pass: 0, from: 4 }, edit poll)
+  expect decode_request(poll) fails Damaged {}
+
+  encode_poll(sample_header, Poll { pass: 0, from: 3 }, edit poll)
+  expect decode_request(resealed(poll, (edit out) => out.push(0))) fails Damaged {}
+  expect decode_request(resealed(poll, (edit out) => { out[0] = 0 })) fails Damaged {}
+}
+
+test "a reply that makes no sense is refused, though its checksum is right" {
+  ranges = report_on(List.filled_by(100, i => i != 50), 0, 20)
+  expect decode_reply(resealed(ranges, (edit out) => { out[39] = 101 })) fails Damaged {}
+  expect decode_reply(resealed(ranges, (edit out) => { out[48] = 51 })) fails Damaged {}
+  expect decode_reply(resealed(ranges, (edit out) => { out[48] = 0 })) fails Damaged {}
+
+  bitmap = report_on(List.filled_by(100, i => i % 2 == 0), 0, 20)
+  expect decode_reply(resealed(bitmap, (edit out) => { _ = out.pop() })) fails Damaged {}
+
+  refused = encoded(:refused(sample, :id_in_use))
+  expect decode_reply(resealed(refused, (edit out) => { out[23] = 2 })) fails Damaged {}
+  expect decode_reply(resealed(refused, (edit out) => out.push(0))) fails Damaged {}
+}
