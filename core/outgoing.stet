@@ -1,0 +1,87 @@
+// The passes over one image, on the sending side.
+//
+// A pass begins with a poll, and sweeps the image once from front to back. The first pass sends
+// every block that isn't reported stored, and each later one sends those that are reported missing.
+//
+// A report only counts if it answers this pass's poll, and only for blocks that the sweep hasn't
+// reached. Those were last sent before the poll, so a hole there is a real loss and not a block
+// that's still on its way. That's why the sender needs no time or count for each block.
+import ./bits { Bits }
+import ./image { Image }
+import ./report { Report }
+import ./wire { Poll }
+
+pub type Outgoing {
+  pub readonly image: Image,
+  pub readonly pass: Size = 0,
+
+  // A block's bit is clear while it's waiting to be sent in this pass.
+  settled: Bits,
+
+  // The sweep is past the blocks before `swept`. The waiting ones are all in next..horizon, and
+  // the first is `next`. The horizon saves searching the part that no report has covered yet.
+  swept: Size = 0,
+  next: Size = 0,
+  horizon: Size,
+
+  // The blocks before `heard` need no more reports in this pass.
+  heard: Size = 0,
+  has_last_report: Bool = false,
+  poll_at: MonotonicTime = MonotonicTime.distant_past(),
+}
+
+pub type Work = poll(Poll) | block(Size)
+
+pub fn Outgoing.new(image: Image) -> Outgoing {
+  count = image.block_count()
+  Outgoing { image, settled: Bits.filled(count, false), horizon: count }
+}
+
+// What to send now, if anything.
+pub fn Outgoing.work(self, now: MonotonicTime) -> Work? {
+  if @poll_at <= now { return :poll(Poll { pass: @pass, from: @heard }) }
+  if @next < @horizon { :block(@next) } else { none }
+}
+
+// The earliest time at which there's work.
+pub fn Outgoing.ready_at(self) -> MonotonicTime {
+  if @next < @horizon { MonotonicTime.distant_past() } else { @poll_at }
+}
+
+// If no report has come by `retry_at`, the poll is sent again.
+pub fn Outgoing.note_poll_sent(edit self, retry_at: MonotonicTime) { @poll_at = retry_at }
+
+pub fn Outgoing.note_block_sent(edit self) {
+  @settled.set(@next, true)
+  @swept = @next + 1
+  @heard = max(@heard, @swept)
+  @next = @settled.find(false, @swept, @horizon)
+
+  if @next == @horizon and (@has_last_report or @swept == @settled.size) { @begin_pass() }
+}
+
+pub fn Outgoing.hear(edit self, pass: Size, report: Report, retry_at: MonotonicTime) {
+  require report.end <= @image.block_count()
+
+  if pass != @pass { return }
+
+  // A report can ask for a block that an earlier pass heard was stored, since a receiver that
+  // restarts loses what it hadn't saved.
+  report.copy_into(edit @settled, @swept)
+  @horizon = max(@horizon, report.end)
+  @next = @settled.find(false, min(@next, max(@swept, report.start)), @horizon)
+
+  if report.start <= @heard { @heard = max(@heard, report.end) }
+  if report.end == @settled.size { @has_last_report = true }
+  @poll_at = if @heard == @settled.size { MonotonicTime.distant_future() } else { retry_at }
+
+  // A pass doesn't wait for a report that was lost in the middle. The next one finds those holes.
+  if @next == @horizon and @has_last_report { @begin_pass() }
+}
+
+fn Outgoing.begin_pass(edit self) {
+  @pass += 1
+  (@swept, @next, @horizon, @heard) = (0, 0, 0, 0)
+  @has_last_report = false
+  @poll_at = MonotonicTime.distant_past()
+}

@@ -1,0 +1,179 @@
+// The sending side. It does no input or output: the caller supplies the time, reads the blocks and
+// carries the datagrams.
+import ./image { BlockSize, Image }
+import ./outgoing { Outgoing }
+import ./pacer { Pacer, Rate }
+import ./throttle { Throttle }
+import ./wire { Header, Refusal }
+
+pub data SenderSettings {
+  // The most that's ever sent, in bits a second.
+  rate: Rate,
+
+  // About how long an answer takes. A poll is repeated after one and a half times this.
+  round_trip: Duration = 200ms,
+
+  // A datagram is 43 bytes longer than its block. The default fits an Ethernet frame.
+  block_size: BlockSize = 1400,
+
+  // How many images may be under way at once. Each takes a bit of memory for each block.
+  max_overlap: Size = 32,
+
+  // How much lost time a caller who is late may make up at once.
+  burst: Duration = 1ms,
+} where round_trip > 0s, max_overlap >= 1, burst >= 0s
+
+pub data SenderStats {
+  blocks_sent: Size = 0,
+
+  // The blocks among those that were sent after an image's first pass.
+  blocks_resent: Size = 0,
+  polls_sent: Size = 0,
+  damaged_replies: Size = 0,
+}
+
+// The end of an image's transfer. The sender then forgets the image.
+pub type Outcome = delivered(Image) | refused(Image, Refusal)
+
+// An image with this id is already waiting or under way.
+pub data AlreadyAdded { id: u64 }
+
+AlreadyAdded is Shown {
+  fn text(self) -> Text { "image {@id} is already being sent" }
+}
+
+pub unique type Sender {
+  settings: SenderSettings,
+  session: u32,
+  sequence: Size = 0,
+  pacer: Pacer = Pacer.new(),
+  throttle: Throttle,
+  waiting: Deque<Image> = Deque(),
+  active: List<Outgoing> = [],  // Oldest first.
+  ids: Set<u64> = Set(),        // Those in `waiting` and `active`.
+  pub readonly stats: SenderStats = SenderStats {},
+}
+
+// Give each run of a sender a new `session`, such as a random number, so that it isn't misled by
+// the answers to an earlier run.
+pub fn Sender.new(settings: SenderSettings, session: u32) -> Sender {
+  Sender { settings, session, throttle: Throttle.new(settings.rate) }
+}
+
+// Queues an image of `size` bytes. Its contents have to stay readable and unchanged until its
+// Outcome, and its id must never be used for other contents.
+pub fn Sender.add(edit self, id: u64, size: Size) fails AlreadyAdded {
+  if not @ids.add(id) { fail AlreadyAdded { id } }
+  @waiting.push_back(Image { id, size, block_size: @settings.block_size })
+}
+
+// Stops sending an image. The receiver keeps what it has, so adding it again resumes it.
+pub fn Sender.cancel(edit self, id: u64) {
+  _ = @ids.swap_remove(id)
+  if @active.find_where(outgoing => outgoing.image.id == id) is some(at) {
+    @active.remove(at)
+  } else {
+    @waiting.retain(image => image.id != id)
+  }
+}
+
+// Whether every image has had its Outcome, or was canceled.
+pub fn Sender.is_idle(self) -> Bool { @ids.is_empty() }
+
+// The rate at present. It's below the setting only if the receiver's disk has fallen behind.
+pub fn Sender.rate(self) -> Rate { @throttle.rate }
+
+// When to call `next_datagram`, unless a reply comes first. It may be in the past, and is none if
+// the sender is idle.
+pub fn Sender.wake_at(self) -> MonotonicTime? {
+  if @can_start_image() { return @pacer.due }
+  first = try @active.min_by(outgoing => outgoing.ready_at())
+  max(@pacer.due, first.ready_at())
+}
+
+// If a datagram is due, replaces `out` with it and returns true. Call this until it returns false.
+//
+// `read` is given an image's id and an offset, and has to fill its buffer with the bytes there. If
+// it fails, the same block is tried on the next call, unless you cancel the image.
+pub fn Sender.next_datagram<E>(
+  edit self,
+  now: MonotonicTime,
+  edit out: List<u8>,
+  read: fn(u64, Size, edit [u8]) fails E,
+) -> Bool fails E {
+  if now < @pacer.due { return false }
+  at = @choose_image(now) else return false
+
+  edit outgoing = @active[at]
+  image = outgoing.image
+  header = Header { session: @session, sequence: @sequence, image }
+  match outgoing.work(now) else panic("the chosen image has work") {
+    :poll(poll) => {
+      wire.encode_poll(header, poll, edit out)
+      outgoing.note_poll_sent(retry_time(@settings, now))
+      @stats.polls_sent += 1
+    }
+    :block(block) => {
+      offset = image.offset_of(block)
+      wire.encode_block(header, block, edit out, (edit into) => read(image.id, offset, edit into))
+      @stats.blocks_sent += 1
+      if outgoing.pass > 0 { @stats.blocks_resent += 1 }
+      outgoing.note_block_sent()
+    }
+  }
+
+  @sequence += 1
+  @pacer.spend(out.size, @throttle.rate, @settings.burst, now)
+  true
+}
+
+// Older images go first, so that their holes don't wait behind a new image's first pass. The next
+// image starts as soon as the link would otherwise be idle.
+fn Sender.choose_image(edit self, now: MonotonicTime) -> Size? {
+  if @active.find_where(outgoing => outgoing.ready_at() <= now) is some(at) { return at }
+  if not @can_start_image() { return none }
+  @active.push(Outgoing.new(try @waiting.pop_front()))
+  @active.size - 1
+}
+
+fn Sender.can_start_image(self) -> Bool {
+  not @waiting.is_empty() and @active.size < @settings.max_overlap
+}
+
+fn retry_time(settings: SenderSettings, now: MonotonicTime) -> MonotonicTime {
+  now + settings.round_trip + settings.round_trip / 2
+}
+
+// Takes a datagram from the receiver, and returns an Outcome if it ends an image's transfer. A
+// damaged one is counted in `stats`, and otherwise treated as lost.
+pub fn Sender.receive(edit self, datagram: [u8], now: MonotonicTime) -> Outcome? {
+  reply = wire.decode_reply(datagram) catch _ {
+    @stats.damaged_replies += 1
+    return none
+  }
+
+  if reply.session != @session { return none }
+
+  match reply.body {
+    :status(status) => @throttle.hear(status, @sequence)
+    :report(image, pass, report) => {
+      at = try @position_of(image)
+      @active[at].hear(pass, report, retry_time(@settings, now))
+    }
+    :complete(image) => if @end_transfer(image) { return :delivered(image) }
+    :refused(image, reason) => if @end_transfer(image) { return :refused(image, reason) }
+  }
+
+  none
+}
+
+// Returns false if the image isn't under way, as when a reply is repeated.
+fn Sender.end_transfer(edit self, image: Image) -> Bool {
+  if @position_of(image) is none { return false }
+  @cancel(image.id)
+  true
+}
+
+fn Sender.position_of(self, image: Image) -> Size? {
+  @active.find_where(outgoing => outgoing.image == image)
+}
