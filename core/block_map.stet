@@ -1,0 +1,68 @@
+// Which blocks of an image are stored, in memory and as it's saved. A saved map is
+//
+//   8 bytes   "longhaul"
+//   1 byte    1 if some blocks are missing, or 2 if none is
+//   18 bytes  the image, as on the wire
+//   the rest  if some are missing, a bit for each block, lowest first, and set if it's stored
+//   4 bytes   the CRC-32C of all that came before
+must not panic
+
+import cursor
+import ./bits { Bits }
+import ./image { Image }
+import ./wire { Damaged }
+
+const magic = "longhaul"
+const partial_code: u8 = 1
+const whole_code: u8 = 2
+
+pub type BlockMap { pub readonly stored: Bits, first_missing: Size }
+  claim @first_missing <= @stored.size and not @stored.has(@first_missing)
+  claim every block in 0..@first_missing { @stored.has(block) }
+
+pub fn BlockMap.of(take stored: Bits) -> BlockMap {
+  claim identical(result.stored, old stored)
+
+  first_missing = stored.find(false, 0, stored.size)
+  BlockMap { stored, first_missing }
+}
+
+pub fn BlockMap.add(edit self, block: Size) {
+  require block < @stored.size
+  claim @stored.size == old @stored.size
+  claim every other in 0..@stored.size {
+    @stored.has(other) == (other == block or (old @stored).has(other))
+  }
+
+  @stored.set(block, true)
+  if block == @first_missing { @first_missing = @stored.find(false, block, @stored.size) }
+}
+
+pub fn BlockMap.is_full(self) -> Bool {
+  claim result == every block in 0..@stored.size { @stored.has(block) }
+
+  @first_missing == @stored.size
+}
+
+// `partial` is none if the image has all of its blocks.
+pub data SavedMap { image: Image, partial: BlockMap? }
+
+pub fn encode(image: Image, map: BlockMap) -> List<u8> {
+  var out = copy magic.bytes
+  out.push(if map.is_full() { whole_code } else { partial_code })
+  wire.put_image(edit out, image)
+  if not map.is_full() { map.stored.put_bytes(edit out) }
+  wire.seal(edit out)
+  out
+}
+
+pub fn decode(bytes: [u8]) -> SavedMap fails Damaged {
+  var input = cursor.new(wire.unseal(bytes).strip_prefix(magic) else fail Damaged {})
+  code = input.u8() catch _ { fail Damaged {} }
+  image = wire.read_image(edit input) catch _ { fail Damaged {} }
+
+  if code == whole_code and input.is_at_end() { return SavedMap { image, partial: none } }
+  if code != partial_code { fail Damaged {} }
+  stored = Bits.from_bytes(image.block_count(), input.rest) else fail Damaged {}
+  SavedMap { image, partial: BlockMap.of(stored) }
+}

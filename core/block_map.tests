@@ -1,0 +1,57 @@
+import ./samples { Runs, bits_of, flags_of, list_of }
+
+const sample = Image { id: 7, size: 10, block_size: 4 }
+
+test "a map is full only after its last block, however often the others repeat" {
+  var map = BlockMap.of(Bits.filled(130, false))
+  for i in 0..260 {
+    if i % 130 != 64 { map.add((i * 129) % 130) }
+  }
+
+  expect not map.is_full()
+  map.add(66)
+  expect map.is_full()
+}
+
+test "a saved map, worked by hand" {
+  bytes = encode(sample, BlockMap.of(bits_of([true, false, true])))
+  expect bytes[..8] == "longhaul".bytes
+  expect bytes[8..28] == [1, 7, 0, 0, 0, 0, 0, 0, 0, 10, 0, 0, 0, 0, 0, 0, 0, 4, 0, 0b101]
+  expect bytes.size == 32
+
+  whole = encode(sample, BlockMap.of(Bits.filled(3, true)))
+  expect whole[8] == 2 and whole.size == 31
+}
+
+test "a saved map reads back" (runs: Runs) {
+  flags = flags_of(runs)
+  image = Image { id: 7, size: flags.size, block_size: 1 }
+  saved = decode(encode(image, BlockMap.of(bits_of(flags))))
+
+  expect saved.image == image
+  match saved.partial {
+    some(map) => expect list_of(map.stored) == flags and flags.has(false)
+    none => expect not flags.has(false)
+  }
+}
+
+test "a saved map that's cut short or has a flipped bit is refused" {
+  bytes = encode(sample, BlockMap.of(bits_of([true, false, true])))
+  for size in 0..bytes.size { expect decode(bytes[..size]) fails Damaged {} }
+
+  for bit in 0..8 * bytes.size {
+    var flipped = copy bytes
+    flipped[bit / 8] ^= u8(1) << (bit % 8)
+    expect decode(flipped) fails Damaged {}
+  }
+}
+
+test "a saved map of the wrong shape is refused, though its checksum is right" {
+  bytes = encode(sample, BlockMap.of(bits_of([true, false, true])))
+  for (at, value) in [(0, u8('x')), (8, 0), (8, 2), (17, 200)] {
+    var changed = copy bytes[..bytes.size - 4]
+    changed[at] = value
+    wire.seal(edit changed)
+    expect decode(changed) fails Damaged {}
+  }
+}
