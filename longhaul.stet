@@ -1,3 +1,23 @@
 // A rate-paced transport for very large files on a fast link with a long round trip.
 
 pub module
+
+import ./image
+import ./core/pacer
+import ./core/sender
+import ./store
+import ./core/wire
+
+pub type Image = image.Image
+pub type BlockSize = image.BlockSize
+pub type Rate = pacer.Rate
+
+pub type Sender = sender.Sender
+pub type SenderSettings = sender.SenderSettings
+pub type SenderStats = sender.SenderStats
+pub type Outcome = sender.Outcome
+pub type Refusal = wire.Refusal
+pub type AlreadyAdded = sender.AlreadyAdded
+
+pub trait Store = store.Store
+pub type Written = store.Written

@@ -9,7 +9,7 @@ must not panic
 
 import cursor
 import ./bits { Bits }
-import ./image { Image }
+import ../image { Image }
 import ./wire { Damaged }
 
 const magic = "longhaul"

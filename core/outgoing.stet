@@ -7,7 +7,7 @@
 // reached. Those were last sent before the poll, so a hole there is a real loss and not a block
 // that's still on its way. That's why the sender needs no time or count for each block.
 import ./bits { Bits }
-import ./image { Image }
+import ../image { Image }
 import ./report { Report }
 import ./wire { Poll }
 

@@ -1,6 +1,6 @@
 // The sending side. It does no input or output: the caller supplies the time, reads the blocks and
 // carries the datagrams.
-import ./image { BlockSize, Image }
+import ../image { BlockSize, Image }
 import ./outgoing { Outgoing }
 import ./pacer { Pacer, Rate }
 import ./throttle { Throttle }

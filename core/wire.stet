@@ -23,7 +23,7 @@ must not panic
 
 import crc
 import cursor { Cursor }
-import ./image { BlockSize, Image }
+import ../image { BlockSize, Image }
 import ./report { Report, from_bitmap, from_ranges }
 
 table Kind | code: u8 {

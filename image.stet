@@ -1,5 +1,7 @@
 // An image, and how it's divided into blocks.
 
+pub module
+
 // The wire gives a block's size 16 bits.
 pub type BlockSize = Int where 1 <= it <= 65_535
 

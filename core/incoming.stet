@@ -1,0 +1,85 @@
+// One image on the receiving side: what's stored, what's saved and when it's complete.
+import ./bits { Bits }
+import ./block_map { BlockMap, SavedMap }
+import ../image { Image }
+import ./report { Report, Room, describe }
+import ../store { Store }
+
+pub type Incoming {
+  pub readonly image: Image,
+  stage: Stage,
+
+  // Whether the map in memory is ahead of the saved one.
+  pub readonly has_unsaved: Bool = false,
+}
+
+// An image is `all_saved` once a map with every block is durable, and `complete` once the store has
+// also handed it over.
+type Stage = receiving(BlockMap) | all_saved | complete
+
+pub type Arrival = stored | duplicate | dropped
+
+// Picks up from the saved map if there is one, and otherwise starts from nothing. A saved map says
+// what the id stands for, so the result's image can differ from `offered`.
+pub fn open<S: Store>(edit store: S, offered: Image, take saved: SavedMap?) -> Incoming
+    fails S.Failure {
+  if take saved is some(found) {
+    SavedMap { image, partial } = take found
+    map = take partial else return Incoming { image, stage: :all_saved }
+    if store.resume(image) { return Incoming { image, stage: :receiving(map) } }
+  }
+
+  store.create(offered)
+  Incoming {
+    image: offered,
+    stage: :receiving(BlockMap.of(Bits.filled(offered.block_count(), false))),
+  }
+}
+
+pub fn Incoming.write<S: Store>(edit self, edit store: S, block: Size, bytes: [u8]) -> Arrival
+    fails S.Failure {
+  require block < @image.block_count()
+
+  if edit @stage is :receiving(map) and not map.stored.has(block) {
+    if store.write(@image, @image.offset_of(block), bytes) == :busy { return :dropped }
+    map.add(block)
+    @has_unsaved = true
+    return :stored
+  }
+
+  :duplicate
+}
+
+// Returns none if no block is missing.
+pub fn Incoming.report(self, from: Size, room: Room) -> Report? {
+  require from <= @image.block_count()
+
+  :receiving(map) = @stage else return none
+  describe(map.stored, from, room)
+}
+
+// If this fails, the Incoming has to be thrown away. A failed sync can lose blocks that its map
+// records, and a later sync wouldn't say so.
+pub fn Incoming.save<S: Store>(edit self, edit store: S) fails S.Failure {
+  :receiving(map) = @stage else return
+
+  // The blocks go first, so that a saved map never records one that a power cut could lose.
+  store.sync(@image)
+  store.save_map(@image, block_map.encode(@image, map))
+  @has_unsaved = false
+  if map.is_full() { @stage = :all_saved }
+}
+
+pub fn Incoming.is_complete(self) -> Bool { @stage is :complete }
+
+// Completes the image if it has every block, and returns whether this call did so. A failure means
+// what it does for `save`.
+pub fn Incoming.try_complete<S: Store>(edit self, edit store: S) -> Bool fails S.Failure {
+  if @stage is :receiving(map) and map.is_full() { @save(edit store) }
+  if @stage is not :all_saved { return false }
+
+  store.finish(@image)
+  store.close(@image)
+  @stage = :complete
+  true
+}

@@ -1,0 +1,39 @@
+// What a receiver needs from a disk.
+
+pub module
+
+import ./image { Image }
+
+// `busy` means that the disk is behind, and that nothing was written. The sender then slows down.
+pub type Written = stored | busy
+
+// Where a receiver keeps images and their maps.
+pub trait Store: Owned {
+  type Failure
+
+  // Returns what `save_map` last saved for this id, if anything.
+  load_map(edit self, id: u64) -> List<u8>? fails Self.Failure
+
+  // Opens an empty place for an image. It has to discard any saved map first, and durably, or that
+  // map could later vouch for blocks that aren't there.
+  create(edit self, image: Image) fails Self.Failure
+
+  // Opens the place that `create` made earlier. Returns false if it's gone.
+  resume(edit self, image: Image) -> Bool fails Self.Failure
+
+  // Puts a block in its final place in an open image. It needn't be durable yet.
+  write(edit self, image: Image, offset: Size, bytes: [u8]) -> Written fails Self.Failure
+
+  // Makes every block that was written to an open image durable.
+  sync(edit self, image: Image) fails Self.Failure
+
+  // Replaces an image's saved map, atomically and durably.
+  save_map(edit self, image: Image, map: [u8]) fails Self.Failure
+
+  // Hands over an image whose blocks are all durable. It may not be open, and may have been
+  // finished before.
+  finish(edit self, image: Image) fails Self.Failure
+
+  // Frees what's held for an image, if it's open. What's durable stays.
+  close(edit self, image: Image)
+}
