@@ -4,6 +4,8 @@ pub module
 
 import ./image
 import ./core/pacer
+import ./core/receiver
+import ./core/report
 import ./core/sender
 import ./store
 import ./core/wire
@@ -18,6 +20,11 @@ pub type SenderStats = sender.SenderStats
 pub type Outcome = sender.Outcome
 pub type Refusal = wire.Refusal
 pub type AlreadyAdded = sender.AlreadyAdded
+
+pub type Receiver<S: Store> = receiver.Receiver<S>
+pub type ReceiverSettings = receiver.ReceiverSettings
+pub type ReceiverStats = receiver.ReceiverStats
+pub type Room = report.Room
 
 pub trait Store = store.Store
 pub type Written = store.Written

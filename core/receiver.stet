@@ -1,0 +1,280 @@
+// The receiving side. The caller supplies the time, carries the datagrams and provides a Store.
+import ../image { Image }
+import ../store { Store }
+import ./block_map { SavedMap }
+import ./incoming { Incoming }
+import ./pacer { Pacer, Rate }
+import ./report { Room }
+import ./tally { Tally }
+import ./wire { Header, Poll, Refusal, Reply }
+
+const report_burst = 1ms
+
+pub data ReceiverSettings {
+  // How long a block may go without being recorded in a saved map.
+  save_interval: Duration = 1s,
+
+  // How often the sender is told whether the disk is keeping up.
+  status_interval: Duration = 50ms,
+
+  // How long a poll waits for any blocks that it overtook, before it's answered.
+  reorder_wait: Duration = 5ms,
+
+  // The rate for reports, in bits a second, and the most bytes of holes in each. A datagram is 51
+  // bytes longer.
+  report_rate: Rate = 10_000_000,
+  report_room: Room = 1400,
+
+  // An image with more blocks is refused, since each takes a bit of memory.
+  max_blocks: Size = 1 << 32,
+
+  // To make room for another, the image that has been quiet the longest is saved and closed. Keep
+  // this above the sender's `max_overlap`.
+  max_open_images: Size = 64,
+} where max_open_images >= 1
+
+pub data ReceiverStats {
+  blocks_stored: Size = 0,
+
+  // Blocks that were already stored when they arrived.
+  duplicates: Size = 0,
+
+  // Datagrams that never arrived intact. One that the line repeats can hide one that it lost.
+  lost_on_line: Size = 0,
+
+  // Blocks that met a busy store, and the datagrams given to `note_overflow`.
+  dropped_for_disk: Size = 0,
+  damaged_datagrams: Size = 0,
+  damaged_maps: Size = 0,
+  range_reports: Size = 0,
+  bitmap_reports: Size = 0,
+}
+
+pub unique type Receiver<S: Store> {
+  pub store: S,
+  settings: ReceiverSettings,
+  images: Map<u64, OpenImage> = Map(),
+  tally: Tally,
+  counts: ReceiverStats = ReceiverStats {},
+  save_at: MonotonicTime? = none,
+
+  // Each `complete` or `refused` that's ready to go, and the polls that are still being answered.
+  verdicts: Deque<Reply> = Deque(),
+  answers: List<Answer> = [],
+  pacer: Pacer = Pacer.new(),
+}
+
+type OpenImage { incoming: Incoming, used_at: MonotonicTime }
+
+// `poll.from` moves on with each report that's sent.
+type Answer { session: u32, image: Image, poll: Poll, due: MonotonicTime }
+
+// After a restart, make a new Receiver on the same store. It loads each map when it's needed.
+pub fn Receiver.new(
+  take store: S,
+  settings: ReceiverSettings = ReceiverSettings {},
+) -> Receiver<S> {
+  Receiver { store, settings, tally: Tally.new(settings.status_interval) }
+}
+
+pub fn Receiver.stats(self) -> ReceiverStats {
+  ReceiverStats { ..@counts, lost_on_line: @tally.lost_on_line() }
+}
+
+// Takes a datagram from the sender, and returns an image if it's now complete. That can happen
+// again for the same image, as after a restart. A damaged datagram is counted, and treated as lost.
+//
+// If the store fails, so does this call. The Receiver is still sound, and asks again for whatever
+// may have been lost.
+pub fn Receiver.receive(edit self, datagram: [u8], now: MonotonicTime) -> Image? fails S.Failure {
+  request = wire.decode_request(datagram) catch _ {
+    @counts.damaged_datagrams += 1
+    return none
+  }
+
+  header = request.header
+  image = header.image
+  @tally.note_arrival(header.session, header.sequence)
+
+  // A refusal only answers a poll, or there'd be one for each block of the first pass.
+  if @admit(image, now) is some(reason) {
+    if request.body is :poll(_) {
+      @verdicts.push_back(Reply { session: header.session, body: :refused(image, reason) })
+    }
+
+    return none
+  }
+
+  if request.body is :block(block, bytes) { @take_block(image.id, block, bytes, now) }
+  has_just_completed = @try_complete(image.id)
+
+  is_complete = @incoming(image.id).is_complete()
+  if has_just_completed or (is_complete and request.body is :poll(_)) {
+    @verdicts.push_back(Reply { session: header.session, body: :complete(image) })
+  } else if request.body is :poll(poll) {
+    @take_poll(header, poll, now)
+  }
+
+  if has_just_completed { image } else { none }
+}
+
+// Tells the Receiver of datagrams that reached this machine, but were thrown away because it was
+// busy with the disk, as when a socket's buffer overflows. They'd otherwise look like line loss.
+pub fn Receiver.note_overflow(edit self, datagrams: Size, now: MonotonicTime) {
+  @counts.dropped_for_disk += datagrams
+  @tally.note_overflow(datagrams, now)
+}
+
+// When to call `next_datagram`, unless a datagram comes first. It may be in the past, and is none
+// if there's nothing to do.
+pub fn Receiver.wake_at(self) -> MonotonicTime? {
+  if not @verdicts.is_empty() { return MonotonicTime.distant_past() }
+  report_at = @answers.first().map(answer => max(answer.due, @pacer.due))
+  earlier(earlier(report_at, @tally.due()), @save_at)
+}
+
+fn earlier(a: MonotonicTime?, b: MonotonicTime?) -> MonotonicTime? {
+  min(a else return b, b else return a)
+}
+
+// If a reply is due, replaces `out` with it and returns true. Call this until it returns false.
+// It also saves the maps when that's due, and fails as `receive` does.
+pub fn Receiver.next_datagram(edit self, now: MonotonicTime, edit out: List<u8>) -> Bool
+    fails S.Failure {
+  if (@verdicts.pop_front() else @tally.take_status(now)) is some(reply) {
+    wire.encode_reply(reply, edit out)
+    return true
+  }
+
+  if @next_report(now) is some(reply) {
+    wire.encode_reply(reply, edit out)
+    @pacer.spend(out.size, @settings.report_rate, report_burst, now)
+    return true
+  }
+
+  if @save_at is some(due) and due <= now { @save() }
+  false
+}
+
+// Makes every stored block durable, and records it in a saved map.
+pub fn Receiver.save(edit self) fails S.Failure {
+  for id in @images.keys() { @save_image(id) }
+  @save_at = none
+}
+
+// Opens the image if need be, or says why it can't be taken.
+fn Receiver.admit(edit self, image: Image, now: MonotonicTime) -> Refusal? fails S.Failure {
+  if edit @images.get(image.id) is some(open) {
+    open.used_at = now
+    return if open.incoming.image == image { none } else { :id_in_use }
+  }
+
+  if image.block_count() > @settings.max_blocks { return :too_many_blocks }
+  if @images.size >= @settings.max_open_images { @close_quietest() }
+
+  saved = @load_map(image.id)
+  opened = incoming.open(edit @store, image, saved)
+  is_same = opened.image == image
+  @images[image.id] = OpenImage { incoming: opened, used_at: now }
+  if is_same { none } else { :id_in_use }
+}
+
+// A damaged map vouches for nothing, so its image starts again.
+fn Receiver.load_map(edit self, id: u64) -> SavedMap? fails S.Failure {
+  bytes = try @store.load_map(id)
+  saved: SavedMap? = block_map.decode(bytes) catch _ { none }
+  if saved?.image.id == id { return saved }
+  @counts.damaged_maps += 1
+  none
+}
+
+fn Receiver.close_quietest(edit self) fails S.Failure {
+  entries = @images.map((id, open) => (open.used_at, id))
+  (_, id) = entries.min() else return
+  @save_image(id)
+  @forget(id)
+}
+
+fn Receiver.take_block(edit self, id: u64, block: Size, bytes: [u8], now: MonotonicTime)
+    fails S.Failure {
+  edit open = @images.get(id) else not_open()
+  arrival = open.incoming.write(edit @store, block, bytes)
+  @tally.note_block(arrival == :dropped, now)
+  match arrival {
+    :stored => {
+      @counts.blocks_stored += 1
+      if @save_at is none { @save_at = now + @settings.save_interval }
+    }
+    :duplicate => @counts.duplicates += 1
+    :dropped => @counts.dropped_for_disk += 1
+  }
+}
+
+fn Receiver.take_poll(edit self, header: Header, poll: Poll, now: MonotonicTime) {
+  answer = Answer {
+    session: header.session,
+    image: header.image,
+    poll,
+    due: now + @settings.reorder_wait,
+  }
+
+  if @answers.find_where(other => other.image.id == header.image.id) is some(at) {
+    // A poll that's repeated, or was overtaken, mustn't set back an answer that's under way.
+    if @answers[at].session == header.session and @answers[at].poll.pass >= poll.pass { return }
+    @answers.remove(at)
+  }
+
+  @answers.push(answer)
+}
+
+// Each report is made as it leaves, so it's up to date and none is kept in memory.
+fn Receiver.next_report(edit self, now: MonotonicTime) -> Reply? fails S.Failure {
+  while @answers.first() is some(first) and max(first.due, @pacer.due) <= now {
+    var answer = @answers.remove(0)
+
+    // Since the poll, the image may have been closed, or have got its last block.
+    if @admit(answer.image, now) is not none { continue }
+    report =
+      @incoming(answer.image.id).report(answer.poll.from, @settings.report_room) else continue
+
+    if report.holes is :ranges(_) {
+      @counts.range_reports += 1
+    } else {
+      @counts.bitmap_reports += 1
+    }
+
+    answer.poll.from = report.end
+    if report.end < answer.image.block_count() { @answers.insert(0, answer) }
+    return Reply { session: answer.session, body: :report(answer.image, answer.poll.pass, report) }
+  }
+
+  none
+}
+
+// After a failure here or in `try_complete`, the map in memory can't be trusted, so the image is
+// picked up again from its saved one.
+fn Receiver.save_image(edit self, id: u64) fails S.Failure {
+  edit open = @images.get(id) else not_open()
+  if not open.incoming.has_unsaved { return }
+  open.incoming.save(edit @store) catch e {
+    @forget(id)
+    fail e
+  }
+}
+
+fn Receiver.try_complete(edit self, id: u64) -> Bool fails S.Failure {
+  edit open = @images.get(id) else not_open()
+  open.incoming.try_complete(edit @store) catch e {
+    @forget(id)
+    fail e
+  }
+}
+
+fn Receiver.forget(edit self, id: u64) {
+  open = @images.swap_remove(id) else not_open()
+  @store.close(open.incoming.image)
+}
+
+fn Receiver.incoming(self, id: u64) -> read Incoming { @images.get(id)?.incoming else not_open() }
+
+fn not_open() -> never { panic("an image is opened before it's used") }

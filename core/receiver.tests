@@ -1,0 +1,250 @@
+import ../memory_store { MemoryStore }
+import ../store { Written }
+import ./bits { Bits }
+
+const origin = MonotonicTime.distant_past() + 1h
+const small = Image { id: 1, size: 4, block_size: 1 }
+const other = Image { id: 2, size: 4, block_size: 1 }
+
+type Call = write | sync | save_map | finish
+data Broken {}
+
+// A store whose calls can be made to fail. A failed sync loses what it should have saved.
+type Flaky { inner: MemoryStore = MemoryStore.new(), failing: Call? = none, is_busy: Bool = false }
+
+fn Flaky.attempt(edit self, call: Call) {
+  if @failing != call { return }
+  @failing = none
+  if call == :sync { @inner.cut_power() }
+  fail Broken {}
+}
+
+Flaky is Store {
+  fn load_map(edit self, id: u64) -> List<u8>? { @inner.load_map(id) }
+  fn create(edit self, image: Image) { @inner.create(image) }
+  fn resume(edit self, image: Image) -> Bool { @inner.resume(image) }
+  fn close(edit self, image: Image) { @inner.close(image) }
+
+  fn write(edit self, image: Image, offset: Size, bytes: [u8]) -> Written fails Broken {
+    @attempt(:write)
+    if @is_busy { :busy } else { @inner.write(image, offset, bytes) }
+  }
+
+  fn sync(edit self, image: Image) fails Broken {
+    @attempt(:sync)
+    @inner.sync(image)
+  }
+
+  fn save_map(edit self, image: Image, map: [u8]) fails Broken {
+    @attempt(:save_map)
+    @inner.save_map(image, map)
+  }
+
+  fn finish(edit self, image: Image) fails Broken {
+    @attempt(:finish)
+    @inner.finish(image)
+  }
+}
+
+// Drives a Receiver by hand. Block i holds the byte i + 10.
+type Bench { receiver: Receiver<Flaky>, now: MonotonicTime = origin, sequence: Size = 0 }
+
+fn Bench.new(settings: ReceiverSettings = ReceiverSettings {}) -> Bench {
+  Bench { receiver: Receiver.new(Flaky {}, settings) }
+}
+
+fn Bench.restarted(take self) -> Bench {
+  var flaky = take @receiver.store
+  flaky.inner.cut_power()
+  Bench { receiver: Receiver.new(flaky) }
+}
+
+fn Bench.header(edit self, image: Image) -> Header {
+  @sequence += 1
+  Header { session: 5, sequence: @sequence, image }
+}
+
+// Returns the image that the last of the blocks completed.
+fn Bench.send(edit self, image: Image, blocks: [Size]) -> ignorable Image? {
+  var out = List<u8>(), completed: Image? = none
+  for block in blocks {
+    wire.encode_block(
+      @header(image),
+      block,
+      edit out,
+      (edit into) => into.fill(u8.wrap(block + 10)),
+    )
+    completed = @receiver.receive(out, @now)
+  }
+
+  completed
+}
+
+fn Bench.poll(edit self, image: Image, pass: Size = 1, from: Size = 0) -> ignorable Image? {
+  var out = List<u8>()
+  wire.encode_poll(@header(image), Poll { pass, from }, edit out)
+  @receiver.receive(out, @now)
+}
+
+// Lets time pass, and describes the replies other than statuses.
+fn Bench.wait(edit self, time: Duration = 10ms) -> ignorable Text {
+  end = @now + time
+  var out = List<u8>(), replies = List<Text>()
+  while @receiver.wake_at() is some(wake) and wake <= end {
+    @now = max(@now, wake)
+    if not @receiver.next_datagram(@now, edit out) { continue }
+
+    match wire.decode_reply(out).body {
+      :report(image, pass, found) => {
+        var stored = Bits.filled(image.block_count(), true)
+        found.copy_into(edit stored, 0)
+        missing = List.filled_by(stored.size, i => i).filter(i => not stored.has(i))
+        replies.push("{image.id}?{pass} lacks {missing}")
+      }
+      :complete(image) => replies.push("{image.id} complete")
+      :refused(image, reason) => replies.push("{image.id} {reason.name}")
+      :status(_) => {}
+    }
+  }
+
+  @now = end
+  replies.join("; ")
+}
+
+fn Bench.ask(edit self, image: Image) -> Text {
+  @poll(image)
+  @wait()
+}
+
+test "holes are reported until the last block completes the image" {
+  var bench = Bench.new()
+  expect bench.send(small, [3, 0, 0]) is none
+  expect bench.ask(small) == "1?1 lacks [1, 2]"
+  expect bench.send(small, [1, 2]) == small and bench.wait() == "1 complete"
+  expect bench.receiver.store.inner.finished.get(1) == [10, 11, 12, 13]
+
+  // The news may have been lost, so a poll gets it again. A stray block doesn't.
+  expect bench.send(small, [1]) is none and bench.ask(small) == "1 complete"
+  expect bench.receiver.stats()
+    == ReceiverStats { blocks_stored: 4, duplicates: 2, bitmap_reports: 1 }
+  expect bench.wait(2s) == "" and bench.receiver.wake_at() is none
+}
+
+test "an empty image is complete at its first poll" {
+  var bench = Bench.new()
+  empty = Image { ..small, size: 0 }
+  expect bench.poll(empty) == empty and bench.wait() == "1 complete"
+}
+
+test "a poll waits for the blocks that it overtook, and isn't set back by an older one" {
+  var bench = Bench.new()
+  bench.poll(small, pass: 2)
+  expect bench.wait(4ms) == ""
+  bench.send(small, [0, 1])
+  bench.poll(small, pass: 1)
+  bench.poll(small, pass: 2)
+  expect bench.wait(1ms) == "1?2 lacks [2, 3]" and bench.wait() == ""
+}
+
+test "a long answer is paced, and starts where the poll says" {
+  var bench = Bench.new(ReceiverSettings { report_room: 1, report_rate: 4160, reorder_wait: 0s })
+  image = Image { ..small, size: 20 }
+  bench.send(image, List.filled_by(20, i => Size(i)).filter(i => i % 5 != 0))
+  bench.poll(image, from: 2)
+  expect bench.wait(98ms) == "1?1 lacks [5]"
+  expect bench.wait(100ms) == "1?1 lacks [10, 15]" and bench.wait(1s) == "1?1 lacks []"
+}
+
+test "after a restart, it asks for the blocks that weren't saved, and only those" {
+  var bench = Bench.new()
+  bench.send(small, [0, 2])
+  bench.wait(1s)
+  bench.send(small, [1])
+  bench.wait(999ms)
+
+  bench = bench.restarted()
+  expect bench.ask(small) == "1?1 lacks [1, 3]"
+  expect bench.send(small, [1, 3]) == small
+
+  bench = bench.restarted()
+  expect bench.ask(small) == "1 complete"
+  expect bench.receiver.store.inner.finished.get(1) == [10, 11, 12, 13]
+}
+
+test "a damaged map, or another image's, vouches for nothing" {
+  var bench = Bench.new()
+  bench.send(other, [0, 1])
+  bench.receiver.save()
+  others = bench.receiver.store.inner.maps.get(2) else panic("it was saved")
+  bench.receiver.store.inner.save_map(small, others[each(0, 1)..])
+
+  expect bench.ask(small) == "1?1 lacks [0, 1, 2, 3]"
+  expect bench.receiver.stats().damaged_maps == 1
+}
+
+test "a block that met a busy or failing disk is still missing" {
+  var bench = Bench.new()
+  bench.receiver.store.is_busy = true
+  bench.send(small, [0])
+  bench.receiver.store.is_busy = false
+  bench.receiver.store.failing = :write
+  expect bench.send(small, [1]) fails Broken {}
+
+  expect bench.send(small, [2, 3]) is none and bench.ask(small) == "1?1 lacks [0, 1]"
+  bench.receiver.note_overflow(3, origin)
+  expect bench.receiver.stats().dropped_for_disk == 4
+}
+
+test "after a failed save, it trusts only the saved map" {
+  var bench = Bench.new()
+  bench.send(small, [0])
+  bench.receiver.save()
+  bench.receiver.store.failing = each(Call.sync, :save_map)
+  if each(false, true) {
+    expect bench.send(small, [1, 2, 3]) fails Broken {}
+  } else {
+    bench.send(small, [1])
+    expect bench.wait(1s) fails Broken {}
+  }
+
+  expect bench.ask(small) == "1?1 lacks [1, 2, 3]"
+  expect bench.send(small, [1, 2, 3]) == small
+  expect bench.receiver.store.inner.finished.get(1) == [10, 11, 12, 13]
+}
+
+test "an image isn't complete until the store has handed it over" {
+  var bench = Bench.new()
+  bench.receiver.store.failing = :finish
+  expect bench.send(small, [0, 1, 2, 3]) fails Broken {}
+  expect bench.wait() == "" and bench.poll(small) == small
+  expect bench.receiver.store.inner.finished.get(1) == [10, 11, 12, 13]
+}
+
+test "an id with another size is refused, before a restart and after it" {
+  var bench = Bench.new()
+  bench.send(small, [0])
+  bench.receiver.save()
+  if each(false, true) { bench = bench.restarted() }
+
+  impostor = each(Image { ..small, size: 5 }, Image { ..small, block_size: 2 })
+  expect bench.send(impostor, [1]) is none and bench.ask(impostor) == "1 id_in_use"
+  expect bench.ask(small) == "1?1 lacks [1, 2, 3]"
+}
+
+test "an image with too many blocks is refused, and a damaged datagram is only counted" {
+  var bench = Bench.new(ReceiverSettings { max_blocks: 4 })
+  expect bench.ask(Image { ..small, size: each(5, 1 << 56) }) == "1 too_many_blocks"
+  expect bench.receiver.receive([1, 2, 3, 4, 5], origin) is none
+  expect bench.receiver.stats() == ReceiverStats { damaged_datagrams: 1 }
+  expect bench.ask(small) == "1?1 lacks [0, 1, 2, 3]"
+}
+
+test "an image that's closed to make room loses nothing" {
+  var bench = Bench.new(ReceiverSettings { max_open_images: 1 })
+  bench.send(small, [0])
+  bench.send(other, [1])
+  bench.poll(small)
+  bench.poll(other)
+  expect bench.wait() == "1?1 lacks [1, 2, 3]; 2?1 lacks [0, 2, 3]"
+  expect bench.receiver.store.inner.open_count() == 1
+}
