@@ -1,0 +1,168 @@
+// A sender and a receiver, joined by a simulated link and writing to a disk of a given speed. Time
+// is simulated too, and a seed repeats a run exactly.
+
+pub module
+
+import random
+import ./core/pacer { Pacer }
+import ./image { Image }
+import ./longhaul { Outcome, Rate, Receiver, Sender }
+import ./store { Store, Written }
+
+pub type Chance = F64 where 0.0 <= it <= 1.0
+
+// One direction of a link. It carries whatever rate it's given.
+pub data LineSettings {
+  delay: Duration = 100ms,
+
+  // Each datagram is delayed by up to this much more, so some overtake others.
+  jitter: Duration = 0s,
+
+  // The chances that a datagram is lost, arrives twice or has a bit flipped.
+  loss: Chance = 0.0,
+  repetition: Chance = 0.0,
+  damage: Chance = 0.0,
+} where delay >= 0s, jitter >= 0s
+
+pub type Line {
+  pub settings: LineSettings,
+  rng: random.Rng,
+  in_flight: Deque<Flight> = Deque(),  // In order of arrival.
+  pub readonly bytes_sent: Size = 0,
+  pub readonly datagrams_lost: Size = 0,
+}
+
+type Flight { arrives_at: MonotonicTime, datagram: List<u8> }
+
+pub fn Line.new(settings: LineSettings, seed: Int) -> Line {
+  Line { settings, rng: random.new(seed) }
+}
+
+pub fn Line.send(edit self, datagram: [u8], now: MonotonicTime) {
+  @bytes_sent += datagram.size
+  if @rng.chance(@settings.loss) {
+    @datagrams_lost += 1
+    return
+  }
+
+  if @rng.chance(@settings.repetition) { @launch(copy datagram, now) }
+  @launch(copy datagram, now)
+}
+
+fn Line.launch(edit self, take datagram: List<u8>, now: MonotonicTime) {
+  if not datagram.is_empty() and @rng.chance(@settings.damage) {
+    bit = @rng.below(8 * datagram.size)
+    datagram[bit / 8] ^= u8(1) << (bit % 8)
+  }
+
+  arrives_at = now + @settings.delay + @rng.below(@settings.jitter.micros() + 1) * 1us
+  var at = @in_flight.size
+  while at > 0 and @in_flight[at - 1].arrives_at > arrives_at { at -= 1 }
+  @in_flight.insert(at, Flight { arrives_at, datagram })
+}
+
+pub fn Line.next_arrival(self) -> MonotonicTime? { @in_flight.first()?.arrives_at }
+
+// Returns a datagram that has arrived by `now`, if there is one.
+pub fn Line.receive(edit self, now: MonotonicTime) -> List<u8>? {
+  if now < try @next_arrival() { return none }
+  flight = try @in_flight.pop_front()
+  take flight.datagram
+}
+
+// Makes a store as slow as `rate`, in bits a second. It's busy when it's more than `queue` behind.
+// Syncs take no time.
+pub type SlowDisk<S: Store> {
+  pub inner: S,
+  pub rate: Rate,
+  queue: Duration,
+  now: MonotonicTime = MonotonicTime.distant_past(),
+  pacer: Pacer = Pacer.new(),
+}
+
+pub fn SlowDisk.new(take inner: S, rate: Rate, queue: Duration = 50ms) -> SlowDisk<S> {
+  SlowDisk { inner, rate, queue }
+}
+
+pub SlowDisk<S: Store> is Store {
+  fn write(edit self, image: Image, offset: Size, bytes: [u8]) -> Written fails S.Failure {
+    if @pacer.due > @now + @queue { return :busy }
+    @pacer.spend(bytes.size, @rate, 0s, @now)
+    @inner.write(image, offset, bytes)
+  }
+
+  fn load_map(edit self, id: u64) -> List<u8>? fails S.Failure { @inner.load_map(id) }
+  fn create(edit self, image: Image) fails S.Failure { @inner.create(image) }
+  fn resume(edit self, image: Image) -> Bool fails S.Failure { @inner.resume(image) }
+  fn sync(edit self, image: Image) fails S.Failure { @inner.sync(image) }
+  fn save_map(edit self, image: Image, map: [u8]) fails S.Failure { @inner.save_map(image, map) }
+  fn finish(edit self, image: Image) fails S.Failure { @inner.finish(image) }
+  fn close(edit self, image: Image) { @inner.close(image) }
+}
+
+// The receiver has completed an image, or the sender has heard how one ended.
+pub type Event = completed(Image) | ended(Outcome)
+
+// Between runs, replace a side to restart it, or change a line's settings or the disk's rate.
+pub unique type Simulation<S: Store> {
+  pub sender: Sender,
+  pub receiver: Receiver<SlowDisk<S>>,
+  pub forward: Line,
+  pub back: Line,
+  pub readonly elapsed: Duration = 0s,
+  buffer: List<u8> = [],
+}
+
+const origin = MonotonicTime.distant_past() + 24h
+
+pub fn Simulation.new(
+  take sender: Sender,
+  take receiver: Receiver<SlowDisk<S>>,
+  line: LineSettings,
+  seed: Int = 0,
+) -> Simulation<S> {
+  Simulation { sender, receiver, forward: Line.new(line, seed), back: Line.new(line, ~seed) }
+}
+
+// Runs until the next event, and returns it. Returns none if `elapsed` reaches `until` first, or
+// if the sender is idle. `read` is as for `Sender.next_datagram`.
+pub fn Simulation.next_event<S: Store, E>(
+  edit self,
+  until: Duration,
+  read: fn(u64, Size, edit [u8]) fails E,
+) -> Event? fails E | S.Failure {
+  while not @sender.is_idle() and @elapsed < until {
+    now = origin + @elapsed
+    @receiver.store.now = now
+
+    while @forward.receive(now) is some(datagram) {
+      if @receiver.receive(datagram, now) is some(image) { return :completed(image) }
+    }
+
+    while @receiver.next_datagram(now, edit @buffer) { @back.send(@buffer, now) }
+
+    while @back.receive(now) is some(datagram) {
+      if @sender.receive(datagram, now) is some(outcome) { return :ended(outcome) }
+    }
+
+    while @sender.next_datagram(now, edit @buffer, read) { @forward.send(@buffer, now) }
+
+    @elapsed = max(@elapsed, @next_wake(origin + until) - origin)
+  }
+
+  none
+}
+
+fn Simulation.next_wake(self, limit: MonotonicTime) -> MonotonicTime {
+  var wake = limit
+  for time in [
+    @sender.wake_at(),
+    @receiver.wake_at(),
+    @forward.next_arrival(),
+    @back.next_arrival(),
+  ] {
+    wake = min(wake, time else limit)
+  }
+
+  wake
+}

@@ -1,0 +1,200 @@
+import ./longhaul { ReceiverSettings, SenderSettings }
+import ./memory_store { MemoryStore }
+
+// A datagram of 200 bytes leaves every millisecond, so 200 are in flight in a round trip.
+const block_size = 157
+const line_rate = 1_600_000
+const paced = SenderSettings { rate: line_rate, block_size }
+const fast_disk = 1_000_000_000
+
+type Run = Simulation<MemoryStore>
+
+// No byte is 0, so a block that was never written shows.
+fn byte_at(id: u64, offset: Size) -> u8 { u8(1 + (Int(id) * 31 + offset) % 251) }
+
+fn start(
+  sizes: [Size],
+  line: LineSettings,
+  disk_rate: Rate = fast_disk,
+  sending: SenderSettings = paced,
+  receiving: ReceiverSettings = ReceiverSettings {},
+  seed: Int = 1,
+) -> Run {
+  var sender = Sender.new(sending, 1)
+  for id, size in sizes { sender.add(u64(id), size) }
+  Simulation.new(
+    sender,
+    Receiver.new(SlowDisk.new(MemoryStore.new(), disk_rate), receiving),
+    line,
+    seed,
+  )
+}
+
+// Whenever either side says that an image is done, all of it has to be durable and right.
+fn run_until(edit run: Run, until: Duration) -> ignorable List<u64> {
+  var delivered = List<u64>()
+  while run.next_event(
+    until,
+    (id, offset, edit into) => for i in 0..into.size { into[i] = byte_at(id, offset + i) },
+  ) is some(event) {
+    image = match event {
+      :completed(image) | :ended(:delivered(image)) => image
+      :ended(:refused(_, _)) => panic("nothing is refused in these tests")
+    }
+
+    expect run.receiver.store.inner.finished.get(image.id)
+      == List.filled_by(image.size, i => byte_at(image.id, i))
+    if event is :ended(_) { delivered.push(image.id) }
+  }
+
+  delivered
+}
+
+fn restart_receiver(edit run: Run, settings: ReceiverSettings = ReceiverSettings {}) {
+  run.receiver.store.inner.cut_power()
+  run.receiver = Receiver.new(run.receiver.store, settings)
+}
+
+test "a line delays, reorders, repeats, damages and loses as it's told" {
+  var line = Line.new(LineSettings { jitter: 5ms, loss: 0.2, repetition: 0.5, damage: 0.25 }, 1)
+  for i in 0..1000 {
+    line.send([0, u8(i / 256), u8(i % 256), 0, 0, 0, 0, 0], origin)
+  }
+
+  expect line.receive(origin + 99ms) is none and 150 < line.datagrams_lost < 250
+
+  var arrived = List<List<u8>>()
+  while line.receive(origin + 105ms) is some(datagram) { arrived.push(datagram) }
+  expect line.next_arrival() is none and 1100 < arrived.size < 1300 and not arrived.is_sorted()
+  expect 130 < arrived.count(datagram => datagram[3..].any(byte => byte != 0)) < 250
+}
+
+test "on a clean line, each block goes once and the link is never idle" {
+  var run = start([500 * block_size, 0, 1, 500 * block_size], LineSettings {})
+  expect run_until(edit run, 1m) == [0, 1, 2, 3]
+  expect run.sender.stats.blocks_sent == 1001 and run.receiver.stats().duplicates == 0
+
+  // Before the last block go 999 full datagrams, one of 44 bytes and six polls of 51, less a burst
+  // of 1 ms. Then comes one round trip.
+  expect run.elapsed == 999ms + (44 + 6 * 51) * 5us - 1ms + 200ms
+}
+
+test "line loss costs just the lost blocks, and doesn't lower the rate" {
+  var run = start([2000 * block_size, 2000 * block_size], LineSettings { loss: each(0.02, 0.3) })
+  while not run.sender.is_idle() and run.elapsed < 1m {
+    run_until(edit run, run.elapsed + 50ms)
+    expect run.sender.rate() == line_rate
+    expect 8 * run.forward.bytes_sent <= line_rate * (run.elapsed + 1ms).micros() / 1_000_000 + 1600
+  }
+
+  stats = run.receiver.stats()
+  expect run.sender.is_idle() and stats.blocks_stored == 4000
+  expect stats.duplicates == 0 and stats.dropped_for_disk == 0
+
+  // A loss only shows when a later datagram arrives, and the last poll may have been lost.
+  run.forward.settings.loss = 0.0
+  run.sender.add(2, 0)
+  expect run_until(edit run, 2m) == [2]
+  expect run.receiver.stats().lost_on_line == run.forward.datagrams_lost
+}
+
+test "later passes overlap with the next image, and keep the link busy" {
+  sizes = List.filled(8, Size(500 * block_size))
+  var run = start(sizes, LineSettings { loss: 0.05 })
+  run_until(edit run, 4s)
+  expect run.forward.bytes_sent >= 4 * line_rate / 8 and run.sender.stats.blocks_resent > 100
+
+  var alone =
+    start(sizes, LineSettings { loss: 0.05 }, sending: SenderSettings { ..paced, max_overlap: 1 })
+  run_until(edit alone, 4s)
+  expect alone.forward.bytes_sent < run.forward.bytes_sent * 6 / 10
+}
+
+test "a slow disk lowers the rate to its own, and the rate returns when the disk does" {
+  // The disk takes a block every 2.5 ms, which is 40% of what the line can bring.
+  var run = start([9000 * block_size], LineSettings { loss: 0.02 }, disk_rate: 8 * block_size * 400)
+  run_until(edit run, 2s)
+  early = run.receiver.stats()
+  run_until(edit run, 12s)
+  late = run.receiver.stats()
+
+  expect 0.33 < F64(run.sender.rate()) / F64(line_rate) < 0.53
+  expect late.blocks_stored - early.blocks_stored > 3800
+  expect 0 < late.dropped_for_disk - early.dropped_for_disk < 200
+  expect 0 <= run.forward.datagrams_lost - late.lost_on_line < 5
+
+  run.receiver.store.rate = fast_disk
+  run_until(edit run, 16s)
+  expect run.sender.rate() == line_rate and run_until(edit run, 1m) == [0]
+}
+
+test "a receiver's restart costs only the blocks that it hadn't saved" {
+  var run = start([3000 * block_size], LineSettings {})
+  run_until(edit run, 2.5s)
+  restart_receiver(edit run)
+  expect run_until(edit run, 1m) == [0]
+
+  // The map was saved at about 2.1 s.
+  expect 390 <= run.sender.stats.blocks_resent <= 400 and run.receiver.stats().duplicates == 0
+}
+
+test "a sender's restart costs one round trip of repeats" {
+  var run = start([3000 * block_size], LineSettings {})
+  run_until(edit run, 2s)
+  run.sender = Sender.new(paced, 2)
+  run.sender.add(0, 3000 * block_size)
+  expect run_until(edit run, 1m) == [0]
+  expect 200 <= run.receiver.stats().duplicates <= 210
+}
+
+type ImageSize = Int where 0 <= it <= 400
+type ImageSizes = List<ImageSize> where it.size <= 4
+type Few = Int where 1 <= it <= 4
+type Pause = Int where 0 <= it <= 400
+type Trouble = restart_sender | restart_receiver | cut_forward | cut_back | stall_disk | mend
+type Troubles = List<(Pause, Trouble)> where it.size <= 8
+
+test "every image arrives intact, whatever goes wrong on the way" (
+  sizes: ImageSizes,
+  troubles: Troubles,
+  block: Few,
+  overlap: Few,
+  open: Few,
+  room: Few,
+  seed: u16,
+) {
+  bad_line = LineSettings { delay: 20ms, jitter: 10ms, loss: 0.15, repetition: 0.1, damage: 0.05 }
+  sending = SenderSettings {
+    rate: 400_000,
+    round_trip: 50ms,
+    block_size: block,
+    max_overlap: overlap,
+  }
+
+  receiving = ReceiverSettings { save_interval: 80ms, report_room: room, max_open_images: open }
+  var run = start(sizes.map(size => Size(size)), bad_line, fast_disk, sending, receiving, seed)
+
+  var delivered = List<u64>()
+  for i, (pause, trouble) in troubles {
+    delivered += run_until(edit run, run.elapsed + pause * 1ms)
+    match trouble {
+      :restart_sender => {
+        run.sender = Sender.new(sending, u32(i + 2))
+        for id, size in sizes {
+          if not delivered.has(u64(id)) { run.sender.add(u64(id), size) }
+        }
+      }
+      :restart_receiver => restart_receiver(edit run, receiving)
+      :cut_forward => run.forward.settings.loss = 1.0
+      :cut_back => run.back.settings.loss = 1.0
+      :stall_disk => run.receiver.store.rate = 100
+      :mend => (run.forward.settings, run.back.settings, run.receiver.store.rate) =
+        (bad_line, bad_line, fast_disk)
+    }
+  }
+
+  (run.forward.settings, run.back.settings, run.receiver.store.rate) =
+    (bad_line, bad_line, fast_disk)
+  delivered += run_until(edit run, run.elapsed + 2m)
+  expect delivered.sorted() == List.filled_by(sizes.size, id => u64(id))
+}
