@@ -23,8 +23,10 @@ pub trait Store: Owned {
 
   // Puts a block in its final place in an open image. It needn't be durable yet.
   write(edit self, image: Image, offset: Size, bytes: [u8]) -> Written fails Self.Failure
+    require offset + bytes.size <= image.size
 
-  // Makes every block that was written to an open image durable.
+  // Makes every block that was written to an open image durable. If it fails, the image is closed,
+  // and only the blocks in its saved map are relied on afterward.
   sync(edit self, image: Image) fails Self.Failure
 
   // Replaces an image's saved map, atomically and durably.

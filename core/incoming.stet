@@ -38,7 +38,7 @@ pub fn open<S: Store>(edit store: S, offered: Image, take saved: SavedMap?) -> I
 
 pub fn Incoming.write<S: Store>(edit self, edit store: S, block: Size, bytes: [u8]) -> Arrival
     fails S.Failure {
-  require block < @image.block_count()
+  require block < @image.block_count(), bytes.size == @image.size_of(block)
 
   if edit @stage is :receiving(map) and not map.stored.has(block) {
     if store.write(@image, @image.offset_of(block), bytes) == :busy { return :dropped }

@@ -1,5 +1,4 @@
 import ../memory_store { MemoryStore }
-import ./report { Hole }
 
 const sample = Image { id: 7, size: 5, block_size: 2 }
 const blocks: List<List<u8>> = [[1, 2], [3, 4], [5]]

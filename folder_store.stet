@@ -1,0 +1,93 @@
+// A Store that keeps images as files in a folder. Only one receiver may use the folder at a time.
+//
+//   ID.part   an image that's still arriving, with each block at its final offset
+//   ID.image  the same file, renamed once it's complete. Move it or remove it when you like
+//   ID.map    the saved map. It stays as a small receipt, so that the image isn't fetched again
+//   ID.sync   an empty file that's there from the start of a sync until that sync succeeds
+
+pub module
+
+import grants
+import io
+import ./image { Image }
+import ./store { Store, Written }
+
+pub unique type FolderStore { folder: grants.Writable, files: Map<u64, io.File> = Map() }
+
+// The folder has to exist.
+pub fn FolderStore.new(take folder: grants.Writable) -> FolderStore { FolderStore { folder } }
+
+// The name of a complete image in the folder.
+pub fn image_name(id: u64) -> Text { "{id}.image" }
+
+fn part_name(id: u64) -> Text { "{id}.part" }
+fn map_name(id: u64) -> Text { "{id}.map" }
+fn sync_marker_name(id: u64) -> Text { "{id}.sync" }
+
+pub FolderStore is Store {
+  fn load_map(edit self, id: u64) -> List<u8>? fails io.Error uses files.read {
+    @folder.readable.read(map_name(id)) catch io.Error { reason: :missing, .. } { return none }
+  }
+
+  fn create(edit self, image: Image) fails io.Error uses files {
+    // The map goes first, so that it never describes another file.
+    name = part_name(image.id)
+    @folder.remove(map_name(image.id))
+    @folder.remove(name)
+    @folder.remove(sync_marker_name(image.id), durable: false)
+
+    file = @folder.open(name, :create_new, none)
+    file.resize(image.size)
+    @folder.sync_parent(name)
+    @files[image.id] = file
+  }
+
+  fn resume(edit self, image: Image) -> Bool fails io.Error uses files {
+    name = part_name(image.id)
+    if @folder.readable.stat(name)?.size != image.size { return false }
+
+    // After a failed sync, some file systems lose later writes to the same place without a word.
+    // So unless the last sync is known to have worked, the blocks move to a new file.
+    if @folder.readable.exists(sync_marker_name(image.id)) {
+      @folder.save_with(name, add => @folder.readable.read_with(name, add))
+      @folder.remove(sync_marker_name(image.id), durable: false)
+    }
+
+    @files[image.id] = @folder.open(name, :write, none)
+    true
+  }
+
+  fn write(edit self, image: Image, offset: Size, bytes: [u8]) -> Written fails io.Error
+      uses files {
+    @file(image.id).write_at(offset, bytes)
+    :stored
+  }
+
+  // The marker is made beforehand, since a disk that has just failed may not take one afterward.
+  fn sync(edit self, image: Image) fails io.Error uses files {
+    marker = sync_marker_name(image.id)
+    @folder.with_open(marker, _ => {})
+    @file(image.id).sync()
+    @folder.remove(marker, durable: false)
+  }
+
+  fn save_map(edit self, image: Image, map: [u8]) fails io.Error uses files {
+    @folder.save(map_name(image.id), map)
+  }
+
+  fn finish(edit self, image: Image) fails io.Error uses files {
+    @close(image)
+    if @folder.readable.exists(part_name(image.id)) {
+      @folder.rename(part_name(image.id), image_name(image.id))
+    } else {
+      // An earlier run renamed it, but may have been killed before that was durable.
+      @folder.sync_parent(image_name(image.id))
+    }
+  }
+
+  fn close(edit self, image: Image) { _ = @files.swap_remove(image.id) }
+}
+
+fn FolderStore.file(self, id: u64) -> read io.File {
+  @files.get(id) else panic("a receiver only uses an image that it has opened")
+}

@@ -1,0 +1,123 @@
+import sim
+import system { FakeDisk }
+import ./longhaul { Receiver, ReceiverSettings, Sender, SenderSettings }
+import ./simulation { LineSettings, Simulation, SlowDisk }
+
+with Fs, Disk, FileInfo, FileControl = FakeDisk.new()
+
+// The blocks straddle the disk's own, of 4,096 bytes. One leaves every 10 ms.
+const size = 29_000
+const paced = SenderSettings { rate: 2_434_400, block_size: 3000, round_trip: 10ms, burst: 0s }
+const contents = List.filled_by(size, i => u8(1 + i % 251))
+
+type Run = Simulation<FolderStore>
+
+// Starts both sides afresh, on whatever is in the folder.
+fn start() -> Run {
+  var sender = Sender.new(paced, 1)
+  sender.add(7, size)
+  disk = SlowDisk.new(FolderStore.new(grants.fake_folder()), 1_000_000_000)
+  receiver = Receiver.new(disk, ReceiverSettings { save_interval: 35ms, reorder_wait: 0s })
+  Simulation.new(sender, receiver, LineSettings { delay: 1ms })
+}
+
+// Returns whether the image was delivered.
+fn run_until(edit run: Run, until: Duration) -> ignorable Bool {
+  while run.next_event(until, (_, at, edit into) => into.copy_from(contents[at..at + into.size]))
+    is not none {}
+  run.sender.is_idle()
+}
+
+fn names() -> List<Text> { grants.fake_folder().readable.list_names(".").sorted() }
+fn image_is_right() -> Bool { grants.fake_folder().readable.read("7.image") == contents }
+
+// Four blocks are saved, and two more are only written.
+fn half_done() -> Run {
+  var run = start()
+  run_until(edit run, 60ms)
+  expect run.receiver.stats().blocks_stored == 6 and names() == ["7.map", "7.part"]
+  run
+}
+
+test "an image gets its name only when it's complete" {
+  var run = half_done()
+  expect run_until(edit run, 1s) and image_is_right()
+  expect names() == ["7.image", "7.map"] and Disk.open_count() == 0
+}
+
+test "after a power cut, only the blocks that weren't saved are sent again" {
+  _ = half_done()
+  Disk.restart(each(0..9))
+
+  var run = start()
+  expect run_until(edit run, 1s) and image_is_right()
+  expect run.receiver.stats().blocks_stored == 6
+}
+
+test "a complete image isn't fetched again, even after it's moved away" {
+  var run = start()
+  expect run_until(edit run, 1s)
+  grants.fake_folder().rename("7.image", "archived")
+
+  run = start()
+  expect run_until(edit run, 1s) and run.receiver.stats().blocks_stored == 0
+}
+
+test "a map isn't believed if its file is gone or cut short" {
+  _ = half_done()
+  folder = grants.fake_folder()
+  if each(true, false) { folder.remove("7.part") } else { folder.save("7.part", contents[..100]) }
+
+  var run = start()
+  expect run_until(edit run, 1s) and image_is_right()
+  expect run.receiver.stats().blocks_stored == 10
+}
+
+test "a failed sync loses no saved block, and spoils no later write" {
+  var run = half_done()
+
+  // The folder is synced first, for the marker.
+  Disk.syncs_before_failure = 1
+  expect run_until(edit run, 1s) fails io.Error { path: "7.part", .. }
+  Disk.syncs_before_failure = none
+
+  if each(false, true) { Disk.restart(0) }
+  run = start()
+  expect run_until(edit run, 1s) and run.receiver.stats().blocks_stored == 6
+  expect names() == ["7.image", "7.map"]
+
+  Disk.restart(each(0..3))
+  expect image_is_right()
+}
+
+test "the power can fail at any change to the disk" {
+  Disk.power_loss_after = each(0..60)
+  var run = start()
+  was_delivered = run_until(edit run, 1s) catch _ { false }
+  Disk.restart(each(0..5))
+
+  if not was_delivered {
+    expect not names().has("7.image") or image_is_right()
+    run = start()
+    expect run_until(edit run, 1s)
+    Disk.restart(0)
+  }
+
+  expect image_is_right()
+}
+
+test "whatever the disk does, an image that's called complete survives a power cut" {
+  was_delivered = simulate(() => sim.with_crashes(() => {
+    var run = start()
+    run_until(edit run, 1s) catch _ { false }
+  }))
+
+  if not was_delivered {
+    if Sim.below(2) == 0 { Disk.restart(Sim.below(9)) }
+    var run = start()
+    expect run_until(edit run, 1s)
+  }
+
+  Disk.restart(Sim.below(9))
+  expect image_is_right()
+}
