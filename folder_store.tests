@@ -12,6 +12,11 @@ const contents = List.filled_by(size, i => u8(1 + i % 251))
 
 type Run = Simulation<FolderStore>
 
+fn read_contents(_id: u64, offset: Size, edit into: [u8]) -> Int {
+  into.copy_from(contents[offset..offset + into.size])
+  into.size
+}
+
 // Starts both sides afresh, on whatever is in the folder.
 fn start() -> Run {
   var sender = Sender.new(paced, 1)
@@ -23,8 +28,7 @@ fn start() -> Run {
 
 // Returns whether the image was delivered.
 fn run_until(edit run: Run, until: Duration) -> ignorable Bool {
-  while run.next_event(until, (_, at, edit into) => into.copy_from(contents[at..at + into.size]))
-    is not none {}
+  while run.next_event(until, read_contents) is not none {}
   run.sender.is_idle()
 }
 

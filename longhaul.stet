@@ -20,6 +20,7 @@ pub type SenderStats = sender.SenderStats
 pub type Outcome = sender.Outcome
 pub type Refusal = wire.Refusal
 pub type AlreadyAdded = sender.AlreadyAdded
+pub type ShortRead = sender.ShortRead
 
 pub type Receiver<S: Store> = receiver.Receiver<S>
 pub type ReceiverSettings = receiver.ReceiverSettings

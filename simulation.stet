@@ -6,7 +6,7 @@ pub module
 import random
 import ./core/pacer { Pacer }
 import ./image { Image }
-import ./longhaul { Outcome, Rate, Receiver, Sender }
+import ./longhaul { Outcome, Rate, Receiver, Sender, ShortRead }
 import ./store { Store, Written }
 
 pub type Chance = F64 where 0.0 <= it <= 1.0
@@ -129,8 +129,8 @@ pub fn Simulation.new(
 pub fn Simulation.next_event<S: Store, E>(
   edit self,
   until: Duration,
-  read: fn(u64, Size, edit [u8]) fails E,
-) -> Event? fails E | S.Failure {
+  read: fn(u64, Size, edit [u8]) -> Int fails E,
+) -> Event? fails E | S.Failure | ShortRead {
   while not @sender.is_idle() and @elapsed < until {
     now = origin + @elapsed
     @receiver.store.now = now

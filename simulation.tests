@@ -12,6 +12,11 @@ type Run = Simulation<MemoryStore>
 // No byte is 0, so a block that was never written shows.
 fn byte_at(id: u64, offset: Size) -> u8 { u8(1 + (Int(id) * 31 + offset) % 251) }
 
+fn read_image(id: u64, offset: Size, edit into: [u8]) -> Int {
+  for i in 0..into.size { into[i] = byte_at(id, offset + i) }
+  into.size
+}
+
 fn start(
   sizes: [Size],
   line: LineSettings,
@@ -33,10 +38,7 @@ fn start(
 // Whenever either side says that an image is done, all of it has to be durable and right.
 fn run_until(edit run: Run, until: Duration) -> ignorable List<u64> {
   var delivered = List<u64>()
-  while run.next_event(
-    until,
-    (id, offset, edit into) => for i in 0..into.size { into[i] = byte_at(id, offset + i) },
-  ) is some(event) {
+  while run.next_event(until, read_image) is some(event) {
     image = match event {
       :completed(image) | :ended(:delivered(image)) => image
       :ended(:refused(_, _)) => panic("nothing is refused in these tests")

@@ -42,6 +42,13 @@ AlreadyAdded is Shown {
   fn text(self) -> Text { "image {@id} is already being sent" }
 }
 
+// `read` didn't fill its buffer, as when a file is shorter than the size that was given for it.
+pub data ShortRead { id: u64, offset: Size }
+
+ShortRead is Shown {
+  fn text(self) -> Text { "couldn't read all of image {@id}'s block at byte {@offset}" }
+}
+
 pub unique type Sender {
   settings: SenderSettings,
   session: u32,
@@ -93,14 +100,15 @@ pub fn Sender.wake_at(self) -> MonotonicTime? {
 
 // If a datagram is due, replaces `out` with it and returns true. Call this until it returns false.
 //
-// `read` is given an image's id and an offset, and has to fill its buffer with the bytes there. If
-// it fails, the same block is tried on the next call, unless you cancel the image.
+// `read` is given an image's id and an offset. It fills its buffer with the bytes there and returns
+// how many it read, as `io.File.read_at` does. After a failure, the same block is tried on the next
+// call, unless you cancel the image.
 pub fn Sender.next_datagram<E>(
   edit self,
   now: MonotonicTime,
   edit out: List<u8>,
-  read: fn(u64, Size, edit [u8]) fails E,
-) -> Bool fails E {
+  read: fn(u64, Size, edit [u8]) -> Int fails E,
+) -> Bool fails E | ShortRead {
   if now < @pacer.due { return false }
   at = @choose_image(now) else return false
 
@@ -115,7 +123,12 @@ pub fn Sender.next_datagram<E>(
     }
     :block(block) => {
       offset = image.offset_of(block)
-      wire.encode_block(header, block, edit out, (edit into) => read(image.id, offset, edit into))
+      wire.encode_block(header, block, edit out, (edit into) => {
+        if read(image.id, offset, edit into) != into.size {
+          fail ShortRead { id: image.id, offset }
+        }
+      })
+
       @stats.blocks_sent += 1
       if outgoing.pass > 0 { @stats.blocks_resent += 1 }
       outgoing.note_block_sent()

@@ -10,6 +10,12 @@ const quick = SenderSettings { rate: 1_000_000_000, block_size: 10, max_overlap:
 
 data Unreadable {}
 
+// Each byte of a block is the block's offset.
+fn read_offsets(_id: u64, offset: Size, edit into: [u8]) -> Int {
+  into.fill(u8(offset))
+  into.size
+}
+
 fn sender_of(sizes: [Size]) -> Sender {
   var sender = Sender.new(quick, 5)
   for i, size in sizes { sender.add(u64(i + 1), size) }
@@ -20,7 +26,7 @@ fn sender_of(sizes: [Size]) -> Sender {
 // pass 2, from block 3.
 fn Sender.drain(edit self, after: Duration = 0s) -> Text {
   var out = List<u8>(), sent = List<Text>()
-  while @next_datagram(origin + after, edit out, (_, offset, edit into) => into.fill(u8(offset))) {
+  while @next_datagram(origin + after, edit out, read_offsets) {
     request = wire.decode_request(out) catch _ { panic("the sender's datagrams are valid") }
     id = request.header.image.id
     sent.push(match request.body {
@@ -34,7 +40,7 @@ fn Sender.drain(edit self, after: Duration = 0s) -> Text {
 
 fn Sender.send_one(edit self) {
   var out = List<u8>()
-  _ = @next_datagram(origin, edit out, (_, _, edit into) => into.fill(0))
+  _ = @next_datagram(origin, edit out, read_offsets)
 }
 
 fn Sender.tell(edit self, body: ReplyBody, session: u32 = 5) -> ignorable Outcome? {
@@ -142,7 +148,7 @@ test "an id can be added again only once it's refused or canceled" {
   expect sender.drain(1s) == "1?0@0 1:0 1?1@0"
 }
 
-test "a block that couldn't be read is tried again" {
+test "a block that couldn't be read in full is tried again" {
   var sender = sender_of([10]), out = List<u8>()
   sender.send_one()
   expect sender.next_datagram(
@@ -150,6 +156,11 @@ test "a block that couldn't be read is tried again" {
     edit out,
     (_, _, edit _) => fail Unreadable {},
   ) fails Unreadable {}
+  expect sender.next_datagram(origin, edit out, (_, _, edit _) => 9) fails ShortRead {
+    id: 1,
+    offset: 0,
+  }
+
   expect sender.drain() == "1:0 1?1@0"
 }
 
