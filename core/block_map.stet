@@ -46,6 +46,11 @@ pub fn BlockMap.is_full(self) -> Bool {
 
 // `partial` is none if the image has all of its blocks.
 pub data SavedMap { image: Image, partial: BlockMap? }
+  where partial?.stored.size == image.block_count() or partial is none
+
+pub spec fn SavedMap.records(self, block: Int) -> Bool {
+  if @partial is some(map) { map.stored.has(block) } else { 0 <= block < @image.block_count() }
+}
 
 pub fn encode(image: Image, map: BlockMap) -> List<u8> {
   var out = copy magic.bytes

@@ -12,6 +12,7 @@ pub type Incoming {
   // Whether the map in memory is ahead of the saved one.
   pub readonly has_unsaved: Bool = false,
 }
+  claim if @stage is :receiving(map) { map.stored.size == @image.block_count() }
 
 // An image is `all_saved` once a map with every block is durable, and `complete` once the store has
 // also handed it over.
@@ -19,10 +20,28 @@ type Stage = receiving(BlockMap) | all_saved | complete
 
 pub type Arrival = stored | duplicate | dropped
 
+// Whether the receiver counts a block as stored.
+pub spec fn Incoming.has(self, block: Int) -> Bool {
+  0 <= block < @image.block_count() and match @stage {
+    :receiving(map) => map.stored.has(block)
+    :all_saved | :complete => true
+  }
+}
+
+pub spec fn Incoming.has_every_block(self) -> Bool {
+  every block in 0..@image.block_count() { @has(block) }
+}
+
 // Picks up from the saved map if there is one, and otherwise starts from nothing. A saved map says
 // what the id stands for, so the result's image can differ from `offered`.
 pub fn open<S: Store>(edit store: S, offered: Image, take saved: SavedMap?) -> Incoming
     fails S.Failure {
+  claim if succeeds {
+    every block: Int {
+      if result.has(block) { old saved is some(found) and found.records(block) }
+    }
+  }
+
   if take saved is some(found) {
     SavedMap { image, partial } = take found
     map = take partial else return Incoming { image, stage: :all_saved }
@@ -39,6 +58,12 @@ pub fn open<S: Store>(edit store: S, offered: Image, take saved: SavedMap?) -> I
 pub fn Incoming.write<S: Store>(edit self, edit store: S, block: Size, bytes: [u8]) -> Arrival
     fails S.Failure {
   require block < @image.block_count(), bytes.size == @image.size_of(block)
+  claim @image == old @image
+
+  // No other block is marked, and nor is this one if the write was dropped or failed.
+  claim every other in 0..@image.block_count() {
+    @has(other) == ((old self).has(other) or (other == block and succeeds and result == :stored))
+  }
 
   if edit @stage is :receiving(map) and not map.stored.has(block) {
     if store.write(@image, @image.offset_of(block), bytes) == :busy { return :dropped }
@@ -53,6 +78,11 @@ pub fn Incoming.write<S: Store>(edit self, edit store: S, block: Size, bytes: [u
 // Returns none if no block is missing.
 pub fn Incoming.report(self, from: Size, room: Room) -> Report? {
   require from <= @image.block_count()
+  claim if result is some(report) {
+    every block in report.start..report.end { report.says_stored(block) == @has(block) }
+  } else {
+    @has_every_block()
+  }
 
   :receiving(map) = @stage else return none
   describe(map.stored, from, room)
@@ -61,6 +91,9 @@ pub fn Incoming.report(self, from: Size, room: Room) -> Report? {
 // If this fails, the Incoming has to be thrown away. A failed sync can lose blocks that its map
 // records, and a later sync wouldn't say so.
 pub fn Incoming.save<S: Store>(edit self, edit store: S) fails S.Failure {
+  claim @image == old @image
+  claim every block in 0..@image.block_count() { @has(block) == (old self).has(block) }
+
   :receiving(map) = @stage else return
 
   // The blocks go first, so that a saved map never records one that a power cut could lose.
@@ -75,6 +108,9 @@ pub fn Incoming.is_complete(self) -> Bool { @stage is :complete }
 // Completes the image if it has every block, and returns whether this call did so. A failure means
 // what it does for `save`.
 pub fn Incoming.try_complete<S: Store>(edit self, edit store: S) -> Bool fails S.Failure {
+  claim if succeeds { @is_complete() == (old self).has_every_block() }
+  claim if succeeds { result == (@is_complete() and not (old self).is_complete()) }
+
   if @stage is :receiving(map) and map.is_full() { @save(edit store) }
   if @stage is not :all_saved { return false }
 
