@@ -2,6 +2,8 @@
 
 pub module
 
+must only panic explicitly
+
 import ./image
 import ./core/pacer
 import ./core/receiver

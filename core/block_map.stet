@@ -5,8 +5,6 @@
 //   18 bytes  the image, as on the wire
 //   the rest  if some are missing, a bit for each block, lowest first, and set if it's stored
 //   4 bytes   the CRC-32C of all that came before
-must not panic
-
 import cursor
 import ./bits { Bits }
 import ../image { Image }
@@ -62,6 +60,8 @@ pub fn encode(image: Image, map: BlockMap) -> List<u8> {
 }
 
 pub fn decode(bytes: [u8]) -> SavedMap fails Damaged {
+  claim never panics
+
   var input = cursor.new(wire.unseal(bytes).strip_prefix(magic) else fail Damaged {})
   code = input.u8() catch _ { fail Damaged {} }
   image = wire.read_image(edit input) catch _ { fail Damaged {} }

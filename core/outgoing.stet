@@ -29,6 +29,11 @@ pub type Outgoing {
   has_last_report: Bool = false,
   poll_at: MonotonicTime = MonotonicTime.distant_past(),
 }
+  claim @settled.size == @image.block_count() and @swept <= @next <= @horizon <= @settled.size
+
+  // No waiting block is passed over, and no other block is sent.
+  claim every block in 0..@settled.size { @settled.has(block) or @next <= block < @horizon }
+  claim @next == @horizon or not @settled.has(@next)
 
 pub type Work = poll(Poll) | block(Size)
 
@@ -37,27 +42,33 @@ pub fn Outgoing.new(image: Image) -> Outgoing {
   Outgoing { image, settled: Bits.filled(count, false), horizon: count }
 }
 
+pub fn Outgoing.has_waiting_block(self) -> Bool { @next < @horizon }
+
 // What to send now, if anything.
 pub fn Outgoing.work(self, now: MonotonicTime) -> Work? {
+  claim if result is some(:block(block)) { @has_waiting_block() and block < @image.block_count() }
+
   if @poll_at <= now { return :poll(Poll { pass: @pass, from: @heard }) }
-  if @next < @horizon { :block(@next) } else { none }
+  if @has_waiting_block() { :block(@next) } else { none }
 }
 
 // The earliest time at which there's work.
 pub fn Outgoing.ready_at(self) -> MonotonicTime {
-  if @next < @horizon { MonotonicTime.distant_past() } else { @poll_at }
+  if @has_waiting_block() { MonotonicTime.distant_past() } else { @poll_at }
 }
 
 // If no report has come by `retry_at`, the poll is sent again.
 pub fn Outgoing.note_poll_sent(edit self, retry_at: MonotonicTime) { @poll_at = retry_at }
 
 pub fn Outgoing.note_block_sent(edit self) {
+  require @has_waiting_block()
+
   @settled.set(@next, true)
   @swept = @next + 1
   @heard = max(@heard, @swept)
   @next = @settled.find(false, @swept, @horizon)
 
-  if @next == @horizon and (@has_last_report or @swept == @settled.size) { @begin_pass() }
+  if not @has_waiting_block() and (@has_last_report or @swept == @settled.size) { @begin_pass() }
 }
 
 pub fn Outgoing.hear(edit self, pass: Size, report: Report, retry_at: MonotonicTime) {
@@ -76,10 +87,12 @@ pub fn Outgoing.hear(edit self, pass: Size, report: Report, retry_at: MonotonicT
   @poll_at = if @heard == @settled.size { MonotonicTime.distant_future() } else { retry_at }
 
   // A pass doesn't wait for a report that was lost in the middle. The next one finds those holes.
-  if @next == @horizon and @has_last_report { @begin_pass() }
+  if not @has_waiting_block() and @has_last_report { @begin_pass() }
 }
 
 fn Outgoing.begin_pass(edit self) {
+  require not @has_waiting_block()
+
   @pass += 1
   (@swept, @next, @horizon, @heard) = (0, 0, 0, 0)
   @has_last_report = false

@@ -68,6 +68,7 @@ type OpenImage { incoming: Incoming, used_at: MonotonicTime }
 
 // `poll.from` moves on with each report that's sent.
 type Answer { session: u32, image: Image, poll: Poll, due: MonotonicTime }
+  where poll.from <= image.block_count()
 
 // After a restart, make a new Receiver on the same store. It loads each map when it's needed.
 pub fn Receiver.new(
@@ -105,10 +106,10 @@ pub fn Receiver.receive(edit self, datagram: [u8], now: MonotonicTime) -> Image?
     return none
   }
 
-  if request.body is :block(block, bytes) { @take_block(image.id, block, bytes, now) }
+  if request.body is :block(block, bytes) { @take_block(image, block, bytes, now) }
   has_just_completed = @try_complete(image.id)
 
-  is_complete = @incoming(image.id).is_complete()
+  is_complete = @incoming(image).is_complete()
   if has_just_completed or (is_complete and request.body is :poll(_)) {
     @verdicts.push_back(Reply { session: header.session, body: :complete(image) })
   } else if request.body is :poll(poll) {
@@ -121,7 +122,7 @@ pub fn Receiver.receive(edit self, datagram: [u8], now: MonotonicTime) -> Image?
 // Tells the Receiver of datagrams that reached this machine, but were thrown away because it was
 // busy with the disk, as when a socket's buffer overflows. They'd otherwise look like line loss.
 pub fn Receiver.note_overflow(edit self, datagrams: Size, now: MonotonicTime) {
-  @counts.dropped_for_disk += datagrams
+  @counts.dropped_for_disk.add_capped(datagrams)
   @tally.note_overflow(datagrams, now)
 }
 
@@ -195,9 +196,12 @@ fn Receiver.close_quietest(edit self) fails S.Failure {
   @forget(id)
 }
 
-fn Receiver.take_block(edit self, id: u64, block: Size, bytes: [u8], now: MonotonicTime)
+fn Receiver.take_block(edit self, image: Image, block: Size, bytes: [u8], now: MonotonicTime)
     fails S.Failure {
-  edit open = @images.get(id) else not_open()
+  require block < image.block_count(), bytes.size == image.size_of(block)
+
+  edit open = @images.get(image.id) else not_open()
+  if open.incoming.image != image { not_open() }
   arrival = open.incoming.write(edit @store, block, bytes)
   @tally.note_block(arrival == :dropped, now)
   match arrival {
@@ -211,6 +215,8 @@ fn Receiver.take_block(edit self, id: u64, block: Size, bytes: [u8], now: Monoto
 }
 
 fn Receiver.take_poll(edit self, header: Header, poll: Poll, now: MonotonicTime) {
+  require poll.from <= header.image.block_count()
+
   answer = Answer {
     session: header.session,
     image: header.image,
@@ -234,8 +240,7 @@ fn Receiver.next_report(edit self, now: MonotonicTime) -> Reply? fails S.Failure
 
     // Since the poll, the image may have been closed, or have got its last block.
     if @admit(answer.image, now) is not none { continue }
-    report =
-      @incoming(answer.image.id).report(answer.poll.from, @settings.report_room) else continue
+    report = @incoming(answer.image).report(answer.poll.from, @settings.report_room) else continue
 
     if report.holes is :ranges(_) {
       @counts.range_reports += 1
@@ -275,6 +280,10 @@ fn Receiver.forget(edit self, id: u64) {
   @store.close(open.incoming.image)
 }
 
-fn Receiver.incoming(self, id: u64) -> read Incoming { @images.get(id)?.incoming else not_open() }
+fn Receiver.incoming(self, image: Image) -> read Incoming {
+  open = @images.get(image.id) else not_open()
+  if open.incoming.image != image { not_open() }
+  open.incoming
+}
 
 fn not_open() -> never { panic("an image is opened before it's used") }

@@ -38,14 +38,14 @@ pub fn Tally.note_block(edit self, was_dropped: Bool, now: MonotonicTime) {
 
 // Notes datagrams that got here but were never read. They leave gaps that aren't the line's doing.
 pub fn Tally.note_overflow(edit self, datagrams: Size, now: MonotonicTime) {
-  @overflows += datagrams
+  @overflows.add_capped(datagrams)
   if datagrams > 0 and @session is not none { @count(0, datagrams, now) }
 }
 
 fn Tally.count(edit self, taken: Size, dropped: Size, now: MonotonicTime) {
   if edit @period is some(period) {
-    period.status.taken += taken
-    period.status.dropped += dropped
+    period.status.taken.add_capped(taken)
+    period.status.dropped.add_capped(dropped)
   } else {
     status = Status { first_sequence: @latest, taken, dropped }
     @period = Period { status, due: now + @interval }

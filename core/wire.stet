@@ -19,8 +19,6 @@
 //   7 status    first sequence (8), blocks taken (8), blocks dropped (8)
 //
 // Every datagram about an image describes it in full, so none depends on another having arrived.
-must not panic
-
 import crc
 import cursor { Cursor }
 import ../image { BlockSize, Image }
@@ -102,6 +100,8 @@ pub fn encode_poll(header: Header, poll: Poll, edit out: List<u8>) {
 }
 
 pub fn decode_request(datagram: [u8]) -> Request fails Damaged {
+  claim never panics
+
   // A block that's accepted exactly fills its own place in the image.
   claim if succeeds and result.body is :block(block, bytes) {
     block < result.header.image.block_count() and bytes.size == result.header.image.size_of(block)
@@ -162,6 +162,7 @@ pub fn encode_reply(reply: Reply, edit out: List<u8>) {
 }
 
 pub fn decode_reply(datagram: [u8]) -> Reply fails Damaged {
+  claim never panics
   claim if succeeds and result.body is :report(image, _, report) {
     report.end <= image.block_count()
   }
