@@ -8,7 +8,11 @@ pub type BlockSize = Int where 1 <= it <= 65_535
 // The id is the caller's name for the contents, so two different images must never share one.
 pub data Image { id: u64, size: Size, block_size: BlockSize }
 
-pub fn Image.block_count(self) -> Size { @size.ceil_div(@block_size) }
+pub fn Image.block_count(self) -> Size {
+  claim (result - 1) * @block_size < @size <= result * @block_size
+
+  @size.ceil_div(@block_size)
+}
 
 // Where a block goes in the image.
 pub fn Image.offset_of(self, block: Size) -> Size {

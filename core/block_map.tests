@@ -54,4 +54,10 @@ test "a saved map of the wrong shape is refused, though its checksum is right" {
     wire.seal(edit changed)
     expect decode(changed) fails Damaged {}
   }
+
+  for size in 0..bytes.size - 4 {
+    var short = copy bytes[..size]
+    wire.seal(edit short)
+    expect decode(short) fails Damaged {}
+  }
 }

@@ -32,6 +32,8 @@ pub spec fn Incoming.has_every_block(self) -> Bool {
   every block in 0..@image.block_count() { @has(block) }
 }
 
+pub spec fn Incoming.is_all_saved(self) -> Bool { @stage is :all_saved }
+
 // Picks up from the saved map if there is one, and otherwise starts from nothing. A saved map says
 // what the id stands for, so the result's image can differ from `offered`.
 pub fn open<S: Store>(edit store: S, offered: Image, take saved: SavedMap?) -> Incoming
@@ -59,6 +61,7 @@ pub fn Incoming.write<S: Store>(edit self, edit store: S, block: Size, bytes: [u
     fails S.Failure {
   require block < @image.block_count(), bytes.size == @image.size_of(block)
   claim @image == old @image
+  claim if succeeds { (result == :duplicate) == (old self).has(block) }
 
   // No other block is marked, and nor is this one if the write was dropped or failed.
   claim every other in 0..@image.block_count() {
@@ -93,6 +96,7 @@ pub fn Incoming.report(self, from: Size, room: Room) -> Report? {
 pub fn Incoming.save<S: Store>(edit self, edit store: S) fails S.Failure {
   claim @image == old @image
   claim every block in 0..@image.block_count() { @has(block) == (old self).has(block) }
+  claim if succeeds and old @stage is :receiving(_) { @is_all_saved() == @has_every_block() }
 
   :receiving(map) = @stage else return
 

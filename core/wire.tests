@@ -126,6 +126,7 @@ test "a request that makes no sense is refused, though its checksum is right" {
   expect decode_request(resealed(block, (edit out) => out.push(0))) fails Damaged {}
   expect decode_request(resealed(block, (edit out) => { out[31] = 3 })) fails Damaged {}
   expect decode_request(resealed(block, (edit out) => { out[29] = 0 })) fails Damaged {}
+  expect decode_request(resealed(block, (edit out) => { out[12] = 0xff })) fails Damaged {}
   expect decode_reply(block) fails Damaged {}
 
   var poll = List<u8>()
