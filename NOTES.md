@@ -1,7 +1,9 @@
 # Notes
 
 ## Open questions
-None so far.
+- Is the link reserved for these transfers? SPEC.md separates line loss from a slow disk, so I took loss to be noise. On a shared link, this sender would crowd others out.
+- SPEC.md doesn't say how an image is named. It has a 64-bit id that the caller chooses, and no file name crosses the link. An id that's used again for other contents of the same size can't be detected.
+- I took "stored" to mean durable, and a block's "final place" to be its offset in the file. The file is only renamed from `ID.part` to `ID.image` when it's complete.
 
 ## Rules that must always hold
 1. An image is called complete only when every block of it is stored, and would survive a power cut.
@@ -11,3 +13,16 @@ None so far.
 5. Every image gets there in the end, whatever is lost and whichever side restarts.
 6. The sender never goes faster than the rate that I set.
 7. Loss on the line doesn't slow the transfer down. A slow receiving disk does.
+
+## Other rules
+- Rule 1 comes before rule 3. If a saved map is damaged, or its `.part` file is gone or has the wrong size, the image starts again.
+- A sender that restarts doesn't wait to be told what's stored, so it repeats about one round trip's worth of blocks.
+- The rate counts each datagram's own bytes, and not the network's headers. A caller who is late may catch up by `burst`, which is 1 ms by default.
+- Disk drops cut the rate by at most half in each round trip, and never below 1/256 of the setting. It climbs back when they stop.
+- Older images go first, but images can finish in any order.
+- The sender never gives up on a silent receiver. It polls until the image is canceled.
+- The receiver may announce the same complete image again, as after a restart.
+- A receiver refuses an image that has more than `max_blocks` blocks, or whose id it knows with another size or block size. So don't change `block_size` while an image is partly sent.
+- A complete image's `.map` file stays as a receipt. Remove it to have the image fetched again.
+- If a sync failed or was interrupted, `FolderStore` copies the `.part` file before it resumes. That takes time, and as much space again.
+- `FolderStore` relies on a power cut not damaging the bytes next to those being written, and on being its folder's only user. It takes no lock.
