@@ -77,7 +77,7 @@ bench/main.stet simulates 10 Gbit/s with a round trip of 200 ms and 1% loss, and
 A save writes an image's whole map, which is 15 MB for a terabyte in blocks of 8,192 bytes. For images of that size, raise `save_interval`.
 
 ## What's proved
-- **Completion.** The receiver's record of an image becomes complete exactly when it has every block. With a `FolderStore`, a block is counted only once it has been written at its own offset, a stored block is never written over, and a map is saved only after a sync has succeeded.
+- **Completion.** The receiver's record of an image becomes complete exactly when it has every block. With a `FolderStore`, a block is counted only once it has been written at its own offset, a stored block is never written over, and a map is saved only after a sync has succeeded. That those calls go to the right file is only tested.
 - **Reports.** A report says that a block is stored exactly when the receiver's map does, and says nothing of blocks past the point where it was cut short. Applying it changes the sender's map for no other block. That its bytes read back as the same report is only tested.
 - **Restarts.** An image that's reopened counts no block that its saved map lacks. That it keeps every block that the map has, and so never asks for one again, is only tested.
 - **Passes.** A pass goes past no block that's waiting to be sent.

@@ -32,6 +32,8 @@ pub fn Bits.fill(edit self, from: Size, to: Size, value: Bool) {
   var at = from
   while at < to {
     invariant from <= at <= to and @size == old @size
+
+    // The bits in from..at are done, and the others are untouched.
     invariant every j in 0..@size {
       @has(j) == if from <= j < at { value } else { (old self).has(j) }
     }

@@ -74,6 +74,8 @@ fn list_holes(stored: Bits, start: Size, room: Room) -> (List<Hole>, Size, Size)
   var holes = List<Hole>(), at = start, size: Size = 0
   loop {
     invariant start <= at <= stored.size and are_in_order(holes, start, at)
+
+    // The list is complete up to `at`, so it can be cut short there.
     invariant every block in start..at { stored.has(block) != is_in_a_hole(holes, block) }
 
     from = stored.find(false, at, stored.size)

@@ -26,7 +26,11 @@ pub type Throttle {
 
 fn floor_of(limit: Rate) -> Rate { limit.ceil_div(floor_divisor) }
 
-pub fn Throttle.new(limit: Rate) -> Throttle { Throttle { limit, rate: limit } }
+pub fn Throttle.new(limit: Rate) -> Throttle {
+  claim result.limit == limit and result.rate == limit
+
+  Throttle { limit, rate: limit }
+}
 
 // `next_sequence` is the number of the next datagram that the sender will send.
 pub fn Throttle.hear(edit self, status: Status, next_sequence: Size) {
