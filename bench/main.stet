@@ -1,8 +1,9 @@
 // Times the package on a night's worth of made-up images, over a 10 Gbit/s link with a round trip
-// of 200 ms. Each block is stamped with its place and checked on arrival, and none is kept.
+// of 200 ms.
 import cli
-import longhaul { BlockSize, Image, Receiver, Sender, SenderSettings, Store, Written }
+import longhaul { BlockSize, Receiver, Sender, SenderSettings }
 import simulation { Chance, LineSettings, Simulation, SlowDisk }
+import ./made_up { CheckingStore, read_stamp }
 
 // Sends made-up images across a simulated link, and says how long it took.
 data Options {
@@ -19,47 +20,12 @@ type Count = Int where 1 <= it <= 1_000_000_000
 
 const rate = 10_000_000_000
 
-fn stamp(id: u64, offset: Size) -> [u8; 8] { (id <<% 56 ^ u64(offset)).le_bytes() }
-
-fn read_stamp(id: u64, offset: Size, edit into: [u8]) -> Int {
-  size = min(8, into.size)
-  into[..size].copy_from(stamp(id, offset)[..size])
-  into.size
-}
-
-// If each offset is written once, an image's offsets have a known sum.
-type CheckingStore { offset_sums: Map<u64, i128> = Map(), maps: Map<u64, List<u8>> = Map() }
-
-CheckingStore is Store {
-  fn write(edit self, image: Image, offset: Size, bytes: [u8]) -> Written {
-    if not stamp(image.id, offset).starts_with(bytes.first_items(8)) {
-      panic("a block is out of place")
-    }
-
-    @offset_sums.get_or_insert(image.id, 0) += offset + 1
-    :stored
-  }
-
-  fn finish(edit self, image: Image) {
-    count = i128(image.block_count())
-    expected = count * (count - 1) / 2 * image.block_size + count
-    if @offset_sums.get(image.id) != expected { panic("a block is missing or repeated") }
-  }
-
-  fn load_map(edit self, id: u64) -> List<u8>? { @maps.get(id) }
-  fn save_map(edit self, image: Image, map: [u8]) { @maps[image.id] = copy map }
-  fn create(edit self, _image: Image) {}
-  fn resume(edit self, _image: Image) -> Bool { true }
-  fn sync(edit self, _image: Image) {}
-  fn close(edit self, _image: Image) {}
-}
-
 fn main() -> u8 {
   options = cli.read<Options>("bench") catch e { return cli.report(e) }
 
   var sender = Sender.new(SenderSettings { rate, block_size: options.block_size }, 1)
   for id in 0..options.images { sender.add(u64(id), options.megabytes * 1_000_000) }
-  receiver = Receiver.new(SlowDisk.new(CheckingStore {}, options.disk * 1_000_000))
+  receiver = Receiver.new(SlowDisk.new(CheckingStore.new(), options.disk * 1_000_000))
   var run = Simulation.new(sender, receiver, LineSettings { loss: options.loss })
 
   start = Clock.monotonic()

@@ -15,3 +15,9 @@ grep -Eq '4882816 stored, [0-9]+ lost, 0 dropped, 0 duplicates' "$work/log"
 "$work/bench" --images 1 --megabytes 20000 --disk 3000 --loss 0.1 > "$work/log"
 cat "$work/log"
 grep -Eq ' 2\.[7-9][0-9] Gbit/s of images' "$work/log"
+
+# A seed repeats a run exactly, so a whole night with a restart always ends the same way.
+stet build bench/night.stet -o "$work/night"
+"$work/night" fast-store > "$work/log"
+"$work/night" slow-disk --whole >> "$work/log"
+diff test/night.expected "$work/log"
