@@ -200,3 +200,167 @@ test "every image arrives intact, whatever goes wrong on the way" (
   delivered += run_until(edit run, run.elapsed + 2m)
   expect delivered.sorted() == List.filled_by(sizes.size, id => u64(id))
 }
+
+// The plain line, which keeps each datagram in a list of its own.
+type PlainLine { settings: LineSettings, rng: random.Rng, in_flight: List<PlainFlight> = [] }
+type PlainFlight { arrives_at: MonotonicTime, datagram: List<u8> }
+
+fn PlainLine.new(settings: LineSettings, seed: Int) -> PlainLine {
+  PlainLine { settings, rng: random.new(seed) }
+}
+
+fn PlainLine.send(edit self, datagram: [u8], now: MonotonicTime) {
+  if @rng.chance(@settings.loss) { return }
+  if @rng.chance(@settings.repetition) { @launch(copy datagram, now) }
+  @launch(copy datagram, now)
+}
+
+fn PlainLine.launch(edit self, take datagram: List<u8>, now: MonotonicTime) {
+  if not datagram.is_empty() and @rng.chance(@settings.damage) {
+    bit = @rng.below(8 * datagram.size)
+    datagram[bit / 8] ^= u8(1) << (bit % 8)
+  }
+
+  arrives_at = now + @settings.delay + @rng.below(@settings.jitter.micros() + 1) * 1us
+  at = @in_flight.partition_point(flight => flight.arrives_at <= arrives_at)
+  @in_flight.insert(at, PlainFlight { arrives_at, datagram })
+}
+
+fn PlainLine.next_arrival(self) -> MonotonicTime? { @in_flight.first()?.arrives_at }
+
+fn PlainLine.receive(edit self, now: MonotonicTime) -> List<u8>? {
+  if now < try @next_arrival() { return none }
+  @in_flight.remove(0).datagram
+}
+
+// The plain simulation, which asks both sides for everything at every step, through their public
+// methods. It takes its sides and its time from `run`, and leaves that one's lines unused.
+unique type PlainRun<S: Store> { run: Simulation<S>, forward: PlainLine, back: PlainLine }
+
+fn PlainRun.of(take run: Simulation<S>, seed: Int) -> PlainRun<S> {
+  line = run.forward.settings
+  PlainRun { run, forward: PlainLine.new(line, seed), back: PlainLine.new(line, ~seed) }
+}
+
+fn PlainRun.next_event(edit self, until: Duration) -> Event? {
+  var out = List<u8>()
+  while not @run.sender.is_idle() and @run.elapsed < until {
+    now = origin + @run.elapsed
+    @run.receiver.store.now = now
+
+    while @forward.receive(now) is some(datagram) {
+      if @run.receiver.receive(datagram, now) is some(image) { return :completed(image) }
+    }
+
+    while @run.receiver.next_datagram(now, edit out) { @back.send(out, now) }
+
+    while @back.receive(now) is some(datagram) {
+      if @run.sender.receive(datagram, now) is some(outcome) { return :ended(outcome) }
+    }
+
+    while @run.sender.next_datagram(now, edit out, read_image) { @forward.send(out, now) }
+
+    wakes = [
+      @run.sender.wake_at(),
+      @run.receiver.wake_at(),
+      @forward.next_arrival(),
+      @back.next_arrival(),
+    ]
+
+    wake = wakes.filter_map(time => time).min() else origin + until
+    @run.elapsed = max(@run.elapsed, min(wake - origin, until))
+  }
+
+  none
+}
+
+// Every event has to come at the same time in both, with the same counts.
+fn expect_same_until<S: Store>(edit run: Simulation<S>, edit plain: PlainRun<S>, until: Duration) {
+  loop {
+    event = run.next_event(until, read_image)
+    expect event == plain.next_event(until) and run.elapsed == plain.run.elapsed
+    expect run.sender.stats == plain.run.sender.stats
+    expect run.receiver.stats() == plain.run.receiver.stats()
+    if event is none { return }
+  }
+}
+
+type Weather = clean | lossy | rough | instant
+
+table line_in(weather: Weather) -> LineSettings {
+  :clean   => LineSettings { delay: 20ms }
+  :lossy   => LineSettings { delay: 30ms, loss: 0.05 }
+  :rough   => LineSettings { delay: 5ms, jitter: 4ms, loss: 0.1, repetition: 0.1, damage: 0.1 }
+  :instant => LineSettings { delay: 0s, loss: 0.05 }
+}
+
+type DatagramSize = Int where 0 <= it <= 5000
+type LineStep = send(DatagramSize) | wait(Few) | change(Weather)
+type LineSteps = List<LineStep> where it.size <= 100
+
+test "a line agrees with the plain one" (weather: Weather, steps: LineSteps, seed: u16) {
+  var line = Line.new(line_in(weather), seed), plain = PlainLine.new(line_in(weather), seed)
+  var now = origin
+  for i, step in steps + [:wait(4), :wait(4), :wait(4)] {
+    match step {
+      :send(size) => {
+        datagram = List.filled(size, u8(i))
+        line.send(datagram, now)
+        plain.send(datagram, now)
+      }
+      :wait(time) => {
+        now += time * 3ms
+        while plain.receive(now) is some(datagram) { expect line.receive(now) == datagram }
+        expect line.receive(now) is none
+      }
+      :change(next) => (line.settings, plain.settings) = (line_in(next), line_in(next))
+    }
+
+    expect line.next_arrival() == plain.next_arrival()
+  }
+}
+
+type Change = restart | weather(Weather) | slow_disk | take_datagram
+type Changes = List<(Pause, Change)> where it.size <= 4
+
+test "a simulation agrees with the plain one" (
+  sizes: ImageSizes,
+  weather: Weather,
+  changes: Changes,
+  block: Few,
+  overlap: Few,
+  open: Few,
+  seed: u16,
+) {
+  sending = SenderSettings {
+    rate: 800_000,
+    round_trip: 50ms,
+    block_size: 2 * block,
+    max_overlap: overlap,
+  }
+
+  receiving = ReceiverSettings { save_interval: 30ms, max_open_images: open }
+  images = sizes.map(size => Size(size))
+  var run = start(images, line_in(weather), fast_disk, sending, receiving, seed)
+  var plain =
+    PlainRun.of(start(images, line_in(weather), fast_disk, sending, receiving, seed), seed)
+
+  for (pause, change) in changes {
+    expect_same_until(edit run, edit plain, run.elapsed + pause * 100us)
+    match change {
+      :restart => {
+        restart_receiver(edit run, receiving)
+        restart_receiver(edit plain.run, receiving)
+      }
+      :weather(next) =>
+        (run.forward.settings, plain.forward.settings) = (line_in(next), line_in(next))
+      :slow_disk => (run.receiver.store.rate, plain.run.receiver.store.rate) = (20_000, 20_000)
+      :take_datagram =>
+        expect run.forward.receive(origin + 1h) == plain.forward.receive(origin + 1h)
+    }
+  }
+
+  expect_same_until(edit run, edit plain, 1m)
+  expect run.sender.is_idle()
+  expect run.receiver.store.inner.finished == plain.run.receiver.store.inner.finished
+}
