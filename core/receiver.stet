@@ -53,7 +53,12 @@ pub data ReceiverStats {
 pub unique type Receiver<S: Store> {
   pub store: S,
   settings: ReceiverSettings,
-  images: Map<u64, OpenImage> = Map(),
+
+  // The open images, where each id is among them, and where the last one that was used may be.
+  images: List<OpenImage> = [],
+  positions: Map<u64, Size> = Map(),
+  recent: Size = 0,
+
   tally: Tally,
   counts: ReceiverStats = ReceiverStats {},
   save_at: MonotonicTime? = none,
@@ -65,6 +70,9 @@ pub unique type Receiver<S: Store> {
 }
 
 type OpenImage { incoming: Incoming, used_at: MonotonicTime }
+
+// The number is a position in `images`.
+type Admission = open(Size) | refused(Refusal)
 
 // `poll.from` moves on with each report that's sent.
 type Answer { session: u32, image: Image, poll: Poll, due: MonotonicTime }
@@ -98,18 +106,21 @@ pub fn Receiver.receive(edit self, datagram: [u8], now: MonotonicTime) -> Image?
   @tally.note_arrival(header.session, header.sequence)
 
   // A refusal only answers a poll, or there'd be one for each block of the first pass.
-  if @admit(image, now) is some(reason) {
-    if request.body is :poll(_) {
-      @verdicts.push_back(Reply { session: header.session, body: :refused(image, reason) })
-    }
+  at = match @admit(image, now) {
+    :open(position) => position
+    :refused(reason) => {
+      if request.body is :poll(_) {
+        @verdicts.push_back(Reply { session: header.session, body: :refused(image, reason) })
+      }
 
-    return none
+      return none
+    }
   }
 
-  if request.body is :block(block, bytes) { @take_block(image, block, bytes, now) }
-  has_just_completed = @try_complete(image.id)
+  if request.body is :block(block, bytes) { @take_block(at, image, block, bytes, now) }
+  has_just_completed = @try_complete(at)
 
-  is_complete = @incoming(image).is_complete()
+  is_complete = @incoming(at, image).is_complete()
   if has_just_completed or (is_complete and request.body is :poll(_)) {
     @verdicts.push_back(Reply { session: header.session, body: :complete(image) })
   } else if request.body is :poll(poll) {
@@ -159,25 +170,36 @@ pub fn Receiver.next_datagram(edit self, now: MonotonicTime, edit out: List<u8>)
 
 // Makes every stored block durable, and records it in a saved map.
 pub fn Receiver.save(edit self) fails S.Failure {
-  for id in @images.keys() { @save_image(id) }
+  for at in 0..@images.size { @save_image(at) }
   @save_at = none
 }
 
 // Opens the image if need be, or says why it can't be taken.
-fn Receiver.admit(edit self, image: Image, now: MonotonicTime) -> Refusal? fails S.Failure {
-  if edit @images.get(image.id) is some(open) {
+inline fn Receiver.admit(edit self, image: Image, now: MonotonicTime) -> Admission fails S.Failure {
+  if edit @images.get(@recent) is some(open) and open.incoming.image == image {
     open.used_at = now
-    return if open.incoming.image == image { none } else { :id_in_use }
+    return :open(@recent)
   }
 
-  if image.block_count() > @settings.max_blocks { return :too_many_blocks }
-  if @images.size >= @settings.max_open_images { @close_quietest() }
+  @admit_another(image, now)
+}
 
-  saved = @load_map(image.id)
-  opened = incoming.open(edit @store, image, saved)
-  is_same = opened.image == image
-  @images[image.id] = OpenImage { incoming: opened, used_at: now }
-  if is_same { none } else { :id_in_use }
+fn Receiver.admit_another(edit self, image: Image, now: MonotonicTime) -> Admission
+    fails S.Failure {
+  if not @positions.has(image.id) {
+    if image.block_count() > @settings.max_blocks { return :refused(:too_many_blocks) }
+    if @images.size >= @settings.max_open_images { @close_quietest() }
+
+    saved = @load_map(image.id)
+    opened = incoming.open(edit @store, image, saved)
+    @positions[image.id] = @images.size
+    @images.push(OpenImage { incoming: opened, used_at: now })
+  }
+
+  @recent = @positions.get(image.id) else not_open()
+  edit open = @images.get(@recent) else not_open()
+  open.used_at = now
+  if open.incoming.image == image { :open(@recent) } else { :refused(:id_in_use) }
 }
 
 // A damaged map vouches for nothing, so its image starts again.
@@ -190,17 +212,22 @@ fn Receiver.load_map(edit self, id: u64) -> SavedMap? fails S.Failure {
 }
 
 fn Receiver.close_quietest(edit self) fails S.Failure {
-  entries = @images.map((id, open) => (open.used_at, id))
-  (_, id) = entries.min() else return
-  @save_image(id)
-  @forget(id)
+  at = @images.find_min_by(open => (open.used_at, open.incoming.image.id)) else return
+  @save_image(at)
+  @forget(at)
 }
 
-fn Receiver.take_block(edit self, image: Image, block: Size, bytes: [u8], now: MonotonicTime)
-    fails S.Failure {
+inline fn Receiver.take_block(
+  edit self,
+  at: Size,
+  image: Image,
+  block: Size,
+  bytes: [u8],
+  now: MonotonicTime,
+) fails S.Failure {
   require block < image.block_count(), bytes.size == image.size_of(block)
 
-  edit open = @images.get(image.id) else not_open()
+  edit open = @images.get(at) else not_open()
   if open.incoming.image != image { not_open() }
   arrival = open.incoming.write(edit @store, block, bytes)
   @tally.note_block(arrival == :dropped, now)
@@ -239,8 +266,9 @@ fn Receiver.next_report(edit self, now: MonotonicTime) -> Reply? fails S.Failure
     var answer = @answers.remove(0)
 
     // Since the poll, the image may have been closed, or have got its last block.
-    if @admit(answer.image, now) is not none { continue }
-    report = @incoming(answer.image).report(answer.poll.from, @settings.report_room) else continue
+    :open(at) = @admit(answer.image, now) else continue
+    report =
+      @incoming(at, answer.image).report(answer.poll.from, @settings.report_room) else continue
 
     if report.holes is :ranges(_) {
       @counts.range_reports += 1
@@ -258,30 +286,33 @@ fn Receiver.next_report(edit self, now: MonotonicTime) -> Reply? fails S.Failure
 
 // After a failure here or in `try_complete`, the map in memory can't be trusted, so the image is
 // picked up again from its saved one.
-fn Receiver.save_image(edit self, id: u64) fails S.Failure {
-  edit open = @images.get(id) else not_open()
+fn Receiver.save_image(edit self, at: Size) fails S.Failure {
+  edit open = @images.get(at) else not_open()
   if not open.incoming.has_unsaved { return }
   open.incoming.save(edit @store) catch e {
-    @forget(id)
+    @forget(at)
     fail e
   }
 }
 
-fn Receiver.try_complete(edit self, id: u64) -> Bool fails S.Failure {
-  edit open = @images.get(id) else not_open()
+inline fn Receiver.try_complete(edit self, at: Size) -> Bool fails S.Failure {
+  edit open = @images.get(at) else not_open()
   open.incoming.try_complete(edit @store) catch e {
-    @forget(id)
+    @forget(at)
     fail e
   }
 }
 
-fn Receiver.forget(edit self, id: u64) {
-  open = @images.swap_remove(id) else not_open()
+fn Receiver.forget(edit self, at: Size) {
+  if at >= @images.size { not_open() }
+  open = @images.swap_remove(at)
+  _ = @positions.swap_remove(open.incoming.image.id)
+  if @images.get(at) is some(moved) { @positions[moved.incoming.image.id] = at }
   @store.close(open.incoming.image)
 }
 
-fn Receiver.incoming(self, image: Image) -> read Incoming {
-  open = @images.get(image.id) else not_open()
+fn Receiver.incoming(self, at: Size, image: Image) -> read Incoming {
+  open = @images.get(at) else not_open()
   if open.incoming.image != image { not_open() }
   open.incoming
 }

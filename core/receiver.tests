@@ -248,3 +248,23 @@ test "an image that's closed to make room loses nothing" {
   expect bench.wait() == "1?1 lacks [1, 2, 3]; 2?1 lacks [0, 2, 3]"
   expect bench.receiver.store.inner.open_count() == 1
 }
+
+type Id = Int where 1 <= it <= 5
+type Block = Int where 0 <= it < 3
+
+test "blocks reach their own images, however those are opened and closed" (
+  arrivals: List<(Id, Block)>,
+  most_open: Id,
+) {
+  var bench = Bench.new(ReceiverSettings { max_open_images: most_open })
+  for (id, block) in arrivals {
+    bench.send(Image { ..small, id: u64(id) }, [block])
+    bench.wait(1ms)
+    expect bench.receiver.store.inner.open_count() <= most_open
+  }
+
+  for id in 1..=5 {
+    missing = [0, 1, 2, 3].filter(block => not arrivals.any(((a, b)) => a == id and b == block))
+    expect bench.ask(Image { ..small, id: u64(id) }) == "{id}?1 lacks {missing}"
+  }
+}

@@ -59,6 +59,10 @@ pub unique type Sender {
   active: List<Outgoing> = [],  // Oldest first.
   ids: Set<u64> = Set(),        // Those in `waiting` and `active`.
   pub readonly stats: SenderStats = SenderStats {},
+
+  // The position of the image that was chosen last. No older one has work before `chosen_until`.
+  chosen: Size = 0,
+  chosen_until: MonotonicTime = MonotonicTime.distant_past(),
 }
 
 // Give each run of a sender a new `session`, such as a random number, so that it isn't misled by
@@ -79,6 +83,7 @@ pub fn Sender.cancel(edit self, id: u64) {
   _ = @ids.swap_remove(id)
   if @active.find_where(outgoing => outgoing.image.id == id) is some(at) {
     @active.remove(at)
+    @chosen_until = MonotonicTime.distant_past()
   } else {
     @waiting.retain(image => image.id != id)
   }
@@ -93,7 +98,7 @@ pub fn Sender.rate(self) -> Rate { @throttle.rate }
 // When to call `next_datagram`, unless a reply comes first. It may be in the past, and is none if
 // the sender is idle.
 pub fn Sender.wake_at(self) -> MonotonicTime? {
-  if @can_start_image() { return @pacer.due }
+  if @active.get(@chosen)?.has_waiting_block() == true or @can_start_image() { return @pacer.due }
   first = try @active.min_by(outgoing => outgoing.ready_at())
   max(@pacer.due, first.ready_at())
 }
@@ -142,11 +147,26 @@ pub fn Sender.next_datagram<E>(
 
 // Older images go first, so that their holes don't wait behind a new image's first pass. The next
 // image starts as soon as the link would otherwise be idle.
-fn Sender.choose_image(edit self, now: MonotonicTime) -> Size? {
-  if @active.find_where(outgoing => outgoing.ready_at() <= now) is some(at) { return at }
+inline fn Sender.choose_image(edit self, now: MonotonicTime) -> Size? {
+  if now < @chosen_until and @active.get(@chosen)?.has_waiting_block() == true { return @chosen }
+  @search_for_image(now)
+}
+
+fn Sender.search_for_image(edit self, now: MonotonicTime) -> Size? {
+  var until = MonotonicTime.distant_future()
+  for at, outgoing in @active {
+    if outgoing.ready_at() <= now {
+      (@chosen, @chosen_until) = (at, until)
+      return at
+    }
+
+    until = min(until, outgoing.ready_at())
+  }
+
   if not @can_start_image() { return none }
   @active.push(Outgoing.new(try @waiting.pop_front()))
-  @active.size - 1
+  (@chosen, @chosen_until) = (@active.size - 1, until)
+  @chosen
 }
 
 fn Sender.can_start_image(self) -> Bool {
@@ -172,6 +192,7 @@ pub fn Sender.receive(edit self, datagram: [u8], now: MonotonicTime) -> Outcome?
     :report(image, pass, report) => {
       at = try @position_of(image)
       @active[at].hear(pass, report, retry_time(@settings, now))
+      @chosen_until = MonotonicTime.distant_past()
     }
     :complete(image) => if @end_transfer(image) { return :delivered(image) }
     :refused(image, reason) => if @end_transfer(image) { return :refused(image, reason) }

@@ -173,3 +173,46 @@ test "a status with drops stretches the gap between datagrams" {
   expect sender.rate() == 4000 and sender.drain(50ms) == ""
   expect sender.drain(51ms) == "1:0" and sender.wake_at() == origin + 251ms
 }
+
+// The plain choice, which looks at every image each time.
+fn Sender.plain_choice(self, now: MonotonicTime) -> u64? {
+  if @active.first_where(outgoing => outgoing.ready_at() <= now) is some(outgoing) {
+    return outgoing.image.id
+  }
+
+  if @can_start_image() { @waiting.first()?.id } else { none }
+}
+
+fn Sender.plain_wake_at(self) -> MonotonicTime? {
+  if @can_start_image() { return @pacer.due }
+  max(@pacer.due, try @active.map(outgoing => outgoing.ready_at()).min())
+}
+
+type Small = Int where 0 <= it <= 5
+type Step = send(Small) | wait(Small) | hear(Small, Small) | cancel(Small)
+
+test "remembering the last image chosen changes no choice" (steps: List<Step>) {
+  var sender = Sender.new(SenderSettings { ..quick, max_overlap: 4 }, 5)
+  for id in 0..6 { sender.add(u64(id), 58) }
+
+  var now = origin, out = List<u8>()
+  for step in steps {
+    match step {
+      :send(count) => for _ in 0..=2 * count {
+        expected = sender.plain_choice(now)
+        is_sent = sender.next_datagram(now, edit out, read_offsets)
+        expect expected == if is_sent { wire.decode_request(out).header.image.id } else { none }
+        expect sender.wake_at() == sender.plain_wake_at()
+      }
+      :wait(time) => now += time * 100ms
+      :hear(at, missing) => if sender.active.get(at) is some(outgoing) {
+        var stored = Bits.filled(6, true)
+        stored.set(missing, false)
+        sender.tell(:report(outgoing.image, outgoing.pass, describe(stored, 0, 100)))
+      }
+      :cancel(id) => sender.cancel(u64(id))
+    }
+
+    expect sender.wake_at() == sender.plain_wake_at()
+  }
+}
