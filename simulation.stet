@@ -5,6 +5,8 @@ pub module
 
 import random
 import ./core/pacer { Pacer }
+import ./core/sender { next_due, send }
+import ./core/spool { Slot, Spool }
 import ./image { Image }
 import ./longhaul { Outcome, Rate, Receiver, Sender, ShortRead }
 import ./store { Store, Written }
@@ -28,46 +30,74 @@ pub type Line {
   pub settings: LineSettings,
   rng: random.Rng,
   in_flight: Deque<Flight> = Deque(),  // In order of arrival.
+  spool: Spool = Spool.new(),
   pub readonly bytes_sent: Size = 0,
   pub readonly datagrams_lost: Size = 0,
 }
 
-type Flight { arrives_at: MonotonicTime, datagram: List<u8> }
+type Flight { arrives_at: MonotonicTime, slot: Slot }
 
 pub fn Line.new(settings: LineSettings, seed: Int) -> Line {
   Line { settings, rng: random.new(seed) }
 }
 
 pub fn Line.send(edit self, datagram: [u8], now: MonotonicTime) {
-  @bytes_sent += datagram.size
+  @spool.write_draft(datagram.size, (edit into) => into.copy_from(datagram))
+  @send_draft(datagram.size, now)
+}
+
+inline fn Line.send_draft(edit self, size: Size, now: MonotonicTime) {
+  @bytes_sent += size
   if @rng.chance(@settings.loss) {
     @datagrams_lost += 1
     return
   }
 
-  if @rng.chance(@settings.repetition) { @launch(copy datagram, now) }
-  @launch(copy datagram, now)
+  if @rng.chance(@settings.repetition) { @launch_copy(size, now) }
+  @launch(size, now)
 }
 
-fn Line.launch(edit self, take datagram: List<u8>, now: MonotonicTime) {
-  if not datagram.is_empty() and @rng.chance(@settings.damage) {
-    bit = @rng.below(8 * datagram.size)
-    datagram[bit / 8] ^= u8(1) << (bit % 8)
+fn Line.launch_copy(edit self, size: Size, now: MonotonicTime) {
+  datagram = copy @spool.draft()
+  @launch(size, now)
+  @spool.write_draft(size, (edit into) => into.copy_from(datagram))
+}
+
+inline fn Line.launch(edit self, size: Size, now: MonotonicTime) {
+  if size > 0 and @rng.chance(@settings.damage) {
+    bit = @rng.below(8 * size)
+    @spool.draft()[bit / 8] ^= u8(1) << (bit % 8)
   }
 
   arrives_at = now + @settings.delay + @rng.below(@settings.jitter.micros() + 1) * 1us
+  flight = Flight { arrives_at, slot: @spool.keep() }
+  if @in_flight.last() is some(last) and last.arrives_at > arrives_at {
+    @overtake(flight)
+  } else {
+    @in_flight.push_back(flight)
+  }
+}
+
+fn Line.overtake(edit self, flight: Flight) {
   var at = @in_flight.size
-  while at > 0 and @in_flight[at - 1].arrives_at > arrives_at { at -= 1 }
-  @in_flight.insert(at, Flight { arrives_at, datagram })
+  while at > 0 and @in_flight[at - 1].arrives_at > flight.arrives_at { at -= 1 }
+  @in_flight.insert(at, flight)
 }
 
 pub fn Line.next_arrival(self) -> MonotonicTime? { @in_flight.first()?.arrives_at }
 
 // Returns a datagram that has arrived by `now`, if there is one.
 pub fn Line.receive(edit self, now: MonotonicTime) -> List<u8>? {
+  slot = try @land(now)
+  copy @spool.datagram(slot)
+}
+
+// The datagram can be read until the next one is sent.
+inline fn Line.land(edit self, now: MonotonicTime) -> Slot? {
   if now < try @next_arrival() { return none }
   flight = try @in_flight.pop_front()
-  take flight.datagram
+  @spool.remove(flight.slot)
+  flight.slot
 }
 
 // Makes a store as slow as `rate`, in bits a second. It's busy when it's more than `queue` behind.
@@ -135,17 +165,25 @@ pub fn Simulation.next_event<S: Store, E>(
     now = origin + @elapsed
     @receiver.store.now = now
 
-    while @forward.receive(now) is some(datagram) {
+    while @forward.land(now) is some(slot) {
+      datagram = @forward.spool.datagram(slot)
       if @receiver.receive(datagram, now) is some(image) { return :completed(image) }
     }
 
     while @receiver.next_datagram(now, edit @buffer) { @back.send(@buffer, now) }
 
-    while @back.receive(now) is some(datagram) {
+    while @back.land(now) is some(slot) {
+      datagram = @back.spool.datagram(slot)
       if @sender.receive(datagram, now) is some(outcome) { return :ended(outcome) }
     }
 
-    while @sender.next_datagram(now, edit @buffer, read) { @forward.send(@buffer, now) }
+    while next_due(edit @sender, now) is some(due) {
+      @forward.spool.write_draft(
+        due.size,
+        (edit out) => send(edit @sender, due, now, edit out, read),
+      )
+      @forward.send_draft(due.size, now)
+    }
 
     @elapsed = max(@elapsed, @next_wake(origin + until) - origin)
   }

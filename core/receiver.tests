@@ -1,6 +1,7 @@
 import ../memory_store { MemoryStore }
 import ../store { Written }
 import ./bits { Bits }
+import ./samples { block_datagram, poll_datagram }
 
 const origin = MonotonicTime.distant_past() + 1h
 const small = Image { id: 1, size: 4, block_size: 1 }
@@ -66,24 +67,19 @@ fn Bench.header(edit self, image: Image) -> Header {
 
 // Returns the image that the last of the blocks completed.
 fn Bench.send(edit self, image: Image, blocks: [Size]) -> ignorable Image? {
-  var out = List<u8>(), completed: Image? = none
+  var completed: Image? = none
   for block in blocks {
-    wire.encode_block(
-      @header(image),
-      block,
-      edit out,
-      (edit into) => into.fill(u8.wrap(block + 10)),
-    )
-    completed = @receiver.receive(out, @now)
+    bytes = List.filled(image.size_of(block), u8.wrap(block + 10))
+    datagram = block_datagram(@header(image), block, bytes)
+    completed = @receiver.receive(datagram, @now)
   }
 
   completed
 }
 
 fn Bench.poll(edit self, image: Image, pass: Size = 1, from: Size = 0) -> ignorable Image? {
-  var out = List<u8>()
-  wire.encode_poll(@header(image), Poll { pass, from }, edit out)
-  @receiver.receive(out, @now)
+  datagram = poll_datagram(@header(image), Poll { pass, from })
+  @receiver.receive(datagram, @now)
 }
 
 // Lets time pass, and describes the replies other than statuses.

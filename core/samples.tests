@@ -1,5 +1,6 @@
-// Block maps for the tests of several modules.
+// Block maps and datagrams for the tests of several modules.
 import ./bits { Bits }
+import ./wire { Header, Poll }
 
 // Long runs need a varint of two bytes, and short ones favor a bitmap.
 pub type Run = short(ShortRun) | long(LongRun)
@@ -29,3 +30,15 @@ pub fn bits_of(flags: [Bool]) -> Bits {
 }
 
 pub fn list_of(bits: Bits) -> List<Bool> { List.filled_by(bits.size, i => bits.has(i)) }
+
+pub fn block_datagram(header: Header, block: Size, bytes: [u8]) -> List<u8> {
+  var out = List.filled(wire.block_overhead + bytes.size, u8(0xee))
+  wire.write_block(header, block, edit out, (edit into) => into.copy_from(bytes))
+  out
+}
+
+pub fn poll_datagram(header: Header, poll: Poll) -> List<u8> {
+  var out = List.filled(wire.poll_size, u8(0xee))
+  wire.write_poll(header, poll, edit out)
+  out
+}

@@ -1,7 +1,7 @@
 // The sending side. It does no input or output: the caller supplies the time, reads the blocks and
 // carries the datagrams.
 import ../image { BlockSize, Image }
-import ./outgoing { Outgoing }
+import ./outgoing { Outgoing, Work }
 import ./pacer { Pacer, Rate }
 import ./throttle { Throttle }
 import ./wire { Header, Refusal }
@@ -114,35 +114,68 @@ pub fn Sender.next_datagram<E>(
   edit out: List<u8>,
   read: fn(u64, Size, edit [u8]) -> Int fails E,
 ) -> Bool fails E | ShortRead {
-  if now < @pacer.due { return false }
-  at = @choose_image(now) else return false
+  due = next_due(edit self, now) else return false
 
-  edit outgoing = @active[at]
+  // A buffer that last held a full block is already the right size, and isn't cleared.
+  out.truncate(due.size)
+  out.grow_to(due.size, 0)
+  send(edit self, due, now, edit out, read)
+  true
+}
+
+// A datagram that's due, for the image at a position in `active`.
+pub type Due { at: Size, work: Work, pub readonly size: Size }
+
+// The two halves of `next_datagram`, which let a simulation choose where a datagram is written.
+// They aren't methods, so that the package's users don't see them.
+pub inline fn next_due(edit sender: Sender, now: MonotonicTime) -> Due? {
+  if now < sender.pacer.due { return none }
+  at = try sender.choose_image(now)
+
+  outgoing = sender.active.get(at) else panic("the chosen image is under way")
+  work = outgoing.work(now) else panic("the chosen image has work")
+  size = match work {
+    :poll(_) => wire.poll_size
+    :block(block) => wire.block_overhead + outgoing.image.size_of(block)
+  }
+
+  Due { at, work, size }
+}
+
+pub inline fn send<E>(
+  edit sender: Sender,
+  due: Due,
+  now: MonotonicTime,
+  edit out: [u8],
+  read: fn(u64, Size, edit [u8]) -> Int fails E,
+) fails E | ShortRead {
+  require out.size == due.size
+
+  edit outgoing = sender.active[due.at]
   image = outgoing.image
-  header = Header { session: @session, sequence: @sequence, image }
-  match outgoing.work(now) else panic("the chosen image has work") {
+  header = Header { session: sender.session, sequence: sender.sequence, image }
+  match due.work {
     :poll(poll) => {
-      wire.encode_poll(header, poll, edit out)
-      outgoing.note_poll_sent(retry_time(@settings, now))
-      @stats.polls_sent += 1
+      wire.write_poll(header, poll, edit out)
+      outgoing.note_poll_sent(retry_time(sender.settings, now))
+      sender.stats.polls_sent += 1
     }
     :block(block) => {
       offset = image.offset_of(block)
-      wire.encode_block(header, block, edit out, (edit into) => {
+      wire.write_block(header, block, edit out, (edit into) => {
         if read(image.id, offset, edit into) != into.size {
           fail ShortRead { id: image.id, offset }
         }
       })
 
-      @stats.blocks_sent += 1
-      if outgoing.pass > 0 { @stats.blocks_resent += 1 }
+      sender.stats.blocks_sent += 1
+      if outgoing.pass > 0 { sender.stats.blocks_resent += 1 }
       outgoing.note_block_sent()
     }
   }
 
-  @sequence += 1
-  @pacer.spend(out.size, @throttle.rate, @settings.burst, now)
-  true
+  sender.sequence += 1
+  sender.pacer.spend(out.size, sender.throttle.rate, sender.settings.burst, now)
 }
 
 // Older images go first, so that their holes don't wait behind a new image's first pass. The next

@@ -35,10 +35,11 @@ table Kind | code: u8 {
 }
 
 const checksum_size = 4
-const block_header_size = 39
+const header_size = 39
 
 // What a datagram takes, besides a block's bytes or a report's holes.
-pub const block_overhead = block_header_size + checksum_size
+pub const block_overhead = header_size + checksum_size
+pub const poll_size = header_size + 8 + checksum_size
 pub const report_overhead = 47 + checksum_size
 
 // A session tells one run of the sender from another. Its datagrams are numbered from 0.
@@ -70,33 +71,39 @@ pub data Status { first_sequence: Size, taken: Size, dropped: Size }
 // A datagram was cut short, fails its checksum or makes no sense.
 pub data Damaged {}
 
-// Replaces `out` with a block's datagram. `fill` puts the block's bytes straight into it.
-pub fn encode_block<E>(header: Header, block: Size, edit out: List<u8>, fill: fn(edit [u8]) fails E)
-    fails E {
-  require block < header.image.block_count()
+// Fills `out` with a block's datagram. `fill` puts the block's bytes straight into it.
+pub inline fn write_block<E>(
+  header: Header,
+  block: Size,
+  edit out: [u8],
+  fill: fn(edit [u8]) fails E,
+) fails E {
+  require out.size >= block_overhead
 
-  // A buffer that last held a full block is already the right size, and isn't cleared.
-  end = block_header_size + header.image.size_of(block)
-  out.truncate(end + checksum_size)
-  out.grow_to(end + checksum_size, 0)
+  write_header(:block, header, block, edit out)
+  fill(edit out[header_size..out.size - checksum_size])
+  seal_in_place(edit out)
+}
 
-  out[0] = Kind.block.code
+pub fn write_poll(header: Header, poll: Poll, edit out: [u8]) {
+  require out.size == poll_size
+
+  write_header(:poll, header, poll.pass, edit out)
+  out.store_le64(header_size, u64(poll.from))
+  seal_in_place(edit out)
+}
+
+// `number` is the block, or a poll's pass.
+inline fn write_header(kind: Kind, header: Header, number: Size, edit out: [u8]) {
+  require out.size >= header_size
+
+  out[0] = kind.code
   out.store_le32(1, header.session)
   out.store_le64(5, u64(header.sequence))
   out.store_le64(13, header.image.id)
   out.store_le64(21, u64(header.image.size))
   out.store_le16(29, u16(header.image.block_size))
-  out.store_le64(31, u64(block))
-  fill(edit out[block_header_size..end])
-  out.store_le32(end, crc.crc32c(0, out[..end]))
-}
-
-pub fn encode_poll(header: Header, poll: Poll, edit out: List<u8>) {
-  begin(edit out, :poll, header.session)
-  put_sizes(edit out, [header.sequence])
-  put_image(edit out, header.image)
-  put_sizes(edit out, [poll.pass, poll.from])
-  seal(edit out)
+  out.store_le64(31, u64(number))
 }
 
 pub fn decode_request(datagram: [u8]) -> Request fails Damaged {
@@ -241,11 +248,25 @@ fn begin(edit out: List<u8>, kind: Kind, session: u32) {
 }
 
 // Appends the checksum.
-pub fn seal(edit out: List<u8>) { out.put_le32(crc.crc32c(0, out)) }
+pub fn seal(edit out: List<u8>) { out.put_le32(checksum(out)) }
+
+// Puts the checksum in the room that was left for it.
+pub inline fn seal_in_place(edit datagram: [u8]) {
+  require datagram.size >= checksum_size
+
+  end = datagram.size - checksum_size
+  datagram.store_le32(end, checksum(datagram[..end]))
+}
 
 // Returns what comes before the checksum, if that matches.
 pub fn unseal(sealed: [u8]) -> [u8] fails Damaged {
   end = sealed.size - checksum_size
-  if end < 0 or sealed.load_le32(end) != crc.crc32c(0, sealed[..end]) { fail Damaged {} }
+  if end < 0 or sealed.load_le32(end) != checksum(sealed[..end]) { fail Damaged {} }
   sealed[..end]
+}
+
+// std takes long data 16 bytes at a time, and is slow over what's left, so the odd bytes go first.
+inline fn checksum(bytes: [u8]) -> u32 {
+  odd = bytes.size % 16
+  crc.crc32c(crc.crc32c(0, bytes[..odd]), bytes[odd..])
 }

@@ -1,6 +1,6 @@
 import ./bits { Bits }
 import ./report { describe }
-import ./samples { Runs, bits_of, flags_of, list_of }
+import ./samples { Runs, bits_of, block_datagram, flags_of, list_of, poll_datagram }
 
 type SmallRoom = Int where 1 <= it <= 24
 
@@ -13,11 +13,7 @@ fn encoded(body: ReplyBody) -> List<u8> {
   out
 }
 
-fn last_block() -> List<u8> {
-  var out = List.filled(100, u8(0xee))
-  encode_block(sample_header, 2, edit out, (edit into) => into.copy_from([0xaa, 0xbb]))
-  out
-}
+fn last_block() -> List<u8> { block_datagram(sample_header, 2, [0xaa, 0xbb]) }
 
 fn resealed(datagram: [u8], change: fn(edit List<u8>)) -> List<u8> {
   var out = copy datagram[..datagram.size - 4]
@@ -54,9 +50,7 @@ test "holes, worked by hand" {
 test "a poll reads back" (session: u32, sequence: Size, image: Image, pass: Size) {
   header = Header { session, sequence, image }
   poll = Poll { pass, from: image.block_count() / 2 }
-  var out = List<u8>()
-  encode_poll(header, poll, edit out)
-
+  out = poll_datagram(header, poll)
   request = decode_request(out)
   expect request.header == header and request.body is :poll(read) and read == poll
 }
@@ -129,11 +123,10 @@ test "a request that makes no sense is refused, though its checksum is right" {
   expect decode_request(resealed(block, (edit out) => { out[12] = 0xff })) fails Damaged {}
   expect decode_reply(block) fails Damaged {}
 
-  var poll = List<u8>()
-  encode_poll(sample_header, Poll { pass: 0, from: 4 }, edit poll)
+  var poll = poll_datagram(sample_header, Poll { pass: 0, from: 4 })
   expect decode_request(poll) fails Damaged {}
 
-  encode_poll(sample_header, Poll { pass: 0, from: 3 }, edit poll)
+  poll = poll_datagram(sample_header, Poll { pass: 0, from: 3 })
   expect decode_request(resealed(poll, (edit out) => out.push(0))) fails Damaged {}
   expect decode_request(resealed(poll, (edit out) => { out[0] = 0 })) fails Damaged {}
 }
@@ -150,4 +143,9 @@ test "a reply that makes no sense is refused, though its checksum is right" {
   refused = encoded(:refused(sample, :id_in_use))
   expect decode_reply(resealed(refused, (edit out) => { out[23] = 2 })) fails Damaged {}
   expect decode_reply(resealed(refused, (edit out) => out.push(0))) fails Damaged {}
+}
+
+test "the checksum is the CRC-32C, at any length" {
+  bytes = List.filled_by(each(0..40) + each(0, 1400), i => u8(i % 251))
+  expect checksum(bytes) == crc.crc32c(0, bytes)
 }
