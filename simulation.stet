@@ -5,6 +5,7 @@ pub module
 
 import random
 import ./core/pacer { Pacer }
+import ./core/receiver { receive_checked }
 import ./core/sender { next_due, send }
 import ./core/spool { Slot, Spool }
 import ./image { Image }
@@ -42,7 +43,7 @@ pub fn Line.new(settings: LineSettings, seed: Int) -> Line {
 }
 
 pub fn Line.send(edit self, datagram: [u8], now: MonotonicTime) {
-  @spool.write_draft(datagram.size, (edit into) => into.copy_from(datagram))
+  @spool.write_draft(datagram.size, :sealed, (edit into) => into.copy_from(datagram))
   @send_draft(datagram.size, now)
 }
 
@@ -58,15 +59,16 @@ inline fn Line.send_draft(edit self, size: Size, now: MonotonicTime) {
 }
 
 fn Line.launch_copy(edit self, size: Size, now: MonotonicTime) {
-  datagram = copy @spool.draft()
+  var datagram = List<u8>()
+  @spool.edit_draft((edit draft) => datagram.extend(draft))
   @launch(size, now)
-  @spool.write_draft(size, (edit into) => into.copy_from(datagram))
+  @spool.write_draft(size, :sealed, (edit into) => into.copy_from(datagram))
 }
 
 inline fn Line.launch(edit self, size: Size, now: MonotonicTime) {
   if size > 0 and @rng.chance(@settings.damage) {
     bit = @rng.below(8 * size)
-    @spool.draft()[bit / 8] ^= u8(1) << (bit % 8)
+    @spool.edit_draft((edit draft) => { draft[bit / 8] ^= u8(1) << (bit % 8) })
   }
 
   arrives_at = now + @settings.delay + @rng.below(@settings.jitter.micros() + 1) * 1us
@@ -166,8 +168,12 @@ pub fn Simulation.next_event<S: Store, E>(
     @receiver.store.now = now
 
     while @forward.land(now) is some(slot) {
-      datagram = @forward.spool.datagram(slot)
-      if @receiver.receive(datagram, now) is some(image) { return :completed(image) }
+      completed = match @forward.spool.checked_contents(slot) {
+        some(contents) => receive_checked(edit @receiver, contents, now)
+        none => @receiver.receive(@forward.spool.datagram(slot), now)
+      }
+
+      if completed is some(image) { return :completed(image) }
     }
 
     while @receiver.next_datagram(now, edit @buffer) { @back.send(@buffer, now) }
@@ -180,6 +186,7 @@ pub fn Simulation.next_event<S: Store, E>(
     while next_due(edit @sender, now) is some(due) {
       @forward.spool.write_draft(
         due.size,
+        :unsealed,
         (edit out) => send(edit @sender, due, now, edit out, read),
       )
       @forward.send_draft(due.size, now)

@@ -34,7 +34,7 @@ table Kind | code: u8 {
   status   | 7
 }
 
-const checksum_size = 4
+pub const checksum_size = 4
 const header_size = 39
 
 // What a datagram takes, besides a block's bytes or a report's holes.
@@ -71,7 +71,8 @@ pub data Status { first_sequence: Size, taken: Size, dropped: Size }
 // A datagram was cut short, fails its checksum or makes no sense.
 pub data Damaged {}
 
-// Fills `out` with a block's datagram. `fill` puts the block's bytes straight into it.
+// Fills `out` with a block's datagram. `fill` puts the block's bytes straight into it. This and
+// `write_poll` leave the checksum to `seal_in_place`.
 pub inline fn write_block<E>(
   header: Header,
   block: Size,
@@ -82,7 +83,6 @@ pub inline fn write_block<E>(
 
   write_header(:block, header, block, edit out)
   fill(edit out[header_size..out.size - checksum_size])
-  seal_in_place(edit out)
 }
 
 pub fn write_poll(header: Header, poll: Poll, edit out: [u8]) {
@@ -90,7 +90,6 @@ pub fn write_poll(header: Header, poll: Poll, edit out: [u8]) {
 
   write_header(:poll, header, poll.pass, edit out)
   out.store_le64(header_size, u64(poll.from))
-  seal_in_place(edit out)
 }
 
 // `number` is the block, or a poll's pass.
@@ -109,6 +108,13 @@ inline fn write_header(kind: Kind, header: Header, number: Size, edit out: [u8])
 pub fn decode_request(datagram: [u8]) -> Request fails Damaged {
   claim never panics
 
+  read_request(unseal(datagram))
+}
+
+// Reads what `unseal` returned.
+pub inline fn read_request(contents: [u8]) -> Request fails Damaged {
+  claim never panics
+
   // A block that's accepted exactly fills its own place in the image.
   claim if succeeds and result.body is :block(block, bytes) {
     block < result.header.image.block_count() and bytes.size == result.header.image.size_of(block)
@@ -118,27 +124,32 @@ pub fn decode_request(datagram: [u8]) -> Request fails Damaged {
     poll.from <= result.header.image.block_count()
   }
 
-  var input = cursor.new(unseal(datagram))
-  read_request(edit input) catch _ { fail Damaged {} }
-}
-
-fn read_request(edit input: Cursor) -> Request {
-  kind = read_kind(edit input)
-  session = input.le32()
-  sequence = read_size(edit input)
-  image = read_image(edit input)
-  header = Header { session, sequence, image }
-
-  if kind == :block {
-    block = read_size(edit input)
-    if block >= image.block_count() or input.rest.size != image.size_of(block) { fail Damaged {} }
-    return Request { header, body: :block(block, input.rest) }
+  if contents.size < header_size { fail Damaged {} }
+  image = Image {
+    id: contents.load_le64(13),
+    size: size_at(contents, 21),
+    block_size: BlockSize.of(contents.load_le16(29)) else fail Damaged {},
   }
 
-  pass = read_size(edit input)
-  from = read_size(edit input)
-  if kind != :poll or from > image.block_count() or not input.is_at_end() { fail Damaged {} }
-  Request { header, body: :poll(Poll { pass, from }) }
+  header = Header { session: contents.load_le32(1), sequence: size_at(contents, 5), image }
+  number = size_at(contents, 31)
+  rest = contents[header_size..]
+
+  if contents[0] == Kind.block.code {
+    if number >= image.block_count() or rest.size != image.size_of(number) { fail Damaged {} }
+    return Request { header, body: :block(number, rest) }
+  }
+
+  if contents[0] != Kind.poll.code or rest.size != 8 { fail Damaged {} }
+  from = size_at(rest, 0)
+  if from > image.block_count() { fail Damaged {} }
+  Request { header, body: :poll(Poll { pass: number, from }) }
+}
+
+inline fn size_at(bytes: [u8], at: Size) -> Size {
+  require at + 8 <= bytes.size
+
+  Size.of(bytes.load_le64(at)) else fail Damaged {}
 }
 
 pub fn encode_reply(reply: Reply, edit out: List<u8>) {
@@ -260,9 +271,13 @@ pub inline fn seal_in_place(edit datagram: [u8]) {
 
 // Returns what comes before the checksum, if that matches.
 pub fn unseal(sealed: [u8]) -> [u8] fails Damaged {
+  if not is_intact(sealed) { fail Damaged {} }
+  sealed[..sealed.size - checksum_size]
+}
+
+pub inline fn is_intact(sealed: [u8]) -> Bool {
   end = sealed.size - checksum_size
-  if end < 0 or sealed.load_le32(end) != checksum(sealed[..end]) { fail Damaged {} }
-  sealed[..end]
+  end >= 0 and sealed.load_le32(end) == checksum(sealed[..end])
 }
 
 // std takes long data 16 bytes at a time, and is slow over what's left, so the odd bytes go first.

@@ -149,3 +149,44 @@ test "the checksum is the CRC-32C, at any length" {
   bytes = List.filled_by(each(0..40) + each(0, 1400), i => u8(i % 251))
   expect checksum(bytes) == crc.crc32c(0, bytes)
 }
+
+// The plain reader, which takes a field at a time.
+fn plain_read_request(edit input: Cursor) -> Request {
+  kind = read_kind(edit input)
+  session = input.le32()
+  sequence = read_size(edit input)
+  image = read_image(edit input)
+  header = Header { session, sequence, image }
+
+  if kind == :block {
+    block = read_size(edit input)
+    if block >= image.block_count() or input.rest.size != image.size_of(block) { fail Damaged {} }
+    return Request { header, body: :block(block, input.rest) }
+  }
+
+  pass = read_size(edit input)
+  from = read_size(edit input)
+  if kind != :poll or from > image.block_count() or not input.is_at_end() { fail Damaged {} }
+  Request { header, body: :poll(Poll { pass, from }) }
+}
+
+fn expect_plain_reading(contents: [u8]) {
+  var input = cursor.new(contents)
+  expected: Request? = plain_read_request(edit input) catch _ { none }
+  read: Request? = read_request(contents) catch _ { none }
+  expect read == expected
+}
+
+test "a request is read as the plain reader reads it, whatever is changed in it" {
+  for datagram in [last_block(), poll_datagram(sample_header, Poll { pass: 1, from: 3 })] {
+    for size in 0..=datagram.size { expect_plain_reading(datagram[..size]) }
+
+    for at in 0..datagram.size - checksum_size {
+      for byte in [u8(0), 1, 2, 3, 4, 9, 0xff] {
+        var changed = copy unseal(datagram)
+        changed[at] = byte
+        expect_plain_reading(changed)
+      }
+    }
+  }
+}
