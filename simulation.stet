@@ -5,7 +5,6 @@ pub module
 
 import random
 import ./core/pacer { Pacer }
-import ./core/receiver { receive_checked }
 import ./core/sender { next_due, send }
 import ./core/spool { Slot, Spool }
 import ./image { Image }
@@ -38,12 +37,15 @@ pub type Line {
 
 type Flight { arrives_at: MonotonicTime, slot: Slot }
 
+// How many datagrams ahead of the one that arrives are being fetched into the cache.
+const lookahead = 2
+
 pub fn Line.new(settings: LineSettings, seed: Int) -> Line {
   Line { settings, rng: random.new(seed) }
 }
 
 pub fn Line.send(edit self, datagram: [u8], now: MonotonicTime) {
-  @spool.write_draft(datagram.size, :sealed, (edit into) => into.copy_from(datagram))
+  @spool.write_draft(datagram.size, (edit into) => into.copy_from(datagram))
   @send_draft(datagram.size, now)
 }
 
@@ -59,16 +61,15 @@ inline fn Line.send_draft(edit self, size: Size, now: MonotonicTime) {
 }
 
 fn Line.launch_copy(edit self, size: Size, now: MonotonicTime) {
-  var datagram = List<u8>()
-  @spool.edit_draft((edit draft) => datagram.extend(draft))
+  datagram = copy @spool.draft()
   @launch(size, now)
-  @spool.write_draft(size, :sealed, (edit into) => into.copy_from(datagram))
+  @spool.write_draft(size, (edit into) => into.copy_from(datagram))
 }
 
 inline fn Line.launch(edit self, size: Size, now: MonotonicTime) {
   if size > 0 and @rng.chance(@settings.damage) {
     bit = @rng.below(8 * size)
-    @spool.edit_draft((edit draft) => { draft[bit / 8] ^= u8(1) << (bit % 8) })
+    @spool.draft()[bit / 8] ^= u8(1) << (bit % 8)
   }
 
   arrives_at = now + @settings.delay + @rng.below(@settings.jitter.micros() + 1) * 1us
@@ -98,6 +99,7 @@ pub fn Line.receive(edit self, now: MonotonicTime) -> List<u8>? {
 inline fn Line.land(edit self, now: MonotonicTime) -> Slot? {
   if now < try @next_arrival() { return none }
   flight = try @in_flight.pop_front()
+  if @in_flight.get(lookahead) is some(soon) { @spool.expect_soon(soon.slot, like: flight.slot) }
   @spool.remove(flight.slot)
   flight.slot
 }
@@ -168,14 +170,11 @@ pub fn Simulation.next_event<S: Store, E>(
     @receiver.store.now = now
 
     while @forward.land(now) is some(slot) {
-      completed = match @forward.spool.checked_contents(slot) {
-        some(contents) => receive_checked(edit @receiver, contents, now)
-        none => @receiver.receive(@forward.spool.datagram(slot), now)
-      }
-
-      if completed is some(image) { return :completed(image) }
+      datagram = @forward.spool.datagram(slot)
+      if @receiver.receive(datagram, now) is some(image) { return :completed(image) }
     }
 
+    @forward.spool.fetch_more()
     while @receiver.next_datagram(now, edit @buffer) { @back.send(@buffer, now) }
 
     while @back.land(now) is some(slot) {
@@ -186,7 +185,6 @@ pub fn Simulation.next_event<S: Store, E>(
     while next_due(edit @sender, now) is some(due) {
       @forward.spool.write_draft(
         due.size,
-        :unsealed,
         (edit out) => send(edit @sender, due, now, edit out, read),
       )
       @forward.send_draft(due.size, now)

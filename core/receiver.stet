@@ -96,27 +96,7 @@ pub fn Receiver.stats(self) -> ReceiverStats {
 // If the store fails, so does this call. The Receiver is still sound, and asks again for whatever
 // may have been lost.
 pub fn Receiver.receive(edit self, datagram: [u8], now: MonotonicTime) -> Image? fails S.Failure {
-  contents = wire.unseal(datagram) catch _ {
-    @counts.damaged_datagrams += 1
-    return none
-  }
-
-  @take_contents(contents, now)
-}
-
-// The rest of `receive`, for a simulation that has already checked a datagram's checksum. It isn't
-// a method, so that the package's users don't see it.
-pub inline fn receive_checked<S: Store>(
-  edit receiver: Receiver<S>,
-  contents: [u8],
-  now: MonotonicTime,
-) -> Image? fails S.Failure {
-  receiver.take_contents(contents, now)
-}
-
-inline fn Receiver.take_contents(edit self, contents: [u8], now: MonotonicTime) -> Image?
-    fails S.Failure {
-  request = wire.read_request(contents) catch _ {
+  request = wire.decode_request(datagram) catch _ {
     @counts.damaged_datagrams += 1
     return none
   }

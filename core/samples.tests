@@ -34,13 +34,11 @@ pub fn list_of(bits: Bits) -> List<Bool> { List.filled_by(bits.size, i => bits.h
 pub fn block_datagram(header: Header, block: Size, bytes: [u8]) -> List<u8> {
   var out = List.filled(wire.block_overhead + bytes.size, u8(0xee))
   wire.write_block(header, block, edit out, (edit into) => into.copy_from(bytes))
-  wire.seal_in_place(edit out)
   out
 }
 
 pub fn poll_datagram(header: Header, poll: Poll) -> List<u8> {
   var out = List.filled(wire.poll_size, u8(0xee))
   wire.write_poll(header, poll, edit out)
-  wire.seal_in_place(edit out)
   out
 }

@@ -120,15 +120,14 @@ pub fn Sender.next_datagram<E>(
   out.truncate(due.size)
   out.grow_to(due.size, 0)
   send(edit self, due, now, edit out, read)
-  wire.seal_in_place(edit out)
   true
 }
 
 // A datagram that's due, for the image at a position in `active`.
 pub type Due { at: Size, work: Work, pub readonly size: Size }
 
-// The two halves of `next_datagram`, which let a simulation choose where a datagram is written,
-// and when it's sealed. They aren't methods, so that the package's users don't see them.
+// The two halves of `next_datagram`, which let a simulation choose where a datagram is written.
+// They aren't methods, so that the package's users don't see them.
 pub inline fn next_due(edit sender: Sender, now: MonotonicTime) -> Due? {
   if now < sender.pacer.due { return none }
   at = try sender.choose_image(now)

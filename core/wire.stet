@@ -34,7 +34,7 @@ table Kind | code: u8 {
   status   | 7
 }
 
-pub const checksum_size = 4
+const checksum_size = 4
 const header_size = 39
 
 // What a datagram takes, besides a block's bytes or a report's holes.
@@ -71,8 +71,7 @@ pub data Status { first_sequence: Size, taken: Size, dropped: Size }
 // A datagram was cut short, fails its checksum or makes no sense.
 pub data Damaged {}
 
-// Fills `out` with a block's datagram. `fill` puts the block's bytes straight into it. This and
-// `write_poll` leave the checksum to `seal_in_place`.
+// Fills `out` with a block's datagram. `fill` puts the block's bytes straight into it.
 pub inline fn write_block<E>(
   header: Header,
   block: Size,
@@ -83,6 +82,7 @@ pub inline fn write_block<E>(
 
   write_header(:block, header, block, edit out)
   fill(edit out[header_size..out.size - checksum_size])
+  seal_in_place(edit out)
 }
 
 pub fn write_poll(header: Header, poll: Poll, edit out: [u8]) {
@@ -90,6 +90,7 @@ pub fn write_poll(header: Header, poll: Poll, edit out: [u8]) {
 
   write_header(:poll, header, poll.pass, edit out)
   out.store_le64(header_size, u64(poll.from))
+  seal_in_place(edit out)
 }
 
 // `number` is the block, or a poll's pass.
@@ -105,14 +106,7 @@ inline fn write_header(kind: Kind, header: Header, number: Size, edit out: [u8])
   out.store_le64(31, u64(number))
 }
 
-pub fn decode_request(datagram: [u8]) -> Request fails Damaged {
-  claim never panics
-
-  read_request(unseal(datagram))
-}
-
-// Reads what `unseal` returned.
-pub inline fn read_request(contents: [u8]) -> Request fails Damaged {
+pub inline fn decode_request(datagram: [u8]) -> Request fails Damaged {
   claim never panics
 
   // A block that's accepted exactly fills its own place in the image.
@@ -124,6 +118,7 @@ pub inline fn read_request(contents: [u8]) -> Request fails Damaged {
     poll.from <= result.header.image.block_count()
   }
 
+  contents = unseal(datagram)
   if contents.size < header_size { fail Damaged {} }
   image = Image {
     id: contents.load_le64(13),
@@ -262,7 +257,7 @@ fn begin(edit out: List<u8>, kind: Kind, session: u32) {
 pub fn seal(edit out: List<u8>) { out.put_le32(checksum(out)) }
 
 // Puts the checksum in the room that was left for it.
-pub inline fn seal_in_place(edit datagram: [u8]) {
+inline fn seal_in_place(edit datagram: [u8]) {
   require datagram.size >= checksum_size
 
   end = datagram.size - checksum_size
@@ -270,14 +265,10 @@ pub inline fn seal_in_place(edit datagram: [u8]) {
 }
 
 // Returns what comes before the checksum, if that matches.
-pub fn unseal(sealed: [u8]) -> [u8] fails Damaged {
-  if not is_intact(sealed) { fail Damaged {} }
-  sealed[..sealed.size - checksum_size]
-}
-
-pub inline fn is_intact(sealed: [u8]) -> Bool {
+pub inline fn unseal(sealed: [u8]) -> [u8] fails Damaged {
   end = sealed.size - checksum_size
-  end >= 0 and sealed.load_le32(end) == checksum(sealed[..end])
+  if end < 0 or sealed.load_le32(end) != checksum(sealed[..end]) { fail Damaged {} }
+  sealed[..end]
 }
 
 // std takes long data 16 bytes at a time, and is slow over what's left, so the odd bytes go first.

@@ -173,7 +173,9 @@ fn plain_read_request(edit input: Cursor) -> Request {
 fn expect_plain_reading(contents: [u8]) {
   var input = cursor.new(contents)
   expected: Request? = plain_read_request(edit input) catch _ { none }
-  read: Request? = read_request(contents) catch _ { none }
+  var datagram = copy contents
+  seal(edit datagram)
+  read: Request? = decode_request(datagram) catch _ { none }
   expect read == expected
 }
 
