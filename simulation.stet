@@ -174,7 +174,7 @@ pub fn Simulation.next_event<S: Store, E>(
       if @receiver.receive(datagram, now) is some(image) { return :completed(image) }
     }
 
-    @forward.spool.fetch_more()
+    @forward.spool.fetch_share(2)
     while @receiver.next_datagram(now, edit @buffer) { @back.send(@buffer, now) }
 
     while @back.land(now) is some(slot) {
@@ -187,6 +187,7 @@ pub fn Simulation.next_event<S: Store, E>(
         due.size,
         (edit out) => send(edit @sender, due, now, edit out, read),
       )
+      @forward.spool.fetch_share(1)
       @forward.send_draft(due.size, now)
     }
 

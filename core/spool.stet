@@ -72,16 +72,18 @@ inline fn Spool.size_of(self, slot: Slot) -> Size { Size(@bytes.load_le64(slot.a
 // Starts to fetch a datagram that will soon be read. Its own size isn't in the cache yet, so it's
 // taken to be as large as `like`.
 pub inline fn Spool.expect_soon(edit self, slot: Slot, like: Slot) {
-  @fetch_up_to(@fetch_end)
+  @fetch_share(1)
   @fetched = slot.at - slot.at % cache_line
   @fetch_end = slot.at + prefix_size + @size_of(like)
-  @fetch_up_to((@fetched + @fetch_end) / 2)
+  @fetch_share(3)
 }
 
 // A core stalls if it asks for too much at once, so the fetching is spread between other work.
-pub inline fn Spool.fetch_more(edit self) { @fetch_up_to(@fetch_end) }
+// This asks for one of `shares` equal shares of what's left.
+pub inline fn Spool.fetch_share(edit self, shares: Int) {
+  require shares >= 1
 
-inline fn Spool.fetch_up_to(edit self, end: Int) {
+  end = @fetched + (@fetch_end - @fetched) / shares
   var at = @fetched
   while at < end {
     @bytes.prefetch(at)
