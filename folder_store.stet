@@ -25,6 +25,8 @@ fn map_name(id: u64) -> Text { "{id}.map" }
 fn sync_marker_name(id: u64) -> Text { "{id}.sync" }
 
 pub FolderStore is Store {
+  longest_write = 1 << 18
+
   fn load_map(edit self, id: u64) -> List<u8>? fails io.Error uses files.read {
     @folder.readable.read(map_name(id)) catch io.Error { reason: :missing, .. } { return none }
   }

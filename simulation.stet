@@ -4,9 +4,12 @@
 pub module
 
 import random
+import ./core/batch { Batch }
 import ./core/pacer { Pacer }
+import ./core/receiver { can_join_batch, receive_batch }
 import ./core/sender { next_due, send }
 import ./core/spool { Slot, Spool }
+import ./core/wire
 import ./image { Image }
 import ./longhaul { Outcome, Rate, Receiver, Sender, ShortRead }
 import ./store { Store, Written }
@@ -112,16 +115,25 @@ pub type SlowDisk<S: Store> {
   queue: Duration,
   now: MonotonicTime = MonotonicTime.distant_past(),
   pacer: Pacer = Pacer.new(),
+
+  // Whether the next write is of a batch, whose blocks each took their time as they arrived.
+  is_paid_for: Bool = false,
 }
 
 pub fn SlowDisk.new(take inner: S, rate: Rate, queue: Duration = 50ms) -> SlowDisk<S> {
   SlowDisk { inner, rate, queue }
 }
 
+// Takes the time for a block, unless the disk is busy.
+inline fn SlowDisk.take_time(edit self, size: Size) -> Bool {
+  if @pacer.due > @now + @queue { return false }
+  @pacer.spend(size, @rate, 0s, @now)
+  true
+}
+
 pub SlowDisk<S: Store> is Store {
   fn write(edit self, image: Image, offset: Size, bytes: [u8]) -> Written fails S.Failure {
-    if @pacer.due > @now + @queue { return :busy }
-    @pacer.spend(bytes.size, @rate, 0s, @now)
+    if not replace(edit @is_paid_for, false) and not @take_time(bytes.size) { return :busy }
     @inner.write(image, offset, bytes)
   }
 
@@ -145,6 +157,10 @@ pub unique type Simulation<S: Store> {
   pub back: Line,
   pub readonly elapsed: Duration = 0s,
   buffer: List<u8> = [],
+
+  // For a store that takes long writes, the blocks that have just arrived. They're written before
+  // the receiver does anything else and before `next_event` ends, so nobody sees them wait.
+  batch: Batch = Batch.new(),
 }
 
 const origin = MonotonicTime.distant_past() + 24h
@@ -170,13 +186,20 @@ pub fn Simulation.next_event<S: Store, E>(
     @receiver.store.now = now
 
     while @forward.land(now) is some(slot) {
+      if S.longest_write > 0 and @add_to_batch(slot, now) { continue }
+      @write_batch()
       datagram = @forward.spool.datagram(slot)
       if @receiver.receive(datagram, now) is some(image) { return :completed(image) }
     }
 
     @forward.spool.fetch_share(2)
-    while @receiver.next_datagram(now, edit @buffer) { @back.send(@buffer, now) }
+    if @receiver.wake_at() is some(wake) and wake <= now {
+      @write_batch()
+      while @receiver.next_datagram(now, edit @buffer) { @back.send(@buffer, now) }
+    }
 
+    // A failed write mustn't cost the caller an Outcome, so it comes first.
+    if @back.next_arrival() is some(arrival) and arrival <= now { @write_batch() }
     while @back.land(now) is some(slot) {
       datagram = @back.spool.datagram(slot)
       if @sender.receive(datagram, now) is some(outcome) { return :ended(outcome) }
@@ -186,7 +209,11 @@ pub fn Simulation.next_event<S: Store, E>(
       @forward.spool.write_draft(
         due.size,
         (edit out) => send(edit @sender, due, now, edit out, read),
-      )
+      ) catch e {
+        @write_batch()
+        fail e
+      }
+
       @forward.spool.fetch_share(1)
       @forward.send_draft(due.size, now)
     }
@@ -194,7 +221,40 @@ pub fn Simulation.next_event<S: Store, E>(
     @elapsed = max(@elapsed, @next_wake(origin + until) - origin)
   }
 
+  @write_batch()
   none
+}
+
+// Returns false if the receiver has to be given this datagram by itself.
+fn Simulation.add_to_batch(edit self, slot: Slot, now: MonotonicTime) -> Bool fails S.Failure {
+  request = wire.decode_request(@forward.spool.datagram(slot)) catch _ { return false }
+  :block(block, bytes) = request.body else return false
+
+  header = request.header
+  if not @batch.is_continued_by(header, block) or @batch.bytes.size + bytes.size > S.longest_write {
+    write_batch_to(edit @receiver, edit @batch)
+  }
+
+  if not can_join_batch(@receiver, header, block) { return false }
+  if not @receiver.store.take_time(bytes.size) { return false }
+  @batch.add(header, block, bytes, now)
+  true
+}
+
+inline fn Simulation.write_batch(edit self) fails S.Failure {
+  if S.longest_write > 0 { write_batch_to(edit @receiver, edit @batch) }
+}
+
+fn write_batch_to<S: Store>(edit receiver: Receiver<SlowDisk<S>>, edit batch: Batch)
+    fails S.Failure {
+  if batch.count == 0 { return }
+  receiver.store.is_paid_for = true
+  receive_batch(edit receiver, batch) catch e {
+    batch.clear()
+    fail e
+  }
+
+  batch.clear()
 }
 
 fn Simulation.next_wake(self, limit: MonotonicTime) -> MonotonicTime {

@@ -323,34 +323,68 @@ test "a line agrees with the plain one" (weather: Weather, steps: LineSteps, see
 type Change = restart | weather(Weather) | slow_disk | take_datagram
 type Changes = List<(Pause, Change)> where it.size <= 4
 
-test "a simulation agrees with the plain one" (
-  sizes: ImageSizes,
-  weather: Weather,
-  changes: Changes,
-  block: Few,
-  overlap: Few,
-  open: Few,
-  seed: u16,
-) {
-  sending = SenderSettings {
-    rate: 800_000,
-    round_trip: 50ms,
-    block_size: 2 * block,
-    max_overlap: overlap,
+data Broken {}
+
+// A store that takes several blocks in one write, and can be made to fail one.
+type Batching { inner: MemoryStore = MemoryStore.new(), writes: Size = 0, failing: Size? = none }
+
+Batching is Store {
+  longest_write = 40
+
+  fn write(edit self, image: Image, offset: Size, bytes: [u8]) -> Written fails Broken {
+    expect bytes.size <= max(40, image.block_size)
+    @writes += 1
+    if @failing == @writes { fail Broken {} }
+    @inner.write(image, offset, bytes)
   }
 
-  receiving = ReceiverSettings { save_interval: 30ms, max_open_images: open }
-  images = sizes.map(size => Size(size))
-  var run = start(images, line_in(weather), fast_disk, sending, receiving, seed)
-  var plain =
-    PlainRun.of(start(images, line_in(weather), fast_disk, sending, receiving, seed), seed)
+  fn load_map(edit self, id: u64) -> List<u8>? { @inner.load_map(id) }
+  fn create(edit self, image: Image) { @inner.create(image) }
+  fn resume(edit self, image: Image) -> Bool { @inner.resume(image) }
+  fn sync(edit self, image: Image) { @inner.sync(image) }
+  fn save_map(edit self, image: Image, map: [u8]) { @inner.save_map(image, map) }
+  fn finish(edit self, image: Image) { @inner.finish(image) }
+  fn close(edit self, image: Image) { @inner.close(image) }
+}
 
+type Night { sizes: ImageSizes, weather: Weather, block: Few, overlap: Few, open: Few, seed: u16 }
+
+fn Night.receiving(self) -> ReceiverSettings {
+  ReceiverSettings { save_interval: 30ms, max_open_images: @open }
+}
+
+fn Night.start<S: Store>(self, take store: S) -> Simulation<S> {
+  settings = SenderSettings {
+    rate: 800_000,
+    round_trip: 50ms,
+    block_size: 2 * @block,
+    max_overlap: @overlap,
+  }
+
+  var sender = Sender.new(settings, 1)
+  for id, size in @sizes { sender.add(u64(id), size) }
+  receiver = Receiver.new(SlowDisk.new(store, fast_disk), @receiving())
+  Simulation.new(sender, receiver, line_in(@weather), @seed)
+}
+
+// `memory_of` returns the MemoryStore that holds a store's images.
+fn expect_same_night<S: Store + Copy>(
+  night: Night,
+  changes: Changes,
+  store: S,
+  memory_of: fn(S) -> MemoryStore,
+  cut_power: fn(edit S),
+) {
+  var run = night.start(store), plain = PlainRun.of(night.start(store), night.seed)
   for (pause, change) in changes {
     expect_same_until(edit run, edit plain, run.elapsed + pause * 100us)
+    expect memory_of(run.receiver.store.inner) == memory_of(plain.run.receiver.store.inner)
     match change {
       :restart => {
-        restart_receiver(edit run, receiving)
-        restart_receiver(edit plain.run, receiving)
+        cut_power(edit run.receiver.store.inner)
+        cut_power(edit plain.run.receiver.store.inner)
+        run.receiver = Receiver.new(run.receiver.store, night.receiving())
+        plain.run.receiver = Receiver.new(plain.run.receiver.store, night.receiving())
       }
       :weather(next) =>
         (run.forward.settings, plain.forward.settings) = (line_in(next), line_in(next))
@@ -362,5 +396,60 @@ test "a simulation agrees with the plain one" (
 
   expect_same_until(edit run, edit plain, 1m)
   expect run.sender.is_idle()
-  expect run.receiver.store.inner.finished == plain.run.receiver.store.inner.finished
+  expect memory_of(run.receiver.store.inner) == memory_of(plain.run.receiver.store.inner)
+}
+
+test "a simulation agrees with the plain one" (night: Night, changes: Changes) {
+  expect_same_night(
+    night,
+    changes,
+    MemoryStore.new(),
+    store => store,
+    (edit store) => store.cut_power(),
+  )
+}
+
+test "it still agrees when blocks share writes" (night: Night, changes: Changes) {
+  expect_same_night(
+    night,
+    changes,
+    Batching {},
+    store => store.inner,
+    (edit store) => store.inner.cut_power(),
+  )
+}
+
+// 100 blocks of 4 bytes, which leave about every 0.5 ms and take 20 ms.
+const calm_night = Night { sizes: [400], weather: :clean, block: 2, overlap: 1, open: 1, seed: 0 }
+
+fn expect_calm_end(edit run: Simulation<Batching>) {
+  while run.next_event(1m, read_image) is not none {}
+  expect run.sender.is_idle() and run.receiver.stats().blocks_stored == 100
+  expect run.receiver.store.inner.inner.finished.get(0) == List.filled_by(400, i => byte_at(0, i))
+}
+
+test "consecutive blocks share writes" {
+  var run = calm_night.start(Batching {})
+  expect_calm_end(edit run)
+  expect run.receiver.store.inner.writes < 20
+}
+
+test "the blocks of a write that failed are asked for again" {
+  var run = calm_night.start(Batching { failing: each(1..12) })
+  expect run.next_event(1m, read_image) fails Broken {}
+  expect_calm_end(edit run)
+  expect 1 <= run.sender.stats.blocks_resent <= 11
+}
+
+test "when a read fails, every block that has arrived has been written" {
+  var run = calm_night.start(Batching {}), plain = PlainRun.of(calm_night.start(Batching {}), 0)
+  last = each(60..70)
+  expect run.next_event(1m, (id, offset, edit into) => {
+    if offset == 4 * last { 0 } else { read_image(id, offset, edit into) }
+  }) fails ShortRead { .. }
+
+  expect plain.next_event(run.elapsed + 1us) is none
+  expect run.receiver.store.inner.inner == plain.run.receiver.store.inner.inner
+  expect run.receiver.stats() == plain.run.receiver.stats()
+  expect_calm_end(edit run)
 }

@@ -11,6 +11,10 @@ pub type Written = stored | busy
 pub trait Store: Owned {
   type Failure
 
+  // A store whose writes are costly can take several consecutive blocks in one, up to this many
+  // bytes. Otherwise each `write` has exactly one block.
+  const longest_write: Size = 0
+
   // Returns what `save_map` last saved for this id, if anything.
   load_map(edit self, id: u64) -> List<u8>? fails Self.Failure
 

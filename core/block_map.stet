@@ -36,6 +36,17 @@ pub fn BlockMap.add(edit self, block: Size) {
   if block == @first_missing { @first_missing = @stored.find(false, block, @stored.size) }
 }
 
+pub fn BlockMap.add_all(edit self, from: Size, to: Size) {
+  require from <= to <= @stored.size
+  claim @stored.size == old @stored.size
+  claim every other in 0..@stored.size {
+    @stored.has(other) == (from <= other < to or (old @stored).has(other))
+  }
+
+  @stored.fill(from, to, true)
+  @first_missing = @stored.find(false, @first_missing, @stored.size)
+}
+
 pub fn BlockMap.is_full(self) -> Bool {
   claim result == every block in 0..@stored.size { @stored.has(block) }
 

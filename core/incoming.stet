@@ -3,7 +3,7 @@ import ./bits { Bits }
 import ./block_map { BlockMap, SavedMap }
 import ../image { Image }
 import ./report { Report, Room, describe }
-import ../store { Store }
+import ../store { Store, Written }
 
 pub type Incoming {
   pub readonly image: Image,
@@ -76,6 +76,43 @@ pub fn Incoming.write<S: Store>(edit self, edit store: S, block: Size, bytes: [u
   }
 
   :duplicate
+}
+
+// Whether the blocks from..to exist, and are all missing.
+pub fn Incoming.lacks(self, from: Size, to: Int) -> Bool {
+  claim if result { from <= to <= @image.block_count() }
+  claim if result {
+    every block in from..to { not @has(block) }
+  }
+
+  :receiving(map) = @stage else return false
+  from <= to <= map.stored.size and map.stored.find(true, from, to) == to
+}
+
+// Like `write`, for the blocks from..to. They're all missing, and come before the image's last.
+pub fn Incoming.write_all<S: Store>(
+  edit self,
+  edit store: S,
+  from: Size,
+  to: Size,
+  bytes: [u8],
+) -> Written fails S.Failure {
+  require from < to < @image.block_count(), @lacks(from, to)
+  require bytes.size == @image.offset_of(to) - @image.offset_of(from)
+  claim @image == old @image
+  claim every other in 0..@image.block_count() {
+    @has(other)
+      == ((old self).has(other) or (from <= other < to and succeeds and result == :stored))
+  }
+
+  if edit @stage is :receiving(map) {
+    if store.write(@image, @image.offset_of(from), bytes) == :busy { return :busy }
+    map.add_all(from, to)
+    @has_unsaved = true
+    return :stored
+  }
+
+  panic("an image that lacks blocks is still being received")
 }
 
 // Returns none if no block is missing.

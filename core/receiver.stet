@@ -1,6 +1,7 @@
 // The receiving side. The caller supplies the time, carries the datagrams and provides a Store.
 import ../image { Image }
 import ../store { Store }
+import ./batch { Batch }
 import ./block_map { SavedMap }
 import ./incoming { Incoming }
 import ./pacer { Pacer, Rate }
@@ -128,6 +129,44 @@ pub fn Receiver.receive(edit self, datagram: [u8], now: MonotonicTime) -> Image?
   }
 
   if has_just_completed { image } else { none }
+}
+
+// Whether a block may be left for `receive_batch`. That's so if taking it would do no more than
+// store it: it can't complete its image, since the next is missing too, and it starts no timer.
+//
+// These two aren't methods, so that the package's users don't see them.
+pub fn can_join_batch<S: Store>(receiver: Receiver<S>, header: Header, block: Size) -> Bool {
+  open = receiver.images.get(receiver.recent) else return false
+  open.incoming.image == header.image
+    and open.incoming.lacks(block, block + 2)
+    and receiver.tally.is_counting(header.session)
+    and receiver.save_at is not none
+}
+
+// Does what `receive` would for each of a batch's blocks, with one write. The receiver mustn't have
+// been used since the first of them joined. If the write fails, they're all still missing.
+pub fn receive_batch<S: Store>(edit receiver: Receiver<S>, batch: Batch) fails S.Failure {
+  header = batch.header
+  now = batch.last_arrival
+  for i in 0..batch.count {
+    receiver.tally.note_arrival(header.session, header.sequence + i)
+  }
+
+  edit open = receiver.images.get(receiver.recent) else not_open()
+  if open.incoming.image != header.image { not_open() }
+  open.used_at = now
+  written = open.incoming.write_all(
+    edit receiver.store,
+    batch.first,
+    batch.first + batch.count,
+    batch.bytes,
+  )
+
+  for _ in 0..batch.count { receiver.tally.note_block(written == :busy, now) }
+  match written {
+    :stored => receiver.counts.blocks_stored += batch.count
+    :busy => receiver.counts.dropped_for_disk += batch.count
+  }
 }
 
 // Tells the Receiver of datagrams that reached this machine, but were thrown away because it was

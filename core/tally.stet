@@ -36,6 +36,9 @@ pub fn Tally.note_block(edit self, was_dropped: Bool, now: MonotonicTime) {
   if was_dropped { @count(0, 1, now) } else { @count(1, 0, now) }
 }
 
+// Whether a block of this session would only add to counts that are already being kept.
+pub fn Tally.is_counting(self, session: u32) -> Bool { @session == session and @period is not none }
+
 // Notes datagrams that got here but were never read. They leave gaps that aren't the line's doing.
 pub fn Tally.note_overflow(edit self, datagrams: Size, now: MonotonicTime) {
   @overflows.add_capped(datagrams)
