@@ -23,6 +23,30 @@ pub fn write_to_folder(edit incoming: Incoming, edit store: FolderStore, block: 
   _ = incoming.write(edit store, block, bytes)
 }
 
+pub fn write_all_to_folder(
+  edit incoming: Incoming,
+  edit store: FolderStore,
+  from: Size,
+  to: Size,
+  bytes: [u8],
+) {
+  require from < to < incoming.image.block_count(), incoming.lacks(from, to)
+  require bytes.size == incoming.image.offset_of(to) - incoming.image.offset_of(from)
+
+  // Blocks that share a write cover just their own final places, and none of them is stored yet.
+  claim before io.File.write_at(_, at, written) {
+    at == from * (old incoming).image.block_size
+      and at + written.size == to * (old incoming).image.block_size
+      and written == bytes
+      and every block in from..to { not (old incoming).has(block) }
+  }
+
+  // They're counted as stored exactly when they have been written.
+  claim every block in from..to { incoming.has(block) == (io.File.write_at returned _) }
+
+  _ = incoming.write_all(edit store, from, to, bytes)
+}
+
 pub fn save_to_folder(edit incoming: Incoming, edit store: FolderStore) {
   // A map is never saved ahead of the blocks that it records.
   claim before grants.Writable.save(_, _, _) { io.File.sync returned _ }

@@ -247,7 +247,7 @@ inline fn Simulation.write_batch(edit self) fails S.Failure {
 
 fn write_batch_to<S: Store>(edit receiver: Receiver<SlowDisk<S>>, edit batch: Batch)
     fails S.Failure {
-  if batch.count == 0 { return }
+  if batch.is_empty() { return }
   receiver.store.is_paid_for = true
   receive_batch(edit receiver, batch) catch e {
     batch.clear()

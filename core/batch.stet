@@ -2,12 +2,15 @@
 import ../image { Image }
 import ./wire { Header }
 
+// The other fields mean nothing while `bytes` is empty.
 pub type Batch {
-  // These are of the first block, and mean nothing while `count` is 0.
-  pub readonly header: Header = no_header,
-  pub readonly first: Size = 0,
-  pub readonly count: Size = 0,
   pub readonly bytes: List<u8> = [],
+
+  // The first block and its header, and the last block and its datagram.
+  pub readonly first: Size = 0,
+  pub readonly header: Header = no_header,
+  pub readonly last: Size = 0,
+  pub readonly last_sequence: Size = 0,
   pub readonly last_arrival: MonotonicTime = MonotonicTime.distant_past(),
 }
 
@@ -15,23 +18,21 @@ const no_header = Header { session: 0, sequence: 0, image: Image { id: 0, size: 
 
 pub fn Batch.new() -> Batch { Batch {} }
 
+pub fn Batch.is_empty(self) -> Bool { @bytes.is_empty() }
+
 pub fn Batch.is_continued_by(self, header: Header, block: Size) -> Bool {
   header.session == @header.session
     and header.image == @header.image
-    and header.sequence - @header.sequence == @count
-    and block - @first == @count
+    and header.sequence == @last_sequence + 1
+    and block == @last + 1
 }
 
 pub fn Batch.add(edit self, header: Header, block: Size, bytes: [u8], now: MonotonicTime) {
-  require @count == 0 or @is_continued_by(header, block)
+  require @is_empty() or @is_continued_by(header, block)
 
-  if @count == 0 { (@header, @first) = (header, block) }
-  @count += 1
+  if @is_empty() { (@first, @header) = (block, header) }
+  (@last, @last_sequence, @last_arrival) = (block, header.sequence, now)
   @bytes.extend(bytes)
-  @last_arrival = now
 }
 
-pub fn Batch.clear(edit self) {
-  @count = 0
-  @bytes.clear()
-}
+pub fn Batch.clear(edit self) { @bytes.clear() }

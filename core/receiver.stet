@@ -146,28 +146,30 @@ pub fn can_join_batch<S: Store>(receiver: Receiver<S>, header: Header, block: Si
 // Does what `receive` would for each of a batch's blocks, with one write. The receiver mustn't have
 // been used since the first of them joined. If the write fails, they're all still missing.
 pub fn receive_batch<S: Store>(edit receiver: Receiver<S>, batch: Batch) fails S.Failure {
-  header = batch.header
-  now = batch.last_arrival
-  for i in 0..batch.count {
-    receiver.tally.note_arrival(header.session, header.sequence + i)
+  for sequence in batch.header.sequence..=batch.last_sequence {
+    receiver.tally.note_arrival(batch.header.session, sequence)
   }
 
   edit open = receiver.images.get(receiver.recent) else not_open()
-  if open.incoming.image != header.image { not_open() }
-  open.used_at = now
-  written = open.incoming.write_all(
-    edit receiver.store,
-    batch.first,
-    batch.first + batch.count,
-    batch.bytes,
-  )
+  image = open.incoming.image
+  if image != batch.header.image { not_open() }
+  open.used_at = batch.last_arrival
 
-  for _ in 0..batch.count { receiver.tally.note_block(written == :busy, now) }
-  match written {
-    :stored => receiver.counts.blocks_stored += batch.count
-    :busy => receiver.counts.dropped_for_disk += batch.count
+  (from, to) = (batch.first, batch.last + 1)
+  if not (from < to < image.block_count() and open.incoming.lacks(from, to)) { bad_batch() }
+  if batch.bytes.size != image.offset_of(to) - image.offset_of(from) { bad_batch() }
+  written = open.incoming.write_all(edit receiver.store, from, to, batch.bytes)
+
+  for _ in from..to {
+    receiver.tally.note_block(written == :busy, batch.last_arrival)
+    match written {
+      :stored => receiver.counts.blocks_stored += 1
+      :busy => receiver.counts.dropped_for_disk += 1
+    }
   }
 }
+
+fn bad_batch() -> never { panic("a batch has only full blocks that are missing") }
 
 // Tells the Receiver of datagrams that reached this machine, but were thrown away because it was
 // busy with the disk, as when a socket's buffer overflows. They'd otherwise look like line loss.

@@ -30,7 +30,7 @@ const prefix_size = 12
 const cache_line = 64
 
 // A line that carries little only needs small pages, so they grow from the first size to the usual.
-const first_page = 1 << 12
+const first_page = 1 << 8
 const usual_page = 1 << 16
 
 pub fn Spool.new() -> Spool { Spool {} }

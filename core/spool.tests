@@ -30,7 +30,7 @@ test "a datagram that stays long holds only its own page, and a huge one fits" {
     if slots.size > 10 and slots.pop_front() is some(slot) { spool.remove(slot) }
   }
 
-  expect spool.datagram(first) == [1, 2, 3] and spool.pages.size <= 4
+  expect spool.datagram(first) == [1, 2, 3] and spool.bytes.size <= 40_000
 
   huge = List.filled(1_000_000, u8(9))
   slot = spool.add(huge)
