@@ -4,6 +4,7 @@
 - Is the link reserved for these transfers? SPEC.md separates line loss from a slow disk, so I took loss to be noise. On a shared link, this sender would crowd others out.
 - SPEC.md doesn't say how an image is named. It has a 64-bit id that the caller chooses, and no file name crosses the link. An id that's used again for other contents of the same size can't be detected.
 - I took "stored" to mean durable, and a block's "final place" to be its offset in the file. The file is only renamed from `ID.part` to `ID.image` when it's complete.
+- SPEC.md has each block written "straight to its final place". I took that to rule out a write buffer in `FolderStore`, so a block that `receive` stores has been written when it returns. Only a simulation joins consecutive blocks into one write. On a real socket, one write for each block of 1,400 bytes is too slow for 10 Gbit/s. May `FolderStore` buffer them?
 
 ## Rules that must always hold
 1. An image is called complete only when every block of it is stored, and would survive a power cut.
@@ -25,4 +26,5 @@
 - A receiver refuses an image that has more than `max_blocks` blocks, or whose id it knows with another size or block size. So don't change `block_size` while an image is partly sent.
 - A complete image's `.map` file stays as a receipt. Remove it to have the image fetched again.
 - If a sync failed or was interrupted, `FolderStore` copies the `.part` file before it resumes. That takes time, and as much space again.
+- In a simulation, a write that consecutive blocks share (up to 256 KiB for `FolderStore`) is made when the last of them has arrived. If it fails, it fails then, and all of them are asked for again.
 - `FolderStore` relies on a power cut not damaging the bytes next to those being written, and on being its folder's only user. It takes no lock.

@@ -70,14 +70,26 @@ bench/main.stet simulates 10 Gbit/s with a round trip of 200 ms and 1% loss, and
 
 | Blocks | Disk | Images arrive at | Duplicates | One core |
 |-|-|-|-|-|
-| 8,192 bytes | fast | 9.61 Gbit/s | 0 | 55 Gbit/s |
-| 1,400 bytes | fast | 9.36 Gbit/s | 0 | 25 Gbit/s |
-| 8,192 bytes | 3 Gbit/s | 2.98 Gbit/s | 0 | 68 Gbit/s |
+| 8,192 bytes | fast | 9.61 Gbit/s | 0 | 64 Gbit/s |
+| 1,400 bytes | fast | 9.36 Gbit/s | 0 | 44 Gbit/s |
+| 8,192 bytes | 3 Gbit/s | 2.98 Gbit/s | 0 | 40 Gbit/s |
+
+bench/night.stet sends a whole night over the same link: two mosaics of 6.4 GB among 200 frames of 32 MB, with a restart of the receiver halfway. These are the middle of three runs on a shared machine, whose times vary by a quarter.
+
+| `night` | Blocks | Store | Real time | Memory |
+|-|-|-|-|-|
+| `fast-store --whole` | 1,400 bytes | keeps up | 4.1 s | 130 MiB |
+| `slow-disk --whole` | 8,192 bytes | 3 Gbit/s | 3.8 s | 122 MiB |
+| `files --folder DIR` | 1,400 bytes | 60 real frames, into a `FolderStore` | 3.9 s | 125 MiB |
+
+The simulated line itself holds 119 MiB at that rate and delay. The first two runs go about as fast as one core can move those bytes through memory, and the third is mostly system calls.
+
+In a simulation, consecutive blocks share one write if the store sets `longest_write`, as `FolderStore` does. `Receiver.receive` always makes one write for each block.
 
 A save writes an image's whole map, which is 15 MB for a terabyte in blocks of 8,192 bytes. For images of that size, raise `save_interval`.
 
 ## What's proved
-- **Completion.** The receiver's record of an image becomes complete exactly when it has every block. With a `FolderStore`, a block is counted only once it has been written at its own offset, a stored block is never written over, and a map is saved only after a sync has succeeded. That those calls go to the right file is only tested.
+- **Completion.** The receiver's record of an image becomes complete exactly when it has every block. With a `FolderStore`, a block is counted only once it has been written at its own offset, a stored block is never written over, and a map is saved only after a sync has succeeded. That holds for blocks that share a write too. That those calls go to the right file, and that a shared write has the right blocks' bytes in order, is only tested.
 - **Reports.** A report says that a block is stored exactly when the receiver's map does, and says nothing of blocks past the point where it was cut short. Applying it changes the sender's map for no other block. That its bytes read back as the same report is only tested.
 - **Restarts.** An image that's reopened counts no block that its saved map lacks. That it keeps every block that the map has, and so never asks for one again, is only tested.
 - **Passes.** A pass goes past no block that's waiting to be sent.
@@ -88,6 +100,7 @@ A save writes an image's whole map, which is 15 MB for a terabyte in blocks of 8
 - That the receiver passes each datagram to the right image, and that `:delivered` reaches the sender only for a complete one.
 - That every image arrives intact in the end, through loss, reordering, repeats, damage, outages and restarts of either side.
 - That a complete file survives power cuts, crashes and failed syncs, on a simulated disk.
+- That the simulation gives the same events, at the same times, as a plain one that keeps each datagram by itself and shares no writes.
 - That a report takes the shorter form and fits its room, that the link stays busy, and that line loss and disk drops are counted apart.
 
 Each datagram and saved map has a CRC-32C, which is checked at run time. There's no checksum of a whole image.

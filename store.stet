@@ -25,7 +25,8 @@ pub trait Store: Owned {
   // Opens the place that `create` made earlier. Returns false if it's gone.
   resume(edit self, image: Image) -> Bool fails Self.Failure
 
-  // Puts a block in its final place in an open image. It needn't be durable yet.
+  // Puts a block in its final place in an open image, or several if `longest_write` allows. They
+  // needn't be durable yet.
   write(edit self, image: Image, offset: Size, bytes: [u8]) -> Written fails Self.Failure
     require offset + bytes.size <= image.size
 
