@@ -4,7 +4,7 @@
 - Is the link reserved for these transfers? SPEC.md separates line loss from a slow disk, so I took loss to be noise. On a shared link, this sender would crowd others out.
 - SPEC.md doesn't say how an image is named. It has a 64-bit id that the caller chooses, and no file name crosses the link. An id that's used again for other contents of the same size can't be detected.
 - I took "stored" to mean durable, and a block's "final place" to be its offset in the file. The file is only renamed from `ID.part` to `ID.image` when it's complete.
-- SPEC.md has each block written "straight to its final place". I took that to rule out a write buffer in `FolderStore`, so a block that `receive` stores has been written when it returns. Only a simulation joins consecutive blocks into one write. On a real socket, one write for each block of 1,400 bytes is too slow for 10 Gbit/s. May `FolderStore` buffer them?
+- SPEC.md has each block written "straight to its final place". I took that to rule out a write buffer in `FolderStore`, so a block that `receive` stores has been written when it returns. Only a simulation joins consecutive blocks into one write. A caller with a real socket pays a system call for each block, which at 1,400 bytes and 10 Gbit/s is one every 1.2 microseconds. May `FolderStore` buffer them?
 
 ## Rules that must always hold
 1. An image is called complete only when every block of it is stored, and would survive a power cut.
