@@ -32,7 +32,12 @@ pub FolderStore is Store {
   }
 
   fn create(edit self, image: Image) fails io.Error uses files {
-    // The map goes first, so that it never describes another file.
+    // The map goes first, and durably, so that it never describes another file.
+    claim before grants.Writable.open(_, opened, _, _) {
+      opened == part_name(image.id)
+        and grants.Writable.remove(name: map_name(image.id), durable: true) returned _
+    }
+
     name = part_name(image.id)
     @folder.remove(map_name(image.id))
     @folder.remove(name)

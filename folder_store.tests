@@ -77,6 +77,25 @@ test "a map isn't believed if its file is gone or cut short" {
   expect run.receiver.stats().blocks_stored == 10
 }
 
+test "an old map never vouches for a new file, wherever the power fails" {
+  _ = half_done()
+  folder = grants.fake_folder()
+  folder.remove("7.part")
+
+  // An earlier run may have been killed as it removed the map.
+  if each(false, true) { folder.remove("7.map", durable: false) }
+
+  // This run ends before it has saved a map of its own.
+  Disk.power_loss_after = each(0..12)
+  var run = start()
+  _ = run_until(edit run, 20ms) catch _ { false }
+  Disk.restart(each(0..9))
+
+  run = start()
+  expect run_until(edit run, 1s) and image_is_right()
+  expect run.receiver.stats().blocks_stored == 10
+}
+
 test "a failed sync loses no saved block, and spoils no later write" {
   var run = half_done()
 

@@ -34,6 +34,8 @@ pub MemoryStore is Store {
   fn load_map(edit self, id: u64) -> List<u8>? { @maps.get(id) }
 
   fn create(edit self, image: Image) {
+    claim not @maps.has(image.id)
+
     _ = @maps.swap_remove(image.id)
     zeros = List.filled(image.size, u8(0))
     @parts[image.id] = Part { written: zeros, synced: zeros }
