@@ -1,14 +1,16 @@
 // A Store that keeps images as files in a folder. Only one receiver may use the folder at a time.
 //
-//   ID.part   an image that's still arriving, with each block at its final offset
-//   ID.image  the same file, renamed once it's complete. Move it or remove it when you like
-//   ID.map    the saved map. It stays as a small receipt, so that the image isn't fetched again
-//   ID.sync   an empty file that's there from the start of a sync until that sync succeeds
+//   ID.part    an image that's still arriving, with each block at its final offset
+//   ID.image   the same file, renamed once it's complete. Move it or remove it when you like
+//   ID.map     the saved map. It stays as a small receipt, so that the image isn't fetched again
+//   ID.sync    an empty file that's there from the start of a sync until that sync succeeds
+//   ID.finish  an empty file that's there from before the last map is saved until after the rename
 
 pub module
 
 import grants
 import io
+import ./core/block_map
 import ./image { Image }
 import ./store { Store, Written }
 
@@ -23,12 +25,19 @@ pub fn image_name(id: u64) -> Text { "{id}.image" }
 fn part_name(id: u64) -> Text { "{id}.part" }
 fn map_name(id: u64) -> Text { "{id}.map" }
 fn sync_marker_name(id: u64) -> Text { "{id}.sync" }
+fn finish_marker_name(id: u64) -> Text { "{id}.finish" }
 
 pub FolderStore is Store {
   longest_write = 1 << 18
 
   fn load_map(edit self, id: u64) -> List<u8>? fails io.Error uses files.read {
-    @folder.readable.read(map_name(id)) catch io.Error { reason: :missing, .. } { return none }
+    map = @folder.readable.read(map_name(id)) catch io.Error { reason: :missing, .. } {
+      return none
+    }
+
+    // An image with every block is finished without being resumed, so its file is checked here.
+    if block_map.whole_image(map) is some(image) and @was_lost_before_rename(image) { return none }
+    map
   }
 
   fn create(edit self, image: Image) fails io.Error uses files {
@@ -79,6 +88,10 @@ pub FolderStore is Store {
   }
 
   fn save_map(edit self, image: Image, map: [u8]) fails io.Error uses files {
+    if block_map.whole_image(map) is not none {
+      @folder.with_open(finish_marker_name(image.id), _ => {})
+    }
+
     @folder.save(map_name(image.id), map)
   }
 
@@ -90,9 +103,18 @@ pub FolderStore is Store {
       // An earlier run renamed it, but may have been killed before that was durable.
       @folder.sync_parent(image_name(image.id))
     }
+
+    @folder.remove(finish_marker_name(image.id))
   }
 
   fn close(edit self, image: Image) { _ = @files.swap_remove(image.id) }
+}
+
+// Without the marker, a `.part` file that was removed would look like an image that was moved away.
+fn FolderStore.was_lost_before_rename(self, image: Image) -> Bool {
+  if @folder.readable.stat(part_name(image.id)) is some(part) { return part.size != image.size }
+  @folder.readable.exists(finish_marker_name(image.id))
+    and not @folder.readable.exists(image_name(image.id))
 }
 
 fn FolderStore.file(self, id: u64) -> read io.File {

@@ -96,6 +96,35 @@ test "an old map never vouches for a new file, wherever the power fails" {
   expect run.receiver.stats().blocks_stored == 10
 }
 
+// Every block is saved, but the file still has its old name.
+fn stop_before_rename() {
+  folder = grants.fake_folder()
+  folder.make_folders("7.image")
+  var run = start()
+  expect run_until(edit run, 1s) fails io.Error { .. }
+  folder.remove("7.image")
+  expect names() == ["7.finish", "7.map", "7.part"]
+}
+
+test "an image that only lacks its name isn't fetched again" {
+  stop_before_rename()
+  if each(false, true) { grants.fake_folder().rename("7.part", "7.image") }
+
+  var run = start()
+  expect run_until(edit run, 1s) and image_is_right()
+  expect run.receiver.stats().blocks_stored == 0 and names() == ["7.image", "7.map"]
+}
+
+test "a map with every block isn't believed if its file was lost before the rename" {
+  stop_before_rename()
+  folder = grants.fake_folder()
+  if each(true, false) { folder.remove("7.part") } else { folder.save("7.part", contents[..100]) }
+
+  var run = start()
+  expect run_until(edit run, 1s) and image_is_right()
+  expect run.receiver.stats().blocks_stored == 10 and names() == ["7.image", "7.map"]
+}
+
 test "a failed sync loses no saved block, and spoils no later write" {
   var run = half_done()
 

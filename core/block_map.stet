@@ -70,6 +70,13 @@ pub fn encode(image: Image, map: BlockMap) -> List<u8> {
   out
 }
 
+// Returns the image if these bytes are a saved map that has all of its blocks.
+pub fn whole_image(bytes: [u8]) -> Image? {
+  if bytes.get(magic.size) != whole_code { return none }
+  saved = decode(bytes) catch _ { return none }
+  saved.image
+}
+
 pub fn decode(bytes: [u8]) -> SavedMap fails Damaged {
   claim never panics
 
