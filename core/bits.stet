@@ -73,8 +73,19 @@ pub fn Bits.slice(self, from: Size, to: Size) -> Bits {
   Bits { size, words: List.filled_by((size + 63) / 64, i => @word_from(from + 64 * i)) }
 }
 
+// Bit i of some bytes, eight to a byte and lowest first.
+pub spec fn bit_in(bytes: [u8], i: Int) -> Bool {
+  0 <= i < 8 * bytes.size and has_bit(bytes[i / 8], i % 8)
+}
+
+pub spec fn Bits.are_spelled_by(self, bytes: [u8]) -> Bool {
+  bytes.size == (@size + 7) / 8 and every i in 0..@size { bit_in(bytes, i) == @has(i) }
+}
+
 // Appends the bits, eight to a byte and lowest first, with zeros for padding.
 pub fn Bits.put_bytes(self, edit out: List<u8>) {
+  claim out.starts_with(old out) and @are_spelled_by(out[old out.size..])
+
   out.put_le64s(@words[..@size / 64], word => word)
 
   spare = @size % 64
@@ -86,13 +97,17 @@ pub fn Bits.put_bytes(self, edit out: List<u8>) {
 
 // Reads what `put_bytes` wrote. Returns none if there are too many bytes or too few.
 pub fn Bits.from_bytes(size: Size, bytes: [u8]) -> Bits? {
+  claim (result is not none) == (bytes.size == (size + 7) / 8)
   claim if result is some(bits) { bits.size == size }
+  claim if result is some(bits) { bits.are_spelled_by(bytes) }
 
   if bytes.size != size.ceil_div(8) { return none }
   Bits { size, words: List.filled_by((size + 63) / 64, i => padded_word(bytes[8 * i..])) }
 }
 
 fn padded_word(bytes: [u8]) -> u64 {
+  claim every k in 0..64 { has_bit(result, k) == bit_in(bytes, k) }
+
   if bytes.size >= 8 { return bytes.load_le64(0) }
   var padded = [u8(0); 8]
   padded[..bytes.size].copy_from(bytes)

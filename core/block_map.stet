@@ -62,6 +62,12 @@ pub spec fn SavedMap.records(self, block: Int) -> Bool {
 }
 
 pub fn encode(image: Image, map: BlockMap) -> List<u8> {
+  proved require map.stored.size == image.block_count()
+
+  // It reads back as the same image, with the same blocks.
+  claim decode(result).image == image
+  claim every block: Int { decode(result).records(block) == map.stored.has(block) }
+
   var out = copy magic.bytes
   out.push(if map.is_full() { whole_code } else { partial_code })
   wire.put_image(edit out, image)
@@ -72,6 +78,10 @@ pub fn encode(image: Image, map: BlockMap) -> List<u8> {
 
 // Returns the image if these bytes are a saved map that has all of its blocks.
 pub fn whole_image(bytes: [u8]) -> Image? {
+  claim if decode(bytes) returns saved {
+    result == if saved.partial is none { saved.image } else { none }
+  }
+
   if bytes.get(magic.size) != whole_code { return none }
   saved = decode(bytes) catch _ { return none }
   saved.image

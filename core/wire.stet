@@ -254,7 +254,11 @@ fn begin(edit out: List<u8>, kind: Kind, session: u32) {
 }
 
 // Appends the checksum.
-pub fn seal(edit out: List<u8>) { out.put_le32(checksum(out)) }
+pub fn seal(edit out: List<u8>) {
+  claim unseal(out) == old out
+
+  out.put_le32(checksum(out))
+}
 
 // Puts the checksum in the room that was left for it.
 inline fn seal_in_place(edit datagram: [u8]) {
