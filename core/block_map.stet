@@ -89,6 +89,7 @@ pub fn whole_image(bytes: [u8]) -> Image? {
 
 pub fn decode(bytes: [u8]) -> SavedMap fails Damaged {
   claim never panics
+  claim if succeeds { wire.is_intact(bytes) }
 
   var input = cursor.new(wire.unseal(bytes).strip_prefix(magic) else fail Damaged {})
   code = input.u8() catch _ { fail Damaged {} }

@@ -17,6 +17,7 @@ pub type Room = Int where 1 <= it <= 65_535
 pub type Report { pub readonly start: Size, pub readonly end: Size, pub readonly holes: Holes }
   where start <= end
   claim if @holes is :ranges(holes) { are_in_order(holes, @start, @end) }
+  claim if @holes is :bitmap(bits) { bits.size == @end - @start }
 
 // Whether each hole is inside start..end, and after the one before it.
 spec fn are_in_order(holes: [Hole], start: Int, end: Int) -> Bool {
@@ -30,6 +31,13 @@ pub spec fn Report.says_stored(self, block: Int) -> Bool {
     :ranges(holes) => not is_in_a_hole(holes, block)
     :bitmap(bits) => bits.has(block - @start)
   }
+}
+
+// A bitmap's padding isn't sent, so two reports can say the same without being equal.
+pub spec fn Report.says_the_same_as(self, other: Report) -> Bool {
+  @start == other.start
+    and @end == other.end
+    and every block in @start..@end { @says_stored(block) == other.says_stored(block) }
 }
 
 spec fn is_in_a_hole(holes: [Hole], block: Int) -> Bool {
@@ -115,12 +123,32 @@ pub fn Report.copy_into(self, edit stored: Bits, first: Size) {
   }
 }
 
+// Whether these bytes are the report's holes, as they go on the wire.
+pub spec fn Report.is_spelled_by(self, bytes: [u8]) -> Bool {
+  match @holes {
+    :ranges(holes) => bytes == ranges_bytes(holes, @start, @end)
+    :bitmap(bits) => bits.are_spelled_by(bytes)
+  }
+}
+
+spec fn ranges_bytes(holes: [Hole], start: Int, end: Int) -> [u8] {
+  hole = holes.first() else return []
+  length: [u8] = if hole.to < end { leb128.encoding(hole.to - hole.from) } else { [] }
+  leb128.encoding(max(hole.from - start, 0)) + length + ranges_bytes(holes[1..], hole.to, end)
+}
+
 // Appends the holes as they go on the wire. The span and the form are the caller's to write.
 pub fn Report.put_holes(self, edit out: List<u8>) {
+  claim out.starts_with(old out) and @is_spelled_by(out[old out.size..])
+
   match @holes {
     :ranges(holes) => {
       var at = @start
-      for hole in holes {
+      for i, hole in holes {
+        invariant at == if i == 0 { @start } else { holes[i - 1].to }
+        invariant out + ranges_bytes(holes[i..], at, @end)
+          == old out + ranges_bytes(holes, @start, @end)
+
         leb128.put(edit out, u64(hole.from - at))
         if hole.to < @end { leb128.put(edit out, u64(hole.to - hole.from)) }
         at = hole.to
@@ -134,10 +162,27 @@ pub fn Report.put_holes(self, edit out: List<u8>) {
 pub fn from_ranges(start: Size, end: Size, bytes: [u8]) -> Report? {
   require start <= end
   claim if result is some(report) { report.start == start and report.end == end }
+  claim every sent: Report {
+    if sent.start == start
+        and sent.end == end
+        and sent.holes is :ranges(_)
+        and sent.is_spelled_by(bytes) {
+      result == sent
+    }
+  }
 
   var holes = List<Hole>(), at = start, offset = 0
   while offset < bytes.size {
     invariant are_in_order(holes, start, at) and start <= at <= end
+    invariant 0 <= offset <= bytes.size
+    invariant at == if holes.is_empty() { start } else { holes[holes.size - 1].to }
+
+    // What's been read is the start of the list that was sent, and the bytes left spell the rest.
+    invariant every sent: List<Hole> {
+      if are_in_order(sent, start, end) and bytes == ranges_bytes(sent, start, end) {
+        holes.is_prefix_of(sent) and bytes[offset..] == ranges_bytes(sent[holes.size..], at, end)
+      }
+    }
 
     from = at + try read_length(bytes, edit offset)
     to = if offset == bytes.size { end } else { from + try read_length(bytes, edit offset) }
@@ -150,6 +195,12 @@ pub fn from_ranges(start: Size, end: Size, bytes: [u8]) -> Report? {
 }
 
 fn read_length(bytes: [u8], edit offset: Int) -> Size? {
+  claim every length: Size {
+    if 0 <= old offset <= bytes.size and bytes[old offset..].starts_with(leb128.encoding(length)) {
+      result == length and offset == old offset + leb128.encoding(length).size
+    }
+  }
+
   Size.of(try leb128.read(bytes, edit offset))
 }
 
@@ -157,6 +208,14 @@ fn read_length(bytes: [u8], edit offset: Int) -> Size? {
 pub fn from_bitmap(start: Size, end: Size, bytes: [u8]) -> Report? {
   require start <= end
   claim if result is some(report) { report.start == start and report.end == end }
+  claim every sent: Report {
+    if sent.start == start
+        and sent.end == end
+        and sent.holes is :bitmap(_)
+        and sent.is_spelled_by(bytes) {
+      result is some(report) and report.says_the_same_as(sent)
+    }
+  }
 
   Report { start, end, holes: :bitmap(try Bits.from_bytes(end - start, bytes)) }
 }

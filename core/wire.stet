@@ -71,6 +71,12 @@ pub data Status { first_sequence: Size, taken: Size, dropped: Size }
 // A datagram was cut short, fails its checksum or makes no sense.
 pub data Damaged {}
 
+// Whether the last four bytes are the CRC-32C of the others.
+pub spec fn is_intact(sealed: [u8]) -> Bool {
+  end = sealed.size - 4
+  end >= 0 and sealed.load_le32(end) == crc.crc32c_of(0, sealed[..end])
+}
+
 // Fills `out` with a block's datagram. `fill` puts the block's bytes straight into it.
 pub inline fn write_block<E>(
   header: Header,
@@ -79,6 +85,15 @@ pub inline fn write_block<E>(
   fill: fn(edit [u8]) fails E,
 ) fails E {
   require out.size >= block_overhead
+  claim if succeeds
+      and block < header.image.block_count()
+      and out.size == block_overhead + header.image.size_of(block) {
+    request = decode_request(out)
+    request.header == header
+      and request.body is :block(number, bytes)
+      and number == block
+      and bytes == out[header_size..out.size - checksum_size]
+  }
 
   write_header(:block, header, block, edit out)
   fill(edit out[header_size..out.size - checksum_size])
@@ -87,6 +102,9 @@ pub inline fn write_block<E>(
 
 pub fn write_poll(header: Header, poll: Poll, edit out: [u8]) {
   require out.size == poll_size
+  claim if poll.from <= header.image.block_count() {
+    decode_request(out) == Request { header, body: :poll(poll) }
+  }
 
   write_header(:poll, header, poll.pass, edit out)
   out.store_le64(header_size, u64(poll.from))
@@ -108,6 +126,7 @@ inline fn write_header(kind: Kind, header: Header, number: Size, edit out: [u8])
 
 pub inline fn decode_request(datagram: [u8]) -> Request fails Damaged {
   claim never panics
+  claim if succeeds { is_intact(datagram) }
 
   // A block that's accepted exactly fills its own place in the image.
   claim if succeeds and result.body is :block(block, bytes) {
@@ -147,7 +166,64 @@ inline fn size_at(bytes: [u8], at: Size) -> Size {
   Size.of(bytes.load_le64(at)) else fail Damaged {}
 }
 
+pub spec fn Reply.says_the_same_as(self, other: Reply) -> Bool {
+  @session == other.session and match (@body, other.body) {
+    (:report(image, pass, report), :report(other_image, other_pass, other_report)) =>
+      image == other_image and pass == other_pass and report.says_the_same_as(other_report)
+    else => @body == other.body
+  }
+}
+
+pub spec fn Reply.is_within_image(self) -> Bool {
+  if @body is :report(image, _, report) { report.end <= image.block_count() } else { true }
+}
+
 pub fn encode_reply(reply: Reply, edit out: List<u8>) {
+  claim if reply.is_within_image() { decode_reply(out).says_the_same_as(reply) }
+
+  write_reply(reply, edit out)
+  seal(edit out)
+}
+
+// Whether these bytes are the reply, without its checksum.
+spec fn Reply.is_spelled_by(self, bytes: [u8]) -> Bool {
+  bytes.size >= 5 and bytes.load_le32(1) == @session and match @body {
+    :report(image, pass, report) => bytes[0] == (if report.holes is :ranges(_) { 3 } else { 4 })
+      and spells_report(bytes[5..], image, pass, report)
+    :complete(image) => bytes[0] == 5 and bytes.size == 23 and starts_with_image(bytes[5..], image)
+    :refused(image, reason) => bytes[0] == 6
+      and bytes.size == 24
+      and starts_with_image(bytes[5..], image)
+      and bytes[23] == Int(reason)
+    :status(status) => bytes[0] == 7
+      and bytes.size == 29
+      and starts_with_sizes(bytes[5..], status.first_sequence, status.taken, status.dropped)
+  }
+}
+
+spec fn spells_report(bytes: [u8], image: Image, pass: Int, report: Report) -> Bool {
+  starts_with_image(bytes, image)
+    and starts_with_sizes(bytes[18..], pass, report.start, report.end)
+    and report.is_spelled_by(bytes[42..])
+}
+
+spec fn starts_with_image(bytes: [u8], image: Image) -> Bool {
+  bytes.size >= 18
+    and bytes.load_le64(0) == image.id
+    and bytes.load_le64(8) == image.size
+    and bytes.load_le16(16) == image.block_size
+}
+
+spec fn starts_with_sizes(bytes: [u8], first: Int, second: Int, third: Int) -> Bool {
+  bytes.size >= 24
+    and bytes.load_le64(0) == first
+    and bytes.load_le64(8) == second
+    and bytes.load_le64(16) == third
+}
+
+fn write_reply(reply: Reply, edit out: List<u8>) {
+  claim reply.is_spelled_by(out)
+
   match reply.body {
     :report(image, pass, report) => {
       kind: Kind = if report.holes is :ranges(_) { :ranges } else { :bitmap }
@@ -170,12 +246,12 @@ pub fn encode_reply(reply: Reply, edit out: List<u8>) {
       put_sizes(edit out, [status.first_sequence, status.taken, status.dropped])
     }
   }
-
-  seal(edit out)
 }
 
 pub fn decode_reply(datagram: [u8]) -> Reply fails Damaged {
   claim never panics
+  claim terminates
+  claim if succeeds { is_intact(datagram) }
   claim if succeeds and result.body is :report(image, _, report) {
     report.end <= image.block_count()
   }
@@ -185,6 +261,12 @@ pub fn decode_reply(datagram: [u8]) -> Reply fails Damaged {
 }
 
 fn read_reply(edit input: Cursor) -> Reply {
+  claim every sent: Reply {
+    if sent.is_within_image() and sent.is_spelled_by(old input.rest) {
+      succeeds and result.says_the_same_as(sent)
+    }
+  }
+
   kind = read_kind(edit input)
   session = input.le32()
   body: ReplyBody = match kind {
@@ -241,7 +323,10 @@ pub fn read_image(edit input: Cursor) -> Image {
   Image { id, size, block_size: BlockSize.of(input.le16()) else fail Damaged {} }
 }
 
-fn put_sizes(edit out: List<u8>, sizes: [Size]) {
+fn put_sizes(edit out: List<u8>, sizes: [Size; 3]) {
+  claim out.size == old out.size + 24 and out.starts_with(old out)
+  claim starts_with_sizes(out[old out.size..], sizes[0], sizes[1], sizes[2])
+
   for size in sizes { out.put_le64(u64(size)) }
 }
 
@@ -277,6 +362,8 @@ pub inline fn unseal(sealed: [u8]) -> [u8] fails Damaged {
 
 // std takes long data 16 bytes at a time, and is slow over what's left, so the odd bytes go first.
 inline fn checksum(bytes: [u8]) -> u32 {
+  claim result == crc.crc32c_of(0, bytes)
+
   odd = bytes.size % 16
   crc.crc32c(crc.crc32c(0, bytes[..odd]), bytes[odd..])
 }
