@@ -2,7 +2,7 @@
 // carries the datagrams.
 import ../image { BlockSize, Image }
 import ./outgoing { Outgoing, Work }
-import ./pacer { Pacer, Rate }
+import ./pacer { Departure, Pacer, Rate, are_within_rate }
 import ./throttle { Throttle }
 import ./wire { Header, Refusal }
 
@@ -64,6 +64,11 @@ pub unique type Sender {
   chosen: Size = 0,
   chosen_until: MonotonicTime = MonotonicTime.distant_past(),
 }
+  // What has been sent never exceeds the rate that was set.
+  claim are_within_rate(@pacer.departures, @settings.rate, @settings.burst)
+  claim @pacer.keeps_to(@settings.rate, @settings.burst) and @throttle.limit == @settings.rate
+  claim every method { @settings == old @settings and @session == old @session }
+  claim every method except [next_datagram] { identical(@pacer, old @pacer) }
 
 // Give each run of a sender a new `session`, such as a random number, so that it isn't misled by
 // the answers to an earlier run.
@@ -114,6 +119,14 @@ pub fn Sender.next_datagram<E>(
   edit out: List<u8>,
   read: fn(u64, Size, edit [u8]) -> Int fails E,
 ) -> Bool fails E | ShortRead {
+  // Each datagram counts toward the rate, at its full size.
+  claim @pacer.departures
+    == if succeeds and result {
+      old @pacer.departures + [Departure { at: now, size: out.size }]
+    } else {
+      old @pacer.departures
+    }
+
   due = next_due(edit self, now) else return false
 
   // A buffer that last held a full block is already the right size, and isn't cleared.
@@ -150,6 +163,10 @@ pub inline fn send<E>(
   read: fn(u64, Size, edit [u8]) -> Int fails E,
 ) fails E | ShortRead {
   require out.size == due.size
+  proved require sender.pacer.due <= now
+  claim if succeeds {
+    sender.pacer.departures == old sender.pacer.departures + [Departure { at: now, size: out.size }]
+  }
 
   edit outgoing = sender.active[due.at]
   image = outgoing.image
