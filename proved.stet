@@ -5,6 +5,8 @@
 import grants
 import io
 import ./core/incoming { Incoming }
+import ./core/sender { Sender }
+import ./core/wire
 import ./folder_store { FolderStore }
 
 pub fn write_to_folder(edit incoming: Incoming, edit store: FolderStore, block: Size, bytes: [u8]) {
@@ -61,4 +63,28 @@ pub fn complete_in_folder(edit incoming: Incoming, edit store: FolderStore) -> B
   }
 
   incoming.try_complete(edit store)
+}
+
+// `sources` has each image's contents, by id. They may be missing, or shorter than was promised.
+pub fn send_from(
+  edit sender: Sender,
+  sources: Map<u64, List<u8>>,
+  now: MonotonicTime,
+  edit out: List<u8>,
+) -> Bool {
+  // A block's datagram has just the bytes at that block's place in its own image.
+  claim if succeeds and result {
+    request = wire.decode_request(out)
+    image = request.header.image
+    if request.body is :block(block, bytes) {
+      sources.get(image.id) is some(source) and appears_at(source, bytes, block * image.block_size)
+    }
+  }
+
+  sender.next_datagram(now, edit out, (id, offset, edit into) => {
+    source = sources.get(id) else return 0
+    found = source[min(offset, source.size)..].first_items(into.size)
+    into[..found.size].copy_from(found)
+    found.size
+  })
 }

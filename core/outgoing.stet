@@ -35,9 +35,20 @@ pub type Outgoing {
   claim every block in 0..@settled.size { @settled.has(block) or @next <= block < @horizon }
   claim @next == @horizon or not @settled.has(@next)
 
+  // Polling only stops once the last report is in, so that the pass is sure to end.
+  claim @heard <= @settled.size and (@heard < @settled.size or @has_last_report or @heard == 0)
+  claim every method { @image == old @image }
+
 pub type Work = poll(Poll) | block(Size)
 
+// Whether a block is still to be sent in this pass.
+pub spec fn Outgoing.is_waiting(self, block: Int) -> Bool {
+  0 <= block < @image.block_count() and not @settled.has(block)
+}
+
 pub fn Outgoing.new(image: Image) -> Outgoing {
+  claim result.image == image and every block in 0..image.block_count() { result.is_waiting(block) }
+
   count = image.block_count()
   Outgoing { image, settled: Bits.filled(count, false), horizon: count }
 }
@@ -47,6 +58,9 @@ pub fn Outgoing.has_waiting_block(self) -> Bool { @next < @horizon }
 // What to send now, if anything.
 pub fn Outgoing.work(self, now: MonotonicTime) -> Work? {
   claim if result is some(:block(block)) { @has_waiting_block() and block < @image.block_count() }
+  claim if result is some(:block(block)) { @is_waiting(block) }
+  claim if result is some(:poll(poll)) { poll.from <= @image.block_count() }
+  claim (result is not none) == (@ready_at() <= now)
 
   if @poll_at <= now { return :poll(Poll { pass: @pass, from: @heard }) }
   if @has_waiting_block() { :block(@next) } else { none }
@@ -62,17 +76,34 @@ pub fn Outgoing.note_poll_sent(edit self, retry_at: MonotonicTime) { @poll_at = 
 
 pub fn Outgoing.note_block_sent(edit self) {
   require @has_waiting_block()
+  claim every block: Int {
+    @is_waiting(block) == ((old self).is_waiting(block) and block != old @next)
+  }
 
   @settled.set(@next, true)
   @swept = @next + 1
-  @heard = max(@heard, @swept)
   @next = @settled.find(false, @swept, @horizon)
 
   if not @has_waiting_block() and (@has_last_report or @swept == @settled.size) { @begin_pass() }
+  @heard = max(@heard, @swept)
+}
+
+// Whether this is `earlier`, once it has heard a report. The report decides for the blocks that it
+// covers and that the sweep hasn't reached, if it answers this pass, and for no others.
+pub spec fn Outgoing.has_heard(self, earlier: Outgoing, pass: Int, report: Report) -> Bool {
+  @image == earlier.image and every block in 0..@image.block_count() {
+    is_covered = pass == earlier.pass and max(earlier.swept, report.start) <= block < report.end
+    @is_waiting(block)
+      == if is_covered { report.asks_for(block) } else { earlier.is_waiting(block) }
+  }
 }
 
 pub fn Outgoing.hear(edit self, pass: Size, report: Report, retry_at: MonotonicTime) {
   require report.end <= @image.block_count()
+  claim @has_heard(old self, pass, report)
+
+  // No report leaves the image with neither a block to send nor a poll to repeat.
+  claim @ready_at() <= max((old self).ready_at(), retry_at)
 
   if pass != @pass { return }
 

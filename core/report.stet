@@ -33,6 +33,10 @@ pub spec fn Report.says_stored(self, block: Int) -> Bool {
   }
 }
 
+pub spec fn Report.asks_for(self, block: Int) -> Bool {
+  @start <= block < @end and not @says_stored(block)
+}
+
 // A bitmap's padding isn't sent, so two reports can say the same without being equal.
 pub spec fn Report.says_the_same_as(self, other: Report) -> Bool {
   @start == other.start

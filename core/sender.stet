@@ -4,7 +4,7 @@ import ../image { BlockSize, Image }
 import ./outgoing { Outgoing, Work }
 import ./pacer { Departure, Pacer, Rate, are_within_rate }
 import ./throttle { Throttle }
-import ./wire { Header, Refusal }
+import ./wire { Header, Refusal, ReplyBody }
 
 pub data SenderSettings {
   // The most that's ever sent, in bits a second.
@@ -67,8 +67,26 @@ pub unique type Sender {
   // What has been sent never exceeds the rate that was set.
   claim are_within_rate(@pacer.departures, @settings.rate, @settings.burst)
   claim @pacer.keeps_to(@settings.rate, @settings.burst) and @throttle.limit == @settings.rate
+
+  claim every id: u64 {
+    @waiting.items().count(image => image.id == id) + @active.count(each => each.image.id == id)
+      == if @ids.has(id) { 1 } else { 0 }
+  }
+
+  claim every at in 0..@active.size {
+    every older in 0..at { @active[older].image.id != @active[at].image.id }
+  }
+
+  claim every at in 0..min(@chosen, @active.size) { @chosen_until <= @active[at].ready_at() }
+
   claim every method { @settings == old @settings and @session == old @session }
   claim every method except [next_datagram] { identical(@pacer, old @pacer) }
+  claim every method except [receive] { identical(@throttle, old @throttle) }
+
+  // An image is never given up without a word.
+  claim every method except [cancel, end_transfer, receive] {
+    every id in old @ids { @ids.has(id) }
+  }
 
 // Give each run of a sender a new `session`, such as a random number, so that it isn't misled by
 // the answers to an earlier run.
@@ -79,12 +97,16 @@ pub fn Sender.new(settings: SenderSettings, session: u32) -> Sender {
 // Queues an image of `size` bytes. Its contents have to stay readable and unchanged until its
 // Outcome, and its id must never be used for other contents.
 pub fn Sender.add(edit self, id: u64, size: Size) fails AlreadyAdded {
+  claim fails == (old @ids).has(id) and @ids.has(id)
+
   if not @ids.add(id) { fail AlreadyAdded { id } }
   @waiting.push_back(Image { id, size, block_size: @settings.block_size })
 }
 
 // Stops sending an image. The receiver keeps what it has, so adding it again resumes it.
 pub fn Sender.cancel(edit self, id: u64) {
+  claim every other: u64 { @ids.has(other) == (other != id and (old @ids).has(other)) }
+
   _ = @ids.swap_remove(id)
   if @active.find_where(outgoing => outgoing.image.id == id) is some(at) {
     @active.remove(at)
@@ -100,9 +122,21 @@ pub fn Sender.is_idle(self) -> Bool { @ids.is_empty() }
 // The rate at present. It's below the setting only if the receiver's disk has fallen behind.
 pub fn Sender.rate(self) -> Rate { @throttle.rate }
 
+spec fn Sender.has_datagram_due(self, now: MonotonicTime) -> Bool {
+  @pacer.due <= now
+    and (@can_start_image() or any outgoing in @active { outgoing.ready_at() <= now })
+}
+
 // When to call `next_datagram`, unless a reply comes first. It may be in the past, and is none if
 // the sender is idle.
 pub fn Sender.wake_at(self) -> MonotonicTime? {
+  claim (result is none) == @is_idle()
+  claim every now: MonotonicTime {
+    @has_datagram_due(now) == (result is some(wake) and wake <= now)
+  }
+
+  prove if @active.size > 0 { @ids.has(@active[0].image.id) }
+  prove if @waiting.size > 0 { @ids.has(@waiting.items()[0].id) }
   if @active.get(@chosen)?.has_waiting_block() == true or @can_start_image() { return @pacer.due }
   first = try @active.min_by(outgoing => outgoing.ready_at())
   max(@pacer.due, first.ready_at())
@@ -119,6 +153,20 @@ pub fn Sender.next_datagram<E>(
   edit out: List<u8>,
   read: fn(u64, Size, edit [u8]) -> Int fails E,
 ) -> Bool fails E | ShortRead {
+  claim if succeeds { result == (old self).has_datagram_due(now) }
+
+  // It writes a valid datagram. A block is sent only if it's waiting, and waits until it's sent.
+  claim if succeeds and result { wire.decode_request(out).header.session == @session }
+  claim @active.size >= old @active.size and every at, earlier in old @active {
+    every block in 0..earlier.image.block_count() {
+      if succeeds and result and wire.block_in(out, earlier.image, block) is not none {
+        earlier.is_waiting(block) and not @active[at].is_waiting(block)
+      } else {
+        @active[at].is_waiting(block) == earlier.is_waiting(block)
+      }
+    }
+  }
+
   // Each datagram counts toward the rate, at its full size.
   claim @pacer.departures
     == if succeeds and result {
@@ -139,20 +187,37 @@ pub fn Sender.next_datagram<E>(
 // A datagram that's due, for the image at a position in `active`.
 pub type Due { at: Size, work: Work, pub readonly size: Size }
 
+spec fn Sender.is_due(self, due: Due, now: MonotonicTime) -> Bool {
+  @pacer.due <= now
+    and due.at == @chosen
+    and @active.get(due.at) is some(outgoing)
+    and outgoing.work(now) == due.work
+    and due.size == datagram_size(outgoing.image, due.work)
+}
+
 // The two halves of `next_datagram`, which let a simulation choose where a datagram is written.
 // They aren't methods, so that the package's users don't see them.
 pub inline fn next_due(edit sender: Sender, now: MonotonicTime) -> Due? {
+  claim (result is not none) == (old sender).has_datagram_due(now)
+  claim if result is some(due) { sender.is_due(due, now) }
+  claim sender.active.size >= old sender.active.size
+    and every at, earlier in old sender.active { identical(sender.active[at], earlier) }
+
   if now < sender.pacer.due { return none }
   at = try sender.choose_image(now)
 
   outgoing = sender.active.get(at) else panic("the chosen image is under way")
   work = outgoing.work(now) else panic("the chosen image has work")
-  size = match work {
-    :poll(_) => wire.poll_size
-    :block(block) => wire.block_overhead + outgoing.image.size_of(block)
-  }
+  Due { at, work, size: datagram_size(outgoing.image, work) }
+}
 
-  Due { at, work, size }
+inline fn datagram_size(image: Image, work: Work) -> Size {
+  require if work is :block(block) { block < image.block_count() }
+
+  match work {
+    :poll(_) => wire.poll_size
+    :block(block) => wire.block_overhead + image.size_of(block)
+  }
 }
 
 pub inline fn send<E>(
@@ -163,7 +228,26 @@ pub inline fn send<E>(
   read: fn(u64, Size, edit [u8]) -> Int fails E,
 ) fails E | ShortRead {
   require out.size == due.size
-  proved require sender.pacer.due <= now
+  proved require sender.is_due(due, now)
+  spec chosen = (old sender.active)[due.at].image
+
+  claim if succeeds {
+    request = wire.decode_request(out)
+    request.header
+        == Header { session: sender.session, sequence: old sender.sequence, image: chosen }
+      and match request.body {
+        :poll(poll) => due.work == :poll(poll)
+        :block(block, _) => due.work == :block(block)
+      }
+  }
+
+  claim sender.active.size == old sender.active.size and every at, earlier in old sender.active {
+    every block in 0..earlier.image.block_count() {
+      is_sent = succeeds and at == due.at and due.work is :block(sent) and sent == block
+      sender.active[at].is_waiting(block) == (earlier.is_waiting(block) and not is_sent)
+    }
+  }
+
   claim if succeeds {
     sender.pacer.departures == old sender.pacer.departures + [Departure { at: now, size: out.size }]
   }
@@ -198,6 +282,8 @@ pub inline fn send<E>(
 // Older images go first, so that their holes don't wait behind a new image's first pass. The next
 // image starts as soon as the link would otherwise be idle.
 inline fn Sender.choose_image(edit self, now: MonotonicTime) -> Size? {
+  claim result == @active.find_where(outgoing => outgoing.ready_at() <= now)
+
   if now < @chosen_until and @active.get(@chosen)?.has_waiting_block() == true { return @chosen }
   @search_for_image(now)
 }
@@ -214,6 +300,10 @@ fn Sender.search_for_image(edit self, now: MonotonicTime) -> Size? {
   }
 
   if not @can_start_image() { return none }
+  spec id = @waiting.items()[0].id
+  prove @waiting.items().count(image => image.id == id) >= 1
+  prove @active.count(each => each.image.id == id) == 0
+  prove every outgoing in @active { outgoing.image.id != id }
   @active.push(Outgoing.new(try @waiting.pop_front()))
   (@chosen, @chosen_until) = (@active.size - 1, until)
   @chosen
@@ -227,9 +317,45 @@ fn retry_time(settings: SenderSettings, now: MonotonicTime) -> MonotonicTime {
   now + settings.round_trip + settings.round_trip / 2
 }
 
+// What a datagram tells this sender. It's none if it's damaged, or meant for another session.
+spec fn Sender.news_in(self, datagram: [u8]) -> ReplyBody? {
+  reply = wire.decode_reply(datagram) catch _ { return none }
+  if reply.session == @session { reply.body } else { none }
+}
+
 // Takes a datagram from the receiver, and returns an Outcome if it ends an image's transfer. A
 // damaged one is counted in `stats`, and otherwise treated as lost.
 pub fn Sender.receive(edit self, datagram: [u8], now: MonotonicTime) -> Outcome? {
+  spec news = (old self).news_in(datagram)
+
+  // A transfer ends exactly when the receiver says so of an image that's under way.
+  claim result == match news {
+    some(:complete(image)) if (old self).position_of(image) is not none =>
+      some(Outcome.delivered(image))
+    some(:refused(image, reason)) if (old self).position_of(image) is not none =>
+      some(Outcome.refused(image, reason))
+    else => none
+  }
+
+  claim every id: u64 {
+    has_ended = result is some(:delivered(image) | :refused(image, _)) and image.id == id
+    @ids.has(id) == ((old @ids).has(id) and not has_ended)
+  }
+
+  // A report goes to its own image, and nothing else changes what's waiting to be sent.
+  claim if result is none {
+    @active.size == old @active.size and every at, earlier in old @active {
+      if news is some(:report(image, pass, report)) and image == earlier.image {
+        @active[at].has_heard(earlier, pass, report)
+      } else {
+        identical(@active[at], earlier)
+      }
+    }
+  }
+
+  // Only blocks that the disk dropped lower the rate. Holes and damage never do.
+  claim @rate() >= (old self).rate() or (news is some(:status(status)) and status.dropped > 0)
+
   reply = wire.decode_reply(datagram) catch _ {
     @stats.damaged_replies += 1
     return none

@@ -133,6 +133,10 @@ pub inline fn decode_request(datagram: [u8]) -> Request fails Damaged {
     block < result.header.image.block_count() and bytes.size == result.header.image.size_of(block)
   }
 
+  claim if succeeds and result.body is :block(_, bytes) {
+    bytes == datagram[header_size..datagram.size - checksum_size]
+  }
+
   claim if succeeds and result.body is :poll(poll) {
     poll.from <= result.header.image.block_count()
   }
@@ -158,6 +162,13 @@ pub inline fn decode_request(datagram: [u8]) -> Request fails Damaged {
   from = size_at(rest, 0)
   if from > image.block_count() { fail Damaged {} }
   Request { header, body: :poll(Poll { pass: number, from }) }
+}
+
+// The bytes that a datagram carries, if it's intact and is this block of this image.
+pub spec fn block_in(datagram: [u8], image: Image, block: Int) -> [u8]? {
+  request = decode_request(datagram) catch _ { return none }
+  :block(number, bytes) = request.body else return none
+  if request.header.image == image and number == block { bytes } else { none }
 }
 
 inline fn size_at(bytes: [u8], at: Size) -> Size {
@@ -348,6 +359,8 @@ pub fn seal(edit out: List<u8>) {
 // Puts the checksum in the room that was left for it.
 inline fn seal_in_place(edit datagram: [u8]) {
   require datagram.size >= checksum_size
+  claim is_intact(datagram)
+    and datagram.starts_with((old datagram)[..datagram.size - checksum_size])
 
   end = datagram.size - checksum_size
   datagram.store_le32(end, checksum(datagram[..end]))
