@@ -22,8 +22,8 @@ pub fn FolderStore.new(take folder: grants.Writable) -> FolderStore { FolderStor
 // The name of a complete image in the folder.
 pub fn image_name(id: u64) -> Text { "{id}.image" }
 
-fn part_name(id: u64) -> Text { "{id}.part" }
-fn map_name(id: u64) -> Text { "{id}.map" }
+internal fn part_name(id: u64) -> Text { "{id}.part" }
+internal fn map_name(id: u64) -> Text { "{id}.map" }
 fn sync_marker_name(id: u64) -> Text { "{id}.sync" }
 fn finish_marker_name(id: u64) -> Text { "{id}.finish" }
 
@@ -59,6 +59,13 @@ pub FolderStore is Store {
   }
 
   fn resume(edit self, image: Image) -> Bool fails io.Error uses files {
+    // It gives up on an image only if its file is missing or has the wrong size.
+    claim if succeeds {
+      any grants.Readable.stat(name: asked) returned found {
+        asked == part_name(image.id) and result == (found?.size == image.size)
+      }
+    }
+
     name = part_name(image.id)
     if @folder.readable.stat(name)?.size != image.size { return false }
 

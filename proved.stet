@@ -4,10 +4,25 @@
 // real code with a FolderStore, and ask about the file operations that result.
 import grants
 import io
-import ./core/incoming { Incoming }
+import ./core/block_map { SavedMap }
+import ./core/incoming { Incoming, open }
 import ./core/sender { Sender }
 import ./core/wire
-import ./folder_store { FolderStore }
+import ./folder_store { FolderStore, image_name, map_name, part_name }
+import ./image { Image }
+
+pub fn open_in_folder(edit store: FolderStore, offered: Image, saved: SavedMap) -> Incoming {
+  // An image keeps every block that its saved map records, unless its file is gone.
+  claim if succeeds {
+    every block: Int {
+      result.has(block) == (saved.records(block) and not FolderStore.resume returned false)
+    }
+  }
+
+  claim before FolderStore.create(_, _) { FolderStore.resume(image: saved.image) returned false }
+
+  open(edit store, offered, saved)
+}
 
 pub fn write_to_folder(edit incoming: Incoming, edit store: FolderStore, block: Size, bytes: [u8]) {
   require block < incoming.image.block_count(), bytes.size == incoming.image.size_of(block)
@@ -53,6 +68,16 @@ pub fn save_to_folder(edit incoming: Incoming, edit store: FolderStore) {
   // A map is never saved ahead of the blocks that it records.
   claim before grants.Writable.save(_, _, _) { io.File.sync returned _ }
 
+  // What's saved reads back as just the blocks that the image has.
+  claim before grants.Writable.save(_, name, bytes) {
+    saved = block_map.decode(bytes)
+    name == map_name(saved.image.id)
+      and saved.image == (old incoming).image
+      and every block: Int { saved.records(block) == (old incoming).has(block) }
+  }
+
+  claim identical(incoming.saved, old incoming.saved) or grants.Writable.save returned _
+
   incoming.save(edit store)
 }
 
@@ -60,6 +85,16 @@ pub fn complete_in_folder(edit incoming: Incoming, edit store: FolderStore) -> B
   // An image gets its final name only if it has every block, and they were synced now or before.
   claim before grants.Writable.rename(_, _, _, _) {
     (old incoming).has_every_block() and ((old incoming).is_all_saved() or io.File.sync returned _)
+  }
+
+  claim before grants.Writable.rename(_, from, to, durable) {
+    from == part_name((old incoming).image.id)
+      and to == image_name((old incoming).image.id)
+      and durable
+  }
+
+  claim if succeeds and result {
+    grants.Writable.rename returned _ or grants.Writable.sync_parent returned _
   }
 
   incoming.try_complete(edit store)

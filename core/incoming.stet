@@ -11,8 +11,27 @@ pub type Incoming {
 
   // Whether the map in memory is ahead of the saved one.
   pub readonly has_unsaved: Bool = false,
+
+  // The map that it was opened with, or that it has saved since.
+  pub readonly saved: ProofOnly<SavedMap?> = proof_only(none),
 }
   claim if @stage is :receiving(map) { map.stored.size == @image.block_count() }
+
+  // It has every block that the saved map records, and knows if it has more.
+  claim every block in 0..@image.block_count() {
+    if @is_saved(block) { @has(block) } else { not @has(block) or @has_unsaved }
+  }
+
+  claim @stage is :receiving(_) or not @has_unsaved
+
+  // Only a write adds a block, and nothing takes one away.
+  claim every method { @image == old @image }
+  claim every method except [write, write_all] {
+    every block in 0..@image.block_count() { @has(block) == (old self).has(block) }
+  }
+
+  claim every method except [save, try_complete] { identical(@saved, old @saved) }
+  claim every method except [try_complete] { @is_complete() == (old self).is_complete() }
 
 // An image is `all_saved` once a map with every block is durable, and `complete` once the store has
 // also handed it over.
@@ -26,6 +45,10 @@ pub spec fn Incoming.has(self, block: Int) -> Bool {
     :receiving(map) => map.stored.has(block)
     :all_saved | :complete => true
   }
+}
+
+pub spec fn Incoming.is_saved(self, block: Int) -> Bool {
+  @saved is some(map) and map.records(block)
 }
 
 pub spec fn Incoming.has_every_block(self) -> Bool {
@@ -44,10 +67,19 @@ pub fn open<S: Store>(edit store: S, offered: Image, take saved: SavedMap?) -> I
     }
   }
 
+  // It keeps the whole map or none of it. proved.stet says which.
+  claim if succeeds { result.saved is none or identical(result.saved, old saved) }
+  claim if succeeds {
+    not result.is_complete() and (result.image == offered or result.image == (old saved)?.image)
+  }
+
+  loaded: ProofOnly<SavedMap?> = proof_only(saved)
   if take saved is some(found) {
     SavedMap { image, partial } = take found
-    map = take partial else return Incoming { image, stage: :all_saved }
-    if store.resume(image) { return Incoming { image, stage: :receiving(map) } }
+    map = take partial else return Incoming { image, stage: :all_saved, saved: loaded }
+    if store.resume(image) {
+      return Incoming { image, stage: :receiving(map), saved: loaded }
+    }
   }
 
   store.create(offered)
@@ -133,13 +165,16 @@ pub fn Incoming.report(self, from: Size, room: Room) -> Report? {
 pub fn Incoming.save<S: Store>(edit self, edit store: S) fails S.Failure {
   claim @image == old @image
   claim every block in 0..@image.block_count() { @has(block) == (old self).has(block) }
+  claim if succeeds { not @has_unsaved }
   claim if succeeds and old @stage is :receiving(_) { @is_all_saved() == @has_every_block() }
 
   :receiving(map) = @stage else return
 
   // The blocks go first, so that a saved map never records one that a power cut could lose.
   store.sync(@image)
-  store.save_map(@image, block_map.encode(@image, map))
+  bytes = block_map.encode(@image, map)
+  store.save_map(@image, bytes)
+  @saved = proof_only(block_map.decode(bytes))
   @has_unsaved = false
   if map.is_full() { @stage = :all_saved }
 }
