@@ -69,6 +69,8 @@ pub unique type Receiver<S: Store> {
   answers: List<Answer> = [],
   pacer: Pacer = Pacer.new(),
 }
+  claim every at, open in @images { @positions.get(open.incoming.image.id) == at }
+  claim every id, at in @positions { @images.get(at)?.incoming.image.id == id }
 
 type OpenImage { incoming: Incoming, used_at: MonotonicTime }
 
@@ -217,6 +219,8 @@ pub fn Receiver.save(edit self) fails S.Failure {
 
 // Opens the image if need be, or says why it can't be taken.
 inline fn Receiver.admit(edit self, image: Image, now: MonotonicTime) -> Admission fails S.Failure {
+  claim if succeeds and result is :open(at) { @images.get(at)?.incoming.image == image }
+
   if edit @images.get(@recent) is some(open) and open.incoming.image == image {
     open.used_at = now
     return :open(@recent)
@@ -227,6 +231,8 @@ inline fn Receiver.admit(edit self, image: Image, now: MonotonicTime) -> Admissi
 
 fn Receiver.admit_another(edit self, image: Image, now: MonotonicTime) -> Admission
     fails S.Failure {
+  claim if succeeds and result is :open(at) { @images.get(at)?.incoming.image == image }
+
   if not @positions.has(image.id) {
     if image.block_count() > @settings.max_blocks { return :refused(:too_many_blocks) }
     if @images.size >= @settings.max_open_images { @close_quietest() }
@@ -245,6 +251,8 @@ fn Receiver.admit_another(edit self, image: Image, now: MonotonicTime) -> Admiss
 
 // A damaged map vouches for nothing, so its image starts again.
 fn Receiver.load_map(edit self, id: u64) -> SavedMap? fails S.Failure {
+  claim if succeeds and result is some(saved) { saved.image.id == id }
+
   bytes = try @store.load_map(id)
   saved: SavedMap? = block_map.decode(bytes) catch _ { none }
   if saved?.image.id == id { return saved }
