@@ -25,6 +25,8 @@ pub fn BlockMap.of(take stored: Bits) -> BlockMap {
   BlockMap { stored, first_missing }
 }
 
+pub fn BlockMap.lacks(self, block: Size) -> Bool { block < @stored.size and not @stored.has(block) }
+
 pub fn BlockMap.add(edit self, block: Size) {
   require block < @stored.size
   claim @stored.size == old @stored.size

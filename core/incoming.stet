@@ -100,7 +100,7 @@ pub fn Incoming.write<S: Store>(edit self, edit store: S, block: Size, bytes: [u
     @has(other) == ((old self).has(other) or (other == block and succeeds and result == :stored))
   }
 
-  if edit @stage is :receiving(map) and not map.stored.has(block) {
+  if edit @stage is :receiving(map) and map.lacks(block) {
     if store.write(@image, @image.offset_of(block), bytes) == :busy { return :dropped }
     map.add(block)
     @has_unsaved = true
@@ -151,7 +151,9 @@ pub fn Incoming.write_all<S: Store>(
 pub fn Incoming.report(self, from: Size, room: Room) -> Report? {
   require from <= @image.block_count()
   claim if result is some(report) {
-    every block in report.start..report.end { report.says_stored(block) == @has(block) }
+    report.start == from
+      and report.end <= @image.block_count()
+      and every block in report.start..report.end { report.says_stored(block) == @has(block) }
   } else {
     @has_every_block()
   }

@@ -68,9 +68,20 @@ pub unique type Receiver<S: Store> {
   verdicts: Deque<Reply> = Deque(),
   answers: List<Answer> = [],
   pacer: Pacer = Pacer.new(),
+
+  // The images that `receive` has returned.
+  completed: ProofOnly<List<Image>> = proof_only([]),
 }
   claim every at, open in @images { @positions.get(open.incoming.image.id) == at }
   claim every id, at in @positions { @images.get(at)?.incoming.image.id == id }
+  claim every open in @images {
+    not open.incoming.is_complete() or @completed.has(open.incoming.image)
+  }
+  claim every verdict in @verdicts {
+    verdict.body is :refused(_, _) or (verdict.body is :complete(image) and @completed.has(image))
+  }
+
+  claim every method except [receive, try_complete] { @completed == old @completed }
 
 type OpenImage { incoming: Incoming, used_at: MonotonicTime }
 
@@ -80,6 +91,21 @@ type Admission = open(Size) | refused(Refusal)
 // `poll.from` moves on with each report that's sent.
 type Answer { session: u32, image: Image, poll: Poll, due: MonotonicTime }
   where poll.from <= image.block_count()
+
+// Whether an image is open and has a block, and whether its saved map records that block too. These
+// aren't methods, so that the package's users don't see them.
+pub spec fn has<S: Store>(receiver: Receiver<S>, image: Image, block: Int) -> Bool {
+  record_of(receiver, image) is some(record) and record.has(block)
+}
+
+pub spec fn has_saved<S: Store>(receiver: Receiver<S>, image: Image, block: Int) -> Bool {
+  record_of(receiver, image) is some(record) and record.is_saved(block)
+}
+
+pub spec fn record_of<S: Store>(receiver: Receiver<S>, image: Image) -> Incoming? {
+  open = try receiver.images.get(try receiver.positions.get(image.id))
+  if open.incoming.image == image { open.incoming } else { none }
+}
 
 // After a restart, make a new Receiver on the same store. It loads each map when it's needed.
 pub fn Receiver.new(
@@ -99,6 +125,23 @@ pub fn Receiver.stats(self) -> ReceiverStats {
 // If the store fails, so does this call. The Receiver is still sound, and asks again for whatever
 // may have been lost.
 pub fn Receiver.receive(edit self, datagram: [u8], now: MonotonicTime) -> Image? fails S.Failure {
+  // An image is complete only when its saved map records every block.
+  claim if succeeds and result is some(complete) {
+    complete == wire.decode_request(datagram).header.image
+      and every block in 0..complete.block_count() { has_saved(self, complete, block) }
+      and @completed == old @completed + [complete]
+  } else {
+    @completed == old @completed
+  }
+
+  // A damaged datagram never reaches the store.
+  claim if not wire.is_intact(datagram) {
+    succeeds
+      and result is none
+      and identical(@store, old @store)
+      and identical(@images, old @images)
+  }
+
   request = wire.decode_request(datagram) catch _ {
     @counts.damaged_datagrams += 1
     return none
@@ -196,6 +239,8 @@ fn earlier(a: MonotonicTime?, b: MonotonicTime?) -> MonotonicTime? {
 // It also saves the maps when that's due, and fails as `receive` does.
 pub fn Receiver.next_datagram(edit self, now: MonotonicTime, edit out: List<u8>) -> Bool
     fails S.Failure {
+  claim if succeeds and result { is_true(self, wire.decode_reply(out)) }
+
   if (@verdicts.pop_front() else @tally.take_status(now)) is some(reply) {
     wire.encode_reply(reply, edit out)
     return true
@@ -209,6 +254,19 @@ pub fn Receiver.next_datagram(edit self, now: MonotonicTime, edit out: List<u8>)
 
   if @save_at is some(due) and due <= now { @save() }
   false
+}
+
+spec fn is_true<S: Store>(receiver: Receiver<S>, reply: Reply) -> Bool {
+  match reply.body {
+    :complete(image) => receiver.completed.has(image)
+
+    // A report never says that a missing block arrived, and never asks for one that's saved.
+    :report(image, _, report) => every block in report.start..report.end {
+      report.says_stored(block) == has(receiver, image, block)
+        and not (report.asks_for(block) and has_saved(receiver, image, block))
+    }
+    :refused(_, _) | :status(_) => true
+  }
 }
 
 // Makes every stored block durable, and records it in a saved map.
@@ -311,6 +369,8 @@ fn Receiver.take_poll(edit self, header: Header, poll: Poll, now: MonotonicTime)
 
 // Each report is made as it leaves, so it's up to date and none is kept in memory.
 fn Receiver.next_report(edit self, now: MonotonicTime) -> Reply? fails S.Failure {
+  claim if succeeds and result is some(reply) { reply.is_within_image() and is_true(self, reply) }
+
   while @answers.first() is some(first) and max(first.due, @pacer.due) <= now {
     var answer = @answers.remove(0)
 
@@ -325,8 +385,11 @@ fn Receiver.next_report(edit self, now: MonotonicTime) -> Reply? fails S.Failure
       @counts.bitmap_reports += 1
     }
 
-    answer.poll.from = report.end
-    if report.end < answer.image.block_count() { @answers.insert(0, answer) }
+    if report.end < answer.image.block_count() {
+      answer.poll.from = report.end
+      @answers.insert(0, answer)
+    }
+
     return Reply { session: answer.session, body: :report(answer.image, answer.poll.pass, report) }
   }
 
@@ -346,10 +409,16 @@ fn Receiver.save_image(edit self, at: Size) fails S.Failure {
 
 inline fn Receiver.try_complete(edit self, at: Size) -> Bool fails S.Failure {
   edit open = @images.get(at) else not_open()
-  open.incoming.try_complete(edit @store) catch e {
+  has_completed = open.incoming.try_complete(edit @store) catch e {
     @forget(at)
     fail e
   }
+
+  if has_completed {
+    @completed = proof_only(@completed + [@images[at].incoming.image])
+  }
+
+  has_completed
 }
 
 fn Receiver.forget(edit self, at: Size) {
