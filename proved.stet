@@ -6,6 +6,7 @@ import grants
 import io
 import ./core/block_map { SavedMap }
 import ./core/incoming { Incoming, open }
+import ./core/receiver { Receiver, has, record_of }
 import ./core/sender { Sender }
 import ./core/wire
 import ./folder_store { FolderStore, image_name, map_name, part_name }
@@ -98,6 +99,72 @@ pub fn complete_in_folder(edit incoming: Incoming, edit store: FolderStore) -> B
   }
 
   incoming.try_complete(edit store)
+}
+
+pub fn receive_into_folder(
+  edit receiver: Receiver<FolderStore>,
+  datagram: [u8],
+  now: MonotonicTime,
+) -> Image? {
+  // All that's written is the datagram's own block, at its place in its own image.
+  claim before FolderStore.write(_, image, offset, bytes) {
+    wire.decode_request(datagram) returns request
+      and request.header.image == image
+      and request.body is :block(block, carried)
+      and offset == block * image.block_size
+      and bytes == carried
+  }
+
+  // A block is counted only if it was before, or a saved map records it, or it has been written.
+  claim every image: Image {
+    every block: Int {
+      if has(receiver, image, block) {
+        has(old receiver, image, block)
+          or was_loaded(image, block)
+          or (wire.block_in(datagram, image, block) is not none and io.File.write_at returned _)
+      }
+    }
+  }
+
+  // An image that's picked up, as after a restart, has every block that its saved map records.
+  claim if succeeds and not FolderStore.resume returned false {
+    every image: Image {
+      every block: Int {
+        if was_loaded(image, block) { has(receiver, image, block) }
+      }
+    }
+  }
+
+  claim before open<FolderStore>(_, offered, saved) { was_just_loaded(offered.id, saved) }
+
+  receiver.receive(datagram, now)
+}
+
+pub fn reply_from_folder(
+  edit receiver: Receiver<FolderStore>,
+  now: MonotonicTime,
+  edit out: List<u8>,
+) -> Bool {
+  claim before open<FolderStore>(_, offered, saved) { was_just_loaded(offered.id, saved) }
+  claim FolderStore.write never called
+
+  receiver.next_datagram(now, edit out)
+}
+
+spec fn was_loaded(image: Image, block: Int) -> Bool {
+  any FolderStore.load_map(_, id) returned some(bytes) {
+    id == image.id and block_map.records(bytes, image, block)
+  }
+}
+
+// Whether this is the map that the store has just given for this id. It's none if that's no use.
+spec fn was_just_loaded(id: u64, saved: SavedMap?) -> Bool {
+  last FolderStore.load_map(id: id) returned loaded
+    and if loaded is some(bytes) and block_map.decode(bytes) returns map and map.image.id == id {
+      identical(saved, map)
+    } else {
+      saved is none
+    }
 }
 
 // `sources` has each image's contents, by id. They may be missing, or shorter than was promised.

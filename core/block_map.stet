@@ -78,6 +78,12 @@ pub fn encode(image: Image, map: BlockMap) -> List<u8> {
   out
 }
 
+// Whether these bytes are an intact map of this image, and record this block.
+pub spec fn records(bytes: [u8], image: Image, block: Int) -> Bool {
+  saved = decode(bytes) catch _ { return false }
+  saved.image == image and saved.records(block)
+}
+
 // Returns the image if these bytes are a saved map that has all of its blocks.
 pub fn whole_image(bytes: [u8]) -> Image? {
   claim if decode(bytes) returns saved {

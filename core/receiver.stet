@@ -134,6 +134,25 @@ pub fn Receiver.receive(edit self, datagram: [u8], now: MonotonicTime) -> Image?
     @completed == old @completed
   }
 
+  // An open image loses no block, and gains none but the one that the datagram carries.
+  claim every known: Image {
+    if record_of(old self, known) is some(was) and record_of(self, known) is some(record) {
+      every block in 0..known.block_count() {
+        record.has(block) == was.has(block)
+          or (record.has(block) and wire.block_in(datagram, known, block) is not none)
+      }
+    }
+  }
+
+  // An image that isn't too large is opened, and is completed as soon as it has every block.
+  claim if succeeds and wire.decode_request(datagram) returns read {
+    named = read.header.image
+    (@positions.has(named.id) or named.block_count() > @settings.max_blocks)
+      and if record_of(self, named) is some(record) and record.has_every_block() {
+        @completed.has(named)
+      }
+  }
+
   // A damaged datagram never reaches the store.
   claim if not wire.is_intact(datagram) {
     succeeds
@@ -271,13 +290,47 @@ spec fn is_true<S: Store>(receiver: Receiver<S>, reply: Reply) -> Bool {
 
 // Makes every stored block durable, and records it in a saved map.
 pub fn Receiver.save(edit self) fails S.Failure {
+  claim if succeeds {
+    every open in @images { not open.incoming.has_unsaved }
+  }
+
   for at in 0..@images.size { @save_image(at) }
   @save_at = none
 }
 
+spec fn is_fair<S: Store>(receiver: Receiver<S>, image: Image, admission: Admission) -> Bool {
+  match admission {
+    :open(at) => receiver.images.get(at)?.incoming.image == image
+    :refused(:id_in_use) => receiver.positions.has(image.id) and record_of(receiver, image) is none
+    :refused(:too_many_blocks) =>
+      not receiver.positions.has(image.id) and image.block_count() > receiver.settings.max_blocks
+  }
+}
+
+// Whether each image that has stayed open is as it was.
+spec fn keeps_records<S: Store>(earlier: Receiver<S>, later: Receiver<S>) -> Bool {
+  every image: Image {
+    not earlier.positions.has(image.id)
+      or record_of(later, image) is none
+      or identical(record_of(later, image), record_of(earlier, image))
+  }
+}
+
+spec fn has_only_closed<S: Store>(earlier: Receiver<S>, later: Receiver<S>) -> Bool {
+  keeps_records(earlier, later) and every id, _ in later.positions { earlier.positions.has(id) }
+}
+
+spec fn has_closed<S: Store>(earlier: Receiver<S>, later: Receiver<S>, at: Int) -> Bool {
+  has_only_closed(earlier, later)
+    and earlier.images.get(at) is some(closed)
+    and not later.positions.has(closed.incoming.image.id)
+}
+
 // Opens the image if need be, or says why it can't be taken.
 inline fn Receiver.admit(edit self, image: Image, now: MonotonicTime) -> Admission fails S.Failure {
-  claim if succeeds and result is :open(at) { @images.get(at)?.incoming.image == image }
+  claim if succeeds { is_fair(self, image, result) }
+  claim keeps_records(old self, self)
+  claim every id, _ in @positions { id == image.id or (old @positions).has(id) }
 
   if edit @images.get(@recent) is some(open) and open.incoming.image == image {
     open.used_at = now
@@ -289,7 +342,9 @@ inline fn Receiver.admit(edit self, image: Image, now: MonotonicTime) -> Admissi
 
 fn Receiver.admit_another(edit self, image: Image, now: MonotonicTime) -> Admission
     fails S.Failure {
-  claim if succeeds and result is :open(at) { @images.get(at)?.incoming.image == image }
+  claim if succeeds { is_fair(self, image, result) }
+  claim keeps_records(old self, self)
+  claim every id, _ in @positions { id == image.id or (old @positions).has(id) }
 
   if not @positions.has(image.id) {
     if image.block_count() > @settings.max_blocks { return :refused(:too_many_blocks) }
@@ -319,6 +374,8 @@ fn Receiver.load_map(edit self, id: u64) -> SavedMap? fails S.Failure {
 }
 
 fn Receiver.close_quietest(edit self) fails S.Failure {
+  claim has_only_closed(old self, self)
+
   at = @images.find_min_by(open => (open.used_at, open.incoming.image.id)) else return
   @save_image(at)
   @forget(at)
@@ -333,6 +390,13 @@ inline fn Receiver.take_block(
   now: MonotonicTime,
 ) fails S.Failure {
   require block < image.block_count(), bytes.size == image.size_of(block)
+  claim @images.size == old @images.size and every other, was in old @images {
+    record = @images[other].incoming
+    record.image == was.incoming.image and every number in 0..record.image.block_count() {
+      record.has(number) == was.incoming.has(number)
+        or (record.has(number) and other == at and number == block)
+    }
+  }
 
   edit open = @images.get(at) else not_open()
   if open.incoming.image != image { not_open() }
@@ -399,6 +463,12 @@ fn Receiver.next_report(edit self, now: MonotonicTime) -> Reply? fails S.Failure
 // After a failure here or in `try_complete`, the map in memory can't be trusted, so the image is
 // picked up again from its saved one.
 fn Receiver.save_image(edit self, at: Size) fails S.Failure {
+  claim if fails {
+    has_closed(old self, self, at)
+  } else {
+    @images.get(at)?.incoming.has_unsaved == false
+  }
+
   edit open = @images.get(at) else not_open()
   if not open.incoming.has_unsaved { return }
   open.incoming.save(edit @store) catch e {
@@ -408,6 +478,17 @@ fn Receiver.save_image(edit self, at: Size) fails S.Failure {
 }
 
 inline fn Receiver.try_complete(edit self, at: Size) -> Bool fails S.Failure {
+  claim if succeeds {
+    @images.size == old @images.size and every other, was in old @images {
+      record = @images[other].incoming
+      record.image == was.incoming.image and every block in 0..record.image.block_count() {
+        record.has(block) == was.incoming.has(block)
+      }
+    }
+  } else {
+    has_closed(old self, self, at)
+  }
+
   edit open = @images.get(at) else not_open()
   has_completed = open.incoming.try_complete(edit @store) catch e {
     @forget(at)
@@ -422,6 +503,8 @@ inline fn Receiver.try_complete(edit self, at: Size) -> Bool fails S.Failure {
 }
 
 fn Receiver.forget(edit self, at: Size) {
+  claim has_closed(old self, self, at)
+
   if at >= @images.size { not_open() }
   open = @images.swap_remove(at)
   _ = @positions.swap_remove(open.incoming.image.id)
