@@ -4,9 +4,10 @@
 // real code with a FolderStore, and ask about the file operations that result.
 import grants
 import io
+import ./core/batch { Batch }
 import ./core/block_map { SavedMap }
 import ./core/incoming { Incoming, open }
-import ./core/receiver { Receiver, has, record_of }
+import ./core/receiver { Receiver, has, receive_batch }
 import ./core/sender { Sender }
 import ./core/wire
 import ./folder_store { FolderStore, image_name, map_name, part_name }
@@ -138,6 +139,23 @@ pub fn receive_into_folder(
   claim before open<FolderStore>(_, offered, saved) { was_just_loaded(offered.id, saved) }
 
   receiver.receive(datagram, now)
+}
+
+pub fn receive_batch_into_folder(edit receiver: Receiver<FolderStore>, batch: Batch) {
+  // A shared write puts each byte where the batch says, and only its own blocks are counted.
+  claim before FolderStore.write(_, image, offset, bytes) {
+    image == batch.header.image and every i, byte in bytes { batch.byte_at(offset + i) == byte }
+  }
+
+  claim every image: Image {
+    every block: Int {
+      is_in_batch = image == batch.header.image and batch.first <= block <= batch.last
+      has(receiver, image, block)
+        == (has(old receiver, image, block) or (is_in_batch and io.File.write_at returned _))
+    }
+  }
+
+  receive_batch(edit receiver, batch)
 }
 
 pub fn reply_from_folder(

@@ -227,6 +227,14 @@ pub fn Simulation.next_event<S: Store, E>(
 
 // Returns false if the receiver has to be given this datagram by itself.
 fn Simulation.add_to_batch(edit self, slot: Slot, now: MonotonicTime) -> Bool fails S.Failure {
+  // The datagram's block joins the batch, or starts a new one.
+  claim if succeeds and result {
+    read = wire.decode_request(@forward.spool.datagram(slot))
+    read.body is :block(number, carried)
+      and (@batch.is_with(old @batch, read.header.image, number, carried)
+        or @batch.is_with(Batch.new(), read.header.image, number, carried))
+  }
+
   request = wire.decode_request(@forward.spool.datagram(slot)) catch _ { return false }
   :block(block, bytes) = request.body else return false
 
@@ -247,6 +255,8 @@ inline fn Simulation.write_batch(edit self) fails S.Failure {
 
 fn write_batch_to<S: Store>(edit receiver: Receiver<SlowDisk<S>>, edit batch: Batch)
     fails S.Failure {
+  claim batch.is_empty()
+
   if batch.is_empty() { return }
   receiver.store.is_paid_for = true
   receive_batch(edit receiver, batch) catch e {

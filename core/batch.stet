@@ -13,12 +13,19 @@ pub type Batch {
   pub readonly last_sequence: Size = 0,
   pub readonly last_arrival: MonotonicTime = MonotonicTime.distant_past(),
 }
+  claim @bytes.is_empty() or @bytes.size == (@last + 1 - @first) * @header.image.block_size
 
 const no_header = Header { session: 0, sequence: 0, image: Image { id: 0, size: 0, block_size: 1 } }
 
 pub fn Batch.new() -> Batch { Batch {} }
 
 pub fn Batch.is_empty(self) -> Bool { @bytes.is_empty() }
+
+// The byte that the batch's write puts at an offset of its image, if any.
+pub spec fn Batch.byte_at(self, offset: Int) -> u8? {
+  at = offset - @first * @header.image.block_size
+  if 0 <= at < @bytes.size { @bytes[at] } else { none }
+}
 
 pub fn Batch.is_continued_by(self, header: Header, block: Size) -> Bool {
   header.session == @header.session
@@ -27,8 +34,25 @@ pub fn Batch.is_continued_by(self, header: Header, block: Size) -> Bool {
     and block == @last + 1
 }
 
+// Whether this is `earlier` with one more block, whose bytes will go to that block's own place.
+pub spec fn Batch.is_with(self, earlier: Batch, image: Image, block: Int, bytes: [u8]) -> Bool {
+  start = block * image.block_size
+  @header.image == image
+    and (earlier.is_empty() or earlier.header.image == image)
+    and every offset: Int {
+      @byte_at(offset)
+        == if start <= offset < start + bytes.size {
+          some(bytes[offset - start])
+        } else {
+          earlier.byte_at(offset)
+        }
+    }
+}
+
 pub fn Batch.add(edit self, header: Header, block: Size, bytes: [u8], now: MonotonicTime) {
   require @is_empty() or @is_continued_by(header, block)
+  proved require bytes.size == header.image.block_size
+  claim @is_with(old self, header.image, block, bytes)
 
   if @is_empty() { (@first, @header) = (block, header) }
   (@last, @last_sequence, @last_arrival) = (block, header.sequence, now)

@@ -200,6 +200,8 @@ pub fn Receiver.receive(edit self, datagram: [u8], now: MonotonicTime) -> Image?
 //
 // These two aren't methods, so that the package's users don't see them.
 pub fn can_join_batch<S: Store>(receiver: Receiver<S>, header: Header, block: Size) -> Bool {
+  claim if result { block + 1 < header.image.block_count() }
+
   open = receiver.images.get(receiver.recent) else return false
   open.incoming.image == header.image
     and open.incoming.lacks(block, block + 2)
