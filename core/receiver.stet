@@ -153,6 +153,10 @@ pub fn Receiver.receive(edit self, datagram: [u8], now: MonotonicTime) -> Image?
       }
   }
 
+  // A drop is counted only for a block that got here and wasn't stored, and never for a gap.
+  claim if @tally.drops() > (old @tally).drops() { was_turned_away(self, datagram) }
+  claim if succeeds and was_turned_away(self, datagram) { @tally.drops() > 0 }
+
   // A damaged datagram never reaches the store.
   claim if not wire.is_intact(datagram) {
     succeeds
@@ -193,6 +197,14 @@ pub fn Receiver.receive(edit self, datagram: [u8], now: MonotonicTime) -> Image?
   }
 
   if has_just_completed { image } else { none }
+}
+
+// Whether a datagram carries a block that its image still lacks, though that image is open.
+spec fn was_turned_away<S: Store>(receiver: Receiver<S>, datagram: [u8]) -> Bool {
+  request = wire.decode_request(datagram) catch _ { return false }
+  request.body is :block(block, _)
+    and record_of(receiver, request.header.image) is some(record)
+    and not record.has(block)
 }
 
 // Whether a block may be left for `receive_batch`. That's so if taking it would do no more than
@@ -261,6 +273,11 @@ fn earlier(a: MonotonicTime?, b: MonotonicTime?) -> MonotonicTime? {
 pub fn Receiver.next_datagram(edit self, now: MonotonicTime, edit out: List<u8>) -> Bool
     fails S.Failure {
   claim if succeeds and result { is_true(self, wire.decode_reply(out)) }
+  claim if succeeds and result and wire.decode_reply(out).body is :status(status) {
+    status.dropped == (old @tally).drops()
+  }
+
+  claim @tally.drops() <= (old @tally).drops()
 
   if (@verdicts.pop_front() else @tally.take_status(now)) is some(reply) {
     wire.encode_reply(reply, edit out)
@@ -400,6 +417,12 @@ inline fn Receiver.take_block(
     }
   }
 
+  claim if succeeds and not @images[at].incoming.has(block) {
+    @tally.drops() > 0
+  } else {
+    @tally.drops() == (old @tally).drops()
+  }
+
   edit open = @images.get(at) else not_open()
   if open.incoming.image != image { not_open() }
   arrival = open.incoming.write(edit @store, block, bytes)
@@ -488,7 +511,7 @@ inline fn Receiver.try_complete(edit self, at: Size) -> Bool fails S.Failure {
       }
     }
   } else {
-    has_closed(old self, self, at)
+    has_closed(old self, self, at) and (old @images)[at].incoming.has_every_block()
   }
 
   edit open = @images.get(at) else not_open()

@@ -18,8 +18,13 @@ type Period { status: Status, due: MonotonicTime }
 
 pub fn Tally.new(interval: Duration) -> Tally { Tally { interval } }
 
+// The drops that the next status will report.
+pub spec fn Tally.drops(self) -> Int { @period?.status.dropped else 0 }
+
 // Notes a valid datagram of any kind.
 pub fn Tally.note_arrival(edit self, session: u32, sequence: Size) {
+  claim @drops() <= (old self).drops()
+
   if @session != session {
     (@session, @latest, @period) = (session, sequence, none)
   } else if sequence > @latest {
@@ -33,6 +38,8 @@ pub fn Tally.note_arrival(edit self, session: u32, sequence: Size) {
 
 // Notes what became of the block that has just arrived.
 pub fn Tally.note_block(edit self, was_dropped: Bool, now: MonotonicTime) {
+  claim if was_dropped { @drops() > 0 } else { @drops() == (old self).drops() }
+
   if was_dropped { @count(0, 1, now) } else { @count(1, 0, now) }
 }
 
@@ -62,6 +69,10 @@ pub fn Tally.due(self) -> MonotonicTime? { @period?.due }
 
 // Returns a status if one is due, and starts counting again.
 pub fn Tally.take_status(edit self, now: MonotonicTime) -> Reply? {
+  claim if result is some(reply) {
+    reply.body is :status(status) and status.dropped == (old self).drops() and @drops() == 0
+  }
+
   if now < try @due() { return none }
   period = try @period.take()
   Reply { session: try @session, body: :status(period.status) }
