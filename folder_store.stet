@@ -47,6 +47,8 @@ pub FolderStore is Store {
         and grants.Writable.remove(name: map_name(image.id), durable: true) returned _
     }
 
+    claim if succeeds { @has_just_opened(image.id) }
+
     name = part_name(image.id)
     @folder.remove(map_name(image.id))
     @folder.remove(name)
@@ -66,6 +68,8 @@ pub FolderStore is Store {
       }
     }
 
+    claim if succeeds and result { @has_just_opened(image.id) }
+
     name = part_name(image.id)
     if @folder.readable.stat(name)?.size != image.size { return false }
 
@@ -82,12 +86,16 @@ pub FolderStore is Store {
 
   fn write(edit self, image: Image, offset: Size, bytes: [u8]) -> Written fails io.Error
       uses files {
+    claim before io.File.write_at(file, _, _) { identical((old @files).get(image.id), file) }
+
     @file(image.id).write_at(offset, bytes)
     :stored
   }
 
   // The marker is made beforehand, since a disk that has just failed may not take one afterward.
   fn sync(edit self, image: Image) fails io.Error uses files {
+    claim before io.File.sync(file) { identical((old @files).get(image.id), file) }
+
     marker = sync_marker_name(image.id)
     @folder.with_open(marker, _ => {})
     @file(image.id).sync()
@@ -122,6 +130,13 @@ fn FolderStore.was_lost_before_rename(self, image: Image) -> Bool {
   if @folder.readable.stat(part_name(image.id)) is some(part) { return part.size != image.size }
   @folder.readable.exists(finish_marker_name(image.id))
     and not @folder.readable.exists(image_name(image.id))
+}
+
+// Whether the file that's kept for an id is the one that was just opened under that id's name.
+spec fn FolderStore.has_just_opened(self, id: u64) -> Bool {
+  any grants.Writable.open(_, name, _, _) returned file {
+    name == part_name(id) and identical(@files.get(id), file)
+  }
 }
 
 fn FolderStore.file(self, id: u64) -> read io.File {
