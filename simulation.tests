@@ -71,6 +71,16 @@ test "a line delays, reorders, repeats, damages and loses as it's told" {
   expect 130 < arrived.count(datagram => datagram[3..].any(byte => byte != 0)) < 250
 }
 
+test "a line uses its memory again" {
+  var line = Line.new(LineSettings {}, 1), slots = List<Slot>()
+  for _ in 0..1000 {
+    line.send([1, 2, 3], origin)
+    _ = slots.push_unique(line.land(origin + 1s) else panic("nothing is lost"))
+  }
+
+  expect slots.size == 1
+}
+
 test "on a clean line, each block goes once and the link is never idle" {
   var run = start([500 * block_size, 0, 1, 500 * block_size], LineSettings {})
   expect run_until(edit run, 1m) == [0, 1, 2, 3]

@@ -142,6 +142,13 @@ test "a poll waits for the blocks that it overtook, and isn't set back by an old
   expect bench.wait(1ms) == "1?2 lacks [2, 3]" and bench.wait() == ""
 }
 
+test "a newer poll takes the place of one that's still waiting" {
+  var bench = Bench.new()
+  bench.poll(small, pass: 1)
+  bench.poll(small, pass: 2)
+  expect bench.wait() == "1?2 lacks [0, 1, 2, 3]"
+}
+
 test "a long answer is paced, and starts where the poll says" {
   var bench = Bench.new(ReceiverSettings { report_room: 1, report_rate: 4160, reorder_wait: 0s })
   image = Image { ..small, size: 20 }
@@ -189,6 +196,20 @@ test "a block that met a busy or failing disk is still missing" {
   expect bench.send(small, [2, 3]) is none and bench.ask(small) == "1?1 lacks [0, 1]"
   bench.receiver.note_overflow(3, origin)
   expect bench.receiver.stats().dropped_for_disk == 4
+}
+
+test "an overflow goes to the sender as drops, and isn't blamed on the line" {
+  var bench = Bench.new(), out = List<u8>()
+  bench.send(small, [0])
+  bench.sequence += 5
+  bench.receiver.note_overflow(3, origin)
+  bench.send(small, [1])
+
+  expect bench.receiver.stats().lost_on_line == 2
+  expect bench.receiver.next_datagram(origin + 50ms, edit out)
+  expect wire.decode_reply(out).body is :status(status)
+    and status.taken == 2
+    and status.dropped == 3
 }
 
 test "after a failed save, it trusts only the saved map" {
@@ -243,6 +264,18 @@ test "an image that's closed to make room loses nothing" {
   bench.poll(other)
   expect bench.wait() == "1?1 lacks [1, 2, 3]; 2?1 lacks [0, 2, 3]"
   expect bench.receiver.store.inner.open_count() == 1
+}
+
+test "it's the quietest image that's closed" {
+  var bench = Bench.new(ReceiverSettings { max_open_images: 2 })
+  bench.send(other, [0])
+  bench.send(small, [0])
+  if each(false, true) { bench.send(other, [1]) }
+  bench.wait(1ms)
+  bench.send(small, [1])
+
+  bench.send(Image { ..small, id: 3 }, [0])
+  expect bench.receiver.store.inner.maps.keys() == [2]
 }
 
 type Id = Int where 1 <= it <= 5

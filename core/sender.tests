@@ -100,6 +100,20 @@ test "after a report that's cut short, the sender asks about the rest" {
   expect sender.drain(300ms) == "1:4 1?2@0"
 }
 
+test "each pass waits for a last report of its own" {
+  var sender = after_first_pass()
+  sender.tell(holes(1, [1, 4]))
+  expect sender.drain() == "1:1 1:4 1?2@0"
+  sender.tell(holes(2, [1], end: 3))
+  expect sender.drain() == "1:1" and sender.drain(300ms) == "1?2@3"
+}
+
+test "a repeated poll doesn't ask about the blocks that its pass has sent" {
+  var sender = sender_of([58])
+  for _ in 0..3 { sender.send_one() }
+  expect sender.drain(300ms) == "1?0@2 1:2 1:3 1:4 1:5 1?1@0"
+}
+
 test "only the receiver's word ends a transfer, and not a report without holes" {
   var sender = after_first_pass()
   expect sender.tell(holes(1, [])) is none
