@@ -31,6 +31,15 @@ pub FolderStore is Store {
   longest_write = 1 << 18
 
   fn load_map(edit self, id: u64) -> List<u8>? fails io.Error uses files.read {
+    // A map that can't be read just now is a failure, and no reason to start again.
+    claim if succeeds {
+      match result {
+        some(found) => grants.Readable.read(name: map_name(id)) returned found
+        none => grants.Readable.read failed io.Error { reason: :missing, .. }
+          or FolderStore.was_lost_before_rename returned true
+      }
+    }
+
     map = @folder.readable.read(map_name(id)) catch io.Error { reason: :missing, .. } {
       return none
     }

@@ -158,6 +158,46 @@ test "the power can fail at any change to the disk" {
   expect image_is_right()
 }
 
+fn saved_block_count() -> Int {
+  if not names().has("7.map") { return 0 }
+  map = block_map.decode(grants.fake_folder().readable.read("7.map")).partial else return 10
+  List.filled_by(10, block => map.stored.has(block)).count(is_stored => is_stored)
+}
+
+test "wherever the power fails, no block in the map that survives is fetched again" {
+  Disk.power_loss_after = each(0..70)
+  var run = start()
+  _ = run_until(edit run, 1s) catch _ { false }
+  expect Disk.changes_tried < 70
+  Disk.restart(each(0..5))
+
+  saved = saved_block_count()
+  run = start()
+  expect run_until(edit run, 1s) and run.receiver.stats().blocks_stored == 10 - saved
+  Disk.restart(0)
+  expect image_is_right()
+}
+
+test "images that overlap each get their own file" {
+  var run = start()
+  for id in 8..=9 { run.sender.add(u64(id), size - id) }
+  run.forward.settings.loss = 0.3
+  run.receiver =
+    Receiver.new(take run.receiver.store, ReceiverSettings { max_open_images: each(1, 3) })
+
+  // Each image starts at another place in the contents.
+  while run.next_event(
+    1m,
+    (id, offset, edit into) => read_contents(id, offset + Int(id) - 7, edit into),
+  ) is not none {}
+
+  folder = grants.fake_folder()
+  expect image_is_right() and Disk.open_count() == 0
+  for id in 8..=9 {
+    expect folder.readable.read("{id}.image") == contents[id - 7..size - 7]
+  }
+}
+
 test "whatever the disk does, an image that's called complete survives a power cut" {
   was_delivered = simulate(() => sim.with_crashes(() => {
     var run = start()
