@@ -7,7 +7,7 @@ import io
 import ./core/batch { Batch }
 import ./core/block_map { SavedMap }
 import ./core/incoming { Incoming, open }
-import ./core/receiver { Receiver, has, receive_batch }
+import ./core/receiver { Receiver, ReceiverSettings, has, receive_batch, record_of }
 import ./core/sender { Sender }
 import ./core/wire
 import ./folder_store { FolderStore, image_name, map_name, part_name }
@@ -116,29 +116,37 @@ pub fn receive_into_folder(
       and bytes == carried
   }
 
-  // A block is counted only if it was before, or a saved map records it, or it has been written.
-  claim every image: Image {
-    every block: Int {
-      if has(receiver, image, block) {
-        has(old receiver, image, block)
-          or was_loaded(image, block)
-          or (wire.block_in(datagram, image, block) is not none and io.File.write_at returned _)
-      }
-    }
-  }
-
-  // An image that's picked up, as after a restart, has every block that its saved map records.
-  claim if succeeds and not FolderStore.resume returned false {
-    every image: Image {
-      every block: Int {
-        if was_loaded(image, block) { has(receiver, image, block) }
-      }
-    }
-  }
-
+  // An image is always opened with the map that the store has for it.
   claim before open<FolderStore>(_, offered, saved) { was_just_loaded(offered.id, saved) }
 
   receiver.receive(datagram, now)
+}
+
+pub fn restart_in_folder(
+  take store: FolderStore,
+  settings: ReceiverSettings,
+  datagram: [u8],
+  now: MonotonicTime,
+) -> Receiver<FolderStore> {
+  // After a restart, an image has every block that its saved map records, unless its file is gone.
+  claim if succeeds and not FolderStore.resume returned false {
+    every FolderStore.load_map(_, id) returned loaded {
+      if loaded is some(bytes) and block_map.decode(bytes) returns map and map.image.id == id {
+        every block: Int { not map.records(block) or has(result, map.image, block) }
+      }
+    }
+  }
+
+  var receiver = Receiver.new(store, settings)
+  _ = receiver.receive(datagram, now)
+  prove every FolderStore.load_map(_, id) returned loaded {
+    if loaded is some(bytes) and block_map.decode(bytes) returns map and map.image.id == id {
+      FolderStore.resume returned false
+        or (record_of(receiver, map.image) is some(record) and identical(record.loaded, map))
+    }
+  }
+
+  receiver
 }
 
 pub fn receive_batch_into_folder(edit receiver: Receiver<FolderStore>, batch: Batch) {
@@ -169,12 +177,6 @@ pub fn reply_from_folder(
   receiver.next_datagram(now, edit out)
 }
 
-spec fn was_loaded(image: Image, block: Int) -> Bool {
-  any FolderStore.load_map(_, id) returned some(bytes) {
-    id == image.id and block_map.records(bytes, image, block)
-  }
-}
-
 // Whether this is the map that the store has just given for this id. It's none if that's no use.
 spec fn was_just_loaded(id: u64, saved: SavedMap?) -> Bool {
   last FolderStore.load_map(id: id) returned loaded
@@ -201,10 +203,20 @@ pub fn send_from(
     }
   }
 
-  sender.next_datagram(now, edit out, (id, offset, edit into) => {
-    source = sources.get(id) else return 0
-    found = source[min(offset, source.size)..].first_items(into.size)
-    into[..found.size].copy_from(found)
-    found.size
-  })
+  sender.next_datagram(
+    now,
+    edit out,
+    (id, offset, edit into) => read(sources, id, offset, edit into),
+  )
+}
+
+fn read(sources: Map<u64, List<u8>>, id: u64, offset: Size, edit into: [u8]) -> Int {
+  claim if result == into.size and result > 0 {
+    sources.get(id) is some(whole) and appears_at(whole, into, offset)
+  }
+
+  source = sources.get(id) else return 0
+  found = source[min(offset, source.size)..].first_items(into.size)
+  into[..found.size].copy_from(found)
+  found.size
 }

@@ -13,6 +13,7 @@ import ./wire { Damaged }
 const magic = "longhaul"
 const partial_code: u8 = 1
 const whole_code: u8 = 2
+const bits_offset = 27
 
 pub type BlockMap { pub readonly stored: Bits, first_missing: Size }
   claim @first_missing <= @stored.size and not @stored.has(@first_missing)
@@ -74,14 +75,10 @@ pub fn encode(image: Image, map: BlockMap) -> List<u8> {
   out.push(if map.is_full() { whole_code } else { partial_code })
   wire.put_image(edit out, image)
   if not map.is_full() { map.stored.put_bytes(edit out) }
+
+  prove map.is_full() or map.stored.are_spelled_by(out[bits_offset..])
   wire.seal(edit out)
   out
-}
-
-// Whether these bytes are an intact map of this image, and record this block.
-pub spec fn records(bytes: [u8], image: Image, block: Int) -> Bool {
-  saved = decode(bytes) catch _ { return false }
-  saved.image == image and saved.records(block)
 }
 
 // Returns the image if these bytes are a saved map that has all of its blocks.
@@ -98,6 +95,9 @@ pub fn whole_image(bytes: [u8]) -> Image? {
 pub fn decode(bytes: [u8]) -> SavedMap fails Damaged {
   claim never panics
   claim if succeeds { wire.is_intact(bytes) }
+  claim if succeeds and result.partial is some(map) {
+    map.stored.are_spelled_by(wire.unseal(bytes)[bits_offset..])
+  }
 
   var input = cursor.new(wire.unseal(bytes).strip_prefix(magic) else fail Damaged {})
   code = input.u8() catch _ { fail Damaged {} }

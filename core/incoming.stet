@@ -12,7 +12,8 @@ pub type Incoming {
   // Whether the map in memory is ahead of the saved one.
   pub readonly has_unsaved: Bool = false,
 
-  // The map that it was opened with, or that it has saved since.
+  // The saved map that it was opened with, and the latest one.
+  pub readonly loaded: ProofOnly<SavedMap?> = proof_only(none),
   pub readonly saved: ProofOnly<SavedMap?> = proof_only(none),
 }
   claim if @stage is :receiving(map) { map.stored.size == @image.block_count() }
@@ -22,10 +23,12 @@ pub type Incoming {
     if @is_saved(block) { @has(block) } else { not @has(block) or @has_unsaved }
   }
 
+  claim if @loaded is some(map) { map.image == @image }
+  claim every block: Int { not @was_loaded(block) or (@is_saved(block) and @has(block)) }
   claim @stage is :receiving(_) or not @has_unsaved
 
   // Only a write adds a block, and nothing takes one away.
-  claim every method { @image == old @image }
+  claim every method { @image == old @image and identical(@loaded, old @loaded) }
   claim every method except [write, write_all] {
     every block in 0..@image.block_count() { @has(block) == (old self).has(block) }
   }
@@ -51,6 +54,10 @@ pub spec fn Incoming.is_saved(self, block: Int) -> Bool {
   @saved is some(map) and map.records(block)
 }
 
+pub spec fn Incoming.was_loaded(self, block: Int) -> Bool {
+  @loaded is some(map) and map.records(block)
+}
+
 pub spec fn Incoming.has_every_block(self) -> Bool {
   every block in 0..@image.block_count() { @has(block) }
 }
@@ -68,7 +75,14 @@ pub fn open<S: Store>(edit store: S, offered: Image, take saved: SavedMap?) -> I
   }
 
   // It keeps the whole map or none of it. proved.stet says which.
-  claim if succeeds { result.saved is none or identical(result.saved, old saved) }
+  claim if succeeds {
+    (result.loaded is none or identical(result.loaded, old saved))
+      and identical(result.saved, result.loaded)
+      and every block in 0..result.image.block_count() {
+        result.has(block) == result.was_loaded(block)
+      }
+  }
+
   claim if succeeds {
     not result.is_complete() and (result.image == offered or result.image == (old saved)?.image)
   }
@@ -76,9 +90,9 @@ pub fn open<S: Store>(edit store: S, offered: Image, take saved: SavedMap?) -> I
   loaded: ProofOnly<SavedMap?> = proof_only(saved)
   if take saved is some(found) {
     SavedMap { image, partial } = take found
-    map = take partial else return Incoming { image, stage: :all_saved, saved: loaded }
+    map = take partial else return Incoming { image, stage: :all_saved, loaded, saved: loaded }
     if store.resume(image) {
-      return Incoming { image, stage: :receiving(map), saved: loaded }
+      return Incoming { image, stage: :receiving(map), loaded, saved: loaded }
     }
   }
 

@@ -7,7 +7,7 @@ import ./incoming { Incoming }
 import ./pacer { Pacer, Rate }
 import ./report { Room }
 import ./tally { Tally }
-import ./wire { Header, Poll, Refusal, Reply }
+import ./wire { Header, Poll, Refusal, Reply, Request }
 
 const report_burst = 1ms
 
@@ -81,7 +81,7 @@ pub unique type Receiver<S: Store> {
     verdict.body is :refused(_, _) or (verdict.body is :complete(image) and @completed.has(image))
   }
 
-  claim every method except [receive, try_complete] { @completed == old @completed }
+  claim every method except [receive, take_request, try_complete] { @completed == old @completed }
 
 type OpenImage { incoming: Incoming, used_at: MonotonicTime }
 
@@ -127,38 +127,24 @@ pub fn Receiver.stats(self) -> ReceiverStats {
 pub fn Receiver.receive(edit self, datagram: [u8], now: MonotonicTime) -> Image? fails S.Failure {
   // An image is complete only when its saved map records every block.
   claim if succeeds and result is some(complete) {
-    complete == wire.decode_request(datagram).header.image
-      and every block in 0..complete.block_count() { has_saved(self, complete, block) }
-      and @completed == old @completed + [complete]
+    is_all_saved(self, complete) and @completed == old @completed + [complete]
   } else {
     @completed == old @completed
   }
 
-  // An open image loses no block, and gains none but the one that the datagram carries.
-  claim every known: Image {
-    if record_of(old self, known) is some(was) and record_of(self, known) is some(record) {
-      every block in 0..known.block_count() {
-        record.has(block) == was.has(block)
-          or (record.has(block) and wire.block_in(datagram, known, block) is not none)
-      }
-    }
+  claim if wire.decode_request(datagram) returns read {
+    gains_only(old self, self, read) and (fails or has_dealt_with(self, read.header.image))
   }
 
-  // An image that isn't too large is opened, and is completed as soon as it has every block.
-  claim if succeeds and wire.decode_request(datagram) returns read {
-    named = read.header.image
-    (@positions.has(named.id) or named.block_count() > @settings.max_blocks)
-      and if record_of(self, named) is some(record) and record.has_every_block() {
-        @completed.has(named)
-      }
+  // A drop is counted for a block that got here and wasn't stored, and never for a gap.
+  claim if wire.decode_request(datagram) returns read and was_turned_away(self, read) {
+    fails or @tally.drops() > 0
+  } else {
+    @tally.drops() <= (old @tally).drops()
   }
-
-  // A drop is counted only for a block that got here and wasn't stored, and never for a gap.
-  claim if @tally.drops() > (old @tally).drops() { was_turned_away(self, datagram) }
-  claim if succeeds and was_turned_away(self, datagram) { @tally.drops() > 0 }
 
   // A damaged datagram never reaches the store.
-  claim if not wire.is_intact(datagram) {
+  claim if wire.decode_request(datagram) fails {
     succeeds
       and result is none
       and identical(@store, old @store)
@@ -169,6 +155,31 @@ pub fn Receiver.receive(edit self, datagram: [u8], now: MonotonicTime) -> Image?
     @counts.damaged_datagrams += 1
     return none
   }
+
+  @take_request(request, now)
+}
+
+// Its claims are those of `receive`, which are much quicker to prove without the bytes.
+inline fn Receiver.take_request(edit self, request: Request, now: MonotonicTime) -> Image?
+    fails S.Failure {
+  require match request.body {
+    :block(block, bytes) => block < request.header.image.block_count()
+      and bytes.size == request.header.image.size_of(block)
+    :poll(poll) => poll.from <= request.header.image.block_count()
+  }
+
+  spec named = request.header.image
+
+  claim if succeeds and result is some(complete) {
+    complete == named and is_all_saved(self, named) and @completed == old @completed + [named]
+  } else {
+    @completed == old @completed
+  }
+
+  claim gains_only(old self, self, request)
+  claim if succeeds { has_dealt_with(self, named) }
+  claim if @tally.drops() > (old @tally).drops() { was_turned_away(self, request) }
+  claim if succeeds and was_turned_away(self, request) { @tally.drops() > 0 }
 
   header = request.header
   image = header.image
@@ -199,9 +210,42 @@ pub fn Receiver.receive(edit self, datagram: [u8], now: MonotonicTime) -> Image?
   if has_just_completed { image } else { none }
 }
 
-// Whether a datagram carries a block that its image still lacks, though that image is open.
-spec fn was_turned_away<S: Store>(receiver: Receiver<S>, datagram: [u8]) -> Bool {
-  request = wire.decode_request(datagram) catch _ { return false }
+spec fn is_all_saved<S: Store>(receiver: Receiver<S>, image: Image) -> Bool {
+  record_of(receiver, image) is some(record)
+    and record.is_complete()
+    and every block in 0..image.block_count() { record.is_saved(block) }
+}
+
+// Whether each open image has the blocks that it had, or else was opened with, and at most the
+// request's own besides.
+spec fn gains_only<S: Store>(earlier: Receiver<S>, later: Receiver<S>, request: Request) -> Bool {
+  every image: Image {
+    if record_of(later, image) is some(record) {
+      every block in 0..image.block_count() {
+        had = if record_of(earlier, image) is some(was) {
+          was.has(block)
+        } else {
+          record.was_loaded(block)
+        }
+
+        is_carried =
+          image == request.header.image and request.body is :block(number, _) and number == block
+        record.has(block) == had or (is_carried and not had)
+      }
+    }
+  }
+}
+
+// Whether an image's id is open unless it's too large, and it's complete if it has every block.
+spec fn has_dealt_with<S: Store>(receiver: Receiver<S>, image: Image) -> Bool {
+  (receiver.positions.has(image.id) or image.block_count() > receiver.settings.max_blocks)
+    and if record_of(receiver, image) is some(record) and record.has_every_block() {
+      receiver.completed.has(image)
+    }
+}
+
+// Whether a request carries a block that its image still lacks, though that image is open.
+spec fn was_turned_away<S: Store>(receiver: Receiver<S>, request: Request) -> Bool {
   request.body is :block(block, _)
     and record_of(receiver, request.header.image) is some(record)
     and not record.has(block)
@@ -335,6 +379,17 @@ spec fn keeps_records<S: Store>(earlier: Receiver<S>, later: Receiver<S>) -> Boo
   }
 }
 
+// Whether an image that wasn't open before has this id, and just the blocks that it was opened
+// with.
+spec fn has_only_opened<S: Store>(earlier: Receiver<S>, later: Receiver<S>, id: u64) -> Bool {
+  keeps_records(earlier, later) and every image: Image {
+    if not earlier.positions.has(image.id) and record_of(later, image) is some(record) {
+      image.id == id
+        and every block in 0..image.block_count() { record.has(block) == record.was_loaded(block) }
+    }
+  }
+}
+
 spec fn has_only_closed<S: Store>(earlier: Receiver<S>, later: Receiver<S>) -> Bool {
   keeps_records(earlier, later) and every id, _ in later.positions { earlier.positions.has(id) }
 }
@@ -348,8 +403,7 @@ spec fn has_closed<S: Store>(earlier: Receiver<S>, later: Receiver<S>, at: Int) 
 // Opens the image if need be, or says why it can't be taken.
 inline fn Receiver.admit(edit self, image: Image, now: MonotonicTime) -> Admission fails S.Failure {
   claim if succeeds { is_fair(self, image, result) }
-  claim keeps_records(old self, self)
-  claim every id, _ in @positions { id == image.id or (old @positions).has(id) }
+  claim has_only_opened(old self, self, image.id)
 
   if edit @images.get(@recent) is some(open) and open.incoming.image == image {
     open.used_at = now
@@ -362,8 +416,7 @@ inline fn Receiver.admit(edit self, image: Image, now: MonotonicTime) -> Admissi
 fn Receiver.admit_another(edit self, image: Image, now: MonotonicTime) -> Admission
     fails S.Failure {
   claim if succeeds { is_fair(self, image, result) }
-  claim keeps_records(old self, self)
-  claim every id, _ in @positions { id == image.id or (old @positions).has(id) }
+  claim has_only_opened(old self, self, image.id)
 
   if not @positions.has(image.id) {
     if image.block_count() > @settings.max_blocks { return :refused(:too_many_blocks) }
@@ -409,13 +462,17 @@ inline fn Receiver.take_block(
   now: MonotonicTime,
 ) fails S.Failure {
   require block < image.block_count(), bytes.size == image.size_of(block)
-  claim @images.size == old @images.size and every other, was in old @images {
-    record = @images[other].incoming
-    record.image == was.incoming.image and every number in 0..record.image.block_count() {
-      record.has(number) == was.incoming.has(number)
-        or (record.has(number) and other == at and number == block)
+  claim identical(@positions, old @positions)
+    and @images.size == old @images.size
+    and every other, was in old @images {
+      record = @images[other].incoming
+      record.image == was.incoming.image
+        and identical(record.loaded, was.incoming.loaded)
+        and every number in 0..record.image.block_count() {
+          record.has(number) == was.incoming.has(number)
+            or (record.has(number) and other == at and number == block)
+        }
     }
-  }
 
   claim if succeeds and not @images[at].incoming.has(block) {
     @tally.drops() > 0
@@ -439,6 +496,7 @@ inline fn Receiver.take_block(
 
 fn Receiver.take_poll(edit self, header: Header, poll: Poll, now: MonotonicTime) {
   require poll.from <= header.image.block_count()
+  claim identical(@images, old @images) and identical(@positions, old @positions)
 
   answer = Answer {
     session: header.session,
@@ -504,14 +562,31 @@ fn Receiver.save_image(edit self, at: Size) fails S.Failure {
 
 inline fn Receiver.try_complete(edit self, at: Size) -> Bool fails S.Failure {
   claim if succeeds {
-    @images.size == old @images.size and every other, was in old @images {
-      record = @images[other].incoming
-      record.image == was.incoming.image and every block in 0..record.image.block_count() {
-        record.has(block) == was.incoming.has(block)
+    identical(@positions, old @positions)
+      and @images.size == old @images.size
+      and every other, was in old @images {
+        record = @images[other].incoming
+        record.image == was.incoming.image
+          and identical(record.loaded, was.incoming.loaded)
+          and every block in 0..record.image.block_count() {
+            record.has(block) == was.incoming.has(block)
+          }
       }
-    }
   } else {
     has_closed(old self, self, at) and (old @images)[at].incoming.has_every_block()
+  }
+
+  claim if succeeds {
+    @images.get(at) is some(tried)
+      and tried.incoming.is_complete() == tried.incoming.has_every_block()
+  }
+
+  claim if succeeds and result {
+    @images.get(at) is some(tried)
+      and tried.incoming.is_complete()
+      and @completed == old @completed + [tried.incoming.image]
+  } else {
+    @completed == old @completed
   }
 
   edit open = @images.get(at) else not_open()
