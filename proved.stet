@@ -1,7 +1,8 @@
 // This file is only here for its proofs, and the package's users can't import it.
 //
 // A claim can't ask about the calls of a trait's member, so these functions pair the receiver's
-// real code with a FolderStore, and ask about the file operations that result.
+// real code with a FolderStore, and ask about the file operations that result. In the same way, the
+// last one pairs the sender with a `read`.
 import grants
 import io
 import ./core/batch { Batch }
@@ -118,6 +119,7 @@ pub fn receive_into_folder(
 
   // An image is always opened with the map that the store has for it.
   claim before open<FolderStore>(_, offered, saved) { was_just_loaded(offered.id, saved) }
+  claim before FolderStore.save_map(_, image, _) { FolderStore.sync(image: image) returned _ }
 
   receiver.receive(datagram, now)
 }
@@ -172,6 +174,7 @@ pub fn reply_from_folder(
   edit out: List<u8>,
 ) -> Bool {
   claim before open<FolderStore>(_, offered, saved) { was_just_loaded(offered.id, saved) }
+  claim before FolderStore.save_map(_, image, _) { FolderStore.sync(image: image) returned _ }
   claim FolderStore.write never called
 
   receiver.next_datagram(now, edit out)

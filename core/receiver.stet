@@ -1,4 +1,7 @@
 // The receiving side. The caller supplies the time, carries the datagrams and provides a Store.
+
+part receiver_terms
+
 import ../image { Image }
 import ../store { Store }
 import ./batch { Batch }
@@ -92,21 +95,6 @@ type Admission = open(Size) | refused(Refusal)
 type Answer { session: u32, image: Image, poll: Poll, due: MonotonicTime }
   where poll.from <= image.block_count()
 
-// Whether an image is open and has a block, and whether its saved map records that block too. These
-// aren't methods, so that the package's users don't see them.
-pub spec fn has<S: Store>(receiver: Receiver<S>, image: Image, block: Int) -> Bool {
-  record_of(receiver, image) is some(record) and record.has(block)
-}
-
-pub spec fn has_saved<S: Store>(receiver: Receiver<S>, image: Image, block: Int) -> Bool {
-  record_of(receiver, image) is some(record) and record.is_saved(block)
-}
-
-pub spec fn record_of<S: Store>(receiver: Receiver<S>, image: Image) -> Incoming? {
-  open = try receiver.images.get(try receiver.positions.get(image.id))
-  if open.incoming.image == image { open.incoming } else { none }
-}
-
 // After a restart, make a new Receiver on the same store. It loads each map when it's needed.
 pub fn Receiver.new(
   take store: S,
@@ -133,7 +121,7 @@ pub fn Receiver.receive(edit self, datagram: [u8], now: MonotonicTime) -> Image?
   }
 
   claim if wire.decode_request(datagram) returns read {
-    gains_only(old self, self, read) and (fails or has_dealt_with(self, read.header.image))
+    has_taken_only(old self, self, read) and (fails or has_dealt_with(self, read.header.image))
   }
 
   // A drop is counted for a block that got here and wasn't stored, and never for a gap.
@@ -176,7 +164,7 @@ inline fn Receiver.take_request(edit self, request: Request, now: MonotonicTime)
     @completed == old @completed
   }
 
-  claim gains_only(old self, self, request)
+  claim has_taken_only(old self, self, request)
   claim if succeeds { has_dealt_with(self, named) }
   claim if @tally.drops() > (old @tally).drops() { was_turned_away(self, request) }
   claim if succeeds and was_turned_away(self, request) { @tally.drops() > 0 }
@@ -208,47 +196,6 @@ inline fn Receiver.take_request(edit self, request: Request, now: MonotonicTime)
   }
 
   if has_just_completed { image } else { none }
-}
-
-spec fn is_all_saved<S: Store>(receiver: Receiver<S>, image: Image) -> Bool {
-  record_of(receiver, image) is some(record)
-    and record.is_complete()
-    and every block in 0..image.block_count() { record.is_saved(block) }
-}
-
-// Whether each open image has the blocks that it had, or else was opened with, and at most the
-// request's own besides.
-spec fn gains_only<S: Store>(earlier: Receiver<S>, later: Receiver<S>, request: Request) -> Bool {
-  every image: Image {
-    if record_of(later, image) is some(record) {
-      every block in 0..image.block_count() {
-        had = if record_of(earlier, image) is some(was) {
-          was.has(block)
-        } else {
-          record.was_loaded(block)
-        }
-
-        is_carried =
-          image == request.header.image and request.body is :block(number, _) and number == block
-        record.has(block) == had or (is_carried and not had)
-      }
-    }
-  }
-}
-
-// Whether an image's id is open unless it's too large, and it's complete if it has every block.
-spec fn has_dealt_with<S: Store>(receiver: Receiver<S>, image: Image) -> Bool {
-  (receiver.positions.has(image.id) or image.block_count() > receiver.settings.max_blocks)
-    and if record_of(receiver, image) is some(record) and record.has_every_block() {
-      receiver.completed.has(image)
-    }
-}
-
-// Whether a request carries a block that its image still lacks, though that image is open.
-spec fn was_turned_away<S: Store>(receiver: Receiver<S>, request: Request) -> Bool {
-  request.body is :block(block, _)
-    and record_of(receiver, request.header.image) is some(record)
-    and not record.has(block)
 }
 
 // Whether a block may be left for `receive_batch`. That's so if taking it would do no more than
@@ -338,19 +285,6 @@ pub fn Receiver.next_datagram(edit self, now: MonotonicTime, edit out: List<u8>)
   false
 }
 
-spec fn is_true<S: Store>(receiver: Receiver<S>, reply: Reply) -> Bool {
-  match reply.body {
-    :complete(image) => receiver.completed.has(image)
-
-    // A report never says that a missing block arrived, and never asks for one that's saved.
-    :report(image, _, report) => every block in report.start..report.end {
-      report.says_stored(block) == has(receiver, image, block)
-        and not (report.asks_for(block) and has_saved(receiver, image, block))
-    }
-    :refused(_, _) | :status(_) => true
-  }
-}
-
 // Makes every stored block durable, and records it in a saved map.
 pub fn Receiver.save(edit self) fails S.Failure {
   claim if succeeds {
@@ -359,45 +293,6 @@ pub fn Receiver.save(edit self) fails S.Failure {
 
   for at in 0..@images.size { @save_image(at) }
   @save_at = none
-}
-
-spec fn is_fair<S: Store>(receiver: Receiver<S>, image: Image, admission: Admission) -> Bool {
-  match admission {
-    :open(at) => receiver.images.get(at)?.incoming.image == image
-    :refused(:id_in_use) => receiver.positions.has(image.id) and record_of(receiver, image) is none
-    :refused(:too_many_blocks) =>
-      not receiver.positions.has(image.id) and image.block_count() > receiver.settings.max_blocks
-  }
-}
-
-// Whether each image that has stayed open is as it was.
-spec fn keeps_records<S: Store>(earlier: Receiver<S>, later: Receiver<S>) -> Bool {
-  every image: Image {
-    not earlier.positions.has(image.id)
-      or record_of(later, image) is none
-      or identical(record_of(later, image), record_of(earlier, image))
-  }
-}
-
-// Whether an image that wasn't open before has this id, and just the blocks that it was opened
-// with.
-spec fn has_only_opened<S: Store>(earlier: Receiver<S>, later: Receiver<S>, id: u64) -> Bool {
-  keeps_records(earlier, later) and every image: Image {
-    if not earlier.positions.has(image.id) and record_of(later, image) is some(record) {
-      image.id == id
-        and every block in 0..image.block_count() { record.has(block) == record.was_loaded(block) }
-    }
-  }
-}
-
-spec fn has_only_closed<S: Store>(earlier: Receiver<S>, later: Receiver<S>) -> Bool {
-  keeps_records(earlier, later) and every id, _ in later.positions { earlier.positions.has(id) }
-}
-
-spec fn has_closed<S: Store>(earlier: Receiver<S>, later: Receiver<S>, at: Int) -> Bool {
-  has_only_closed(earlier, later)
-    and earlier.images.get(at) is some(closed)
-    and not later.positions.has(closed.incoming.image.id)
 }
 
 // Opens the image if need be, or says why it can't be taken.
@@ -462,18 +357,7 @@ inline fn Receiver.take_block(
   now: MonotonicTime,
 ) fails S.Failure {
   require block < image.block_count(), bytes.size == image.size_of(block)
-  claim identical(@positions, old @positions)
-    and @images.size == old @images.size
-    and every other, was in old @images {
-      record = @images[other].incoming
-      record.image == was.incoming.image
-        and identical(record.loaded, was.incoming.loaded)
-        and every number in 0..record.image.block_count() {
-          record.has(number) == was.incoming.has(number)
-            or (record.has(number) and other == at and number == block)
-        }
-    }
-
+  claim gains_at_most(old self, self, (at, block))
   claim if succeeds and not @images[at].incoming.has(block) {
     @tally.drops() > 0
   } else {
@@ -562,16 +446,7 @@ fn Receiver.save_image(edit self, at: Size) fails S.Failure {
 
 inline fn Receiver.try_complete(edit self, at: Size) -> Bool fails S.Failure {
   claim if succeeds {
-    identical(@positions, old @positions)
-      and @images.size == old @images.size
-      and every other, was in old @images {
-        record = @images[other].incoming
-        record.image == was.incoming.image
-          and identical(record.loaded, was.incoming.loaded)
-          and every block in 0..record.image.block_count() {
-            record.has(block) == was.incoming.has(block)
-          }
-      }
+    gains_at_most(old self, self, none)
   } else {
     has_closed(old self, self, at) and (old @images)[at].incoming.has_every_block()
   }

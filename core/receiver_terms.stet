@@ -1,0 +1,140 @@
+// The terms that the receiver's claims use.
+
+part of receiver
+
+// Whether an image is open and has a block, and whether its saved map records that block too. These
+// aren't methods, so that the package's users don't see them.
+pub spec fn has<S: Store>(receiver: Receiver<S>, image: Image, block: Int) -> Bool {
+  record_of(receiver, image) is some(record) and record.has(block)
+}
+
+pub spec fn has_saved<S: Store>(receiver: Receiver<S>, image: Image, block: Int) -> Bool {
+  record_of(receiver, image) is some(record) and record.is_saved(block)
+}
+
+pub spec fn record_of<S: Store>(receiver: Receiver<S>, image: Image) -> Incoming? {
+  open = try receiver.images.get(try receiver.positions.get(image.id))
+  if open.incoming.image == image { open.incoming } else { none }
+}
+
+spec fn is_all_saved<S: Store>(receiver: Receiver<S>, image: Image) -> Bool {
+  record_of(receiver, image) is some(record)
+    and record.is_complete()
+    and every block in 0..image.block_count() { record.is_saved(block) }
+}
+
+// Whether each open image has the blocks that it had, or else was opened with, and at most the
+// request's own besides.
+spec fn has_taken_only<S: Store>(
+  earlier: Receiver<S>,
+  later: Receiver<S>,
+  request: Request,
+) -> Bool {
+  every image: Image {
+    if record_of(later, image) is some(record) {
+      every block in 0..image.block_count() {
+        had = if record_of(earlier, image) is some(was) {
+          was.has(block)
+        } else {
+          record.was_loaded(block)
+        }
+
+        is_carried =
+          image == request.header.image and request.body is :block(number, _) and number == block
+        record.has(block) == had or (is_carried and not had)
+      }
+    }
+  }
+}
+
+// Whether an image's id is open unless it's too large, and it's complete if it has every block.
+spec fn has_dealt_with<S: Store>(receiver: Receiver<S>, image: Image) -> Bool {
+  (receiver.positions.has(image.id) or image.block_count() > receiver.settings.max_blocks)
+    and if record_of(receiver, image) is some(record) and record.has_every_block() {
+      receiver.completed.has(image)
+    }
+}
+
+// Whether a request carries a block that its image still lacks, though that image is open.
+spec fn was_turned_away<S: Store>(receiver: Receiver<S>, request: Request) -> Bool {
+  request.body is :block(block, _)
+    and record_of(receiver, request.header.image) is some(record)
+    and not record.has(block)
+}
+
+spec fn is_true<S: Store>(receiver: Receiver<S>, reply: Reply) -> Bool {
+  match reply.body {
+    :complete(image) => receiver.completed.has(image)
+
+    // A report never says that a missing block arrived, and never asks for one that's saved.
+    :report(image, _, report) => every block in report.start..report.end {
+      report.says_stored(block) == has(receiver, image, block)
+        and not (report.asks_for(block) and has_saved(receiver, image, block))
+    }
+    :refused(_, _) | :status(_) => true
+  }
+}
+
+// ## For the claims of its helpers
+
+spec fn is_fair<S: Store>(receiver: Receiver<S>, image: Image, admission: Admission) -> Bool {
+  match admission {
+    :open(at) => receiver.images.get(at)?.incoming.image == image
+    :refused(:id_in_use) => receiver.positions.has(image.id) and record_of(receiver, image) is none
+    :refused(:too_many_blocks) =>
+      not receiver.positions.has(image.id) and image.block_count() > receiver.settings.max_blocks
+  }
+}
+
+// Whether each image that has stayed open is as it was.
+spec fn keeps_records<S: Store>(earlier: Receiver<S>, later: Receiver<S>) -> Bool {
+  every image: Image {
+    not earlier.positions.has(image.id)
+      or record_of(later, image) is none
+      or identical(record_of(later, image), record_of(earlier, image))
+  }
+}
+
+// Whether an image that wasn't open before has this id, and just the blocks that it was opened
+// with.
+spec fn has_only_opened<S: Store>(earlier: Receiver<S>, later: Receiver<S>, id: u64) -> Bool {
+  keeps_records(earlier, later) and every image: Image {
+    if not earlier.positions.has(image.id) and record_of(later, image) is some(record) {
+      image.id == id
+        and every block in 0..image.block_count() { record.has(block) == record.was_loaded(block) }
+    }
+  }
+}
+
+spec fn has_only_closed<S: Store>(earlier: Receiver<S>, later: Receiver<S>) -> Bool {
+  keeps_records(earlier, later) and every id, _ in later.positions { earlier.positions.has(id) }
+}
+
+spec fn has_closed<S: Store>(earlier: Receiver<S>, later: Receiver<S>, at: Int) -> Bool {
+  has_only_closed(earlier, later)
+    and earlier.images.get(at) is some(closed)
+    and not later.positions.has(closed.incoming.image.id)
+}
+
+// Whether the same images are open in the same positions, with the same blocks. `gain` is a
+// position and a block that may have been added there.
+spec fn gains_at_most<S: Store>(
+  earlier: Receiver<S>,
+  later: Receiver<S>,
+  gain: (Size, Size)?,
+) -> Bool {
+  identical(later.positions, earlier.positions)
+    and later.images.size == earlier.images.size
+    and every at, was in earlier.images {
+      record = later.images[at].incoming
+      record.image == was.incoming.image
+        and identical(record.loaded, was.incoming.loaded)
+        and every block in 0..record.image.block_count() {
+          record.has(block) == was.incoming.has(block)
+            or (record.has(block)
+              and gain is some((position, added))
+              and position == at
+              and added == block)
+        }
+    }
+}
