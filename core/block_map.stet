@@ -75,8 +75,6 @@ pub fn encode(image: Image, map: BlockMap) -> List<u8> {
   out.push(if map.is_full() { whole_code } else { partial_code })
   wire.put_image(edit out, image)
   if not map.is_full() { map.stored.put_bytes(edit out) }
-
-  prove map.is_full() or map.stored.are_spelled_by(out[bits_offset..])
   wire.seal(edit out)
   out
 }

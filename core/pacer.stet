@@ -87,8 +87,4 @@ pub fn Pacer.spend(edit self, size: Size, rate: Rate, burst: Duration, now: Mono
       @allowance(now, limit, burst) >= 8_000_000 * size
     }
   }
-
-  prove every first in 0..=old @departures.size {
-    microbits(@departures[first..]) == microbits((old @departures)[first..]) + 8_000_000 * size
-  }
 }

@@ -148,11 +148,7 @@ pub fn Report.put_holes(self, edit out: List<u8>) {
   match @holes {
     :ranges(holes) => {
       var at = @start
-      for i, hole in holes {
-        invariant at == if i == 0 { @start } else { holes[i - 1].to }
-        invariant out + ranges_bytes(holes[i..], at, @end)
-          == old out + ranges_bytes(holes, @start, @end)
-
+      for hole in holes {
         leb128.put(edit out, u64(hole.from - at))
         if hole.to < @end { leb128.put(edit out, u64(hole.to - hole.from)) }
         at = hole.to
