@@ -89,18 +89,24 @@ In a simulation, consecutive blocks share one write if the store sets `longest_w
 A save writes an image's whole map, which is 15 MB for a terabyte in blocks of 8,192 bytes. For images of that size, raise `save_interval`.
 
 ## What's proved
-- **Completion.** The receiver's record of an image becomes complete exactly when it has every block. With a `FolderStore`, a block is counted only once it has been written at its own offset, a stored block is never written over, and a map is saved only after a sync has succeeded. That holds for blocks that share a write too. That those calls go to the right file, and that a shared write has the right blocks' bytes in order, is only tested.
-- **Reports.** A report says that a block is stored exactly when the receiver's map does, and says nothing of blocks past the point where it was cut short. Applying it changes the sender's map for no other block. That its bytes read back as the same report is only tested.
-- **Restarts.** An image that's reopened counts no block that its saved map lacks. That it keeps every block that the map has, and so never asks for one again, is only tested.
-- **Passes.** A pass goes past no block that's waiting to be sent.
-- **The rate.** The rate that the sender chooses never exceeds the setting, and a status with no disk drops never lowers it. That datagrams really leave at that rate is only tested.
+These hold for every call of the sender and the receiver, whatever bytes arrive. What they say of a store's calls is proved with a `FolderStore`, in proved.stet.
+
+- **Completion.** `Receiver.receive` returns an image only when a saved map records every block, and completes one as soon as it has them all. The receiver sends `complete` only for an image that it has returned. `Sender.receive` returns `:delivered` exactly when it gets that word, in its own session, for an image that's under way.
+- **Reports.** Read from its bytes, a report says that a block is stored exactly when the receiver has it, and says nothing past the point where it was cut short. The sender applies it to that image alone, and only to the blocks that it covers. That every poll gets an answer is only tested.
+- **Restarts.** A saved map reads back from its bytes. An image is opened with the map that the store gives for it, and keeps every block that the map records, unless its file is gone or has the wrong size. No report asks for such a block. That the folder gives back the last map that was saved, and notices a file that's lost just before its rename, is only tested.
+- **Contents.** A block's datagram carries the bytes at that block's place in its source, which is proved with a source in memory. The receiver writes just those bytes, at that offset of the file that it opened for that image. It counts a block only once it's written or if a saved map records it, and never writes over one that it counts. A datagram whose CRC-32C is wrong never reaches the store.
+- **Shared writes.** In a simulation, a write that blocks share puts each one's bytes at its own place, and counts no other block. When that write is made is only tested.
+- **The order of file operations.** An old map is removed, durably, before a new file is made. A map is saved only after its image's sync has succeeded, and a file is renamed only when it has every block. After a failed save, the receiver forgets its record of that image. That this is enough to survive a power cut is only tested.
+- **Passes.** The sender sends a block only if it's waiting, and a pass goes past none that is. It keeps each image until its `Outcome` or a `cancel`, and chooses the oldest one that has work. Its `wake_at` is exactly when the next datagram is due, and no report leaves an image with neither a block to send nor a poll to repeat.
+- **The rate.** Between any two datagrams, the sender sends no more than the setting allows for that time, plus `burst` and one microsecond. That counts the first of the two and not the second, and goes by the times that you give it, short of `distant_future()`.
+- **Loss and the disk.** Only a status with disk drops lowers the rate. The receiver counts a drop for a block that arrived and wasn't stored, and never for a lost or damaged one. That `note_overflow` counts too, and that the rate settles at the disk's and climbs back, is only tested.
 - **Bad input.** No bytes can make the readers of datagrams and saved maps panic. The sender and receiver can only panic at a few written `panic` calls, which guard their own bookkeeping, or if a counter passes 2^56.
 
-## What's only tested
-- That the receiver passes each datagram to the right image, and that `:delivered` reaches the sender only for a complete one.
+## What else is only tested
 - That every image arrives intact in the end, through loss, reordering, repeats, damage, outages and restarts of either side.
-- That a complete file survives power cuts, crashes and failed syncs, on a simulated disk.
+- That all the receiver says is true of what a store really holds, over whole runs in which any of the store's calls may fail.
+- That maps are saved within `save_interval`, and before an image is closed to make room.
 - That the simulation gives the same events, at the same times, as a plain one that keeps each datagram by itself and shares no writes.
-- That a report takes the shorter form and fits its room, that the link stays busy, and that line loss and disk drops are counted apart.
+- That a report takes the shorter form and fits its room, that the link stays busy, and that the counts in the stats are right.
 
-Each datagram and saved map has a CRC-32C, which is checked at run time. There's no checksum of a whole image.
+Each datagram and saved map has a CRC-32C, which is checked at run time, so damage that leaves it right goes unnoticed. There's no checksum of a whole image. A store of your own has to do what store.stet says, and nothing checks that.
