@@ -51,7 +51,7 @@ pub spec fn Batch.is_with(self, earlier: Batch, image: Image, block: Int, bytes:
 
 pub fn Batch.add(edit self, header: Header, block: Size, bytes: [u8], now: MonotonicTime) {
   require @is_empty() or @is_continued_by(header, block)
-  proved require bytes.size == header.image.block_size
+  require bytes.size == header.image.block_size
   claim @is_with(old self, header.image, block, bytes)
 
   if @is_empty() { (@first, @header) = (block, header) }

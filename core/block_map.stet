@@ -65,11 +65,13 @@ pub spec fn SavedMap.records(self, block: Int) -> Bool {
 }
 
 pub fn encode(image: Image, map: BlockMap) -> List<u8> {
-  proved require map.stored.size == image.block_count()
-
   // It reads back as the same image, with the same blocks.
-  claim decode(result).image == image
-  claim every block: Int { decode(result).records(block) == map.stored.has(block) }
+  spec is_its_map = map.stored.size == image.block_count()
+
+  claim if is_its_map { decode(result).image == image }
+  claim if is_its_map {
+    every block: Int { decode(result).records(block) == map.stored.has(block) }
+  }
 
   var out = copy magic.bytes
   out.push(if map.is_full() { whole_code } else { partial_code })

@@ -228,10 +228,10 @@ pub inline fn send<E>(
   read: fn(u64, Size, edit [u8]) -> Int fails E,
 ) fails E | ShortRead {
   require out.size == due.size
-  proved require sender.is_due(due, now)
+  spec is_due = (old sender).is_due(due, now)
   spec chosen = (old sender.active)[due.at].image
 
-  claim if succeeds {
+  claim if is_due and succeeds {
     request = wire.decode_request(out)
     request.header
         == Header { session: sender.session, sequence: old sender.sequence, image: chosen }
@@ -241,10 +241,12 @@ pub inline fn send<E>(
       }
   }
 
-  claim sender.active.size == old sender.active.size and every at, earlier in old sender.active {
-    every block in 0..earlier.image.block_count() {
-      is_sent = succeeds and at == due.at and due.work is :block(sent) and sent == block
-      sender.active[at].is_waiting(block) == (earlier.is_waiting(block) and not is_sent)
+  claim if is_due {
+    sender.active.size == old sender.active.size and every at, earlier in old sender.active {
+      every block in 0..earlier.image.block_count() {
+        is_sent = succeeds and at == due.at and due.work is :block(sent) and sent == block
+        sender.active[at].is_waiting(block) == (earlier.is_waiting(block) and not is_sent)
+      }
     }
   }
 
@@ -252,6 +254,7 @@ pub inline fn send<E>(
     sender.pacer.departures == old sender.pacer.departures + [Departure { at: now, size: out.size }]
   }
 
+  if due.at != sender.chosen or now < sender.pacer.due { panic("only what's due is sent") }
   edit outgoing = sender.active[due.at]
   image = outgoing.image
   header = Header { session: sender.session, sequence: sender.sequence, image }

@@ -111,9 +111,19 @@ pub fn write_poll(header: Header, poll: Poll, edit out: [u8]) {
   seal_in_place(edit out)
 }
 
+spec fn has_header(bytes: [u8], header: Header, number: Int) -> Bool {
+  bytes.size >= header_size
+    and bytes.load_le32(1) == header.session
+    and bytes.load_le64(5) == header.sequence
+    and starts_with_image(bytes[13..], header.image)
+    and bytes.load_le64(31) == number
+}
+
 // `number` is the block, or a poll's pass.
 inline fn write_header(kind: Kind, header: Header, number: Size, edit out: [u8]) {
   require out.size >= header_size
+  claim has_header(out, header, number)
+  claim out[0] == kind.code
 
   out[0] = kind.code
   out.store_le32(1, header.session)
