@@ -77,6 +77,19 @@ test "a map isn't believed if its file is gone or cut short" {
   expect run.receiver.stats().blocks_stored == 10
 }
 
+test "an image starts again if its file is moved or cut short while it's open" {
+  var run = half_done()
+  folder = grants.fake_folder()
+  if each(true, false) {
+    folder.with_open("7.part", file => file.resize(100))
+  } else {
+    folder.rename("7.part", "moved")
+  }
+
+  expect run_until(edit run, 1s) fails io.Error { path: "7.part", reason: :changed, .. }
+  expect run_until(edit run, 1s) and image_is_right()
+}
+
 test "an old map never vouches for a new file, wherever the power fails" {
   _ = half_done()
   folder = grants.fake_folder()
@@ -123,6 +136,16 @@ test "a map with every block isn't believed if its file was lost before the rena
   var run = start()
   expect run_until(edit run, 1s) and image_is_right()
   expect run.receiver.stats().blocks_stored == 10 and names() == ["7.image", "7.map"]
+}
+
+test "an older file with the image's name isn't taken for one that was lost before the rename" {
+  stop_before_rename()
+  folder = grants.fake_folder()
+  folder.save("7.image", List.filled(size, u8(0)))
+  folder.remove("7.part")
+
+  var run = start()
+  expect run_until(edit run, 1s) and image_is_right()
 }
 
 test "a failed sync loses no saved block, and spoils no later write" {
