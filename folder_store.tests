@@ -18,16 +18,18 @@ fn read_contents(_id: u64, offset: Size, edit into: [u8]) -> Int {
 }
 
 // Starts both sides afresh, on whatever is in the folder.
-fn start() -> Run {
+fn start() -> Run { start_on(FolderStore.new(grants.fake_folder())) }
+
+fn start_on<S: Store>(take store: S) -> Simulation<S> {
   var sender = Sender.new(paced, 1)
   sender.add(7, size)
-  disk = SlowDisk.new(FolderStore.new(grants.fake_folder()), 1_000_000_000)
+  disk = SlowDisk.new(store, 1_000_000_000)
   receiver = Receiver.new(disk, ReceiverSettings { save_interval: 35ms, reorder_wait: 0s })
   Simulation.new(sender, receiver, LineSettings { delay: 1ms })
 }
 
 // Returns whether the image was delivered.
-fn run_until(edit run: Run, until: Duration) -> ignorable Bool {
+fn run_until<S: Store>(edit run: Simulation<S>, until: Duration) -> ignorable Bool {
   while run.next_event(until, read_contents) is not none {}
   run.sender.is_idle()
 }
@@ -235,4 +237,78 @@ test "whatever the disk does, an image that's called complete survives a power c
 
   Disk.restart(Sim.below(9))
   expect image_is_right()
+}
+
+// What another program might do to an image's `.part` file.
+type Mishap = remove | move | cut_short | replace
+
+fn Mishap.happen(self) {
+  if not names().has("7.part") { return }
+  folder = grants.fake_folder()
+  match self {
+    :remove => folder.remove("7.part")
+    :move => folder.rename("7.part", "moved")
+    :cut_short => folder.with_open("7.part", file => file.resize(100))
+    :replace => folder.save("7.part", List.filled(size, u8(0)))
+  }
+}
+
+// A FolderStore that has a mishap just before one of its calls.
+unique type Unlucky { inner: FolderStore, mishap: Mishap, calls_left: Int }
+
+fn Unlucky.call<T: Owned>(edit self, call: fn(edit FolderStore) -> T fails io.Error) -> T {
+  if @calls_left == 0 { @mishap.happen() }
+  @calls_left -= 1
+  call(edit @inner)
+}
+
+Unlucky is Store {
+  fn load_map(edit self, id: u64) -> List<u8>? fails io.Error {
+    @call((edit store) => store.load_map(id))
+  }
+
+  fn resume(edit self, image: Image) -> Bool fails io.Error {
+    @call((edit store) => store.resume(image))
+  }
+
+  fn write(edit self, image: Image, offset: Size, bytes: [u8]) -> Written fails io.Error {
+    @call((edit store) => store.write(image, offset, bytes))
+  }
+
+  fn save_map(edit self, image: Image, map: [u8]) fails io.Error {
+    @call((edit store) => store.save_map(image, map))
+  }
+
+  fn create(edit self, image: Image) fails io.Error { @call((edit store) => store.create(image)) }
+  fn sync(edit self, image: Image) fails io.Error { @call((edit store) => store.sync(image)) }
+  fn finish(edit self, image: Image) fails io.Error { @call((edit store) => store.finish(image)) }
+  fn close(edit self, image: Image) { @inner.close(image) }
+}
+
+test "an image that's delivered is right, whatever befell its file and whenever" {
+  most_calls = 24  // An undisturbed transfer makes 18.
+  mishap = each(Mishap.all)
+  if each(false, true) {
+    grants.fake_folder().save("7.image", List.filled(size, u8(0)))
+  }
+
+  inner = FolderStore.new(grants.fake_folder())
+  var run = start_on(Unlucky { inner, mishap, calls_left: each(0..most_calls) })
+
+  // Block 1 may be lost, so that the image's last block isn't the last to be written.
+  _ = run_until(edit run, 5ms) catch _ { false }
+  run.forward.settings.loss = each(0.0, 1.0)
+  _ = run_until(edit run, 15ms) catch _ { false }
+  run.forward.settings.loss = 0.0
+
+  // A new receiver has no way to tell the file from another of the same size.
+  if mishap != :replace and each(false, true) {
+    _ = run_until(edit run, each(60ms, 89ms)) catch _ { false }
+    run.receiver.store.inner.inner = FolderStore.new(grants.fake_folder())
+    run.receiver = Receiver.new(take run.receiver.store)
+  }
+
+  // The mishap may cost one failure.
+  _ = run_until(edit run, 1s) catch _ { false }
+  expect run_until(edit run, 1s) and names().has("7.image") and image_is_right()
 }
