@@ -16,7 +16,8 @@
 7. Loss on the line doesn't slow the transfer down. A slow receiving disk does.
 
 ## Other rules
-- Rule 1 comes before rule 3. If a saved map is damaged, or its `.part` file is gone or has the wrong size, the image starts again. That goes for a map with every block too, until the file has been renamed. So an `.image` file that's moved away between a crash at its rename and the next poll is fetched again.
+- Rule 1 comes before rule 3. If a saved map is damaged, or its `.part` file is gone or has the wrong size, the image starts again. That goes for a map with every block too, until the file has been renamed. So an image whose file is moved away or replaced, even by a copy, between a crash at its rename and the next poll is fetched again.
+- If a `.part` file is moved, replaced or cut short while it's open, that image's next save or its completion fails with `:changed`, and the image starts again.
 - A sender that restarts doesn't wait to be told what's stored, so it repeats about one round trip's worth of blocks.
 - The rate counts each datagram's own bytes, and not the network's headers. A caller who is late may catch up by `burst`, which is 1 ms by default.
 - Disk drops cut the rate by at most half in each round trip, and never below 1/256 of the setting. It climbs back when they stop.

@@ -4,7 +4,7 @@
 //   ID.image   the same file, renamed once it's complete. Move it or remove it when you like
 //   ID.map     the saved map. It stays as a small receipt, so that the image isn't fetched again
 //   ID.sync    an empty file that's there from the start of a sync until that sync succeeds
-//   ID.finish  an empty file that's there from before the last map is saved until after the rename
+//   ID.finish  the file's inode, kept from before the last map is saved until after the rename
 
 pub module
 
@@ -97,6 +97,9 @@ pub FolderStore is Store {
       uses files {
     claim before io.File.write_at(file, _, _) { identical((old @files).get(image.id), file) }
 
+    // This write would give a file that was cut short its full size again, and hide the loss.
+    if offset + bytes.size == image.size { _ = @discard_if_disturbed(image) }
+
     @file(image.id).write_at(offset, bytes)
     :stored
   }
@@ -104,6 +107,8 @@ pub FolderStore is Store {
   // The marker is made beforehand, since a disk that has just failed may not take one afterward.
   fn sync(edit self, image: Image) fails io.Error uses files {
     claim before io.File.sync(file) { identical((old @files).get(image.id), file) }
+
+    if @discard_if_disturbed(image) { fail disturbed(image) }
 
     marker = sync_marker_name(image.id)
     @folder.with_open(marker, _ => {})
@@ -113,7 +118,12 @@ pub FolderStore is Store {
 
   fn save_map(edit self, image: Image, map: [u8]) fails io.Error uses files {
     if block_map.whole_image(map) is not none {
-      @folder.with_open(finish_marker_name(image.id), _ => {})
+      identity = identity_of(@file(image.id).stat())
+      @folder.with_open(finish_marker_name(image.id), marker => {
+        marker.resize(0)  // An earlier sync of it may have failed, as in `resume`.
+        marker.write_at(0, identity)
+        marker.sync()
+      })
     }
 
     @folder.save(map_name(image.id), map)
@@ -121,6 +131,8 @@ pub FolderStore is Store {
 
   fn finish(edit self, image: Image) fails io.Error uses files {
     @close(image)
+    if @was_lost_before_rename(image) { fail disturbed(image) }
+
     if @folder.readable.exists(part_name(image.id)) {
       @folder.rename(part_name(image.id), image_name(image.id))
     } else {
@@ -134,12 +146,37 @@ pub FolderStore is Store {
   fn close(edit self, image: Image) { _ = @files.swap_remove(image.id) }
 }
 
-// Without the marker, a `.part` file that was removed would look like an image that was moved away.
-fn FolderStore.was_lost_before_rename(self, image: Image) -> Bool {
-  if @folder.readable.stat(part_name(image.id)) is some(part) { return part.size != image.size }
-  @folder.readable.exists(finish_marker_name(image.id))
-    and not @folder.readable.exists(image_name(image.id))
+// If an open image's file has been moved, replaced or resized, removes whatever has its name, so
+// that no map is believed of that, and returns true.
+fn FolderStore.discard_if_disturbed(self, image: Image) -> Bool {
+  name = part_name(image.id)
+  if @folder.readable.stat(name) is some(part)
+      and part.size == image.size
+      and part.is_same_file(@file(image.id).stat()) {
+    return false
+  }
+
+  @folder.remove(name)
+  true
 }
+
+// Without the marker, a `.part` file that was removed would look like an image that was moved away,
+// and an older `.image` file like the new one.
+fn FolderStore.was_lost_before_rename(self, image: Image) -> Bool {
+  part = @folder.readable.stat(part_name(image.id))
+  name = finish_marker_name(image.id)
+  identity = @folder.readable.read(name) catch io.Error { reason: :missing, .. } {
+    return part is some(unmarked) and unmarked.size != image.size
+  }
+
+  found = part else @folder.readable.stat(image_name(image.id)) else return true
+  found.size != image.size or identity != identity_of(found)
+}
+
+// The device is left out, since its number can change when the machine restarts.
+fn identity_of(file: io.Stat) -> [u8; 8] { u64.wrap(file.inode).le_bytes() }
+
+fn disturbed(image: Image) -> io.Error { io.Error { path: part_name(image.id), reason: :changed } }
 
 // Whether the file that's kept for an id is the one that was just opened under that id's name.
 spec fn FolderStore.has_just_opened(self, id: u64) -> Bool {

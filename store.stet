@@ -34,7 +34,7 @@ pub trait Store: Owned {
   // and only the blocks in its saved map are relied on afterward.
   sync(edit self, image: Image) fails Self.Failure
 
-  // Replaces an image's saved map, atomically and durably.
+  // Replaces an open image's saved map, atomically and durably.
   save_map(edit self, image: Image, map: [u8]) fails Self.Failure
 
   // Hands over an image whose blocks are all durable. It may not be open, and may have been
