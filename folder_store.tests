@@ -69,6 +69,15 @@ test "a complete image isn't fetched again, even after it's moved away" {
   expect run_until(edit run, 1s) and run.receiver.stats().blocks_stored == 0
 }
 
+test "an image whose receipt is removed is fetched again, with or without a restart" {
+  var run = start()
+  expect run_until(edit run, 1s)
+  for name in names() { grants.fake_folder().remove(name) }
+
+  if each(true, false) { run = start() } else { run.sender.add(7, size) }
+  expect run_until(edit run, 1s) and names() == ["7.image", "7.map"] and image_is_right()
+}
+
 test "a map isn't believed if its file is gone or cut short" {
   _ = half_done()
   folder = grants.fake_folder()
