@@ -123,6 +123,7 @@ type Step =
   | wait
   | wait_for_save
   | fault(Fault)
+  | remove_finished(Id)
   | crash
   | cut_power
 
@@ -147,6 +148,11 @@ fn Run.take(edit self, step: Step) {
     :wait => @wait(10ms)
     :wait_for_save => @wait(1s)
     :fault(fault) => @receiver.store.fault = fault
+    :remove_finished(id) => {
+      @wait(0s)  // What the receiver has already decided to say goes first.
+      edit place = @receiver.store.place(u64(id))
+      if place.is_finished { place = Place {} }
+    }
     :crash | :cut_power => {
       for edit place in @receiver.store.places {
         place.is_open = false
@@ -237,5 +243,19 @@ test "that holds wherever a call of the store fails, and whatever follows" {
     if at == faulty_step { run.take(each(Step.wait, :crash, :cut_power)) }
   }
 
+  run.expect_good_end()
+}
+
+test "that holds when a finished image is removed, however the receiver remembers it" {
+  var run = Run.new(each(1, 2))
+
+  // With room for one image, the late answer to this poll opens the finished one again.
+  if each(false, true) { run.take(:poll(0, 0)) }
+  run.take(:blocks(0, 0, 9))
+  if each(false, true) { run.take(:blocks(1, 0, 0)) }
+  run.take(each(Step.wait, :crash))
+
+  run.take(:remove_finished(0))
+  run.take(each(Step.poll(0, 0), :blocks(0, 0, 0)))
   run.expect_good_end()
 }
