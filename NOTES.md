@@ -25,7 +25,7 @@
 - The sender never gives up on a silent receiver. It polls until the image is canceled.
 - The receiver may announce the same complete image again, as after a restart.
 - A receiver refuses an image that has more than `max_blocks` blocks, or whose id it knows with another size or block size. So don't change `block_size` while an image is partly sent.
-- A complete image's `.map` file stays as a receipt. Remove it to have the image fetched again.
+- A complete image's `.map` file stays as a receipt. Remove it to have the image fetched again. A receiver that's running notices at the next poll, which it doesn't answer.
 - If a sync failed or was interrupted, `FolderStore` copies the `.part` file before it resumes. That takes time, and as much space again.
 - In a simulation, a write that consecutive blocks share (up to 256 KiB for `FolderStore`) is made when the last of them has arrived. If it fails, it fails then, and all of them are asked for again.
 - `FolderStore` relies on a power cut not damaging the bytes next to those being written, and on being its folder's only user. It takes no lock.

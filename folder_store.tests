@@ -78,6 +78,16 @@ test "an image whose receipt is removed is fetched again, with or without a rest
   expect run_until(edit run, 1s) and names() == ["7.image", "7.map"] and image_is_right()
 }
 
+test "a folder that's emptied as soon as its image is complete stays empty" {
+  var run = start()
+  expect run.next_event(1s, read_contents) is some(:completed(_))
+  for name in names() { grants.fake_folder().remove(name) }
+
+  // The sender polls once more before it hears.
+  run.back.settings.delay = 15ms
+  expect run_until(edit run, 1s) and run.sender.stats.polls_sent == 2 and names().is_empty()
+}
+
 test "a map isn't believed if its file is gone or cut short" {
   _ = half_done()
   folder = grants.fake_folder()

@@ -15,7 +15,8 @@ pub trait Store: Owned {
   // bytes. Otherwise each `write` has exactly one block.
   const longest_write: Size = 0
 
-  // Returns what `save_map` last saved for this id, if anything.
+  // Returns what `save_map` last saved for this id, if anything. A finished image is fetched again
+  // if its map is gone, so keep that for as long as a sender may ask about the image.
   load_map(edit self, id: u64) -> List<u8>? fails Self.Failure
 
   // Opens an empty place for an image. It has to discard any saved map first, and durably, or that

@@ -195,6 +195,7 @@ pub fn Incoming.save<S: Store>(edit self, edit store: S) fails S.Failure {
   if map.is_full() { @stage = :all_saved }
 }
 
+pub fn Incoming.is_receiving(self) -> Bool { @stage is :receiving(_) }
 pub fn Incoming.is_complete(self) -> Bool { @stage is :complete }
 
 // Completes the image if it has every block, and returns whether this call did so. A failure means

@@ -121,7 +121,8 @@ pub fn Receiver.receive(edit self, datagram: [u8], now: MonotonicTime) -> Image?
   }
 
   claim if wire.decode_request(datagram) returns read {
-    has_taken_only(old self, self, read) and (fails or has_dealt_with(self, read.header.image))
+    has_taken_only(old self, self, read)
+      and (fails or has_dealt_with(old self, self, read.header.image))
   }
 
   // A drop is counted for a block that got here and wasn't stored, and never for a gap.
@@ -165,13 +166,17 @@ inline fn Receiver.take_request(edit self, request: Request, now: MonotonicTime)
   }
 
   claim has_taken_only(old self, self, request)
-  claim if succeeds { has_dealt_with(self, named) }
+  claim if succeeds { has_dealt_with(old self, self, named) }
   claim if @tally.drops() > (old @tally).drops() { was_turned_away(self, request) }
   claim if succeeds and was_turned_away(self, request) { @tally.drops() > 0 }
 
   header = request.header
   image = header.image
   @tally.note_arrival(header.session, header.sequence)
+
+  // It's left to the next datagram to start the image again. This one may be the poll that follows
+  // every last block, and would then leave an empty place in the store for good.
+  if @forget_if_removed(request) { return none }
 
   // A refusal only answers a poll, or there'd be one for each block of the first pass.
   at = match @admit(image, now) {
@@ -293,6 +298,28 @@ pub fn Receiver.save(edit self) fails S.Failure {
 
   for at in 0..@images.size { @save_image(at) }
   @save_at = none
+}
+
+// The store's owner may remove a finished image's map, to have it fetched again. So the store is
+// asked before a request is answered with `complete` from memory.
+fn Receiver.forget_if_removed(edit self, request: Request) -> Bool fails S.Failure {
+  claim if succeeds and result {
+    has_only_closed(old self, self) and has_let_go_of(old self, self, request.header.image.id)
+  } else {
+    identical(@images, old @images) and identical(@positions, old @positions)
+  }
+
+  id = request.header.image.id
+  at = @positions.get(id) else return false
+  open = @images.get(at) else not_open()
+  if open.incoming.is_receiving() { return false }
+
+  // A complete image's blocks get no answer, and a sender that restarts repeats many of them.
+  if open.incoming.is_complete() and request.body is :block(_, _) { return false }
+
+  if @store.load_map(id) is not none { return false }
+  @forget(at)
+  true
 }
 
 // Opens the image if need be, or says why it can't be taken.

@@ -47,12 +47,23 @@ spec fn has_taken_only<S: Store>(
   }
 }
 
-// Whether an image's id is open unless it's too large, and it's complete if it has every block.
-spec fn has_dealt_with<S: Store>(receiver: Receiver<S>, image: Image) -> Bool {
-  (receiver.positions.has(image.id) or image.block_count() > receiver.settings.max_blocks)
-    and if record_of(receiver, image) is some(record) and record.has_every_block() {
-      receiver.completed.has(image)
+// Whether an image's id is open unless it's too large or was finished, and it's complete if it has
+// every block.
+spec fn has_dealt_with<S: Store>(earlier: Receiver<S>, later: Receiver<S>, image: Image) -> Bool {
+  may_be_closed =
+    image.block_count() > later.settings.max_blocks or has_let_go_of(earlier, later, image.id)
+
+  (later.positions.has(image.id) or may_be_closed)
+    and if record_of(later, image) is some(record) and record.has_every_block() {
+      later.completed.has(image)
     }
+}
+
+// Whether an id was open with every block saved, and is now closed.
+spec fn has_let_go_of<S: Store>(earlier: Receiver<S>, later: Receiver<S>, id: u64) -> Bool {
+  earlier.positions.get(id) is some(at)
+    and earlier.images.get(at)?.incoming.is_receiving() == false
+    and not later.positions.has(id)
 }
 
 // Whether a request carries a block that its image still lacks, though that image is open.
