@@ -108,13 +108,14 @@ pub fn receive_into_folder(
   datagram: [u8],
   now: MonotonicTime,
 ) -> Image? {
-  // All that's written is the datagram's own block, at its place in its own image.
+  // All that's written is the datagram's own block, at its place in its own image, if it's missing.
   claim before FolderStore.write(_, image, offset, bytes) {
     wire.decode_request(datagram) returns request
       and request.header.image == image
       and request.body is :block(block, carried)
       and offset == block * image.block_size
       and bytes == carried
+      and not has(old receiver, image, block)
   }
 
   // An image is always opened with the map that the store has for it.

@@ -80,6 +80,10 @@ pub fn Outgoing.note_block_sent(edit self) {
     @is_waiting(block) == ((old self).is_waiting(block) and block != old @next)
   }
 
+  // It never puts off a poll. If polling has stopped, another block or a new pass follows at once.
+  claim @poll_at <= old @poll_at
+  claim if old @has_last_report { @ready_at() == MonotonicTime.distant_past() }
+
   @settled.set(@next, true)
   @swept = @next + 1
   @next = @settled.find(false, @swept, @horizon)

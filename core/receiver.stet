@@ -125,6 +125,8 @@ pub fn Receiver.receive(edit self, datagram: [u8], now: MonotonicTime) -> Image?
       and (fails or has_dealt_with(old self, self, read.header.image))
   }
 
+  claim refuses_fairly(old self, self)
+
   // A drop is counted for a block that got here and wasn't stored, and never for a gap.
   claim if wire.decode_request(datagram) returns read and was_turned_away(self, read) {
     fails or @tally.drops() > 0
@@ -166,6 +168,7 @@ inline fn Receiver.take_request(edit self, request: Request, now: MonotonicTime)
   }
 
   claim has_taken_only(old self, self, request)
+  claim refuses_fairly(old self, self)
   claim if succeeds { has_dealt_with(old self, self, named) }
   claim if @tally.drops() > (old @tally).drops() { was_turned_away(self, request) }
   claim if succeeds and was_turned_away(self, request) { @tally.drops() > 0 }

@@ -66,6 +66,15 @@ spec fn has_let_go_of<S: Store>(earlier: Receiver<S>, later: Receiver<S>, id: u6
     and not later.positions.has(id)
 }
 
+// Whether each new refusal is of an image that's too large, or whose id is open as another image.
+spec fn refuses_fairly<S: Store>(earlier: Receiver<S>, later: Receiver<S>) -> Bool {
+  every at, verdict in later.verdicts.items() {
+    if at >= earlier.verdicts.size and verdict.body is :refused(image, reason) {
+      is_fair(later, image, :refused(reason))
+    }
+  }
+}
+
 // Whether a request carries a block that its image still lacks, though that image is open.
 spec fn was_turned_away<S: Store>(receiver: Receiver<S>, request: Request) -> Bool {
   request.body is :block(block, _)
