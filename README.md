@@ -61,7 +61,7 @@ On a network, each side waits for a datagram or for its `wake_at()`, whichever c
 | `memory_store` | `MemoryStore`, for tests |
 | `simulation` | A lossy line, a slow disk, and a loop that runs both sides in simulated time |
 
-The receiver learns of a slow disk in two ways. A store that queues its writes answers `:busy`. One that blocks, as `FolderStore` does, makes your socket's buffer or your own queue overflow, so pass that count to `note_overflow`. Otherwise it looks like line loss.
+The receiver learns of a slow disk in two ways. A store that queues its writes answers `:busy`. One that blocks, as `FolderStore` does, makes your socket's buffer or your own queue overflow, so pass that count to `note_overflow`. Otherwise it looks like line loss. Make that buffer large enough for all that arrives during a sync, or the rate falls until it is.
 
 core/wire.stet describes the datagrams, and core/outgoing.stet the passes.
 
@@ -91,12 +91,12 @@ A save writes an image's whole map, which is 15 MB for a terabyte in blocks of 8
 ## What's proved
 These hold for every call of the sender and the receiver, whatever bytes arrive. What they say of a store's calls is proved with a `FolderStore`, in proved.stet.
 
-- **Completion.** `Receiver.receive` returns an image only when a saved map records every block, and completes one as soon as it has them all. The receiver sends `complete` only for an image that it has returned. `Sender.receive` returns `:delivered` exactly when it gets that word, in its own session, for an image that's under way.
-- **Reports.** Read from its bytes, a report says that a block is stored exactly when the receiver has it, and says nothing past the point where it was cut short. The sender applies it to that image alone, and only to the blocks that it covers. That every poll gets an answer is only tested.
-- **Restarts.** A saved map reads back from its bytes. An image is opened with the map that the store gives for it, and keeps every block that the map records, unless its file is gone or has the wrong size. No report asks for such a block. That the folder gives back the last map that was saved, and notices a file that's lost just before its rename, is only tested.
+- **Completion.** `Receiver.receive` returns an image only when a saved map records every block, and completes one as soon as it has them all. The receiver sends `complete` only for an image that it has returned. `Sender.receive` returns `:delivered` exactly when it gets that word, in its own session, for an image that's under way. The receiver refuses an image only if it has too many blocks, or if its id is open as another image.
+- **Reports.** Read from its bytes, a report says that a block is stored exactly when the receiver has it, and says nothing past the point where it was cut short. The sender applies it to that image alone, and only to the blocks that it covers. That polls get answers is only tested.
+- **Restarts.** A saved map reads back from its bytes. An image is opened with the map that the store gives for it, and keeps every block that the map records, unless its file is gone or has the wrong size. No report asks for such a block. That the folder gives back the last map that was saved is only tested.
 - **Contents.** A block's datagram carries the bytes at that block's place in its source, which is proved with a source in memory. The receiver writes just those bytes, at that offset of the file that it opened for that image. It counts a block only once it's written or if a saved map records it, and never writes over one that it counts. A datagram whose CRC-32C is wrong never reaches the store.
 - **Shared writes.** In a simulation, a write that blocks share puts each one's bytes at its own place, and counts no other block. When that write is made is only tested.
-- **The order of file operations.** An old map is removed, durably, before a new file is made. A map is saved only after its image's sync has succeeded, and a file is renamed only when it has every block. After a failed save, the receiver forgets its record of that image. That this is enough to survive a power cut is only tested.
+- **The order of file operations.** An old map is removed, durably, before a new file is made. A map is saved only after its image's sync has succeeded, and the code that completes an image renames its file only when it has every block. After a failed save, the receiver forgets its record of that image. That nothing else renames a file, and that this order is enough to survive a power cut, is only tested.
 - **Passes.** The sender sends a block only if it's waiting, and a pass goes past none that is. It keeps each image until its `Outcome` or a `cancel`, and chooses the oldest one that has work. Its `wake_at` is exactly when the next datagram is due, and no report leaves an image with neither a block to send nor a poll to repeat.
 - **The rate.** Between any two datagrams, the sender sends no more than the setting allows for that time, plus `burst` and one microsecond. That counts the first of the two and not the second, and goes by the times that you give it, short of `distant_future()`.
 - **Loss and the disk.** Only a status with disk drops lowers the rate. The receiver counts a drop for a block that arrived and wasn't stored, and never for a lost or damaged one. That `note_overflow` counts too, and that the rate settles at the disk's and climbs back, is only tested.
@@ -105,6 +105,7 @@ These hold for every call of the sender and the receiver, whatever bytes arrive.
 ## What else is only tested
 - That every image arrives intact in the end, through loss, reordering, repeats, damage, outages and restarts of either side.
 - That all the receiver says is true of what a store really holds, over whole runs in which any of the store's calls may fail.
+- That an image starts again if its file is moved, removed or cut short before its rename, or if its receipt is removed afterward.
 - That maps are saved within `save_interval`, and before an image is closed to make room.
 - That the simulation gives the same events, at the same times, as a plain one that keeps each datagram by itself and shares no writes.
 - That a report takes the shorter form and fits its room, that the link stays busy, and that the counts in the stats are right.

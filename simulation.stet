@@ -165,6 +165,7 @@ pub unique type Simulation<S: Store> {
 
 const origin = MonotonicTime.distant_past() + 24h
 
+// Its clock starts afresh, so it needs a sender, a receiver and a SlowDisk that no other has run.
 pub fn Simulation.new(
   take sender: Sender,
   take receiver: Receiver<SlowDisk<S>>,
