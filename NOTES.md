@@ -8,7 +8,7 @@
 - Should a whole image have a checksum? It has none, so a `.part` file whose bytes are changed, and whose size isn't, is delivered as if it were right. One would cost a second read of each image at both ends.
 - Should a short stall count as a slow disk? It does, and the rate falls until the caller's buffer can hold a whole stall. A disk that keeps up with 10 Gbit/s but stops for 20 ms each second, as for a sync, gets under 2 Gbit/s behind a buffer of 4 MB, and the full rate behind 32 MB. The alternative is to put up with a few percent of drops.
 - If there's no room to copy a `.part` file after a sync that failed or was interrupted, should its image start again? At present each of its datagrams fails with `:full` until you make room. Starting again would need no more room, but would break rule 3.
-- Should `FolderStore` lock its folder? Two receivers in one folder discard each other's files, and fail. Stet lets a package keep a lock between calls only if it's trusted with all of a program's rights, so I left that to the program.
+- Should `FolderStore` lock its folder? Two receivers in one folder discard each other's files, and fail. A package can use `io.File.lock` only if it's trusted with all of a program's rights, so I left that to the program.
 
 ## Rules that must always hold
 1. An image is called complete only when every block of it is stored, and would survive a power cut.
