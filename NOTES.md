@@ -1,25 +1,25 @@
 # Notes
 
 ## Open questions
-- Is the link reserved for these transfers? SPEC.md separates line loss from a slow disk, so I took loss to be noise. On a shared link, this sender would crowd others out.
-- SPEC.md doesn't say how an image is named. It has a 64-bit id that the caller chooses, and no file name crosses the link. An id that's used again for other contents of the same size can't be detected.
-- I took "stored" to mean durable, and a block's "final place" to be its offset in the file. The file is only renamed from `ID.part` to `ID.image` when it's complete.
-- SPEC.md has each block written "straight to its final place". I took that to rule out a write buffer in `FolderStore`, so a block that `receive` stores has been written when it returns. Only a simulation joins consecutive blocks into one write. A caller with a real socket pays a system call for each block, which at 1,400 bytes and 10 Gbit/s is one every 1.2 microseconds. May `FolderStore` buffer them?
-- Should a whole image have a checksum? It has none, so a `.part` file whose bytes are changed, and whose size isn't, is delivered as if it were right. One would cost a second read of each image at both ends.
-- Should a short stall count as a slow disk? It does, and the rate falls until the caller's buffer can hold a whole stall. A disk that keeps up with 10 Gbit/s but stops for 20 ms each second, as for a sync, gets under 2 Gbit/s behind a buffer of 4 MB, and the full rate behind 32 MB. The alternative is to put up with a few percent of drops.
-- If there's no room to copy a `.part` file after a sync that failed or was interrupted, should its image start again? At present each of its datagrams fails with `:full` until you make room. Starting again would need no more room, but would break rule 3.
-- Should `FolderStore` lock its folder? Two receivers in one folder discard each other's files, and fail. A package can use `io.File.lock` only if it's trusted with all of a program's rights, so I left that to the program.
+None.
 
 ## Rules that must always hold
 1. An image is called complete only when every block of it is stored, and would survive a power cut.
 2. A report, even one that's cut short for space, never says that a missing block arrived.
-3. After a restart, the receiver never asks for a block that its saved map records.
+3. After a restart, the receiver never asks for a block that its saved map records. A failed check discards an image's blocks, and so they're asked for again.
 4. The image that arrives is the image that was sent, byte for byte. A damaged datagram is never written.
 5. Every image gets there in the end, whatever is lost and whichever side restarts.
 6. The sender never goes faster than the rate that I set.
 7. Loss on the line doesn't slow the transfer down. A slow receiving disk does.
+8. A labeled image appears under its name, or is called complete or delivered, only after its stored bytes were read back and matched its checksum. It never completes as an unlabeled one.
+9. Whatever name arrives, handing an image over never replaces anything, and puts nothing outside `images`.
 
 ## Other rules
+- The link is reserved for these transfers, so loss is taken to be noise. On a shared link, this sender would crowd others out.
+- "Stored" means durable, and a block's "final place" is its offset in the file. The file is only renamed when it's complete.
+- Writes aren't buffered, so a block that `receive` stores has been written when it returns. A caller with a real socket pays a system call for each block.
+- A short stall counts as a slow disk, and the rate falls until the caller's buffer can hold a whole stall. A disk that stops for 20 ms each second gets under 2 of 10 Gbit/s behind a buffer of 4 MB, and the full rate behind 32 MB.
+- Only a labeled image has a whole checksum. An unlabeled one is known by its 64-bit id alone, so a `.part` file whose bytes are changed, or an id that's used again for other contents of the same size, goes unnoticed.
 - Rule 1 comes before rule 3. If a saved map is damaged, or its `.part` file is gone or has the wrong size, the image starts again. That goes for a map with every block too, until the file has been renamed. So an image whose file is moved away or replaced, even by a copy, between a crash at its rename and the next poll is fetched again.
 - If a `.part` file is moved, replaced or cut short while it's open, that image's next save or its completion fails with `:changed`, and the image starts again.
 - A sender that restarts doesn't wait to be told what's stored, so it repeats up to about one round trip's worth of each image that it's given again. That's all of a small image, even one that was delivered.
@@ -30,6 +30,20 @@
 - The receiver may announce the same complete image again, as after a restart.
 - A receiver refuses an image that has more than `max_blocks` blocks, or whose id it knows with another size or block size. So don't change `block_size` while an image is partly sent.
 - A complete image's `.map` file stays as a receipt. Remove it to have the image fetched again. A receiver that's running notices at the next poll, which it doesn't answer.
-- If a sync failed or was interrupted, `FolderStore` copies the `.part` file before it resumes. That takes time, and free space for the whole image.
+- If a sync failed or was interrupted, `FolderStore` copies the `.part` file before it resumes. That takes time, and free space for the whole image. An image with no room for its copy waits, and each of its datagrams fails with `:full` until you make room.
 - In a simulation, a write that consecutive blocks share (up to 256 KiB for `FolderStore`) is made when the last of them has arrived. If it fails, it fails then, and all of them are asked for again.
-- `FolderStore` relies on a power cut not damaging the bytes next to those being written, and on being its folder's only user. It takes no lock.
+- `FolderStore` relies on a power cut not damaging the bytes next to those being written, and on being its folder's only user. It takes no lock, and two receivers in one folder discard each other's files, and fail.
+
+### Labeled images
+- An id is refused as in use if the receiver knows it with another label or without one, or if it's labeled and comes unlabeled. That outranks "checksum mismatch", which outranks "name taken".
+- Only polls carry the label. Blocks that come before it are stored, and the check waits for it.
+- A block has room for just 7 bits that stand for its label. So if an id is used again with another label and the same size, there's one chance in 127 that its blocks are stored before it's refused. If they differ, the first image then fails a check.
+- After a first mismatch, the image is fetched again. After a second, it's refused as "checksum mismatch", and has no `.part` file. Both are remembered until its map is removed, even if the `.part` file is lost.
+- The receiver looks at the name when it learns the label, whether from a poll or again after a restart or a close, and at the handover. Of two images with one name, the first to pass its check gets it.
+- An image that's refused as "name taken" keeps its blocks and takes no more. Each poll looks at the name again, and once it's free the image resumes, with a new check. To send it under another name, use another id or remove its map.
+- A delivered image stays delivered if it's moved away. If its receipt is removed and it's still in `images`, it's refused as "name taken".
+- Images are checked one at a time, in the order that they became ready. While one waits or is checked, a poll gets a report with no holes.
+- If the store fails during a check, that check starts again after the others, and all checks pause for 250 ms. No block is asked for.
+- The image that's being checked is never closed to make room, so a `max_open_images` of 1 can then act as 2.
+- An answer to an earlier `add` of a labeled image never ends a later one.
+- With `--label`, the demo sends files that have the same name and contents once.
