@@ -5,6 +5,7 @@ pub module
 must only panic explicitly
 
 import ./image
+import ./label
 import ./core/pacer
 import ./core/receiver
 import ./core/report
@@ -14,6 +15,8 @@ import ./core/wire
 
 pub type Image = image.Image
 pub type BlockSize = image.BlockSize
+pub type Label = label.Label
+pub type BadName = label.BadName
 pub type Rate = pacer.Rate
 
 pub type Sender = sender.Sender
