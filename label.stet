@@ -2,6 +2,9 @@
 
 pub module
 
+import crc
+import ./image { Tag }
+
 pub const longest_name = 200
 
 pub type Sha256Digest = [u8; 32]
@@ -27,6 +30,12 @@ pub fn Label.new(name: Str, checksum: Sha256Digest) -> Label fails BadName {
 
   if not is_name(name.bytes) { fail BadName { name } }
   Label { name, checksum }
+}
+
+pub fn Label.tag(self) -> Tag {
+  claim result != 0
+
+  1 + crc.crc32c(crc.crc32c(0, @checksum), @name) % 127
 }
 
 // A name is 1 to 200 ASCII letters, digits and `. _ - + :`, and doesn't begin with a dot.

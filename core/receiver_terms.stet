@@ -103,6 +103,7 @@ spec fn is_fair<S: Store>(receiver: Receiver<S>, image: Image, admission: Admiss
     :refused(:id_in_use) => receiver.positions.has(image.id) and record_of(receiver, image) is none
     :refused(:too_many_blocks) =>
       not receiver.positions.has(image.id) and image.block_count() > receiver.settings.max_blocks
+    :refused(:checksum_mismatch | :name_taken) => false
   }
 }
 

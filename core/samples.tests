@@ -1,5 +1,7 @@
 // Block maps and datagrams for the tests of several modules.
+import sha256
 import ./bits { Bits }
+import ../label { Label }
 import ./wire { Header, Poll }
 
 // Long runs need a varint of two bytes, and short ones favor a bitmap.
@@ -31,14 +33,18 @@ pub fn bits_of(flags: [Bool]) -> Bits {
 
 pub fn list_of(bits: Bits) -> List<Bool> { List.filled_by(bits.size, i => bits.has(i)) }
 
+pub fn label_of(name: Str, contents: [u8]) -> Label {
+  Label.new(name, sha256.sha256(contents)) catch _ { panic("the name is allowed") }
+}
+
 pub fn block_datagram(header: Header, block: Size, bytes: [u8]) -> List<u8> {
   var out = List.filled(wire.block_overhead + bytes.size, u8(0xee))
   wire.write_block(header, block, edit out, (edit into) => into.copy_from(bytes))
   out
 }
 
-pub fn poll_datagram(header: Header, poll: Poll) -> List<u8> {
-  var out = List.filled(wire.poll_size, u8(0xee))
-  wire.write_poll(header, poll, edit out)
+pub fn poll_datagram(header: Header, poll: Poll, label: Label? = none) -> List<u8> {
+  var out = List.filled(wire.size_of_poll(label), u8(0xee))
+  wire.write_poll(header, poll, label, edit out)
   out
 }

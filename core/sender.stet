@@ -260,7 +260,7 @@ pub inline fn send<E>(
   header = Header { session: sender.session, sequence: sender.sequence, image }
   match due.work {
     :poll(poll) => {
-      wire.write_poll(header, poll, edit out)
+      wire.write_poll(header, poll, none, edit out)
       outgoing.note_poll_sent(retry_time(sender.settings, now))
       sender.stats.polls_sent += 1
     }

@@ -5,23 +5,28 @@
 //   the rest  as below
 //   4 bytes   the CRC-32C of all that came before
 //
-// From the sender, where an image is its id (8), size (8) and block size (2):
+// An image is its id (8), its size with its tag in the top 7 bits (8), and its block size (2). A
+// label is its checksum (32) and then its name. What's in brackets is there for a labeled image.
+//
+// From the sender:
 //
 //   1 block     sequence (8), image, block (8), the block's bytes
-//   2 poll      sequence (8), image, pass (8), first block to report on (8)
+//   2 poll      sequence (8), image, pass (8), first block to report on (8), [label]
 //
 // From the receiver:
 //
 //   3 ranges    image, pass (8), start (8), end (8), varints as report.stet describes
 //   4 bitmap    image, pass (8), start (8), end (8), a bit for each block, lowest first
-//   5 complete  image
-//   6 refused   image, reason (1)
+//   5 complete  image, [the poll's sequence (8)]
+//   6 refused   image, reason (1), [the poll's sequence (8)]
 //   7 status    first sequence (8), blocks taken (8), blocks dropped (8)
 //
-// Every datagram about an image describes it in full, so none depends on another having arrived.
+// Every datagram about an image describes it in full, but for its label, so none depends on another
+// having arrived.
 import crc
 import cursor { Cursor }
 import ../image { BlockSize, Image }
+import ../label { Label }
 import ./report { Report, from_bitmap, from_ranges }
 
 table Kind | code: u8 {
@@ -36,8 +41,10 @@ table Kind | code: u8 {
 
 const checksum_size = 4
 const header_size = 39
+const digest_size = 32
+const tag_unit = 1 << 57
 
-// What a datagram takes, besides a block's bytes or a report's holes.
+// What a datagram takes, besides a block's bytes, a poll's label or a report's holes.
 pub const block_overhead = header_size + checksum_size
 pub const poll_size = header_size + 8 + checksum_size
 pub const report_overhead = 47 + checksum_size
@@ -45,13 +52,21 @@ pub const report_overhead = 47 + checksum_size
 // A session tells one run of the sender from another. Its datagrams are numbered from 0.
 pub data Header { session: u32, sequence: Size, image: Image }
 
-pub data Request { header: Header, body: RequestBody }
+// A labeled image's polls have its label, and no other request has one.
+pub data Request { header: Header, body: RequestBody, label: Label? = none }
+
 pub type RequestBody = block(Size, [u8]) | poll(Poll)
 
 // Asks for reports on the blocks from `from` to the end of the image.
 pub data Poll { pass: Size, from: Size }
 
-pub data Reply { session: u32, body: ReplyBody }
+// A labeled image's `complete` or `refused` says which poll it answers, and so which label it's
+// about. No other reply carries `poll_sequence`.
+pub data Reply { session: u32, body: ReplyBody, poll_sequence: Size = 0 }
+
+pub fn ReplyBody.names_its_poll(self) -> Bool {
+  self is :complete(image) | :refused(image, _) and image.is_labeled()
+}
 
 pub type ReplyBody =
   | report(Image, Size, Report)  // The number is the pass whose poll this answers.
@@ -61,8 +76,10 @@ pub type ReplyBody =
 
 // Why a receiver won't take an image.
 // - `too_many_blocks`: it has more blocks than the receiver's `max_blocks`.
-// - `id_in_use`: the receiver knows its id, but with another size or block size.
-pub type Refusal = too_many_blocks | id_in_use
+// - `id_in_use`: the receiver knows its id, but with another size, block size or label.
+// - `checksum_mismatch`: it was fetched twice, and didn't match its label either time.
+// - `name_taken`: something else has its label's name.
+pub type Refusal = too_many_blocks | id_in_use | checksum_mismatch | name_taken
 
 // What became of the blocks that reached the receiver, from `first_sequence` on. The dropped ones
 // are those that its disk had no time for. Blocks that the line lost are in neither count.
@@ -100,14 +117,23 @@ pub inline fn write_block<E>(
   seal_in_place(edit out)
 }
 
-pub fn write_poll(header: Header, poll: Poll, edit out: [u8]) {
-  require out.size == poll_size
-  claim if poll.from <= header.image.block_count() {
-    decode_request(out) == Request { header, body: :poll(poll) }
+pub fn size_of_poll(label: Label?) -> Size {
+  if label is some(known) { poll_size + digest_size + known.name.size } else { poll_size }
+}
+
+pub fn write_poll(header: Header, poll: Poll, label: Label?, edit out: [u8]) {
+  require out.size == size_of_poll(label)
+  claim if poll.from <= header.image.block_count()
+      and header.image.is_labeled() == (label is not none) {
+    decode_request(out) == Request { header, body: :poll(poll), label }
   }
 
   write_header(:poll, header, poll.pass, edit out)
   out.store_le64(header_size, u64(poll.from))
+  if label is some(known) {
+    out[header_size + 8..out.size - checksum_size].copy_from(encode_label(known))
+  }
+
   seal_in_place(edit out)
 }
 
@@ -129,7 +155,7 @@ inline fn write_header(kind: Kind, header: Header, number: Size, edit out: [u8])
   out.store_le32(1, header.session)
   out.store_le64(5, u64(header.sequence))
   out.store_le64(13, header.image.id)
-  out.store_le64(21, u64(header.image.size))
+  out.store_le64(21, size_and_tag(header.image))
   out.store_le16(29, u16(header.image.block_size))
   out.store_le64(31, u64(number))
 }
@@ -151,14 +177,13 @@ pub inline fn decode_request(datagram: [u8]) -> Request fails Damaged {
     poll.from <= result.header.image.block_count()
   }
 
-  contents = unseal(datagram)
-  if contents.size < header_size { fail Damaged {} }
-  image = Image {
-    id: contents.load_le64(13),
-    size: size_at(contents, 21),
-    block_size: BlockSize.of(contents.load_le16(29)) else fail Damaged {},
+  claim if succeeds {
+    (result.label is not none) == (result.body is :poll(_) and result.header.image.is_labeled())
   }
 
+  contents = unseal(datagram)
+  if contents.size < header_size { fail Damaged {} }
+  image = image_of(contents.load_le64(13), contents.load_le64(21), contents.load_le16(29))
   header = Header { session: contents.load_le32(1), sequence: size_at(contents, 5), image }
   number = size_at(contents, 31)
   rest = contents[header_size..]
@@ -168,10 +193,28 @@ pub inline fn decode_request(datagram: [u8]) -> Request fails Damaged {
     return Request { header, body: :block(number, rest) }
   }
 
-  if contents[0] != Kind.poll.code or rest.size != 8 { fail Damaged {} }
+  if contents[0] != Kind.poll.code or rest.size < 8 { fail Damaged {} }
   from = size_at(rest, 0)
   if from > image.block_count() { fail Damaged {} }
-  Request { header, body: :poll(Poll { pass: number, from }) }
+  if not image.is_labeled() and rest.size != 8 { fail Damaged {} }
+  label: Label? = if image.is_labeled() { decode_label(rest[8..]) } else { none }
+  Request { header, body: :poll(Poll { pass: number, from }), label }
+}
+
+pub fn encode_label(label: Label) -> List<u8> {
+  claim result.size == digest_size + label.name.size and decode_label(result) == label
+
+  var out = copy label.checksum[..]
+  out.extend(label.name)
+  out
+}
+
+pub fn decode_label(bytes: [u8]) -> Label fails Damaged {
+  if bytes.size < digest_size { fail Damaged {} }
+  var checksum = [u8(0); digest_size]
+  checksum.copy_from(bytes[..digest_size])
+  name = bytes[digest_size..].utf8() else fail Damaged {}
+  Label.new(name, checksum) catch _ { fail Damaged {} }
 }
 
 // The bytes that a datagram carries, if it's intact and is this block of this image.
@@ -191,7 +234,8 @@ pub spec fn Reply.says_the_same_as(self, other: Reply) -> Bool {
   @session == other.session and match (@body, other.body) {
     (:report(image, pass, report), :report(other_image, other_pass, other_report)) =>
       image == other_image and pass == other_pass and report.says_the_same_as(other_report)
-    else => @body == other.body
+    else =>
+      @body == other.body and (@poll_sequence == other.poll_sequence or not @body.names_its_poll())
   }
 }
 
@@ -211,14 +255,23 @@ spec fn Reply.is_spelled_by(self, bytes: [u8]) -> Bool {
   bytes.size >= 5 and bytes.load_le32(1) == @session and match @body {
     :report(image, pass, report) => bytes[0] == (if report.holes is :ranges(_) { 3 } else { 4 })
       and spells_report(bytes[5..], image, pass, report)
-    :complete(image) => bytes[0] == 5 and bytes.size == 23 and starts_with_image(bytes[5..], image)
+    :complete(image) =>
+      bytes[0] == 5 and @is_ended_by(bytes, 23) and starts_with_image(bytes[5..], image)
     :refused(image, reason) => bytes[0] == 6
-      and bytes.size == 24
+      and @is_ended_by(bytes, 24)
       and starts_with_image(bytes[5..], image)
       and bytes[23] == Int(reason)
     :status(status) => bytes[0] == 7
       and bytes.size == 29
       and starts_with_sizes(bytes[5..], status.first_sequence, status.taken, status.dropped)
+  }
+}
+
+spec fn Reply.is_ended_by(self, bytes: [u8], at: Size) -> Bool {
+  if @body.names_its_poll() {
+    bytes.size == at + 8 and bytes.load_le64(at) == @poll_sequence
+  } else {
+    bytes.size == at
   }
 }
 
@@ -231,7 +284,7 @@ spec fn spells_report(bytes: [u8], image: Image, pass: Int, report: Report) -> B
 spec fn starts_with_image(bytes: [u8], image: Image) -> Bool {
   bytes.size >= 18
     and bytes.load_le64(0) == image.id
-    and bytes.load_le64(8) == image.size
+    and bytes.load_le64(8) == image.size + image.tag * tag_unit
     and bytes.load_le16(16) == image.block_size
 }
 
@@ -267,6 +320,8 @@ fn write_reply(reply: Reply, edit out: List<u8>) {
       put_sizes(edit out, [status.first_sequence, status.taken, status.dropped])
     }
   }
+
+  if reply.body.names_its_poll() { out.put_le64(u64(reply.poll_sequence)) }
 }
 
 pub fn decode_reply(datagram: [u8]) -> Reply fails Damaged {
@@ -298,8 +353,9 @@ fn read_reply(edit input: Cursor) -> Reply {
     :block | :poll => fail Damaged {}
   }
 
+  poll_sequence: Size = if body.names_its_poll() { read_size(edit input) } else { 0 }
   if not input.is_at_end() { fail Damaged {} }
-  Reply { session, body }
+  Reply { session, body, poll_sequence }
 }
 
 fn read_report(edit input: Cursor, kind: Kind) -> ReplyBody {
@@ -334,14 +390,25 @@ fn read_status(edit input: Cursor) -> Status {
 
 pub fn put_image(edit out: List<u8>, image: Image) {
   out.put_le64(image.id)
-  out.put_le64(u64(image.size))
+  out.put_le64(size_and_tag(image))
   out.put_le16(u16(image.block_size))
 }
 
 pub fn read_image(edit input: Cursor) -> Image {
   id = input.le64()
-  size = read_size(edit input)
-  Image { id, size, block_size: BlockSize.of(input.le16()) else fail Damaged {} }
+  packed = input.le64()
+  image_of(id, packed, input.le16())
+}
+
+inline fn size_and_tag(image: Image) -> u64 { u64(image.size) + u64(image.tag) * tag_unit }
+
+inline fn image_of(id: u64, packed: u64, block_size: u16) -> Image {
+  Image {
+    id,
+    size: Size.of(packed % tag_unit) else fail Damaged {},
+    block_size: BlockSize.of(block_size) else fail Damaged {},
+    tag: Int(packed / tag_unit),
+  }
 }
 
 fn put_sizes(edit out: List<u8>, sizes: [Size; 3]) {

@@ -1,6 +1,6 @@
 import ./bits { Bits }
 import ./report { describe }
-import ./samples { Runs, bits_of, block_datagram, flags_of, list_of, poll_datagram }
+import ./samples { Runs, bits_of, block_datagram, flags_of, label_of, list_of, poll_datagram }
 
 type SmallRoom = Int where 1 <= it <= 24
 
@@ -14,6 +14,12 @@ fn encoded(body: ReplyBody) -> List<u8> {
 }
 
 fn last_block() -> List<u8> { block_datagram(sample_header, 2, [0xaa, 0xbb]) }
+
+const labeled_header = Header { ..sample_header, image: Image { ..sample, tag: 5 } }
+
+fn labeled_poll() -> List<u8> {
+  poll_datagram(labeled_header, Poll { pass: 1, from: 3 }, label_of("ab.x", "abc"))
+}
 
 fn resealed(datagram: [u8], change: fn(edit List<u8>)) -> List<u8> {
   var out = copy datagram[..datagram.size - 4]
@@ -50,9 +56,39 @@ test "holes, worked by hand" {
 test "a poll reads back" (session: u32, sequence: Size, image: Image, pass: Size) {
   header = Header { session, sequence, image }
   poll = Poll { pass, from: image.block_count() / 2 }
-  out = poll_datagram(header, poll)
+  label: Label? = if image.is_labeled() { label_of("a".repeat(1 + pass % 200), "") } else { none }
+  out = poll_datagram(header, poll, label)
   request = decode_request(out)
   expect request.header == header and request.body is :poll(read) and read == poll
+  expect request.label == label
+}
+
+test "a labeled image's datagrams, worked by hand" {
+  block = block_datagram(labeled_header, 2, [0xaa, 0xbb])
+  expect block.size == last_block().size and block[21..29] == [10, 0, 0, 0, 0, 0, 0, 5 << 1]
+  expect decode_request(block).header == labeled_header
+
+  poll = labeled_poll()
+  expect poll[47..50] == [0xba, 0x78, 0x16] and poll[79..poll.size - 4] == "ab.x".bytes
+
+  var out = List<u8>()
+  reply = Reply { session: 9, body: :refused(labeled_header.image, :name_taken), poll_sequence: 6 }
+  encode_reply(reply, edit out)
+  expect out[23..out.size - 4] == [3, 6, 0, 0, 0, 0, 0, 0, 0] and decode_reply(out) == reply
+}
+
+test "a poll with a bad name is refused, though its checksum is right" {
+  name = each("../x", "", "..", ".hidden", "a/b", "a b", "ñ.fits", "a".repeat(201))
+  expect decode_request(resealed(labeled_poll(), (edit out) => {
+    out.truncate(79)
+    out.extend(name)
+  })) fails Damaged {}
+}
+
+test "a poll has a label exactly if its image is labeled" {
+  poll = Poll { pass: 1, from: 3 }
+  expect decode_request(poll_datagram(labeled_header, poll)) fails Damaged {}
+  expect decode_request(poll_datagram(sample_header, poll, label_of("a", ""))) fails Damaged {}
 }
 
 test "the short replies read back" (image: Image, reason: Refusal, status: Status) {
@@ -141,7 +177,7 @@ test "a reply that makes no sense is refused, though its checksum is right" {
   expect decode_reply(resealed(bitmap, (edit out) => { _ = out.pop() })) fails Damaged {}
 
   refused = encoded(:refused(sample, :id_in_use))
-  expect decode_reply(resealed(refused, (edit out) => { out[23] = 2 })) fails Damaged {}
+  expect decode_reply(resealed(refused, (edit out) => { out[23] = 4 })) fails Damaged {}
   expect decode_reply(resealed(refused, (edit out) => out.push(0))) fails Damaged {}
 }
 
@@ -166,8 +202,16 @@ fn plain_read_request(edit input: Cursor) -> Request {
 
   pass = read_size(edit input)
   from = read_size(edit input)
-  if kind != :poll or from > image.block_count() or not input.is_at_end() { fail Damaged {} }
-  Request { header, body: :poll(Poll { pass, from }) }
+  if kind != :poll or from > image.block_count() { fail Damaged {} }
+  label: Label? = if image.tag > 0 { plain_read_label(edit input) } else { none }
+  if not input.is_at_end() { fail Damaged {} }
+  Request { header, body: :poll(Poll { pass, from }), label }
+}
+
+fn plain_read_label(edit input: Cursor) -> Label {
+  var checksum = [u8(0); 32]
+  for i in 0..32 { checksum[i] = input.u8() }
+  Label.new(input.bytes(input.remaining()).utf8() else fail Damaged {}, checksum)
 }
 
 fn expect_plain_reading(contents: [u8]) {
@@ -180,7 +224,8 @@ fn expect_plain_reading(contents: [u8]) {
 }
 
 test "a request is read as the plain reader reads it, whatever is changed in it" {
-  for datagram in [last_block(), poll_datagram(sample_header, Poll { pass: 1, from: 3 })] {
+  poll = poll_datagram(sample_header, Poll { pass: 1, from: 3 })
+  for datagram in [last_block(), poll, labeled_poll()] {
     for size in 0..=datagram.size { expect_plain_reading(datagram[..size]) }
 
     for at in 0..datagram.size - checksum_size {
