@@ -1,13 +1,17 @@
 // Which blocks of an image are stored, in memory and as it's saved. A saved map is
 //
 //   8 bytes   "longhaul"
-//   1 byte    1 if some blocks are missing, or 2 if none is
+//   1 byte    2 if the image is whole, and otherwise 1
 //   18 bytes  the image, as on the wire
-//   the rest  if some are missing, a bit for each block, lowest first, and set if it's stored
+//   then      unless it's whole, a bit for each block, lowest first, and set if it's stored
+//   then      if it's labeled, its mismatches (1), and its label as on the wire once that's known
 //   4 bytes   the CRC-32C of all that came before
+//
+// An image is whole if it has every block and, if it's labeled, has matched its checksum.
 import cursor
 import ./bits { Bits }
 import ../image { Image }
+import ../label { Label }
 import ./wire { Damaged }
 
 const magic = "longhaul"
@@ -56,32 +60,57 @@ pub fn BlockMap.is_full(self) -> Bool {
   @first_missing == @stored.size
 }
 
-// `partial` is none if the image has all of its blocks.
-pub data SavedMap { image: Image, partial: BlockMap? }
+// An image is refused after this many.
+pub const most_mismatches = 2
+
+pub type Mismatches = Int where 0 <= it <= most_mismatches
+
+// What's remembered of a labeled image, even when its blocks are discarded.
+pub data History { label: Label? = none, mismatches: Mismatches = 0 }
+
+// `partial` is none if the image is whole.
+pub data SavedMap { image: Image, partial: BlockMap?, history: History = History {} }
   where partial?.stored.size == image.block_count() or partial is none
 
 pub spec fn SavedMap.records(self, block: Int) -> Bool {
   if @partial is some(map) { map.stored.has(block) } else { 0 <= block < @image.block_count() }
 }
 
-pub fn encode(image: Image, map: BlockMap) -> List<u8> {
+pub fn encode(
+  image: Image,
+  map: BlockMap,
+  history: History = History {},
+  has_matched: Bool = false,
+) -> List<u8> {
   // It reads back as the same image, with the same blocks.
-  spec is_its_map = map.stored.size == image.block_count()
+  spec is_its_map =
+    map.stored.size == image.block_count() and (history.label is not none or not has_matched)
 
   claim if is_its_map { decode(result).image == image }
   claim if is_its_map {
     every block: Int { decode(result).records(block) == map.stored.has(block) }
   }
 
+  claim if is_its_map and image.is_labeled() {
+    decode(result).history == history and (has_matched or decode(result).partial is not none)
+  }
+
+  is_whole = map.is_full() and (has_matched or not image.is_labeled())
   var out = copy magic.bytes
-  out.push(if map.is_full() { whole_code } else { partial_code })
+  out.push(if is_whole { whole_code } else { partial_code })
   wire.put_image(edit out, image)
-  if not map.is_full() { map.stored.put_bytes(edit out) }
+  if not is_whole { map.stored.put_bytes(edit out) }
+  if image.is_labeled() { put_history(edit out, history) }
   wire.seal(edit out)
   out
 }
 
-// Returns the image if these bytes are a saved map that has all of its blocks.
+fn put_history(edit out: List<u8>, history: History) {
+  out.push(u8(history.mismatches))
+  if history.label is some(label) { out.extend(wire.encode_label(label)) }
+}
+
+// Returns the image if these bytes are the saved map of one that's whole.
 pub fn whole_image(bytes: [u8]) -> Image? {
   claim if decode(bytes) returns saved {
     result == if saved.partial is none { saved.image } else { none }
@@ -96,15 +125,29 @@ pub fn decode(bytes: [u8]) -> SavedMap fails Damaged {
   claim never panics
   claim if succeeds { wire.is_intact(bytes) }
   claim if succeeds and result.partial is some(map) {
-    map.stored.are_spelled_by(wire.unseal(bytes)[bits_offset..])
+    map.stored.are_spelled_by(wire.unseal(bytes)[bits_offset..][..(map.stored.size + 7) / 8])
   }
 
   var input = cursor.new(wire.unseal(bytes).strip_prefix(magic) else fail Damaged {})
   code = input.u8() catch _ { fail Damaged {} }
   image = wire.read_image(edit input) catch _ { fail Damaged {} }
 
-  if code == whole_code and input.is_at_end() { return SavedMap { image, partial: none } }
+  if code == whole_code {
+    history = read_history(image, input.rest)
+    if image.is_labeled() and history.label is none { fail Damaged {} }
+    return SavedMap { image, partial: none, history }
+  }
+
   if code != partial_code { fail Damaged {} }
-  stored = Bits.from_bytes(image.block_count(), input.rest) else fail Damaged {}
-  SavedMap { image, partial: BlockMap.of(stored) }
+  packed = input.bytes(image.block_count().ceil_div(8)) catch _ { fail Damaged {} }
+  stored = Bits.from_bytes(image.block_count(), packed) else fail Damaged {}
+  SavedMap { image, partial: BlockMap.of(stored), history: read_history(image, input.rest) }
+}
+
+fn read_history(image: Image, bytes: [u8]) -> History fails Damaged {
+  if bytes.is_empty() == image.is_labeled() { fail Damaged {} }
+  count = bytes.first() else return History {}
+  mismatches = Mismatches.of(count) else fail Damaged {}
+  if bytes.size == 1 { return History { mismatches } }
+  History { label: wire.decode_label(bytes[1..]), mismatches }
 }

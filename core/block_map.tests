@@ -1,4 +1,4 @@
-import ./samples { Runs, bits_of, flags_of, list_of }
+import ./samples { Runs, bits_of, flags_of, label_of, list_of }
 
 const sample = Image { id: 7, size: 10, block_size: 4 }
 
@@ -59,5 +59,36 @@ test "a saved map of the wrong shape is refused, though its checksum is right" {
     var short = copy bytes[..size]
     wire.seal(edit short)
     expect decode(short) fails Damaged {}
+  }
+}
+
+const labeled = Image { ..sample, tag: 5 }
+
+test "a labeled image's map keeps its history, and is whole only after a match" {
+  history = History { label: each(none, label_of("m83.fits", "abc")), mismatches: each(0, 1, 2) }
+  flags = [true, each(false, true), true]
+  map = BlockMap.of(bits_of(flags))
+
+  saved = decode(encode(labeled, map, history))
+  expect saved.image == labeled and saved.history == history
+  expect saved.partial is some(read) and list_of(read.stored) == flags
+
+  if map.is_full() and history.label is not none {
+    matched = encode(labeled, map, history, has_matched: true)
+    expect whole_image(matched) == labeled and decode(matched).history == history
+  }
+}
+
+test "a history that makes no sense is refused, though its checksum is right" {
+  map = BlockMap.of(Bits.filled(3, true))
+  expect decode(encode(labeled, map, History {}, has_matched: true)) fails Damaged {}
+
+  // These change the tag, the mismatches and the name.
+  bytes = encode(labeled, map, History { label: label_of("a", "") })
+  for (at, value) in [(24, u8(0)), (28, 3), (61, '/')] {
+    var changed = copy bytes[..bytes.size - 4]
+    changed[at] = value
+    wire.seal(edit changed)
+    expect decode(changed) fails Damaged {}
   }
 }

@@ -89,7 +89,7 @@ pub fn open<S: Store>(edit store: S, offered: Image, take saved: SavedMap?) -> I
 
   loaded: ProofOnly<SavedMap?> = proof_only(saved)
   if take saved is some(found) {
-    SavedMap { image, partial } = take found
+    SavedMap { image, partial, history: _ } = take found
     map = take partial else return Incoming { image, stage: :all_saved, loaded, saved: loaded }
     if store.resume(image) {
       return Incoming { image, stage: :receiving(map), loaded, saved: loaded }
