@@ -1,10 +1,11 @@
 // A Store that keeps images as files in a folder. Only one receiver may use the folder at a time.
 //
-//   ID.part    an image that's still arriving, with each block at its final offset
-//   ID.image   the same file, renamed once it's complete. Move it or remove it when you like
-//   ID.map     the saved map. It stays as a small receipt, so that the image isn't fetched again
-//   ID.sync    an empty file that's there from the start of a sync until that sync succeeds
-//   ID.finish  the file's inode, kept from before the last map is saved until after the rename
+//   ID.part      an image that's still arriving, with each block at its final offset
+//   ID.image     the same file, renamed once it's complete. Move it or remove it when you like
+//   images/NAME  what it's renamed to instead, if it's labeled
+//   ID.map       the saved map. It stays as a small receipt, so that the image isn't fetched again
+//   ID.sync      an empty file that's there from the start of a sync until that sync succeeds
+//   ID.finish    the file's inode, kept from before the last map is saved until after the rename
 
 pub module
 
@@ -12,15 +13,17 @@ import grants
 import io
 import ./core/block_map
 import ./image { Image }
-import ./store { Store, Written }
+import ./label { Label }
+import ./store { Handover, Store, Written }
 
 pub unique type FolderStore { folder: grants.Writable, files: Map<u64, io.File> = Map() }
 
 // The folder has to exist.
 pub fn FolderStore.new(take folder: grants.Writable) -> FolderStore { FolderStore { folder } }
 
-// The name of a complete image in the folder.
+// The name of a complete image in the folder, if it's unlabeled and if it's labeled.
 pub fn image_name(id: u64) -> Text { "{id}.image" }
+pub fn labeled_name(label: Label) -> Text { "images/{label.name}" }
 
 internal fn part_name(id: u64) -> Text { "{id}.part" }
 internal fn map_name(id: u64) -> Text { "{id}.map" }
@@ -45,7 +48,13 @@ pub FolderStore is Store {
     }
 
     // An image with every block is finished without being resumed, so its file is checked here.
-    if block_map.whole_image(map) is some(image) and @was_lost_before_rename(image) { return none }
+    // A labeled one's is left to `finish_as`, since its map has to outlast its file.
+    if block_map.whole_image(map) is some(image)
+        and not image.is_labeled()
+        and @was_lost_before_rename(image) {
+      return none
+    }
+
     map
   }
 
@@ -58,8 +67,14 @@ pub FolderStore is Store {
 
     claim if succeeds { @has_just_opened(image.id) }
 
-    name = part_name(image.id)
     @folder.remove(map_name(image.id))
+    @recreate(image)
+  }
+
+  fn recreate(edit self, image: Image) fails io.Error uses files {
+    claim if succeeds { @has_just_opened(image.id) }
+
+    name = part_name(image.id)
     @folder.remove(name)
     @folder.remove(sync_marker_name(image.id), durable: false)
 
@@ -144,6 +159,56 @@ pub FolderStore is Store {
   }
 
   fn close(edit self, image: Image) { _ = @files.swap_remove(image.id) }
+
+  fn read(edit self, image: Image, offset: Size, edit into: [u8]) fails io.Error uses files.read {
+    claim before io.File.read_at(file, at, _) {
+      identical((old @files).get(image.id), file) and at == offset
+    }
+
+    if @file(image.id).read_at(offset, edit into) != into.size { fail disturbed(image) }
+  }
+
+  // A rename that's interrupted can leave the image with both of its names.
+  fn is_name_taken(edit self, image: Image, label: Label) -> Bool fails io.Error uses files.read {
+    named = @folder.readable.stat(labeled_name(label)) else return false
+    @folder.readable.stat(part_name(image.id))?.is_same_file(named) != true
+  }
+
+  fn finish_as(edit self, image: Image, label: Label) -> Handover fails io.Error uses files {
+    @close(image)
+    (from, to) = (part_name(image.id), labeled_name(label))
+    marker = finish_marker_name(image.id)
+    identity = @folder.readable.read(marker) catch io.Error { reason: :missing, .. } {
+      return if @folder.readable.exists(from) { :lost } else { :handed_over }
+    }
+
+    if @has_file(to, image, identity) {
+      // An earlier run renamed it, but may have been killed before that was durable.
+      @folder.sync_parent(to)
+      @folder.remove(from)
+    } else if @has_file(from, image, identity) {
+      @folder.make_folders("images")
+      @folder.rename_new(from, to) catch io.Error { reason: :exists, .. } { return :name_taken }
+    } else {
+      return :lost
+    }
+
+    @folder.remove(marker)
+    :handed_over
+  }
+
+  fn discard(edit self, image: Image, map: [u8]) fails io.Error uses files {
+    // The map goes first, so that it never describes another file.
+    claim before grants.Writable.remove(_, _, _) {
+      grants.Writable.save(name: map_name(image.id)) returned _
+    }
+
+    @folder.save(map_name(image.id), map)
+    @close(image)
+    @folder.remove(sync_marker_name(image.id), durable: false)
+    @folder.remove(finish_marker_name(image.id), durable: false)
+    @folder.remove(part_name(image.id))
+  }
 }
 
 // If an open image's file has been moved, replaced or resized, removes whatever has its name, so
@@ -171,6 +236,12 @@ fn FolderStore.was_lost_before_rename(self, image: Image) -> Bool {
 
   found = part else @folder.readable.stat(image_name(image.id)) else return true
   found.size != image.size or identity != identity_of(found)
+}
+
+// Whether a name leads to the file that an image's marker describes.
+fn FolderStore.has_file(self, name: Str, image: Image, identity: [u8]) -> Bool {
+  found = @folder.readable.stat(name) else return false
+  found.size == image.size and identity == identity_of(found)
 }
 
 // The device is left out, since its number can change when the machine restarts.

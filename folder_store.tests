@@ -1,5 +1,9 @@
+import file_details
 import sim
 import system { FakeDisk }
+import ./core/bits { Bits }
+import ./core/block_map { BlockMap, History }
+import ./core/samples { label_of }
 import ./longhaul { Receiver, ReceiverSettings, Sender, SenderSettings }
 import ./simulation { LineSettings, Simulation, SlowDisk }
 
@@ -302,6 +306,26 @@ Unlucky is Store {
   fn sync(edit self, image: Image) fails io.Error { @call((edit store) => store.sync(image)) }
   fn finish(edit self, image: Image) fails io.Error { @call((edit store) => store.finish(image)) }
   fn close(edit self, image: Image) { @inner.close(image) }
+
+  fn read(edit self, image: Image, offset: Size, edit into: [u8]) fails io.Error {
+    @call((edit store) => store.read(image, offset, edit into))
+  }
+
+  fn is_name_taken(edit self, image: Image, label: Label) -> Bool fails io.Error {
+    @call((edit store) => store.is_name_taken(image, label))
+  }
+
+  fn finish_as(edit self, image: Image, label: Label) -> Handover fails io.Error {
+    @call((edit store) => store.finish_as(image, label))
+  }
+
+  fn discard(edit self, image: Image, map: [u8]) fails io.Error {
+    @call((edit store) => store.discard(image, map))
+  }
+
+  fn recreate(edit self, image: Image) fails io.Error {
+    @call((edit store) => store.recreate(image))
+  }
 }
 
 test "an image that's delivered is right, whatever befell its file and whenever" {
@@ -330,4 +354,90 @@ test "an image that's delivered is right, whatever befell its file and whenever"
   // The mishap may cost one failure.
   _ = run_until(edit run, 1s) catch _ { false }
   expect run_until(edit run, 1s) and names().has("7.image") and image_is_right()
+}
+
+// ## Labeled images
+
+const m83 = label_of("m83.fits", contents)
+const labeled = Image { id: 7, size, block_size: 3000, tag: m83.tag() }
+
+fn is_named_right() -> Bool {
+  grants.fake_folder().readable.read("images/m83.fits") == contents
+}
+
+// A store that has all of the image, and is about to hand it over.
+fn ready_store() -> FolderStore {
+  var store = FolderStore.new(grants.fake_folder())
+  store.create(labeled)
+  expect store.write(labeled, 0, contents) == :stored
+  store.sync(labeled)
+  full = BlockMap.of(Bits.filled(10, true))
+  store.save_map(labeled, block_map.encode(labeled, full, History { label: m83 }, true))
+  store
+}
+
+type Squatter = file | folder | dangling_link
+
+fn Squatter.move_in(self) {
+  folder = grants.fake_folder()
+  folder.make_folders("images")
+  match self {
+    :file => folder.save("images/m83.fits", "mine")
+    :folder => folder.make_folders("images/m83.fits")
+    :dangling_link => file_details.make_symlink("nowhere", "images/m83.fits")
+  }
+}
+
+fn Squatter.move_out(self) {
+  folder = grants.fake_folder()
+  expect folder.readable.list_names("images") == ["m83.fits"]
+  if self == :file {
+    expect folder.readable.read("images/m83.fits") == "mine".bytes
+  }
+
+  folder.remove("images/m83.fits")
+}
+
+test "a handover replaces nothing" {
+  var store = ready_store()
+  expect not store.is_name_taken(labeled, m83)
+  squatter = each(Squatter.all)
+  squatter.move_in()
+  expect store.is_name_taken(labeled, m83) and store.finish_as(labeled, m83) == :name_taken
+
+  squatter.move_out()
+  expect store.finish_as(labeled, m83) == :handed_over
+  Disk.restart(each(0..5))
+  expect is_named_right() and names() == ["7.map", "images"]
+}
+
+test "a handover that left both names is finished, and isn't in its own way" {
+  var store = ready_store()
+  grants.fake_folder().make_folders("images")
+  file_details.make_hard_link("7.part", "images/m83.fits")
+  expect not store.is_name_taken(labeled, m83) and store.finish_as(labeled, m83) == :handed_over
+  expect is_named_right() and names() == ["7.map", "images"]
+}
+
+test "only the file that was checked is handed over" {
+  var store = ready_store()
+  each(Mishap.all).happen()
+  if each(false, true) {
+    grants.fake_folder().make_folders("images")
+    grants.fake_folder().save("images/m83.fits", List.filled(size, u8(0)))
+  }
+
+  expect store.finish_as(labeled, m83) == :lost
+}
+
+test "a discarded image leaves only its new map" {
+  var store = ready_store(), read = [u8(0); 2]
+  store.read(labeled, 1, edit read)
+  expect read == [2, 3]
+
+  store.discard(labeled, [9])
+  expect names() == ["7.map"] and Disk.open_count() == 0
+  store.recreate(labeled)
+  store.read(labeled, 1, edit read)
+  expect read == [0, 0] and store.load_map(7) == [9]
 }

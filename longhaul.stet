@@ -34,3 +34,4 @@ pub type Room = report.Room
 
 pub trait Store = store.Store
 pub type Written = store.Written
+pub type Handover = store.Handover

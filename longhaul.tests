@@ -115,7 +115,15 @@ Ledger is Store {
   }
 
   fn close(edit self, image: Image) { @place(image.id).is_open = false }
+
+  fn read(edit self, _image: Image, _offset: Size, edit _into: [u8]) { no_labels() }
+  fn is_name_taken(edit self, _image: Image, _label: Label) -> Bool { no_labels() }
+  fn finish_as(edit self, _image: Image, _label: Label) -> Handover { no_labels() }
+  fn discard(edit self, _image: Image, _map: [u8]) { no_labels() }
+  fn recreate(edit self, _image: Image) { no_labels() }
 }
+
+fn no_labels() -> never { panic("no image is labeled in these tests") }
 
 type Step =
   | blocks(Id, Block, Block)

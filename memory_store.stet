@@ -3,11 +3,15 @@
 pub module
 
 import ./image { Image }
-import ./store { Store, Written }
+import ./label { Label }
+import ./store { Handover, Store, Written }
 
 pub type MemoryStore {
-  // The images that were handed over, by id.
+  // The unlabeled images that were handed over, by id.
   pub readonly finished: Map<u64, List<u8>> = Map(),
+
+  // The labeled ones, by name. Change this as you would a FolderStore's `images`.
+  pub images: Map<Text, List<u8>> = Map(),
   pub readonly maps: Map<u64, List<u8>> = Map(),
   parts: Map<u64, Part> = Map(),
 }
@@ -24,6 +28,9 @@ pub fn MemoryStore.cut_power(edit self) {
   }
 }
 
+// Has a finished or refused image fetched again.
+pub fn MemoryStore.remove_map(edit self, id: u64) { _ = @maps.swap_remove(id) }
+
 pub fn MemoryStore.open_count(self) -> Size { @parts.count((_, part) => part.is_open) }
 
 fn MemoryStore.open_part(self, image: Image) -> edit Part {
@@ -36,7 +43,11 @@ pub MemoryStore is Store {
   fn create(edit self, image: Image) {
     claim not @maps.has(image.id)
 
-    _ = @maps.swap_remove(image.id)
+    @remove_map(image.id)
+    @recreate(image)
+  }
+
+  fn recreate(edit self, image: Image) {
     zeros = List.filled(image.size, u8(0))
     @parts[image.id] = Part { written: zeros, synced: zeros }
   }
@@ -66,5 +77,25 @@ pub MemoryStore is Store {
 
   fn close(edit self, image: Image) {
     if edit @parts.get(image.id) is some(part) { part.is_open = false }
+  }
+
+  fn read(edit self, image: Image, offset: Size, edit into: [u8]) {
+    into.copy_from(@open_part(image).written[offset..offset + into.size])
+  }
+
+  fn is_name_taken(edit self, _image: Image, label: Label) -> Bool { @images.has(label.name) }
+
+  fn finish_as(edit self, image: Image, label: Label) -> Handover {
+    // It never replaces anything.
+    claim every name, contents in old @images { @images.get(name) == contents }
+
+    if @parts.has(image.id) and @images.has(label.name) { return :name_taken }
+    if @parts.swap_remove(image.id) is some(part) { @images[label.name] = part.synced }
+    :handed_over
+  }
+
+  fn discard(edit self, image: Image, map: [u8]) {
+    @save_map(image, map)
+    _ = @parts.swap_remove(image.id)
   }
 }

@@ -11,8 +11,9 @@ import ./core/sender { next_due, send }
 import ./core/spool { Slot, Spool }
 import ./core/wire
 import ./image { Image }
+import ./label { Label }
 import ./longhaul { Outcome, Rate, Receiver, Sender, ShortRead }
-import ./store { Store, Written }
+import ./store { Handover, Store, Written }
 
 pub type Chance = F64 where 0.0 <= it <= 1.0
 
@@ -144,6 +145,21 @@ pub SlowDisk<S: Store> is Store {
   fn save_map(edit self, image: Image, map: [u8]) fails S.Failure { @inner.save_map(image, map) }
   fn finish(edit self, image: Image) fails S.Failure { @inner.finish(image) }
   fn close(edit self, image: Image) { @inner.close(image) }
+
+  fn read(edit self, image: Image, offset: Size, edit into: [u8]) fails S.Failure {
+    @inner.read(image, offset, edit into)
+  }
+
+  fn is_name_taken(edit self, image: Image, label: Label) -> Bool fails S.Failure {
+    @inner.is_name_taken(image, label)
+  }
+
+  fn finish_as(edit self, image: Image, label: Label) -> Handover fails S.Failure {
+    @inner.finish_as(image, label)
+  }
+
+  fn discard(edit self, image: Image, map: [u8]) fails S.Failure { @inner.discard(image, map) }
+  fn recreate(edit self, image: Image) fails S.Failure { @inner.recreate(image) }
 }
 
 // The receiver has completed an image, or the sender has heard how one ended.

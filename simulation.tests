@@ -355,6 +355,19 @@ Batching is Store {
   fn save_map(edit self, image: Image, map: [u8]) { @inner.save_map(image, map) }
   fn finish(edit self, image: Image) { @inner.finish(image) }
   fn close(edit self, image: Image) { @inner.close(image) }
+
+  fn read(edit self, image: Image, offset: Size, edit into: [u8]) {
+    @inner.read(image, offset, edit into)
+  }
+
+  fn is_name_taken(edit self, image: Image, label: Label) -> Bool {
+    @inner.is_name_taken(image, label)
+  }
+
+  fn finish_as(edit self, image: Image, label: Label) -> Handover { @inner.finish_as(image, label) }
+
+  fn discard(edit self, image: Image, map: [u8]) { @inner.discard(image, map) }
+  fn recreate(edit self, image: Image) { @inner.recreate(image) }
 }
 
 type Night { sizes: ImageSizes, weather: Weather, block: Few, overlap: Few, open: Few, seed: u16 }

@@ -3,9 +3,13 @@
 pub module
 
 import ./image { Image }
+import ./label { Label }
 
 // `busy` means that the disk is behind, and that nothing was written. The sender then slows down.
 pub type Written = stored | busy
+
+// `lost` means that an image's place is gone, and may not have been handed over first.
+pub type Handover = handed_over | name_taken | lost
 
 // Where a receiver keeps images and their maps.
 pub trait Store: Owned {
@@ -15,15 +19,15 @@ pub trait Store: Owned {
   // bytes. Otherwise each `write` has exactly one block.
   const longest_write: Size = 0
 
-  // Returns what `save_map` last saved for this id, if anything. A finished image is fetched again
-  // if its map is gone, so keep that for as long as a sender may ask about the image.
+  // Returns the map that was last saved for this id, if any. A finished image is fetched again if
+  // its map is gone, so keep that for as long as a sender may ask about the image.
   load_map(edit self, id: u64) -> List<u8>? fails Self.Failure
 
   // Opens an empty place for an image. It has to discard any saved map first, and durably, or that
   // map could later vouch for blocks that aren't there.
   create(edit self, image: Image) fails Self.Failure
 
-  // Opens the place that `create` made earlier. Returns false if it's gone.
+  // Opens the place that `create` made earlier. Returns false if it's gone or was handed over.
   resume(edit self, image: Image) -> Bool fails Self.Failure
 
   // Puts a block in its final place in an open image, or several if `longest_write` allows. They
@@ -38,10 +42,30 @@ pub trait Store: Owned {
   // Replaces an open image's saved map, atomically and durably.
   save_map(edit self, image: Image, map: [u8]) fails Self.Failure
 
-  // Hands over an image whose blocks are all durable. It may not be open, and may have been
-  // finished before.
+  // Hands over an unlabeled image whose blocks are all durable. It may not be open, and may have
+  // been finished before.
   finish(edit self, image: Image) fails Self.Failure
 
   // Frees what's held for an image, if it's open. What's durable stays.
   close(edit self, image: Image)
+
+  // The rest are only called for labeled images.
+
+  // Fills `into` with what's stored at an offset of an open image.
+  read(edit self, image: Image, offset: Size, edit into: [u8]) fails Self.Failure
+    require offset + into.size <= image.size
+
+  // Whether anything but this image has the label's name.
+  is_name_taken(edit self, image: Image, label: Label) -> Bool fails Self.Failure
+
+  // Like `finish`, but gives the image the label's name, durably. If something else has that name,
+  // it changes nothing. An image that was handed over before still is, wherever it has gone since.
+  finish_as(edit self, image: Image, label: Label) -> Handover fails Self.Failure
+
+  // Replaces an image's saved map as `save_map` does, and only then closes and removes its place,
+  // if it has one. The map records no block.
+  discard(edit self, image: Image, map: [u8]) fails Self.Failure
+
+  // Opens an empty place for an image that was discarded. Unlike `create`, it keeps the map.
+  recreate(edit self, image: Image) fails Self.Failure
 }

@@ -1,6 +1,6 @@
 // Images that take no space. Each block is stamped with its place and checked on arrival, and none
 // is kept.
-import longhaul { Image, Store, Written }
+import longhaul { Handover, Image, Label, Store, Written }
 
 fn stamp(id: u64, offset: Size) -> u64 { id <<% 56 ^ u64(offset) }
 
@@ -71,4 +71,12 @@ pub CheckingStore is Store {
   fn load_map(edit self, id: u64) -> List<u8>? { @maps.get(id) }
   fn save_map(edit self, image: Image, map: [u8]) { @maps[image.id] = copy map }
   fn close(edit self, _image: Image) {}
+
+  fn read(edit self, _image: Image, _offset: Size, edit _into: [u8]) { no_labels() }
+  fn is_name_taken(edit self, _image: Image, _label: Label) -> Bool { no_labels() }
+  fn finish_as(edit self, _image: Image, _label: Label) -> Handover { no_labels() }
+  fn discard(edit self, _image: Image, _map: [u8]) { no_labels() }
+  fn recreate(edit self, _image: Image) { no_labels() }
 }
+
+fn no_labels() -> never { panic("a made-up image has no label") }

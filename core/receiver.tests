@@ -1,5 +1,6 @@
+import ../label { Label }
 import ../memory_store { MemoryStore }
-import ../store { Written }
+import ../store { Handover, Written }
 import ./bits { Bits }
 import ./samples { block_datagram, poll_datagram }
 
@@ -45,6 +46,19 @@ Flaky is Store {
     @attempt(:finish)
     @inner.finish(image)
   }
+
+  fn read(edit self, image: Image, offset: Size, edit into: [u8]) {
+    @inner.read(image, offset, edit into)
+  }
+
+  fn is_name_taken(edit self, image: Image, label: Label) -> Bool {
+    @inner.is_name_taken(image, label)
+  }
+
+  fn finish_as(edit self, image: Image, label: Label) -> Handover { @inner.finish_as(image, label) }
+
+  fn discard(edit self, image: Image, map: [u8]) { @inner.discard(image, map) }
+  fn recreate(edit self, image: Image) { @inner.recreate(image) }
 }
 
 // Drives a Receiver by hand. Block i holds the byte i + 10.
