@@ -1,9 +1,12 @@
 // One image on the receiving side: what's stored, what's saved and when it's complete.
 import ./bits { Bits }
-import ./block_map { BlockMap, SavedMap }
+import ./block_map { BlockMap, History, SavedMap, most_mismatches }
 import ../image { Image }
+import ../label { Label }
+import ./readback { Readback }
 import ./report { Report, Room, describe }
 import ../store { Store, Written }
+import ./wire { Refusal }
 
 pub type Incoming {
   pub readonly image: Image,
@@ -11,6 +14,11 @@ pub type Incoming {
 
   // Whether the map in memory is ahead of the saved one.
   pub readonly has_unsaved: Bool = false,
+
+  // These are only for a labeled image.
+  pub readonly history: History = History {},
+  name: NameStatus = :unknown,
+  pub readonly readback: Readback = Readback.new(),
 
   // The saved map that it was opened with, and the latest one.
   pub readonly loaded: ProofOnly<SavedMap?> = proof_only(none),
@@ -26,6 +34,7 @@ pub type Incoming {
   claim if @loaded is some(map) { map.image == @image }
   claim every block: Int { not @was_loaded(block) or (@is_saved(block) and @has(block)) }
   claim @stage is :receiving(_) or not @has_unsaved
+  claim @readback.size <= @image.size
 
   // Only a write adds a block, and nothing takes one away.
   claim every method { @image == old @image and identical(@loaded, old @loaded) }
@@ -34,13 +43,19 @@ pub type Incoming {
   }
 
   claim every method except [save, try_complete] { identical(@saved, old @saved) }
-  claim every method except [try_complete] { @is_complete() == (old self).is_complete() }
+  claim every method except [try_complete, check] { @is_complete() == (old self).is_complete() }
 
 // An image is `all_saved` once a map with every block is durable, and `complete` once the store has
-// also handed it over.
+// also handed it over. A labeled one is `receiving` until it has matched its checksum.
 type Stage = receiving(BlockMap) | all_saved | complete
 
+type NameStatus = unknown | free | taken
+
 pub type Arrival = stored | duplicate | dropped
+
+// How far a check has got. After `mismatch`, `name_taken` or `lost`, the Incoming has to be thrown
+// away, and the saved map says what's left.
+pub type Finding = unfinished | passed | mismatch | name_taken | lost
 
 // Whether the receiver counts a block as stored.
 pub spec fn Incoming.has(self, block: Int) -> Bool {
@@ -89,6 +104,7 @@ pub fn open<S: Store>(edit store: S, offered: Image, take saved: SavedMap?) -> I
 
   loaded: ProofOnly<SavedMap?> = proof_only(saved)
   if take saved is some(found) {
+    if found.image.is_labeled() { return open_labeled(edit store, found) }
     SavedMap { image, partial, history: _ } = take found
     map = take partial else return Incoming { image, stage: :all_saved, loaded, saved: loaded }
     if store.resume(image) {
@@ -97,10 +113,32 @@ pub fn open<S: Store>(edit store: S, offered: Image, take saved: SavedMap?) -> I
   }
 
   store.create(offered)
-  Incoming {
-    image: offered,
-    stage: :receiving(BlockMap.of(Bits.filled(offered.block_count(), false))),
+  Incoming { image: offered, stage: :receiving(empty_map(offered)) }
+}
+
+fn open_labeled<S: Store>(edit store: S, take saved: SavedMap) -> Incoming fails S.Failure {
+  loaded: ProofOnly<SavedMap?> = proof_only(saved)
+  SavedMap { image, partial, history } = take saved
+
+  // One that matched but wasn't handed over is checked again, since it may have changed.
+  if store.resume(image) {
+    map = take partial else BlockMap.of(Bits.filled(image.block_count(), true))
+    if history.mismatches < most_mismatches {
+      return Incoming { image, stage: :receiving(map), history, loaded, saved: loaded }
+    }
+  } else if partial is none {
+    return Incoming { image, stage: :all_saved, history, loaded, saved: loaded }
   }
+
+  discard(edit store, image, history)
+  if history.mismatches < most_mismatches { store.recreate(image) }
+  Incoming { image, stage: :receiving(empty_map(image)), history }
+}
+
+fn empty_map(image: Image) -> BlockMap { BlockMap.of(Bits.filled(image.block_count(), false)) }
+
+fn discard<S: Store>(edit store: S, image: Image, history: History) fails S.Failure {
+  store.discard(image, block_map.encode(image, empty_map(image), history))
 }
 
 pub fn Incoming.write<S: Store>(edit self, edit store: S, block: Size, bytes: [u8]) -> Arrival
@@ -182,33 +220,118 @@ pub fn Incoming.save<S: Store>(edit self, edit store: S) fails S.Failure {
   claim @image == old @image
   claim every block in 0..@image.block_count() { @has(block) == (old self).has(block) }
   claim if succeeds { not @has_unsaved }
-  claim if succeeds and old @stage is :receiving(_) { @is_all_saved() == @has_every_block() }
+  claim if succeeds and old @stage is :receiving(_) {
+    @is_all_saved() == (@has_every_block() and not @image.is_labeled())
+  }
 
   :receiving(map) = @stage else return
 
   // The blocks go first, so that a saved map never records one that a power cut could lose.
   store.sync(@image)
-  bytes = block_map.encode(@image, map)
+  bytes = block_map.encode(@image, map, @history)
   store.save_map(@image, bytes)
   @saved = proof_only(block_map.decode(bytes))
   @has_unsaved = false
-  if map.is_full() { @stage = :all_saved }
+  if map.is_full() and not @image.is_labeled() { @stage = :all_saved }
 }
 
 pub fn Incoming.is_receiving(self) -> Bool { @stage is :receiving(_) }
 pub fn Incoming.is_complete(self) -> Bool { @stage is :complete }
 
-// Completes the image if it has every block, and returns whether this call did so. A failure means
-// what it does for `save`.
+// Completes the image if it has every block, and returns whether this call did so. A labeled one is
+// only saved, and left for `check`. A failure means what it does for `save`.
 pub fn Incoming.try_complete<S: Store>(edit self, edit store: S) -> Bool fails S.Failure {
-  claim if succeeds { @is_complete() == (old self).has_every_block() }
+  claim if succeeds {
+    @is_complete()
+      == if @image.is_labeled() { (old self).is_complete() } else { (old self).has_every_block() }
+  }
+
   claim if succeeds { result == (@is_complete() and not (old self).is_complete()) }
 
-  if @stage is :receiving(map) and map.is_full() { @save(edit store) }
-  if @stage is not :all_saved { return false }
+  if @stage is :receiving(map) and map.is_full() and (@has_unsaved or not @image.is_labeled()) {
+    @save(edit store)
+  }
+
+  if @stage is not :all_saved or @image.is_labeled() { return false }
 
   store.finish(@image)
   store.close(@image)
   @stage = :complete
   true
+}
+
+// ## Labeled images
+
+// Takes the label from a poll, and returns false if the image is known by another. It looks at the
+// name the first time, and then for as long as that's taken.
+pub fn Incoming.hear_label<S: Store>(edit self, edit store: S, label: Label) -> Bool
+    fails S.Failure {
+  claim if succeeds {
+    result == (@history.label == label) and @history.label == ((old @history).label else label)
+  }
+
+  if @history.label is none {
+    @history.label = label
+    @has_unsaved = @is_receiving()
+  }
+
+  if @history.label != label { return false }
+  if @is_receiving() and @name != :free and @history.mismatches < most_mismatches {
+    @name = if store.is_name_taken(@image, label) { :taken } else { :free }
+
+    // The image may wait for days, so what has been read of it can't be relied on afterward.
+    if @name == :taken { @readback = Readback.new() }
+  }
+
+  true
+}
+
+// Why the image takes no blocks and isn't checked, if that's so.
+pub fn Incoming.refusal(self) -> Refusal? {
+  if @history.mismatches == most_mismatches { return :checksum_mismatch }
+  if @name == :taken { :name_taken } else { none }
+}
+
+pub fn Incoming.needs_check(self) -> Bool {
+  @image.is_labeled() and @history.label is not none and @refusal() is none and match @stage {
+    :receiving(map) => map.is_full() and not @has_unsaved
+    :all_saved => true
+    :complete => false
+  }
+}
+
+// Reads up to `limit` more bytes back. If they're the last and the checksum matches, it hands the
+// image over. A failure means what it does for `save`.
+pub fn Incoming.check<S: Store>(edit self, edit store: S, limit: Size) -> Finding fails S.Failure {
+  require @needs_check()
+  claim @is_complete() == (succeeds and result == :passed)
+  claim @readback.size <= old @readback.size + limit
+
+  label = @history.label else panic("a check waits for the label")
+  if @stage is :receiving(map) {
+    @readback.advance(edit store, @image, limit)
+    if @readback.size < @image.size { return :unfinished }
+    if not @readback.matches(label) {
+      discard(edit store, @image, History { label, mismatches: @history.mismatches + 1 })
+      return :mismatch
+    }
+
+    // A name may stay taken for days, so the map only vouches for a match that's about to be used.
+    if store.is_name_taken(@image, label) { return :name_taken }
+    store.save_map(@image, block_map.encode(@image, map, @history, has_matched: true))
+    @stage = :all_saved
+  }
+
+  match store.finish_as(@image, label) {
+    :handed_over => {
+      store.close(@image)
+      @stage = :complete
+      :passed
+    }
+    :name_taken => :name_taken
+    :lost => {
+      discard(edit store, @image, @history)
+      :lost
+    }
+  }
 }

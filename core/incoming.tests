@@ -1,4 +1,5 @@
 import ../memory_store { MemoryStore }
+import ./samples { label_of }
 
 const sample = Image { id: 7, size: 5, block_size: 2 }
 const blocks: List<List<u8>> = [[1, 2], [3, 4], [5]]
@@ -65,4 +66,66 @@ test "an image agrees with two plain lists, through saves and power cuts" (steps
 
   expect incoming.try_complete(edit store) == (not missing.has(true))
   if incoming.is_complete() { expect store.finished.get(7) == [1, 2, 3, 4, 5] }
+}
+
+const labeled = Image { ..sample, tag: 1 }
+const right = label_of("a", [1, 2, 3, 4, 5])
+
+// Opens the labeled image, and gives it its blocks and then a label.
+fn filled(edit store: MemoryStore, label: Label) -> Incoming {
+  var incoming = reopen(edit store, labeled)
+  for block, bytes in blocks { _ = incoming.write(edit store, block, bytes) }
+  expect not incoming.try_complete(edit store)
+  expect incoming.hear_label(edit store, label) and not incoming.try_complete(edit store)
+  incoming
+}
+
+test "a labeled image is handed over only by its check" {
+  var store = MemoryStore.new()
+  var incoming = filled(edit store, right)
+  expect not incoming.hear_label(edit store, label_of("b", [1, 2, 3, 4, 5]))
+  expect incoming.check(edit store, 4) == :unfinished and store.images.is_empty()
+  expect incoming.check(edit store, 4) == :passed and not incoming.needs_check()
+  expect store.images.get("a") == [1, 2, 3, 4, 5] and store.finished.is_empty()
+
+  // Its own name isn't in its way, and there's nothing left to read.
+  incoming = filled(edit store, right)
+  expect incoming.refusal() is none and incoming.check(edit store, 1) == :passed
+}
+
+test "each mismatch discards the blocks, and the second refuses the image" {
+  var store = MemoryStore.new()
+  for _ in 0..2 {
+    var incoming = filled(edit store, label_of("a", [9]))
+    expect incoming.refusal() is none and incoming.check(edit store, 5) == :mismatch
+    store.cut_power()
+    expect reopen(edit store, labeled).missing() == [true, true, true]
+  }
+
+  expect reopen(edit store, labeled).refusal() == :checksum_mismatch
+  expect store.images.is_empty() and not store.resume(labeled)
+}
+
+test "a name that's taken holds the image back until it's free" {
+  var store = MemoryStore.new()
+  var incoming = filled(edit store, right)
+  store.images["a"] = [9]
+  expect incoming.check(edit store, 5) == :name_taken
+
+  incoming = filled(edit store, right)
+  expect incoming.refusal() == :name_taken and not incoming.needs_check()
+  expect store.images.swap_remove("a") == [9]
+  expect incoming.hear_label(edit store, right) and incoming.check(edit store, 5) == :passed
+}
+
+test "a check that a taken name interrupts starts again" {
+  var store = MemoryStore.new()
+  _ = filled(edit store, right)
+  var incoming = reopen(edit store, labeled)
+  expect incoming.check(edit store, 4) == :unfinished
+
+  store.images["a"] = [9]
+  expect incoming.hear_label(edit store, right) and store.write(labeled, 0, [9]) == :stored
+  store.images.clear()
+  expect incoming.hear_label(edit store, right) and incoming.check(edit store, 5) == :mismatch
 }
