@@ -3,16 +3,20 @@
 part receiver_terms
 
 import ../image { Image }
+import ../label { Label }
 import ../store { Store }
 import ./batch { Batch }
 import ./block_map { SavedMap }
-import ./incoming { Incoming }
+import ./incoming { Finding, Incoming }
 import ./pacer { Pacer, Rate }
 import ./report { Room }
 import ./tally { Tally }
-import ./wire { Header, Poll, Refusal, Reply, Request }
+import ./wire { Header, Poll, Refusal, Reply, ReplyBody, Request }
 
 const report_burst = 1ms
+
+// Without this, a store that keeps failing a check would keep its caller awake.
+const check_pause = 250ms
 
 pub data ReceiverSettings {
   // How long a block may go without being recorded in a saved map.
@@ -35,7 +39,10 @@ pub data ReceiverSettings {
   // To make room for another, the image that has been quiet the longest is saved and closed. Keep
   // this above the sender's `max_overlap`.
   max_open_images: Size = 64,
-} where max_open_images >= 1
+
+  // The most that one call of `check` reads back from the store.
+  check_bytes: Size = 1 << 20,
+} where max_open_images >= 1, check_bytes >= 1
 
 pub data ReceiverStats {
   blocks_stored: Size = 0,
@@ -52,6 +59,9 @@ pub data ReceiverStats {
   damaged_maps: Size = 0,
   range_reports: Size = 0,
   bitmap_reports: Size = 0,
+
+  // The times that a labeled image was read back, and didn't match its checksum.
+  failed_checks: Size = 0,
 }
 
 pub unique type Receiver<S: Store> {
@@ -72,7 +82,12 @@ pub unique type Receiver<S: Store> {
   answers: List<Answer> = [],
   pacer: Pacer = Pacer.new(),
 
-  // The images that `receive` has returned.
+  // The labeled images that are ready for their checks. The first is being checked, and the others
+  // may have been closed.
+  checks: Deque<Image> = Deque(),
+  checks_resume_at: MonotonicTime = MonotonicTime.distant_past(),
+
+  // The images that `receive` or `check` has returned.
   completed: ProofOnly<List<Image>> = proof_only([]),
 }
   claim every at, open in @images { @positions.get(open.incoming.image.id) == at }
@@ -84,9 +99,12 @@ pub unique type Receiver<S: Store> {
     verdict.body is :refused(_, _) or (verdict.body is :complete(image) and @completed.has(image))
   }
 
-  claim every method except [receive, take_request, try_complete] { @completed == old @completed }
+  claim every method except [receive, take_request, try_complete, check, advance_check] {
+    @completed == old @completed
+  }
 
-type OpenImage { incoming: Incoming, used_at: MonotonicTime }
+// `last_poll` is the latest that had a labeled image's own label. Its check answers that one.
+type OpenImage { incoming: Incoming, used_at: MonotonicTime, last_poll: Header? = none }
 
 // The number is a position in `images`.
 type Admission = open(Size) | refused(Refusal)
@@ -107,8 +125,9 @@ pub fn Receiver.stats(self) -> ReceiverStats {
   ReceiverStats { ..@counts, lost_on_line: @tally.lost_on_line() }
 }
 
-// Takes a datagram from the sender, and returns an image if it's now complete. That can happen
-// again for the same image, as after a restart. A damaged datagram is counted, and treated as lost.
+// Takes a datagram from the sender, and returns an unlabeled image if it's now complete. That can
+// happen again for the same image, as after a restart. A labeled one is left for `check`. A damaged
+// datagram is counted, and treated as lost.
 //
 // If the store fails, so does this call. The Receiver is still sound, and asks again for whatever
 // may have been lost.
@@ -181,29 +200,59 @@ inline fn Receiver.take_request(edit self, request: Request, now: MonotonicTime)
   // every last block, and would then leave an empty place in the store for good.
   if @forget_if_removed(request) { return none }
 
-  // A refusal only answers a poll, or there'd be one for each block of the first pass.
   at = match @admit(image, now) {
     :open(position) => position
     :refused(reason) => {
-      if request.body is :poll(_) {
-        @verdicts.push_back(Reply { session: header.session, body: :refused(image, reason) })
-      }
-
+      @refuse(request, reason)
       return none
     }
   }
 
+  if image.is_labeled() and @screen(at, request, now) is some(reason) {
+    @refuse(request, reason)
+    return none
+  }
+
   if request.body is :block(block, bytes) { @take_block(at, image, block, bytes, now) }
   has_just_completed = @try_complete(at)
+  if @incoming(at, image).needs_check() and not @checks.any(other => other == image) {
+    @checks.push_back(image)
+  }
 
   is_complete = @incoming(at, image).is_complete()
   if has_just_completed or (is_complete and request.body is :poll(_)) {
-    @verdicts.push_back(Reply { session: header.session, body: :complete(image) })
+    @verdicts.push_back(answer_to(header, :complete(image)))
   } else if request.body is :poll(poll) {
     @take_poll(header, poll, now)
   }
 
   if has_just_completed { image } else { none }
+}
+
+// A refusal only answers a poll, or there'd be one for each block of the first pass.
+inline fn Receiver.refuse(edit self, request: Request, reason: Refusal) {
+  if request.body is :poll(_) {
+    @verdicts.push_back(answer_to(request.header, :refused(request.header.image, reason)))
+  }
+}
+
+fn answer_to(header: Header, take body: ReplyBody) -> Reply {
+  Reply { session: header.session, body, poll_sequence: header.sequence }
+}
+
+// Takes the label from a labeled image's request, if it has one, and says why the image is refused.
+fn Receiver.screen(edit self, at: Size, request: Request, now: MonotonicTime) -> Refusal?
+    fails S.Failure {
+  edit open = @images.get(at) else not_open()
+  label = request.label else return open.incoming.refusal()
+  if not open.incoming.hear_label(edit @store, label) { return :id_in_use }
+  open.last_poll = request.header
+  if open.incoming.has_unsaved and @save_at is none { @save_at = now + @settings.save_interval }
+
+  // A refusal keeps the blocks, and lasts only as long as the image has a saved map.
+  reason = try open.incoming.refusal()
+  @save_image(at)
+  reason
 }
 
 // Whether a block may be left for `receive_batch`. That's so if taking it would do no more than
@@ -216,6 +265,7 @@ pub fn can_join_batch<S: Store>(receiver: Receiver<S>, header: Header, block: Si
   open = receiver.images.get(receiver.recent) else return false
   open.incoming.image == header.image
     and open.incoming.lacks(block, block + 2)
+    and open.incoming.refusal() is none
     and receiver.tally.is_counting(header.session)
     and receiver.save_at is not none
 }
@@ -255,16 +305,68 @@ pub fn Receiver.note_overflow(edit self, datagrams: Size, now: MonotonicTime) {
   @tally.note_overflow(datagrams, now)
 }
 
-// When to call `next_datagram`, unless a datagram comes first. It may be in the past, and is none
-// if there's nothing to do.
+// When to call `check` and `next_datagram`, unless a datagram comes first. It may be in the past,
+// and is none if there's nothing to do.
 pub fn Receiver.wake_at(self) -> MonotonicTime? {
   if not @verdicts.is_empty() { return MonotonicTime.distant_past() }
   report_at = @answers.first().map(answer => max(answer.due, @pacer.due))
-  earlier(earlier(report_at, @tally.due()), @save_at)
+  wake = earlier(earlier(report_at, @tally.due()), @save_at)
+  if @checks.is_empty() { wake } else { earlier(wake, @checks_resume_at) }
 }
 
 fn earlier(a: MonotonicTime?, b: MonotonicTime?) -> MonotonicTime? {
   min(a else return b, b else return a)
+}
+
+// Reads up to `check_bytes` of a labeled image back, and returns the image if it's now complete.
+// That can happen again, as with `receive`. Call this once each time that you wake, after you've
+// passed on the datagrams that were waiting. If the store fails, the check starts again later.
+pub fn Receiver.check(edit self, now: MonotonicTime) -> (Image, Label)? fails S.Failure {
+  if @checks.is_empty() or now < @checks_resume_at { return none }
+  image = @checks[0]
+  finding = @advance_check(image, now) catch e {
+    _ = @checks.pop_front()
+    @checks.push_back(image)
+    @checks_resume_at = now + check_pause
+    fail e
+  }
+
+  if finding != :unfinished { _ = @checks.pop_front() }
+  if finding != :passed { return none }
+  label = @incoming(@recent, image).history.label else panic("a check waits for the label")
+  (image, label)
+}
+
+// Returns none if the image no longer needs a check.
+fn Receiver.advance_check(edit self, image: Image, now: MonotonicTime) -> Finding? fails S.Failure {
+  :open(at) = @admit(image, now) else return none
+  edit open = @images.get(at) else not_open()
+  if not open.incoming.needs_check() { return none }
+
+  last_poll = open.last_poll
+  is_last_try = open.incoming.history.mismatches + 1 == block_map.most_mismatches
+  finding = open.incoming.check(edit @store, @settings.check_bytes) catch e {
+    @forget(at)
+    fail e
+  }
+
+  if finding == :mismatch { @counts.failed_checks += 1 }
+  if finding == :passed { @completed = proof_only(@completed + [image]) }
+  if finding is :mismatch | :name_taken | :lost { @forget(at) }
+
+  // Without a verdict, the sender's next poll finds out.
+  verdict: ReplyBody? = match finding {
+    :passed => :complete(image)
+    :name_taken => :refused(image, :name_taken)
+    :mismatch if is_last_try => :refused(image, :checksum_mismatch)
+    :mismatch | :lost | :unfinished => none
+  }
+
+  if last_poll is some(header) and verdict is some(body) {
+    @verdicts.push_back(answer_to(header, body))
+  }
+
+  finding
 }
 
 // If a reply is due, replaces `out` with it and returns true. Call this until it returns false.
@@ -303,8 +405,8 @@ pub fn Receiver.save(edit self) fails S.Failure {
   @save_at = none
 }
 
-// The store's owner may remove a finished image's map, to have it fetched again. So the store is
-// asked before a request is answered with `complete` from memory.
+// The store's owner may remove a finished or refused image's map, to have it fetched again. So the
+// store is asked before a request gets that verdict from memory.
 fn Receiver.forget_if_removed(edit self, request: Request) -> Bool fails S.Failure {
   claim if succeeds and result {
     has_only_closed(old self, self) and has_let_go_of(old self, self, request.header.image.id)
@@ -315,10 +417,11 @@ fn Receiver.forget_if_removed(edit self, request: Request) -> Bool fails S.Failu
   id = request.header.image.id
   at = @positions.get(id) else return false
   open = @images.get(at) else not_open()
-  if open.incoming.is_receiving() { return false }
+  is_refused = open.incoming.refusal() is not none
+  if open.incoming.is_receiving() and not is_refused { return false }
 
-  // A complete image's blocks get no answer, and a sender that restarts repeats many of them.
-  if open.incoming.is_complete() and request.body is :block(_, _) { return false }
+  // Such an image's blocks get no answer, and a sender that restarts repeats many of them.
+  if (open.incoming.is_complete() or is_refused) and request.body is :block(_, _) { return false }
 
   if @store.load_map(id) is not none { return false }
   @forget(at)
@@ -373,7 +476,12 @@ fn Receiver.load_map(edit self, id: u64) -> SavedMap? fails S.Failure {
 fn Receiver.close_quietest(edit self) fails S.Failure {
   claim has_only_closed(old self, self)
 
-  at = @images.find_min_by(open => (open.used_at, open.incoming.image.id)) else return
+  // A check would start again each time that its image was closed, and might never end.
+  at = @images.find_min_by(
+    open => (@checks.first() == open.incoming.image, open.used_at, open.incoming.image.id)
+  ) else return
+  if @checks.first() == @images[at].incoming.image { return }
+
   @save_image(at)
   @forget(at)
 }
@@ -435,8 +543,9 @@ fn Receiver.next_report(edit self, now: MonotonicTime) -> Reply? fails S.Failure
   while @answers.first() is some(first) and max(first.due, @pacer.due) <= now {
     var answer = @answers.remove(0)
 
-    // Since the poll, the image may have been closed, or have got its last block.
+    // Since the poll, the image may have been closed or refused, or have got its last block.
     :open(at) = @admit(answer.image, now) else continue
+    if @incoming(at, answer.image).refusal() is not none { continue }
     report =
       @incoming(at, answer.image).report(answer.poll.from, @settings.report_room) else continue
 

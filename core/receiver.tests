@@ -2,17 +2,22 @@ import ../label { Label }
 import ../memory_store { MemoryStore }
 import ../store { Handover, Written }
 import ./bits { Bits }
-import ./samples { block_datagram, poll_datagram }
+import ./samples { block_datagram, label_of, poll_datagram }
 
 const origin = MonotonicTime.distant_past() + 1h
 const small = Image { id: 1, size: 4, block_size: 1 }
 const other = Image { id: 2, size: 4, block_size: 1 }
 
-type Call = write | sync | save_map | finish
+type Call = write | sync | save_map | finish | read
 data Broken {}
 
 // A store whose calls can be made to fail. A failed sync loses what it should have saved.
-type Flaky { inner: MemoryStore = MemoryStore.new(), failing: Call? = none, is_busy: Bool = false }
+type Flaky {
+  inner: MemoryStore = MemoryStore.new(),
+  failing: Call? = none,
+  is_busy: Bool = false,
+  bytes_read: Size = 0,
+}
 
 fn Flaky.attempt(edit self, call: Call) {
   if @failing != call { return }
@@ -47,7 +52,9 @@ Flaky is Store {
     @inner.finish(image)
   }
 
-  fn read(edit self, image: Image, offset: Size, edit into: [u8]) {
+  fn read(edit self, image: Image, offset: Size, edit into: [u8]) fails Broken {
+    @attempt(:read)
+    @bytes_read += into.size
     @inner.read(image, offset, edit into)
   }
 
@@ -91,17 +98,25 @@ fn Bench.send(edit self, image: Image, blocks: [Size]) -> ignorable Image? {
   completed
 }
 
-fn Bench.poll(edit self, image: Image, pass: Size = 1, from: Size = 0) -> ignorable Image? {
-  datagram = poll_datagram(@header(image), Poll { pass, from })
+fn Bench.poll(
+  edit self,
+  image: Image,
+  pass: Size = 1,
+  from: Size = 0,
+  label: Label? = none,
+) -> ignorable Image? {
+  datagram = poll_datagram(@header(image), Poll { pass, from }, label)
   @receiver.receive(datagram, @now)
 }
 
-// Lets time pass, and describes the replies other than statuses.
+// Lets time pass, and describes the images that pass their checks, and the replies other than
+// statuses.
 fn Bench.wait(edit self, time: Duration = 10ms) -> ignorable Text {
   end = @now + time
   var out = List<u8>(), replies = List<Text>()
   while @receiver.wake_at() is some(wake) and wake <= end {
     @now = max(@now, wake)
+    if @check() is some((image, label)) { replies.push("{image.id} is {label.name}") }
     if not @receiver.next_datagram(@now, edit out) { continue }
 
     match wire.decode_reply(out).body {
@@ -121,8 +136,15 @@ fn Bench.wait(edit self, time: Duration = 10ms) -> ignorable Text {
   replies.join("; ")
 }
 
-fn Bench.ask(edit self, image: Image) -> Text {
-  @poll(image)
+fn Bench.check(edit self) -> (Image, Label)? {
+  earlier_bytes = @receiver.store.bytes_read
+  checked = @receiver.check(@now)
+  expect @receiver.store.bytes_read - earlier_bytes <= @receiver.settings.check_bytes
+  checked
+}
+
+fn Bench.ask(edit self, image: Image, label: Label? = none) -> Text {
+  @poll(image, label: label)
   @wait()
 }
 
@@ -310,4 +332,144 @@ test "blocks reach their own images, however those are opened and closed" (
     missing = [0, 1, 2, 3].filter(block => not arrivals.any(((a, b)) => a == id and b == block))
     expect bench.ask(Image { ..small, id: u64(id) }) == "{id}?1 lacks {missing}"
   }
+}
+
+// ## Labeled images
+
+const contents: List<u8> = [10, 11, 12, 13]
+const m83 = label_of("m83", contents)
+const m31 = label_of("m31", contents)
+const first = Image { ..small, tag: m83.tag() }
+const second = Image { ..other, tag: m31.tag() }
+
+test "a labeled image waits for its label, and is complete only after its check" {
+  var bench = Bench.new()
+  expect bench.send(first, [0, 1, 2, 3]) is none and bench.wait(5s) == ""
+  if each(false, true) { bench = bench.restarted() }
+
+  expect bench.poll(first, label: m83) is none and bench.receiver.store.inner.images.is_empty()
+  expect bench.wait() == "1 is m83; 1 complete" and bench.ask(first, m83) == "1 complete"
+  expect bench.receiver.store.inner.images.get("m83") == contents
+  expect bench.receiver.store.inner.finished.is_empty()
+}
+
+test "a label is saved in time, so the last block is enough after a restart" {
+  var bench = Bench.new()
+  bench.poll(first, label: m83)
+  bench.wait(1s)
+
+  bench = bench.restarted()
+  bench.send(first, [0, 1, 2, 3])
+  expect bench.wait() == "1 is m83" and bench.ask(first, m83) == "1 complete"
+}
+
+test "an id is in use if it's known with another label or without one, or comes without its own" {
+  var bench = Bench.new()
+  bench.poll(first, label: m83)
+  bench.send(other, [0])
+  bench.wait(1s)
+  if each(false, true) { bench = bench.restarted() }
+
+  for impostor in [small, Image { ..first, tag: m31.tag() }, second] { bench.send(impostor, [1]) }
+  expect bench.ask(small) == "1 id_in_use" and bench.ask(second, m31) == "2 id_in_use"
+  expect bench.ask(Image { ..first, tag: each(m31, m83).tag() }, m31) == "1 id_in_use"
+  expect bench.ask(first, label_of("m83", "other contents")) == "1 id_in_use"
+  expect bench.ask(first, m83) == "1?1 lacks [0, 1, 2, 3]"
+  expect bench.ask(other) == "2?1 lacks [1, 2, 3]"
+}
+
+test "a poll that carries a bad name is damaged, and never reaches the store" {
+  var bench = Bench.new()
+  var poll = poll_datagram(bench.header(first), Poll { pass: 0, from: 0 }, m83)
+  poll.truncate(79)
+  poll.extend("../x")
+  wire.seal(edit poll)
+
+  expect bench.receiver.receive(poll, origin) is none and bench.receiver.wake_at() is none
+  expect bench.receiver.stats() == ReceiverStats { damaged_datagrams: 1 }
+  expect bench.receiver.store == Flaky {}
+}
+
+test "during a check, blocks are stored and polls are answered" {
+  settings = ReceiverSettings { check_bytes: 1, reorder_wait: 0s, max_open_images: each(1, 64) }
+  var bench = Bench.new(settings), out = List<u8>()
+  bench.send(first, [0, 1, 2, 3])
+  bench.poll(first, label: m83)
+  for block in 0..2 {
+    expect bench.check() is none
+    bench.send(second, [block])
+    expect bench.receiver.stats().blocks_stored == 5 + block
+  }
+
+  // The report has no holes, so a sender that has restarted doesn't send the image again.
+  expect bench.receiver.next_datagram(origin, edit out)
+  expect wire.decode_reply(out).body is :report(image, _, found)
+    and image == first
+    and found.end == 4
+    and found.holes == :ranges([])
+
+  bench.send(second, [2, 3])
+  bench.poll(second, label: m31)
+  replies = bench.wait()
+  expect replies.contains("1 is m83; 1 complete") and replies.ends_with("2 is m31; 2 complete")
+  expect bench.receiver.store.bytes_read == 8
+}
+
+test "a failed read holds no other image up for long, and costs no block" {
+  var bench = Bench.new()
+  for (image, label) in [(first, m83), (second, m31)] {
+    bench.send(image, [0, 1, 2, 3])
+    bench.poll(image, label: label)
+  }
+
+  bench.receiver.store.failing = :read
+  expect bench.check() fails Broken {}
+  expect bench.wait(249ms) == "1?1 lacks []; 2?1 lacks []"
+  expect bench.wait(1ms) == "2 is m31; 2 complete; 1 is m83"
+}
+
+test "after two mismatches an image is refused, until its map is removed" {
+  var bench = Bench.new()
+  wrong = label_of("m83", "other contents")
+  for verdict in ["1?1 lacks [0, 1, 2, 3]", "1 checksum_mismatch"] {
+    bench.send(first, [0, 1, 2, 3])
+    expect bench.ask(first, wrong) == verdict and bench.receiver.stats().failed_checks > 0
+    if each(false, true) { bench = bench.restarted() }
+  }
+
+  stored = bench.receiver.stats().blocks_stored
+  bench.send(first, [0, 1, 2, 3])
+  expect bench.ask(first, wrong) == "1 checksum_mismatch" and bench.ask(first, m83) == "1 id_in_use"
+  expect bench.receiver.stats().blocks_stored == stored
+
+  bench.receiver.store.inner.remove_map(1)
+  expect bench.ask(first, m83) == ""
+  bench.send(first, [0, 1, 2, 3])
+  expect bench.ask(first, m83) == "1 is m83; 1 complete"
+}
+
+test "a name that's taken from the start is refused at once, and the blocks are kept" {
+  var bench = Bench.new()
+  bench.receiver.store.inner.images["m83"] = [9]
+  bench.send(first, [0])
+  expect bench.ask(first, m83) == "1 name_taken"
+  bench.send(first, [1])
+  if each(false, true) { bench = bench.restarted() }
+  expect bench.ask(first, m83) == "1 name_taken"
+
+  expect bench.receiver.store.inner.images.swap_remove("m83") == [9]
+  expect bench.ask(first, m83) == "1?1 lacks [1, 2, 3]"
+}
+
+test "of two images with one name, the first to pass its check gets it" {
+  var bench = Bench.new()
+  rival = Image { ..other, tag: m83.tag() }
+  bench.poll(first, label: m83)
+  bench.poll(rival, label: m83)
+  bench.wait()
+
+  bench.send(rival, [0, 1, 2, 3])
+  bench.send(first, [0, 1, 2, 3])
+  expect bench.wait() == "2 is m83; 2 complete; 1 name_taken"
+  expect bench.ask(first, m83) == "1 name_taken" and bench.ask(rival, m83) == "2 complete"
 }
