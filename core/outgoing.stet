@@ -8,11 +8,16 @@
 // that's still on its way. That's why the sender needs no time or count for each block.
 import ./bits { Bits }
 import ../image { Image }
+import ../label { Label }
 import ./report { Report }
 import ./wire { Poll }
 
 pub type Outgoing {
   pub readonly image: Image,
+  pub readonly label: Label?,
+
+  // The sender's datagrams before this one can only be about an earlier use of the image's id.
+  pub readonly first_sequence: Size,
   pub readonly pass: Size = 0,
 
   // A block's bit is clear while it's waiting to be sent in this pass.
@@ -37,7 +42,10 @@ pub type Outgoing {
 
   // Polling only stops once the last report is in, so that the pass is sure to end.
   claim @heard <= @settled.size and (@heard < @settled.size or @has_last_report or @heard == 0)
-  claim every method { @image == old @image }
+  claim @image.is_labeled() == (@label is not none)
+  claim every method {
+    @image == old @image and @label == old @label and @first_sequence == old @first_sequence
+  }
 
 pub type Work = poll(Poll) | block(Size)
 
@@ -46,11 +54,12 @@ pub spec fn Outgoing.is_waiting(self, block: Int) -> Bool {
   0 <= block < @image.block_count() and not @settled.has(block)
 }
 
-pub fn Outgoing.new(image: Image) -> Outgoing {
+pub fn Outgoing.new(image: Image, take label: Label?, first_sequence: Size) -> Outgoing {
+  require image.is_labeled() == (label is not none)
   claim result.image == image and every block in 0..image.block_count() { result.is_waiting(block) }
 
   count = image.block_count()
-  Outgoing { image, settled: Bits.filled(count, false), horizon: count }
+  Outgoing { image, label, first_sequence, settled: Bits.filled(count, false), horizon: count }
 }
 
 pub fn Outgoing.has_waiting_block(self) -> Bool { @next < @horizon }

@@ -1,10 +1,11 @@
 // The sending side. It does no input or output: the caller supplies the time, reads the blocks and
 // carries the datagrams.
 import ../image { BlockSize, Image }
+import ../label { Label }
 import ./outgoing { Outgoing, Work }
 import ./pacer { Departure, Pacer, Rate, are_within_rate }
 import ./throttle { Throttle }
-import ./wire { Header, Refusal, ReplyBody }
+import ./wire { Header, Refusal, Reply, ReplyBody }
 
 pub data SenderSettings {
   // The most that's ever sent, in bits a second.
@@ -55,7 +56,7 @@ pub unique type Sender {
   sequence: Size = 0,
   pacer: Pacer = Pacer.new(),
   throttle: Throttle,
-  waiting: Deque<Image> = Deque(),
+  waiting: Deque<Queued> = Deque(),
   active: List<Outgoing> = [],  // Oldest first.
   ids: Set<u64> = Set(),        // Those in `waiting` and `active`.
   pub readonly stats: SenderStats = SenderStats {},
@@ -69,7 +70,7 @@ pub unique type Sender {
   claim @pacer.keeps_to(@settings.rate, @settings.burst) and @throttle.limit == @settings.rate
 
   claim every id: u64 {
-    @waiting.items().count(image => image.id == id) + @active.count(each => each.image.id == id)
+    @waiting.items().count(each => each.image.id == id) + @active.count(each => each.image.id == id)
       == if @ids.has(id) { 1 } else { 0 }
   }
 
@@ -88,6 +89,8 @@ pub unique type Sender {
     every id in old @ids { @ids.has(id) }
   }
 
+data Queued { image: Image, label: Label? } where image.is_labeled() == (label is not none)
+
 // Give each run of a sender a new `session`, such as a random number, so that it isn't misled by
 // the answers to an earlier run.
 pub fn Sender.new(settings: SenderSettings, session: u32) -> Sender {
@@ -95,12 +98,14 @@ pub fn Sender.new(settings: SenderSettings, session: u32) -> Sender {
 }
 
 // Queues an image of `size` bytes. Its contents have to stay readable and unchanged until its
-// Outcome, and its id must never be used for other contents.
-pub fn Sender.add(edit self, id: u64, size: Size) fails AlreadyAdded {
+// Outcome, and its id must never be used for other contents. With a label, it's delivered under
+// that name, and only if it matches that checksum.
+pub fn Sender.add(edit self, id: u64, size: Size, take label: Label? = none) fails AlreadyAdded {
   claim fails == (old @ids).has(id) and @ids.has(id)
 
   if not @ids.add(id) { fail AlreadyAdded { id } }
-  @waiting.push_back(Image { id, size, block_size: @settings.block_size })
+  image = Image { id, size, block_size: @settings.block_size, tag: label?.tag() else 0 }
+  @waiting.push_back(Queued { image, label })
 }
 
 // Stops sending an image. The receiver keeps what it has, so adding it again resumes it.
@@ -112,7 +117,7 @@ pub fn Sender.cancel(edit self, id: u64) {
     @active.remove(at)
     @chosen_until = MonotonicTime.distant_past()
   } else {
-    @waiting.retain(image => image.id != id)
+    @waiting.retain(queued => queued.image.id != id)
   }
 }
 
@@ -136,7 +141,7 @@ pub fn Sender.wake_at(self) -> MonotonicTime? {
   }
 
   prove if @active.size > 0 { @ids.has(@active[0].image.id) }
-  prove if @waiting.size > 0 { @ids.has(@waiting.items()[0].id) }
+  prove if @waiting.size > 0 { @ids.has(@waiting.items()[0].image.id) }
   if @active.get(@chosen)?.has_waiting_block() == true or @can_start_image() { return @pacer.due }
   first = try @active.min_by(outgoing => outgoing.ready_at())
   max(@pacer.due, first.ready_at())
@@ -192,7 +197,7 @@ spec fn Sender.is_due(self, due: Due, now: MonotonicTime) -> Bool {
     and due.at == @chosen
     and @active.get(due.at) is some(outgoing)
     and outgoing.work(now) == due.work
-    and due.size == datagram_size(outgoing.image, due.work)
+    and due.size == datagram_size(outgoing, due.work)
 }
 
 // The two halves of `next_datagram`, which let a simulation choose where a datagram is written.
@@ -208,15 +213,15 @@ pub inline fn next_due(edit sender: Sender, now: MonotonicTime) -> Due? {
 
   outgoing = sender.active.get(at) else panic("the chosen image is under way")
   work = outgoing.work(now) else panic("the chosen image has work")
-  Due { at, work, size: datagram_size(outgoing.image, work) }
+  Due { at, work, size: datagram_size(outgoing, work) }
 }
 
-inline fn datagram_size(image: Image, work: Work) -> Size {
-  require if work is :block(block) { block < image.block_count() }
+inline fn datagram_size(outgoing: Outgoing, work: Work) -> Size {
+  require if work is :block(block) { block < outgoing.image.block_count() }
 
   match work {
-    :poll(_) => wire.poll_size
-    :block(block) => wire.block_overhead + image.size_of(block)
+    :poll(_) => wire.size_of_poll(outgoing.label)
+    :block(block) => wire.block_overhead + outgoing.image.size_of(block)
   }
 }
 
@@ -236,7 +241,8 @@ pub inline fn send<E>(
     request.header
         == Header { session: sender.session, sequence: old sender.sequence, image: chosen }
       and match request.body {
-        :poll(poll) => due.work == :poll(poll)
+        :poll(poll) =>
+          due.work == :poll(poll) and request.label == (old sender.active)[due.at].label
         :block(block, _) => due.work == :block(block)
       }
   }
@@ -260,7 +266,7 @@ pub inline fn send<E>(
   header = Header { session: sender.session, sequence: sender.sequence, image }
   match due.work {
     :poll(poll) => {
-      wire.write_poll(header, poll, none, edit out)
+      wire.write_poll(header, poll, outgoing.label, edit out)
       outgoing.note_poll_sent(retry_time(sender.settings, now))
       sender.stats.polls_sent += 1
     }
@@ -303,11 +309,12 @@ fn Sender.search_for_image(edit self, now: MonotonicTime) -> Size? {
   }
 
   if not @can_start_image() { return none }
-  spec id = @waiting.items()[0].id
-  prove @waiting.items().count(image => image.id == id) >= 1
+  spec id = @waiting.items()[0].image.id
+  prove @waiting.items().count(each => each.image.id == id) >= 1
   prove @active.count(each => each.image.id == id) == 0
   prove every outgoing in @active { outgoing.image.id != id }
-  @active.push(Outgoing.new(try @waiting.pop_front()))
+  Queued { image, label } = try @waiting.pop_front()
+  @active.push(Outgoing.new(image, label, @sequence))
   (@chosen, @chosen_until) = (@active.size - 1, until)
   @chosen
 }
@@ -320,10 +327,10 @@ fn retry_time(settings: SenderSettings, now: MonotonicTime) -> MonotonicTime {
   now + settings.round_trip + settings.round_trip / 2
 }
 
-// What a datagram tells this sender. It's none if it's damaged, or meant for another session.
+// What a datagram tells this sender. It's none if it's damaged, stale or for another session.
 spec fn Sender.news_in(self, datagram: [u8]) -> ReplyBody? {
   reply = wire.decode_reply(datagram) catch _ { return none }
-  if reply.session == @session { reply.body } else { none }
+  if reply.session == @session and not @is_stale(reply) { reply.body } else { none }
 }
 
 // Takes a datagram from the receiver, and returns an Outcome if it ends an image's transfer. A
@@ -364,7 +371,7 @@ pub fn Sender.receive(edit self, datagram: [u8], now: MonotonicTime) -> Outcome?
     return none
   }
 
-  if reply.session != @session { return none }
+  if reply.session != @session or @is_stale(reply) { return none }
 
   match reply.body {
     :status(status) => @throttle.hear(status, @sequence)
@@ -378,6 +385,15 @@ pub fn Sender.receive(edit self, datagram: [u8], now: MonotonicTime) -> Outcome?
   }
 
   none
+}
+
+// Whether this is a verdict on an earlier `add` of a labeled image. That one may have had another
+// label, or have been refused for a name that has since been freed.
+fn Sender.is_stale(self, reply: Reply) -> Bool {
+  (:complete(image) | :refused(image, _)) = reply.body else return false
+  image.is_labeled()
+    and @position_of(image) is some(at)
+    and reply.poll_sequence < @active[at].first_sequence
 }
 
 // Returns false if the image isn't under way, as when a reply is repeated.

@@ -1,5 +1,6 @@
 import ./bits { Bits }
 import ./report { describe }
+import ./samples { label_of }
 import ./wire { Reply, ReplyBody, Status }
 
 const origin = MonotonicTime.distant_past() + 1h
@@ -43,9 +44,14 @@ fn Sender.send_one(edit self) {
   _ = @next_datagram(origin, edit out, read_offsets)
 }
 
-fn Sender.tell(edit self, body: ReplyBody, session: u32 = 5) -> ignorable Outcome? {
+fn Sender.tell(
+  edit self,
+  body: ReplyBody,
+  session: u32 = 5,
+  poll_sequence: Size = 0,
+) -> ignorable Outcome? {
   var out = List<u8>()
-  wire.encode_reply(Reply { session, body }, edit out)
+  wire.encode_reply(Reply { session, body, poll_sequence }, edit out)
   @receive(out, origin)
 }
 
@@ -162,6 +168,32 @@ test "an id can be added again only once it's refused or canceled" {
   expect sender.drain(1s) == "1?0@0 1:0 1?1@0"
 }
 
+test "each poll of a labeled image has its label, and its blocks are no longer" {
+  label = label_of("m83.fits", "")
+  var sender = Sender.new(quick, 5), out = List<u8>(), sent = List<(Int, Label?)>()
+  sender.add(1, 10, label)
+  while sender.next_datagram(origin, edit out, read_offsets) {
+    request = wire.decode_request(out)
+    expect request.header.image.is_labeled()
+    sent.push((out.size, request.label))
+  }
+
+  expect sent == [(91, some(label)), (53, none), (91, some(label))]
+}
+
+test "a verdict on an earlier add of a labeled image doesn't end a later one" {
+  label = label_of("m83.fits", "")
+  image = Image { ..first_image, size: 10, tag: label.tag() }
+  verdict = each(ReplyBody.complete(image), :refused(image, :name_taken))
+  var sender = Sender.new(quick, 5)
+  sender.add(1, 10, label)
+  expect sender.drain() == "1?0@0 1:0 1?1@0" and sender.tell(verdict, poll_sequence: 0) is not none
+
+  sender.add(1, 10, label)
+  expect sender.drain() == "1?0@0 1:0 1?1@0" and sender.tell(verdict, poll_sequence: 2) is none
+  expect sender.tell(verdict, poll_sequence: 3) is not none
+}
+
 test "a block that couldn't be read in full is tried again" {
   var sender = sender_of([10]), out = List<u8>()
   sender.send_one()
@@ -194,7 +226,7 @@ fn Sender.plain_choice(self, now: MonotonicTime) -> u64? {
     return outgoing.image.id
   }
 
-  if @can_start_image() { @waiting.first()?.id } else { none }
+  if @can_start_image() { @waiting.first()?.image.id } else { none }
 }
 
 fn Sender.plain_wake_at(self) -> MonotonicTime? {
