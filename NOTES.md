@@ -40,7 +40,7 @@ None.
 - A block has room for just 7 bits that stand for its label. So if an id is used again with another label and the same size, there's one chance in 127 that its blocks are stored before it's refused. If they differ, the first image then fails a check.
 - After a first mismatch, the image is fetched again. After a second, it's refused as "checksum mismatch", and has no `.part` file. Both are remembered until its map is removed, even if the `.part` file is lost.
 - The receiver looks at the name when it learns the label, whether from a poll or again after a restart or a close, and at the handover. Of two images with one name, the first to pass its check gets it.
-- An image that's refused as "name taken" keeps its blocks and takes no more. Each poll looks at the name again, and once it's free the image resumes, with a new check. To send it under another name, use another id or remove its map.
+- An image that's refused as "name taken" keeps its blocks, and takes no more while it stays open. Each poll looks at the name again, and once it's free the image resumes, with a new check. To send it under another name, use another id or remove its map.
 - A delivered image stays delivered if it's moved away. If its receipt is removed and it's still in `images`, it's refused as "name taken".
 - Images are checked one at a time, in the order that they became ready. While one waits or is checked, a poll gets a report with no holes.
 - If the store fails during a check, that check starts again after the others, and all checks pause for 250 ms. No block is asked for.

@@ -109,7 +109,7 @@ inline fn Line.land(edit self, now: MonotonicTime) -> Slot? {
 }
 
 // Makes a store as slow as `rate`, in bits a second. It's busy when it's more than `queue` behind.
-// Syncs take no time.
+// Syncs and reads take no time.
 pub type SlowDisk<S: Store> {
   pub inner: S,
   pub rate: Rate,
@@ -162,8 +162,9 @@ pub SlowDisk<S: Store> is Store {
   fn recreate(edit self, image: Image) fails S.Failure { @inner.recreate(image) }
 }
 
-// The receiver has completed an image, or the sender has heard how one ended.
-pub type Event = completed(Image) | ended(Outcome)
+// The receiver has completed an unlabeled image or a labeled one, or the sender has heard how an
+// image ended.
+pub type Event = completed(Image) | checked(Image, Label) | ended(Outcome)
 
 // Between runs, replace a side to restart it, or change a line's settings or the disk's rate.
 pub unique type Simulation<S: Store> {
@@ -212,6 +213,7 @@ pub fn Simulation.next_event<S: Store, E>(
     @forward.spool.fetch_share(2)
     if @receiver.wake_at() is some(wake) and wake <= now {
       @write_batch()
+      if @receiver.check(now) is some((image, label)) { return :checked(image, label) }
       while @receiver.next_datagram(now, edit @buffer) { @back.send(@buffer, now) }
     }
 

@@ -1,3 +1,4 @@
+import ./core/samples { label_of }
 import ./longhaul { ReceiverSettings, SenderSettings }
 import ./memory_store { MemoryStore }
 
@@ -17,6 +18,15 @@ fn read_image(id: u64, offset: Size, edit into: [u8]) -> Int {
   into.size
 }
 
+fn contents_of(id: u64, size: Size) -> List<u8> { List.filled_by(size, i => byte_at(id, i)) }
+
+// Bit i of `labeled` says whether image i has a label.
+fn add_image(edit sender: Sender, id: Size, size: Size, labeled: u8) {
+  is_labeled = id < 8 and (labeled >> id) & 1 == 1
+  label: Label? = if is_labeled { label_of("{id}.fits", contents_of(u64(id), size)) } else { none }
+  sender.add(u64(id), size, label)
+}
+
 fn start(
   sizes: [Size],
   line: LineSettings,
@@ -24,9 +34,10 @@ fn start(
   sending: SenderSettings = paced,
   receiving: ReceiverSettings = ReceiverSettings {},
   seed: Int = 1,
+  labeled: u8 = 0,
 ) -> Run {
   var sender = Sender.new(sending, 1)
-  for id, size in sizes { sender.add(u64(id), size) }
+  for id, size in sizes { add_image(edit sender, id, size, labeled) }
   Simulation.new(
     sender,
     Receiver.new(SlowDisk.new(MemoryStore.new(), disk_rate), receiving),
@@ -40,12 +51,14 @@ fn run_until(edit run: Run, until: Duration) -> ignorable List<u64> {
   var delivered = List<u64>()
   while run.next_event(until, read_image) is some(event) {
     image = match event {
-      :completed(image) | :ended(:delivered(image)) => image
+      :completed(image) | :checked(image, _) | :ended(:delivered(image)) => image
       :ended(:refused(_, _)) => panic("nothing is refused in these tests")
     }
 
-    expect run.receiver.store.inner.finished.get(image.id)
-      == List.filled_by(image.size, i => byte_at(image.id, i))
+    memory = run.receiver.store.inner
+    (by_name, by_id) = (memory.images.get("{image.id}.fits"), memory.finished.get(image.id))
+    expect (if image.is_labeled() { by_name } else { by_id }) == contents_of(image.id, image.size)
+    expect by_name is none or by_id is none
     if event is :ended(_) { delivered.push(image.id) }
   }
 
@@ -89,6 +102,17 @@ test "on a clean line, each block goes once and the link is never idle" {
   // Before the last block go 999 full datagrams, one of 44 bytes and six polls of 51, less a burst
   // of 1 ms. Then comes one round trip.
   expect run.elapsed == 999ms + (44 + 6 * 51) * 5us - 1ms + 200ms
+}
+
+test "labeled images keep the link as busy, and a check costs no block" {
+  sizes = List.filled(4, Size(500 * block_size))
+  var run = start(sizes, LineSettings { loss: 0.05 }, labeled: 0b1111)
+  run_until(edit run, 2s)
+  expect run.forward.bytes_sent >= 2 * line_rate / 8
+
+  run_until(edit run, 1m)
+  stats = run.receiver.stats()
+  expect run.sender.is_idle() and stats.blocks_stored == 2000 and stats.duplicates == 0
 }
 
 test "line loss costs just the lost blocks, and doesn't lower the rate" {
@@ -174,6 +198,7 @@ test "every image arrives intact, whatever goes wrong on the way" (
   open: Few,
   room: Few,
   seed: u16,
+  labeled: u8,
 ) {
   bad_line = LineSettings { delay: 20ms, jitter: 10ms, loss: 0.15, repetition: 0.1, damage: 0.05 }
   sending = SenderSettings {
@@ -183,8 +208,15 @@ test "every image arrives intact, whatever goes wrong on the way" (
     max_overlap: overlap,
   }
 
-  receiving = ReceiverSettings { save_interval: 80ms, report_room: room, max_open_images: open }
-  var run = start(sizes.map(size => Size(size)), bad_line, fast_disk, sending, receiving, seed)
+  receiving = ReceiverSettings {
+    save_interval: 80ms,
+    report_room: room,
+    max_open_images: open,
+    check_bytes: 100,
+  }
+
+  var run =
+    start(sizes.map(size => Size(size)), bad_line, fast_disk, sending, receiving, seed, labeled)
 
   var delivered = List<u64>()
   for i, (pause, trouble) in troubles {
@@ -193,7 +225,7 @@ test "every image arrives intact, whatever goes wrong on the way" (
       :restart_sender => {
         run.sender = Sender.new(sending, u32(i + 2))
         for id, size in sizes {
-          if not delivered.has(u64(id)) { run.sender.add(u64(id), size) }
+          if not delivered.has(u64(id)) { add_image(edit run.sender, id, size, labeled) }
         }
       }
       :restart_receiver => restart_receiver(edit run, receiving)
@@ -209,6 +241,7 @@ test "every image arrives intact, whatever goes wrong on the way" (
     (bad_line, bad_line, fast_disk)
   delivered += run_until(edit run, run.elapsed + 2m)
   expect delivered.sorted() == List.filled_by(sizes.size, id => u64(id))
+  expect run.receiver.store.inner.images.size == (labeled % (u8(1) << sizes.size)).count_ones()
 }
 
 // The plain line, which keeps each datagram in a list of its own.
@@ -262,6 +295,7 @@ fn PlainRun.next_event(edit self, until: Duration) -> Event? {
       if @run.receiver.receive(datagram, now) is some(image) { return :completed(image) }
     }
 
+    if @run.receiver.check(now) is some((image, label)) { return :checked(image, label) }
     while @run.receiver.next_datagram(now, edit out) { @back.send(out, now) }
 
     while @back.receive(now) is some(datagram) {
@@ -370,10 +404,18 @@ Batching is Store {
   fn recreate(edit self, image: Image) { @inner.recreate(image) }
 }
 
-type Night { sizes: ImageSizes, weather: Weather, block: Few, overlap: Few, open: Few, seed: u16 }
+type Night {
+  sizes: ImageSizes,
+  weather: Weather,
+  block: Few,
+  overlap: Few,
+  open: Few,
+  seed: u16,
+  labeled: u8 = 0,
+}
 
 fn Night.receiving(self) -> ReceiverSettings {
-  ReceiverSettings { save_interval: 30ms, max_open_images: @open }
+  ReceiverSettings { save_interval: 30ms, max_open_images: @open, check_bytes: 100 }
 }
 
 fn Night.start<S: Store>(self, take store: S) -> Simulation<S> {
@@ -385,7 +427,7 @@ fn Night.start<S: Store>(self, take store: S) -> Simulation<S> {
   }
 
   var sender = Sender.new(settings, 1)
-  for id, size in @sizes { sender.add(u64(id), size) }
+  for id, size in @sizes { add_image(edit sender, id, size, @labeled) }
   receiver = Receiver.new(SlowDisk.new(store, fast_disk), @receiving())
   Simulation.new(sender, receiver, line_in(@weather), @seed)
 }
@@ -455,6 +497,16 @@ test "consecutive blocks share writes" {
   var run = calm_night.start(Batching {})
   expect_calm_end(edit run)
   expect run.receiver.store.inner.writes < 20
+}
+
+test "a refused image's blocks don't join a write" {
+  var store = Batching {}
+
+  // An unlabeled image goes first, so that the receiver's timers are running.
+  store.inner.images["1.fits"] = []
+  var run = Night { ..calm_night, sizes: [8, 400], overlap: 2, open: 2, labeled: 0b10 }.start(store)
+  while run.next_event(1m, read_image) is not none {}
+  expect run.sender.is_idle() and run.receiver.stats().blocks_stored == 2
 }
 
 test "the blocks of a write that failed are asked for again" {

@@ -54,7 +54,7 @@ fn main() -> u8 {
     )
     match event {
       none => report(run, progress(run))
-      some(:completed(_)) => {}
+      some(:completed(_) | :checked(_, _)) => {}
       some(:ended(:delivered(image))) => report(
         run,
         "{source(sources, image.id).name} arrived as {folder_store.image_name(image.id)}",
