@@ -1,9 +1,11 @@
+import codec
 import file_details
 import sim
 import system { FakeDisk }
 import ./core/bits { Bits }
 import ./core/block_map { BlockMap, History }
-import ./core/samples { label_of }
+import ./core/samples { block_datagram, label_of }
+import ./core/wire { Header }
 import ./longhaul { Receiver, ReceiverSettings, Sender, SenderSettings }
 import ./simulation { LineSettings, Simulation, SlowDisk }
 
@@ -24,9 +26,9 @@ fn read_contents(_id: u64, offset: Size, edit into: [u8]) -> Int {
 // Starts both sides afresh, on whatever is in the folder.
 fn start() -> Run { start_on(FolderStore.new(grants.fake_folder())) }
 
-fn start_on<S: Store>(take store: S) -> Simulation<S> {
+fn start_on<S: Store>(take store: S, label: Label? = none) -> Simulation<S> {
   var sender = Sender.new(paced, 1)
-  sender.add(7, size)
+  sender.add(7, size, label)
   disk = SlowDisk.new(store, 1_000_000_000)
   receiver = Receiver.new(disk, ReceiverSettings { save_interval: 35ms, reorder_wait: 0s })
   Simulation.new(sender, receiver, LineSettings { delay: 1ms })
@@ -440,4 +442,201 @@ test "a discarded image leaves only its new map" {
   store.recreate(labeled)
   store.read(labeled, 1, edit read)
   expect read == [0, 0] and store.load_map(7) == [9]
+}
+
+fn start_labeled(label: Label = m83) -> Run {
+  start_on(FolderStore.new(grants.fake_folder()), label)
+}
+
+fn has_name() -> Bool {
+  grants.fake_folder().readable.stat("images/m83.fits") is not none
+}
+
+// Runs until the sender is idle, and says how each image ended.
+fn endings<S: Store>(edit run: Simulation<S>, source: [u8] = contents) -> Text {
+  var ended = List<Text>()
+  while run.next_event(run.elapsed + 1m, (id, offset, edit into) => {
+    into.copy_from(source[offset..offset + into.size])
+    into.size
+  }) is some(event) {
+    if event is :ended(outcome) {
+      ended.push(if outcome is :refused(_, reason) { reason.name } else { "delivered" })
+    }
+  }
+
+  ended.join(" ")
+}
+
+fn restart_receiver(edit run: Run) {
+  Disk.restart(0)
+  run.receiver = Receiver.new(SlowDisk.new(FolderStore.new(grants.fake_folder()), 1_000_000_000))
+}
+
+fn label_from_hex(name: Str, hex: Str) -> Label {
+  var checksum = [u8(0); 32]
+  checksum.copy_from(codec.from_hex(hex) else panic("it's hex"))
+  Label.new(name, checksum)
+}
+
+test "labeled images go into images, whatever their names, and an unlabeled one stays as it was" {
+  omega = "OMEGA.2027-01-07T03:14:15.926.fits"
+  abc = "ba7816bf8f01cfea414140de5dae2223b00361a396177a9cb410ff61f20015ad"
+  empty = "e3b0c44298fc1c149afbf4c8996fb92427ae41e4649b934ca495991b7852b855"
+  var run = start()
+  run.sender.cancel(7)
+  run.sender.add(1, 2)
+  run.sender.add(2, 3, label_from_hex(omega, abc))
+  run.sender.add(3, 0, label_from_hex("1.map", empty))
+  expect endings(edit run, "abc") == "delivered delivered delivered"
+
+  folder = grants.fake_folder().readable
+  expect names() == ["1.image", "1.map", "2.map", "3.map", "images"]
+  expect folder.list_names("images") == ["1.map", omega]
+  expect folder.read("images/{omega}") == "abc".bytes and folder.read("images/1.map").is_empty()
+  expect folder.read("1.image") == "ab".bytes
+  expect block_map.whole_image(folder.read("1.map")) == Image { id: 1, size: 2, block_size: 3000 }
+}
+
+test "a name of 200 letters is delivered, and the receiving program is given the label" {
+  label = label_of("a".repeat(200), contents)
+  var run = start_labeled(label)
+  expect run.next_event(1s, read_contents) is some(:checked(_, given)) and given == label
+  expect endings(edit run) == "delivered"
+  expect grants.fake_folder().readable.read("images/{label.name}") == contents
+}
+
+test "a labeled image stays delivered after it's moved away, whatever takes its place" {
+  var run = start_labeled()
+  expect endings(edit run) == "delivered"
+  grants.fake_folder().rename("images/m83.fits", "archived")
+  if each(false, true) { Squatter.file.move_in() }
+
+  if each(true, false) { run = start_labeled() } else { run.sender.add(7, size, m83) }
+  stored = run.receiver.stats().blocks_stored
+  expect endings(edit run) == "delivered" and run.receiver.stats().blocks_stored == stored
+}
+
+// The same contents in 1,000 blocks, of which one leaves every millisecond.
+fn start_thousand() -> Run {
+  var run = start()
+  run.sender = Sender.new(SenderSettings { ..paced, rate: 576_000, block_size: 29 }, 1)
+  run.sender.add(7, size, m83)
+  run
+}
+
+fn run_until_stored(edit run: Run, blocks: Size) {
+  while run.receiver.stats().blocks_stored < blocks {
+    expect not has_name() and run.next_event(run.elapsed + 500us, read_contents) is none
+  }
+
+  expect run.receiver.stats().blocks_stored == blocks
+}
+
+fn change_a_byte() {
+  grants.fake_folder().with_open("7.part", file => file.write_at(5, [0]))
+}
+
+test "a byte that's changed between two runs is found, and the image is fetched again" {
+  var run = start_thousand()
+  run_until_stored(edit run, 400)
+  run.receiver.save()
+  change_a_byte()
+
+  run = start_thousand()
+  run_until_stored(edit run, 599)
+  expect run.receiver.stats().failed_checks == 0
+  run_until_stored(edit run, 1599)
+  expect run.next_event(1m, read_contents) is some(:checked(_, _))
+  expect run.next_event(1m, read_contents) is some(:ended(:delivered(_))) and is_named_right()
+  expect run.receiver.stats().failed_checks == 1 and run.receiver.stats().blocks_stored == 1600
+}
+
+const wrong = label_of("m83.fits", "other contents")
+
+test "a wrong checksum costs two tries, and is refused until the map is removed" {
+  var run = start_labeled(wrong), stored = 0
+  if each(false, true) {
+    while run.receiver.stats().failed_checks == 0 { run_until(edit run, run.elapsed + 100us) }
+    stored = run.receiver.stats().blocks_stored
+    restart_receiver(edit run)
+  }
+
+  expect endings(edit run) == "checksum_mismatch" and names() == ["7.map"]
+  expect stored + run.receiver.stats().blocks_stored == 20 and Disk.open_count() == 0
+
+  Disk.restart(each(0..3))
+  run = start_labeled(wrong)
+  expect endings(edit run) == "checksum_mismatch" and names() == ["7.map"]
+  run.sender.add(7, size, m83)
+  expect endings(edit run) == "id_in_use" and run.receiver.stats().blocks_stored == 0
+
+  grants.fake_folder().remove("7.map")
+  run.sender.add(7, size, m83)
+  expect endings(edit run) == "delivered" and is_named_right()
+}
+
+test "a mismatch is remembered when the file is lost" {
+  var run = start_labeled(wrong)
+  run_until(edit run, 150ms)
+  expect run.receiver.stats().failed_checks == 1
+  grants.fake_folder().remove("7.part")
+
+  run = start_labeled(wrong)
+  expect endings(edit run) == "checksum_mismatch" and run.receiver.stats().blocks_stored == 10
+}
+
+test "a name that's taken on the way is refused, and freeing it costs no block" {
+  var run = start_thousand()
+  run_until_stored(edit run, 500)
+  squatter = each(Squatter.all)
+  squatter.move_in()
+  expect endings(edit run) == "name_taken"
+
+  squatter.move_out()
+  if each(false, true) { restart_receiver(edit run) }
+  stored = run.receiver.stats().blocks_stored
+  run.sender.add(7, size, m83)
+  expect endings(edit run) == "delivered" and is_named_right()
+  expect run.receiver.stats().blocks_stored == stored and run.sender.stats.blocks_resent == 0
+}
+
+test "an image that changed while its name was taken isn't delivered as it is" {
+  var run = start_labeled()
+  run_until(edit run, 50ms)
+  Squatter.file.move_in()
+  expect endings(edit run) == "name_taken"
+
+  change_a_byte()
+  Squatter.file.move_out()
+  run.sender.add(7, size, m83)
+  expect endings(edit run) == "delivered" and is_named_right()
+  expect run.receiver.stats().failed_checks == 1
+}
+
+test "nor is one that changed between its match and its rename" {
+  _ = ready_store()
+  change_a_byte()
+  var run = start_labeled()
+  expect endings(edit run) == "delivered" and is_named_right()
+}
+
+test "blocks without their label never make an unlabeled image" {
+  var run = start_labeled()
+  run.forward.settings.loss = 1.0
+
+  // The line loses everything, so the blocks come by hand.
+  for block in 0..10 {
+    bytes = contents[labeled.offset_of(block)..][..labeled.size_of(block)]
+    header = Header { session: 1, sequence: block, image: labeled }
+    expect run.receiver.receive(block_datagram(header, block, bytes), MonotonicTime.distant_past())
+      is none
+  }
+
+  run_until(edit run, 2s)
+  restart_receiver(edit run)
+  expect not run_until(edit run, 5s) and names() == ["7.map", "7.part"]
+
+  run.forward.settings.loss = 0.0
+  expect endings(edit run) == "delivered" and run.receiver.stats().blocks_stored == 0
+  expect is_named_right() and names() == ["7.map", "images"]
 }
