@@ -640,3 +640,63 @@ test "blocks without their label never make an unlabeled image" {
   expect endings(edit run) == "delivered" and run.receiver.stats().blocks_stored == 0
   expect is_named_right() and names() == ["7.map", "images"]
 }
+
+test "wherever the power fails, a labeled image is delivered without its saved blocks" {
+  Disk.supports_new_renames = each(true, false)
+  Disk.power_loss_after = each(0..80)
+  var run = start_labeled()
+  was_delivered = run_until(edit run, 1s) catch _ { false }
+  expect Disk.changes_tried < 80
+  Disk.restart(each(0..9))
+  expect if has_name() { is_named_right() } else { not was_delivered }
+
+  saved = saved_block_count()
+  run = start_labeled()
+  expect endings(edit run) == "delivered" and run.receiver.stats().blocks_stored == 10 - saved
+  Disk.restart(0)
+  expect is_named_right() and not names().has("7.part") and not names().has("7.image")
+}
+
+test "wherever the power fails, a wrong image is checked no more often than it has to be" {
+  Disk.power_loss_after = each(0..130)
+  var run = start_labeled(wrong)
+  _ = endings(edit run) catch _ { "" }
+  expect Disk.changes_tried < 130
+  Disk.restart(each(0..5))
+
+  // A check counts once it's recorded, and the last one may have been recorded but not counted.
+  earlier = run.receiver.stats().failed_checks
+  run = start_labeled(wrong)
+  expect endings(edit run) == "checksum_mismatch"
+  expect 1 <= earlier + run.receiver.stats().failed_checks <= 2
+  expect not names().has("7.part") and not names().has("images")
+}
+
+test "whatever the disk does, a labeled image is delivered, and survives a power cut" {
+  ending = simulate(() => sim.with_crashes(() => {
+    var run = start_labeled()
+    endings(edit run) catch _ { "" }
+  }))
+
+  if ending != "delivered" {
+    expect ending == ""
+    if Sim.below(2) == 0 { Disk.restart(Sim.below(9)) }
+    var run = start_labeled()
+    expect endings(edit run) == "delivered"
+  }
+
+  Disk.restart(Sim.below(9))
+  expect is_named_right()
+}
+
+test "a labeled image that's delivered is right, whatever befell its file and whenever" {
+  most_calls = 24  // An undisturbed transfer makes 22.
+  inner = FolderStore.new(grants.fake_folder())
+  unlucky = Unlucky { inner, mishap: each(Mishap.all), calls_left: each(0..most_calls) }
+  var run = start_on(unlucky, m83)
+  run.receiver = Receiver.new(take run.receiver.store, ReceiverSettings { check_bytes: 10_000 })
+
+  // The mishap may cost one failure.
+  _ = run_until(edit run, 1s) catch _ { false }
+  expect run_until(edit run, 2s) and is_named_right()
+}

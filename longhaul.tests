@@ -1,19 +1,28 @@
 // Checks all that a receiver says against what its store really holds. The proofs take one call at
 // a time and trust the store, so this covers whole runs, with a store that fails.
 import ./core/bits { Bits }
-import ./core/samples { block_datagram, poll_datagram }
+import ./core/samples { block_datagram, label_of, poll_datagram }
 import ./core/wire { Header, Poll }
 
 const origin = MonotonicTime.distant_past() + 1h
 const block_count = 10
 
-type Id = Int where 0 <= it < 3
+// The last two are labeled.
+type Id = Int where 0 <= it < 5
 type Block = Int where 0 <= it < block_count
 
-fn image_of(id: Id) -> Image { Image { id: u64(id), size: block_count, block_size: 1 } }
+fn label_for(id: Id) -> Label? {
+  if id < 3 { return none }
+  label_of("{id}.fits", List.filled_by(block_count, block => byte_of(u64(id), block)))
+}
+
+fn image_of(id: Id) -> Image {
+  Image { id: u64(id), size: block_count, block_size: 1, tag: label_for(id)?.tag() else 0 }
+}
+
 fn byte_of(id: u64, block: Size) -> u8 { u8(16 * Int(id) + block) }
 
-type Call = load_map | create | resume | write | sync | save_map | finish
+type Call = load_map | create | resume | write | sync | save_map | finish | read | look | discard
 type Fault = fail_before(Call) | fail_after(Call) | busy
 data Broken {}
 
@@ -24,6 +33,13 @@ type Place {
   map: List<u8>? = none,
   is_open: Bool = false,
   is_finished: Bool = false,
+
+  // For a labeled image: how much has been read back in order, and what else has befallen it.
+  read_to: Size = 0,
+  is_spoiled: Bool = false,
+  was_discarded: Bool = false,
+  is_name_taken: Bool = false,
+  was_name_taken: Bool = false,
 }
 
 // It reads the map's bytes by hand, so that it shares no code with the receiver.
@@ -39,7 +55,7 @@ fn Place.turn_written_into(edit self, progress: Progress) {
 }
 
 // A store that knows what became of each block, and objects to any misuse.
-type Ledger { places: List<Place> = List.filled(3, Place {}), fault: Fault? = none }
+type Ledger { places: List<Place> = List.filled(5, Place {}), fault: Fault? = none }
 
 fn Ledger.place(self, id: u64) -> edit Place { @places[Int(id)] }
 
@@ -69,13 +85,18 @@ Ledger is Store {
   fn create(edit self, image: Image) fails Broken {
     @attempt(:create, image.id, (edit place) => {
       expect place.map is none
-      place = Place { is_open: true }
+      place = Place {
+        is_open: true,
+        is_name_taken: place.is_name_taken,
+        was_name_taken: place.was_name_taken,
+      }
     })
   }
 
   fn resume(edit self, image: Image) -> Bool fails Broken {
-    @attempt(:resume, image.id, (edit place) => { place.is_open = true })
-    true
+    is_there = not (image.is_labeled() and @place(image.id).is_finished)
+    @attempt(:resume, image.id, (edit place) => { place.is_open = is_there })
+    is_there
   }
 
   fn write(edit self, image: Image, offset: Size, bytes: [u8]) -> Written fails Broken {
@@ -110,20 +131,50 @@ Ledger is Store {
   }
 
   fn finish(edit self, image: Image) fails Broken {
+    expect not image.is_labeled()
     expect @place(image.id).blocks.all(progress => progress == :synced)
     @attempt(:finish, image.id, (edit place) => { place.is_finished = true })
   }
 
   fn close(edit self, image: Image) { @place(image.id).is_open = false }
 
-  fn read(edit self, _image: Image, _offset: Size, edit _into: [u8]) { no_labels() }
-  fn is_name_taken(edit self, _image: Image, _label: Label) -> Bool { no_labels() }
-  fn finish_as(edit self, _image: Image, _label: Label) -> Handover { no_labels() }
-  fn discard(edit self, _image: Image, _map: [u8]) { no_labels() }
-  fn recreate(edit self, _image: Image) { no_labels() }
-}
+  fn read(edit self, image: Image, offset: Size, edit into: [u8]) fails Broken {
+    @attempt(:read, image.id, (edit place) => {
+      expect place.is_open and (offset == 0 or offset == place.read_to)
+      place.read_to = offset + into.size
+    })
 
-fn no_labels() -> never { panic("no image is labeled in these tests") }
+    for i in 0..into.size { into[i] = byte_of(image.id, offset + i) }
+    if @place(image.id).is_spoiled { into[0] = 0 }
+  }
+
+  fn is_name_taken(edit self, image: Image, _label: Label) -> Bool fails Broken {
+    @attempt(:look, image.id, (edit place) => expect not place.is_finished)
+    @place(image.id).is_name_taken
+  }
+
+  fn finish_as(edit self, image: Image, label: Label) -> Handover fails Broken {
+    @attempt(:finish, image.id, (edit place) => {
+      expect label == label_for(Int(image.id)) and place.blocks.all(progress => progress == :synced)
+      expect place.is_finished
+        or (place.read_to == block_count and not place.is_spoiled and not place.is_name_taken)
+      place.is_finished = true
+    })
+
+    :handed_over
+  }
+
+  // Only a mismatch may cost a saved block.
+  fn discard(edit self, image: Image, map: [u8]) fails Broken {
+    @attempt(:discard, image.id, (edit place) => {
+      expect place.is_spoiled and place.read_to == block_count
+      place.blocks.fill(:missing)
+      (place.map, place.is_spoiled, place.was_discarded) = (copy map, false, true)
+    })
+  }
+
+  fn recreate(edit self, _image: Image) { panic("no place is lost in these tests") }
+}
 
 type Step =
   | blocks(Id, Block, Block)
@@ -132,6 +183,9 @@ type Step =
   | wait_for_save
   | fault(Fault)
   | remove_finished(Id)
+  | check
+  | spoil(Id)
+  | take_or_free_name(Id)
   | crash
   | cut_power
 
@@ -143,7 +197,7 @@ unique type Run {
 
 // A report has room for eight blocks, so some are cut short.
 fn Run.new(max_open_images: Size) -> Run {
-  settings = ReceiverSettings { report_room: 1, max_open_images }
+  settings = ReceiverSettings { report_room: 1, max_open_images, check_bytes: 4 }
   Run { receiver: Receiver.new(Ledger {}, settings), settings }
 }
 
@@ -152,7 +206,7 @@ fn Run.take(edit self, step: Step) {
     :blocks(id, a, b) => for block in min(a, b)..=max(a, b) {
       @deliver(block_datagram(header_of(id), block, [byte_of(u64(id), block)]))
     }
-    :poll(id, from) => @deliver(poll_datagram(header_of(id), Poll { pass: 1, from }))
+    :poll(id, from) => @deliver(poll_datagram(header_of(id), Poll { pass: 1, from }, label_for(id)))
     :wait => @wait(10ms)
     :wait_for_save => @wait(1s)
     :fault(fault) => @receiver.store.fault = fault
@@ -160,6 +214,17 @@ fn Run.take(edit self, step: Step) {
       @wait(0s)  // What the receiver has already decided to say goes first.
       edit place = @receiver.store.place(u64(id))
       if place.is_finished { place = Place {} }
+    }
+    :check => @check()
+
+    // It happens only once, so no image is refused for it.
+    :spoil(id) => {
+      edit place = @receiver.store.place(u64(id))
+      if place.map_records(9) and not place.was_discarded { place.is_spoiled = true }
+    }
+    :take_or_free_name(id) => {
+      edit place = @receiver.store.place(u64(id))
+      (place.is_name_taken, place.was_name_taken) = (not place.is_name_taken, true)
     }
     :crash | :cut_power => {
       for edit place in @receiver.store.places {
@@ -179,11 +244,17 @@ fn Run.deliver(edit self, datagram: [u8]) {
   if completed is some(done) { expect @receiver.store.place(done.id).is_finished }
 }
 
+fn Run.check(edit self) {
+  (done, label) = (@receiver.check(@now) catch _ { none }) else return
+  expect @receiver.store.place(done.id).is_finished and label == label_for(Int(done.id))
+}
+
 fn Run.wait(edit self, time: Duration) {
   end = @now + time
   var out = List<u8>()
   while @receiver.wake_at() is some(wake) and wake <= end {
     @now = max(@now, wake)
+    @check()
     has_reply = @receiver.next_datagram(@now, edit out) catch _ { false }
     if has_reply { expect_true(out, @receiver.store) }
   }
@@ -206,7 +277,8 @@ fn expect_true(reply: [u8], ledger: Ledger) {
         }
       }
     }
-    :refused(_, _) => panic("nothing is refused in these tests")
+    :refused(about, reason) =>
+      expect reason == :name_taken and ledger.place(about.id).was_name_taken
     :status(_) => {}
   }
 }
@@ -216,6 +288,12 @@ fn Run.expect_good_end(edit self) {
   @receiver.store.fault = none
   for id in 0..3 {
     for step in [Step.poll(id, 0), :wait, :blocks(id, 0, 9), :wait] { @take(step) }
+  }
+
+  // A labeled one may need a second try.
+  for edit place in @receiver.store.places { place.is_name_taken = false }
+  for id in [3, 3, 4, 4] {
+    for step in [Step.poll(id, 0), :blocks(id, 0, 9), :poll(id, 0), :wait_for_save] { @take(step) }
   }
 
   expect @receiver.store.places.all(place => place.is_finished)
@@ -240,12 +318,26 @@ const script: List<Step> = [
   :wait,
 ]
 
+const labeled_script: List<Step> = [
+  :blocks(3, 0, 9),
+  :poll(4, 0),
+  :blocks(4, 0, 9),
+  :spoil(3),
+  :check,
+  :poll(3, 0),
+  :take_or_free_name(4),
+  :wait,
+  :blocks(3, 0, 9),
+  :wait,
+]
+
 test "that holds wherever a call of the store fails, and whatever follows" {
+  steps = each(script, labeled_script)
   var run = Run.new(each(1, 2))
   call = each(Call.all)
   fault = each(Fault.fail_before(call), :fail_after(call))
-  faulty_step = each(0..script.size)
-  for at, step in script {
+  faulty_step = each(0..steps.size)
+  for at, step in steps {
     if at == faulty_step { run.take(:fault(fault)) }
     run.take(step)
     if at == faulty_step { run.take(each(Step.wait, :crash, :cut_power)) }

@@ -473,3 +473,25 @@ test "of two images with one name, the first to pass its check gets it" {
   expect bench.wait() == "2 is m83; 2 complete; 1 name_taken"
   expect bench.ask(first, m83) == "1 name_taken" and bench.ask(rival, m83) == "2 complete"
 }
+
+test "two images of 64 MiB are checked 1 MiB at a time, with no datagram to prompt it" {
+  set_time_limit(120s)
+  numbers = List.filled_by(2048, block => Size(block))
+  var whole = List<u8>()
+  for block in numbers { whole.grow_by(1 << 15, u8.wrap(block + 10)) }
+  (a, b) = (label_of("a", whole), label_of("b", whole))
+  earlier = Image { id: 1, size: 64 << 20, block_size: 1 << 15, tag: a.tag() }
+  later = Image { ..earlier, id: 2, tag: b.tag() }
+
+  var bench = Bench.new()
+  bench.send(earlier, numbers)
+  bench.poll(earlier, label: a)
+  expect bench.check() is none and bench.receiver.store.bytes_read == 1_048_576
+
+  bench.send(later, numbers[..1])
+  expect bench.receiver.stats().blocks_stored == 2049
+  bench.send(later, numbers[1..])
+  bench.poll(later, label: b)
+  expect bench.receiver.store.bytes_read == 1_048_576
+  expect bench.wait() == "1 is a; 1 complete; 2 is b; 2 complete"
+}
