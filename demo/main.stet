@@ -4,13 +4,16 @@ import crc
 import folder_store { FolderStore }
 import grants
 import io
-import longhaul { Receiver, Sender, SenderSettings }
+import label { BadName, is_name }
+import longhaul { Image, Label, Receiver, Refusal, Sender, SenderSettings }
+import sha256 { Sha256 }
 import simulation { Event, LineSettings, Simulation, SlowDisk }
 
 // Sends files across a simulated link with a round trip of 200 ms.
 data Options {
   files: List<cli.File>,
   to: cli.File,             // the folder that receives them
+  label: Bool = false,      // deliver each file under its name, checked against its SHA-256
   rate: Megabits = 1000,    // the link's speed, in Mbit/s
   disk: Megabits = 10_000,  // the receiving disk's speed, in Mbit/s
   loss: Percent = 1.0,      // the percentage of datagrams that the line loses
@@ -22,21 +25,30 @@ Options is cli.Cli { files as "FILE", to as "--to FOLDER" }
 type Megabits = Int where 1 <= it <= 1_000_000
 type Percent = F64 where 0.0 <= it < 100.0
 
+type Source { file: io.File, label: Label? }
 type Run = Simulation<FolderStore>
 
 fn main() -> u8 {
   options = cli.read<Options>("demo") catch e { return cli.report(e) }
 
+  if options.label {
+    bad_names = options.files.map(name => last_part(name)).filter(name => not is_name(name.bytes))
+    for name in bad_names { Log.line("{BadName { name }}") }
+    if not bad_names.is_empty() { return 1 }
+  }
+
   var sender = Sender.new(
     SenderSettings { rate: options.rate * 1_000_000, block_size: 8192 },
     u32.wrap(Random.below(1 << 32)),
   )
-  var sources = Map<u64, io.File>()
+  var sources = Map<u64, Source>()
   for name in options.files {
     file = io.open(name.path())
-    id = id_of(file)
-    sender.add(id, file.size())
-    sources[id] = file
+    label: Label? = if options.label { Label.new(last_part(name), checksum_of(file)) } else { none }
+    id = if label is some(known) { id_of_label(known) } else { id_of(file) }
+    if options.label and sources.has(id) { continue }
+    sender.add(id, file.size(), label)
+    sources[id] = Source { file, label }
   }
 
   io.make_folders(options.to.path())
@@ -50,17 +62,17 @@ fn main() -> u8 {
     next_second = min(run.elapsed.round_down(1s) + 1s, end)
     event = run.next_event(
       next_second,
-      (id, offset, edit into) => source(sources, id).read_at(offset, edit into),
+      (id, offset, edit into) => source(sources, id).file.read_at(offset, edit into),
     )
     match event {
       none => report(run, progress(run))
       some(:completed(_) | :checked(_, _)) => {}
-      some(:ended(:delivered(image))) => report(
-        run,
-        "{source(sources, image.id).name} arrived as {folder_store.image_name(image.id)}",
-      )
+      some(:ended(:delivered(image))) => {
+        sent = source(sources, image.id)
+        report(run, "{sent.file.name} arrived as {place_of(image, sent.label)}")
+      }
       some(:ended(:refused(image, reason))) => {
-        report(run, "{source(sources, image.id).name} was refused: {reason.name}")
+        report(run, "{source(sources, image.id).file.name} was refused: {words_for(reason)}")
         has_refusal = true
       }
     }
@@ -76,18 +88,50 @@ fn id_of(file: io.File) -> u64 {
   crc.crc64(0, "{file.name} {stat.inode} {stat.size} {stat.modified}")
 }
 
-fn source(sources: Map<u64, io.File>, id: u64) -> read io.File {
+// The same file resumes from wherever it has been copied to.
+fn id_of_label(label: Label) -> u64 {
+  sha256.sha256(concat([label.checksum, label.name])).load_le64(0)
+}
+
+fn last_part(name: cli.File) -> Text {
+  (before, after) = name.text().cut_last('/')
+  after else before
+}
+
+fn checksum_of(file: io.File) -> [u8; 32] {
+  var hash = Sha256.new()
+  file.read_with(max_bytes: file.size(), f: chunk => hash.add(chunk))
+  hash.digest()
+}
+
+fn place_of(image: Image, label: Label?) -> Text {
+  folder_store.labeled_name(label else return folder_store.image_name(image.id))
+}
+
+// Scripts may already look for the first two as they are.
+table words_for(reason: Refusal) -> Str {
+  :too_many_blocks   => "too_many_blocks"
+  :id_in_use         => "id_in_use"
+  :checksum_mismatch => "checksum mismatch"
+  :name_taken        => "name taken"
+}
+
+fn source(sources: Map<u64, Source>, id: u64) -> read Source {
   sources.get(id) else panic("the sender only knows the ids that it was given")
 }
 
 fn progress(run: Run) -> Text {
   stats = run.receiver.stats()
-  parts = [
+  var parts: List<Text> = [
     "{run.sender.rate() / 1_000_000} Mbit/s",
     "{stats.blocks_stored} blocks stored",
     "{stats.lost_on_line} lost on the line",
     "{stats.dropped_for_disk} dropped for the disk",
   ]
+
+  if stats.failed_checks > 0 {
+    parts.push(stats.failed_checks.with_noun("failed check", "failed checks"))
+  }
 
   parts.join(", ")
 }

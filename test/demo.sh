@@ -32,3 +32,49 @@ test "$(stored done)" -le $((blocks - saved))
 
 send
 test "$(stored done)" = 0
+
+# With labels, a byte that's changed between two runs is found, and that image is fetched again.
+rm -r archive
+if send --label --crash-at 1.5s; then exit 1; fi
+test ! -e archive/images
+part=$(find archive -name '*.part' -size +20M)
+head -c 100000 /dev/zero | dd of="$part" conv=notrunc status=none
+send --label
+cat log
+grep -q 'done.* 1 failed check' log
+grep -q ' a.fits arrived as images/a.fits$' log
+for name in a.fits b.fits empty.fits; do cmp "$name" "archive/images/$name"; done
+test -z "$(find archive -name '*.image' -o -name '*.part')"
+
+# The id depends only on the name and the contents, so a copy has been delivered too.
+mkdir copy
+cp b.fits copy/
+mv archive/images/a.fits moved.fits
+send --label copy/b.fits
+test "$(stored done)" = 0
+test ! -e archive/images/a.fits
+
+# Other contents are refused until the name is free. A link that leads out of the folder takes it.
+echo newer > copy/b.fits
+refused() {
+  status=0
+  ./demo --label --to archive copy/b.fits > log || status=$?
+  test "$status" = 1
+  grep -q 'copy/b.fits was refused: name taken' log
+}
+refused
+cmp b.fits archive/images/b.fits
+ln -sf "$work/nowhere" archive/images/b.fits
+refused
+test ! -e nowhere
+rm archive/images/b.fits
+./demo --label --to archive copy/b.fits > log
+cmp copy/b.fits archive/images/b.fits
+
+# A name that isn't allowed stops everything.
+: > 'copy/a b'
+status=0
+./demo --label --to untouched a.fits 'copy/a b' 2> log || status=$?
+test "$status" = 1
+grep -q '"a b"' log
+test ! -e untouched
