@@ -198,7 +198,7 @@ inline fn Receiver.take_request(edit self, request: Request, now: MonotonicTime)
 
   // It's left to the next datagram to start the image again. This one may be the poll that follows
   // every last block, and would then leave an empty place in the store for good.
-  if @forget_if_removed(request) { return none }
+  if not @is_under_way(image.id) and @forget_if_removed(request) { return none }
 
   at = match @admit(image, now) {
     :open(position) => position
@@ -215,9 +215,7 @@ inline fn Receiver.take_request(edit self, request: Request, now: MonotonicTime)
 
   if request.body is :block(block, bytes) { @take_block(at, image, block, bytes, now) }
   has_just_completed = @try_complete(at)
-  if @incoming(at, image).needs_check() and not @checks.any(other => other == image) {
-    @checks.push_back(image)
-  }
+  if image.is_labeled() { @queue_check(at, image) }
 
   is_complete = @incoming(at, image).is_complete()
   if has_just_completed or (is_complete and request.body is :poll(_)) {
@@ -253,6 +251,12 @@ fn Receiver.screen(edit self, at: Size, request: Request, now: MonotonicTime) ->
   reason = try open.incoming.refusal()
   @save_image(at)
   reason
+}
+
+fn Receiver.queue_check(edit self, at: Size, image: Image) {
+  if @incoming(at, image).needs_check() and not @checks.any(other => other == image) {
+    @checks.push_back(image)
+  }
 }
 
 // Whether a block may be left for `receive_batch`. That's so if taking it would do no more than
@@ -403,6 +407,12 @@ pub fn Receiver.save(edit self) fails S.Failure {
 
   for at in 0..@images.size { @save_image(at) }
   @save_at = none
+}
+
+// Whether this id was the last to be used, and is taking blocks. That saves most requests a lookup.
+inline fn Receiver.is_under_way(self, id: u64) -> Bool {
+  open = @images.get(@recent) else return false
+  open.incoming.image.id == id and open.incoming.is_receiving() and open.incoming.refusal() is none
 }
 
 // The store's owner may remove a finished or refused image's map, to have it fetched again. So the
