@@ -21,9 +21,16 @@ pub unique type FolderStore { folder: grants.Writable, files: Map<u64, io.File> 
 // The folder has to exist.
 pub fn FolderStore.new(take folder: grants.Writable) -> FolderStore { FolderStore { folder } }
 
-// The name of a complete image in the folder, if it's unlabeled and if it's labeled.
+// The name of a complete image in the folder, unless it's labeled.
 pub fn image_name(id: u64) -> Text { "{id}.image" }
-pub fn labeled_name(label: Label) -> Text { "images/{label.name}" }
+
+pub fn labeled_name(label: Label) -> Text {
+  // It's one entry of `images`, and neither that folder nor the one above.
+  claim result.bytes.starts_with("images/") and result.size > 7 and result[7] != '.'
+  claim every i in 7..result.size { result[i] != '/' }
+
+  "images/{label.name}"
+}
 
 internal fn part_name(id: u64) -> Text { "{id}.part" }
 internal fn map_name(id: u64) -> Text { "{id}.map" }

@@ -7,24 +7,43 @@ import grants
 import io
 import ./core/batch { Batch }
 import ./core/block_map { SavedMap }
-import ./core/incoming { Incoming, open }
+import ./core/incoming { Finding, Incoming, open }
+import ./core/readback { Readback }
 import ./core/receiver { Receiver, ReceiverSettings, has, receive_batch, record_of }
 import ./core/sender { Sender }
 import ./core/wire
-import ./folder_store { FolderStore, image_name, map_name, part_name }
+import ./folder_store { FolderStore, image_name, labeled_name, map_name, part_name }
 import ./image { Image }
+import ./label { Label }
 
 pub fn open_in_folder(edit store: FolderStore, offered: Image, saved: SavedMap) -> Incoming {
-  // An image keeps every block that its saved map records, unless its file is gone.
-  claim if succeeds {
+  // An image keeps every block that its saved map records, unless its file is gone. A labeled one
+  // that's whole may have been handed over, and one that's refused has no file.
+  spec is_labeled = saved.image.is_labeled()
+  spec is_whole = is_labeled and saved.partial is none
+
+  claim if succeeds and not is_refused(saved) {
     every block: Int {
-      result.has(block) == (saved.records(block) and not FolderStore.resume returned false)
+      result.has(block)
+        == (saved.records(block) and (is_whole or not FolderStore.resume returned false))
     }
   }
+
+  // A labeled image keeps its label and its mismatches, even without its file.
+  claim if succeeds and is_labeled {
+    result.image == saved.image and result.history == saved.history
+  }
+
+  claim if is_labeled { FolderStore.create never called }
 
   claim before FolderStore.create(_, _) { FolderStore.resume(image: saved.image) returned false }
 
   open(edit store, offered, saved)
+}
+
+// The map of an image that has had its last mismatch. The receiver saves no block in one.
+spec fn is_refused(map: SavedMap) -> Bool {
+  map.image.is_labeled() and map.history.mismatches == block_map.most_mismatches
 }
 
 pub fn write_to_folder(edit incoming: Incoming, edit store: FolderStore, block: Size, bytes: [u8]) {
@@ -79,12 +98,23 @@ pub fn save_to_folder(edit incoming: Incoming, edit store: FolderStore) {
       and every block: Int { saved.records(block) == (old incoming).has(block) }
   }
 
+  // It never says that a labeled image has matched, and keeps its label and mismatches.
+  claim before grants.Writable.save(_, _, bytes) {
+    saved = block_map.decode(bytes)
+    if saved.image.is_labeled() {
+      saved.partial is not none and saved.history == (old incoming).history
+    }
+  }
+
   claim identical(incoming.saved, old incoming.saved) or grants.Writable.save returned _
 
   incoming.save(edit store)
 }
 
 pub fn complete_in_folder(edit incoming: Incoming, edit store: FolderStore) -> Bool {
+  // A labeled image never completes as an unlabeled one.
+  claim if (old incoming).image.is_labeled() { grants.Writable.rename never called }
+
   // An image gets its final name only if it has every block, and they were synced now or before.
   claim before grants.Writable.rename(_, _, _, _) {
     (old incoming).has_every_block() and ((old incoming).is_all_saved() or io.File.sync returned _)
@@ -101,6 +131,39 @@ pub fn complete_in_folder(edit incoming: Incoming, edit store: FolderStore) -> B
   }
 
   incoming.try_complete(edit store)
+}
+
+pub fn check_in_folder(edit incoming: Incoming, edit store: FolderStore, limit: Size) -> Finding {
+  require incoming.needs_check()
+
+  // An image gets its name, or a map that says it has matched, only after a match.
+  claim before FolderStore.finish_as(_, image, label) {
+    image == (old incoming).image
+      and label == (old incoming).history.label
+      and ((old incoming).is_all_saved() or Readback.matches(label: label) returned true)
+  }
+
+  claim before FolderStore.save_map(_, _, _) { Readback.matches returned true }
+
+  // Its blocks are discarded only after a mismatch, or if its file is lost.
+  claim before FolderStore.discard(_, _, _) {
+    Readback.matches returned false or FolderStore.finish_as returned :lost
+  }
+
+  claim if succeeds and result == :passed { FolderStore.finish_as returned :handed_over }
+
+  incoming.check(edit store, limit)
+}
+
+pub fn hand_over_in_folder(edit store: FolderStore, image: Image, label: Label) {
+  // The only rename is a durable one that can't replace anything, to one name inside `images`.
+  claim before grants.Writable.rename_new(_, from, to, durable) {
+    from == part_name(image.id) and to == labeled_name(label) and durable
+  }
+
+  claim grants.Writable.rename never called
+
+  _ = store.finish_as(image, label)
 }
 
 pub fn receive_into_folder(
@@ -122,6 +185,10 @@ pub fn receive_into_folder(
   claim before open<FolderStore>(_, offered, saved) { was_just_loaded(offered.id, saved) }
   claim before FolderStore.save_map(_, image, _) { FolderStore.sync(image: image) returned _ }
 
+  // Only `check` reads an image back, or gives it a label's name.
+  claim FolderStore.read never called
+  claim FolderStore.finish_as never called
+
   receiver.receive(datagram, now)
 }
 
@@ -135,7 +202,8 @@ pub fn restart_in_folder(
   claim if succeeds and not FolderStore.resume returned false {
     every FolderStore.load_map(_, id) returned loaded {
       if loaded is some(bytes) and block_map.decode(bytes) returns map and map.image.id == id {
-        every block: Int { not map.records(block) or has(result, map.image, block) }
+        is_refused(map)
+          or every block: Int { not map.records(block) or has(result, map.image, block) }
       }
     }
   }
@@ -143,8 +211,19 @@ pub fn restart_in_folder(
   var receiver = Receiver.new(store, settings)
   _ = receiver.receive(datagram, now)
   prove every FolderStore.load_map(_, id) returned loaded {
+    if loaded is some(bytes)
+        and block_map.decode(bytes) returns map
+        and map.image.id == id
+        and not map.image.is_labeled() {
+      FolderStore.resume returned false
+        or (record_of(receiver, map.image) is some(record) and identical(record.loaded, map))
+    }
+  }
+
+  prove every FolderStore.load_map(_, id) returned loaded {
     if loaded is some(bytes) and block_map.decode(bytes) returns map and map.image.id == id {
       FolderStore.resume returned false
+        or is_refused(map)
         or (record_of(receiver, map.image) is some(record) and identical(record.loaded, map))
     }
   }
@@ -177,6 +256,8 @@ pub fn reply_from_folder(
   claim before open<FolderStore>(_, offered, saved) { was_just_loaded(offered.id, saved) }
   claim before FolderStore.save_map(_, image, _) { FolderStore.sync(image: image) returned _ }
   claim FolderStore.write never called
+  claim FolderStore.read never called
+  claim FolderStore.finish_as never called
 
   receiver.next_datagram(now, edit out)
 }

@@ -96,18 +96,40 @@ pub fn encode(
   }
 
   is_whole = map.is_full() and (has_matched or not image.is_labeled())
-  var out = copy magic.bytes
-  out.push(if is_whole { whole_code } else { partial_code })
-  wire.put_image(edit out, image)
-  if not is_whole { map.stored.put_bytes(edit out) }
-  if image.is_labeled() { put_history(edit out, history) }
+  var out = write_map(image, map.stored, is_whole, encode_history(image, history))
   wire.seal(edit out)
   out
 }
 
-fn put_history(edit out: List<u8>, history: History) {
-  out.push(u8(history.mismatches))
+// Whether these bytes are a saved map without its checksum. `ending` is its history's bytes.
+spec fn spells_map(bytes: [u8], image: Image, stored: Bits, is_whole: Bool, ending: [u8]) -> Bool {
+  end = bits_offset + if is_whole { 0 } else { (stored.size + 7) / 8 }
+  bytes.size >= end
+    and bytes.starts_with(magic)
+    and bytes[8] == (if is_whole { whole_code } else { partial_code })
+    and wire.starts_with_image(bytes[9..], image)
+    and (is_whole or stored.are_spelled_by(bytes[bits_offset..end]))
+    and bytes[end..] == ending
+}
+
+fn write_map(image: Image, stored: Bits, is_whole: Bool, ending: [u8]) -> List<u8> {
+  claim spells_map(result, image, stored, is_whole, ending)
+
+  var out = copy magic.bytes
+  out.push(if is_whole { whole_code } else { partial_code })
+  wire.put_image(edit out, image)
+  if not is_whole { stored.put_bytes(edit out) }
+  out.extend(ending)
+  out
+}
+
+fn encode_history(image: Image, history: History) -> List<u8> {
+  claim read_history(image, result) == if image.is_labeled() { history } else { History {} }
+
+  if not image.is_labeled() { return [] }
+  var out = [u8(history.mismatches)].list()
   if history.label is some(label) { out.extend(wire.encode_label(label)) }
+  out
 }
 
 // Returns the image if these bytes are the saved map of one that's whole.

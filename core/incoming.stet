@@ -1,4 +1,5 @@
 // One image on the receiving side: what's stored, what's saved and when it's complete.
+import sha256
 import ./bits { Bits }
 import ./block_map { BlockMap, History, SavedMap, most_mismatches }
 import ../image { Image }
@@ -34,7 +35,10 @@ pub type Incoming {
   claim if @loaded is some(map) { map.image == @image }
   claim every block: Int { not @was_loaded(block) or (@is_saved(block) and @has(block)) }
   claim @stage is :receiving(_) or not @has_unsaved
-  claim @readback.size <= @image.size
+  claim @image.is_labeled() or @refusal() is none
+
+  // A labeled image skips its check only if its saved map says that it has matched.
+  claim if @image.is_labeled() and @stage is :all_saved { @was_whole() }
 
   // Only a write adds a block, and nothing takes one away.
   claim every method { @image == old @image and identical(@loaded, old @loaded) }
@@ -42,11 +46,12 @@ pub type Incoming {
     every block in 0..@image.block_count() { @has(block) == (old self).has(block) }
   }
 
-  claim every method except [save, try_complete] { identical(@saved, old @saved) }
+  claim every method except [save, note_saved, try_complete] { identical(@saved, old @saved) }
   claim every method except [try_complete, check] { @is_complete() == (old self).is_complete() }
 
 // An image is `all_saved` once a map with every block is durable, and `complete` once the store has
-// also handed it over. A labeled one is `receiving` until it has matched its checksum.
+// also handed it over. A labeled one is `receiving` until its check has passed, unless an earlier
+// run had begun to hand it over.
 type Stage = receiving(BlockMap) | all_saved | complete
 
 type NameStatus = unknown | free | taken
@@ -79,6 +84,15 @@ pub spec fn Incoming.has_every_block(self) -> Bool {
 
 pub spec fn Incoming.is_all_saved(self) -> Bool { @stage is :all_saved }
 
+// Whether as many bytes as the image has were read back, and their SHA-256 is its label's.
+pub spec fn Incoming.has_matched(self) -> Bool {
+  @readback.bytes.size == @image.size
+    and @history.label is some(label)
+    and sha256.sha256_of(@readback.bytes) == label.checksum[..]
+}
+
+pub spec fn Incoming.was_whole(self) -> Bool { @loaded is some(map) and map.partial is none }
+
 // Picks up from the saved map if there is one, and otherwise starts from nothing. A saved map says
 // what the id stands for, so the result's image can differ from `offered`.
 pub fn open<S: Store>(edit store: S, offered: Image, take saved: SavedMap?) -> Incoming
@@ -104,7 +118,11 @@ pub fn open<S: Store>(edit store: S, offered: Image, take saved: SavedMap?) -> I
 
   loaded: ProofOnly<SavedMap?> = proof_only(saved)
   if take saved is some(found) {
-    if found.image.is_labeled() { return open_labeled(edit store, found) }
+    if found.image.is_labeled() {
+      has_place = store.resume(found.image)
+      return open_labeled(edit store, found, has_place)
+    }
+
     SavedMap { image, partial, history: _ } = take found
     map = take partial else return Incoming { image, stage: :all_saved, loaded, saved: loaded }
     if store.resume(image) {
@@ -116,12 +134,31 @@ pub fn open<S: Store>(edit store: S, offered: Image, take saved: SavedMap?) -> I
   Incoming { image: offered, stage: :receiving(empty_map(offered)) }
 }
 
-fn open_labeled<S: Store>(edit store: S, take saved: SavedMap) -> Incoming fails S.Failure {
+fn open_labeled<S: Store>(edit store: S, take saved: SavedMap, has_place: Bool) -> Incoming
+    fails S.Failure {
+  require saved.image.is_labeled()
+  spec is_kept = if has_place {
+    old saved.history.mismatches < most_mismatches
+  } else {
+    old saved.partial is none
+  }
+
+  claim if succeeds {
+    result.image == old saved.image
+      and result.history == old saved.history
+      and not result.is_complete()
+      and identical(result.saved, result.loaded)
+      and (if is_kept { identical(result.loaded, old saved) } else { result.loaded is none })
+      and every block in 0..result.image.block_count() {
+        result.has(block) == result.was_loaded(block)
+      }
+  }
+
   loaded: ProofOnly<SavedMap?> = proof_only(saved)
   SavedMap { image, partial, history } = take saved
 
   // One that matched but wasn't handed over is checked again, since it may have changed.
-  if store.resume(image) {
+  if has_place {
     map = take partial else BlockMap.of(Bits.filled(image.block_count(), true))
     if history.mismatches < most_mismatches {
       return Incoming { image, stage: :receiving(map), history, loaded, saved: loaded }
@@ -135,7 +172,12 @@ fn open_labeled<S: Store>(edit store: S, take saved: SavedMap) -> Incoming fails
   Incoming { image, stage: :receiving(empty_map(image)), history }
 }
 
-fn empty_map(image: Image) -> BlockMap { BlockMap.of(Bits.filled(image.block_count(), false)) }
+fn empty_map(image: Image) -> BlockMap {
+  claim result.stored.size == image.block_count()
+  claim every block: Int { not result.stored.has(block) }
+
+  BlockMap.of(Bits.filled(image.block_count(), false))
+}
 
 fn discard<S: Store>(edit store: S, image: Image, history: History) fails S.Failure {
   store.discard(image, block_map.encode(image, empty_map(image), history))
@@ -230,6 +272,19 @@ pub fn Incoming.save<S: Store>(edit self, edit store: S) fails S.Failure {
   store.sync(@image)
   bytes = block_map.encode(@image, map, @history)
   store.save_map(@image, bytes)
+  @note_saved(bytes)
+}
+
+// This is apart from `save`, so that a proof about the store's calls needn't look into it.
+fn Incoming.note_saved(edit self, bytes: [u8]) {
+  proved require block_map.decode(bytes) returns decoded
+    and every block: Int { decoded.records(block) == @has(block) }
+  claim not @has_unsaved and @history == old @history and @name == old @name
+  claim if old @stage is :receiving(_) {
+    @is_all_saved() == (@has_every_block() and not @image.is_labeled())
+  }
+
+  :receiving(map) = @stage else return
   @saved = proof_only(block_map.decode(bytes))
   @has_unsaved = false
   if map.is_full() and not @image.is_labeled() { @stage = :all_saved }
@@ -266,6 +321,7 @@ pub fn Incoming.try_complete<S: Store>(edit self, edit store: S) -> Bool fails S
 // name the first time, and then for as long as that's taken.
 pub fn Incoming.hear_label<S: Store>(edit self, edit store: S, label: Label) -> Bool
     fails S.Failure {
+  require @image.is_labeled()
   claim if succeeds {
     result == (@history.label == label) and @history.label == ((old @history).label else label)
   }
@@ -305,10 +361,17 @@ pub fn Incoming.needs_check(self) -> Bool {
 pub fn Incoming.check<S: Store>(edit self, edit store: S, limit: Size) -> Finding fails S.Failure {
   require @needs_check()
   claim @is_complete() == (succeeds and result == :passed)
+  claim @history == old @history
+
+  // It passes only after a match, and it finds a mismatch only if there is one.
+  claim if @is_complete() { @has_matched() or (old self).is_all_saved() }
+  claim if succeeds and result == :mismatch { @readback.size == @image.size and not @has_matched() }
+  claim if succeeds and result == :unfinished { @readback.size == old @readback.size + limit }
   claim @readback.size <= old @readback.size + limit
 
   label = @history.label else panic("a check waits for the label")
   if @stage is :receiving(map) {
+    if @readback.size > @image.size { panic("a check stops at the image's end") }
     @readback.advance(edit store, @image, limit)
     if @readback.size < @image.size { return :unfinished }
     if not @readback.matches(label) {
@@ -319,7 +382,6 @@ pub fn Incoming.check<S: Store>(edit self, edit store: S, limit: Size) -> Findin
     // A name may stay taken for days, so the map only vouches for a match that's about to be used.
     if store.is_name_taken(@image, label) { return :name_taken }
     store.save_map(@image, block_map.encode(@image, map, @history, has_matched: true))
-    @stage = :all_saved
   }
 
   match store.finish_as(@image, label) {

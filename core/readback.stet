@@ -35,6 +35,7 @@ pub fn Readback.advance<S: Store>(edit self, edit store: S, image: Image, limit:
 }
 
 fn Readback.add(edit self, piece: [u8]) {
+  require @size + piece.size <= 1 << 56
   claim @bytes == old @bytes + piece
 
   @size += piece.size

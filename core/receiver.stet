@@ -84,7 +84,7 @@ pub unique type Receiver<S: Store> {
 
   // The labeled images that are ready for their checks. The first is being checked, and the others
   // may have been closed.
-  checks: Deque<Image> = Deque(),
+  checks: List<Image> = [],
   checks_resume_at: MonotonicTime = MonotonicTime.distant_past(),
 
   // The images that `receive` or `check` has returned.
@@ -134,7 +134,9 @@ pub fn Receiver.stats(self) -> ReceiverStats {
 pub fn Receiver.receive(edit self, datagram: [u8], now: MonotonicTime) -> Image? fails S.Failure {
   // An image is complete only when its saved map records every block.
   claim if succeeds and result is some(complete) {
-    is_all_saved(self, complete) and @completed == old @completed + [complete]
+    not complete.is_labeled()
+      and is_all_saved(self, complete)
+      and @completed == old @completed + [complete]
   } else {
     @completed == old @completed
   }
@@ -144,7 +146,7 @@ pub fn Receiver.receive(edit self, datagram: [u8], now: MonotonicTime) -> Image?
       and (fails or has_dealt_with(old self, self, read.header.image))
   }
 
-  claim refuses_fairly(old self, self)
+  claim if wire.decode_request(datagram) returns read { refuses_fairly(old self, self, read.label) }
 
   // A drop is counted for a block that got here and wasn't stored, and never for a gap.
   claim if wire.decode_request(datagram) returns read and was_turned_away(self, read) {
@@ -159,6 +161,7 @@ pub fn Receiver.receive(edit self, datagram: [u8], now: MonotonicTime) -> Image?
       and result is none
       and identical(@store, old @store)
       and identical(@images, old @images)
+      and identical(@verdicts, old @verdicts)
   }
 
   request = wire.decode_request(datagram) catch _ {
@@ -178,16 +181,21 @@ inline fn Receiver.take_request(edit self, request: Request, now: MonotonicTime)
     :poll(poll) => poll.from <= request.header.image.block_count()
   }
 
+  require request.label is none or (request.body is :poll(_) and request.header.image.is_labeled())
+
   spec named = request.header.image
 
   claim if succeeds and result is some(complete) {
-    complete == named and is_all_saved(self, named) and @completed == old @completed + [named]
+    complete == named
+      and not named.is_labeled()
+      and is_all_saved(self, named)
+      and @completed == old @completed + [named]
   } else {
     @completed == old @completed
   }
 
   claim has_taken_only(old self, self, request)
-  claim refuses_fairly(old self, self)
+  claim refuses_fairly(old self, self, request.label)
   claim if succeeds { has_dealt_with(old self, self, named) }
   claim if @tally.drops() > (old @tally).drops() { was_turned_away(self, request) }
   claim if succeeds and was_turned_away(self, request) { @tally.drops() > 0 }
@@ -209,15 +217,18 @@ inline fn Receiver.take_request(edit self, request: Request, now: MonotonicTime)
   }
 
   if image.is_labeled() and @screen(at, request, now) is some(reason) {
+    // The image keeps its blocks, and a refusal lasts only as long as it has a saved map.
+    if reason == :name_taken { @save_image(at) }
     @refuse(request, reason)
     return none
   }
 
   if request.body is :block(block, bytes) { @take_block(at, image, block, bytes, now) }
   has_just_completed = @try_complete(at)
-  if image.is_labeled() { @queue_check(at, image) }
 
-  is_complete = @incoming(at, image).is_complete()
+  record = @incoming(at, image)
+  is_complete = record.is_complete()
+  if image.is_labeled() and record.needs_check() { _ = @checks.push_unique(image) }
   if has_just_completed or (is_complete and request.body is :poll(_)) {
     @verdicts.push_back(answer_to(header, :complete(image)))
   } else if request.body is :poll(poll) {
@@ -241,22 +252,23 @@ fn answer_to(header: Header, take body: ReplyBody) -> Reply {
 // Takes the label from a labeled image's request, if it has one, and says why the image is refused.
 fn Receiver.screen(edit self, at: Size, request: Request, now: MonotonicTime) -> Refusal?
     fails S.Failure {
+  require request.label is none or @images.get(at)?.incoming.image.is_labeled() == true
+  claim gains_at_most(old self, self, none)
+  claim if succeeds {
+    record = @images[at].incoming
+    match result {
+      some(reason) => gives_reason(record, request.label, reason)
+      none => record.refusal() is none
+        and (request.label is none or record.history.label == request.label)
+    }
+  }
+
   edit open = @images.get(at) else not_open()
   label = request.label else return open.incoming.refusal()
   if not open.incoming.hear_label(edit @store, label) { return :id_in_use }
   open.last_poll = request.header
   if open.incoming.has_unsaved and @save_at is none { @save_at = now + @settings.save_interval }
-
-  // A refusal keeps the blocks, and lasts only as long as the image has a saved map.
-  reason = try open.incoming.refusal()
-  @save_image(at)
-  reason
-}
-
-fn Receiver.queue_check(edit self, at: Size, image: Image) {
-  if @incoming(at, image).needs_check() and not @checks.any(other => other == image) {
-    @checks.push_back(image)
-  }
+  open.incoming.refusal()
 }
 
 // Whether a block may be left for `receive_batch`. That's so if taking it would do no more than
@@ -326,23 +338,39 @@ fn earlier(a: MonotonicTime?, b: MonotonicTime?) -> MonotonicTime? {
 // That can happen again, as with `receive`. Call this once each time that you wake, after you've
 // passed on the datagrams that were waiting. If the store fails, the check starts again later.
 pub fn Receiver.check(edit self, now: MonotonicTime) -> (Image, Label)? fails S.Failure {
+  // An image is complete only if it has matched its own label, in this run or in an earlier one.
+  claim if succeeds and result is some((complete, given)) {
+    has_passed(self, complete, given) and @completed == old @completed + [complete]
+  } else {
+    @completed == old @completed
+  }
+
   if @checks.is_empty() or now < @checks_resume_at { return none }
   image = @checks[0]
   finding = @advance_check(image, now) catch e {
-    _ = @checks.pop_front()
-    @checks.push_back(image)
+    @checks.retain(other => other != image)
+    @checks.push(image)
     @checks_resume_at = now + check_pause
     fail e
   }
 
-  if finding != :unfinished { _ = @checks.pop_front() }
+  if finding != :unfinished { @checks.retain(other => other != image) }
   if finding != :passed { return none }
-  label = @incoming(@recent, image).history.label else panic("a check waits for the label")
+  at = @positions.get(image.id) else not_open()
+  label = @incoming(at, image).history.label else panic("a check waits for the label")
   (image, label)
 }
 
 // Returns none if the image no longer needs a check.
 fn Receiver.advance_check(edit self, image: Image, now: MonotonicTime) -> Finding? fails S.Failure {
+  claim if succeeds and result == :passed {
+    record_of(self, image)?.history.label is some(label)
+      and has_passed(self, image, label)
+      and @completed == old @completed + [image]
+  } else {
+    @completed == old @completed
+  }
+
   :open(at) = @admit(image, now) else return none
   edit open = @images.get(at) else not_open()
   if not open.incoming.needs_check() { return none }
@@ -582,7 +610,7 @@ fn Receiver.save_image(edit self, at: Size) fails S.Failure {
   claim if fails {
     has_closed(old self, self, at)
   } else {
-    @images.get(at)?.incoming.has_unsaved == false
+    gains_at_most(old self, self, none) and @images.get(at)?.incoming.has_unsaved == false
   }
 
   edit open = @images.get(at) else not_open()
@@ -602,7 +630,12 @@ inline fn Receiver.try_complete(edit self, at: Size) -> Bool fails S.Failure {
 
   claim if succeeds {
     @images.get(at) is some(tried)
-      and tried.incoming.is_complete() == tried.incoming.has_every_block()
+      and tried.incoming.refusal() == (old @images)[at].incoming.refusal()
+      and if tried.incoming.image.is_labeled() {
+        not result
+      } else {
+        tried.incoming.is_complete() == tried.incoming.has_every_block()
+      }
   }
 
   claim if succeeds and result {

@@ -23,6 +23,13 @@ spec fn is_all_saved<S: Store>(receiver: Receiver<S>, image: Image) -> Bool {
     and every block in 0..image.block_count() { record.is_saved(block) }
 }
 
+spec fn has_passed<S: Store>(receiver: Receiver<S>, image: Image, label: Label) -> Bool {
+  is_all_saved(receiver, image)
+    and record_of(receiver, image) is some(record)
+    and record.history.label == label
+    and (record.has_matched() or record.was_whole())
+}
+
 // Whether each open image has the blocks that it had, or else was opened with, and at most the
 // request's own besides.
 spec fn has_taken_only<S: Store>(
@@ -48,37 +55,49 @@ spec fn has_taken_only<S: Store>(
 }
 
 // Whether an image's id is open unless it's too large or was finished, and it's complete if it has
-// every block.
+// every block and no label.
 spec fn has_dealt_with<S: Store>(earlier: Receiver<S>, later: Receiver<S>, image: Image) -> Bool {
   may_be_closed =
     image.block_count() > later.settings.max_blocks or has_let_go_of(earlier, later, image.id)
 
   (later.positions.has(image.id) or may_be_closed)
     and if record_of(later, image) is some(record) and record.has_every_block() {
-      later.completed.has(image)
+      image.is_labeled() or later.completed.has(image)
     }
 }
 
-// Whether an id was open with every block saved, and is now closed.
+// Whether an id was open, either refused or with every block saved, and is now closed.
 spec fn has_let_go_of<S: Store>(earlier: Receiver<S>, later: Receiver<S>, id: u64) -> Bool {
   earlier.positions.get(id) is some(at)
-    and earlier.images.get(at)?.incoming.is_receiving() == false
+    and earlier.images.get(at) is some(open)
+    and (not open.incoming.is_receiving() or open.incoming.refusal() is not none)
     and not later.positions.has(id)
 }
 
-// Whether each new refusal is of an image that's too large, or whose id is open as another image.
-spec fn refuses_fairly<S: Store>(earlier: Receiver<S>, later: Receiver<S>) -> Bool {
+// Whether each new refusal is of an image that's too large, or whose id is open as another image,
+// or whose own record gives the reason. `label` is the request's.
+spec fn refuses_fairly<S: Store>(earlier: Receiver<S>, later: Receiver<S>, label: Label?) -> Bool {
   every at, verdict in later.verdicts.items() {
     if at >= earlier.verdicts.size and verdict.body is :refused(image, reason) {
       is_fair(later, image, :refused(reason))
+        or (record_of(later, image) is some(record) and gives_reason(record, label, reason))
     }
   }
 }
 
-// Whether a request carries a block that its image still lacks, though that image is open.
+spec fn gives_reason(record: Incoming, label: Label?, reason: Refusal) -> Bool {
+  record.refusal() == reason
+    or (reason == :id_in_use
+      and label is some(given)
+      and record.history.label is some(known)
+      and known != given)
+}
+
+// Whether a request carries a block that its image still lacks, though it's open and isn't refused.
 spec fn was_turned_away<S: Store>(receiver: Receiver<S>, request: Request) -> Bool {
   request.body is :block(block, _)
     and record_of(receiver, request.header.image) is some(record)
+    and record.refusal() is none
     and not record.has(block)
 }
 

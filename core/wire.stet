@@ -281,7 +281,7 @@ spec fn spells_report(bytes: [u8], image: Image, pass: Int, report: Report) -> B
     and report.is_spelled_by(bytes[42..])
 }
 
-spec fn starts_with_image(bytes: [u8], image: Image) -> Bool {
+pub spec fn starts_with_image(bytes: [u8], image: Image) -> Bool {
   bytes.size >= 18
     and bytes.load_le64(0) == image.id
     and bytes.load_le64(8) == image.size + image.tag * tag_unit
@@ -389,6 +389,9 @@ fn read_status(edit input: Cursor) -> Status {
 }
 
 pub fn put_image(edit out: List<u8>, image: Image) {
+  claim out.size == old out.size + 18 and out.starts_with(old out)
+  claim starts_with_image(out[old out.size..], image)
+
   out.put_le64(image.id)
   out.put_le64(size_and_tag(image))
   out.put_le16(u16(image.block_size))
