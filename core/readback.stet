@@ -40,13 +40,11 @@ fn Readback.add(edit self, piece: [u8]) {
 
   @size += piece.size
   @hash.add(piece)
-  proof @hash.add_appends_input(old @hash, @bytes, piece)
   @bytes = proof_only(@bytes + piece)
 }
 
 pub fn Readback.matches(self, label: Label) -> Bool {
   claim result == (sha256.sha256_of(@bytes) == label.checksum[..])
 
-  proof @hash.digest_matches_spec(@bytes)
   @hash.digest() == label.checksum
 }
