@@ -6,6 +6,7 @@ A Stet package that moves very large files (*images*) across a fast, lossy link 
 - Later passes fill the holes while the next image is already on its way.
 - Loss on the line is just sent again. A slow receiving disk lowers the rate.
 - Each side keeps one bit for each block. The receiver saves its map, so a restart resumes.
+- An image with a label is read back, checked against its SHA-256, and then delivered under its name.
 
 It's meant for a link that's reserved for it and trusted: there's no congestion control, encryption or authentication.
 
@@ -14,15 +15,18 @@ The demo sends your own files across a simulated link into a folder. Stop it dea
 
     stet build demo/main.stet -o tmp/demo
     head -c 500000000 /dev/urandom > tmp/m83.fits
-    tmp/demo --to tmp/archive --crash-at 1.5s tmp/m83.fits
-    tmp/demo --to tmp/archive --disk 400 tmp/m83.fits
+    tmp/demo --label --to tmp/archive --crash-at 1.5s tmp/m83.fits
+    tmp/demo --label --to tmp/archive --disk 400 tmp/m83.fits
+
+The file arrives as tmp/archive/images/m83.fits. Without `--label` it would be `ID.image`, and wouldn't be checked.
 
 ## Use it
 Add it with `stet add DIR observatory/longhaul`. The package opens no socket and reads no clock. You give each side the time and carry its datagrams, as this program does with no network in between.
 
 ```stet
-import observatory/longhaul { Receiver, Sender, SenderSettings }
+import observatory/longhaul { Label, Receiver, Sender, SenderSettings }
 import observatory/longhaul/memory_store { MemoryStore }
+import sha256
 
 fn main() {
   picture = List.filled_by(100_000, i => u8(i % 251))
@@ -30,7 +34,7 @@ fn main() {
 
   var sender = Sender.new(SenderSettings { rate: 1_000_000_000 }, session)
   var receiver = Receiver.new(MemoryStore.new())
-  sender.add(id: 42, size: picture.size)
+  sender.add(id: 42, size: picture.size, label: Label.new("m83.fits", sha256.sha256(picture)))
 
   var datagram = List<u8>()
   while not sender.is_idle() {
@@ -38,6 +42,8 @@ fn main() {
     while sender.next_datagram(now, edit datagram, (_, at, edit into) => read(picture, at, edit into)) {
       if receiver.receive(datagram, now) is some(image) { Console.print("stored image {image.id}") }
     }
+
+    if receiver.check(now) is some((_, label)) { Console.print("stored and checked {label.name}") }
 
     while receiver.next_datagram(now, edit datagram) {
       if sender.receive(datagram, now) is some(:delivered(_)) { Console.print("the sender knows") }
@@ -56,7 +62,7 @@ On a network, each side waits for a datagram or for its `wake_at()`, whichever c
 
 | Module | What it has |
 |-|-|
-| `longhaul` | `Sender`, `Receiver`, their settings and counts, and the trait `Store` for storage of your own |
+| `longhaul` | `Sender`, `Receiver`, their settings and counts, `Label`, and the trait `Store` for storage of your own |
 | `folder_store` | `FolderStore`, which keeps images as files. It needs `may use files` below the package's entry in your package.stet |
 | `memory_store` | `MemoryStore`, for tests |
 | `simulation` | A lossy line, a slow disk, and a loop that runs both sides in simulated time |
@@ -64,6 +70,20 @@ On a network, each side waits for a datagram or for its `wake_at()`, whichever c
 The receiver learns of a slow disk in two ways. A store that queues its writes answers `:busy`. One that blocks, as `FolderStore` does, makes your socket's buffer or your own queue overflow, so pass that count to `note_overflow`. Otherwise it looks like line loss. Make that buffer large enough for all that arrives during a sync, or the rate falls until it is.
 
 core/wire.stet describes the datagrams, and core/outgoing.stet the passes.
+
+## Labels
+A label is optional, and has a name and the SHA-256 of the contents. A name is 1 to 200 ASCII letters, digits and `. _ - + :`, and doesn't begin with a dot. `Label.new` fails with any other. Only polls carry the label, so blocks are no longer, and a poll is up to 283 bytes.
+
+`receive` returns an unlabeled image when it's complete, and `check` returns a labeled one with its label. **If labeled images may arrive, call `check` each time that you wake,** or they never complete and `wake_at()` stays in the past. Each call reads back at most `check_bytes`, which is 1 MiB by default, so pass on all the datagrams that are waiting before you make the next. A simulation calls it for you, and has the event `checked`.
+
+| What the check finds | What happens |
+|-|-|
+| A match | The image gets its name, which in a `FolderStore` is `images/NAME`, and then the sender is told. You may move it away |
+| A first mismatch | Its blocks are discarded, and it's fetched again. `failed_checks` counts each mismatch |
+| A second | Its blocks are discarded, and it's refused with `:checksum_mismatch` until you remove `ID.map` |
+| Something else has the name | It's refused with `:name_taken`, and keeps its blocks. Free the name and add it again |
+
+A store of your own needs five more operations, which store.stet describes: `read`, `is_name_taken`, `finish_as`, `discard` and `recreate`. They're only called for labeled images. Its `resume` also has to return false for a labeled image that it has handed over.
 
 ## Speed
 bench/main.stet simulates 10 Gbit/s with a round trip of 200 ms and 1% loss, and sends four images of 10 GB. The last column is how fast one core ran both sides and the line, with no real disk.
@@ -88,26 +108,32 @@ In a simulation, consecutive blocks share one write if the store sets `longest_w
 
 A save writes an image's whole map, which is 15 MB for a terabyte in blocks of 8,192 bytes. For images of that size, raise `save_interval`.
 
+A check costs a second read of the image, and its SHA-256. bench/check.stet checked a file of 4 GB in a real folder in 3.5 s, which is 9 Gbit/s, or 0.9 ms for each call of `check`. That's the middle of three runs, on a core with SHA instructions and with the file still in the system's cache. A disk that has to be read adds its own time. That time is taken from the receiver's thread, so one core can't both receive and check a steady 10 Gbit/s. The sending program reads the image once more as well, to make its label.
+
 ## What's proved
 These hold for every call of the sender and the receiver, whatever bytes arrive. What they say of a store's calls is proved with a `FolderStore`, in proved.stet.
 
-- **Completion.** `Receiver.receive` returns an image only when a saved map records every block, and completes one as soon as it has them all. The receiver sends `complete` only for an image that it has returned. `Sender.receive` returns `:delivered` exactly when it gets that word, in its own session, for an image that's under way. The receiver refuses an image only if it has too many blocks, or if its id is open as another image.
+- **Completion.** `Receiver.receive` returns an image only when it's unlabeled and a saved map records every block, and completes such an image as soon as it has them all. The receiver sends `complete` only for an image that `receive` or `check` has returned. `Sender.receive` returns `:delivered` exactly when it gets that word, in its own session, for an image that's under way, unless it's labeled and the word answers a poll from before it was started. `receive` refuses an image only if it has too many blocks, if its id is open as another image or with another label, or if its record says that it has had two mismatches or that its name is taken.
+- **Checks.** `check` returns an image and its label only if it has read back as many bytes as the image has and their SHA-256 is the label's, or if the image was opened with a saved map that records a match. It asks the store to name the image, or saves such a map, only in those cases, and an ordinary save never records a match. It finds a mismatch only if there is one. `receive` and `next_datagram` never read an image back or give it a label's name, and a labeled image is never renamed to `ID.image`. That the bytes are read in order from the whole file, and that this is the file that's handed over, is only tested.
+- **Names.** Every label's name is allowed, wherever it came from. `FolderStore`'s handover renames only to one entry of `images`, durably, and with the call that can't replace anything. `MemoryStore`'s replaces nothing either. On a disk that has neither that call nor hard links, Stet looks before it renames, and could replace a file that arrives in between.
 - **Reports.** Read from its bytes, a report says that a block is stored exactly when the receiver has it, and says nothing past the point where it was cut short. The sender applies it to that image alone, and only to the blocks that it covers. That polls get answers is only tested.
-- **Restarts.** A saved map reads back from its bytes. An image is opened with the map that the store gives for it, and keeps every block that the map records, unless its file is gone or has the wrong size. No report asks for such a block. That the folder gives back the last map that was saved is only tested.
+- **Restarts.** A saved map reads back from its bytes, with its label and mismatches, which an image keeps even if its file is gone. An image is opened with the map that the store gives for it, and keeps every block that the map records, unless its file is gone or has the wrong size, or it has had two mismatches. A check discards blocks only after a mismatch, or if the file is lost. No report asks for such a block. That the folder gives back the last map that was saved is only tested.
 - **Contents.** A block's datagram carries the bytes at that block's place in its source, which is proved with a source in memory. The receiver writes just those bytes, at that offset of the file that it opened for that image. It counts a block only once it's written or if a saved map records it, and never writes over one that it counts. A datagram whose CRC-32C is wrong never reaches the store.
 - **Shared writes.** In a simulation, a write that blocks share puts each one's bytes at its own place, and counts no other block. When that write is made is only tested.
-- **The order of file operations.** An old map is removed, durably, before a new file is made. A map is saved only after its image's sync has succeeded, and the code that completes an image renames its file only when it has every block. After a failed save, the receiver forgets its record of that image. That nothing else renames a file, and that this order is enough to survive a power cut, is only tested.
+- **The order of file operations.** An old map is removed, durably, before a new image's file is made, and is replaced before a discarded one's is removed. Except in a check or a discard, a map is saved only after its image's sync has succeeded. The code that completes an unlabeled image renames its file only when it has every block. After a failed save, the receiver forgets its record of that image. That nothing else renames a file, and that this order is enough to survive a power cut, is only tested.
 - **Passes.** The sender sends a block only if it's waiting, and a pass goes past none that is. It keeps each image until its `Outcome` or a `cancel`, and chooses the oldest one that has work. Its `wake_at` is exactly when the next datagram is due, and no report leaves an image with neither a block to send nor a poll to repeat.
 - **The rate.** Between any two datagrams, the sender sends no more than the setting allows for that time, plus `burst` and one microsecond. That counts the first of the two and not the second, and goes by the times that you give it, short of `distant_future()`.
-- **Loss and the disk.** Only a status with disk drops lowers the rate. The receiver counts a drop for a block that arrived and wasn't stored, and never for a lost or damaged one. That `note_overflow` counts too, and that the rate settles at the disk's and climbs back, is only tested.
+- **Loss and the disk.** Only a status with disk drops lowers the rate. The receiver counts a drop for a block that arrived and wasn't stored, unless its image is refused, and never for a lost or damaged one. That `note_overflow` counts too, and that the rate settles at the disk's and climbs back, is only tested.
 - **Bad input.** No bytes can make the readers of datagrams and saved maps panic. The sender and receiver can only panic at a few written `panic` calls, which guard their own bookkeeping, or if a counter passes 2^56.
 
 ## What else is only tested
 - That every image arrives intact in the end, through loss, reordering, repeats, damage, outages and restarts of either side.
 - That all the receiver says is true of what a store really holds, over whole runs in which any of the store's calls may fail.
 - That an image starts again if its file is moved, removed or cut short before its rename, or if its receipt is removed afterward.
+- That a labeled image is delivered under its name through a power cut at any step, that mismatches are counted and refused as above, and that a verdict names the right poll.
+- That a call of `check` keeps to `check_bytes`, and that `wake_at` covers the checking that's left.
 - That maps are saved within `save_interval`, and before an image is closed to make room.
 - That the simulation gives the same events, at the same times, as a plain one that keeps each datagram by itself and shares no writes.
 - That a report takes the shorter form and fits its room, that the link stays busy, and that the counts in the stats are right.
 
-Each datagram and saved map has a CRC-32C, which is checked at run time, so damage that leaves it right goes unnoticed. There's no checksum of a whole image. A store of your own has to do what store.stet says, and nothing checks that.
+Each datagram and saved map has a CRC-32C, which is checked at run time, so damage that leaves it right goes unnoticed. Only a labeled image has a checksum of the whole. It's of what the store gives back, which may come from the system's cache, and it can't notice a change to bytes that it has already read. A store of your own has to do what store.stet says, and nothing checks that.
