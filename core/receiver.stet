@@ -181,7 +181,7 @@ inline fn Receiver.take_request(edit self, request: Request, now: MonotonicTime)
     :poll(poll) => poll.from <= request.header.image.block_count()
   }
 
-  require request.label is none or (request.body is :poll(_) and request.header.image.is_labeled())
+  require request.label is none or request.body is :poll(_)
 
   spec named = request.header.image
 
@@ -252,7 +252,6 @@ fn answer_to(header: Header, take body: ReplyBody) -> Reply {
 // Takes the label from a labeled image's request, if it has one, and says why the image is refused.
 fn Receiver.screen(edit self, at: Size, request: Request, now: MonotonicTime) -> Refusal?
     fails S.Failure {
-  require request.label is none or @images.get(at)?.incoming.image.is_labeled() == true
   claim gains_at_most(old self, self, none)
   claim if succeeds {
     record = @images[at].incoming
@@ -264,6 +263,7 @@ fn Receiver.screen(edit self, at: Size, request: Request, now: MonotonicTime) ->
   }
 
   edit open = @images.get(at) else not_open()
+  if not open.incoming.image.is_labeled() { not_open() }
   label = request.label else return open.incoming.refusal()
   if not open.incoming.hear_label(edit @store, label) { return :id_in_use }
   open.last_poll = request.header
