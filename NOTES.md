@@ -42,6 +42,7 @@ None.
 - The receiver looks at the name when it learns the label, whether from a poll or again after a restart or a close, and at the handover. Of two images with one name, the first to pass its check gets it.
 - An image that's refused as "name taken" keeps its blocks, and takes no more while it stays open. Each poll looks at the name again, and once it's free the image resumes, with a new check. To send it under another name, use another id or remove its map.
 - A delivered image stays delivered if it's moved away. If its receipt is removed and it's still in `images`, it's refused as "name taken".
+- If its `.part` file turns out to be gone or replaced at the handover, the image starts again, and no call fails.
 - Images are checked one at a time, in the order that they became ready. While one waits or is checked, a poll gets a report with no holes.
 - If the store fails during a check, that check starts again after the others, and all checks pause for 250 ms. No block is asked for.
 - The image that's being checked is never closed to make room, so a `max_open_images` of 1 can then act as 2.
