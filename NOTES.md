@@ -1,7 +1,9 @@
 # Notes
 
 ## Open questions
-None.
+- Can `a` and `a/a` both be delivered? They differ only in their folders, so rule 10 asks for it, but `images/a` can't be both a file and a folder, and rule 9 forbids replacing it. For now rule 9 wins, in both stores, and the later one is refused as "name taken".
+- May a dot come first after a `/`? The ticket gives only the characters. Rule 9 rules out `..`, and `.` would give one file two names. For now no folder's or file's name begins with a dot, so `a/.b` and `a/.b/c` aren't allowed either.
+- Should a link in `images` count as a folder that's there? It could lead outside, against rule 9, or give two names one place, against rule 10. For now none is followed, wherever it leads.
 
 ## Rules that must always hold
 1. An image is called complete only when every block of it is stored, and would survive a power cut.
@@ -13,6 +15,7 @@ None.
 7. Loss on the line doesn't slow the transfer down. A slow receiving disk does.
 8. A labeled image appears under its name, or is called complete or delivered, only after its stored bytes were read back and matched its checksum. It never completes as an unlabeled one.
 9. Whatever name arrives, handing an image over never replaces anything, and puts nothing outside `images`.
+10. Two images whose names differ only in their folders can both be delivered, each with its own bytes, unless one's whole name is a folder of the other's.
 
 ## Other rules
 - The link is reserved for these transfers, so loss is taken to be noise. On a shared link, this sender would crowd others out.
@@ -39,12 +42,16 @@ None.
 - Only polls carry the label. Blocks that come before it are stored, and the check waits for it.
 - A block has room for just 7 bits that stand for its label. So if an id is used again with another label and the same size, there's one chance in 127 that its blocks are stored before it's refused. If they differ, the first image then fails a check.
 - After a first mismatch, the image is fetched again. After a second, it's refused as "checksum mismatch", and has no `.part` file. Both are remembered until its map is removed, even if the `.part` file is lost.
+- A label's folders are part of its name, so the same id with other folders is refused as in use.
+- A name is taken if anything has the whole name, even an empty folder, or if a file, a link or anything else but a folder is where one of its folders should be. A `MemoryStore` has a folder for as long as it has an image in it.
+- Missing folders are made only at the handover, after a match, and survive a power cut as the image does. None is ever removed, so a handover that's interrupted may leave empty ones.
 - The receiver looks at the name when it learns the label, whether from a poll or again after a restart or a close, and at the handover. Of two images with one name, the first to pass its check gets it.
 - An image that's refused as "name taken" keeps its blocks, and takes no more while it stays open. Each poll looks at the name again, and once it's free the image resumes, with a new check. To send it under another name, use another id or remove its map.
-- A delivered image stays delivered if it's moved away. If its receipt is removed and it's still in `images`, it's refused as "name taken".
+- A delivered image stays delivered if it's moved away, alone or with its folder, and only a new image makes that folder again. If its receipt is removed and it's still in `images`, it's refused as "name taken".
 - If its `.part` file turns out to be gone or replaced at the handover, the image starts again, and no call fails.
 - Images are checked one at a time, in the order that they became ready. While one waits or is checked, a poll gets a report with no holes.
 - If the store fails during a check, that check starts again after the others, and all checks pause for 250 ms. No block is asked for.
 - The image that's being checked is never closed to make room, so a `max_open_images` of 1 can then act as 2.
 - An answer to an earlier `add` of a labeled image never ends a later one.
-- With `--label`, the demo sends files that have the same name and contents once.
+- With `--label`, the demo sends files that have the same name and contents once. Under another folder, the same file is another image.
+- The demo takes `--under`'s folder as it's written, so one that's empty or ends with `/` makes names that aren't allowed.
