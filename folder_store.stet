@@ -2,7 +2,7 @@
 //
 //   ID.part      an image that's still arriving, with each block at its final offset
 //   ID.image     the same file, renamed once it's complete. Move it or remove it when you like
-//   images/NAME  what it's renamed to instead, if it's labeled
+//   images/NAME  what it's renamed to instead, if it's labeled. NAME may have folders
 //   ID.map       the saved map. It stays as a small receipt, so that the image isn't fetched again
 //   ID.sync      an empty file that's there from the start of a sync until that sync succeeds
 //   ID.finish    the file's inode, kept from before the last map is saved until after the rename
@@ -13,7 +13,7 @@ import grants
 import io
 import ./core/block_map
 import ./image { Image }
-import ./label { Label }
+import ./label { Label, stays_inside }
 import ./store { Handover, Store, Written }
 
 pub unique type FolderStore { folder: grants.Writable, files: Map<u64, io.File> = Map() }
@@ -25,9 +25,8 @@ pub fn FolderStore.new(take folder: grants.Writable) -> FolderStore { FolderStor
 pub fn image_name(id: u64) -> Text { "{id}.image" }
 
 pub fn labeled_name(label: Label) -> Text {
-  // It's one entry of `images`, and neither that folder nor the one above.
-  claim result.bytes.starts_with("images/") and result.size > 7 and result[7] != '.'
-  claim every i in 7..result.size { result[i] != '/' }
+  // It's below `images`, and no part of it leads back up.
+  claim result.bytes.starts_with("images/") and stays_inside(result.bytes[7..])
 
   "images/{label.name}"
 }
@@ -195,6 +194,9 @@ pub FolderStore is Store {
       @folder.remove(from)
     } else if @has_file(from, image, identity) {
       @folder.make_folders("images")
+
+      // Of the folders that an interrupted run left, one call would only make the deepest durable.
+      for name in label.folders() { @folder.make_folders("images/{name}") }
       @folder.rename_new(from, to) catch io.Error { reason: :exists, .. } { return :name_taken }
     } else {
       return :lost

@@ -7,6 +7,7 @@ import ./core/block_map { BlockMap, History }
 import ./core/samples { block_datagram, label_of }
 import ./core/wire { Header }
 import ./longhaul { Receiver, ReceiverSettings, Sender, SenderSettings }
+import ./memory_store { MemoryStore }
 import ./simulation { LineSettings, Simulation, SlowDisk }
 
 with Fs, Disk, FileInfo, FileControl = FakeDisk.new()
@@ -517,10 +518,10 @@ test "a labeled image stays delivered after it's moved away, whatever takes its 
 }
 
 // The same contents in 1,000 blocks, of which one leaves every millisecond.
-fn start_thousand() -> Run {
+fn start_thousand(label: Label = m83) -> Run {
   var run = start()
   run.sender = Sender.new(SenderSettings { ..paced, rate: 576_000, block_size: 29 }, 1)
-  run.sender.add(7, size, m83)
+  run.sender.add(7, size, label)
   run
 }
 
@@ -699,4 +700,114 @@ test "a labeled image that's delivered is right, whatever befell its file and wh
   // The mishap may cost one failure.
   _ = run_until(edit run, 1s) catch _ { false }
   expect run_until(edit run, 2s) and is_named_right()
+}
+
+// ## Names with folders
+
+fn names_in(folder: Str) -> List<Text> { grants.fake_folder().readable.list_names(folder) }
+fn bytes_of(name: Str) -> List<u8> { grants.fake_folder().readable.read(name) }
+
+fn idle_on<S: Store>(take store: S) -> Simulation<S> {
+  var run = start_on(store)
+  run.sender.cancel(7)
+  run
+}
+
+fn start_idle() -> Run { idle_on(FolderStore.new(grants.fake_folder())) }
+
+// Sends one image, and says how it ended.
+fn send<S: Store>(edit run: Simulation<S>, id: u64, name: Str, bytes: [u8]) -> Text {
+  run.sender.add(id, bytes.size, label_of(name, bytes))
+  endings(edit run, bytes)
+}
+
+const biases: List<(Text, Text)> = [
+  ("2027-01-07/bias_001.fits", "abc"),
+  ("2027-01-08/bias_001.fits", "abd"),
+  ("bias_001.fits", "abe"),
+]
+
+// All three are under way at once.
+fn deliver_biases<S: Store>(edit run: Simulation<S>) {
+  for id, bias in biases { run.sender.add(u64(id), 3, label_of(bias.0, bias.1)) }
+
+  var given = List<Text>(), delivered = 0
+  while run.next_event(1s, (id, _, edit into) => {
+    into.copy_from(biases[Int(id)].1.bytes)
+    into.size
+  }) is some(event) {
+    if event is :checked(_, label) { given.push(label.name) }
+    if event is :ended(:delivered(_)) { delivered += 1 }
+  }
+
+  expect delivered == 3 and given == biases.map(bias => bias.0)
+}
+
+test "names that differ only in their folders are all delivered" {
+  var run = start_idle()
+  deliver_biases(edit run)
+  expect names_in("images") == ["2027-01-07", "2027-01-08", "bias_001.fits"]
+  for night in ["2027-01-07", "2027-01-08"] {
+    expect names_in("images/{night}") == ["bias_001.fits"]
+  }
+
+  for (name, bytes) in biases { expect bytes_of("images/{name}") == bytes.bytes }
+}
+
+test "so they are with a MemoryStore" {
+  var run = idle_on(MemoryStore.new())
+  deliver_biases(edit run)
+  images = run.receiver.store.inner.images
+  expect images.size == 3
+  for (name, bytes) in biases { expect images.get(name) == copy bytes.bytes }
+}
+
+test "a name is delivered with one folder, or with 99" {
+  name = each("a/b", "a/".repeat(99) + "bc")
+  var run = start_idle()
+  expect send(edit run, 1, name, "abc") == "delivered"
+  expect bytes_of("images/{name}") == "abc".bytes
+}
+
+test "a folder that's there is used, and a name is taken as a whole" {
+  grants.fake_folder().make_folders("images/2027-01-08")
+  grants.fake_folder().save("images/2027-01-08/notes.txt", "mine")
+
+  var run = start_idle()
+  expect send(edit run, 1, "2027-01-08/r/m83.fits", "abc") == "delivered"
+  expect send(edit run, 2, "2027-01-08/r/m83.fits", "abd") == "name_taken"
+  expect names_in("images/2027-01-08") == ["notes.txt", "r"]
+  expect bytes_of("images/2027-01-08/notes.txt") == "mine".bytes
+  expect bytes_of("images/2027-01-08/r/m83.fits") == "abc".bytes
+}
+
+test "an image that's still arriving, or has failed its check, has made no folder" {
+  label = label_of("2027-01-09/m83.fits", contents)
+  var run = start_thousand(label)
+  run_until_stored(edit run, 400)
+  run.receiver.save()
+  expect names() == ["7.map", "7.part"]
+
+  run = start_thousand(label)
+  expect endings(edit run) == "delivered" and run.receiver.stats().blocks_stored == 600
+  expect bytes_of("images/2027-01-09/m83.fits") == contents
+
+  run.sender.add(8, 3, label_of("2027-01-10/x.fits", "other contents"))
+  expect endings(edit run) == "checksum_mismatch" and names_in("images") == ["2027-01-09"]
+}
+
+test "a night that's moved away stays delivered, and only a new image makes its folder again" {
+  var run = start_idle()
+  deliver_biases(edit run)
+  grants.fake_folder().rename("images/2027-01-07", "archived")
+  if each(false, true) { restart_receiver(edit run) }
+
+  stored = run.receiver.stats().blocks_stored
+  expect send(edit run, 0, "2027-01-07/bias_001.fits", "abc") == "delivered"
+  expect send(edit run, 0, "2027-01-06/bias_001.fits", "abc") == "id_in_use"
+  expect run.receiver.stats().blocks_stored == stored
+  expect names_in("images") == ["2027-01-08", "bias_001.fits"]
+
+  expect send(edit run, 3, "2027-01-07/bias_002.fits", "abf") == "delivered"
+  expect names_in("images/2027-01-07") == ["bias_002.fits"]
 }

@@ -19,7 +19,7 @@ pub data BadName { name: Text }
 
 BadName is Shown {
   fn text(self) -> LogLine {
-    "can't use {@name} as a name: it has to be 1 to 200 ASCII letters, digits and . _ - + : with no dot first"
+    "can't use {@name} as a name: it has to be 1 to 200 ASCII letters, digits and . _ - + : /, and no part of it between slashes can be empty or have a dot first"
   }
 }
 
@@ -38,15 +38,37 @@ pub fn Label.tag(self) -> Tag {
   1 + crc.crc32c(crc.crc32c(0, @checksum), @name) % 127
 }
 
-// A name is 1 to 200 ASCII letters, digits and `. _ - + :`, and doesn't begin with a dot.
-pub fn is_name(name: [u8]) -> Bool {
-  // In a path, it can only mean one visible entry of the folder that comes before it.
-  claim if result { name.size > 0 and name[0] != '.' }
-  claim if result {
-    every byte in name { byte != '/' and byte != '\\' and ' ' < byte < 127 }
+// The folders that the name is in, outermost first. For `a/b/c`, they're `a` and `a/b`.
+pub fn Label.folders(self) -> List<Text> {
+  var folders = List<Text>()
+  for at, byte in @name.bytes {
+    if byte == '/' { folders.push(@name[..at]) }
   }
 
-  1 <= name.size <= longest_name and name[0] != '.' and name.all(byte => is_name_byte(byte))
+  folders
+}
+
+// A name is a file's, after any number of folders' that are each followed by `/`. Each of those is
+// ASCII letters, digits and `. _ - + :`, and doesn't begin with a dot. In all it has up to 200.
+pub fn is_name(name: [u8]) -> Bool {
+  claim if result { stays_inside(name) }
+  claim if result {
+    every byte in name { byte != '\\' and ' ' < byte < 127 }
+  }
+
+  name.size <= longest_name and name.split('/').all(part => is_part(part))
+}
+
+// Whether each step of a path is to a visible entry of the folder before it. So it isn't absolute,
+// and none of its parts is empty, `.` or `..`.
+pub spec fn stays_inside(path: [u8]) -> Bool {
+  every at in 0..=path.size {
+    if at == 0 or path[at - 1] == '/' { at < path.size and path[at] != '.' and path[at] != '/' }
+  }
+}
+
+fn is_part(part: [u8]) -> Bool {
+  part.size > 0 and part[0] != '.' and part.all(byte => is_name_byte(byte))
 }
 
 fn is_name_byte(byte: u8) -> Bool {

@@ -382,7 +382,7 @@ test "a poll that carries a bad name is damaged, and never reaches the store" {
   var bench = Bench.new()
   var poll = poll_datagram(bench.header(first), Poll { pass: 0, from: 0 }, m83)
   poll.truncate(79)
-  poll.extend("../x")
+  poll.extend(each("../x", "a//b", "a/../../x"))
   wire.seal(edit poll)
 
   expect bench.receiver.receive(poll, origin) is none and bench.receiver.wake_at() is none

@@ -78,7 +78,8 @@ test "a labeled image's datagrams, worked by hand" {
 }
 
 test "a poll with a bad name is refused, though its checksum is right" {
-  name = each("../x", "", "..", ".hidden", "a/b", "a b", "ñ.fits", "a".repeat(201))
+  name =
+    each("../x", "", "..", ".hidden", "a//b", "a/", "a/../../x", "a b", "ñ.fits", "a".repeat(201))
   expect decode_request(resealed(labeled_poll(), (edit out) => {
     out.truncate(79)
     out.extend(name)
