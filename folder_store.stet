@@ -176,6 +176,7 @@ pub FolderStore is Store {
 
   // A rename that's interrupted can leave the image with both of its names.
   fn is_name_taken(edit self, image: Image, label: Label) -> Bool fails io.Error uses files.read {
+    if @has_obstacle(label) { return true }
     named = @folder.readable.stat(labeled_name(label)) else return false
     @folder.readable.stat(part_name(image.id))?.is_same_file(named) != true
   }
@@ -188,11 +189,13 @@ pub FolderStore is Store {
       return if @folder.readable.exists(from) { :lost } else { :handed_over }
     }
 
-    if @has_file(to, image, identity) {
+    is_blocked = @has_obstacle(label)
+    if not is_blocked and @has_file(to, image, identity) {
       // An earlier run renamed it, but may have been killed before that was durable.
       @folder.sync_parent(to)
       @folder.remove(from)
     } else if @has_file(from, image, identity) {
+      if is_blocked { return :name_taken }
       @folder.make_folders("images")
 
       // Of the folders that an interrupted run left, one call would only make the deepest durable.
@@ -245,6 +248,18 @@ fn FolderStore.was_lost_before_rename(self, image: Image) -> Bool {
 
   found = part else @folder.readable.stat(image_name(image.id)) else return true
   found.size != image.size or identity != identity_of(found)
+}
+
+// Whether something else is where one of a label's folders should be. That includes a link to a
+// folder, which could lead out of `images`.
+fn FolderStore.has_obstacle(self, label: Label) -> Bool {
+  for name in label.folders() {
+    if @folder.readable.stat("images/{name}") is some(found) and found.kind != :folder {
+      return true
+    }
+  }
+
+  false
 }
 
 // Whether a name leads to the file that an image's marker describes.

@@ -362,20 +362,23 @@ test "an image that's delivered is right, whatever befell its file and whenever"
 // ## Labeled images
 
 const m83 = label_of("m83.fits", contents)
-const labeled = Image { id: 7, size, block_size: 3000, tag: m83.tag() }
+const labeled = image_of(m83)
+
+fn image_of(label: Label) -> Image { Image { id: 7, size, block_size: 3000, tag: label.tag() } }
 
 fn is_named_right() -> Bool {
   grants.fake_folder().readable.read("images/m83.fits") == contents
 }
 
 // A store that has all of the image, and is about to hand it over.
-fn ready_store() -> FolderStore {
+fn ready_store(label: Label = m83) -> FolderStore {
   var store = FolderStore.new(grants.fake_folder())
-  store.create(labeled)
-  expect store.write(labeled, 0, contents) == :stored
-  store.sync(labeled)
+  image = image_of(label)
+  store.create(image)
+  expect store.write(image, 0, contents) == :stored
+  store.sync(image)
   full = BlockMap.of(Bits.filled(10, true))
-  store.save_map(labeled, block_map.encode(labeled, full, History { label: m83 }, true))
+  store.save_map(image, block_map.encode(image, full, History { label }, true))
   store
 }
 
@@ -810,4 +813,102 @@ test "a night that's moved away stays delivered, and only a new image makes its 
 
   expect send(edit run, 3, "2027-01-07/bias_002.fits", "abf") == "delivered"
   expect names_in("images/2027-01-07") == ["bias_002.fits"]
+}
+
+test "a name can't be both a file and a folder, in either store" {
+  (first, second) = each(("a", "a/a"), ("a/a", "a"), ("n/a", "n/a/b/c"), ("n/a/b/c", "n/a"))
+  var run = start_idle(), in_memory = idle_on(MemoryStore.new())
+  expect send(edit run, 1, first, "abc") == "delivered"
+  expect send(edit run, 2, second, "abd") == "name_taken"
+  expect bytes_of("images/{first}") == "abc".bytes
+
+  expect send(edit in_memory, 1, first, "abc") == "delivered"
+  expect send(edit in_memory, 2, second, "abd") == "name_taken"
+}
+
+// Few enough parts that names often meet. One of them begins with another.
+type Part = a | ab | b
+data ShortName { outer: Part?, inner: Part?, file: Part }
+
+test "both stores take the same names, and keep each image's own bytes" (sent: List<ShortName>) {
+  var run = start_idle(), in_memory = idle_on(MemoryStore.new())
+  for id, short in sent.first_items(8) {
+    name = [short.outer, short.inner, short.file].filter_map(part => part?.name).join("/")
+    expect send(edit run, u64(id), name, "{id}") == send(edit in_memory, u64(id), name, "{id}")
+  }
+
+  for name, bytes in in_memory.receiver.store.inner.images {
+    expect bytes_of("images/{name}") == bytes
+  }
+}
+
+const nested = label_of("night/r/m83.fits", contents)
+
+// What may be where a folder should. The links lead to `elsewhere`, `images/other`, /tmp or
+// nowhere.
+type Obstacle = file | link_out_of_images | link_in_images | link_out_of_store | dangling_link
+
+// Returns where it is, which is at either of `nested`'s folders.
+fn Obstacle.put(self) -> Path {
+  folder = grants.fake_folder()
+  is_deep = each(false, true)
+  for name in ["elsewhere", "images/other", if is_deep { "images/night" } else { "images" }] {
+    folder.make_folders(name)
+  }
+
+  at: Path = if is_deep { "images/night/r" } else { "images/night" }
+  match self {
+    :file => io.save(at, "mine")
+    :link_out_of_images =>
+      file_details.make_symlink(if is_deep { "../../elsewhere" } else { "../elsewhere" }, at)
+    :link_in_images => file_details.make_symlink(if is_deep { "../other" } else { "other" }, at)
+    :link_out_of_store => file_details.make_symlink("/tmp", at)
+    :dangling_link => file_details.make_symlink("nowhere", at)
+  }
+
+  io.sync_parent(at)
+  at
+}
+
+fn every_entry() -> List<Text> {
+  grants.fake_folder().readable.walk(_ => true).map(entry => entry.name)
+}
+
+test "a handover neither replaces nor follows what's in a folder's place" {
+  var store = ready_store(nested)
+  image = image_of(nested)
+  at = each(Obstacle.all).put()
+  earlier = every_entry()
+  expect store.is_name_taken(image, nested) and store.finish_as(image, nested) == :name_taken
+  expect every_entry() == earlier
+
+  io.remove(at)
+  expect not store.is_name_taken(image, nested) and store.finish_as(image, nested) == :handed_over
+  expect bytes_of("images/night/r/m83.fits") == contents
+}
+
+test "an image is refused while a folder's place is taken, and freeing it costs no block" {
+  var run = start_labeled(nested)
+  run_until(edit run, 50ms)
+  at = each(Obstacle.all).put()
+  expect endings(edit run) == "name_taken"
+
+  if each(false, true) { restart_receiver(edit run) }
+  stored = run.receiver.stats().blocks_stored
+  run.sender.add(7, size, nested)
+  expect endings(edit run) == "name_taken"
+
+  io.remove(at)
+  run.sender.add(7, size, nested)
+  expect endings(edit run) == "delivered" and run.receiver.stats().blocks_stored == stored
+  expect bytes_of("images/night/r/m83.fits") == contents
+}
+
+test "a file that's only reached through a link isn't taken for one that was handed over" {
+  var store = ready_store(nested)
+  folder = grants.fake_folder()
+  for name in ["elsewhere/r", "images"] { folder.make_folders(name) }
+  folder.rename("7.part", "elsewhere/r/m83.fits")
+  file_details.make_symlink("../elsewhere", "images/night")
+  expect store.finish_as(image_of(nested), nested) == :lost
 }

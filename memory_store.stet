@@ -10,7 +10,7 @@ pub type MemoryStore {
   // The unlabeled images that were handed over, by id.
   pub readonly finished: Map<u64, List<u8>> = Map(),
 
-  // The labeled ones, by name. Change this as you would a FolderStore's `images`.
+  // The labeled ones, by whole name. Change this as you would a FolderStore's `images`.
   pub images: Map<Text, List<u8>> = Map(),
   pub readonly maps: Map<u64, List<u8>> = Map(),
   parts: Map<u64, Part> = Map(),
@@ -83,13 +83,19 @@ pub MemoryStore is Store {
     into.copy_from(@open_part(image).written[offset..offset + into.size])
   }
 
-  fn is_name_taken(edit self, _image: Image, label: Label) -> Bool { @images.has(label.name) }
+  fn is_name_taken(edit self, _image: Image, label: Label) -> Bool {
+    // As on a disk, a name can't be both a file's and a folder's.
+    as_folder = "{label.name}/"
+    @images.has(label.name)
+      or label.folders().any(folder => @images.has(folder))
+      or @images.any((name, _) => name.starts_with(as_folder))
+  }
 
   fn finish_as(edit self, image: Image, label: Label) -> Handover {
     // It never replaces anything.
     claim every name, contents in old @images { @images.get(name) == contents }
 
-    if @parts.has(image.id) and @images.has(label.name) { return :name_taken }
+    if @parts.has(image.id) and @is_name_taken(image, label) { return :name_taken }
     if @parts.swap_remove(image.id) is some(part) { @images[label.name] = part.synced }
     :handed_over
   }

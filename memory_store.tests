@@ -55,3 +55,15 @@ test "an image that's discarded keeps only its new map" {
   store.recreate(sample)
   expect store.load_map(7) == [9] and store.open_count() == 1
 }
+
+test "a name is taken by a file in its folder's place, or by a folder in its own" {
+  var store = MemoryStore.new()
+  store.create(sample)
+  store.images["n/a/b"] = [9]
+
+  taken = label_of(each("n", "n/a", "n/a/b", "n/a/b/c", "n/a/b/c/d"), "")
+  expect store.is_name_taken(sample, taken) and store.finish_as(sample, taken) == :name_taken
+
+  free = label_of(each("b", "n/b", "n/ab", "n/a/bc", "n/a/bc/d", "m/a/b"), "")
+  expect not store.is_name_taken(sample, free) and store.finish_as(sample, free) == :handed_over
+}

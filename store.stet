@@ -55,11 +55,13 @@ pub trait Store: Owned {
   read(edit self, image: Image, offset: Size, edit into: [u8]) fails Self.Failure
     require offset + into.size <= image.size
 
-  // Whether anything but this image has the label's name.
+  // Whether anything but this image has the label's whole name, or is in the place of one of its
+  // folders and isn't a folder.
   is_name_taken(edit self, image: Image, label: Label) -> Bool fails Self.Failure
 
-  // Like `finish`, but gives the image the label's name, durably. If something else has that name,
-  // it changes nothing. An image that was handed over before still is, wherever it has gone since.
+  // Like `finish`, but gives the image the label's name, durably, and makes any of its folders that
+  // are missing. If the name is taken, it changes nothing. An image that was handed over before
+  // still is, wherever it has gone since, and gets no folder.
   finish_as(edit self, image: Image, label: Label) -> Handover fails Self.Failure
 
   // Replaces an image's saved map as `save_map` does, and only then closes and removes its place,

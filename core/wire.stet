@@ -78,7 +78,7 @@ pub type ReplyBody =
 // - `too_many_blocks`: it has more blocks than the receiver's `max_blocks`.
 // - `id_in_use`: the receiver knows its id, but with another size, block size or label.
 // - `checksum_mismatch`: it was fetched twice, and didn't match its label either time.
-// - `name_taken`: something else has its label's name.
+// - `name_taken`: something else has its label's name, or is where one of its folders should be.
 pub type Refusal = too_many_blocks | id_in_use | checksum_mismatch | name_taken
 
 // What became of the blocks that reached the receiver, from `first_sequence` on. The dropped ones
