@@ -884,7 +884,7 @@ test "a handover neither replaces nor follows what's in a folder's place" {
 
   io.remove(at)
   expect not store.is_name_taken(image, nested) and store.finish_as(image, nested) == :handed_over
-  expect bytes_of("images/night/r/m83.fits") == contents
+  expect is_nested_right()
 }
 
 test "an image is refused while a folder's place is taken, and freeing it costs no block" {
@@ -901,7 +901,7 @@ test "an image is refused while a folder's place is taken, and freeing it costs 
   io.remove(at)
   run.sender.add(7, size, nested)
   expect endings(edit run) == "delivered" and run.receiver.stats().blocks_stored == stored
-  expect bytes_of("images/night/r/m83.fits") == contents
+  expect is_nested_right()
 }
 
 test "a file that's only reached through a link isn't taken for one that was handed over" {
@@ -911,4 +911,51 @@ test "a file that's only reached through a link isn't taken for one that was han
   folder.rename("7.part", "elsewhere/r/m83.fits")
   file_details.make_symlink("../elsewhere", "images/night")
   expect store.finish_as(image_of(nested), nested) == :lost
+}
+
+fn is_nested_right() -> Bool { bytes_of("images/night/r/m83.fits") == contents }
+
+test "wherever the power fails, an image with folders is delivered without its saved blocks" {
+  Disk.supports_new_renames = each(true, false)
+  Disk.power_loss_after = each(0..90)
+  var run = start_labeled(nested)
+  was_delivered = run_until(edit run, 1s) catch _ { false }
+  expect Disk.changes_tried < 90
+  Disk.restart(each(0..9))
+  has_arrived = grants.fake_folder().readable.exists("images/night/r/m83.fits")
+  expect if has_arrived { is_nested_right() } else { not was_delivered }
+
+  saved = saved_block_count()
+  run = start_labeled(nested)
+  expect endings(edit run) == "delivered" and run.receiver.stats().blocks_stored == 10 - saved
+  Disk.restart(0)
+  expect is_nested_right() and not names().has("7.part")
+}
+
+test "folders that someone made and never synced don't lose an image in a power cut" {
+  var store = ready_store(nested)
+  grants.fake_folder().make_folders("images")
+  grants.fake_folder().make_folders(each("images/night", "images/night/r"), durable: false)
+  expect store.finish_as(image_of(nested), nested) == :handed_over
+  Disk.restart(each(0..9))
+  expect is_nested_right()
+}
+
+test "whatever the disk does, a handover into new folders survives a power cut" {
+  _ = ready_store(nested)
+  was_handed_over = simulate(() => sim.with_crashes(() => hand_over_nested() catch _ { false }))
+  if not was_handed_over {
+    if Sim.below(2) == 0 { Disk.restart(Sim.below(9)) }
+    expect hand_over_nested()
+  }
+
+  Disk.restart(Sim.below(9))
+  expect is_nested_right()
+}
+
+fn hand_over_nested() -> Bool {
+  var store = FolderStore.new(grants.fake_folder())
+  handover = store.finish_as(image_of(nested), nested)
+  expect handover == :handed_over
+  true
 }

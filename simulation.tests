@@ -20,10 +20,20 @@ fn read_image(id: u64, offset: Size, edit into: [u8]) -> Int {
 
 fn contents_of(id: u64, size: Size) -> List<u8> { List.filled_by(size, i => byte_at(id, i)) }
 
+// Some have no folder, and the others share one and differ only in the next.
+fn name_of(id: u64) -> Text {
+  if id % 3 == 0 { "{id}.fits" } else { "night/{id}/bias.fits" }
+}
+
 // Bit i of `labeled` says whether image i has a label.
 fn add_image(edit sender: Sender, id: Size, size: Size, labeled: u8) {
   is_labeled = id < 8 and (labeled >> id) & 1 == 1
-  label: Label? = if is_labeled { label_of("{id}.fits", contents_of(u64(id), size)) } else { none }
+  label: Label? = if is_labeled {
+    label_of(name_of(u64(id)), contents_of(u64(id), size))
+  } else {
+    none
+  }
+
   sender.add(u64(id), size, label)
 }
 
@@ -56,7 +66,7 @@ fn run_until(edit run: Run, until: Duration) -> ignorable List<u64> {
     }
 
     memory = run.receiver.store.inner
-    (by_name, by_id) = (memory.images.get("{image.id}.fits"), memory.finished.get(image.id))
+    (by_name, by_id) = (memory.images.get(name_of(image.id)), memory.finished.get(image.id))
     expect (if image.is_labeled() { by_name } else { by_id }) == contents_of(image.id, image.size)
     expect by_name is none or by_id is none
     if event is :ended(_) { delivered.push(image.id) }
@@ -503,7 +513,7 @@ test "a refused image's blocks don't join a write" {
   var store = Batching {}
 
   // An unlabeled image goes first, so that the receiver's timers are running.
-  store.inner.images["1.fits"] = []
+  store.inner.images[name_of(1)] = []
   var run = Night { ..calm_night, sizes: [8, 400], overlap: 2, open: 2, labeled: 0b10 }.start(store)
   while run.next_event(1m, read_image) is not none {}
   expect run.sender.is_idle() and run.receiver.stats().blocks_stored == 2
