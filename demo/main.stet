@@ -14,13 +14,16 @@ data Options {
   files: List<cli.File>,
   to: cli.File,             // the folder that receives them
   label: Bool = false,      // deliver each file under its name, checked against its SHA-256
+  under: Text?,             // with --label, put this folder in front of each name
   rate: Megabits = 1000,    // the link's speed, in Mbit/s
   disk: Megabits = 10_000,  // the receiving disk's speed, in Mbit/s
   loss: Percent = 1.0,      // the percentage of datagrams that the line loses
   crash_at: Duration?,      // stop dead at this time. The next run resumes
 }
 
-Options is cli.Cli { files as "FILE", to as "--to FOLDER" }
+Options is cli.Cli {
+  files as "FILE", to as "--to FOLDER", under as "--under FOLDER"
+}
 
 type Megabits = Int where 1 <= it <= 1_000_000
 type Percent = F64 where 0.0 <= it < 100.0
@@ -31,8 +34,14 @@ type Run = Simulation<FolderStore>
 fn main() -> u8 {
   options = cli.read<Options>("demo") catch e { return cli.report(e) }
 
+  if options.under is not none and not options.label {
+    Log.line("--under needs --label, since only a labeled image has a name")
+    return 1
+  }
+
   if options.label {
-    bad_names = options.files.map(name => last_part(name)).filter(name => not is_name(name.bytes))
+    bad_names =
+      options.files.map(name => options.name_for(name)).filter(name => not is_name(name.bytes))
     for name in bad_names { Log.line("{BadName { name }}") }
     if not bad_names.is_empty() { return 1 }
   }
@@ -44,7 +53,12 @@ fn main() -> u8 {
   var sources = Map<u64, Source>()
   for name in options.files {
     file = io.open(name.path())
-    label: Label? = if options.label { Label.new(last_part(name), checksum_of(file)) } else { none }
+    label: Label? = if options.label {
+      Label.new(options.name_for(name), checksum_of(file))
+    } else {
+      none
+    }
+
     id = if label is some(known) { id_of_label(known) } else { id_of(file) }
     if options.label and sources.has(id) { continue }
     sender.add(id, file.size(), label)
@@ -91,6 +105,10 @@ fn id_of(file: io.File) -> u64 {
 // The same file resumes from wherever it has been copied to.
 fn id_of_label(label: Label) -> u64 {
   sha256.sha256(concat([label.checksum, label.name])).load_le64(0)
+}
+
+fn Options.name_for(self, file: cli.File) -> Text {
+  if @under is some(folder) { "{folder}/{last_part(file)}" } else { last_part(file) }
 }
 
 fn last_part(name: cli.File) -> Text {

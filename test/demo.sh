@@ -78,3 +78,49 @@ status=0
 test "$status" = 1
 grep -q '"a b"' log
 test ! -e untouched
+
+# Under another folder, the same file is another image.
+rm -r archive
+mkdir night
+cp b.fits night/m83.fits
+for under in 2027-01-08/r 2027-01-09; do
+  ./demo --label --under "$under" --to archive night/m83.fits > log
+  grep -q " night/m83.fits arrived as images/$under/m83.fits$" log
+  cmp night/m83.fits "archive/images/$under/m83.fits"
+done
+./demo --label --under 2027-01-09 --to archive night/m83.fits > log
+test "$(stored done)" = 0
+
+# The longest name, with as many folders as it can have.
+cp b.fits bc
+deepest=$(printf 'a/%.0s' $(seq 98))a
+./demo --label --under "$deepest" --to archive bc > log
+cmp bc "archive/images/$deepest/bc"
+
+# A file in a folder's place takes the name, and so does a link, even to the archive's own top.
+ln -s .. archive/images/up
+for under in up 2027-01-09/m83.fits; do
+  status=0
+  ./demo --label --under "$under" --to archive night/m83.fits > log || status=$?
+  test "$status" = 1
+  grep -q 'night/m83.fits was refused: name taken' log
+done
+test ! -e archive/m83.fits
+
+# Takes what the demo should say, and then its options.
+sends_nothing() {
+  words=$1
+  shift
+  status=0
+  ./demo --to untouched "$@" bc night/m83.fits 2> log || status=$?
+  test "$status" = 1
+  grep -qF -e "$words" log
+  test ! -e untouched
+}
+for under in 'a b' "$deepest"; do
+  sends_nothing "use \"$under/m83.fits\" as a name" --label --under "$under"
+done
+for under in '' night/ a/../..; do
+  sends_nothing "use $under/m83.fits as a name" --label --under "$under"
+done
+sends_nothing '--under needs --label' --under 2027-01-08
