@@ -25,10 +25,16 @@ pub fn FolderStore.new(take folder: grants.Writable) -> FolderStore { FolderStor
 pub fn image_name(id: u64) -> Text { "{id}.image" }
 
 pub fn labeled_name(label: Label) -> Text {
-  // It's below `images`, and no part of it leads back up.
-  claim result.bytes.starts_with("images/") and stays_inside(result.bytes[7..])
+  // It's the whole name below `images`, and no part of it leads back up.
+  claim result.bytes == "images/".bytes + label.name.bytes and stays_inside(label.name.bytes)
 
   "images/{label.name}"
+}
+
+internal fn folder_name(folder: Str) -> Text {
+  claim result.bytes == "images/".bytes + folder.bytes
+
+  "images/{folder}"
 }
 
 internal fn part_name(id: u64) -> Text { "{id}.part" }
@@ -199,7 +205,7 @@ pub FolderStore is Store {
       @folder.make_folders("images")
 
       // Of the folders that an interrupted run left, one call would only make the deepest durable.
-      for name in label.folders() { @folder.make_folders("images/{name}") }
+      for name in label.folders() { @folder.make_folders(folder_name(name)) }
       @folder.rename_new(from, to) catch io.Error { reason: :exists, .. } { return :name_taken }
     } else {
       return :lost
@@ -254,7 +260,7 @@ fn FolderStore.was_lost_before_rename(self, image: Image) -> Bool {
 // folder, which could lead out of `images`.
 fn FolderStore.has_obstacle(self, label: Label) -> Bool {
   for name in label.folders() {
-    if @folder.readable.stat("images/{name}") is some(found) and found.kind != :folder {
+    if @folder.readable.stat(folder_name(name)) is some(found) and found.kind != :folder {
       return true
     }
   }

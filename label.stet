@@ -40,6 +40,10 @@ pub fn Label.tag(self) -> Tag {
 
 // The folders that the name is in, outermost first. For `a/b/c`, they're `a` and `a/b`.
 pub fn Label.folders(self) -> List<Text> {
+  claim every at, byte in @name.bytes {
+    if byte == '/' { result.has(@name[..at]) }
+  }
+
   var folders = List<Text>()
   for at, byte in @name.bytes {
     if byte == '/' { folders.push(@name[..at]) }
@@ -56,7 +60,14 @@ pub fn is_name(name: [u8]) -> Bool {
     every byte in name { byte != '\\' and ' ' < byte < 127 }
   }
 
-  name.size <= longest_name and name.split('/').all(part => is_part(part))
+  if not (1 <= name.size <= longest_name) or name.last() == '/' { return false }
+  for at, byte in name {
+    starts_part = at == 0 or name[at - 1] == '/'
+    if starts_part and byte is '.' | '/' { return false }
+    if byte != '/' and not is_name_byte(byte) { return false }
+  }
+
+  true
 }
 
 // Whether each step of a path is to a visible entry of the folder before it. So it isn't absolute,
@@ -65,10 +76,6 @@ pub spec fn stays_inside(path: [u8]) -> Bool {
   every at in 0..=path.size {
     if at == 0 or path[at - 1] == '/' { at < path.size and path[at] != '.' and path[at] != '/' }
   }
-}
-
-fn is_part(part: [u8]) -> Bool {
-  part.size > 0 and part[0] != '.' and part.all(byte => is_name_byte(byte))
 }
 
 fn is_name_byte(byte: u8) -> Bool {

@@ -36,3 +36,8 @@ test "just these bytes may be in a name" {
     List.filled_by(256, i => u8(i)).filter(byte => is_name(concat([before, ['a', byte], after])))
   expect allowed == "+-.0123456789:ABCDEFGHIJKLMNOPQRSTUVWXYZ_abcdefghijklmnopqrstuvwxyz".bytes
 }
+
+test "a short name is allowed just if each part between its slashes is" {
+  name = List.filled_by(each(0..=6), _ => each(u8('a'), '.', '/'))
+  expect is_name(name) == name.split('/').all(part => part.first() == 'a')
+}

@@ -12,7 +12,7 @@ import ./core/readback { Readback }
 import ./core/receiver { Receiver, ReceiverSettings, has, receive_batch, record_of }
 import ./core/sender { Sender }
 import ./core/wire
-import ./folder_store { FolderStore, image_name, labeled_name, map_name, part_name }
+import ./folder_store { FolderStore, folder_name, image_name, labeled_name, map_name, part_name }
 import ./image { Image }
 import ./label { Label }
 
@@ -156,14 +156,34 @@ pub fn check_in_folder(edit incoming: Incoming, edit store: FolderStore, limit: 
 }
 
 pub fn hand_over_in_folder(edit store: FolderStore, image: Image, label: Label) {
-  // The only rename is a durable one that can't replace anything, to one name inside `images`.
+  // The only rename is a durable one that can't replace anything, to its name inside `images`.
   claim before grants.Writable.rename_new(_, from, to, durable) {
     from == part_name(image.id) and to == labeled_name(label) and durable
   }
 
   claim grants.Writable.rename never called
 
+  // Nothing is made, and the file isn't moved, through anything but real folders.
+  claim before grants.Writable.make_folders(_, _, _) { found_no_obstacle(label) }
+  claim before grants.Writable.rename_new(_, _, _, _) { found_no_obstacle(label) }
+
+  // Each of its folders is durable before the file moves in.
+  claim before grants.Writable.rename_new(_, _, _, _) {
+    every name in label.folders() {
+      grants.Writable.make_folders(name: folder_name(name), durable: true) returned _
+    }
+  }
+
   _ = store.finish_as(image, label)
+}
+
+// Whether each of a label's folders was looked at, and was either missing or a folder.
+spec fn found_no_obstacle(label: Label) -> Bool {
+  every name in label.folders() {
+    any grants.Readable.stat(name: asked) returned found {
+      asked == folder_name(name) and (found is none or found?.kind == :folder)
+    }
+  }
 }
 
 pub fn receive_into_folder(
