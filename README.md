@@ -20,6 +20,10 @@ The demo sends your own files across a simulated link into a folder. Stop it dea
 
 The file arrives as tmp/archive/images/m83.fits. Without `--label` it would be `ID.image`, and wouldn't be checked.
 
+`--under FOLDER` puts a folder in front of each name, so that each night can have an m83.fits of its own. It needs `--label`. This one arrives as tmp/archive/images/2027-01-08/m83.fits:
+
+    tmp/demo --label --under 2027-01-08 --to tmp/archive tmp/m83.fits
+
 ## Use it
 Add it with `stet add DIR observatory/longhaul`. The package opens no socket and reads no clock. You give each side the time and carry its datagrams, as this program does with no network in between.
 
@@ -72,18 +76,20 @@ The receiver learns of a slow disk in two ways. A store that queues its writes a
 core/wire.stet describes the datagrams, and core/outgoing.stet the passes.
 
 ## Labels
-A label is optional, and has a name and the SHA-256 of the contents. A name is 1 to 200 ASCII letters, digits and `. _ - + :`, and doesn't begin with a dot. `Label.new` fails with any other. Only polls carry the label, so blocks are no longer, and a poll is up to 283 bytes.
+A label is optional, and has a name and the SHA-256 of the contents. Only polls carry the label, so blocks are no longer, and a poll is up to 283 bytes.
+
+A name is a file's name, with any number of folders in front that are each followed by `/`, as in `2027-01-08/r/m83.fits`. A file's or a folder's name is one or more ASCII letters, digits and `. _ - + :`, and doesn't begin with a dot. The whole name has at most 200 characters, counting each `/`. So it can't begin or end with `/`, have two together, or have `..` as a folder. `Label.new` fails with any other name. A receiver from before folders counts a poll that has one as damaged, so update the receiver first.
 
 `receive` returns an unlabeled image when it's complete, and `check` returns a labeled one with its label. **If labeled images may arrive, call `check` each time that you wake,** or they never complete and `wake_at()` stays in the past. Each call reads back at most `check_bytes`, which is 1 MiB by default, so pass on all the datagrams that are waiting before you make the next. A simulation calls it for you, and has the event `checked`.
 
 | What the check finds | What happens |
 |-|-|
-| A match | The image gets its name, which in a `FolderStore` is `images/NAME`, and then the sender is told. You may move it away |
+| A match | The image gets its name, which in a `FolderStore` is `images/NAME`, and then the sender is told. Missing folders are made now. You may move it away, or its whole folder |
 | A first mismatch | Its blocks are discarded, and it's fetched again. `failed_checks` counts each mismatch |
 | A second | Its blocks are discarded, and it's refused with `:checksum_mismatch` until you remove `ID.map` |
-| Something else has the name | It's refused with `:name_taken`, and keeps its blocks. Free the name and add it again |
+| Something else has the whole name, or a file or a link is in the place of one of its folders | It's refused with `:name_taken`, and keeps its blocks. Free the name and add it again |
 
-A store of your own needs five more operations, which store.stet describes: `read`, `is_name_taken`, `finish_as`, `discard` and `recreate`. They're only called for labeled images. Its `resume` also has to return false for a labeled image that it has handed over.
+A store of your own needs five more operations, which store.stet describes: `read`, `is_name_taken`, `finish_as`, `discard` and `recreate`. They're only called for labeled images, whose names may have folders, which `Label.folders` lists. Its `resume` also has to return false for a labeled image that it has handed over.
 
 ## Speed
 bench/main.stet simulates 10 Gbit/s with a round trip of 200 ms and 1% loss, and sends four images of 10 GB. The last column is how fast one core ran both sides and the line, with no real disk.
@@ -115,7 +121,8 @@ These hold for every call of the sender and the receiver, whatever bytes arrive.
 
 - **Completion.** `Receiver.receive` returns an image only when it's unlabeled and a saved map records every block, and completes such an image as soon as it has them all. The receiver sends `complete` only for an image that `receive` or `check` has returned. `Sender.receive` returns `:delivered` exactly when it gets that word, in its own session, for an image that's under way, unless it's labeled and the word answers a poll from before it was started. `receive` refuses an image only if it has too many blocks, if its id is open as another image or with another label, or if its record says that it has had two mismatches or that its name is taken.
 - **Checks.** `check` returns an image and its label only if it has read back as many bytes as the image has and their SHA-256 is the label's, or if the image was opened with a saved map that records a match. It asks the store to name the image, or saves such a map, only in those cases, and an ordinary save never records a match. It finds a mismatch only if there is one. `receive` and `next_datagram` never read an image back or give it a label's name, and a labeled image is never renamed to `ID.image`. That the bytes are read in order from the whole file, and that this is the file that's handed over, is only tested.
-- **Names.** Every label's name is allowed, wherever it came from. `FolderStore`'s handover renames only to one entry of `images`, durably, and with the call that can't replace anything. `MemoryStore`'s replaces nothing either. On a disk that has neither that call nor hard links, Stet looks before it renames, and could replace a file that arrives in between.
+- **Names.** Every label's name is allowed, wherever it came from, and no part of it is empty or begins with a dot. `FolderStore`'s handover renames only to `images/` and the whole name, durably, and with the call that can't replace anything. `MemoryStore`'s replaces nothing either. On a disk that has neither that call nor hard links, Stet looks before it renames, and could replace a file that arrives in between.
+- **Folders.** `FolderStore`'s handover makes a folder or renames only after it has seen that each of the name's folders is missing or is a real folder, and not a link. It makes each of them durable before it renames. A link that another program swaps in during the handover could still be followed, though never out of the store's own folder. That good names are accepted, and that no folder is made before the handover, is only tested.
 - **Reports.** Read from its bytes, a report says that a block is stored exactly when the receiver has it, and says nothing past the point where it was cut short. The sender applies it to that image alone, and only to the blocks that it covers. That polls get answers is only tested.
 - **Restarts.** A saved map reads back from its bytes, with its label and mismatches, which an image keeps even if its file is gone. An image is opened with the map that the store gives for it, and keeps every block that the map records, unless its file is gone or has the wrong size, or it has had two mismatches. A check discards blocks only after a mismatch, or if the file is lost. No report asks for such a block. That the folder gives back the last map that was saved is only tested.
 - **Contents.** A block's datagram carries the bytes at that block's place in its source, which is proved with a source in memory. The receiver writes just those bytes, at that offset of the file that it opened for that image. It counts a block only once it's written or if a saved map records it, and never writes over one that it counts. A datagram whose CRC-32C is wrong never reaches the store.
@@ -131,6 +138,7 @@ These hold for every call of the sender and the receiver, whatever bytes arrive.
 - That all the receiver says is true of what a store really holds, over whole runs in which any of the store's calls may fail.
 - That an image starts again if its file is moved, removed or cut short before its rename, or if its receipt is removed afterward.
 - That a labeled image is delivered under its name through a power cut at any step, that mismatches are counted and refused as above, and that a verdict names the right poll.
+- That names that differ only in their folders are all delivered, and that both stores refuse the same names as taken.
 - That a call of `check` keeps to `check_bytes`, and that `wake_at` covers the checking that's left.
 - That maps are saved within `save_interval`, and before an image is closed to make room.
 - That the simulation gives the same events, at the same times, as a plain one that keeps each datagram by itself and shares no writes.
