@@ -230,13 +230,27 @@ pub fn restart_in_folder(
 
   var receiver = Receiver.new(store, settings)
   _ = receiver.receive(datagram, now)
-  prove every FolderStore.load_map(_, id) returned loaded {
-    if loaded is some(bytes)
-        and block_map.decode(bytes) returns map
-        and map.image.id == id
-        and not map.image.is_labeled() {
+
+  // The receiver keeps what `open` gave it, which keeps its map, which is the one that was loaded.
+  prove every open<FolderStore>(_, offered, _) returned opened {
+    opened.image.id != offered.id
+      or (record_of(receiver, opened.image) is some(record)
+        and identical(record.loaded, opened.loaded))
+  }
+
+  prove every open<FolderStore>(_, _, saved) returned opened {
+    if saved is some(map) {
       FolderStore.resume returned false
-        or (record_of(receiver, map.image) is some(record) and identical(record.loaded, map))
+        or is_refused(map)
+        or (opened.image == map.image and identical(opened.loaded, map))
+    }
+  }
+
+  prove every FolderStore.load_map(_, id) returned loaded {
+    if loaded is some(bytes) and block_map.decode(bytes) returns map and map.image.id == id {
+      any open<FolderStore>(_, offered, saved) returned _ {
+        offered.id == id and identical(saved, map)
+      }
     }
   }
 
