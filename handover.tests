@@ -1,0 +1,110 @@
+// Stops a transfer into a folder at every step, and disturbs its files. An image may only be called
+// delivered if the folder really got it.
+import grants
+import io
+import system { FakeDisk }
+import ./core/samples { label_of }
+import ./folder_store { FolderStore }
+import ./longhaul { Label, Receiver, ReceiverSettings, Sender, SenderSettings }
+import ./simulation { LineSettings, Simulation, SlowDisk }
+
+with Fs, Disk, FileInfo, FileControl = FakeDisk.new()
+
+// There are four blocks, and one leaves every 10 ms. A map is saved after the second.
+const size = 11_000
+const contents = List.filled_by(size, i => u8(1 + i % 251))
+const paced = SenderSettings { rate: 2_434_400, block_size: 3000, round_trip: 10ms, burst: 0s }
+const settings = ReceiverSettings { save_interval: 15ms, reorder_wait: 0s, check_bytes: 4000 }
+const bias = label_of("x/bias.fits", contents)
+
+// A transfer makes fewer changes to the disk than this.
+const most_changes = 70
+
+table Kind  | place: Str {
+  unlabeled | "7.image"
+  labeled   | "images/x/bias.fits"
+}
+
+fn Kind.label(self) -> Label? {
+  if self == :labeled { bias } else { none }
+}
+
+data Ending { outcome: Text = "delivered", blocks_stored: Size = 0, failed_checks: Size = 0 }
+
+fn start(kind: Kind) -> Simulation<FolderStore> {
+  var sender = Sender.new(paced, 1)
+  sender.add(7, size, kind.label())
+  disk = SlowDisk.new(FolderStore.new(grants.fake_folder()), 1_000_000_000)
+  Simulation.new(sender, Receiver.new(disk, settings), LineSettings { delay: 1ms })
+}
+
+fn finish(edit run: Simulation<FolderStore>) -> Ending {
+  var outcome = "unfinished"
+  while run.next_event(run.elapsed + 5s, (_, offset, edit into) => {
+    into.copy_from(contents[offset..offset + into.size])
+    into.size
+  }) is some(event) {
+    if event is :ended(ended) {
+      outcome = if ended is :refused(_, reason) { reason.name } else { "delivered" }
+    }
+  }
+
+  stats = run.receiver.stats()
+  Ending { outcome, blocks_stored: stats.blocks_stored, failed_checks: stats.failed_checks }
+}
+
+// Sends the image to a new receiver, on whatever is in the folder.
+fn send(kind: Kind) -> Ending {
+  var run = start(kind)
+  finish(edit run)
+}
+
+// Kills the receiver before each of its changes to the disk in turn, or lets it finish.
+fn send_and_kill(kind: Kind) -> FakeDisk {
+  Disk.snapshot_at = each(0..most_changes)
+  expect send(kind) == Ending { blocks_stored: 4 } and Disk.changes_tried < most_changes
+  Disk.at_snapshot()
+}
+
+// Every file in the folder or below it, but for the hidden ones that a save leaves.
+fn files() -> Map<Text, List<u8>> {
+  folder = grants.fake_folder().readable
+  var found = Map<Text, List<u8>>()
+  for entry in folder.walk(_ => true) {
+    if entry.stat.kind == :file and not entry.name.starts_with(".") {
+      found[entry.name] = folder.read(entry.name)
+    }
+  }
+
+  found
+}
+
+// Makes a new file, as a copy from a backup would.
+fn put(name: Str, bytes: [u8]) {
+  if name.starts_with("images/") { grants.fake_folder().make_folders("images/x") }
+  grants.fake_folder().save(name, bytes)
+}
+
+type Tidying = leave | copy_all | move_away
+
+test "a delivered image stays so, untouched, whatever earlier files lie beside its receipt" {
+  kind = each(Kind.all)
+  with Fs, Disk, FileInfo, FileControl = send_and_kill(kind) {
+    backup = files()
+    expect send(kind).outcome == "delivered"
+    for name, bytes in backup {
+      if not files().has(name) and each(true, false) { put(name, bytes) }
+    }
+
+    folder = grants.fake_folder()
+    match each(Tidying.all) {
+      :leave => {}
+      :copy_all => for name, bytes in files() { put(name, bytes) }
+      :move_away => folder.rename(if kind == :labeled { "images" } else { kind.place }, "moved")
+    }
+
+    (earlier, names) = (files(), folder.readable.list_names("."))
+    expect send(kind) == Ending {}
+    expect files() == earlier and folder.readable.list_names(".") == names
+  }
+}
