@@ -16,6 +16,7 @@
 8. A labeled image appears under its name, or is called complete or delivered, only after its stored bytes were read back and matched its checksum. It never completes as an unlabeled one.
 9. Whatever name arrives, handing an image over never replaces anything, and puts nothing outside `images`.
 10. Two images whose names differ only in their folders can both be delivered, each with its own bytes, unless one's whole name is a folder of the other's.
+11. A delivered image is never replaced by a leftover file. While its receipt is kept it stays delivered, even if I move it away or copy the whole archive.
 
 ## Other rules
 - The link is reserved for these transfers, so loss is taken to be noise. On a shared link, this sender would crowd others out.

@@ -3,7 +3,8 @@
 //   ID.part      an image that's still arriving, with each block at its final offset
 //   ID.image     the same file, renamed once it's complete. Move it or remove it when you like
 //   images/NAME  what it's renamed to instead, if it's labeled. NAME may have folders
-//   ID.map       the saved map. It stays as a small receipt, so that the image isn't fetched again
+//   ID.map       the saved map. After the rename it's stamped as a receipt, which outranks any
+//                other file, so that the image isn't fetched again
 //   ID.sync      an empty file that's there from the start of a sync until that sync succeeds
 //   ID.finish    the file's inode, kept from before the last map is saved until after the rename
 
@@ -55,14 +56,13 @@ pub FolderStore is Store {
       }
     }
 
-    map = @folder.readable.read(map_name(id)) catch io.Error { reason: :missing, .. } {
-      return none
-    }
+    map = try @read_map(id)
 
     // An image with every block is finished without being resumed, so its file is checked here.
     // A labeled one's is left to `finish_as`, since its map has to outlast its file.
     if block_map.whole_image(map) is some(image)
         and not image.is_labeled()
+        and not @is_receipt(id, map)
         and @was_lost_before_rename(image) {
       return none
     }
@@ -97,10 +97,11 @@ pub FolderStore is Store {
   }
 
   fn resume(edit self, image: Image) -> Bool fails io.Error uses files {
-    // It gives up on an image only if its file is missing or has the wrong size.
+    // It gives up on an image only if its file is missing, has the wrong size or is a leftover.
     claim if succeeds {
       any grants.Readable.stat(name: asked) returned found {
-        asked == part_name(image.id) and result == (found?.size == image.size)
+        asked == part_name(image.id)
+          and result == (found?.size == image.size and not FolderStore.is_receipt returned true)
       }
     }
 
@@ -108,6 +109,7 @@ pub FolderStore is Store {
 
     name = part_name(image.id)
     if @folder.readable.stat(name)?.size != image.size { return false }
+    if @read_map(image.id) is some(map) and @is_receipt(image.id, map) { return false }
 
     // After a failed sync, some file systems lose later writes to the same place without a word.
     // So unless the last sync is known to have worked, the blocks move to a new file.
@@ -158,6 +160,8 @@ pub FolderStore is Store {
 
   fn finish(edit self, image: Image) fails io.Error uses files {
     @close(image)
+    map = @read_map(image.id) else fail disturbed(image)
+    if @is_receipt(image.id, map) { return @keep_receipt(image) }
     if @was_lost_before_rename(image) { fail disturbed(image) }
 
     if @folder.readable.exists(part_name(image.id)) {
@@ -167,7 +171,7 @@ pub FolderStore is Store {
       @folder.sync_parent(image_name(image.id))
     }
 
-    @folder.remove(finish_marker_name(image.id))
+    @write_receipt(image, map)
   }
 
   fn close(edit self, image: Image) { _ = @files.swap_remove(image.id) }
@@ -189,10 +193,16 @@ pub FolderStore is Store {
 
   fn finish_as(edit self, image: Image, label: Label) -> Handover fails io.Error uses files {
     @close(image)
+    map = @read_map(image.id) else return :lost
+    if @is_receipt(image.id, map) {
+      @keep_receipt(image)
+      return :handed_over
+    }
+
     (from, to) = (part_name(image.id), labeled_name(label))
     marker = finish_marker_name(image.id)
     identity = @folder.readable.read(marker) catch io.Error { reason: :missing, .. } {
-      return if @folder.readable.exists(from) { :lost } else { :handed_over }
+      return :lost
     }
 
     is_blocked = @has_obstacle(label)
@@ -211,7 +221,7 @@ pub FolderStore is Store {
       return :lost
     }
 
-    @folder.remove(marker)
+    @write_receipt(image, map)
     :handed_over
   }
 
@@ -243,14 +253,36 @@ fn FolderStore.discard_if_disturbed(self, image: Image) -> Bool {
   true
 }
 
+fn FolderStore.read_map(self, id: u64) -> List<u8>? {
+  @folder.readable.read(map_name(id)) catch io.Error { reason: :missing, .. } { return none }
+}
+
+// Whether a saved map says that its image was handed over. A blank one is saved before the rename,
+// so it only counts if it's all that's left of the transfer.
+fn FolderStore.is_receipt(self, id: u64, map: [u8]) -> Bool {
+  stamp = block_map.stamp_of(map)
+  if stamp != :blank { return stamp == :handed_over }
+  for name in [part_name(id), sync_marker_name(id), finish_marker_name(id)] {
+    if @folder.readable.stat(name) is not none { return false }
+  }
+
+  true
+}
+
+fn FolderStore.write_receipt(self, image: Image, map: [u8]) {
+  @folder.save(map_name(image.id), block_map.stamped(map, :handed_over))
+  @folder.remove(finish_marker_name(image.id))
+}
+
+// The run that wrote it may have been killed before it was durable.
+fn FolderStore.keep_receipt(self, image: Image) { @folder.sync_parent(map_name(image.id)) }
+
 // Without the marker, a `.part` file that was removed would look like an image that was moved away,
 // and an older `.image` file like the new one.
 fn FolderStore.was_lost_before_rename(self, image: Image) -> Bool {
   part = @folder.readable.stat(part_name(image.id))
   name = finish_marker_name(image.id)
-  identity = @folder.readable.read(name) catch io.Error { reason: :missing, .. } {
-    return part is some(unmarked) and unmarked.size != image.size
-  }
+  identity = @folder.readable.read(name) catch io.Error { reason: :missing, .. } { return true }
 
   found = part else @folder.readable.stat(image_name(image.id)) else return true
   found.size != image.size or identity != identity_of(found)

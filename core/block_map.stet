@@ -1,7 +1,7 @@
 // Which blocks of an image are stored, in memory and as it's saved. A saved map is
 //
 //   8 bytes   "longhaul"
-//   1 byte    2 if the image is whole, and otherwise 1
+//   1 byte    1 unless the image is whole. Then it's 2, or 3 once it's stamped as handed over
 //   18 bytes  the image, as on the wire
 //   then      unless it's whole, a bit for each block, lowest first, and set if it's stored
 //   then      if it's labeled, its mismatches (1), and its label as on the wire once that's known
@@ -17,6 +17,7 @@ import ./wire { Damaged }
 const magic = "longhaul"
 const partial_code: u8 = 1
 const whole_code: u8 = 2
+const handed_over_code: u8 = 3
 const bits_offset = 27
 
 pub type BlockMap { pub readonly stored: Bits, first_missing: Size }
@@ -138,9 +139,29 @@ pub fn whole_image(bytes: [u8]) -> Image? {
     result == if saved.partial is none { saved.image } else { none }
   }
 
-  if bytes.get(magic.size) != whole_code { return none }
+  if bytes.get(magic.size) == partial_code { return none }
   saved = decode(bytes) catch _ { return none }
   saved.image
+}
+
+// What a store has noted in a whole map about its image's handover. `encode` leaves it blank.
+pub type Stamp = blank | handed_over
+
+// Returns none unless these bytes are the saved map of an image that's whole.
+pub fn stamp_of(bytes: [u8]) -> Stamp? {
+  _ = try whole_image(bytes)
+  if bytes.get(magic.size) == handed_over_code { :handed_over } else { :blank }
+}
+
+// Returns a whole image's saved map with this stamp, in place of the one that it has.
+pub fn stamped(bytes: [u8], stamp: Stamp) -> List<u8> {
+  saved = decode(bytes) catch _ { panic("only a whole map is stamped") }
+  var out = copy magic.bytes
+  out.push(if stamp == :blank { whole_code } else { handed_over_code })
+  wire.put_image(edit out, saved.image)
+  out.extend(encode_history(saved.image, saved.history))
+  wire.seal(edit out)
+  out
 }
 
 pub fn decode(bytes: [u8]) -> SavedMap fails Damaged {
@@ -154,7 +175,7 @@ pub fn decode(bytes: [u8]) -> SavedMap fails Damaged {
   code = input.u8() catch _ { fail Damaged {} }
   image = wire.read_image(edit input) catch _ { fail Damaged {} }
 
-  if code == whole_code {
+  if code == whole_code or code == handed_over_code {
     history = read_history(image, input.rest)
     if image.is_labeled() and history.label is none { fail Damaged {} }
     return SavedMap { image, partial: none, history }

@@ -92,3 +92,17 @@ test "a history that makes no sense is refused, though its checksum is right" {
     expect decode(changed) fails Damaged {}
   }
 }
+
+test "a stamp reads back, and changes nothing else in a whole map" {
+  image = each(sample, labeled)
+  history = History { label: label_of("a", ""), mismatches: 1 }
+  blank = encode(image, BlockMap.of(Bits.filled(3, true)), history, has_matched: true)
+  expect stamp_of(blank) == :blank
+  expect stamp_of(encode(image, BlockMap.of(Bits.filled(3, false)), history)) is none
+
+  stamp = each(Stamp.blank, :handed_over)
+  bytes = stamped(blank, stamp)
+  expect stamp_of(bytes) == stamp and whole_image(bytes) == image
+  expect stamped(bytes, :blank) == blank
+  for size in 0..bytes.size { expect stamp_of(bytes[..size]) is none }
+}
