@@ -13,6 +13,7 @@ if [ -n "$DEMO" ]; then cp "$DEMO" "$work/demo"; else stet build demo/main.stet 
 cd "$work"
 
 head -c 30000000 /dev/urandom > a.fits
+head -c 3000000 /dev/urandom > b.fits
 
 begin() { echo "$*"; rm -rf t m; }
 send() { ./demo "$@" > log || { cat log; false; }; }
@@ -26,6 +27,21 @@ kill_at_sync() {
   ! strace -f -o /dev/null -e inject=fsync:signal=KILL:when="$when" ./demo "$@" > log 2>&1
 }
 
+# Takes the demo's options, apart from --to.
+id_of() {
+  rm -rf trial
+  send --to trial "$@"
+  basename trial/*.map .map
+}
+
+# Takes what strace does to the rename that would hand the image over, and then those options.
+stop_at_rename() {
+  fault=$1
+  shift
+  ! strace -f -o /dev/null -P "$(id_of "$@").part" -e inject=renameat,renameat2:"$fault" \
+    ./demo --to t "$@" > log 2>&1
+}
+
 begin "A backup that has a leftover file keeps its image"
 if ./demo --rate 100 --crash-at 1.5s --to t a.fits > log; then exit 1; fi
 back_up
@@ -37,27 +53,39 @@ cmp a.fits m/*.image
 
 labeled_backup_stays_delivered() {
   back_up
-  send --label --under x --to t a.fits
+  send --label --under x --to t "$1"
   back_up
-  send --label --under x --to m a.fits
+  send --label --under x --to m "$1"
   stored 0
-  grep -q 'a.fits arrived as images/x/a.fits' log
-  cmp a.fits m/images/x/a.fits
+  grep -q "$1 arrived as images/x/$1" log
+  cmp "$1" "m/images/x/$1"
 
   mv m/images/x m/moved
-  send --label --under x --to m a.fits
+  send --label --under x --to m "$1"
   stored 0
   test ! -e m/images/x
 }
 
 begin "So does a labeled one"
 if ./demo --label --under x --rate 100 --crash-at 1.5s --to t a.fits > log; then exit 1; fi
-labeled_backup_stays_delivered
+labeled_backup_stays_delivered a.fits
 
 sync=1
-while rm -rf t m && kill_at_sync $sync --label --under x --to t a.fits; do
-  labeled_backup_stays_delivered
+while rm -rf t m && kill_at_sync $sync --label --under x --to t b.fits; do
+  labeled_backup_stays_delivered b.fits
   sync=$((sync + 1))
   test $sync -lt 50
 done
 test $sync -gt 10
+
+for label in '' --label; do
+  for fault in error=EACCES signal=KILL; do
+    begin "An image that has only its map left is fetched again: $fault $label"
+    stop_at_rename $fault $label b.fits
+    find t -type f ! -name '*.map' -delete
+    test -f t/*.map
+    send $label --to t b.fits
+    stored 367
+    cmp b.fits "t/$(sed -n 's/.* arrived as //p' log)"
+  done
+done
