@@ -108,3 +108,20 @@ test "a delivered image stays so, untouched, whatever earlier files lie beside i
     expect files() == earlier and folder.readable.list_names(".") == names
   }
 }
+
+fn has_image(kind: Kind) -> Bool { files().get(kind.place) == contents }
+
+test "wherever a transfer stops and whichever files are removed, what's delivered got there" {
+  kind = each(Kind.all)
+  with Fs, Disk, FileInfo, FileControl = send_and_kill(kind) {
+    was_handed_over = has_image(kind)
+    for name, _ in files() {
+      if each(false, true) { grants.fake_folder().remove(name) }
+    }
+
+    // Without its map, nothing says that a labeled image's file is its own.
+    is_disowned = kind == :labeled and has_image(kind) and not files().has("7.map")
+    expect send(kind).outcome == if is_disowned { "name_taken" } else { "delivered" }
+    expect has_image(kind) or was_handed_over
+  }
+}
