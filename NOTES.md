@@ -17,6 +17,8 @@
 9. Whatever name arrives, handing an image over never replaces anything, and puts nothing outside `images`.
 10. Two images whose names differ only in their folders can both be delivered, each with its own bytes, unless one's whole name is a folder of the other's.
 11. A delivered image is never replaced by a leftover file. While its receipt is kept it stays delivered, even if I move it away or copy the whole archive.
+12. An image is called complete or delivered only if a file that holds all of its blocks was really handed over as that image. Where the receiver can't tell, it's fetched again, or refused if its name is taken. The one exception is an older version's receipt with none of that image's other working files beside it.
+13. A kill or a power cut at any step of a handover, with nothing else disturbed, costs no saved block.
 
 ## Other rules
 - The link is reserved for these transfers, so loss is taken to be noise. On a shared link, this sender would crowd others out.

@@ -3,16 +3,18 @@
 //   ID.part      an image that's still arriving, with each block at its final offset
 //   ID.image     the same file, renamed once it's complete. Move it or remove it when you like
 //   images/NAME  what it's renamed to instead, if it's labeled. NAME may have folders
-//   ID.map       the saved map. After the rename it's stamped as a receipt, which outranks any
-//                other file, so that the image isn't fetched again
+//   ID.map       the saved map. It stays as a small receipt, so that the image isn't fetched again
 //   ID.sync      an empty file that's there from the start of a sync until that sync succeeds
-//   ID.finish    the file's inode, kept from before the last map is saved until after the rename
+//   ID.finish    the file's inode, which older versions kept during a handover
+//
+// A handover has three durable steps. The whole map is stamped with its file's identity, the file
+// is renamed, and the map is stamped as a receipt. A receipt outranks any file that lies beside it.
 
 pub module
 
 import grants
 import io
-import ./core/block_map
+import ./core/block_map { Identity }
 import ./image { Image }
 import ./label { Label, stays_inside }
 import ./store { Handover, Store, Written }
@@ -63,7 +65,7 @@ pub FolderStore is Store {
     if block_map.whole_image(map) is some(image)
         and not image.is_labeled()
         and not @is_receipt(id, map)
-        and @was_lost_before_rename(image) {
+        and @was_lost_before_rename(image, map) {
       return none
     }
 
@@ -146,29 +148,25 @@ pub FolderStore is Store {
   }
 
   fn save_map(edit self, image: Image, map: [u8]) fails io.Error uses files {
-    if block_map.whole_image(map) is not none {
-      identity = identity_of(@file(image.id).stat())
-      @folder.with_open(finish_marker_name(image.id), marker => {
-        marker.resize(0)  // An earlier sync of it may have failed, as in `resume`.
-        marker.write_at(0, identity)
-        marker.sync()
-      })
-    }
-
-    @folder.save(map_name(image.id), map)
+    if block_map.whole_image(map) is none { return @folder.save(map_name(image.id), map) }
+    identity = identity_of(@file(image.id).stat())
+    @folder.save(map_name(image.id), block_map.stamped(map, :begun(identity)))
   }
 
   fn finish(edit self, image: Image) fails io.Error uses files {
     @close(image)
     map = @read_map(image.id) else fail disturbed(image)
     if @is_receipt(image.id, map) { return @keep_receipt(image) }
-    if @was_lost_before_rename(image) { fail disturbed(image) }
 
-    if @folder.readable.exists(part_name(image.id)) {
-      @folder.rename(part_name(image.id), image_name(image.id))
-    } else {
+    (from, to) = (part_name(image.id), image_name(image.id))
+    identity = @identity_in(map, image.id, to) else fail disturbed(image)
+    if @has_file(to, image, identity) {
       // An earlier run renamed it, but may have been killed before that was durable.
-      @folder.sync_parent(image_name(image.id))
+      @folder.sync_parent(to)
+    } else if @has_file(from, image, identity) {
+      @folder.rename(from, to)
+    } else {
+      fail disturbed(image)
     }
 
     @write_receipt(image, map)
@@ -200,12 +198,8 @@ pub FolderStore is Store {
     }
 
     (from, to) = (part_name(image.id), labeled_name(label))
-    marker = finish_marker_name(image.id)
-    identity = @folder.readable.read(marker) catch io.Error { reason: :missing, .. } {
-      return :lost
-    }
-
     is_blocked = @has_obstacle(label)
+    identity = @identity_in(map, image.id, if is_blocked { from } else { to }) else return :lost
     if not is_blocked and @has_file(to, image, identity) {
       // An earlier run renamed it, but may have been killed before that was durable.
       @folder.sync_parent(to)
@@ -257,8 +251,8 @@ fn FolderStore.read_map(self, id: u64) -> List<u8>? {
   @folder.readable.read(map_name(id)) catch io.Error { reason: :missing, .. } { return none }
 }
 
-// Whether a saved map says that its image was handed over. A blank one is saved before the rename,
-// so it only counts if it's all that's left of the transfer.
+// Whether a saved map says that its image was handed over. Older versions saved a blank one before
+// the rename and left it so. That only counts if it's all that's left of the transfer.
 fn FolderStore.is_receipt(self, id: u64, map: [u8]) -> Bool {
   stamp = block_map.stamp_of(map)
   if stamp != :blank { return stamp == :handed_over }
@@ -271,21 +265,35 @@ fn FolderStore.is_receipt(self, id: u64, map: [u8]) -> Bool {
 
 fn FolderStore.write_receipt(self, image: Image, map: [u8]) {
   @folder.save(map_name(image.id), block_map.stamped(map, :handed_over))
-  @folder.remove(finish_marker_name(image.id))
+  @folder.remove(finish_marker_name(image.id), durable: false)
 }
 
 // The run that wrote it may have been killed before it was durable.
 fn FolderStore.keep_receipt(self, image: Image) { @folder.sync_parent(map_name(image.id)) }
 
-// Without the marker, a `.part` file that was removed would look like an image that was moved away,
-// and an older `.image` file like the new one.
-fn FolderStore.was_lost_before_rename(self, image: Image) -> Bool {
-  part = @folder.readable.stat(part_name(image.id))
-  name = finish_marker_name(image.id)
-  identity = @folder.readable.read(name) catch io.Error { reason: :missing, .. } { return true }
+fn FolderStore.was_lost_before_rename(self, image: Image, map: [u8]) -> Bool {
+  (from, to) = (part_name(image.id), image_name(image.id))
+  identity = @identity_in(map, image.id, to) else return true
+  not @has_file(from, image, identity) and not @has_file(to, image, identity)
+}
 
-  found = part else @folder.readable.stat(image_name(image.id)) else return true
-  found.size != image.size or identity != identity_of(found)
+// Which file a saved map vouches for, if its handover to the name `to` has begun.
+fn FolderStore.identity_in(self, map: [u8], id: u64, to: Str) -> Identity? {
+  match try block_map.stamp_of(map) {
+    :begun(identity) => identity
+    :blank => @identity_in_marker(id, to)
+    :handed_over => none
+  }
+}
+
+// An older version's marker has only an inode, which a leftover may have come by since. That's too
+// little for a `.part` file to replace one that already has the name.
+fn FolderStore.identity_in_marker(self, id: u64, to: Str) -> Identity? {
+  name = finish_marker_name(id)
+  _ = try @folder.readable.stat(name)
+  found = try (@folder.readable.stat(to) else @folder.readable.stat(part_name(id)))
+  if @folder.readable.read(name) != u64.wrap(found.inode).le_bytes() { return none }
+  identity_of(found)
 }
 
 // Whether something else is where one of a label's folders should be. That includes a link to a
@@ -300,14 +308,14 @@ fn FolderStore.has_obstacle(self, label: Label) -> Bool {
   false
 }
 
-// Whether a name leads to the file that an image's marker describes.
-fn FolderStore.has_file(self, name: Str, image: Image, identity: [u8]) -> Bool {
+// Whether a name leads to the file that an image's map vouches for.
+fn FolderStore.has_file(self, name: Str, image: Image, identity: Identity) -> Bool {
   found = @folder.readable.stat(name) else return false
   found.size == image.size and identity == identity_of(found)
 }
 
 // The device is left out, since its number can change when the machine restarts.
-fn identity_of(file: io.Stat) -> [u8; 8] { u64.wrap(file.inode).le_bytes() }
+fn identity_of(file: io.Stat) -> Identity { u64.wrap(file.inode).le_bytes() }
 
 fn disturbed(image: Image) -> io.Error { io.Error { path: part_name(image.id), reason: :changed } }
 

@@ -144,7 +144,7 @@ fn stop_before_rename() {
   var run = start()
   expect run_until(edit run, 1s) fails io.Error { .. }
   folder.remove("7.image")
-  expect names() == ["7.finish", "7.map", "7.part"]
+  expect names() == ["7.map", "7.part"]
 }
 
 test "an image that only lacks its name isn't fetched again" {

@@ -1,8 +1,9 @@
 // Which blocks of an image are stored, in memory and as it's saved. A saved map is
 //
 //   8 bytes   "longhaul"
-//   1 byte    1 unless the image is whole. Then it's 2, or 3 once it's stamped as handed over
+//   1 byte    1 unless the image is whole. Then it's its Stamp: 2 blank, 3 handed over, 4 begun
 //   18 bytes  the image, as on the wire
+//   then      if its handover has begun, its file's identity
 //   then      unless it's whole, a bit for each block, lowest first, and set if it's stored
 //   then      if it's labeled, its mismatches (1), and its label as on the wire once that's known
 //   4 bytes   the CRC-32C of all that came before
@@ -18,6 +19,7 @@ const magic = "longhaul"
 const partial_code: u8 = 1
 const whole_code: u8 = 2
 const handed_over_code: u8 = 3
+const begun_code: u8 = 4
 const bits_offset = 27
 
 pub type BlockMap { pub readonly stored: Bits, first_missing: Size }
@@ -144,21 +146,39 @@ pub fn whole_image(bytes: [u8]) -> Image? {
   saved.image
 }
 
+const identity_size = 8
+
+// What a store knows a file by, whatever its name.
+pub type Identity = [u8; identity_size]
+
 // What a store has noted in a whole map about its image's handover. `encode` leaves it blank.
-pub type Stamp = blank | handed_over
+pub type Stamp = blank | begun(Identity) | handed_over
+
+table code_of(stamp: Stamp) -> u8 {
+  :blank       => whole_code
+  :begun(_)    => begun_code
+  :handed_over => handed_over_code
+}
 
 // Returns none unless these bytes are the saved map of an image that's whole.
 pub fn stamp_of(bytes: [u8]) -> Stamp? {
   _ = try whole_image(bytes)
-  if bytes.get(magic.size) == handed_over_code { :handed_over } else { :blank }
+  code = try bytes.get(magic.size)
+  if code == whole_code { return :blank }
+  if code == handed_over_code { return :handed_over }
+
+  var identity: Identity = [0; identity_size]
+  identity.copy_from(try bytes.slice(bits_offset, bits_offset + identity_size))
+  :begun(identity)
 }
 
 // Returns a whole image's saved map with this stamp, in place of the one that it has.
 pub fn stamped(bytes: [u8], stamp: Stamp) -> List<u8> {
   saved = decode(bytes) catch _ { panic("only a whole map is stamped") }
   var out = copy magic.bytes
-  out.push(if stamp == :blank { whole_code } else { handed_over_code })
+  out.push(code_of(stamp))
   wire.put_image(edit out, saved.image)
+  if stamp is :begun(identity) { out.extend(identity) }
   out.extend(encode_history(saved.image, saved.history))
   wire.seal(edit out)
   out
@@ -175,7 +195,11 @@ pub fn decode(bytes: [u8]) -> SavedMap fails Damaged {
   code = input.u8() catch _ { fail Damaged {} }
   image = wire.read_image(edit input) catch _ { fail Damaged {} }
 
-  if code == whole_code or code == handed_over_code {
+  if code == whole_code or code == handed_over_code or code == begun_code {
+    if code == begun_code {
+      _ = input.bytes(identity_size) catch _ { fail Damaged {} }
+    }
+
     history = read_history(image, input.rest)
     if image.is_labeled() and history.label is none { fail Damaged {} }
     return SavedMap { image, partial: none, history }

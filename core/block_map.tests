@@ -100,7 +100,7 @@ test "a stamp reads back, and changes nothing else in a whole map" {
   expect stamp_of(blank) == :blank
   expect stamp_of(encode(image, BlockMap.of(Bits.filled(3, false)), history)) is none
 
-  stamp = each(Stamp.blank, :handed_over)
+  stamp = each(Stamp.blank, :begun([9; identity_size]), :handed_over)
   bytes = stamped(blank, stamp)
   expect stamp_of(bytes) == stamp and whole_image(bytes) == image
   expect stamped(bytes, :blank) == blank
