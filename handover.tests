@@ -3,9 +3,11 @@
 import grants
 import io
 import system { FakeDisk }
+import ./core/bits { Bits }
+import ./core/block_map { BlockMap, History }
 import ./core/samples { label_of }
 import ./folder_store { FolderStore }
-import ./longhaul { Label, Receiver, ReceiverSettings, Sender, SenderSettings }
+import ./longhaul { Image, Label, Receiver, ReceiverSettings, Sender, SenderSettings }
 import ./simulation { LineSettings, Simulation, SlowDisk }
 
 with Fs, Disk, FileInfo, FileControl = FakeDisk.new()
@@ -124,4 +126,76 @@ test "wherever a transfer stops and whichever files are removed, what's delivere
     expect send(kind).outcome == if is_disowned { "name_taken" } else { "delivered" }
     expect has_image(kind) or was_handed_over
   }
+}
+
+// ## Folders from before maps had stamps
+
+// Saves a map of the first `stored` blocks, as that version did.
+fn put_older_map(kind: Kind, stored: Size = 4, block_size: Size = 3000) {
+  image = Image { id: 7, size, block_size, tag: kind.label()?.tag() else 0 }
+  var bits = Bits.filled(image.block_count(), false)
+  bits.fill(0, stored, true)
+  put("7.map", block_map.encode(image, BlockMap.of(bits), History { label: kind.label() }, true))
+}
+
+fn stop_older_before_rename(kind: Kind) {
+  put("7.part", contents)
+  part = grants.fake_folder().readable.stat("7.part") else panic("it was just made")
+  put("7.finish", u64(part.inode).le_bytes())
+  put_older_map(kind)
+}
+
+fn rename_part(kind: Kind) {
+  if kind == :labeled { grants.fake_folder().make_folders("images/x") }
+  grants.fake_folder().rename("7.part", kind.place)
+}
+
+const half_filled = contents[..6000] + List.filled(size - 6000, u8(0))
+
+test "an older receipt counts if it's alone" {
+  kind = each(Kind.all)
+  put_older_map(kind)
+  expect send(kind) == Ending {} and files().keys() == ["7.map"]
+}
+
+test "an older receipt doesn't count beside a working file" {
+  kind = each(Kind.all)
+  put_older_map(kind)
+  name = each("7.part", "7.sync", "7.finish")
+  put(name, if name == "7.part" { half_filled[..each(size, 100)] } else { [] })
+
+  ending = send(kind)
+  expect ending.outcome == "delivered" and ending.blocks_stored == 4 and has_image(kind)
+  expect files().size == 2
+}
+
+test "a leftover beside an older receipt never replaces its image, even for a moment" {
+  stop_older_before_rename(:unlabeled)
+  grants.fake_folder().with_open("7.part", file => file.write_at(0, half_filled))
+  if each(true, false) { grants.fake_folder().remove("7.finish") }
+  put("7.image", contents)
+
+  earlier = Disk.changes_tried
+  Disk.snapshot_at = each(0..most_changes)
+  expect send(:unlabeled) == Ending { blocks_stored: 4 }
+  expect Disk.changes_tried - earlier < most_changes
+  with Fs, Disk, FileInfo, FileControl = Disk.at_snapshot() { expect has_image(:unlabeled) }
+}
+
+test "an older handover is finished, and costs no block" {
+  kind = each(Kind.all)
+  stop_older_before_rename(kind)
+  if each(false, true) { rename_part(kind) }
+  expect send(kind) == Ending {} and has_image(kind) and files().size == 2
+}
+
+test "an older transfer with 400 of its 1,000 blocks needs the other 600" {
+  kind = each(Kind.all)
+  put("7.part", contents[..4400] + List.filled(6600, u8(0)))
+  put_older_map(kind, stored: 400, block_size: 11)
+
+  var run = start(kind)
+  run.sender = Sender.new(SenderSettings { ..paced, block_size: 11 }, 1)
+  run.sender.add(7, size, kind.label())
+  expect finish(edit run) == Ending { blocks_stored: 600 } and has_image(kind)
 }
