@@ -14,6 +14,8 @@ cd "$work"
 
 head -c 30000000 /dev/urandom > a.fits
 head -c 3000000 /dev/urandom > b.fits
+mkdir n1 n2
+for night in n1 n2; do head -c 300000 /dev/urandom > $night/bias.fits; done
 
 begin() { echo "$*"; rm -rf t m; }
 send() { ./demo "$@" > log || { cat log; false; }; }
@@ -89,3 +91,18 @@ for label in '' --label; do
     cmp b.fits "t/$(sed -n 's/.* arrived as //p' log)"
   done
 done
+
+# On a disk such as ext4, the second frame's file gets the inode that the first one's had.
+begin "Another night's frame doesn't pass for one that was lost at its handover"
+stop_at_rename signal=KILL --label n1/bias.fits
+rm t/*.part
+send --label --to t n2/bias.fits
+status=0
+./demo --label --to t n1/bias.fits > log || status=$?
+cat log
+test $status = 1
+grep -q 'n1/bias.fits was refused: name taken' log
+cmp n2/bias.fits t/images/bias.fits
+mv t/images/bias.fits t/moved
+send --label --to t n1/bias.fits
+cmp n1/bias.fits t/images/bias.fits
