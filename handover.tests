@@ -2,9 +2,9 @@
 // delivered if the folder really got it.
 import grants
 import io
-import system { FakeDisk }
+import system { FakeDisk, FileTime }
 import ./core/bits { Bits }
-import ./core/block_map { BlockMap, History }
+import ./core/block_map { BlockMap, History, Stamp }
 import ./core/samples { label_of }
 import ./folder_store { FolderStore }
 import ./longhaul { Image, Label, Receiver, ReceiverSettings, Sender, SenderSettings }
@@ -128,6 +128,44 @@ test "wherever a transfer stops and whichever files are removed, what's delivere
   }
 }
 
+// Has other bytes take over a file's inode and size, as a new file may once that one is removed. It
+// may get the same time too, if the disk's clock is coarse.
+fn reuse_inode(name: Str, seconds_later: Int) {
+  folder = grants.fake_folder()
+  earlier = folder.readable.stat(name) else return
+  folder.with_open(name, file => file.write_at(0, List.filled(size, u8(9))))
+  time = FileTime { ..earlier.modified, seconds: earlier.modified.seconds + seconds_later }
+  folder.set_times(name, time, time)
+}
+
+fn stamp() -> Stamp? { block_map.stamp_of(try files().get("7.map")) }
+
+test "wherever a handover stops, no file passes for the image by having its inode" {
+  kind = each(Kind.all)
+  with Fs, Disk, FileInfo, FileControl = send_and_kill(kind) {
+    if stamp() is some(:begun(_)) { expect_no_impostor_passes(kind) }
+  }
+}
+
+fn expect_no_impostor_passes(kind: Kind) {
+  if files().has("7.part") and each(true, false) { rename_part(kind) }
+  is_named = files().has(kind.place)
+
+  // An unlabeled image has no checksum, so only the time can tell.
+  seconds_later = if kind == :labeled { each(0, 1) } else { 1 }
+  reuse_inode(if is_named { kind.place } else { "7.part" }, seconds_later)
+
+  if kind == :labeled and is_named {
+    impostor = files().get(kind.place)
+    refusal = send(kind)
+    expect refusal.outcome == "name_taken" and refusal.failed_checks == 0
+    expect files().get(kind.place) == impostor
+    grants.fake_folder().remove(kind.place)
+  }
+
+  expect send(kind).outcome == "delivered" and has_image(kind)
+}
+
 // ## Folders from before maps had stamps
 
 // Saves a map of the first `stored` blocks, as that version did.
@@ -187,6 +225,12 @@ test "an older handover is finished, and costs no block" {
   stop_older_before_rename(kind)
   if each(false, true) { rename_part(kind) }
   expect send(kind) == Ending {} and has_image(kind) and files().size == 2
+}
+
+test "no file passes for an older handover's by having its inode" {
+  kind = each(Kind.all)
+  stop_older_before_rename(kind)
+  expect_no_impostor_passes(kind)
 }
 
 test "an older transfer with 400 of its 1,000 blocks needs the other 600" {
