@@ -109,6 +109,7 @@ pub FolderStore is Store {
 
     claim if succeeds and result { @has_just_opened(image.id) }
 
+    @close(image)
     name = part_name(image.id)
     if @folder.readable.stat(name)?.size != image.size { return false }
     if @read_map(image.id) is some(map) and @is_receipt(image.id, map) { return false }
@@ -182,15 +183,16 @@ pub FolderStore is Store {
     if @file(image.id).read_at(offset, edit into) != into.size { fail disturbed(image) }
   }
 
-  // A rename that's interrupted can leave the image with both of its names.
+  // After a handover that was interrupted, the image's own file may have the name.
   fn is_name_taken(edit self, image: Image, label: Label) -> Bool fails io.Error uses files.read {
     if @has_obstacle(label) { return true }
     named = @folder.readable.stat(labeled_name(label)) else return false
-    @folder.readable.stat(part_name(image.id))?.is_same_file(named) != true
+    own = @files.get(image.id) else return true
+    not own.stat().is_same_file(named)
   }
 
   fn finish_as(edit self, image: Image, label: Label) -> Handover fails io.Error uses files {
-    @close(image)
+    checked = @files.swap_remove(image.id)
     map = @read_map(image.id) else return :lost
     if @is_receipt(image.id, map) {
       @keep_receipt(image)
@@ -201,6 +203,12 @@ pub FolderStore is Store {
     is_blocked = @has_obstacle(label)
     identity = @identity_in(map, image.id, if is_blocked { from } else { to }) else return :lost
     if not is_blocked and @has_file(to, image, identity) {
+      // Once a file is closed and removed, another image's can come by its identity.
+      if checked is none {
+        @files[image.id] = @folder.open(to, :read, none)
+        return :in_doubt
+      }
+
       // An earlier run renamed it, but may have been killed before that was durable.
       @folder.sync_parent(to)
       @folder.remove(from)
@@ -290,10 +298,10 @@ fn FolderStore.identity_in(self, map: [u8], id: u64, to: Str) -> Identity? {
 // little for a `.part` file to replace one that already has the name.
 fn FolderStore.identity_in_marker(self, id: u64, to: Str) -> Identity? {
   name = finish_marker_name(id)
-  _ = try @folder.readable.stat(name)
+  marker = try @folder.readable.stat(name)
   found = try (@folder.readable.stat(to) else @folder.readable.stat(part_name(id)))
   if @folder.readable.read(name) != u64.wrap(found.inode).le_bytes() { return none }
-  identity_of(found)
+  if found.modified <= marker.modified { identity_of(found) } else { none }
 }
 
 // Whether something else is where one of a label's folders should be. That includes a link to a
@@ -314,8 +322,15 @@ fn FolderStore.has_file(self, name: Str, image: Image, identity: Identity) -> Bo
   found.size == image.size and identity == identity_of(found)
 }
 
-// The device is left out, since its number can change when the machine restarts.
-fn identity_of(file: io.Stat) -> Identity { u64.wrap(file.inode).le_bytes() }
+// A removed file's inode is soon used again, so the time of its last write counts too. The device
+// is left out, since its number can change when the machine restarts.
+fn identity_of(file: io.Stat) -> Identity {
+  var identity: Identity = [0; 20]
+  identity.store_le64(0, u64.wrap(file.inode))
+  identity.store_le64(8, u64.wrap(file.modified.seconds))
+  identity.store_le32(16, u32.wrap(file.modified.subsecond_nanos))
+  identity
+}
 
 fn disturbed(image: Image) -> io.Error { io.Error { path: part_name(image.id), reason: :changed } }
 

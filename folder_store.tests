@@ -955,7 +955,14 @@ test "whatever the disk does, a handover into new folders survives a power cut" 
 
 fn hand_over_nested() -> Bool {
   var store = FolderStore.new(grants.fake_folder())
-  handover = store.finish_as(image_of(nested), nested)
+  var handover = store.finish_as(image_of(nested), nested)
+  if handover == :in_doubt {
+    var read = List.filled(size, u8(0))
+    store.read(image_of(nested), 0, edit read)
+    expect read == contents
+    handover = store.finish_as(image_of(nested), nested)
+  }
+
   expect handover == :handed_over
   true
 }

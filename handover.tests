@@ -5,7 +5,8 @@ import io
 import system { FakeDisk, FileTime }
 import ./core/bits { Bits }
 import ./core/block_map { BlockMap, History, Stamp }
-import ./core/samples { label_of }
+import ./core/samples { label_of, poll_datagram }
+import ./core/wire { Header, Poll }
 import ./folder_store { FolderStore }
 import ./longhaul { Image, Label, Receiver, ReceiverSettings, Sender, SenderSettings }
 import ./simulation { LineSettings, Simulation, SlowDisk }
@@ -164,6 +165,19 @@ fn expect_no_impostor_passes(kind: Kind) {
   }
 
   expect send(kind).outcome == "delivered" and has_image(kind)
+}
+
+test "a file that has its name and no receipt is read back, within check_bytes at a time" {
+  with Fs, Disk, FileInfo, FileControl = send_and_kill(:labeled) {
+    if not has_image(:labeled) or stamp() == :handed_over { return }
+    var receiver = Receiver.new(FolderStore.new(grants.fake_folder()), settings)
+    image = Image { id: 7, size, block_size: 3000, tag: bias.tag() }
+    poll = poll_datagram(Header { session: 1, sequence: 0, image }, Poll { pass: 0, from: 0 }, bias)
+    now = Clock.monotonic()
+    expect receiver.receive(poll, now) is none
+    expect receiver.check(now) is none and receiver.check(now) is none
+    expect receiver.check(now) == (image, bias) and Disk.open_count() == 0
+  }
 }
 
 // ## Folders from before maps had stamps

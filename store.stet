@@ -8,8 +8,10 @@ import ./label { Label }
 // `busy` means that the disk is behind, and that nothing was written. The sender then slows down.
 pub type Written = stored | busy
 
-// `lost` means that an image's place is gone, and may not have been handed over first.
-pub type Handover = handed_over | name_taken | lost
+// `lost` means that an image's place is gone, and may not have been handed over first. `in_doubt`
+// means that what has the name may be the image, from a handover that was interrupted. The store
+// has opened that as the image's place, and is asked again only if it reads back right.
+pub type Handover = handed_over | name_taken | lost | in_doubt
 
 // Where a receiver keeps images and their maps.
 pub trait Store: Owned {

@@ -146,7 +146,7 @@ pub fn whole_image(bytes: [u8]) -> Image? {
   saved.image
 }
 
-const identity_size = 8
+const identity_size = 20
 
 // What a store knows a file by, whatever its name.
 pub type Identity = [u8; identity_size]

@@ -6,7 +6,7 @@ import ../image { Image }
 import ../label { Label }
 import ./readback { Readback }
 import ./report { Report, Room, describe }
-import ../store { Store, Written }
+import ../store { Handover, Store, Written }
 import ./wire { Refusal }
 
 pub type Incoming {
@@ -20,6 +20,9 @@ pub type Incoming {
   pub readonly history: History = History {},
   name: NameStatus = :unknown,
   pub readonly readback: Readback = Readback.new(),
+
+  // Whether what's being read back already has the image's name, and may be another's.
+  is_in_doubt: Bool = false,
 
   // The saved map that it was opened with, and the latest one.
   pub readonly loaded: ProofOnly<SavedMap?> = proof_only(none),
@@ -47,7 +50,9 @@ pub type Incoming {
   }
 
   claim every method except [save, note_saved, try_complete] { identical(@saved, old @saved) }
-  claim every method except [try_complete, check] { @is_complete() == (old self).is_complete() }
+  claim every method except [try_complete, check, conclude] {
+    @is_complete() == (old self).is_complete()
+  }
 
 // An image is `all_saved` once a map with every block is durable, and `complete` once the store has
 // also handed it over. A labeled one is `receiving` until its check has passed, unless an earlier
@@ -159,7 +164,7 @@ fn open_labeled<S: Store>(edit store: S, take saved: SavedMap, has_place: Bool) 
 
   // One that matched but wasn't handed over is checked again, since it may have changed.
   if has_place {
-    map = take partial else BlockMap.of(Bits.filled(image.block_count(), true))
+    map = take partial else full_map(image)
     if history.mismatches < most_mismatches {
       return Incoming { image, stage: :receiving(map), history, loaded, saved: loaded }
     }
@@ -178,6 +183,8 @@ fn empty_map(image: Image) -> BlockMap {
 
   BlockMap.of(Bits.filled(image.block_count(), false))
 }
+
+fn full_map(image: Image) -> BlockMap { BlockMap.of(Bits.filled(image.block_count(), true)) }
 
 fn discard<S: Store>(edit store: S, image: Image, history: History) fails S.Failure {
   store.discard(image, block_map.encode(image, empty_map(image), history))
@@ -370,11 +377,19 @@ pub fn Incoming.check<S: Store>(edit self, edit store: S, limit: Size) -> Findin
   claim @readback.size <= old @readback.size + limit
 
   label = @history.label else panic("a check waits for the label")
+  if @stage is :all_saved {
+    handover = store.finish_as(@image, label)
+    if handover != :in_doubt { return @conclude(edit store, handover) }
+    @stage = :receiving(full_map(@image))
+    @is_in_doubt = true
+  }
+
   if @stage is :receiving(map) {
     if @readback.size > @image.size { panic("a check stops at the image's end") }
     @readback.advance(edit store, @image, limit)
     if @readback.size < @image.size { return :unfinished }
     if not @readback.matches(label) {
+      if @is_in_doubt { return @conclude(edit store, :lost) }
       discard(edit store, @image, History { label, mismatches: @history.mismatches + 1 })
       return :mismatch
     }
@@ -384,14 +399,22 @@ pub fn Incoming.check<S: Store>(edit self, edit store: S, limit: Size) -> Findin
     store.save_map(@image, block_map.encode(@image, map, @history, has_matched: true))
   }
 
-  match store.finish_as(@image, label) {
+  handover = store.finish_as(@image, label)
+  @conclude(edit store, handover)
+}
+
+inline fn Incoming.conclude<S: Store>(edit self, edit store: S, handover: Handover) -> Finding
+    fails S.Failure {
+  proved require @has_every_block() and not @has_unsaved
+
+  match handover {
     :handed_over => {
       store.close(@image)
       @stage = :complete
       :passed
     }
     :name_taken => :name_taken
-    :lost => {
+    :lost | :in_doubt => {
       discard(edit store, @image, @history)
       :lost
     }
