@@ -44,6 +44,14 @@ stop_at_rename() {
     ./demo --to t "$@" > log 2>&1
 }
 
+await() {
+  for _ in $(seq 3000); do
+    if [ -e "$1" ]; then return; fi
+    sleep 0.01
+  done
+  false
+}
+
 begin "A backup that has a leftover file keeps its image"
 if ./demo --rate 100 --crash-at 1.5s --to t a.fits > log; then exit 1; fi
 back_up
@@ -106,3 +114,14 @@ cmp n2/bias.fits t/images/bias.fits
 mv t/images/bias.fits t/moved
 send --label --to t n1/bias.fits
 cmp n1/bias.fits t/images/bias.fits
+
+begin "A file that's swapped in while folders are made isn't delivered"
+head -c 3000000 /dev/zero > zeros
+strace -f -o /dev/null -P x -e inject=mkdirat:delay_enter=3s \
+  ./demo --label --under x --to t b.fits > log &
+await t/images
+mv zeros t/*.part
+wait $!
+stored 734
+test "$(grep -c arrived log)" = 1
+cmp b.fits t/images/x/b.fits
