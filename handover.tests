@@ -2,7 +2,7 @@
 // delivered if the folder really got it.
 import grants
 import io
-import system { FakeDisk, FileTime }
+import system { At, FakeDisk, FileTime, FolderAccess }
 import ./core/bits { Bits }
 import ./core/block_map { BlockMap, History, Stamp }
 import ./core/samples { label_of, poll_datagram }
@@ -178,6 +178,60 @@ test "a file that has its name and no receipt is read back, within check_bytes a
     expect receiver.check(now) is none and receiver.check(now) is none
     expect receiver.check(now) == (image, bias) and Disk.open_count() == 0
   }
+}
+
+// Moves the file `zeros` over the `.part` file, just before a name is looked at or a folder is
+// made.
+type Swapper { calls_left: Int, was_in_rename: Bool = false }
+
+// Returns whether it made the swap.
+fn Swapper.count_call(edit self) -> ignorable Bool {
+  @calls_left -= 1
+  @calls_left == -1
+    and Fs.stat_path(:path("7.part")) is :ok(_)
+    and Fs.rename(:path("zeros"), :path("7.part")) == :done
+}
+
+Swapper is Fs {
+  forward begin, read, write, list, list_with_stat, prefetch, mkdir_above, rename, remove
+
+  fn stat_path(edit self, at: At) -> Fs.stat_path {
+    // Only the rename's own look at its file goes through an open folder.
+    if @count_call() { @was_in_rename = at is :in_parent(_, _) }
+    Fs.stat_path(at)
+  }
+
+  fn mkdir(edit self, at: At, access: FolderAccess) -> Fs.mkdir {
+    @count_call()
+    Fs.mkdir(at, access)
+  }
+}
+
+test "however late a file is swapped in, it's never delivered" {
+  most_calls = 20  // An undisturbed transfer makes fewer.
+  kind = each(Kind.all)
+  zeros = List.filled(size, u8(0))
+  put("zeros", zeros)
+
+  when = each(0..=most_calls)
+  var swapper = Swapper { calls_left: when }, run = start(kind)
+  ending = with Fs = edit swapper {
+    finish(edit run) catch io.Error { reason: :changed, .. } { finish(edit run) }
+  }
+
+  was_swapped = not files().has("zeros")
+  expect when < most_calls or not was_swapped
+  if kind == :labeled and swapper.was_in_rename {
+    // That's too late to keep it from the name.
+    expect ending.outcome == "name_taken" and send(kind).outcome == "name_taken"
+    expect files().get(kind.place) == zeros
+    grants.fake_folder().remove(kind.place)
+    expect send(kind).outcome == "delivered"
+  } else {
+    expect ending.outcome == "delivered" and (ending.blocks_stored > 4) == was_swapped
+  }
+
+  expect has_image(kind)
 }
 
 // ## Folders from before maps had stamps
