@@ -8,7 +8,8 @@
 //   ID.finish    the file's inode, which older versions kept during a handover
 //
 // A handover has three durable steps. The whole map is stamped with its file's identity, the file
-// is renamed, and the map is stamped as a receipt. A receipt outranks any file that lies beside it.
+// is renamed, and if that same file then has the name, the map is stamped as a receipt. A receipt
+// outranks any file that lies beside it.
 
 pub module
 
@@ -155,21 +156,21 @@ pub FolderStore is Store {
   }
 
   fn finish(edit self, image: Image) fails io.Error uses files {
-    @close(image)
+    // While the file is open, no other can get its inode.
+    _kept_open = @files.swap_remove(image.id)
     map = @read_map(image.id) else fail disturbed(image)
     if @is_receipt(image.id, map) { return @keep_receipt(image) }
 
     (from, to) = (part_name(image.id), image_name(image.id))
     identity = @identity_in(map, image.id, to) else fail disturbed(image)
-    if @has_file(to, image, identity) {
-      // An earlier run renamed it, but may have been killed before that was durable.
-      @folder.sync_parent(to)
-    } else if @has_file(from, image, identity) {
+    if @has_file(from, image, identity) {
       @folder.rename(from, to)
     } else {
-      fail disturbed(image)
+      // An earlier run may have renamed it, and been killed before that was durable.
+      @folder.sync_parent(to)
     }
 
+    if not @has_file(to, image, identity) { fail disturbed(image) }
     @write_receipt(image, map)
   }
 
@@ -212,15 +213,18 @@ pub FolderStore is Store {
       // An earlier run renamed it, but may have been killed before that was durable.
       @folder.sync_parent(to)
       @folder.remove(from)
-    } else if @has_file(from, image, identity) {
+    } else {
+      if not @has_file(from, image, identity) { return :lost }
       if is_blocked { return :name_taken }
       @folder.make_folders("images")
 
       // Of the folders that an interrupted run left, one call would only make the deepest durable.
       for name in label.folders() { @folder.make_folders(folder_name(name)) }
+
+      // A rename moves whatever has the name, so the file is looked for just before and just after.
+      if not @has_file(from, image, identity) { return :lost }
       @folder.rename_new(from, to) catch io.Error { reason: :exists, .. } { return :name_taken }
-    } else {
-      return :lost
+      if not @has_file(to, image, identity) { return :lost }
     }
 
     @write_receipt(image, map)
