@@ -125,3 +125,30 @@ wait $!
 stored 734
 test "$(grep -c arrived log)" = 1
 cmp b.fits t/images/x/b.fits
+
+# Takes what to run the first job under, and then what the second waits for.
+overlap() {
+  rm -rf t
+  job "$1" &
+  first=$!
+  shift
+  "$@"
+  job ''
+  wait $first
+  send --label --under x --to t b.fits
+  cmp b.fits t/images/x/b.fits
+}
+
+job() {
+  if $1 ./demo --label --under x --to t b.fits > /dev/null; then cmp b.fits t/images/x/b.fits; fi
+}
+
+await_first_save() {
+  await "t/$1.part"
+  sleep 0.5
+}
+
+begin "Two jobs that overlap report only what's there, and a third delivers it"
+pause_first_save='strace -f -o /dev/null -e inject=renameat:delay_enter=2s:when=1'
+overlap "$pause_first_save" await_first_save "$(id_of --label --under x b.fits)"
+for ms in $(seq -w 0 20); do overlap '' sleep "0.0$ms"; done
