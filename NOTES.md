@@ -38,7 +38,7 @@
 - A complete image's `.map` file stays as a receipt. Remove it to have the image fetched again. A receiver that's running notices at the next poll, which it doesn't answer.
 - If a sync failed or was interrupted, `FolderStore` copies the `.part` file before it resumes. That takes time, and free space for the whole image. An image with no room for its copy waits, and each of its datagrams fails with `:full` until you make room.
 - In a simulation, a write that consecutive blocks share (up to 256 KiB for `FolderStore`) is made when the last of them has arrived. If it fails, it fails then, and all of them are asked for again.
-- `FolderStore` relies on a power cut not damaging the bytes next to those being written, and on being its folder's only user. It takes no lock, and two receivers in one folder discard each other's files, and fail.
+- `FolderStore` relies on a power cut not damaging the bytes next to those being written, and on being its folder's only user. The receiving program has to lock the folder. The demo does, and waits for as long as another job has it.
 
 ### Labeled images
 - An id is refused as in use if the receiver knows it with another label or without one, or if it's labeled and comes unlabeled. That outranks "checksum mismatch", which outranks "name taken".

@@ -71,6 +71,16 @@ On a network, each side waits for a datagram or for its `wake_at()`, whichever c
 | `memory_store` | `MemoryStore`, for tests |
 | `simulation` | A lossy line, a slow disk, and a loop that runs both sides in simulated time |
 
+**Only one receiver may use a folder at a time,** and your program has to see to that, since a package can't call `io.lock`. The demo does it like this. A second job waits its turn, and the lock ends with the process, even if that's killed.
+
+```stet
+io.make_folders(folder)
+_lock = io.lock(folder)  // It's held to the end of this block, so use the receiver in here.
+var receiver = Receiver.new(FolderStore.new(grants.writable(folder)))
+```
+
+On NFS or SMB, that may only keep out receivers on the same machine, so lock a file of your own there. Without a lock, two receivers can undo each other's maps and receipts, and an unlabeled image can arrive with holes.
+
 The receiver learns of a slow disk in two ways. A store that queues its writes answers `:busy`. One that blocks, as `FolderStore` does, makes your socket's buffer or your own queue overflow, so pass that count to `note_overflow`. Otherwise it looks like line loss. Make that buffer large enough for all that arrives during a sync, or the rate falls until it is.
 
 core/wire.stet describes the datagrams, and core/outgoing.stet the passes.

@@ -22,7 +22,8 @@ import ./store { Handover, Store, Written }
 
 pub unique type FolderStore { folder: grants.Writable, files: Map<u64, io.File> = Map() }
 
-// The folder has to exist.
+// The folder has to exist. A package can't call `io.lock`, so hold that on the folder for as long
+// as you use the store, to keep other receivers out.
 pub fn FolderStore.new(take folder: grants.Writable) -> FolderStore { FolderStore { folder } }
 
 // The name of a complete image in the folder, unless it's labeled.

@@ -3,6 +3,7 @@
 import grants
 import io
 import system { At, FakeDisk, FileTime, FolderAccess }
+import tasks
 import ./core/bits { Bits }
 import ./core/block_map { BlockMap, History, Stamp }
 import ./core/samples { label_of, poll_datagram }
@@ -232,6 +233,26 @@ test "however late a file is swapped in, it's never delivered" {
   }
 
   expect has_image(kind)
+}
+
+fn send_beside_another(kind: Kind) -> Text {
+  outcome = send(kind).outcome catch _ { "failed" }
+  expect outcome != "delivered" or has_image(kind)
+  outcome
+}
+
+test "two jobs that lock the folder both deliver the image, and so does a third" {
+  kind = each(Kind.all)
+  outcomes = simulate(only: [], () => tasks.map([1, 2], _ => {
+    _lock = io.lock(".")
+    send_beside_another(kind)
+  }))
+
+  expect outcomes == ["delivered", "delivered"] and send(kind) == Ending {}
+}
+
+test "even without the lock, neither of two jobs reports a labeled image that isn't there" {
+  _ = simulate(only: [], () => tasks.map([1, 2], _ => send_beside_another(:labeled)))
 }
 
 // ## Folders from before maps had stamps

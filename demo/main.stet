@@ -66,6 +66,9 @@ fn main() -> u8 {
   }
 
   io.make_folders(options.to.path())
+
+  // Jobs that overlap take turns. The lock ends with the process, even if that's killed.
+  _lock = io.lock(options.to.path())
   store = FolderStore.new(grants.writable(options.to.path(), new_files: :default))
   receiver = Receiver.new(SlowDisk.new(store, options.disk * 1_000_000))
   var run = Simulation.new(sender, receiver, LineSettings { loss: options.loss / 100.0 })
