@@ -151,6 +151,11 @@ pub FolderStore is Store {
   }
 
   fn save_map(edit self, image: Image, map: [u8]) fails io.Error uses files {
+    // No map that's saved before the rename can pass for a receipt, whichever files are removed.
+    claim before grants.Writable.save(_, _, saved) {
+      block_map.stamp_of(saved) is none | some(:begun(_))
+    }
+
     if block_map.whole_image(map) is none { return @folder.save(map_name(image.id), map) }
     identity = identity_of(@file(image.id).stat())
     @folder.save(map_name(image.id), block_map.stamped(map, :begun(identity)))
@@ -217,10 +222,7 @@ pub FolderStore is Store {
     } else {
       if not @has_file(from, image, identity) { return :lost }
       if is_blocked { return :name_taken }
-      @folder.make_folders("images")
-
-      // Of the folders that an interrupted run left, one call would only make the deepest durable.
-      for name in label.folders() { @folder.make_folders(folder_name(name)) }
+      @make_folders(label)
 
       // A rename moves whatever has the name, so the file is looked for just before and just after.
       if not @has_file(from, image, identity) { return :lost }
@@ -267,6 +269,16 @@ fn FolderStore.read_map(self, id: u64) -> List<u8>? {
 // Whether a saved map says that its image was handed over. Older versions saved a blank one before
 // the rename and left it so. That only counts if it's all that's left of the transfer.
 fn FolderStore.is_receipt(self, id: u64, map: [u8]) -> Bool {
+  claim if succeeds {
+    result == match block_map.stamp_of(map) {
+      some(:handed_over) => true
+      some(:blank) => was_missing(part_name(id))
+        and was_missing(sync_marker_name(id))
+        and was_missing(finish_marker_name(id))
+      some(:begun(_)) | none => false
+    }
+  }
+
   stamp = block_map.stamp_of(map)
   if stamp != :blank { return stamp == :handed_over }
   for name in [part_name(id), sync_marker_name(id), finish_marker_name(id)] {
@@ -321,6 +333,19 @@ fn FolderStore.has_obstacle(self, label: Label) -> Bool {
   false
 }
 
+fn FolderStore.make_folders(self, label: Label) {
+  claim if succeeds {
+    every name in label.folders() {
+      grants.Writable.make_folders(name: folder_name(name), durable: true) returned _
+    }
+  }
+
+  @folder.make_folders("images")
+
+  // Of the folders that an interrupted run left, one call would only make the deepest durable.
+  for name in label.folders() { @folder.make_folders(folder_name(name)) }
+}
+
 // Whether a name leads to the file that an image's map vouches for.
 fn FolderStore.has_file(self, name: Str, image: Image, identity: Identity) -> Bool {
   found = @folder.readable.stat(name) else return false
@@ -329,7 +354,7 @@ fn FolderStore.has_file(self, name: Str, image: Image, identity: Identity) -> Bo
 
 // A removed file's inode is soon used again, so the time of its last write counts too. The device
 // is left out, since its number can change when the machine restarts.
-fn identity_of(file: io.Stat) -> Identity {
+internal fn identity_of(file: io.Stat) -> Identity {
   var identity: Identity = [0; 20]
   identity.store_le64(0, u64.wrap(file.inode))
   identity.store_le64(8, u64.wrap(file.modified.seconds))
@@ -338,6 +363,8 @@ fn identity_of(file: io.Stat) -> Identity {
 }
 
 fn disturbed(image: Image) -> io.Error { io.Error { path: part_name(image.id), reason: :changed } }
+
+spec fn was_missing(name: Str) -> Bool { grants.Readable.stat(name: name) returned none }
 
 // Whether the file that's kept for an id is the one that was just opened under that id's name.
 spec fn FolderStore.has_just_opened(self, id: u64) -> Bool {

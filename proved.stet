@@ -12,9 +12,12 @@ import ./core/readback { Readback }
 import ./core/receiver { Receiver, ReceiverSettings, has, receive_batch, record_of }
 import ./core/sender { Sender }
 import ./core/wire
-import ./folder_store { FolderStore, folder_name, image_name, labeled_name, map_name, part_name }
+import ./folder_store {
+  FolderStore, folder_name, identity_of, image_name, labeled_name, map_name, part_name,
+}
 import ./image { Image }
 import ./label { Label }
+import ./store { Handover }
 
 pub fn open_in_folder(edit store: FolderStore, offered: Image, saved: SavedMap) -> Incoming {
   // An image keeps every block that its saved map records, unless its file is gone. A labeled one
@@ -143,6 +146,11 @@ pub fn check_in_folder(edit incoming: Incoming, edit store: FolderStore, limit: 
       and ((old incoming).is_all_saved() or Readback.matches(label: label) returned true)
   }
 
+  // A file that the store has doubts about has to match in this run.
+  claim before FolderStore.finish_as(_, _, _) {
+    FolderStore.finish_as never called or Readback.matches returned true
+  }
+
   claim before FolderStore.save_map(_, _, _) { Readback.matches returned true }
 
   // Its blocks are discarded only after a mismatch, or if its file is lost.
@@ -155,7 +163,19 @@ pub fn check_in_folder(edit incoming: Incoming, edit store: FolderStore, limit: 
   incoming.check(edit store, limit)
 }
 
-pub fn hand_over_in_folder(edit store: FolderStore, image: Image, label: Label) {
+pub fn finish_in_folder(edit store: FolderStore, image: Image) {
+  claim before grants.Writable.save(_, _, _) { was_seen_as(image_name(image.id), image) }
+  claim if succeeds { has_receipt(image) }
+  claim leaves_delivered_alone()
+
+  store.finish(image)
+}
+
+pub fn hand_over_in_folder(edit store: FolderStore, image: Image, label: Label) -> Handover {
+  claim before grants.Writable.save(_, _, _) { was_seen_as(labeled_name(label), image) }
+  claim if succeeds { (result == :handed_over) == has_receipt(image) }
+  claim leaves_delivered_alone()
+
   // The only rename is a durable one that can't replace anything, to its name inside `images`.
   claim before grants.Writable.rename_new(_, from, to, durable) {
     from == part_name(image.id) and to == labeled_name(label) and durable
@@ -174,7 +194,33 @@ pub fn hand_over_in_folder(edit store: FolderStore, image: Image, label: Label) 
     }
   }
 
-  _ = store.finish_as(image, label)
+  store.finish_as(image, label)
+}
+
+// Whether the latest look at a name found the file that the image's map vouches for.
+spec fn was_seen_as(name: Str, image: Image) -> Bool {
+  last FolderStore.identity_in returned some(identity)
+    and last grants.Readable.stat(name: name) returned some(found)
+    and found.size == image.size
+    and identity_of(found) == identity
+}
+
+// Whether a receipt was found, or has been saved.
+spec fn has_receipt(image: Image) -> Bool {
+  FolderStore.is_receipt(id: image.id) returned true
+    or any grants.Writable.save(_, name, map) returned _ {
+      name == map_name(image.id) and block_map.stamp_of(map) == :handed_over
+    }
+}
+
+// Whether no file was renamed, removed or saved, if a receipt was found.
+spec fn leaves_delivered_alone() -> Bool {
+  not FolderStore.is_receipt returned true
+    or (grants.Writable.rename never called
+      and grants.Writable.rename_new never called
+      and grants.Writable.remove never called
+      and grants.Writable.save never called
+      and grants.Writable.make_folders never called)
 }
 
 // Whether each of a label's folders was looked at, and was either missing or a folder.

@@ -174,6 +174,10 @@ pub fn stamp_of(bytes: [u8]) -> Stamp? {
 
 // Returns a whole image's saved map with this stamp, in place of the one that it has.
 pub fn stamped(bytes: [u8], stamp: Stamp) -> List<u8> {
+  claim if whole_image(bytes) is not none {
+    identical(decode(result), decode(bytes)) and stamp_of(result) == stamp
+  }
+
   saved = decode(bytes) catch _ { panic("only a whole map is stamped") }
   var out = copy magic.bytes
   out.push(code_of(stamp))

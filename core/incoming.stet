@@ -414,7 +414,8 @@ inline fn Incoming.conclude<S: Store>(edit self, edit store: S, handover: Handov
       :passed
     }
     :name_taken => :name_taken
-    :lost | :in_doubt => {
+    :in_doubt => panic("a store has no doubts about a file that has matched")
+    :lost => {
       discard(edit store, @image, @history)
       :lost
     }
