@@ -13,7 +13,7 @@
 5. Every image gets there in the end, whatever is lost and whichever side restarts.
 6. The sender never goes faster than the rate that I set.
 7. Loss on the line doesn't slow the transfer down. A slow receiving disk does.
-8. A labeled image appears under its name, or is called complete or delivered, only after its stored bytes were read back and matched its checksum. It never completes as an unlabeled one.
+8. A labeled image appears under its name, or is called complete or delivered, only after its stored bytes were read back and matched its checksum. It never completes as an unlabeled one. A file that's swapped in during the rename itself can get the name, but is never called delivered.
 9. Whatever name arrives, handing an image over never replaces anything, and puts nothing outside `images`.
 10. Two images whose names differ only in their folders can both be delivered, each with its own bytes, unless one's whole name is a folder of the other's.
 11. A delivered image is never replaced by a leftover file. While its receipt is kept it stays delivered, even if I move it away or copy the whole archive.
@@ -26,7 +26,7 @@
 - Writes aren't buffered, so a block that `receive` stores has been written when it returns. A caller with a real socket pays a system call for each block.
 - A short stall counts as a slow disk, and the rate falls until the caller's buffer can hold a whole stall. A disk that stops for 20 ms each second gets under 2 of 10 Gbit/s behind a buffer of 4 MB, and the full rate behind 32 MB.
 - Only a labeled image has a whole checksum. An unlabeled one is known by its 64-bit id alone, so a `.part` file whose bytes are changed, or an id that's used again for other contents of the same size, goes unnoticed.
-- Rule 1 comes before rule 3. If a saved map is damaged, or its `.part` file is gone or has the wrong size, the image starts again. That goes for a map with every block too, until the file has been renamed. So an image whose file is moved away or replaced, even by a copy, between a crash at its rename and the next poll is fetched again.
+- Rule 1 comes before rule 3. If a saved map is damaged, or its `.part` file is gone or has the wrong size, the image starts again. That goes for a map with every block too, until it has become a receipt, just after the rename. So an image whose file is moved away, touched or replaced in between, even by a copy, is fetched again, or refused if its name is taken.
 - If a `.part` file is moved, replaced or cut short while it's open, that image's next save or its completion fails with `:changed`, and the image starts again.
 - A sender that restarts doesn't wait to be told what's stored, so it repeats up to about one round trip's worth of each image that it's given again. That's all of a small image, even one that was delivered.
 - The rate counts each datagram's own bytes, and not the network's headers. A caller who is late may catch up by `burst`, which is 1 ms by default.
@@ -36,6 +36,7 @@
 - The receiver may announce the same complete image again, as after a restart.
 - A receiver refuses an image that has more than `max_blocks` blocks, or whose id it knows with another size or block size. So don't change `block_size` while an image is partly sent.
 - A complete image's `.map` file stays as a receipt. Remove it to have the image fetched again. A receiver that's running notices at the next poll, which it doesn't answer.
+- Working files that lie beside a receipt are ignored, and left where they are.
 - If a sync failed or was interrupted, `FolderStore` copies the `.part` file before it resumes. That takes time, and free space for the whole image. An image with no room for its copy waits, and each of its datagrams fails with `:full` until you make room.
 - In a simulation, a write that consecutive blocks share (up to 256 KiB for `FolderStore`) is made when the last of them has arrived. If it fails, it fails then, and all of them are asked for again.
 - `FolderStore` relies on a power cut not damaging the bytes next to those being written, and on being its folder's only user. The receiving program has to lock the folder. The demo does, and waits for as long as another job has it.
@@ -51,7 +52,8 @@
 - The receiver looks at the name when it learns the label, whether from a poll or again after a restart or a close, and at the handover. Of two images with one name, the first to pass its check gets it.
 - An image that's refused as "name taken" keeps its blocks, and takes no more while it stays open. Each poll looks at the name again, and once it's free the image resumes, with a new check. To send it under another name, use another id or remove its map.
 - A delivered image stays delivered if it's moved away, alone or with its folder, and only a new image makes that folder again. If its receipt is removed and it's still in `images`, it's refused as "name taken".
-- If its `.part` file turns out to be gone or replaced at the handover, the image starts again, and no call fails.
+- If its `.part` file turns out to be gone or replaced at the handover, the image starts again. No call fails, unless it's removed during the rename itself.
+- After a crash between the rename and the receipt, the file under the name is checked again. If it doesn't match, it's taken to be another's, and that isn't a failed check.
 - Images are checked one at a time, in the order that they became ready. While one waits or is checked, a poll gets a report with no holes.
 - If the store fails during a check, that check starts again after the others, and all checks pause for 250 ms. No block is asked for.
 - The image that's being checked is never closed to make room, so a `max_open_images` of 1 can then act as 2.

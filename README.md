@@ -94,12 +94,22 @@ A name is a file's name, with any number of folders in front that are each follo
 
 | What the check finds | What happens |
 |-|-|
-| A match | The image gets its name, which in a `FolderStore` is `images/NAME`, and then the sender is told. Missing folders are made now. You may move it away, or its whole folder |
+| A match | The image gets its name, which in a `FolderStore` is `images/NAME`, and then the sender is told. Missing folders are made now. After that you may move it away, or its whole folder |
 | A first mismatch | Its blocks are discarded, and it's fetched again. `failed_checks` counts each mismatch |
 | A second | Its blocks are discarded, and it's refused with `:checksum_mismatch` until you remove `ID.map` |
 | Something else has the whole name, or a file or a link is in the place of one of its folders | It's refused with `:name_taken`, and keeps its blocks. Free the name and add it again |
 
-A store of your own needs five more operations, which store.stet describes: `read`, `is_name_taken`, `finish_as`, `discard` and `recreate`. They're only called for labeled images, whose names may have folders, which `Label.folders` lists. Its `resume` also has to return false for a labeled image that it has handed over.
+A store of your own needs five more operations, which store.stet describes: `read`, `is_name_taken`, `finish_as`, `discard` and `recreate`. They're only called for labeled images, whose names may have folders, which `Label.folders` lists. Its `resume` also has to return false for a labeled image that it has handed over. If it can't tell whether an interrupted handover got as far as the name, its `finish_as` can answer `:in_doubt` to have that file checked.
+
+## Receipts
+A `FolderStore` turns `ID.map` into a receipt once it has renamed the image's own file and seen it under its name. Only then is the image complete or delivered. While you keep the receipt, the image stays delivered and untouched, even if you move it away, copy the whole archive, or earlier files of its transfer turn up beside it.
+
+Without a receipt, an interrupted handover is finished if its file is still there, under either name, and that costs no saved block. A labeled one is checked again first. Where the receiver can't tell, the image is fetched again, or refused if its name is taken. These are the limits:
+
+- **An older version's receipt may be false.** That version saved the same map before the rename as it kept afterward. Such a map counts as a receipt if no `ID.part`, `ID.sync` or `ID.finish` lies beside it, so it does too if a handover failed and you cleared those out. Beside a leftover it doesn't count, so remove leftovers from such an archive only where you know that you have the image. An older version takes today's receipts for damaged maps.
+- **A file that's swapped in at the very last instant can get the name.** That's between the last look at `ID.part` and the rename, which syncs the file first. It's never called delivered, and the image starts again. An unlabeled image then replaces it, and a labeled one is refused as "name taken" until you remove it.
+- **An image that's moved before it has its receipt is fetched again,** so you may get it twice. A program that empties the folder should wait until `receive` or `check` has returned the image, and not take each file the moment that it appears.
+- **An unlabeled image has no checksum.** After a restart, its handover knows its file by the inode, the size and the time of the last write. Earlier in its transfer, only the size is compared.
 
 ## Speed
 bench/main.stet simulates 10 Gbit/s with a round trip of 200 ms and 1% loss, and sends four images of 10 GB. The last column is how fast one core ran both sides and the line, with no real disk.
@@ -129,28 +139,31 @@ A check costs a second read of the image, and its SHA-256. bench/check.stet chec
 ## What's proved
 These hold for every call of the sender and the receiver, whatever bytes arrive. What they say of a store's calls is proved with a `FolderStore`, in proved.stet.
 
-**It isn't proved that a delivered image is really in the folder.** The proofs cover what the receiver records and which file operations it asks for, and not which file a name leads to. If an image's files are removed or replaced during its handover or after an interrupted one, or if two receivers share a folder, it can be called delivered when it's missing or wrong. REVIEWS.md has the cases.
+The proofs cover what the receiver records, which file operations it asks for and what it has seen of their results. They have no model of the disk, so that a delivered image's bytes are really in the folder is only tested.
 
 - **Completion.** `Receiver.receive` returns an image only when it's unlabeled and a saved map records every block, and completes such an image as soon as it has them all. The receiver sends `complete` only for an image that `receive` or `check` has returned. `Sender.receive` returns `:delivered` exactly when it gets that word, in its own session, for an image that's under way. For a labeled image, it ignores an answer to an earlier `add`.
 - **Refusals.** `receive` refuses an image only if it has too many blocks, if its id is in use for another image or label, or if the receiver has noted two mismatches or a taken name for it. That those notes are right, and what `check` refuses, is only tested.
-- **Checks.** `check` returns an image only after a match, in this run or in an earlier one that its saved map records. A match means that it read back as many bytes as the image has, and their SHA-256 is the label's. Only then does it ask the store to name the image, or record a match. It finds a mismatch only if there is one. `receive` and `next_datagram` never read an image back or give it a label's name, and the code that completes unlabeled images never renames a labeled one. That the bytes are read in order from the whole file is only tested.
+- **Checks.** `check` returns an image only after a match, in this run or in an earlier one that its saved map records. A match means that it read back as many bytes as the image has, and their SHA-256 is the label's. Only then does it ask the store to name the image, or record a match, and a file that's in doubt has to match in this run. It finds a mismatch only if there is one. `receive` and `next_datagram` never read an image back or give it a label's name, and the code that completes unlabeled images never renames a labeled one. That the bytes are read in order from the whole file is only tested.
 - **Names.** Wherever a label came from, no part of its name is empty or begins with a dot, and it has only visible ASCII and no backslash. The rest of the rule for names, and that good ones are accepted, is only tested.
 - **Handovers.** `FolderStore` renames a labeled image only to `images/` and its whole name, durably, and with the call that can't replace anything. On a disk that has neither that call nor hard links, Stet looks before it renames, and could replace a file that arrives in between. `MemoryStore` never replaces an image.
+- **Receipts.** `FolderStore` says that an image is handed over only if it has found or saved its receipt. A handover saves one only if its latest look at the image's name found a file of the right size and the expected identity. `save_map` never saves a map that could pass for a receipt, and an older version's counts only without a working file beside it. A handover that finds a receipt renames, removes and makes nothing. That the expected identity is the one of the file that has the blocks, and that nothing else disturbs a receipt, is only tested.
 - **Folders.** A handover makes a folder or renames only after it has seen that each of the name's folders is missing or is a real folder, and not a link. It makes each of them durable before it renames. A link is still followed if it's `images` itself or is swapped in during the handover, though never out of the store's own folder. That no folder is made before the handover is only tested.
 - **Reports.** Read from its bytes, a report says that a block is stored exactly when the receiver has it, and says nothing past the point where it was cut short. The sender applies it to that image alone, and only to the blocks that it covers. That polls get answers is only tested.
-- **Restarts.** A saved map reads back from its bytes, with its label and mismatches, which an image keeps even if its file is gone. `receive` and `next_datagram` open an image with the map that the store gives for it. It keeps every block that the map records, and no report asks for one, unless its file is gone or has the wrong size, it has had two mismatches, or a check discards them. A check does that only after a mismatch, or if the file is lost. That the folder gives back the last map that was saved, and that `check` reopens an image with its map, is only tested.
+- **Restarts.** A saved map reads back from its bytes, with its label and mismatches, which an image keeps even if its file is gone. `receive` and `next_datagram` open an image with the map that the store gives for it. It keeps every block that the map records, and no report asks for one, unless its file is gone, has the wrong size or isn't the one whose handover began, it has had two mismatches, or a check discards them. A check does that only after a mismatch, or if the file is lost. That the folder gives back the last map that was saved, and that `check` reopens an image with its map, is only tested.
 - **Contents.** A block's datagram carries the bytes at that block's place in its source, which is proved with a source in memory. The receiver writes just those bytes, at that offset of the file that it opened for that image. It counts a block only once it's written or if a saved map records it, and never writes over one that it counts. A datagram whose CRC-32C is wrong never reaches the store.
 - **Shared writes.** In a simulation, a write that blocks share puts each one's bytes at its own place, and counts no other block. When that write is made is only tested.
 - **The order of file operations.** An old map is removed, durably, before a new image's file is made. When blocks are discarded, the map is replaced before the file is removed. Except in a check or a discard, a map is saved only after its image's sync has succeeded. The code that completes an unlabeled image renames its file only when it has every block. After a failed save, the receiver forgets what it had in memory for that image. That nothing else renames a file or removes a delivered one, and that this order is enough to survive a power cut, is only tested.
 - **Passes.** The sender sends only blocks that are still to go in the current pass, and skips none of them. It keeps each image until its `Outcome` or a `cancel`, and chooses the oldest one that has work. Its `wake_at` is exactly when the next datagram is due, and after any report an image still has a block to send or a poll to repeat.
 - **The rate.** From one datagram up to any later one, the sender sends no more than the setting allows for the time between them, plus `burst` and one microsecond. That goes by the times that you give it, short of `distant_future()`.
 - **Loss and the disk.** The rate falls only when the receiver says that its disk dropped blocks. The receiver counts a drop for a block that arrived and wasn't stored, unless its image is refused, and never for a lost or damaged one. That `note_overflow` counts too, and that the rate settles at the disk's and climbs back, is only tested.
-- **Bad input.** No bytes can make the readers of datagrams and saved maps panic. The sender and receiver can only panic at a few written `panic` calls, which guard their own bookkeeping, or if a counter passes 2^56. Running out of memory isn't ruled out: the default `max_blocks` allows a map of 512 MiB for each open image.
+- **Bad input.** No bytes can make the readers of datagrams and saved maps panic. The sender and receiver can only panic at a few written `panic` calls, which guard their own bookkeeping and a store's contract, or if a counter passes 2^56. Running out of memory isn't ruled out: the default `max_blocks` allows a map of 512 MiB for each open image.
 
 ## What else is only tested
 - That every image arrives intact in the end, through loss, reordering, repeats, damage, outages and restarts of either side.
 - That all the receiver says is true of what a store really holds, over whole runs in which any of the store's calls may fail.
-- That an image starts again if its file is moved, removed or cut short before its rename, or if its receipt is removed afterward. That has the exceptions above.
+- That an image starts again if its file is moved, removed or cut short before its rename, or if its receipt is removed afterward.
+- That nothing is falsely delivered, wherever a transfer is killed, whichever of its files are removed, whatever takes their inodes and however late one is swapped. And that a delivered image stays so beside any of its earlier files.
+- That an older version's folders resume, and that two jobs that lock the folder both deliver their image.
 - That a labeled image is delivered under its name through a power cut at any step, that mismatches are counted and refused as above, and that a verdict names the right poll.
 - That names that differ only in their folders are all delivered, and that both stores refuse the same names as taken.
 - That a call of `check` keeps to `check_bytes`, and that `wake_at` covers the checking that's left.

@@ -1,7 +1,7 @@
 // A Store that keeps images as files in a folder. Only one receiver may use the folder at a time.
 //
 //   ID.part      an image that's still arriving, with each block at its final offset
-//   ID.image     the same file, renamed once it's complete. Move it or remove it when you like
+//   ID.image     the same file, renamed at its handover. Once it's complete, move it or remove it
 //   images/NAME  what it's renamed to instead, if it's labeled. NAME may have folders
 //   ID.map       the saved map. It stays as a small receipt, so that the image isn't fetched again
 //   ID.sync      an empty file that's there from the start of a sync until that sync succeeds

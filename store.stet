@@ -45,7 +45,8 @@ pub trait Store: Owned {
   save_map(edit self, image: Image, map: [u8]) fails Self.Failure
 
   // Hands over an unlabeled image whose blocks are all durable. It may not be open, and may have
-  // been finished before.
+  // been finished before. Its last map is saved first, so that alone doesn't show a handover. If
+  // the image is lost, this has to fail, and `load_map` then return none.
   finish(edit self, image: Image) fails Self.Failure
 
   // Frees what's held for an image, if it's open. What's durable stays.
