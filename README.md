@@ -4,11 +4,11 @@ A Stet package that moves very large files (*images*) across a fast, lossy link 
 - The sender streams blocks at a set rate, and never waits for an acknowledgment.
 - The receiver writes each block straight to its final offset. It reports the holes as ranges or as a bitmap, whichever is shorter.
 - Later passes fill the holes while the next image is already on its way.
-- Loss on the line is just sent again. A slow receiving disk lowers the rate.
+- Loss on the line is just sent again. Only a slow receiving disk lowers the rate.
 - Each side keeps one bit for each block. The receiver saves its map, so a restart resumes.
 - An image with a label is read back, checked against its SHA-256, and then delivered under its name.
 
-It's meant for a link that's reserved for it and trusted: there's no congestion control, encryption or authentication.
+It's meant for one sender at a time, on a link that's reserved for it and trusted: there's no congestion control, encryption or authentication.
 
 ## Try it
 The demo sends your own files across a simulated link into a folder. Stop it dead partway, and run it again to see it resume on a slower disk.
@@ -120,6 +120,8 @@ bench/main.stet simulates 10 Gbit/s with a round trip of 200 ms and 1% loss, and
 | 1,400 bytes | fast | 9.36 Gbit/s | 0 | 44 Gbit/s |
 | 8,192 bytes | 3 Gbit/s | 2.98 Gbit/s | 0 | 40 Gbit/s |
 
+Small images need a higher `max_overlap` to keep a lossy link busy. With the default, 500 images of 8 MB arrive at 4.5 Gbit/s.
+
 bench/night.stet sends a whole night over the same link: two mosaics of 6.4 GB among 200 frames of 32 MB, with a restart of the receiver halfway. These are the middle of three runs on a shared machine, whose times vary by a quarter.
 
 | `night` | Blocks | Store | Real time | Memory |
@@ -128,7 +130,7 @@ bench/night.stet sends a whole night over the same link: two mosaics of 6.4 GB a
 | `slow-disk --whole` | 8,192 bytes | 3 Gbit/s | 3.8 s | 122 MiB |
 | `files --folder DIR` | 1,400 bytes | 60 real frames, into a `FolderStore` | 3.9 s | 125 MiB |
 
-The simulated line itself holds 119 MiB at that rate and delay. The first two runs go about as fast as one core can move those bytes through memory, and the third is mostly system calls.
+The simulated line itself holds 119 MiB at that rate and delay. The first two runs go about as fast as one core can move those bytes through memory, and the third is mostly system calls. Jitter makes a simulation much slower: 10 GB takes 2 s with none, 19 s with 5 ms and 130 s with 50 ms.
 
 In a simulation, consecutive blocks share one write if the store sets `longest_write`, as `FolderStore` does. `Receiver.receive` always makes one write for each block.
 
@@ -169,6 +171,6 @@ The proofs cover what the receiver records, which file operations it asks for an
 - That a call of `check` keeps to `check_bytes`, and that `wake_at` covers the checking that's left.
 - That maps are saved within `save_interval`, and before an image is closed to make room.
 - That the simulation gives the same events, at the same times, as a plain one that keeps each datagram by itself and shares no writes.
-- That a report takes the shorter form and fits its room, that the link stays busy, and that the counts in the stats are right.
+- That a report takes the shorter form and fits its room, that large images keep the link busy, and that the counts in the stats are right. NOTES.md says when `lost_on_line` isn't.
 
 Each datagram and saved map has a CRC-32C, which is checked at run time, so damage that leaves it right goes unnoticed. Only a labeled image has a checksum of the whole. It's of what the store gives back, which may come from the system's cache, and it can't notice a change to bytes that it has already read. A store of your own has to do what store.stet says, and nothing checks that.

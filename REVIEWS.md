@@ -1,4 +1,5 @@
 # Reviews
+Bugs 1 to 4 and 6 are fixed. The rest of what's raised here stays as it is, by the owner's decision, and README.md or NOTES.md gives each limit.
 
 ## 2027-01-08, at f40d4b4
 I read the library and the demo, and ran the demo and callers of my own against real folders on ext4 and tmpfs. Bugs 1 to 4 each call an image delivered when the archive doesn't have it. README.md says to keep a source only until then, so the image may be lost for good. Its receipt stays, so sending it again doesn't help.
