@@ -124,3 +124,75 @@ for under in '' night/ a/../..; do
   sends_nothing "use $under/m83.fits as a name" --label --under "$under"
 done
 sends_nothing '--under needs --label' --under 2027-01-08
+
+# From here on, b.fits has 367 blocks.
+head -c 3000000 /dev/urandom > b.fits
+
+# These take the demo's options, apart from --to.
+delivers() { ./demo --to t "$@" > log; }
+exits_with_1() {
+  status=0
+  ./demo --to t "$@" > log 2>&1 || status=$?
+  test "$status" = 1
+}
+
+# A receipt has just these bytes.
+printf abc > c.fits
+delivers --label --under x c.fits
+test "$(od -An -v -tx1 t/7915296315282160682.map | tr -d ' \n')" = "$(tr -d ' \n' << END
+6c6f6e676861756c 03 2afc59cc0fc8d86d 03000000000000a8 0020 00
+ba7816bf8f01cfea414140de5dae2223b00361a396177a9cb410ff61f20015ad
+782f632e66697473 0e87d4ef
+END
+)"
+
+# One that's cut short doesn't count, so its image is fetched again, or finds its own name taken.
+rm -r t
+delivers b.fits
+truncate -s -1 t/*.map
+delivers b.fits
+test "$(stored done)" = 367
+cmp b.fits t/*.image
+
+rm -r t
+delivers --label --under x b.fits
+truncate -s -1 t/*.map
+exits_with_1 --label --under x b.fits
+grep -q 'b.fits was refused: name taken' log
+test "$(stored done)" = 0
+cmp b.fits t/images/x/b.fits
+
+# A file that's named twice stops everything, unless it's labeled. Then it's sent once.
+rm -r t
+exits_with_1 b.fits b.fits
+grep -q 'image [0-9]* is already being sent' log
+test ! -e t
+delivers --label --under x b.fits b.fits
+test "$(grep -c 'b.fits arrived' log)" = 1
+test "$(stored done)" = 367
+
+# A file in the place of `images` is an error, and not a refusal.
+rm -r t
+mkdir t
+echo mine > t/images
+exits_with_1 --label b.fits
+grep -q '^error: ' log
+if grep refused log; then exit 1; fi
+test "$(cat t/images)" = mine
+rm t/images
+delivers --label b.fits
+cmp b.fits t/images/b.fits
+
+# A link there is followed, but only if it stays inside the folder.
+rm -r t
+mkdir -p t/big
+ln -s big t/images
+delivers --label --under x b.fits
+grep -q 'b.fits arrived as images/x/b.fits$' log
+cmp b.fits t/big/x/b.fits
+
+rm -r t
+mkdir t outside
+ln -s ../outside t/images
+exits_with_1 --label --under x b.fits
+test -z "$(ls -A outside)"

@@ -44,6 +44,16 @@ stop_at_rename() {
     ./demo --to t "$@" > log 2>&1
 }
 
+# Takes the demo's options, apart from --to. It kills it at the first sync after the image is named.
+kill_before_receipt() {
+  for sync in $(seq 50); do
+    rm -rf t
+    kill_at_sync "$sync" --to t "$@"
+    if [ -n "$(find t -name '*.image' -o -name '*.fits')" ]; then return; fi
+  done
+  false
+}
+
 await() {
   for _ in $(seq 3000); do
     if [ -e "$1" ]; then return; fi
@@ -99,6 +109,29 @@ for label in '' --label; do
     cmp b.fits "t/$(sed -n 's/.* arrived as //p' log)"
   done
 done
+
+begin "Between the rename and the receipt, the map says that the handover has only begun"
+printf abc > c.fits
+kill_before_receipt --label --under x c.fits
+test "$(wc -c < t/7915296315282160682.map)" -eq 92
+test "$(od -An -j8 -N1 -tu1 t/7915296315282160682.map)" -eq 4
+
+begin "A file that's touched before its receipt is fetched again, or takes its own image's name"
+touch_later() { touch -r "$1" -d '+1 minute' "$1"; }
+kill_before_receipt b.fits
+touch_later t/*.image
+send --to t b.fits
+stored 367
+cmp b.fits t/*.image
+
+kill_before_receipt --label --under x b.fits
+touch_later t/images/x/b.fits
+status=0
+./demo --label --under x --to t b.fits > log || status=$?
+test $status = 1
+grep -q 'b.fits was refused: name taken' log
+if grep 'failed check' log; then exit 1; fi
+cmp b.fits t/images/x/b.fits
 
 # On a disk such as ext4, the second frame's file gets the inode that the first one's had.
 begin "Another night's frame doesn't pass for one that was lost at its handover"
