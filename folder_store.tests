@@ -6,47 +6,19 @@ import ./core/bits { Bits }
 import ./core/block_map { BlockMap, History }
 import ./core/samples { block_datagram, label_of }
 import ./core/wire { Header }
-import ./longhaul { Receiver, ReceiverSettings, Sender, SenderSettings }
+import ./folder_store/rig {
+  Run, bytes_of, connect, contents, exists, folder, has_image, image_of, m83, names, nested,
+  new_store, outcomes, place_of, put, read_contents, run_until, size, start, thousand_blocks, zeros,
+}
+import ./longhaul { Receiver, ReceiverSettings }
 import ./memory_store { MemoryStore }
-import ./simulation { LineSettings, Simulation, SlowDisk }
+import ./simulation { Simulation, SlowDisk }
 
 with Fs, Disk, FileInfo, FileControl = FakeDisk.new()
 
-// The blocks straddle the disk's own, of 4,096 bytes. One leaves every 10 ms.
-const size = 29_000
-const paced = SenderSettings { rate: 2_434_400, block_size: 3000, round_trip: 10ms, burst: 0s }
-const contents = List.filled_by(size, i => u8(1 + i % 251))
-
-type Run = Simulation<FolderStore>
-
-fn read_contents(_id: u64, offset: Size, edit into: [u8]) -> Int {
-  into.copy_from(contents[offset..offset + into.size])
-  into.size
-}
-
-// Starts both sides afresh, on whatever is in the folder.
-fn start() -> Run { start_on(FolderStore.new(grants.fake_folder())) }
-
-fn start_on<S: Store>(take store: S, label: Label? = none) -> Simulation<S> {
-  var sender = Sender.new(paced, 1)
-  sender.add(7, size, label)
-  disk = SlowDisk.new(store, 1_000_000_000)
-  receiver = Receiver.new(disk, ReceiverSettings { save_interval: 35ms, reorder_wait: 0s })
-  Simulation.new(sender, receiver, LineSettings { delay: 1ms })
-}
-
-// Returns whether the image was delivered.
-fn run_until<S: Store>(edit run: Simulation<S>, until: Duration) -> ignorable Bool {
-  while run.next_event(until, read_contents) is not none {}
-  run.sender.is_idle()
-}
-
-fn names() -> List<Text> { grants.fake_folder().readable.list_names(".").sorted() }
-fn image_is_right() -> Bool { grants.fake_folder().readable.read("7.image") == contents }
-
 // Four blocks are saved, and two more are only written.
 fn half_done() -> Run {
-  var run = start()
+  var run = start(none)
   run_until(edit run, 60ms)
   expect run.receiver.stats().blocks_stored == 6 and names() == ["7.map", "7.part"]
   run
@@ -54,7 +26,7 @@ fn half_done() -> Run {
 
 test "an image gets its name only when it's complete" {
   var run = half_done()
-  expect run_until(edit run, 1s) and image_is_right()
+  expect run_until(edit run, 1s) and has_image(none)
   expect names() == ["7.image", "7.map"] and Disk.open_count() == 0
 }
 
@@ -62,33 +34,33 @@ test "after a power cut, only the blocks that weren't saved are sent again" {
   _ = half_done()
   Disk.restart(each(0..9))
 
-  var run = start()
-  expect run_until(edit run, 1s) and image_is_right()
+  var run = start(none)
+  expect run_until(edit run, 1s) and has_image(none)
   expect run.receiver.stats().blocks_stored == 6
 }
 
 test "a complete image isn't fetched again, even after it's moved away" {
-  var run = start()
+  var run = start(none)
   expect run_until(edit run, 1s)
-  grants.fake_folder().rename("7.image", "archived")
+  folder().rename("7.image", "archived")
 
-  run = start()
+  run = start(none)
   expect run_until(edit run, 1s) and run.receiver.stats().blocks_stored == 0
 }
 
 test "an image whose receipt is removed is fetched again, with or without a restart" {
-  var run = start()
+  var run = start(none)
   expect run_until(edit run, 1s)
-  for name in names() { grants.fake_folder().remove(name) }
+  for name in names() { folder().remove(name) }
 
-  if each(true, false) { run = start() } else { run.sender.add(7, size) }
-  expect run_until(edit run, 1s) and names() == ["7.image", "7.map"] and image_is_right()
+  if each(true, false) { run = start(none) } else { run.sender.add(7, size) }
+  expect run_until(edit run, 1s) and names() == ["7.image", "7.map"] and has_image(none)
 }
 
 test "a folder that's emptied as soon as its image is complete stays empty" {
-  var run = start()
+  var run = start(none)
   expect run.next_event(1s, read_contents) is some(:completed(_))
-  for name in names() { grants.fake_folder().remove(name) }
+  for name in names() { folder().remove(name) }
 
   // The sender polls once more before it hears.
   run.back.settings.delay = 15ms
@@ -97,83 +69,77 @@ test "a folder that's emptied as soon as its image is complete stays empty" {
 
 test "a map isn't believed if its file is gone or cut short" {
   _ = half_done()
-  folder = grants.fake_folder()
-  if each(true, false) { folder.remove("7.part") } else { folder.save("7.part", contents[..100]) }
+  if each(true, false) { folder().remove("7.part") } else { put("7.part", contents[..100]) }
 
-  var run = start()
-  expect run_until(edit run, 1s) and image_is_right()
+  var run = start(none)
+  expect run_until(edit run, 1s) and has_image(none)
   expect run.receiver.stats().blocks_stored == 10
 }
 
 test "an image starts again if its file is moved or cut short while it's open" {
   var run = half_done()
-  folder = grants.fake_folder()
   if each(true, false) {
-    folder.with_open("7.part", file => file.resize(100))
+    folder().with_open("7.part", file => file.resize(100))
   } else {
-    folder.rename("7.part", "moved")
+    folder().rename("7.part", "moved")
   }
 
   expect run_until(edit run, 1s) fails io.Error { path: "7.part", reason: :changed, .. }
-  expect run_until(edit run, 1s) and image_is_right()
+  expect run_until(edit run, 1s) and has_image(none)
 }
 
 test "an old map never vouches for a new file, wherever the power fails" {
   _ = half_done()
-  folder = grants.fake_folder()
-  folder.remove("7.part")
+  folder().remove("7.part")
 
   // An earlier run may have been killed as it removed the map.
-  if each(false, true) { folder.remove("7.map", durable: false) }
+  if each(false, true) { folder().remove("7.map", durable: false) }
 
   // This run ends before it has saved a map of its own.
   Disk.power_loss_after = each(0..12)
-  var run = start()
+  var run = start(none)
   _ = run_until(edit run, 20ms) catch _ { false }
   Disk.restart(each(0..9))
 
-  run = start()
-  expect run_until(edit run, 1s) and image_is_right()
+  run = start(none)
+  expect run_until(edit run, 1s) and has_image(none)
   expect run.receiver.stats().blocks_stored == 10
 }
 
 // Every block is saved, but the file still has its old name.
 fn stop_before_rename() {
-  folder = grants.fake_folder()
-  folder.make_folders("7.image")
-  var run = start()
+  folder().make_folders("7.image")
+  var run = start(none)
   expect run_until(edit run, 1s) fails io.Error { .. }
-  folder.remove("7.image")
+  folder().remove("7.image")
   expect names() == ["7.map", "7.part"]
 }
 
 test "an image that only lacks its name isn't fetched again" {
   stop_before_rename()
-  if each(false, true) { grants.fake_folder().rename("7.part", "7.image") }
+  if each(false, true) { folder().rename("7.part", "7.image") }
 
-  var run = start()
-  expect run_until(edit run, 1s) and image_is_right()
+  var run = start(none)
+  expect run_until(edit run, 1s) and has_image(none)
   expect run.receiver.stats().blocks_stored == 0 and names() == ["7.image", "7.map"]
 }
 
 test "a map with every block isn't believed if its file was lost before the rename" {
   stop_before_rename()
-  folder = grants.fake_folder()
-  if each(true, false) { folder.remove("7.part") } else { folder.save("7.part", contents[..100]) }
+  if each(true, false) { folder().remove("7.part") } else { put("7.part", contents[..100]) }
 
-  var run = start()
-  expect run_until(edit run, 1s) and image_is_right()
+  var run = start(none)
+  expect run_until(edit run, 1s) and has_image(none)
   expect run.receiver.stats().blocks_stored == 10 and names() == ["7.image", "7.map"]
 }
 
 test "an older file with the image's name isn't taken for one that was lost before the rename" {
   stop_before_rename()
-  folder = grants.fake_folder()
-  folder.save("7.image", List.filled(size, u8(0)))
-  folder.remove("7.part")
+  put("7.image", zeros)
+  folder().remove("7.part")
 
-  var run = start()
-  expect run_until(edit run, 1s) and image_is_right()
+  var run = start(none)
+  expect run_until(edit run, 1s) and has_image(none)
 }
 
 test "a failed sync loses no saved block, and spoils no later write" {
@@ -185,52 +151,52 @@ test "a failed sync loses no saved block, and spoils no later write" {
   Disk.syncs_before_failure = none
 
   if each(false, true) { Disk.restart(0) }
-  run = start()
+  run = start(none)
   expect run_until(edit run, 1s) and run.receiver.stats().blocks_stored == 6
   expect names() == ["7.image", "7.map"]
 
   Disk.restart(each(0..3))
-  expect image_is_right()
+  expect has_image(none)
 }
 
 test "the power can fail at any change to the disk" {
   Disk.power_loss_after = each(0..60)
-  var run = start()
+  var run = start(none)
   was_delivered = run_until(edit run, 1s) catch _ { false }
   Disk.restart(each(0..5))
 
   if not was_delivered {
-    expect not names().has("7.image") or image_is_right()
-    run = start()
+    expect not exists("7.image") or has_image(none)
+    run = start(none)
     expect run_until(edit run, 1s)
     Disk.restart(0)
   }
 
-  expect image_is_right()
+  expect has_image(none)
 }
 
 fn saved_block_count() -> Int {
-  if not names().has("7.map") { return 0 }
-  map = block_map.decode(grants.fake_folder().readable.read("7.map")).partial else return 10
+  if not exists("7.map") { return 0 }
+  map = block_map.decode(bytes_of("7.map")).partial else return 10
   List.filled_by(10, block => map.stored.has(block)).count(is_stored => is_stored)
 }
 
 test "wherever the power fails, no block in the map that survives is fetched again" {
   Disk.power_loss_after = each(0..70)
-  var run = start()
+  var run = start(none)
   _ = run_until(edit run, 1s) catch _ { false }
   expect Disk.changes_tried < 70
   Disk.restart(each(0..5))
 
   saved = saved_block_count()
-  run = start()
+  run = start(none)
   expect run_until(edit run, 1s) and run.receiver.stats().blocks_stored == 10 - saved
   Disk.restart(0)
-  expect image_is_right()
+  expect has_image(none)
 }
 
 test "images that overlap each get their own file" {
-  var run = start()
+  var run = start(none)
   for id in 8..=9 { run.sender.add(u64(id), size - id) }
   run.forward.settings.loss = 0.3
   run.receiver =
@@ -242,40 +208,36 @@ test "images that overlap each get their own file" {
     (id, offset, edit into) => read_contents(id, offset + Int(id) - 7, edit into),
   ) is not none {}
 
-  folder = grants.fake_folder()
-  expect image_is_right() and Disk.open_count() == 0
-  for id in 8..=9 {
-    expect folder.readable.read("{id}.image") == contents[id - 7..size - 7]
-  }
+  expect has_image(none) and Disk.open_count() == 0
+  for id in 8..=9 { expect bytes_of("{id}.image") == contents[id - 7..size - 7] }
 }
 
 test "whatever the disk does, an image that's called complete survives a power cut" {
   was_delivered = simulate(() => sim.with_crashes(() => {
-    var run = start()
+    var run = start(none)
     run_until(edit run, 1s) catch _ { false }
   }))
 
   if not was_delivered {
     if Sim.below(2) == 0 { Disk.restart(Sim.below(9)) }
-    var run = start()
+    var run = start(none)
     expect run_until(edit run, 1s)
   }
 
   Disk.restart(Sim.below(9))
-  expect image_is_right()
+  expect has_image(none)
 }
 
 // What another program might do to an image's `.part` file.
 type Mishap = remove | move | cut_short | replace
 
 fn Mishap.happen(self) {
-  if not names().has("7.part") { return }
-  folder = grants.fake_folder()
+  if not exists("7.part") { return }
   match self {
-    :remove => folder.remove("7.part")
-    :move => folder.rename("7.part", "moved")
-    :cut_short => folder.with_open("7.part", file => file.resize(100))
-    :replace => folder.save("7.part", List.filled(size, u8(0)))
+    :remove => folder().remove("7.part")
+    :move => folder().rename("7.part", "moved")
+    :cut_short => folder().with_open("7.part", file => file.resize(100))
+    :replace => put("7.part", zeros)
   }
 }
 
@@ -334,12 +296,10 @@ Unlucky is Store {
 test "an image that's delivered is right, whatever befell its file and whenever" {
   most_calls = 24  // An undisturbed transfer makes 18.
   mishap = each(Mishap.all)
-  if each(false, true) {
-    grants.fake_folder().save("7.image", List.filled(size, u8(0)))
-  }
+  if each(false, true) { put("7.image", zeros) }
 
-  inner = FolderStore.new(grants.fake_folder())
-  var run = start_on(Unlucky { inner, mishap, calls_left: each(0..most_calls) })
+  var run = connect(Unlucky { inner: new_store(), mishap, calls_left: each(0..most_calls) })
+  run.sender.add(7, size)
 
   // Block 1 may be lost, so that the image's last block isn't the last to be written.
   _ = run_until(edit run, 5ms) catch _ { false }
@@ -350,29 +310,22 @@ test "an image that's delivered is right, whatever befell its file and whenever"
   // A new receiver has no way to tell the file from another of the same size.
   if mishap != :replace and each(false, true) {
     _ = run_until(edit run, each(60ms, 89ms)) catch _ { false }
-    run.receiver.store.inner.inner = FolderStore.new(grants.fake_folder())
+    run.receiver.store.inner.inner = new_store()
     run.receiver = Receiver.new(take run.receiver.store)
   }
 
   // The mishap may cost one failure.
   _ = run_until(edit run, 1s) catch _ { false }
-  expect run_until(edit run, 1s) and names().has("7.image") and image_is_right()
+  expect run_until(edit run, 1s) and has_image(none)
 }
 
 // ## Labeled images
 
-const m83 = label_of("m83.fits", contents)
 const labeled = image_of(m83)
-
-fn image_of(label: Label) -> Image { Image { id: 7, size, block_size: 3000, tag: label.tag() } }
-
-fn is_named_right() -> Bool {
-  grants.fake_folder().readable.read("images/m83.fits") == contents
-}
 
 // A store that has all of the image, and is about to hand it over.
 fn ready_store(label: Label = m83) -> FolderStore {
-  var store = FolderStore.new(grants.fake_folder())
+  var store = new_store()
   image = image_of(label)
   store.create(image)
   expect store.write(image, 0, contents) == :stored
@@ -385,23 +338,19 @@ fn ready_store(label: Label = m83) -> FolderStore {
 type Squatter = file | folder | dangling_link
 
 fn Squatter.move_in(self) {
-  folder = grants.fake_folder()
-  folder.make_folders("images")
+  folder().make_folders("images")
   match self {
-    :file => folder.save("images/m83.fits", "mine")
-    :folder => folder.make_folders("images/m83.fits")
+    :file => put("images/m83.fits", "mine")
+    :folder => folder().make_folders("images/m83.fits")
     :dangling_link => file_details.make_symlink("nowhere", "images/m83.fits")
   }
 }
 
 fn Squatter.move_out(self) {
-  folder = grants.fake_folder()
-  expect folder.readable.list_names("images") == ["m83.fits"]
-  if self == :file {
-    expect folder.readable.read("images/m83.fits") == "mine".bytes
-  }
+  expect names("images") == ["m83.fits"]
+  if self == :file { expect bytes_of("images/m83.fits") == "mine".bytes }
 
-  folder.remove("images/m83.fits")
+  folder().remove("images/m83.fits")
 }
 
 test "a handover replaces nothing" {
@@ -414,24 +363,21 @@ test "a handover replaces nothing" {
   squatter.move_out()
   expect store.finish_as(labeled, m83) == :handed_over
   Disk.restart(each(0..5))
-  expect is_named_right() and names() == ["7.map", "images"]
+  expect has_image(m83) and names() == ["7.map", "images"]
 }
 
 test "a handover that left both names is finished, and isn't in its own way" {
   var store = ready_store()
-  grants.fake_folder().make_folders("images")
+  folder().make_folders("images")
   file_details.make_hard_link("7.part", "images/m83.fits")
   expect not store.is_name_taken(labeled, m83) and store.finish_as(labeled, m83) == :handed_over
-  expect is_named_right() and names() == ["7.map", "images"]
+  expect has_image(m83) and names() == ["7.map", "images"]
 }
 
 test "only the file that was checked is handed over" {
   var store = ready_store()
   each(Mishap.all).happen()
-  if each(false, true) {
-    grants.fake_folder().make_folders("images")
-    grants.fake_folder().save("images/m83.fits", List.filled(size, u8(0)))
-  }
+  if each(false, true) { put("images/m83.fits", zeros) }
 
   expect store.finish_as(labeled, m83) == :lost
 }
@@ -448,32 +394,9 @@ test "a discarded image leaves only its new map" {
   expect read == [0, 0] and store.load_map(7) == [9]
 }
 
-fn start_labeled(label: Label = m83) -> Run {
-  start_on(FolderStore.new(grants.fake_folder()), label)
-}
-
-fn has_name() -> Bool {
-  grants.fake_folder().readable.stat("images/m83.fits") is not none
-}
-
-// Runs until the sender is idle, and says how each image ended.
-fn endings<S: Store>(edit run: Simulation<S>, source: [u8] = contents) -> Text {
-  var ended = List<Text>()
-  while run.next_event(run.elapsed + 1m, (id, offset, edit into) => {
-    into.copy_from(source[offset..offset + into.size])
-    into.size
-  }) is some(event) {
-    if event is :ended(outcome) {
-      ended.push(if outcome is :refused(_, reason) { reason.name } else { "delivered" })
-    }
-  }
-
-  ended.join(" ")
-}
-
 fn restart_receiver(edit run: Run) {
   Disk.restart(0)
-  run.receiver = Receiver.new(SlowDisk.new(FolderStore.new(grants.fake_folder()), 1_000_000_000))
+  run.receiver = Receiver.new(SlowDisk.new(new_store(), 1_000_000_000))
 }
 
 fn label_from_hex(name: Str, hex: Str) -> Label {
@@ -486,146 +409,134 @@ test "labeled images go into images, whatever their names, and an unlabeled one 
   omega = "OMEGA.2027-01-07T03:14:15.926.fits"
   abc = "ba7816bf8f01cfea414140de5dae2223b00361a396177a9cb410ff61f20015ad"
   empty = "e3b0c44298fc1c149afbf4c8996fb92427ae41e4649b934ca495991b7852b855"
-  var run = start()
-  run.sender.cancel(7)
+  var run = connect(new_store())
   run.sender.add(1, 2)
   run.sender.add(2, 3, label_from_hex(omega, abc))
   run.sender.add(3, 0, label_from_hex("1.map", empty))
-  expect endings(edit run, "abc") == "delivered delivered delivered"
+  expect outcomes(edit run, "abc") == "delivered delivered delivered"
 
-  folder = grants.fake_folder().readable
   expect names() == ["1.image", "1.map", "2.map", "3.map", "images"]
-  expect folder.list_names("images") == ["1.map", omega]
-  expect folder.read("images/{omega}") == "abc".bytes and folder.read("images/1.map").is_empty()
-  expect folder.read("1.image") == "ab".bytes
-  expect block_map.whole_image(folder.read("1.map")) == Image { id: 1, size: 2, block_size: 3000 }
+  expect names("images") == ["1.map", omega]
+  expect bytes_of("images/{omega}") == "abc".bytes and bytes_of("images/1.map").is_empty()
+  expect bytes_of("1.image") == "ab".bytes
+  expect block_map.whole_image(bytes_of("1.map")) == Image { id: 1, size: 2, block_size: 3000 }
 }
 
 test "a name of 200 letters is delivered, and the receiving program is given the label" {
   label = label_of("a".repeat(200), contents)
-  var run = start_labeled(label)
+  var run = start(label)
   expect run.next_event(1s, read_contents) is some(:checked(_, given)) and given == label
-  expect endings(edit run) == "delivered"
-  expect grants.fake_folder().readable.read("images/{label.name}") == contents
+  expect outcomes(edit run) == "delivered"
+  expect bytes_of("images/{label.name}") == contents
 }
 
 test "a labeled image stays delivered after it's moved away, whatever takes its place" {
-  var run = start_labeled()
-  expect endings(edit run) == "delivered"
-  grants.fake_folder().rename("images/m83.fits", "archived")
+  var run = start(m83)
+  expect outcomes(edit run) == "delivered"
+  folder().rename("images/m83.fits", "archived")
   if each(false, true) { Squatter.file.move_in() }
 
-  if each(true, false) { run = start_labeled() } else { run.sender.add(7, size, m83) }
+  if each(true, false) { run = start(m83) } else { run.sender.add(7, size, m83) }
   stored = run.receiver.stats().blocks_stored
-  expect endings(edit run) == "delivered" and run.receiver.stats().blocks_stored == stored
-}
-
-// The same contents in 1,000 blocks, of which one leaves every millisecond.
-fn start_thousand(label: Label = m83) -> Run {
-  var run = start()
-  run.sender = Sender.new(SenderSettings { ..paced, rate: 576_000, block_size: 29 }, 1)
-  run.sender.add(7, size, label)
-  run
+  expect outcomes(edit run) == "delivered" and run.receiver.stats().blocks_stored == stored
 }
 
 fn run_until_stored(edit run: Run, blocks: Size) {
   while run.receiver.stats().blocks_stored < blocks {
-    expect not has_name() and run.next_event(run.elapsed + 500us, read_contents) is none
+    expect not exists("images") and run.next_event(run.elapsed + 500us, read_contents) is none
   }
 
   expect run.receiver.stats().blocks_stored == blocks
 }
 
-fn change_a_byte() {
-  grants.fake_folder().with_open("7.part", file => file.write_at(5, [0]))
-}
+fn change_a_byte() { folder().with_open("7.part", file => file.write_at(5, [0])) }
 
 test "a byte that's changed between two runs is found, and the image is fetched again" {
-  var run = start_thousand()
+  var run = start(m83, thousand_blocks)
   run_until_stored(edit run, 400)
   run.receiver.save()
   change_a_byte()
 
-  run = start_thousand()
+  run = start(m83, thousand_blocks)
   run_until_stored(edit run, 599)
   expect run.receiver.stats().failed_checks == 0
   run_until_stored(edit run, 1599)
   expect run.next_event(1m, read_contents) is some(:checked(_, _))
-  expect run.next_event(1m, read_contents) is some(:ended(:delivered(_))) and is_named_right()
+  expect run.next_event(1m, read_contents) is some(:ended(:delivered(_))) and has_image(m83)
   expect run.receiver.stats().failed_checks == 1 and run.receiver.stats().blocks_stored == 1600
 }
 
 const wrong = label_of("m83.fits", "other contents")
 
 test "a wrong checksum costs two tries, and is refused until the map is removed" {
-  var run = start_labeled(wrong), stored = 0
+  var run = start(wrong), stored = 0
   if each(false, true) {
     while run.receiver.stats().failed_checks == 0 { run_until(edit run, run.elapsed + 100us) }
     stored = run.receiver.stats().blocks_stored
     restart_receiver(edit run)
   }
 
-  expect endings(edit run) == "checksum_mismatch" and names() == ["7.map"]
+  expect outcomes(edit run) == "checksum_mismatch" and names() == ["7.map"]
   expect stored + run.receiver.stats().blocks_stored == 20 and Disk.open_count() == 0
 
   Disk.restart(each(0..3))
-  run = start_labeled(wrong)
-  expect endings(edit run) == "checksum_mismatch" and names() == ["7.map"]
+  run = start(wrong)
+  expect outcomes(edit run) == "checksum_mismatch" and names() == ["7.map"]
   run.sender.add(7, size, m83)
-  expect endings(edit run) == "id_in_use" and run.receiver.stats().blocks_stored == 0
+  expect outcomes(edit run) == "id_in_use" and run.receiver.stats().blocks_stored == 0
 
-  grants.fake_folder().remove("7.map")
+  folder().remove("7.map")
   run.sender.add(7, size, m83)
-  expect endings(edit run) == "delivered" and is_named_right()
+  expect outcomes(edit run) == "delivered" and has_image(m83)
 }
 
 test "a mismatch is remembered when the file is lost" {
-  var run = start_labeled(wrong)
+  var run = start(wrong)
   run_until(edit run, 150ms)
   expect run.receiver.stats().failed_checks == 1
-  grants.fake_folder().remove("7.part")
+  folder().remove("7.part")
 
-  run = start_labeled(wrong)
-  expect endings(edit run) == "checksum_mismatch" and run.receiver.stats().blocks_stored == 10
+  run = start(wrong)
+  expect outcomes(edit run) == "checksum_mismatch" and run.receiver.stats().blocks_stored == 10
 }
 
 test "a name that's taken on the way is refused, and freeing it costs no block" {
-  var run = start_thousand()
+  var run = start(m83, thousand_blocks)
   run_until_stored(edit run, 500)
   squatter = each(Squatter.all)
   squatter.move_in()
-  expect endings(edit run) == "name_taken"
+  expect outcomes(edit run) == "name_taken"
 
   squatter.move_out()
   if each(false, true) { restart_receiver(edit run) }
   stored = run.receiver.stats().blocks_stored
   run.sender.add(7, size, m83)
-  expect endings(edit run) == "delivered" and is_named_right()
+  expect outcomes(edit run) == "delivered" and has_image(m83)
   expect run.receiver.stats().blocks_stored == stored and run.sender.stats.blocks_resent == 0
 }
 
 test "an image that changed while its name was taken isn't delivered as it is" {
-  var run = start_labeled()
+  var run = start(m83)
   run_until(edit run, 50ms)
   Squatter.file.move_in()
-  expect endings(edit run) == "name_taken"
+  expect outcomes(edit run) == "name_taken"
 
   change_a_byte()
   Squatter.file.move_out()
   run.sender.add(7, size, m83)
-  expect endings(edit run) == "delivered" and is_named_right()
+  expect outcomes(edit run) == "delivered" and has_image(m83)
   expect run.receiver.stats().failed_checks == 1
 }
 
 test "nor is one that changed between its match and its rename" {
   _ = ready_store()
   change_a_byte()
-  var run = start_labeled()
-  expect endings(edit run) == "delivered" and is_named_right()
+  var run = start(m83)
+  expect outcomes(edit run) == "delivered" and has_image(m83)
 }
 
 test "blocks without their label never make an unlabeled image" {
-  var run = start_labeled()
+  var run = start(m83)
   run.forward.settings.loss = 1.0
 
   // The line loses everything, so the blocks come by hand.
@@ -641,87 +552,76 @@ test "blocks without their label never make an unlabeled image" {
   expect not run_until(edit run, 5s) and names() == ["7.map", "7.part"]
 
   run.forward.settings.loss = 0.0
-  expect endings(edit run) == "delivered" and run.receiver.stats().blocks_stored == 0
-  expect is_named_right() and names() == ["7.map", "images"]
+  expect outcomes(edit run) == "delivered" and run.receiver.stats().blocks_stored == 0
+  expect has_image(m83) and names() == ["7.map", "images"]
 }
 
 test "wherever the power fails, a labeled image is delivered without its saved blocks" {
   Disk.supports_new_renames = each(true, false)
   Disk.power_loss_after = each(0..80)
-  var run = start_labeled()
+  var run = start(m83)
   was_delivered = run_until(edit run, 1s) catch _ { false }
   expect Disk.changes_tried < 80
   Disk.restart(each(0..9))
-  expect if has_name() { is_named_right() } else { not was_delivered }
+  expect if exists(place_of(m83)) { has_image(m83) } else { not was_delivered }
 
   saved = saved_block_count()
-  run = start_labeled()
-  expect endings(edit run) == "delivered" and run.receiver.stats().blocks_stored == 10 - saved
+  run = start(m83)
+  expect outcomes(edit run) == "delivered" and run.receiver.stats().blocks_stored == 10 - saved
   Disk.restart(0)
-  expect is_named_right() and not names().has("7.part") and not names().has("7.image")
+  expect has_image(m83) and not exists("7.part") and not exists("7.image")
 }
 
 test "wherever the power fails, a wrong image is checked no more often than it has to be" {
   Disk.power_loss_after = each(0..130)
-  var run = start_labeled(wrong)
-  _ = endings(edit run) catch _ { "" }
+  var run = start(wrong)
+  _ = outcomes(edit run) catch _ { "" }
   expect Disk.changes_tried < 130
   Disk.restart(each(0..5))
 
   // A check counts once it's recorded, and the last one may have been recorded but not counted.
   earlier = run.receiver.stats().failed_checks
-  run = start_labeled(wrong)
-  expect endings(edit run) == "checksum_mismatch"
+  run = start(wrong)
+  expect outcomes(edit run) == "checksum_mismatch"
   expect 1 <= earlier + run.receiver.stats().failed_checks <= 2
-  expect not names().has("7.part") and not names().has("images")
+  expect not exists("7.part") and not exists("images")
 }
 
 test "whatever the disk does, a labeled image is delivered, and survives a power cut" {
   ending = simulate(() => sim.with_crashes(() => {
-    var run = start_labeled()
-    endings(edit run) catch _ { "" }
+    var run = start(m83)
+    outcomes(edit run) catch _ { "" }
   }))
 
   if ending != "delivered" {
     expect ending == ""
     if Sim.below(2) == 0 { Disk.restart(Sim.below(9)) }
-    var run = start_labeled()
-    expect endings(edit run) == "delivered"
+    var run = start(m83)
+    expect outcomes(edit run) == "delivered"
   }
 
   Disk.restart(Sim.below(9))
-  expect is_named_right()
+  expect has_image(m83)
 }
 
 test "a labeled image that's delivered is right, whatever befell its file and whenever" {
   most_calls = 24  // An undisturbed transfer makes 22.
-  inner = FolderStore.new(grants.fake_folder())
-  unlucky = Unlucky { inner, mishap: each(Mishap.all), calls_left: each(0..most_calls) }
-  var run = start_on(unlucky, m83)
+  mishap = each(Mishap.all)
+  var run = connect(Unlucky { inner: new_store(), mishap, calls_left: each(0..most_calls) })
+  run.sender.add(7, size, m83)
   run.receiver = Receiver.new(take run.receiver.store, ReceiverSettings { check_bytes: 10_000 })
 
   // The mishap may cost one failure.
   _ = run_until(edit run, 1s) catch _ { false }
-  expect run_until(edit run, 2s) and is_named_right()
+  expect run_until(edit run, 2s) and has_image(m83)
 }
 
 // ## Names with folders
 
-fn names_in(folder: Str) -> List<Text> { grants.fake_folder().readable.list_names(folder) }
-fn bytes_of(name: Str) -> List<u8> { grants.fake_folder().readable.read(name) }
-
-fn idle_on<S: Store>(take store: S) -> Simulation<S> {
-  var run = start_on(store)
-  run.sender.cancel(7)
-  run
-}
-
-fn start_idle() -> Run { idle_on(FolderStore.new(grants.fake_folder())) }
-
 // Sends one image, and says how it ended.
-fn send<S: Store>(edit run: Simulation<S>, id: u64, name: Str, bytes: [u8]) -> Text {
+fn send_named<S: Store>(edit run: Simulation<S>, id: u64, name: Str, bytes: [u8]) -> Text {
   run.sender.add(id, bytes.size, label_of(name, bytes))
-  endings(edit run, bytes)
+  outcomes(edit run, bytes)
 }
 
 const biases: List<(Text, Text)> = [
@@ -747,18 +647,16 @@ fn deliver_biases<S: Store>(edit run: Simulation<S>) {
 }
 
 test "names that differ only in their folders are all delivered" {
-  var run = start_idle()
+  var run = connect(new_store())
   deliver_biases(edit run)
-  expect names_in("images") == ["2027-01-07", "2027-01-08", "bias_001.fits"]
-  for night in ["2027-01-07", "2027-01-08"] {
-    expect names_in("images/{night}") == ["bias_001.fits"]
-  }
+  expect names("images") == ["2027-01-07", "2027-01-08", "bias_001.fits"]
+  for night in ["2027-01-07", "2027-01-08"] { expect names("images/{night}") == ["bias_001.fits"] }
 
   for (name, bytes) in biases { expect bytes_of("images/{name}") == bytes.bytes }
 }
 
 test "so they are with a MemoryStore" {
-  var run = idle_on(MemoryStore.new())
+  var run = connect(MemoryStore.new())
   deliver_biases(edit run)
   images = run.receiver.store.inner.images
   expect images.size == 3
@@ -767,63 +665,62 @@ test "so they are with a MemoryStore" {
 
 test "a name is delivered with one folder, or with 99" {
   name = each("a/b", "a/".repeat(99) + "bc")
-  var run = start_idle()
-  expect send(edit run, 1, name, "abc") == "delivered"
+  var run = connect(new_store())
+  expect send_named(edit run, 1, name, "abc") == "delivered"
   expect bytes_of("images/{name}") == "abc".bytes
 }
 
 test "a folder that's there is used, and a name is taken as a whole" {
-  grants.fake_folder().make_folders("images/2027-01-08")
-  grants.fake_folder().save("images/2027-01-08/notes.txt", "mine")
+  put("images/2027-01-08/notes.txt", "mine")
 
-  var run = start_idle()
-  expect send(edit run, 1, "2027-01-08/r/m83.fits", "abc") == "delivered"
-  expect send(edit run, 2, "2027-01-08/r/m83.fits", "abd") == "name_taken"
-  expect names_in("images/2027-01-08") == ["notes.txt", "r"]
+  var run = connect(new_store())
+  expect send_named(edit run, 1, "2027-01-08/r/m83.fits", "abc") == "delivered"
+  expect send_named(edit run, 2, "2027-01-08/r/m83.fits", "abd") == "name_taken"
+  expect names("images/2027-01-08") == ["notes.txt", "r"]
   expect bytes_of("images/2027-01-08/notes.txt") == "mine".bytes
   expect bytes_of("images/2027-01-08/r/m83.fits") == "abc".bytes
 }
 
 test "an image that's still arriving, or has failed its check, has made no folder" {
   label = label_of("2027-01-09/m83.fits", contents)
-  var run = start_thousand(label)
+  var run = start(label, thousand_blocks)
   run_until_stored(edit run, 400)
   run.receiver.save()
   expect names() == ["7.map", "7.part"]
 
-  run = start_thousand(label)
-  expect endings(edit run) == "delivered" and run.receiver.stats().blocks_stored == 600
+  run = start(label, thousand_blocks)
+  expect outcomes(edit run) == "delivered" and run.receiver.stats().blocks_stored == 600
   expect bytes_of("images/2027-01-09/m83.fits") == contents
 
   run.sender.add(8, 3, label_of("2027-01-10/x.fits", "other contents"))
-  expect endings(edit run) == "checksum_mismatch" and names_in("images") == ["2027-01-09"]
+  expect outcomes(edit run) == "checksum_mismatch" and names("images") == ["2027-01-09"]
 }
 
 test "a night that's moved away stays delivered, and only a new image makes its folder again" {
-  var run = start_idle()
+  var run = connect(new_store())
   deliver_biases(edit run)
-  grants.fake_folder().rename("images/2027-01-07", "archived")
+  folder().rename("images/2027-01-07", "archived")
   if each(false, true) { restart_receiver(edit run) }
 
   stored = run.receiver.stats().blocks_stored
-  expect send(edit run, 0, "2027-01-07/bias_001.fits", "abc") == "delivered"
-  expect send(edit run, 0, "2027-01-06/bias_001.fits", "abc") == "id_in_use"
+  expect send_named(edit run, 0, "2027-01-07/bias_001.fits", "abc") == "delivered"
+  expect send_named(edit run, 0, "2027-01-06/bias_001.fits", "abc") == "id_in_use"
   expect run.receiver.stats().blocks_stored == stored
-  expect names_in("images") == ["2027-01-08", "bias_001.fits"]
+  expect names("images") == ["2027-01-08", "bias_001.fits"]
 
-  expect send(edit run, 3, "2027-01-07/bias_002.fits", "abf") == "delivered"
-  expect names_in("images/2027-01-07") == ["bias_002.fits"]
+  expect send_named(edit run, 3, "2027-01-07/bias_002.fits", "abf") == "delivered"
+  expect names("images/2027-01-07") == ["bias_002.fits"]
 }
 
 test "a name can't be both a file and a folder, in either store" {
   (first, second) = each(("a", "a/a"), ("a/a", "a"), ("n/a", "n/a/b/c"), ("n/a/b/c", "n/a"))
-  var run = start_idle(), in_memory = idle_on(MemoryStore.new())
-  expect send(edit run, 1, first, "abc") == "delivered"
-  expect send(edit run, 2, second, "abd") == "name_taken"
+  var run = connect(new_store()), in_memory = connect(MemoryStore.new())
+  expect send_named(edit run, 1, first, "abc") == "delivered"
+  expect send_named(edit run, 2, second, "abd") == "name_taken"
   expect bytes_of("images/{first}") == "abc".bytes
 
-  expect send(edit in_memory, 1, first, "abc") == "delivered"
-  expect send(edit in_memory, 2, second, "abd") == "name_taken"
+  expect send_named(edit in_memory, 1, first, "abc") == "delivered"
+  expect send_named(edit in_memory, 2, second, "abd") == "name_taken"
 }
 
 // Few enough parts that names often meet. One of them begins with another.
@@ -831,10 +728,11 @@ type Part = a | ab | b
 data ShortName { outer: Part?, inner: Part?, file: Part }
 
 test "both stores take the same names, and keep each image's own bytes" (sent: List<ShortName>) {
-  var run = start_idle(), in_memory = idle_on(MemoryStore.new())
+  var run = connect(new_store()), in_memory = connect(MemoryStore.new())
   for id, short in sent.first_items(8) {
     name = [short.outer, short.inner, short.file].filter_map(part => part?.name).join("/")
-    expect send(edit run, u64(id), name, "{id}") == send(edit in_memory, u64(id), name, "{id}")
+    expect send_named(edit run, u64(id), name, "{id}")
+      == send_named(edit in_memory, u64(id), name, "{id}")
   }
 
   for name, bytes in in_memory.receiver.store.inner.images {
@@ -842,18 +740,15 @@ test "both stores take the same names, and keep each image's own bytes" (sent: L
   }
 }
 
-const nested = label_of("night/r/m83.fits", contents)
-
 // What may be where a folder should. The links lead to `elsewhere`, `images/other`, /tmp or
 // nowhere.
 type Obstacle = file | link_out_of_images | link_in_images | link_out_of_store | dangling_link
 
 // Returns where it is, which is at either of `nested`'s folders.
 fn Obstacle.put(self) -> Path {
-  folder = grants.fake_folder()
   is_deep = each(false, true)
   for name in ["elsewhere", "images/other", if is_deep { "images/night" } else { "images" }] {
-    folder.make_folders(name)
+    folder().make_folders(name)
   }
 
   at: Path = if is_deep { "images/night/r" } else { "images/night" }
@@ -870,9 +765,7 @@ fn Obstacle.put(self) -> Path {
   at
 }
 
-fn every_entry() -> List<Text> {
-  grants.fake_folder().readable.walk(_ => true).map(entry => entry.name)
-}
+fn every_entry() -> List<Text> { folder().readable.walk(_ => true).map(entry => entry.name) }
 
 test "a handover neither replaces nor follows what's in a folder's place" {
   var store = ready_store(nested)
@@ -884,61 +777,58 @@ test "a handover neither replaces nor follows what's in a folder's place" {
 
   io.remove(at)
   expect not store.is_name_taken(image, nested) and store.finish_as(image, nested) == :handed_over
-  expect is_nested_right()
+  expect has_image(nested)
 }
 
 test "an image is refused while a folder's place is taken, and freeing it costs no block" {
-  var run = start_labeled(nested)
+  var run = start(nested)
   run_until(edit run, 50ms)
   at = each(Obstacle.all).put()
-  expect endings(edit run) == "name_taken"
+  expect outcomes(edit run) == "name_taken"
 
   if each(false, true) { restart_receiver(edit run) }
   stored = run.receiver.stats().blocks_stored
   run.sender.add(7, size, nested)
-  expect endings(edit run) == "name_taken"
+  expect outcomes(edit run) == "name_taken"
 
   io.remove(at)
   run.sender.add(7, size, nested)
-  expect endings(edit run) == "delivered" and run.receiver.stats().blocks_stored == stored
-  expect is_nested_right()
+  expect outcomes(edit run) == "delivered" and run.receiver.stats().blocks_stored == stored
+  expect has_image(nested)
 }
 
 test "a file that's only reached through a link isn't taken for one that was handed over" {
   var store = ready_store(nested)
-  folder = grants.fake_folder()
-  for name in ["elsewhere/r", "images"] { folder.make_folders(name) }
-  folder.rename("7.part", "elsewhere/r/m83.fits")
+  for name in ["elsewhere/r", "images"] { folder().make_folders(name) }
+  folder().rename("7.part", "elsewhere/r/m83.fits")
   file_details.make_symlink("../elsewhere", "images/night")
   expect store.finish_as(image_of(nested), nested) == :lost
 }
 
-fn is_nested_right() -> Bool { bytes_of("images/night/r/m83.fits") == contents }
-
 test "wherever the power fails, an image with folders is delivered without its saved blocks" {
   Disk.supports_new_renames = each(true, false)
   Disk.power_loss_after = each(0..90)
-  var run = start_labeled(nested)
+  var run = start(nested)
   was_delivered = run_until(edit run, 1s) catch _ { false }
   expect Disk.changes_tried < 90
   Disk.restart(each(0..9))
-  has_arrived = grants.fake_folder().readable.exists("images/night/r/m83.fits")
-  expect if has_arrived { is_nested_right() } else { not was_delivered }
+  has_arrived = exists(place_of(nested))
+  expect if has_arrived { has_image(nested) } else { not was_delivered }
 
   saved = saved_block_count()
-  run = start_labeled(nested)
-  expect endings(edit run) == "delivered" and run.receiver.stats().blocks_stored == 10 - saved
+  run = start(nested)
+  expect outcomes(edit run) == "delivered" and run.receiver.stats().blocks_stored == 10 - saved
   Disk.restart(0)
-  expect is_nested_right() and not names().has("7.part")
+  expect has_image(nested) and not exists("7.part")
 }
 
 test "folders that someone made and never synced don't lose an image in a power cut" {
   var store = ready_store(nested)
-  grants.fake_folder().make_folders("images")
-  grants.fake_folder().make_folders(each("images/night", "images/night/r"), durable: false)
+  folder().make_folders("images")
+  folder().make_folders(each("images/night", "images/night/r"), durable: false)
   expect store.finish_as(image_of(nested), nested) == :handed_over
   Disk.restart(each(0..9))
-  expect is_nested_right()
+  expect has_image(nested)
 }
 
 test "whatever the disk does, a handover into new folders survives a power cut" {
@@ -950,11 +840,11 @@ test "whatever the disk does, a handover into new folders survives a power cut" 
   }
 
   Disk.restart(Sim.below(9))
-  expect is_nested_right()
+  expect has_image(nested)
 }
 
 fn hand_over_nested() -> Bool {
-  var store = FolderStore.new(grants.fake_folder())
+  var store = new_store()
   var handover = store.finish_as(image_of(nested), nested)
   if handover == :in_doubt {
     var read = List.filled(size, u8(0))

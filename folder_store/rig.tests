@@ -58,6 +58,17 @@ pub fn start(label: Label?, settings: SenderSettings = paced) -> Run {
   run
 }
 
+pub fn read_contents(_id: u64, offset: Size, edit into: [u8]) -> Int {
+  into.copy_from(contents[offset..offset + into.size])
+  into.size
+}
+
+// Returns whether the sender is done by then.
+pub fn run_until<S: Store>(edit run: Simulation<S>, until: Duration) -> ignorable Bool {
+  while run.next_event(until, read_contents) is not none {}
+  run.sender.is_idle()
+}
+
 // Runs until the sender is idle, and says how each image ended.
 pub fn outcomes<S: Store>(edit run: Simulation<S>, source: [u8] = contents) -> Text {
   var ended = List<Text>()
@@ -91,6 +102,8 @@ pub fn send(label: Label?, settings: SenderSettings = paced) -> Ending {
 // ## The folder
 
 pub fn folder() -> grants.Writable { grants.fake_folder() }
+
+pub fn names(inside: Str = ".") -> List<Text> { folder().readable.list_names(inside).sorted() }
 
 // Every file in the folder or below it, but for the hidden ones that a save leaves.
 pub fn files() -> Map<Text, List<u8>> {
