@@ -1,14 +1,12 @@
 import codec
 import file_details
-import sim
 import system { FakeDisk }
-import ./core/bits { Bits }
-import ./core/block_map { BlockMap, History }
 import ./core/samples { block_datagram, label_of }
 import ./core/wire { Header }
 import ./folder_store/rig {
-  Run, bytes_of, connect, contents, exists, folder, has_image, image_of, m83, names, nested,
-  new_store, outcomes, place_of, put, read_contents, run_until, size, start, thousand_blocks, zeros,
+  Run, bytes_of, connect, contents, exists, finish, folder, half_done, has_image, image_of, m83,
+  names, nested, new_store, outcomes, put, read_contents, ready_store, run_until, size, start,
+  thousand_blocks, wrong, zeros,
 }
 import ./longhaul { Receiver, ReceiverSettings }
 import ./memory_store { MemoryStore }
@@ -16,27 +14,10 @@ import ./simulation { Simulation, SlowDisk }
 
 with Fs, Disk, FileInfo, FileControl = FakeDisk.new()
 
-// Four blocks are saved, and two more are only written.
-fn half_done() -> Run {
-  var run = start(none)
-  run_until(edit run, 60ms)
-  expect run.receiver.stats().blocks_stored == 6 and names() == ["7.map", "7.part"]
-  run
-}
-
 test "an image gets its name only when it's complete" {
   var run = half_done()
   expect run_until(edit run, 1s) and has_image(none)
   expect names() == ["7.image", "7.map"] and Disk.open_count() == 0
-}
-
-test "after a power cut, only the blocks that weren't saved are sent again" {
-  _ = half_done()
-  Disk.restart(each(0..9))
-
-  var run = start(none)
-  expect run_until(edit run, 1s) and has_image(none)
-  expect run.receiver.stats().blocks_stored == 6
 }
 
 test "a complete image isn't fetched again, even after it's moved away" {
@@ -88,24 +69,6 @@ test "an image starts again if its file is moved or cut short while it's open" {
   expect run_until(edit run, 1s) and has_image(none)
 }
 
-test "an old map never vouches for a new file, wherever the power fails" {
-  _ = half_done()
-  folder().remove("7.part")
-
-  // An earlier run may have been killed as it removed the map.
-  if each(false, true) { folder().remove("7.map", durable: false) }
-
-  // This run ends before it has saved a map of its own.
-  Disk.power_loss_after = each(0..12)
-  var run = start(none)
-  _ = run_until(edit run, 20ms) catch _ { false }
-  Disk.restart(each(0..9))
-
-  run = start(none)
-  expect run_until(edit run, 1s) and has_image(none)
-  expect run.receiver.stats().blocks_stored == 10
-}
-
 // Every block is saved, but the file still has its old name.
 fn stop_before_rename() {
   folder().make_folders("7.image")
@@ -142,59 +105,6 @@ test "an older file with the image's name isn't taken for one that was lost befo
   expect run_until(edit run, 1s) and has_image(none)
 }
 
-test "a failed sync loses no saved block, and spoils no later write" {
-  var run = half_done()
-
-  // The folder is synced first, for the marker.
-  Disk.syncs_before_failure = 1
-  expect run_until(edit run, 1s) fails io.Error { path: "7.part", .. }
-  Disk.syncs_before_failure = none
-
-  if each(false, true) { Disk.restart(0) }
-  run = start(none)
-  expect run_until(edit run, 1s) and run.receiver.stats().blocks_stored == 6
-  expect names() == ["7.image", "7.map"]
-
-  Disk.restart(each(0..3))
-  expect has_image(none)
-}
-
-test "the power can fail at any change to the disk" {
-  Disk.power_loss_after = each(0..60)
-  var run = start(none)
-  was_delivered = run_until(edit run, 1s) catch _ { false }
-  Disk.restart(each(0..5))
-
-  if not was_delivered {
-    expect not exists("7.image") or has_image(none)
-    run = start(none)
-    expect run_until(edit run, 1s)
-    Disk.restart(0)
-  }
-
-  expect has_image(none)
-}
-
-fn saved_block_count() -> Int {
-  if not exists("7.map") { return 0 }
-  map = block_map.decode(bytes_of("7.map")).partial else return 10
-  List.filled_by(10, block => map.stored.has(block)).count(is_stored => is_stored)
-}
-
-test "wherever the power fails, no block in the map that survives is fetched again" {
-  Disk.power_loss_after = each(0..70)
-  var run = start(none)
-  _ = run_until(edit run, 1s) catch _ { false }
-  expect Disk.changes_tried < 70
-  Disk.restart(each(0..5))
-
-  saved = saved_block_count()
-  run = start(none)
-  expect run_until(edit run, 1s) and run.receiver.stats().blocks_stored == 10 - saved
-  Disk.restart(0)
-  expect has_image(none)
-}
-
 test "images that overlap each get their own file" {
   var run = start(none)
   for id in 8..=9 { run.sender.add(u64(id), size - id) }
@@ -210,22 +120,6 @@ test "images that overlap each get their own file" {
 
   expect has_image(none) and Disk.open_count() == 0
   for id in 8..=9 { expect bytes_of("{id}.image") == contents[id - 7..size - 7] }
-}
-
-test "whatever the disk does, an image that's called complete survives a power cut" {
-  was_delivered = simulate(() => sim.with_crashes(() => {
-    var run = start(none)
-    run_until(edit run, 1s) catch _ { false }
-  }))
-
-  if not was_delivered {
-    if Sim.below(2) == 0 { Disk.restart(Sim.below(9)) }
-    var run = start(none)
-    expect run_until(edit run, 1s)
-  }
-
-  Disk.restart(Sim.below(9))
-  expect has_image(none)
 }
 
 // What another program might do to an image's `.part` file.
@@ -323,18 +217,6 @@ test "an image that's delivered is right, whatever befell its file and whenever"
 
 const labeled = image_of(m83)
 
-// A store that has all of the image, and is about to hand it over.
-fn ready_store(label: Label = m83) -> FolderStore {
-  var store = new_store()
-  image = image_of(label)
-  store.create(image)
-  expect store.write(image, 0, contents) == :stored
-  store.sync(image)
-  full = BlockMap.of(Bits.filled(10, true))
-  store.save_map(image, block_map.encode(image, full, History { label }, true))
-  store
-}
-
 type Squatter = file | folder | dangling_link
 
 fn Squatter.move_in(self) {
@@ -354,7 +236,7 @@ fn Squatter.move_out(self) {
 }
 
 test "a handover replaces nothing" {
-  var store = ready_store()
+  var store = ready_store(m83)
   expect not store.is_name_taken(labeled, m83)
   squatter = each(Squatter.all)
   squatter.move_in()
@@ -367,7 +249,7 @@ test "a handover replaces nothing" {
 }
 
 test "a handover that left both names is finished, and isn't in its own way" {
-  var store = ready_store()
+  var store = ready_store(m83)
   folder().make_folders("images")
   file_details.make_hard_link("7.part", "images/m83.fits")
   expect not store.is_name_taken(labeled, m83) and store.finish_as(labeled, m83) == :handed_over
@@ -375,7 +257,7 @@ test "a handover that left both names is finished, and isn't in its own way" {
 }
 
 test "only the file that was checked is handed over" {
-  var store = ready_store()
+  var store = ready_store(m83)
   each(Mishap.all).happen()
   if each(false, true) { put("images/m83.fits", zeros) }
 
@@ -383,7 +265,7 @@ test "only the file that was checked is handed over" {
 }
 
 test "a discarded image leaves only its new map" {
-  var store = ready_store(), read = [u8(0); 2]
+  var store = ready_store(m83), read = [u8(0); 2]
   store.read(labeled, 1, edit read)
   expect read == [2, 3]
 
@@ -466,8 +348,6 @@ test "a byte that's changed between two runs is found, and the image is fetched 
   expect run.receiver.stats().failed_checks == 1 and run.receiver.stats().blocks_stored == 1600
 }
 
-const wrong = label_of("m83.fits", "other contents")
-
 test "a wrong checksum costs two tries, and is refused until the map is removed" {
   var run = start(wrong), stored = 0
   if each(false, true) {
@@ -529,7 +409,7 @@ test "an image that changed while its name was taken isn't delivered as it is" {
 }
 
 test "nor is one that changed between its match and its rename" {
-  _ = ready_store()
+  _ = ready_store(m83)
   change_a_byte()
   var run = start(m83)
   expect outcomes(edit run) == "delivered" and has_image(m83)
@@ -554,54 +434,6 @@ test "blocks without their label never make an unlabeled image" {
   run.forward.settings.loss = 0.0
   expect outcomes(edit run) == "delivered" and run.receiver.stats().blocks_stored == 0
   expect has_image(m83) and names() == ["7.map", "images"]
-}
-
-test "wherever the power fails, a labeled image is delivered without its saved blocks" {
-  Disk.supports_new_renames = each(true, false)
-  Disk.power_loss_after = each(0..80)
-  var run = start(m83)
-  was_delivered = run_until(edit run, 1s) catch _ { false }
-  expect Disk.changes_tried < 80
-  Disk.restart(each(0..9))
-  expect if exists(place_of(m83)) { has_image(m83) } else { not was_delivered }
-
-  saved = saved_block_count()
-  run = start(m83)
-  expect outcomes(edit run) == "delivered" and run.receiver.stats().blocks_stored == 10 - saved
-  Disk.restart(0)
-  expect has_image(m83) and not exists("7.part") and not exists("7.image")
-}
-
-test "wherever the power fails, a wrong image is checked no more often than it has to be" {
-  Disk.power_loss_after = each(0..130)
-  var run = start(wrong)
-  _ = outcomes(edit run) catch _ { "" }
-  expect Disk.changes_tried < 130
-  Disk.restart(each(0..5))
-
-  // A check counts once it's recorded, and the last one may have been recorded but not counted.
-  earlier = run.receiver.stats().failed_checks
-  run = start(wrong)
-  expect outcomes(edit run) == "checksum_mismatch"
-  expect 1 <= earlier + run.receiver.stats().failed_checks <= 2
-  expect not exists("7.part") and not exists("images")
-}
-
-test "whatever the disk does, a labeled image is delivered, and survives a power cut" {
-  ending = simulate(() => sim.with_crashes(() => {
-    var run = start(m83)
-    outcomes(edit run) catch _ { "" }
-  }))
-
-  if ending != "delivered" {
-    expect ending == ""
-    if Sim.below(2) == 0 { Disk.restart(Sim.below(9)) }
-    var run = start(m83)
-    expect outcomes(edit run) == "delivered"
-  }
-
-  Disk.restart(Sim.below(9))
-  expect has_image(m83)
 }
 
 test "a labeled image that's delivered is right, whatever befell its file and whenever" {
@@ -803,56 +635,4 @@ test "a file that's only reached through a link isn't taken for one that was han
   folder().rename("7.part", "elsewhere/r/m83.fits")
   file_details.make_symlink("../elsewhere", "images/night")
   expect store.finish_as(image_of(nested), nested) == :lost
-}
-
-test "wherever the power fails, an image with folders is delivered without its saved blocks" {
-  Disk.supports_new_renames = each(true, false)
-  Disk.power_loss_after = each(0..90)
-  var run = start(nested)
-  was_delivered = run_until(edit run, 1s) catch _ { false }
-  expect Disk.changes_tried < 90
-  Disk.restart(each(0..9))
-  has_arrived = exists(place_of(nested))
-  expect if has_arrived { has_image(nested) } else { not was_delivered }
-
-  saved = saved_block_count()
-  run = start(nested)
-  expect outcomes(edit run) == "delivered" and run.receiver.stats().blocks_stored == 10 - saved
-  Disk.restart(0)
-  expect has_image(nested) and not exists("7.part")
-}
-
-test "folders that someone made and never synced don't lose an image in a power cut" {
-  var store = ready_store(nested)
-  folder().make_folders("images")
-  folder().make_folders(each("images/night", "images/night/r"), durable: false)
-  expect store.finish_as(image_of(nested), nested) == :handed_over
-  Disk.restart(each(0..9))
-  expect has_image(nested)
-}
-
-test "whatever the disk does, a handover into new folders survives a power cut" {
-  _ = ready_store(nested)
-  was_handed_over = simulate(() => sim.with_crashes(() => hand_over_nested() catch _ { false }))
-  if not was_handed_over {
-    if Sim.below(2) == 0 { Disk.restart(Sim.below(9)) }
-    expect hand_over_nested()
-  }
-
-  Disk.restart(Sim.below(9))
-  expect has_image(nested)
-}
-
-fn hand_over_nested() -> Bool {
-  var store = new_store()
-  var handover = store.finish_as(image_of(nested), nested)
-  if handover == :in_doubt {
-    var read = List.filled(size, u8(0))
-    store.read(image_of(nested), 0, edit read)
-    expect read == contents
-    handover = store.finish_as(image_of(nested), nested)
-  }
-
-  expect handover == :handed_over
-  true
 }

@@ -18,8 +18,8 @@ with Fs, Disk, FileInfo, FileControl = FakeDisk.new()
 
 // Kills the receiver before each of its changes to the disk in turn, or lets it finish.
 fn send_and_kill(label: Label?) -> FakeDisk {
-  Disk.snapshot_at = each(0..most_changes)
-  expect send(label) == Ending { blocks_stored: 10 } and Disk.changes_tried < most_changes
+  Disk.snapshot_at = each(0..most_changes(label))
+  expect send(label) == Ending { blocks_stored: 10 } and Disk.changes_tried < most_changes(label)
   Disk.at_snapshot()
 }
 
@@ -203,9 +203,9 @@ test "a leftover beside an older receipt never replaces its image, even for a mo
   put("7.image", contents)
 
   earlier = Disk.changes_tried
-  Disk.snapshot_at = each(0..most_changes)
+  Disk.snapshot_at = each(0..most_changes(none))
   expect send(none) == Ending { blocks_stored: 10 }
-  expect Disk.changes_tried - earlier < most_changes
+  expect Disk.changes_tried - earlier < most_changes(none)
   with Fs, Disk, FileInfo, FileControl = Disk.at_snapshot() { expect has_image(none) }
 }
 

@@ -2,6 +2,8 @@
 // it into the fake disk's folder. Wherever a label is none, the image is sent unlabeled.
 import grants
 import system { FileTime }
+import ../core/bits { Bits }
+import ../core/block_map { BlockMap, History }
 import ../core/samples { label_of }
 import ../folder_store { FolderStore }
 import ../longhaul { Image, Label, Receiver, ReceiverSettings, Sender, SenderSettings, Store }
@@ -15,6 +17,7 @@ pub const zeros = List.filled(size, u8(0))
 
 pub const m83 = label_of("m83.fits", contents)
 pub const nested = label_of("night/r/m83.fits", contents)
+pub const wrong = label_of("m83.fits", "other contents")
 
 // Runs the test with no label, with a plain name, and with a name that has folders.
 pub fn each_label_or_none() -> Label? { each(none, m83, nested) }
@@ -39,7 +42,9 @@ pub const receiver_settings = ReceiverSettings {
 }
 
 // A transfer makes fewer changes to the disk than this.
-pub const most_changes = 90
+pub fn most_changes(label: Label?) -> Size {
+  if label is none { 70 } else if label == m83 { 80 } else { 90 }
+}
 
 pub type Run = Simulation<FolderStore>
 
@@ -97,6 +102,26 @@ pub fn finish(edit run: Run) -> Ending {
 pub fn send(label: Label?, settings: SenderSettings = paced) -> Ending {
   var run = start(label, settings)
   finish(edit run)
+}
+
+// Sends the image unlabeled, until four blocks are saved and two more are only written.
+pub fn half_done() -> Run {
+  var run = start(none)
+  run_until(edit run, 60ms)
+  expect run.receiver.stats().blocks_stored == 6 and names() == ["7.map", "7.part"]
+  run
+}
+
+// A store that has all of the image, and is about to hand it over.
+pub fn ready_store(label: Label) -> FolderStore {
+  var store = new_store()
+  image = image_of(label)
+  store.create(image)
+  expect store.write(image, 0, contents) == :stored
+  store.sync(image)
+  full = BlockMap.of(Bits.filled(10, true))
+  store.save_map(image, block_map.encode(image, full, History { label }, true))
+  store
 }
 
 // ## The folder
