@@ -1,13 +1,16 @@
 // What the tests of a FolderStore share: one image, whose id is 7, and a simulated link that sends
 // it into the fake disk's folder. Wherever a label is none, the image is sent unlabeled.
+import file_details
 import grants
-import system { FileTime }
+import system { FakeDisk, FileTime }
 import ../core/bits { Bits }
 import ../core/block_map { BlockMap, History }
 import ../core/samples { label_of }
 import ../folder_store { FolderStore }
 import ../longhaul { Image, Label, Receiver, ReceiverSettings, Sender, SenderSettings, Store }
 import ../simulation { LineSettings, Simulation, SlowDisk }
+
+with Fs, Disk, FileInfo, FileControl = FakeDisk.new()
 
 // ## The image
 
@@ -72,6 +75,21 @@ pub fn read_contents(_id: u64, offset: Size, edit into: [u8]) -> Int {
 pub fn run_until<S: Store>(edit run: Simulation<S>, until: Duration) -> ignorable Bool {
   while run.next_event(until, read_contents) is not none {}
   run.sender.is_idle()
+}
+
+// Runs until the receiver has stored just this many blocks, and expects no handover before then.
+pub fn run_until_stored(edit run: Run, blocks: Size) {
+  while run.receiver.stats().blocks_stored < blocks {
+    expect not exists("images") and run.next_event(run.elapsed + 500us, read_contents) is none
+  }
+
+  expect run.receiver.stats().blocks_stored == blocks
+}
+
+// Cuts the power, and gives the same sender a new receiver.
+pub fn restart_receiver(edit run: Run) {
+  Disk.restart(0)
+  run.receiver = Receiver.new(SlowDisk.new(new_store(), 1_000_000_000))
 }
 
 // Runs until the sender is idle, and says how each image ended.
@@ -171,6 +189,27 @@ pub fn rename_part(label: Label?) {
 
 fn make_folders_for(name: Str) {
   if name.cut_last('/') is (above, some(_)) { folder().make_folders(above) }
+}
+
+pub fn change_a_byte() { folder().with_open("7.part", file => file.write_at(5, [0])) }
+
+// What may have taken `m83`'s name.
+pub type Squatter = file | folder | dangling_link
+
+pub fn Squatter.move_in(self) {
+  folder().make_folders("images")
+  match self {
+    :file => put("images/m83.fits", "mine")
+    :folder => folder().make_folders("images/m83.fits")
+    :dangling_link => file_details.make_symlink("nowhere", "images/m83.fits")
+  }
+}
+
+pub fn Squatter.move_out(self) {
+  expect names("images") == ["m83.fits"]
+  if self == :file { expect bytes_of("images/m83.fits") == "mine".bytes }
+
+  folder().remove("images/m83.fits")
 }
 
 // Has other bytes take over a file's inode and size, as a new file may once that one is removed. It
