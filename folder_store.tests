@@ -1,4 +1,5 @@
-import file_details
+// An image's working files. The tests of handovers, names, checks, power cuts and older versions'
+// folders are in folder_store/, with the rig that they all share.
 import system { FakeDisk }
 import ./folder_store/rig {
   bytes_of, connect, contents, exists, finish, folder, half_done, has_image, image_of, m83, names,
@@ -14,33 +15,37 @@ test "an image gets its name only when it's complete" {
   expect names() == ["7.image", "7.map"] and Disk.open_count() == 0
 }
 
-test "a complete image isn't fetched again, even after it's moved away" {
+test "images that overlap each get their own file" {
   var run = start(none)
-  expect run_until(edit run, 1s)
-  folder().rename("7.image", "archived")
+  for id in 8..=9 { run.sender.add(u64(id), size - id) }
+  run.forward.settings.loss = 0.3
+  run.receiver =
+    Receiver.new(take run.receiver.store, ReceiverSettings { max_open_images: each(1, 3) })
 
-  run = start(none)
-  expect run_until(edit run, 1s) and run.receiver.stats().blocks_stored == 0
+  // Each image starts at another place in the contents.
+  while run.next_event(
+    1m,
+    (id, offset, edit into) => read_contents(id, offset + Int(id) - 7, edit into),
+  ) is not none {}
+
+  expect has_image(none) and Disk.open_count() == 0
+  for id in 8..=9 { expect bytes_of("{id}.image") == contents[id - 7..size - 7] }
 }
 
-test "an image whose receipt is removed is fetched again, with or without a restart" {
-  var run = start(none)
-  expect run_until(edit run, 1s)
-  for name in names() { folder().remove(name) }
+test "a discarded image leaves only its new map" {
+  image = image_of(m83)
+  var store = ready_store(m83), read = [u8(0); 2]
+  store.read(image, 1, edit read)
+  expect read == [2, 3]
 
-  if each(true, false) { run = start(none) } else { run.sender.add(7, size) }
-  expect run_until(edit run, 1s) and names() == ["7.image", "7.map"] and has_image(none)
+  store.discard(image, [9])
+  expect names() == ["7.map"] and Disk.open_count() == 0
+  store.recreate(image)
+  store.read(image, 1, edit read)
+  expect read == [0, 0] and store.load_map(7) == [9]
 }
 
-test "a folder that's emptied as soon as its image is complete stays empty" {
-  var run = start(none)
-  expect run.next_event(1s, read_contents) is some(:completed(_))
-  for name in names() { folder().remove(name) }
-
-  // The sender polls once more before it hears.
-  run.back.settings.delay = 15ms
-  expect run_until(edit run, 1s) and run.sender.stats.polls_sent == 2 and names().is_empty()
-}
+// ## Files that are disturbed while an image arrives
 
 test "a map isn't believed if its file is gone or cut short" {
   _ = half_done()
@@ -63,59 +68,6 @@ test "an image starts again if its file is moved or cut short while it's open" {
   expect run_until(edit run, 1s) and has_image(none)
 }
 
-// Every block is saved, but the file still has its old name.
-fn stop_before_rename() {
-  folder().make_folders("7.image")
-  var run = start(none)
-  expect run_until(edit run, 1s) fails io.Error { .. }
-  folder().remove("7.image")
-  expect names() == ["7.map", "7.part"]
-}
-
-test "an image that only lacks its name isn't fetched again" {
-  stop_before_rename()
-  if each(false, true) { folder().rename("7.part", "7.image") }
-
-  var run = start(none)
-  expect run_until(edit run, 1s) and has_image(none)
-  expect run.receiver.stats().blocks_stored == 0 and names() == ["7.image", "7.map"]
-}
-
-test "a map with every block isn't believed if its file was lost before the rename" {
-  stop_before_rename()
-  if each(true, false) { folder().remove("7.part") } else { put("7.part", contents[..100]) }
-
-  var run = start(none)
-  expect run_until(edit run, 1s) and has_image(none)
-  expect run.receiver.stats().blocks_stored == 10 and names() == ["7.image", "7.map"]
-}
-
-test "an older file with the image's name isn't taken for one that was lost before the rename" {
-  stop_before_rename()
-  put("7.image", zeros)
-  folder().remove("7.part")
-
-  var run = start(none)
-  expect run_until(edit run, 1s) and has_image(none)
-}
-
-test "images that overlap each get their own file" {
-  var run = start(none)
-  for id in 8..=9 { run.sender.add(u64(id), size - id) }
-  run.forward.settings.loss = 0.3
-  run.receiver =
-    Receiver.new(take run.receiver.store, ReceiverSettings { max_open_images: each(1, 3) })
-
-  // Each image starts at another place in the contents.
-  while run.next_event(
-    1m,
-    (id, offset, edit into) => read_contents(id, offset + Int(id) - 7, edit into),
-  ) is not none {}
-
-  expect has_image(none) and Disk.open_count() == 0
-  for id in 8..=9 { expect bytes_of("{id}.image") == contents[id - 7..size - 7] }
-}
-
 // What another program might do to an image's `.part` file.
 type Mishap = remove | move | cut_short | replace
 
@@ -127,6 +79,14 @@ fn Mishap.happen(self) {
     :cut_short => folder().with_open("7.part", file => file.resize(100))
     :replace => put("7.part", zeros)
   }
+}
+
+test "only the file that was checked is handed over" {
+  var store = ready_store(m83)
+  each(Mishap.all).happen()
+  if each(false, true) { put("images/m83.fits", zeros) }
+
+  expect store.finish_as(image_of(m83), m83) == :lost
 }
 
 // A FolderStore that has a mishap just before one of its calls.
@@ -181,7 +141,7 @@ Unlucky is Store {
   }
 }
 
-test "an image that's delivered is right, whatever befell its file and whenever" {
+test "an unlabeled image that's delivered is right, whatever befell its file and whenever" {
   most_calls = 24  // An undisturbed transfer makes 18.
   mishap = each(Mishap.all)
   if each(false, true) { put("7.image", zeros) }
@@ -205,38 +165,6 @@ test "an image that's delivered is right, whatever befell its file and whenever"
   // The mishap may cost one failure.
   _ = run_until(edit run, 1s) catch _ { false }
   expect run_until(edit run, 1s) and has_image(none)
-}
-
-// ## Labeled images
-
-const labeled = image_of(m83)
-
-test "a handover that left both names is finished, and isn't in its own way" {
-  var store = ready_store(m83)
-  folder().make_folders("images")
-  file_details.make_hard_link("7.part", "images/m83.fits")
-  expect not store.is_name_taken(labeled, m83) and store.finish_as(labeled, m83) == :handed_over
-  expect has_image(m83) and names() == ["7.map", "images"]
-}
-
-test "only the file that was checked is handed over" {
-  var store = ready_store(m83)
-  each(Mishap.all).happen()
-  if each(false, true) { put("images/m83.fits", zeros) }
-
-  expect store.finish_as(labeled, m83) == :lost
-}
-
-test "a discarded image leaves only its new map" {
-  var store = ready_store(m83), read = [u8(0); 2]
-  store.read(labeled, 1, edit read)
-  expect read == [2, 3]
-
-  store.discard(labeled, [9])
-  expect names() == ["7.map"] and Disk.open_count() == 0
-  store.recreate(labeled)
-  store.read(labeled, 1, edit read)
-  expect read == [0, 0] and store.load_map(7) == [9]
 }
 
 test "a labeled image that's delivered is right, whatever befell its file and whenever" {

@@ -331,7 +331,7 @@ const labeled_script: List<Step> = [
   :wait,
 ]
 
-test "that holds wherever a call of the store fails, and whatever follows" {
+test "a receiver tells the truth wherever a call of its store fails, and whatever follows" {
   steps = each(script, labeled_script)
   var run = Run.new(each(1, 2))
   call = each(Call.all)
@@ -346,7 +346,7 @@ test "that holds wherever a call of the store fails, and whatever follows" {
   run.expect_good_end()
 }
 
-test "that holds when a finished image is removed, however the receiver remembers it" {
+test "a receiver tells the truth about a finished image that's removed, however it remembers it" {
   var run = Run.new(each(1, 2))
 
   // With room for one image, the late answer to this poll opens the finished one again.

@@ -484,7 +484,10 @@ test "a simulation agrees with the plain one" (night: Night, changes: Changes) {
   )
 }
 
-test "it still agrees when blocks share writes" (night: Night, changes: Changes) {
+test "a simulation agrees with the plain one when blocks share writes" (
+  night: Night,
+  changes: Changes,
+) {
   expect_same_night(
     night,
     changes,

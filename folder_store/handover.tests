@@ -1,17 +1,17 @@
-// Stops a transfer into a folder at every step, and disturbs its files. An image may only be called
-// delivered if the folder really got it.
+// An image may only be called delivered if the folder really got it, wherever its handover stops
+// and whatever happens to its files. Once it has its receipt, it stays delivered.
+import file_details
 import io
 import system { At, FakeDisk, FolderAccess }
 import tasks
-import ../core/bits { Bits }
-import ../core/block_map { BlockMap, History, Stamp }
+import ../core/block_map { Stamp }
 import ../core/samples { poll_datagram }
 import ../core/wire { Header, Poll }
-import ../longhaul { Image, Label, Receiver }
+import ../longhaul { Label, Receiver }
 import ./rig {
   Ending, bytes_of, contents, each_label_or_none, exists, expect_no_impostor_passes, files, finish,
-  folder, has_image, image_of, m83, most_changes, nested, new_store, paced, place_of, put,
-  receiver_settings, rename_part, send, size, start, thousand_blocks, zeros,
+  folder, has_image, image_of, m83, most_changes, names, nested, new_store, outcomes, place_of, put,
+  read_contents, ready_store, receiver_settings, run_until, send, size, start, zeros,
 }
 
 with Fs, Disk, FileInfo, FileControl = FakeDisk.new()
@@ -21,6 +21,36 @@ fn send_and_kill(label: Label?) -> FakeDisk {
   Disk.snapshot_at = each(0..most_changes(label))
   expect send(label) == Ending { blocks_stored: 10 } and Disk.changes_tried < most_changes(label)
   Disk.at_snapshot()
+}
+
+// ## Receipts
+
+test "a complete image isn't fetched again, even after it's moved away" {
+  var run = start(none)
+  expect run_until(edit run, 1s)
+  folder().rename("7.image", "archived")
+
+  run = start(none)
+  expect run_until(edit run, 1s) and run.receiver.stats().blocks_stored == 0
+}
+
+test "an image whose receipt is removed is fetched again, with or without a restart" {
+  var run = start(none)
+  expect run_until(edit run, 1s)
+  for name in names() { folder().remove(name) }
+
+  if each(true, false) { run = start(none) } else { run.sender.add(7, size) }
+  expect run_until(edit run, 1s) and names() == ["7.image", "7.map"] and has_image(none)
+}
+
+test "a folder that's emptied as soon as its image is complete stays empty" {
+  var run = start(none)
+  expect run.next_event(1s, read_contents) is some(:completed(_))
+  for name in names() { folder().remove(name) }
+
+  // The sender polls once more before it hears.
+  run.back.settings.delay = 15ms
+  expect run_until(edit run, 1s) and run.sender.stats.polls_sent == 2 and names().is_empty()
 }
 
 type Tidying = leave | copy_all | move_away
@@ -45,6 +75,53 @@ test "a delivered image stays so, untouched, whatever earlier files lie beside i
     expect send(label) == Ending {}
     expect files() == earlier and folder().readable.list_names(".") == names
   }
+}
+
+// ## Handovers that are interrupted
+
+// Every block is saved, but the file still has its old name.
+fn stop_before_rename() {
+  folder().make_folders("7.image")
+  var run = start(none)
+  expect run_until(edit run, 1s) fails io.Error { .. }
+  folder().remove("7.image")
+  expect names() == ["7.map", "7.part"]
+}
+
+test "an image that only lacks its name isn't fetched again" {
+  stop_before_rename()
+  if each(false, true) { folder().rename("7.part", "7.image") }
+
+  var run = start(none)
+  expect run_until(edit run, 1s) and has_image(none)
+  expect run.receiver.stats().blocks_stored == 0 and names() == ["7.image", "7.map"]
+}
+
+test "a map with every block isn't believed if its file was lost before the rename" {
+  stop_before_rename()
+  if each(true, false) { folder().remove("7.part") } else { put("7.part", contents[..100]) }
+
+  var run = start(none)
+  expect run_until(edit run, 1s) and has_image(none)
+  expect run.receiver.stats().blocks_stored == 10 and names() == ["7.image", "7.map"]
+}
+
+test "an older file with the image's name isn't taken for one that was lost before the rename" {
+  stop_before_rename()
+  put("7.image", zeros)
+  folder().remove("7.part")
+
+  var run = start(none)
+  expect run_until(edit run, 1s) and has_image(none)
+}
+
+test "a handover that left both names is finished, and isn't in its own way" {
+  var store = ready_store(m83)
+  image = image_of(m83)
+  folder().make_folders("images")
+  file_details.make_hard_link("7.part", "images/m83.fits")
+  expect not store.is_name_taken(image, m83) and store.finish_as(image, m83) == :handed_over
+  expect has_image(m83) and names() == ["7.map", "images"]
 }
 
 test "wherever a transfer stops and whichever files are removed, what's delivered got there" {
@@ -85,6 +162,8 @@ test "a file that has its name and no receipt is read back, within check_bytes a
     expect receiver.check(now) == (image, label) and Disk.open_count() == 0
   }
 }
+
+// ## Other programs that act at the same time
 
 // Moves the file `zeros` over the `.part` file, just before a name is looked at or a folder is
 // made.
@@ -158,73 +237,4 @@ test "two jobs that lock the folder both deliver the image, and so does a third"
 test "even without the lock, neither of two jobs reports a labeled image that isn't there" {
   label = each(m83, nested)
   _ = simulate(only: [], () => tasks.map([1, 2], _ => send_beside_another(label)))
-}
-
-// ## Folders from before maps had stamps
-
-// Saves a map of the first `stored` blocks, as that version did.
-fn put_older_map(label: Label?, stored: Size = 10, block_size: Size = paced.block_size) {
-  image = Image { ..image_of(label), block_size }
-  var bits = Bits.filled(image.block_count(), false)
-  bits.fill(0, stored, true)
-  put("7.map", block_map.encode(image, BlockMap.of(bits), History { label }, true))
-}
-
-fn stop_older_before_rename(label: Label?) {
-  put("7.part", contents)
-  part = folder().readable.stat("7.part") else panic("it was just made")
-  put("7.finish", u64(part.inode).le_bytes())
-  put_older_map(label)
-}
-
-const half_filled = contents[..6000] + zeros[6000..]
-
-test "an older receipt counts if it's alone" {
-  label = each_label_or_none()
-  put_older_map(label)
-  expect send(label) == Ending {} and files().keys() == ["7.map"]
-}
-
-test "an older receipt doesn't count beside a working file" {
-  label = each_label_or_none()
-  put_older_map(label)
-  name = each("7.part", "7.sync", "7.finish")
-  put(name, if name == "7.part" { half_filled[..each(size, 100)] } else { [] })
-
-  ending = send(label)
-  expect ending.outcome == "delivered" and ending.blocks_stored == 10 and has_image(label)
-  expect files().size == 2
-}
-
-test "a leftover beside an older receipt never replaces its image, even for a moment" {
-  stop_older_before_rename(none)
-  folder().with_open("7.part", file => file.write_at(0, half_filled))
-  if each(true, false) { folder().remove("7.finish") }
-  put("7.image", contents)
-
-  earlier = Disk.changes_tried
-  Disk.snapshot_at = each(0..most_changes(none))
-  expect send(none) == Ending { blocks_stored: 10 }
-  expect Disk.changes_tried - earlier < most_changes(none)
-  with Fs, Disk, FileInfo, FileControl = Disk.at_snapshot() { expect has_image(none) }
-}
-
-test "an older handover is finished, and costs no block" {
-  label = each_label_or_none()
-  stop_older_before_rename(label)
-  if each(false, true) { rename_part(label) }
-  expect send(label) == Ending {} and has_image(label) and files().size == 2
-}
-
-test "no file passes for an older handover's by having its inode" {
-  label = each_label_or_none()
-  stop_older_before_rename(label)
-  expect_no_impostor_passes(label)
-}
-
-test "an older transfer with 400 of its 1,000 blocks needs the other 600" {
-  label = each_label_or_none()
-  put("7.part", contents[..11_600] + zeros[11_600..])
-  put_older_map(label, stored: 400, block_size: thousand_blocks.block_size)
-  expect send(label, thousand_blocks) == Ending { blocks_stored: 600 } and has_image(label)
 }

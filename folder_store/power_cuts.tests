@@ -4,10 +4,11 @@ import io
 import sim
 import system { FakeDisk }
 import ../core/block_map
+import ../longhaul { Receiver, ReceiverSettings }
 import ./rig {
   Ending, bytes_of, contents, each_label_or_none, exists, finish, folder, half_done, has_image,
-  image_of, m83, most_changes, names, nested, new_store, outcomes, place_of, ready_store, run_until,
-  size, start, wrong,
+  image_of, m83, most_changes, names, nested, new_store, outcomes, place_of, ready_store,
+  receiver_settings, run_until, size, start, wrong,
 }
 
 with Fs, Disk, FileInfo, FileControl = FakeDisk.new()
@@ -124,6 +125,10 @@ test "whatever the disk does, an image that's called complete survives a power c
 test "whatever the disk does, a labeled image is delivered, and survives a power cut" {
   ending = simulate(() => sim.with_crashes(() => {
     var run = start(m83)
+
+    // A check that takes one read leaves time to try more of the other faults.
+    settings = ReceiverSettings { ..receiver_settings, check_bytes: size }
+    run.receiver = Receiver.new(take run.receiver.store, settings)
     outcomes(edit run) catch _ { "" }
   }))
 
