@@ -15,7 +15,7 @@ pub module
 
 import grants
 import io
-import ./core/block_map { Identity }
+import ./core/block_map { Identity, Stamp, WholeMap }
 import ./image { Image }
 import ./label { Label, stays_inside }
 import ./store { Handover, Store, Written }
@@ -64,10 +64,10 @@ pub FolderStore is Store {
 
     // An image with every block is finished without being resumed, so its file is checked here.
     // A labeled one's is left to `finish_as`, since its map has to outlast its file.
-    if block_map.whole_image(map) is some(image)
-        and not image.is_labeled()
-        and not @is_receipt(id, map)
-        and @was_lost_before_rename(image, map) {
+    if block_map.decode_whole(map) is some(whole)
+        and not whole.image.is_labeled()
+        and not @is_receipt(id, whole.stamp)
+        and @was_lost_before_rename(whole.image, whole.stamp) {
       return none
     }
 
@@ -114,7 +114,7 @@ pub FolderStore is Store {
     @close(image)
     name = part_name(image.id)
     if @folder.readable.stat(name)?.size != image.size { return false }
-    if @read_map(image.id) is some(map) and @is_receipt(image.id, map) { return false }
+    if @read_whole_map(image.id) is some(map) and @is_receipt(image.id, map.stamp) { return false }
 
     // After a failed sync, some file systems lose later writes to the same place without a word.
     // So unless the last sync is known to have worked, the blocks move to a new file.
@@ -153,22 +153,22 @@ pub FolderStore is Store {
   fn save_map(edit self, image: Image, map: [u8]) fails io.Error uses files {
     // No map that's saved before the rename can pass for a receipt, whichever files are removed.
     claim before grants.Writable.save(_, _, saved) {
-      block_map.stamp_of(saved) is none | some(:begun(_))
+      block_map.decode_whole(saved)?.stamp is none | some(:begun(_))
     }
 
-    if block_map.whole_image(map) is none { return @folder.save(map_name(image.id), map) }
+    whole = block_map.decode_whole(map) else return @folder.save(map_name(image.id), map)
     identity = identity_of(@file(image.id).stat())
-    @folder.save(map_name(image.id), block_map.stamped(map, :begun(identity)))
+    @folder.save(map_name(image.id), WholeMap { ..whole, stamp: :begun(identity) }.encode())
   }
 
   fn finish(edit self, image: Image) fails io.Error uses files {
     // While the file is open, no other can get its inode.
     _kept_open = @files.swap_remove(image.id)
-    map = @read_map(image.id) else fail disturbed(image)
-    if @is_receipt(image.id, map) { return @keep_receipt(image) }
+    map = @read_whole_map(image.id) else fail disturbed(image)
+    if @is_receipt(image.id, map.stamp) { return @keep_receipt(image) }
 
     (from, to) = (part_name(image.id), image_name(image.id))
-    identity = @identity_in(map, image.id, to) else fail disturbed(image)
+    identity = @identity_in(map.stamp, image.id, to) else fail disturbed(image)
     if @has_file(from, image, identity) {
       @folder.rename(from, to)
     } else {
@@ -200,15 +200,16 @@ pub FolderStore is Store {
 
   fn finish_as(edit self, image: Image, label: Label) -> Handover fails io.Error uses files {
     checked = @files.swap_remove(image.id)
-    map = @read_map(image.id) else return :lost
-    if @is_receipt(image.id, map) {
+    map = @read_whole_map(image.id) else return :lost
+    if @is_receipt(image.id, map.stamp) {
       @keep_receipt(image)
       return :handed_over
     }
 
     (from, to) = (part_name(image.id), labeled_name(label))
     is_blocked = @has_obstacle(label)
-    identity = @identity_in(map, image.id, if is_blocked { from } else { to }) else return :lost
+    identity =
+      @identity_in(map.stamp, image.id, if is_blocked { from } else { to }) else return :lost
     if not is_blocked and @has_file(to, image, identity) {
       // Once a file is closed and removed, another image's can come by its identity.
       if checked is none {
@@ -266,20 +267,23 @@ fn FolderStore.read_map(self, id: u64) -> List<u8>? {
   @folder.readable.read(map_name(id)) catch io.Error { reason: :missing, .. } { return none }
 }
 
+fn FolderStore.read_whole_map(self, id: u64) -> WholeMap? {
+  block_map.decode_whole(try @read_map(id))
+}
+
 // Whether a saved map says that its image was handed over. Older versions saved a blank one before
 // the rename and left it so. That only counts if it's all that's left of the transfer.
-fn FolderStore.is_receipt(self, id: u64, map: [u8]) -> Bool {
+fn FolderStore.is_receipt(self, id: u64, stamp: Stamp) -> Bool {
   claim if succeeds {
-    result == match block_map.stamp_of(map) {
-      some(:handed_over) => true
-      some(:blank) => was_missing(part_name(id))
+    result == match stamp {
+      :handed_over => true
+      :blank => was_missing(part_name(id))
         and was_missing(sync_marker_name(id))
         and was_missing(finish_marker_name(id))
-      some(:begun(_)) | none => false
+      :begun(_) => false
     }
   }
 
-  stamp = block_map.stamp_of(map)
   if stamp != :blank { return stamp == :handed_over }
   for name in [part_name(id), sync_marker_name(id), finish_marker_name(id)] {
     if @folder.readable.stat(name) is not none { return false }
@@ -288,23 +292,23 @@ fn FolderStore.is_receipt(self, id: u64, map: [u8]) -> Bool {
   true
 }
 
-fn FolderStore.write_receipt(self, image: Image, map: [u8]) {
-  @folder.save(map_name(image.id), block_map.stamped(map, :handed_over))
+fn FolderStore.write_receipt(self, image: Image, map: WholeMap) {
+  @folder.save(map_name(image.id), WholeMap { ..map, stamp: :handed_over }.encode())
   @folder.remove(finish_marker_name(image.id), durable: false)
 }
 
 // The run that wrote it may have been killed before it was durable.
 fn FolderStore.keep_receipt(self, image: Image) { @folder.sync_parent(map_name(image.id)) }
 
-fn FolderStore.was_lost_before_rename(self, image: Image, map: [u8]) -> Bool {
+fn FolderStore.was_lost_before_rename(self, image: Image, stamp: Stamp) -> Bool {
   (from, to) = (part_name(image.id), image_name(image.id))
-  identity = @identity_in(map, image.id, to) else return true
+  identity = @identity_in(stamp, image.id, to) else return true
   not @has_file(from, image, identity) and not @has_file(to, image, identity)
 }
 
 // Which file a saved map vouches for, if its handover to the name `to` has begun.
-fn FolderStore.identity_in(self, map: [u8], id: u64, to: Str) -> Identity? {
-  match try block_map.stamp_of(map) {
+fn FolderStore.identity_in(self, stamp: Stamp, id: u64, to: Str) -> Identity? {
+  match stamp {
     :begun(identity) => identity
     :blank => @identity_in_marker(id, to)
     :handed_over => none

@@ -23,7 +23,7 @@ pub fn open_in_folder(edit store: FolderStore, offered: Image, saved: SavedMap) 
   // An image keeps every block that its saved map records, unless its file is gone. A labeled one
   // that's whole may have been handed over, and one that's refused has no file.
   spec is_labeled = saved.image.is_labeled()
-  spec is_whole = is_labeled and saved.partial is none
+  spec is_whole = is_labeled and saved.is_whole()
 
   claim if succeeds and not is_refused(saved) {
     every block: Int {
@@ -105,7 +105,7 @@ pub fn save_to_folder(edit incoming: Incoming, edit store: FolderStore) {
   claim before grants.Writable.save(_, _, bytes) {
     saved = block_map.decode(bytes)
     if saved.image.is_labeled() {
-      saved.partial is not none and saved.history == (old incoming).history
+      not saved.is_whole() and saved.history == (old incoming).history
     }
   }
 
@@ -209,7 +209,7 @@ spec fn was_seen_as(name: Str, image: Image) -> Bool {
 spec fn has_receipt(image: Image) -> Bool {
   FolderStore.is_receipt(id: image.id) returned true
     or any grants.Writable.save(_, name, map) returned _ {
-      name == map_name(image.id) and block_map.stamp_of(map) == :handed_over
+      name == map_name(image.id) and block_map.decode_whole(map)?.stamp == :handed_over
     }
 }
 

@@ -1,26 +1,18 @@
 // Which blocks of an image are stored, in memory and as it's saved. A saved map is
 //
 //   8 bytes   "longhaul"
-//   1 byte    1 unless the image is whole. Then it's its Stamp: 2 blank, 3 handed over, 4 begun
+//   1 byte    its Kind
 //   18 bytes  the image, as on the wire
-//   then      if its handover has begun, its file's identity
-//   then      unless it's whole, a bit for each block, lowest first, and set if it's stored
+//   then      its body, which depends on its kind
 //   then      if it's labeled, its mismatches (1), and its label as on the wire once that's known
 //   4 bytes   the CRC-32C of all that came before
 //
 // An image is whole if it has every block and, if it's labeled, has matched its checksum.
-import cursor
+import cursor { Cursor }
 import ./bits { Bits }
 import ../image { Image }
 import ../label { Label }
 import ./wire { Damaged }
-
-const magic = "longhaul"
-const partial_code: u8 = 1
-const whole_code: u8 = 2
-const handed_over_code: u8 = 3
-const begun_code: u8 = 4
-const bits_offset = 27
 
 pub type BlockMap { pub readonly stored: Bits, first_missing: Size }
   claim @first_missing <= @stored.size and not @stored.has(@first_missing)
@@ -63,6 +55,21 @@ pub fn BlockMap.is_full(self) -> Bool {
   @first_missing == @stored.size
 }
 
+// ## Saved maps
+
+const magic = "longhaul"
+const body_offset = 27
+const identity_size = 20
+
+// A `partial` map's body has a bit for each block, lowest first, which is set if it's stored. The
+// other kinds are a whole image's stamps. Only `begun` has a body, which is its file's identity.
+table Kind    | code: u8 {
+  partial     | 1
+  blank       | 2
+  handed_over | 3
+  begun       | 4
+}
+
 // An image is refused after this many.
 pub const most_mismatches = 2
 
@@ -71,23 +78,39 @@ pub type Mismatches = Int where 0 <= it <= most_mismatches
 // What's remembered of a labeled image, even when its blocks are discarded.
 pub data History { label: Label? = none, mismatches: Mismatches = 0 }
 
-// `partial` is none if the image is whole.
-pub data SavedMap { image: Image, partial: BlockMap?, history: History = History {} }
-  where partial?.stored.size == image.block_count() or partial is none
+// What a store knows a file by, whatever its name.
+pub type Identity = [u8; identity_size]
+
+// What a store has noted in a whole map about its image's handover. The receiver leaves it blank.
+pub type Stamp = blank | begun(Identity) | handed_over
+
+// `Blocks` is a BlockMap. The writer only borrows it, since it can be many megabytes.
+pub type Body<Blocks> = partial(Blocks) | whole(Stamp)
+
+pub data SavedMap { image: Image, body: Body<BlockMap>, history: History = History {} }
+  where match body {
+    :partial(map) => map.stored.size == image.block_count()
+    :whole(_) => history.label is not none or not image.is_labeled()
+  }
+
+pub fn SavedMap.is_whole(self) -> Bool { @body is :whole(_) }
 
 pub spec fn SavedMap.records(self, block: Int) -> Bool {
-  if @partial is some(map) { map.stored.has(block) } else { 0 <= block < @image.block_count() }
+  match @body {
+    :partial(map) => map.stored.has(block)
+    :whole(_) => 0 <= block < @image.block_count()
+  }
 }
 
-pub fn encode(
-  image: Image,
-  map: BlockMap,
-  history: History = History {},
-  has_matched: Bool = false,
-) -> List<u8> {
+// A saved map that's known to be whole.
+pub data WholeMap { image: Image, history: History = History {}, stamp: Stamp = :blank }
+
+// ## Writing
+
+// An unlabeled image with every block is saved as whole. A labeled one has to match first.
+pub fn encode(image: Image, map: BlockMap, history: History = History {}) -> List<u8> {
   // It reads back as the same image, with the same blocks.
-  spec is_its_map =
-    map.stored.size == image.block_count() and (history.label is not none or not has_matched)
+  spec is_its_map = map.stored.size == image.block_count()
 
   claim if is_its_map { decode(result).image == image }
   claim if is_its_map {
@@ -95,35 +118,51 @@ pub fn encode(
   }
 
   claim if is_its_map and image.is_labeled() {
-    decode(result).history == history and (has_matched or decode(result).partial is not none)
+    decode(result).history == history and not decode(result).is_whole()
   }
 
-  is_whole = map.is_full() and (has_matched or not image.is_labeled())
-  var out = write_map(image, map.stored, is_whole, encode_history(image, history))
+  if map.is_full() and not image.is_labeled() { return WholeMap { image }.encode() }
+  var out = write_map(image, :partial(map), encode_history(image, history))
   wire.seal(edit out)
   out
 }
 
-// Whether these bytes are a saved map without its checksum. `ending` is its history's bytes.
-spec fn spells_map(bytes: [u8], image: Image, stored: Bits, is_whole: Bool, ending: [u8]) -> Bool {
-  end = bits_offset + if is_whole { 0 } else { (stored.size + 7) / 8 }
-  bytes.size >= end
-    and bytes.starts_with(magic)
-    and bytes[8] == (if is_whole { whole_code } else { partial_code })
-    and wire.starts_with_image(bytes[9..], image)
-    and (is_whole or stored.are_spelled_by(bytes[bits_offset..end]))
-    and bytes[end..] == ending
+pub fn WholeMap.encode(self) -> List<u8> {
+  // It reads back as it is, though only a labeled image has a history.
+  claim if @history.label is not none or not @image.is_labeled() {
+    saved = decode(result)
+    saved.image == @image
+      and saved.body is :whole(stamp)
+      and stamp == @stamp
+      and saved.history == if @image.is_labeled() { @history } else { History {} }
+  }
+
+  var out = write_map(@image, :whole(@stamp), encode_history(@image, @history))
+  wire.seal(edit out)
+  out
 }
 
-fn write_map(image: Image, stored: Bits, is_whole: Bool, ending: [u8]) -> List<u8> {
-  claim spells_map(result, image, stored, is_whole, ending)
+fn write_map(image: Image, body: Body<read BlockMap>, ending: [u8]) -> List<u8> {
+  claim spells_map(result, image, body, ending)
 
   var out = copy magic.bytes
-  out.push(if is_whole { whole_code } else { partial_code })
+  out.push(kind_of(body).code)
   wire.put_image(edit out, image)
-  if not is_whole { stored.put_bytes(edit out) }
+  match body {
+    :partial(map) => map.stored.put_bytes(edit out)
+    :whole(:begun(identity)) => out.extend(identity)
+    :whole(:blank | :handed_over) => {}
+  }
+
   out.extend(ending)
   out
+}
+
+table kind_of(body: Body<read BlockMap>) -> Kind {
+  :partial(_)          => :partial
+  :whole(:blank)       => :blank
+  :whole(:handed_over) => :handed_over
+  :whole(:begun(_))    => :begun
 }
 
 fn encode_history(image: Image, history: History) -> List<u8> {
@@ -135,84 +174,81 @@ fn encode_history(image: Image, history: History) -> List<u8> {
   out
 }
 
-// Returns the image if these bytes are the saved map of one that's whole.
-pub fn whole_image(bytes: [u8]) -> Image? {
-  claim if decode(bytes) returns saved {
-    result == if saved.partial is none { saved.image } else { none }
+// Whether these bytes are a saved map without its checksum. `ending` is its history's bytes.
+spec fn spells_map(bytes: [u8], image: Image, body: Body<read BlockMap>, ending: [u8]) -> Bool {
+  (kind, body_size) = match body {
+    :partial(map) => (Kind.partial, (map.stored.size + 7) / 8)
+    :whole(:blank) => (Kind.blank, 0)
+    :whole(:handed_over) => (Kind.handed_over, 0)
+    :whole(:begun(_)) => (Kind.begun, identity_size)
   }
 
-  if bytes.get(magic.size) == partial_code { return none }
-  saved = decode(bytes) catch _ { return none }
-  saved.image
+  end = body_offset + body_size
+  bytes.size >= end
+    and bytes.starts_with(magic)
+    and bytes[8] == kind.code
+    and wire.starts_with_image(bytes[9..], image)
+    and (if body is :partial(map) { map.stored.are_spelled_by(bytes[body_offset..end]) })
+    and (if body is :whole(:begun(identity)) { bytes[body_offset..end] == identity[..] })
+    and bytes[end..] == ending
 }
 
-const identity_size = 20
-
-// What a store knows a file by, whatever its name.
-pub type Identity = [u8; identity_size]
-
-// What a store has noted in a whole map about its image's handover. `encode` leaves it blank.
-pub type Stamp = blank | begun(Identity) | handed_over
-
-table code_of(stamp: Stamp) -> u8 {
-  :blank       => whole_code
-  :begun(_)    => begun_code
-  :handed_over => handed_over_code
-}
-
-// Returns none unless these bytes are the saved map of an image that's whole.
-pub fn stamp_of(bytes: [u8]) -> Stamp? {
-  _ = try whole_image(bytes)
-  code = try bytes.get(magic.size)
-  if code == whole_code { return :blank }
-  if code == handed_over_code { return :handed_over }
-
-  var identity: Identity = [0; identity_size]
-  identity.copy_from(try bytes.slice(bits_offset, bits_offset + identity_size))
-  :begun(identity)
-}
-
-// Returns a whole image's saved map with this stamp, in place of the one that it has.
-pub fn stamped(bytes: [u8], stamp: Stamp) -> List<u8> {
-  claim if whole_image(bytes) is not none {
-    identical(decode(result), decode(bytes)) and stamp_of(result) == stamp
-  }
-
-  saved = decode(bytes) catch _ { panic("only a whole map is stamped") }
-  var out = copy magic.bytes
-  out.push(code_of(stamp))
-  wire.put_image(edit out, saved.image)
-  if stamp is :begun(identity) { out.extend(identity) }
-  out.extend(encode_history(saved.image, saved.history))
-  wire.seal(edit out)
-  out
-}
+// ## Reading
 
 pub fn decode(bytes: [u8]) -> SavedMap fails Damaged {
   claim never panics
   claim if succeeds { wire.is_intact(bytes) }
-  claim if succeeds and result.partial is some(map) {
-    map.stored.are_spelled_by(wire.unseal(bytes)[bits_offset..][..(map.stored.size + 7) / 8])
+  claim if succeeds and result.body is :partial(map) {
+    map.stored.are_spelled_by(wire.unseal(bytes)[body_offset..][..(map.stored.size + 7) / 8])
   }
 
-  var input = cursor.new(wire.unseal(bytes).strip_prefix(magic) else fail Damaged {})
-  code = input.u8() catch _ { fail Damaged {} }
+  (kind, rest) = read_kind(wire.unseal(bytes)) else fail Damaged {}
+  var input = cursor.new(rest)
   image = wire.read_image(edit input) catch _ { fail Damaged {} }
+  body = read_body(edit input, kind, image) catch _ { fail Damaged {} }
+  history = read_history(image, input.rest)
+  if body is :whole(_) and image.is_labeled() and history.label is none { fail Damaged {} }
+  SavedMap { image, body, history }
+}
 
-  if code == whole_code or code == handed_over_code or code == begun_code {
-    if code == begun_code {
-      _ = input.bytes(identity_size) catch _ { fail Damaged {} }
+// Returns none unless these bytes are the saved map of an image that's whole.
+pub fn decode_whole(bytes: [u8]) -> WholeMap? {
+  claim result
+    == if decode(bytes) returns saved and saved.body is :whole(stamp) {
+      WholeMap { image: saved.image, history: saved.history, stamp }
+    } else {
+      none
     }
 
-    history = read_history(image, input.rest)
-    if image.is_labeled() and history.label is none { fail Damaged {} }
-    return SavedMap { image, partial: none, history }
-  }
+  // A store asks this of every map that it saves, and a partial one is too large to read for that.
+  if read_kind(bytes) is some((:partial, _)) { return none }
+  saved = decode(bytes) catch _ { return none }
+  :whole(stamp) = saved.body else return none
+  WholeMap { image: saved.image, history: saved.history, stamp }
+}
 
-  if code != partial_code { fail Damaged {} }
-  packed = input.bytes(image.block_count().ceil_div(8)) catch _ { fail Damaged {} }
-  stored = Bits.from_bytes(image.block_count(), packed) else fail Damaged {}
-  SavedMap { image, partial: BlockMap.of(stored), history: read_history(image, input.rest) }
+// Returns a map's kind, and the bytes that follow it.
+fn read_kind(bytes: [u8]) -> (Kind, [u8])? {
+  rest = try bytes.strip_prefix(magic)
+  code = try rest.first()
+  kind = try Kind.all.first_where(each => each.code == code)
+  (kind, rest[1..])
+}
+
+fn read_body(edit input: Cursor, kind: Kind, image: Image) -> Body<BlockMap> {
+  match kind {
+    :partial => {
+      packed = input.bytes(image.block_count().ceil_div(8))
+      :partial(BlockMap.of(Bits.from_bytes(image.block_count(), packed) else fail Damaged {}))
+    }
+    :blank => :whole(:blank)
+    :handed_over => :whole(:handed_over)
+    :begun => {
+      var identity: Identity = [0; identity_size]
+      identity.copy_from(input.bytes(identity_size))
+      :whole(:begun(identity))
+    }
+  }
 }
 
 fn read_history(image: Image, bytes: [u8]) -> History fails Damaged {

@@ -29,9 +29,9 @@ test "a saved map reads back" (runs: Runs) {
   saved = decode(encode(image, BlockMap.of(bits_of(flags))))
 
   expect saved.image == image
-  match saved.partial {
-    some(map) => expect list_of(map.stored) == flags and flags.has(false)
-    none => expect not flags.has(false)
+  match saved.body {
+    :partial(map) => expect list_of(map.stored) == flags and flags.has(false)
+    :whole(stamp) => expect stamp == :blank and not flags.has(false)
   }
 }
 
@@ -71,17 +71,17 @@ test "a labeled image's map keeps its history, and is whole only after a match" 
 
   saved = decode(encode(labeled, map, history))
   expect saved.image == labeled and saved.history == history
-  expect saved.partial is some(read) and list_of(read.stored) == flags
+  expect saved.body is :partial(read) and list_of(read.stored) == flags
 
   if map.is_full() and history.label is not none {
-    matched = encode(labeled, map, history, has_matched: true)
-    expect whole_image(matched) == labeled and decode(matched).history == history
+    matched = WholeMap { image: labeled, history }.encode()
+    expect decode_whole(matched)?.image == labeled and decode(matched).history == history
   }
 }
 
 test "a history that makes no sense is refused, though its checksum is right" {
   map = BlockMap.of(Bits.filled(3, true))
-  expect decode(encode(labeled, map, History {}, has_matched: true)) fails Damaged {}
+  expect decode(WholeMap { image: labeled }.encode()) fails Damaged {}
 
   // These change the tag, the mismatches and the name.
   bytes = encode(labeled, map, History { label: label_of("a", "") })
@@ -96,13 +96,15 @@ test "a history that makes no sense is refused, though its checksum is right" {
 test "a stamp reads back, and changes nothing else in a whole map" {
   image = each(sample, labeled)
   history = History { label: label_of("a", ""), mismatches: 1 }
-  blank = encode(image, BlockMap.of(Bits.filled(3, true)), history, has_matched: true)
-  expect stamp_of(blank) == :blank
-  expect stamp_of(encode(image, BlockMap.of(Bits.filled(3, false)), history)) is none
+  blank = WholeMap { image, history }.encode()
+  whole = decode_whole(blank) else panic("it's whole")
+  expect whole.image == image and whole.stamp == :blank
+  expect decode_whole(encode(image, BlockMap.of(Bits.filled(3, false)), history)) is none
 
   stamp = each(Stamp.blank, :begun([9; identity_size]), :handed_over)
-  bytes = stamped(blank, stamp)
-  expect stamp_of(bytes) == stamp and whole_image(bytes) == image
-  expect stamped(bytes, :blank) == blank
-  for size in 0..bytes.size { expect stamp_of(bytes[..size]) is none }
+  bytes = WholeMap { ..whole, stamp }.encode()
+  stamped = decode_whole(bytes) else panic("it's still whole")
+  expect stamped == WholeMap { ..whole, stamp }
+  expect WholeMap { ..stamped, stamp: :blank }.encode() == blank
+  for size in 0..bytes.size { expect decode_whole(bytes[..size]) is none }
 }

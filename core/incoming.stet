@@ -1,7 +1,7 @@
 // One image on the receiving side: what's stored, what's saved and when it's complete.
 import sha256
 import ./bits { Bits }
-import ./block_map { BlockMap, History, SavedMap, most_mismatches }
+import ./block_map { BlockMap, History, SavedMap, WholeMap, most_mismatches }
 import ../image { Image }
 import ../label { Label }
 import ./readback { Readback }
@@ -96,7 +96,7 @@ pub spec fn Incoming.has_matched(self) -> Bool {
     and sha256.sha256_of(@readback.bytes) == label.checksum[..]
 }
 
-pub spec fn Incoming.was_whole(self) -> Bool { @loaded is some(map) and map.partial is none }
+pub spec fn Incoming.was_whole(self) -> Bool { @loaded is some(map) and map.is_whole() }
 
 // Picks up from the saved map if there is one, and otherwise starts from nothing. A saved map says
 // what the id stands for, so the result's image can differ from `offered`.
@@ -128,8 +128,9 @@ pub fn open<S: Store>(edit store: S, offered: Image, take saved: SavedMap?) -> I
       return open_labeled(edit store, found, has_place)
     }
 
-    SavedMap { image, partial, history: _ } = take found
-    map = take partial else return Incoming { image, stage: :all_saved, loaded, saved: loaded }
+    SavedMap { image, body, history: _ } = take found
+    :partial(map) = take body
+      else return Incoming { image, stage: :all_saved, loaded, saved: loaded }
     if store.resume(image) {
       return Incoming { image, stage: :receiving(map), loaded, saved: loaded }
     }
@@ -145,7 +146,7 @@ fn open_labeled<S: Store>(edit store: S, take saved: SavedMap, has_place: Bool) 
   spec is_kept = if has_place {
     old saved.history.mismatches < most_mismatches
   } else {
-    old saved.partial is none
+    (old saved).is_whole()
   }
 
   claim if succeeds {
@@ -160,15 +161,15 @@ fn open_labeled<S: Store>(edit store: S, take saved: SavedMap, has_place: Bool) 
   }
 
   loaded: ProofOnly<SavedMap?> = proof_only(saved)
-  SavedMap { image, partial, history } = take saved
+  SavedMap { image, body, history } = take saved
 
   // One that matched but wasn't handed over is checked again, since it may have changed.
   if has_place {
-    map = take partial else full_map(image)
+    map = if take body is :partial(found) { found } else { full_map(image) }
     if history.mismatches < most_mismatches {
       return Incoming { image, stage: :receiving(map), history, loaded, saved: loaded }
     }
-  } else if partial is none {
+  } else if body is :whole(_) {
     return Incoming { image, stage: :all_saved, history, loaded, saved: loaded }
   }
 
@@ -384,7 +385,7 @@ pub fn Incoming.check<S: Store>(edit self, edit store: S, limit: Size) -> Findin
     @is_in_doubt = true
   }
 
-  if @stage is :receiving(map) {
+  if @stage is :receiving(_) {
     if @readback.size > @image.size { panic("a check stops at the image's end") }
     @readback.advance(edit store, @image, limit)
     if @readback.size < @image.size { return :unfinished }
@@ -396,7 +397,7 @@ pub fn Incoming.check<S: Store>(edit self, edit store: S, limit: Size) -> Findin
 
     // A name may stay taken for days, so the map only vouches for a match that's about to be used.
     if store.is_name_taken(@image, label) { return :name_taken }
-    store.save_map(@image, block_map.encode(@image, map, @history, has_matched: true))
+    store.save_map(@image, WholeMap { image: @image, history: @history }.encode())
   }
 
   handover = store.finish_as(@image, label)

@@ -139,7 +139,7 @@ test "wherever a transfer stops and whichever files are removed, what's delivere
   }
 }
 
-fn stamp() -> Stamp? { block_map.stamp_of(try files().get("7.map")) }
+fn stamp() -> Stamp? { block_map.decode_whole(try files().get("7.map"))?.stamp }
 
 test "wherever a handover stops, no file passes for the image by having its inode" {
   label = each_label_or_none()

@@ -42,7 +42,8 @@ test "labeled images go into images, whatever their names, and an unlabeled one 
   expect names("images") == ["1.map", omega]
   expect bytes_of("images/{omega}") == "abc".bytes and bytes_of("images/1.map").is_empty()
   expect bytes_of("1.image") == "ab".bytes
-  expect block_map.whole_image(bytes_of("1.map")) == Image { id: 1, size: 2, block_size: 3000 }
+  expect block_map.decode_whole(bytes_of("1.map"))?.image
+    == Image { id: 1, size: 2, block_size: 3000 }
 }
 
 test "a name of 200 letters is delivered, and the receiving program is given the label" {

@@ -1,7 +1,7 @@
 // Sends an image into the folders that an older version left, from before maps had stamps.
 import system { FakeDisk }
 import ../core/bits { Bits }
-import ../core/block_map { BlockMap, History }
+import ../core/block_map { BlockMap, History, WholeMap }
 import ../longhaul { Image, Label }
 import ./rig {
   Ending, contents, each_label_or_none, expect_no_impostor_passes, files, folder, has_image,
@@ -10,12 +10,9 @@ import ./rig {
 
 with Fs, Disk, FileInfo, FileControl = FakeDisk.new()
 
-// Saves a map of the first `stored` blocks, as that version did.
-fn put_older_map(label: Label?, stored: Size = 10, block_size: Size = paced.block_size) {
-  image = Image { ..image_of(label), block_size }
-  var bits = Bits.filled(image.block_count(), false)
-  bits.fill(0, stored, true)
-  put("7.map", block_map.encode(image, BlockMap.of(bits), History { label }, true))
+// That version saved a blank map before the rename, and left it as the receipt.
+fn put_older_map(label: Label?) {
+  put("7.map", WholeMap { image: image_of(label), history: History { label } }.encode())
 }
 
 fn stop_older_before_rename(label: Label?) {
@@ -73,6 +70,9 @@ test "no file passes for an older handover's by having its inode" {
 test "an older transfer with 400 of its 1,000 blocks needs the other 600" {
   label = each_label_or_none()
   put("7.part", contents[..11_600] + zeros[11_600..])
-  put_older_map(label, stored: 400, block_size: thousand_blocks.block_size)
+  image = Image { ..image_of(label), block_size: thousand_blocks.block_size }
+  var stored = Bits.filled(1000, false)
+  stored.fill(0, 400, true)
+  put("7.map", block_map.encode(image, BlockMap.of(stored), History { label }))
   expect send(label, thousand_blocks) == Ending { blocks_stored: 600 } and has_image(label)
 }

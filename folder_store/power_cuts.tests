@@ -24,7 +24,7 @@ test "after a power cut, only the blocks that weren't saved are sent again" {
 
 fn saved_block_count() -> Int {
   if not exists("7.map") { return 0 }
-  map = block_map.decode(bytes_of("7.map")).partial else return 10
+  :partial(map) = block_map.decode(bytes_of("7.map")).body else return 10
   List.filled_by(10, block => map.stored.has(block)).count(is_stored => is_stored)
 }
 

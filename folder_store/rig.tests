@@ -3,8 +3,7 @@
 import file_details
 import grants
 import system { FakeDisk, FileTime }
-import ../core/bits { Bits }
-import ../core/block_map { BlockMap, History }
+import ../core/block_map { History, WholeMap }
 import ../core/samples { label_of }
 import ../folder_store { FolderStore }
 import ../longhaul { Image, Label, Receiver, ReceiverSettings, Sender, SenderSettings, Store }
@@ -137,8 +136,7 @@ pub fn ready_store(label: Label) -> FolderStore {
   store.create(image)
   expect store.write(image, 0, contents) == :stored
   store.sync(image)
-  full = BlockMap.of(Bits.filled(10, true))
-  store.save_map(image, block_map.encode(image, full, History { label }, true))
+  store.save_map(image, WholeMap { image, history: History { label } }.encode())
   store
 }
 
