@@ -5,13 +5,13 @@
 //   images/NAME  what it's renamed to instead, if it's labeled. NAME may have folders
 //   ID.map       the saved map. It stays as a small receipt, so that the image isn't fetched again
 //   ID.sync      an empty file that's there from the start of a sync until that sync succeeds
-//   ID.finish    the file's inode, which older versions kept during a handover
 //
-// A handover has three durable steps. The whole map is stamped with its file's identity, the file
-// is renamed, and if that same file then has the name, the map is stamped as a receipt. A receipt
-// outranks any file that lies beside it.
+// folder_store/handover.stet has the steps from `ID.part` to a receipt, and
+// folder_store/older_versions.stet has all that's only needed for an older version's folder.
 
 pub module
+
+part folder_store/handover, folder_store/older_versions
 
 import grants
 import io
@@ -45,7 +45,6 @@ internal fn folder_name(folder: Str) -> Text {
 internal fn part_name(id: u64) -> Text { "{id}.part" }
 internal fn map_name(id: u64) -> Text { "{id}.map" }
 fn sync_marker_name(id: u64) -> Text { "{id}.sync" }
-fn finish_marker_name(id: u64) -> Text { "{id}.finish" }
 
 pub FolderStore is Store {
   longest_write = 1 << 18
@@ -56,7 +55,7 @@ pub FolderStore is Store {
       match result {
         some(found) => grants.Readable.read(name: map_name(id)) returned found
         none => grants.Readable.read failed io.Error { reason: :missing, .. }
-          or FolderStore.was_lost_before_rename returned true
+          or FolderStore.progress_of returned :lost
       }
     }
 
@@ -66,8 +65,7 @@ pub FolderStore is Store {
     // A labeled one's is left to `finish_as`, since its map has to outlast its file.
     if block_map.decode_whole(map) is some(whole)
         and not whole.image.is_labeled()
-        and not @is_receipt(id, whole.stamp)
-        and @was_lost_before_rename(whole.image, whole.stamp) {
+        and @progress_of(whole.image, none, id, whole.stamp) == :lost {
       return none
     }
 
@@ -132,7 +130,7 @@ pub FolderStore is Store {
     claim before io.File.write_at(file, _, _) { identical((old @files).get(image.id), file) }
 
     // This write would give a file that was cut short its full size again, and hide the loss.
-    if offset + bytes.size == image.size { _ = @discard_if_disturbed(image) }
+    if offset + bytes.size == image.size { _ = @remove_part_if_disturbed(image) }
 
     @file(image.id).write_at(offset, bytes)
     :stored
@@ -142,7 +140,7 @@ pub FolderStore is Store {
   fn sync(edit self, image: Image) fails io.Error uses files {
     claim before io.File.sync(file) { identical((old @files).get(image.id), file) }
 
-    if @discard_if_disturbed(image) { fail disturbed(image) }
+    if @remove_part_if_disturbed(image) { fail disturbed(image) }
 
     marker = sync_marker_name(image.id)
     @folder.with_open(marker, _ => {})
@@ -161,24 +159,7 @@ pub FolderStore is Store {
     @folder.save(map_name(image.id), WholeMap { ..whole, stamp: :begun(identity) }.encode())
   }
 
-  fn finish(edit self, image: Image) fails io.Error uses files {
-    // While the file is open, no other can get its inode.
-    _kept_open = @files.swap_remove(image.id)
-    map = @read_whole_map(image.id) else fail disturbed(image)
-    if @is_receipt(image.id, map.stamp) { return @keep_receipt(image) }
-
-    (from, to) = (part_name(image.id), image_name(image.id))
-    identity = @identity_in(map.stamp, image.id, to) else fail disturbed(image)
-    if @has_file(from, image, identity) {
-      @folder.rename(from, to)
-    } else {
-      // An earlier run may have renamed it, and been killed before that was durable.
-      @folder.sync_parent(to)
-    }
-
-    if not @has_file(to, image, identity) { fail disturbed(image) }
-    @write_receipt(image, map)
-  }
+  fn finish(edit self, image: Image) fails io.Error uses files { @hand_over_unlabeled(image) }
 
   fn close(edit self, image: Image) { _ = @files.swap_remove(image.id) }
 
@@ -199,40 +180,7 @@ pub FolderStore is Store {
   }
 
   fn finish_as(edit self, image: Image, label: Label) -> Handover fails io.Error uses files {
-    checked = @files.swap_remove(image.id)
-    map = @read_whole_map(image.id) else return :lost
-    if @is_receipt(image.id, map.stamp) {
-      @keep_receipt(image)
-      return :handed_over
-    }
-
-    (from, to) = (part_name(image.id), labeled_name(label))
-    is_blocked = @has_obstacle(label)
-    identity =
-      @identity_in(map.stamp, image.id, if is_blocked { from } else { to }) else return :lost
-    if not is_blocked and @has_file(to, image, identity) {
-      // Once a file is closed and removed, another image's can come by its identity.
-      if checked is none {
-        @files[image.id] = @folder.open(to, :read, none)
-        return :in_doubt
-      }
-
-      // An earlier run renamed it, but may have been killed before that was durable.
-      @folder.sync_parent(to)
-      @folder.remove(from)
-    } else {
-      if not @has_file(from, image, identity) { return :lost }
-      if is_blocked { return :name_taken }
-      @make_folders(label)
-
-      // A rename moves whatever has the name, so the file is looked for just before and just after.
-      if not @has_file(from, image, identity) { return :lost }
-      @folder.rename_new(from, to) catch io.Error { reason: :exists, .. } { return :name_taken }
-      if not @has_file(to, image, identity) { return :lost }
-    }
-
-    @write_receipt(image, map)
-    :handed_over
+    @hand_over_labeled(image, label)
   }
 
   fn discard(edit self, image: Image, map: [u8]) fails io.Error uses files {
@@ -244,14 +192,14 @@ pub FolderStore is Store {
     @folder.save(map_name(image.id), map)
     @close(image)
     @folder.remove(sync_marker_name(image.id), durable: false)
-    @folder.remove(finish_marker_name(image.id), durable: false)
+    @remove_older_marker(image.id)
     @folder.remove(part_name(image.id))
   }
 }
 
 // If an open image's file has been moved, replaced or resized, removes whatever has its name, so
 // that no map is believed of that, and returns true.
-fn FolderStore.discard_if_disturbed(self, image: Image) -> Bool {
+fn FolderStore.remove_part_if_disturbed(self, image: Image) -> Bool {
   name = part_name(image.id)
   if @folder.readable.stat(name) is some(part)
       and part.size == image.size
@@ -271,104 +219,7 @@ fn FolderStore.read_whole_map(self, id: u64) -> WholeMap? {
   block_map.decode_whole(try @read_map(id))
 }
 
-// Whether a saved map says that its image was handed over. Older versions saved a blank one before
-// the rename and left it so. That only counts if it's all that's left of the transfer.
-fn FolderStore.is_receipt(self, id: u64, stamp: Stamp) -> Bool {
-  claim if succeeds {
-    result == match stamp {
-      :handed_over => true
-      :blank => was_missing(part_name(id))
-        and was_missing(sync_marker_name(id))
-        and was_missing(finish_marker_name(id))
-      :begun(_) => false
-    }
-  }
-
-  if stamp != :blank { return stamp == :handed_over }
-  for name in [part_name(id), sync_marker_name(id), finish_marker_name(id)] {
-    if @folder.readable.stat(name) is not none { return false }
-  }
-
-  true
-}
-
-fn FolderStore.write_receipt(self, image: Image, map: WholeMap) {
-  @folder.save(map_name(image.id), WholeMap { ..map, stamp: :handed_over }.encode())
-  @folder.remove(finish_marker_name(image.id), durable: false)
-}
-
-// The run that wrote it may have been killed before it was durable.
-fn FolderStore.keep_receipt(self, image: Image) { @folder.sync_parent(map_name(image.id)) }
-
-fn FolderStore.was_lost_before_rename(self, image: Image, stamp: Stamp) -> Bool {
-  (from, to) = (part_name(image.id), image_name(image.id))
-  identity = @identity_in(stamp, image.id, to) else return true
-  not @has_file(from, image, identity) and not @has_file(to, image, identity)
-}
-
-// Which file a saved map vouches for, if its handover to the name `to` has begun.
-fn FolderStore.identity_in(self, stamp: Stamp, id: u64, to: Str) -> Identity? {
-  match stamp {
-    :begun(identity) => identity
-    :blank => @identity_in_marker(id, to)
-    :handed_over => none
-  }
-}
-
-// An older version's marker has only an inode, which a leftover may have come by since. That's too
-// little for a `.part` file to replace one that already has the name.
-fn FolderStore.identity_in_marker(self, id: u64, to: Str) -> Identity? {
-  name = finish_marker_name(id)
-  marker = try @folder.readable.stat(name)
-  found = try (@folder.readable.stat(to) else @folder.readable.stat(part_name(id)))
-  if @folder.readable.read(name) != u64.wrap(found.inode).le_bytes() { return none }
-  if found.modified <= marker.modified { identity_of(found) } else { none }
-}
-
-// Whether something else is where one of a label's folders should be. That includes a link to a
-// folder, which could lead out of `images`.
-fn FolderStore.has_obstacle(self, label: Label) -> Bool {
-  for name in label.folders() {
-    if @folder.readable.stat(folder_name(name)) is some(found) and found.kind != :folder {
-      return true
-    }
-  }
-
-  false
-}
-
-fn FolderStore.make_folders(self, label: Label) {
-  claim if succeeds {
-    every name in label.folders() {
-      grants.Writable.make_folders(name: folder_name(name), durable: true) returned _
-    }
-  }
-
-  @folder.make_folders("images")
-
-  // Of the folders that an interrupted run left, one call would only make the deepest durable.
-  for name in label.folders() { @folder.make_folders(folder_name(name)) }
-}
-
-// Whether a name leads to the file that an image's map vouches for.
-fn FolderStore.has_file(self, name: Str, image: Image, identity: Identity) -> Bool {
-  found = @folder.readable.stat(name) else return false
-  found.size == image.size and identity == identity_of(found)
-}
-
-// A removed file's inode is soon used again, so the time of its last write counts too. The device
-// is left out, since its number can change when the machine restarts.
-internal fn identity_of(file: io.Stat) -> Identity {
-  var identity: Identity = [0; 20]
-  identity.store_le64(0, u64.wrap(file.inode))
-  identity.store_le64(8, u64.wrap(file.modified.seconds))
-  identity.store_le32(16, u32.wrap(file.modified.subsecond_nanos))
-  identity
-}
-
 fn disturbed(image: Image) -> io.Error { io.Error { path: part_name(image.id), reason: :changed } }
-
-spec fn was_missing(name: Str) -> Bool { grants.Readable.stat(name: name) returned none }
 
 // Whether the file that's kept for an id is the one that was just opened under that id's name.
 spec fn FolderStore.has_just_opened(self, id: u64) -> Bool {

@@ -199,7 +199,7 @@ pub fn hand_over_in_folder(edit store: FolderStore, image: Image, label: Label) 
 
 // Whether the latest look at a name found the file that the image's map vouches for.
 spec fn was_seen_as(name: Str, image: Image) -> Bool {
-  last FolderStore.identity_in returned some(identity)
+  last FolderStore.expected_identity returned some(identity)
     and last grants.Readable.stat(name: name) returned some(found)
     and found.size == image.size
     and identity_of(found) == identity

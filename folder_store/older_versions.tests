@@ -2,7 +2,6 @@
 import system { FakeDisk }
 import ../core/bits { Bits }
 import ../core/block_map { BlockMap, History, WholeMap }
-import ../longhaul { Image, Label }
 import ./rig {
   Ending, contents, each_label_or_none, expect_no_impostor_passes, files, folder, has_image,
   image_of, most_changes, paced, put, rename_part, send, size, thousand_blocks, zeros,
