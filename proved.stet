@@ -120,7 +120,8 @@ pub fn complete_in_folder(edit incoming: Incoming, edit store: FolderStore) -> B
 
   // An image gets its final name only if it has every block, and they were synced now or before.
   claim before grants.Writable.rename(_, _, _, _) {
-    (old incoming).has_every_block() and ((old incoming).is_all_saved() or io.File.sync returned _)
+    (old incoming).has_every_block()
+      and ((old incoming).is_handing_over() or io.File.sync returned _)
   }
 
   claim before grants.Writable.rename(_, from, to, durable) {
@@ -143,7 +144,7 @@ pub fn check_in_folder(edit incoming: Incoming, edit store: FolderStore, limit: 
   claim before FolderStore.finish_as(_, image, label) {
     image == (old incoming).image
       and label == (old incoming).history.label
-      and ((old incoming).is_all_saved() or Readback.matches(label: label) returned true)
+      and ((old incoming).is_handing_over() or Readback.matches(label: label) returned true)
   }
 
   // A file that the store has doubts about has to match in this run.

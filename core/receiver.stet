@@ -135,7 +135,7 @@ pub fn Receiver.receive(edit self, datagram: [u8], now: MonotonicTime) -> Image?
   // An image is complete only when its saved map records every block.
   claim if succeeds and result is some(complete) {
     not complete.is_labeled()
-      and is_all_saved(self, complete)
+      and is_complete_and_saved(self, complete)
       and @completed == old @completed + [complete]
   } else {
     @completed == old @completed
@@ -188,7 +188,7 @@ inline fn Receiver.take_request(edit self, request: Request, now: MonotonicTime)
   claim if succeeds and result is some(complete) {
     complete == named
       and not named.is_labeled()
-      and is_all_saved(self, named)
+      and is_complete_and_saved(self, named)
       and @completed == old @completed + [named]
   } else {
     @completed == old @completed
@@ -267,7 +267,7 @@ fn Receiver.screen(edit self, at: Size, request: Request, now: MonotonicTime) ->
   label = request.label else return open.incoming.refusal()
   if not open.incoming.hear_label(edit @store, label) { return :id_in_use }
   open.last_poll = request.header
-  if open.incoming.has_unsaved and @save_at is none { @save_at = now + @settings.save_interval }
+  if open.incoming.has_unsaved() and @save_at is none { @save_at = now + @settings.save_interval }
   open.incoming.refusal()
 }
 
@@ -430,17 +430,17 @@ pub fn Receiver.next_datagram(edit self, now: MonotonicTime, edit out: List<u8>)
 // Makes every stored block durable, and records it in a saved map.
 pub fn Receiver.save(edit self) fails S.Failure {
   claim if succeeds {
-    every open in @images { not open.incoming.has_unsaved }
+    every open in @images { not open.incoming.has_unsaved() }
   }
 
   for at in 0..@images.size { @save_image(at) }
   @save_at = none
 }
 
-// Whether this id was the last to be used, and is taking blocks. That saves most requests a lookup.
+// Whether this id was the last to be used, and is under way. That saves most requests a lookup.
 inline fn Receiver.is_under_way(self, id: u64) -> Bool {
   open = @images.get(@recent) else return false
-  open.incoming.image.id == id and open.incoming.is_receiving() and open.incoming.refusal() is none
+  open.incoming.image.id == id and open.incoming.is_under_way()
 }
 
 // The store's owner may remove a finished or refused image's map, to have it fetched again. So the
@@ -455,10 +455,10 @@ fn Receiver.forget_if_removed(edit self, request: Request) -> Bool fails S.Failu
   id = request.header.image.id
   at = @positions.get(id) else return false
   open = @images.get(at) else not_open()
-  is_refused = open.incoming.refusal() is not none
-  if open.incoming.is_receiving() and not is_refused { return false }
+  if open.incoming.is_under_way() { return false }
 
   // Such an image's blocks get no answer, and a sender that restarts repeats many of them.
+  is_refused = open.incoming.refusal() is not none
   if (open.incoming.is_complete() or is_refused) and request.body is :block(_, _) { return false }
 
   if @store.load_map(id) is not none { return false }
@@ -610,11 +610,11 @@ fn Receiver.save_image(edit self, at: Size) fails S.Failure {
   claim if fails {
     has_closed(old self, self, at)
   } else {
-    gains_at_most(old self, self, none) and @images.get(at)?.incoming.has_unsaved == false
+    gains_at_most(old self, self, none) and @images.get(at)?.incoming.has_unsaved() == false
   }
 
   edit open = @images.get(at) else not_open()
-  if not open.incoming.has_unsaved { return }
+  if not open.incoming.has_unsaved() { return }
   open.incoming.save(edit @store) catch e {
     @forget(at)
     fail e

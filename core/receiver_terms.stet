@@ -17,14 +17,14 @@ pub spec fn record_of<S: Store>(receiver: Receiver<S>, image: Image) -> Incoming
   if open.incoming.image == image { open.incoming } else { none }
 }
 
-spec fn is_all_saved<S: Store>(receiver: Receiver<S>, image: Image) -> Bool {
+spec fn is_complete_and_saved<S: Store>(receiver: Receiver<S>, image: Image) -> Bool {
   record_of(receiver, image) is some(record)
     and record.is_complete()
     and every block in 0..image.block_count() { record.is_saved(block) }
 }
 
 spec fn has_passed<S: Store>(receiver: Receiver<S>, image: Image, label: Label) -> Bool {
-  is_all_saved(receiver, image)
+  is_complete_and_saved(receiver, image)
     and record_of(receiver, image) is some(record)
     and record.history.label == label
     and (record.has_matched() or record.was_whole())
@@ -66,11 +66,11 @@ spec fn has_dealt_with<S: Store>(earlier: Receiver<S>, later: Receiver<S>, image
     }
 }
 
-// Whether an id was open, either refused or with every block saved, and is now closed.
+// Whether an id was open, though no longer under way, and is now closed.
 spec fn has_let_go_of<S: Store>(earlier: Receiver<S>, later: Receiver<S>, id: u64) -> Bool {
   earlier.positions.get(id) is some(at)
     and earlier.images.get(at) is some(open)
-    and (not open.incoming.is_receiving() or open.incoming.refusal() is not none)
+    and not open.incoming.is_under_way()
     and not later.positions.has(id)
 }
 

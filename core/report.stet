@@ -74,6 +74,13 @@ pub fn describe(stored: Bits, start: Size, room: Room) -> Report {
   Report { start, end: bitmap_end, holes: :bitmap(stored.slice(start, bitmap_end)) }
 }
 
+// What `describe` gives if the blocks start..end are all stored, and are the last.
+pub fn without_holes(start: Size, end: Size) -> Report {
+  require start <= end
+
+  Report { start, end, holes: :ranges([]) }
+}
+
 // Returns the holes that fit, the block at which the list stops being complete, and its size.
 //
 // Each hole takes two varints: the stored blocks before it, and its own length. The length of a

@@ -41,3 +41,9 @@ test "blocks before the first that's asked about are left alone" (runs: Runs, fi
   describe(bits_of(flags), 0, 65_535).copy_into(edit learned, first)
   expect list_of(learned) == List.filled_by(flags.size, i => i < first or flags[i])
 }
+
+test "a report without holes is the one that a full map gets" {
+  size = each(0, 1, 9, 100)
+  start = each(0..=size)
+  expect without_holes(start, size) == describe(Bits.filled(size, true), start, each(1, 1400))
+}
