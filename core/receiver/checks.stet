@@ -5,6 +5,9 @@ part of receiver
 // Without this, a store that keeps failing a check would keep its caller awake.
 const check_pause = 250ms
 
+// An image that's already waiting keeps its turn.
+inline fn Receiver.queue_check(edit self, image: Image) { _ = @checks.push_unique(image) }
+
 // Reads up to `check_bytes` of a labeled image back, and returns the image if it's now complete.
 // That can happen again, as with `receive`. Call this once each time that you wake, after you've
 // passed on the datagrams that were waiting. If the store fails, the check starts again later.

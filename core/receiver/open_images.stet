@@ -8,6 +8,8 @@ type OpenImage { incoming: Incoming, used_at: MonotonicTime, last_poll: Header? 
 // The number is a position in `images`.
 type Admission = open(Size) | refused(Refusal)
 
+// ## Opening
+
 // Opens the image if need be, or says why it can't be taken.
 inline fn Receiver.admit(edit self, image: Image, now: MonotonicTime) -> Admission fails S.Failure {
   claim if succeeds { is_fair(self, image, result) }
@@ -61,6 +63,13 @@ fn Receiver.incoming(self, at: Size, image: Image) -> read Incoming {
 
 fn not_open() -> never { panic("an image is opened before it's used") }
 
+// ## Saving
+
+// It does nothing if the timer is already running.
+inline fn Receiver.start_save_timer(edit self, now: MonotonicTime) {
+  if @save_at is none { @save_at = now + @settings.save_interval }
+}
+
 // Makes every stored block durable, and records it in a saved map.
 pub fn Receiver.save(edit self) fails S.Failure {
   claim if succeeds {
@@ -88,6 +97,8 @@ fn Receiver.save_image(edit self, at: Size) fails S.Failure {
   }
 }
 
+// ## Closing
+
 fn Receiver.close_quietest(edit self) fails S.Failure {
   claim has_only_closed(old self, self)
 
@@ -101,8 +112,8 @@ fn Receiver.close_quietest(edit self) fails S.Failure {
   @forget(at)
 }
 
-// Whether this id was the last to be used, and is under way. That saves most requests a lookup.
-inline fn Receiver.is_under_way(self, id: u64) -> Bool {
+// This spares most requests the lookup in `forget_if_removed`.
+inline fn Receiver.is_recent_and_under_way(self, id: u64) -> Bool {
   open = @images.get(@recent) else return false
   open.incoming.image.id == id and open.incoming.is_under_way()
 }

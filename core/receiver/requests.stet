@@ -83,9 +83,9 @@ inline fn Receiver.take_request(edit self, request: Request, now: MonotonicTime)
 
   // It's left to the next datagram to start the image again. This one may be the poll that follows
   // every last block, and would then leave an empty place in the store for good.
-  if not @is_under_way(image.id) and @forget_if_removed(request) { return none }
+  if not @is_recent_and_under_way(image.id) and @forget_if_removed(request) { return none }
 
-  at = match @admit(image, now) {
+  at = match @admit_request(request, now) {
     :open(position) => position
     :refused(reason) => {
       @refuse(request, reason)
@@ -93,19 +93,12 @@ inline fn Receiver.take_request(edit self, request: Request, now: MonotonicTime)
     }
   }
 
-  if image.is_labeled() and @screen(at, request, now) is some(reason) {
-    // The image keeps its blocks, and a refusal lasts only as long as it has a saved map.
-    if reason == :name_taken { @save_image(at) }
-    @refuse(request, reason)
-    return none
-  }
-
   if request.body is :block(block, bytes) { @take_block(at, image, block, bytes, now) }
   has_just_completed = @try_complete(at)
 
   record = @incoming(at, image)
   is_complete = record.is_complete()
-  if image.is_labeled() and record.needs_check() { _ = @checks.push_unique(image) }
+  if record.needs_check() { @queue_check(image) }
   if has_just_completed or (is_complete and request.body is :poll(_)) {
     @verdicts.push_back(answer_to(header, :complete(image)))
   } else if request.body is :poll(poll) {
@@ -115,26 +108,45 @@ inline fn Receiver.take_request(edit self, request: Request, now: MonotonicTime)
   if has_just_completed { image } else { none }
 }
 
-// Takes the label from a labeled image's request, if it has one, and says why the image is refused.
-fn Receiver.screen(edit self, at: Size, request: Request, now: MonotonicTime) -> Refusal?
+// Opens a request's image and records its label, if it carries one. Or says why it's refused.
+inline fn Receiver.admit_request(edit self, request: Request, now: MonotonicTime) -> Admission
     fails S.Failure {
-  claim gains_at_most(old self, self, none)
-  claim if succeeds {
-    record = @images[at].incoming
-    match result {
-      some(reason) => gives_reason(record, request.label, reason)
-      none => record.refusal() is none
-        and (request.label is none or record.history.label == request.label)
-    }
+  image = request.header.image
+  admission = @admit(image, now)
+  :open(at) = admission else return admission
+  if not image.is_labeled() { return admission }
+
+  if request.label is some(label) and not @record_label(at, label, request.header, now) {
+    return :refused(:id_in_use)
   }
 
-  edit open = @images.get(at) else not_open()
-  if not open.incoming.image.is_labeled() { not_open() }
-  label = request.label else return open.incoming.refusal()
-  if not open.incoming.hear_label(edit @store, label) { return :id_in_use }
-  open.last_poll = request.header
-  if open.incoming.has_unsaved() and @save_at is none { @save_at = now + @settings.save_interval }
-  open.incoming.refusal()
+  reason = @incoming(at, image).refusal() else return admission
+
+  // The image keeps its blocks, and a refusal lasts only as long as it has a saved map.
+  if reason == :name_taken { @save_image(at) }
+  :refused(reason)
+}
+
+// Gives an open image a poll's label, to be saved in time, and has its check answer that poll.
+// Returns false instead if the image is known by another label.
+fn Receiver.record_label(
+  edit self,
+  at: Size,
+  label: Label,
+  poll: Header,
+  now: MonotonicTime,
+) -> Bool fails S.Failure {
+  proved require at < @images.size and @images[at].incoming.image.is_labeled()
+  claim gains_at_most(old self, self, none)
+  claim if succeeds {
+    @images[at].incoming.history.label is some(known) and result == (known == label)
+  }
+
+  edit open = @images[at]
+  if not open.incoming.hear_label(edit @store, label) { return false }
+  open.last_poll = poll
+  if open.incoming.has_unsaved() { @start_save_timer(now) }
+  true
 }
 
 inline fn Receiver.take_block(
@@ -160,7 +172,7 @@ inline fn Receiver.take_block(
   match arrival {
     :stored => {
       @counts.blocks_stored += 1
-      if @save_at is none { @save_at = now + @settings.save_interval }
+      @start_save_timer(now)
     }
     :duplicate => @counts.duplicates += 1
     :dropped => @counts.dropped_for_disk += 1
