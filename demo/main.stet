@@ -5,7 +5,7 @@ import folder_store { FolderStore }
 import grants
 import io
 import label { BadName, is_name }
-import longhaul { Image, Label, Receiver, Refusal, Sender, SenderSettings }
+import longhaul { Image, Label, Outcome, Receiver, Refusal, Sender, SenderSettings }
 import sha256 { Sha256 }
 import simulation { Event, LineSettings, Simulation, SlowDisk }
 
@@ -29,54 +29,64 @@ type Megabits = Int where 1 <= it <= 1_000_000
 type Percent = F64 where 0.0 <= it < 100.0
 
 type Source { file: io.File, label: Label? }
+type Sources = Map<u64, Source>  // By their images' ids.
 type Run = Simulation<FolderStore>
 
 fn main() -> u8 {
   options = cli.read<Options>("demo") catch e { return cli.report(e) }
+  if not check_options(options) { return 1 }
 
+  settings = SenderSettings { rate: options.rate * 1_000_000, block_size: 8192 }
+  var sender = Sender.new(settings, u32.wrap(Random.below(1 << 32)))
+  sources = add_sources(edit sender, options)
+
+  // Jobs that overlap take turns. The lock is held until main ends, or the process is killed.
+  io.make_folders(options.to.path())
+  _lock = io.lock(options.to.path())
+
+  var run = connect(sender, options)
+  if transfer(edit run, sources, options.crash_at else forever) { 0 } else { 1 }
+}
+
+// ## The options
+
+// Logs what's wrong with them, and returns whether they can be used.
+fn check_options(options: Options) -> Bool {
   if options.under is not none and not options.label {
     Log.line("--under needs --label, since only a labeled image has a name")
-    return 1
+    return false
   }
 
-  if options.label {
-    bad_names =
-      options.files.map(name => options.name_for(name)).filter(name => not is_name(name.bytes))
-    for name in bad_names { Log.line("{BadName { name }}") }
-    if not bad_names.is_empty() { return 1 }
-  }
+  if not options.label { return true }
+  bad_names =
+    options.files.map(name => options.name_for(name)).filter(name => not is_name(name.bytes))
+  for name in bad_names { Log.line("{BadName { name }}") }
+  bad_names.is_empty()
+}
 
-  var sender = Sender.new(
-    SenderSettings { rate: options.rate * 1_000_000, block_size: 8192 },
-    u32.wrap(Random.below(1 << 32)),
-  )
-  var sources = Map<u64, Source>()
-  for name in options.files {
-    file = io.open(name.path())
-    label: Label? = if options.label {
-      Label.new(options.name_for(name), checksum_of(file))
-    } else {
-      none
-    }
+fn Options.name_for(self, file: cli.File) -> Text {
+  if @under is some(folder) { "{folder}/{last_part(file)}" } else { last_part(file) }
+}
 
-    id = if label is some(known) { id_of_label(known) } else { id_of(file) }
-    if options.label and sources.has(id) { continue }
-    sender.add(id, file.size(), label)
-    sources[id] = Source { file, label }
-  }
+fn last_part(name: cli.File) -> Text {
+  (before, after) = name.text().cut_last('/')
+  after else before
+}
 
-  io.make_folders(options.to.path())
+// ## The link
 
-  // Jobs that overlap take turns. The lock ends with the process, even if that's killed.
-  _lock = io.lock(options.to.path())
+fn connect(take sender: Sender, options: Options) -> Run {
   store = FolderStore.new(grants.writable(options.to.path(), new_files: :default))
   receiver = Receiver.new(SlowDisk.new(store, options.disk * 1_000_000))
-  var run = Simulation.new(sender, receiver, LineSettings { loss: options.loss / 100.0 })
+  Simulation.new(sender, receiver, LineSettings { loss: options.loss / 100.0 })
+}
 
-  end = options.crash_at else forever
+// Runs the link until the sender is done or it's time to crash, and reports on each second and each
+// outcome. Returns whether every image was delivered.
+fn transfer(edit run: Run, sources: Sources, crash_at: Duration) -> Bool {
   var has_refusal = false
-  while not run.sender.is_idle() and run.elapsed < end {
-    next_second = min(run.elapsed.round_down(1s) + 1s, end)
+  while not run.sender.is_idle() and run.elapsed < crash_at {
+    next_second = min(run.elapsed.round_down(1s) + 1s, crash_at)
     event = run.next_event(
       next_second,
       (id, offset, edit into) => source(sources, id).file.read_at(offset, edit into),
@@ -84,19 +94,40 @@ fn main() -> u8 {
     match event {
       none => report(run, progress(run))
       some(:completed(_) | :checked(_, _)) => {}
-      some(:ended(:delivered(image))) => {
-        sent = source(sources, image.id)
-        report(run, "{sent.file.name} arrived as {place_of(image, sent.label)}")
-      }
-      some(:ended(:refused(image, reason))) => {
-        report(run, "{source(sources, image.id).file.name} was refused: {words_for(reason)}")
-        has_refusal = true
+      some(:ended(outcome)) => {
+        report(run, describe(outcome, sources))
+        if outcome is :refused(_, _) { has_refusal = true }
       }
     }
   }
 
   report(run, if run.sender.is_idle() { "done: {progress(run)}" } else { "crashed" })
-  if run.sender.is_idle() and not has_refusal { 0 } else { 1 }
+  run.sender.is_idle() and not has_refusal
+}
+
+// ## The sources
+
+// Opens each file, and gives it to the sender.
+fn add_sources(edit sender: Sender, options: Options) -> Sources {
+  var sources = Sources()
+  for name in options.files {
+    opened = open_source(name, options)
+    id = if opened.label is some(label) { id_of_label(label) } else { id_of(opened.file) }
+
+    // Labeled files with the same name and contents are one image.
+    if options.label and sources.has(id) { continue }
+    sender.add(id, opened.file.size(), opened.label)
+    sources[id] = opened
+  }
+
+  sources
+}
+
+fn open_source(name: cli.File, options: Options) -> Source {
+  file = io.open(name.path())
+  if not options.label { return Source { file, label: none } }
+  label = Label.new(options.name_for(name), checksum_of(file))
+  Source { file, label }
 }
 
 // A file that has changed needs a new id, or its blocks would be mixed with the old ones.
@@ -110,19 +141,28 @@ fn id_of_label(label: Label) -> u64 {
   sha256.sha256(concat([label.checksum, label.name])).load_le64(0)
 }
 
-fn Options.name_for(self, file: cli.File) -> Text {
-  if @under is some(folder) { "{folder}/{last_part(file)}" } else { last_part(file) }
-}
-
-fn last_part(name: cli.File) -> Text {
-  (before, after) = name.text().cut_last('/')
-  after else before
-}
-
 fn checksum_of(file: io.File) -> [u8; 32] {
   var hash = Sha256.new()
   file.read_with(max_bytes: file.size(), f: chunk => hash.add(chunk))
   hash.digest()
+}
+
+fn source(sources: Sources, id: u64) -> read Source {
+  sources.get(id) else panic("the sender only knows the ids that it was given")
+}
+
+// ## What it prints
+
+// Says how a transfer ended.
+fn describe(outcome: Outcome, sources: Sources) -> Text {
+  match outcome {
+    :delivered(image) => {
+      sent = source(sources, image.id)
+      "{sent.file.name} arrived as {place_of(image, sent.label)}"
+    }
+    :refused(image, reason) =>
+      "{source(sources, image.id).file.name} was refused: {words_for(reason)}"
+  }
 }
 
 fn place_of(image: Image, label: Label?) -> Text {
@@ -135,10 +175,6 @@ table words_for(reason: Refusal) -> Str {
   :id_in_use         => "id_in_use"
   :checksum_mismatch => "checksum mismatch"
   :name_taken        => "name taken"
-}
-
-fn source(sources: Map<u64, Source>, id: u64) -> read Source {
-  sources.get(id) else panic("the sender only knows the ids that it was given")
 }
 
 fn progress(run: Run) -> Text {
