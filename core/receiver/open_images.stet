@@ -86,7 +86,9 @@ fn Receiver.save_image(edit self, at: Size) fails S.Failure {
   claim if fails {
     has_closed(old self, self, at)
   } else {
-    gains_at_most(old self, self, none) and @images.get(at)?.incoming.has_unsaved() == false
+    gains_at_most(old self, self, none)
+      and @images.get(at)?.incoming.has_unsaved() == false
+      and @images[at].incoming.refusal() == (old @images)[at].incoming.refusal()
   }
 
   edit open = @images.get(at) else not_open()

@@ -113,14 +113,33 @@ inline fn Receiver.admit_request(edit self, request: Request, now: MonotonicTime
     fails S.Failure {
   image = request.header.image
   admission = @admit(image, now)
-  :open(at) = admission else return admission
-  if not image.is_labeled() { return admission }
+  if image.is_labeled() and admission is :open(at) {
+    @admit_labeled(at, request, now)
+  } else {
+    admission
+  }
+}
+
+// The rest of `admit_request`, for a labeled image that's now open.
+fn Receiver.admit_labeled(edit self, at: Size, request: Request, now: MonotonicTime) -> Admission
+    fails S.Failure {
+  proved require at < @images.size and @images[at].incoming.image.is_labeled()
+  claim gains_at_most(old self, self, none) or (fails and has_closed(old self, self, at))
+  claim if succeeds {
+    record = @images[at].incoming
+    match result {
+      :refused(reason) => gives_reason(record, request.label, reason)
+      :open(position) => position == at
+        and record.refusal() is none
+        and (request.label is none or record.history.label == request.label)
+    }
+  }
 
   if request.label is some(label) and not @record_label(at, label, request.header, now) {
     return :refused(:id_in_use)
   }
 
-  reason = @incoming(at, image).refusal() else return admission
+  reason = @images[at].incoming.refusal() else return :open(at)
 
   // The image keeps its blocks, and a refusal lasts only as long as it has a saved map.
   if reason == :name_taken { @save_image(at) }
