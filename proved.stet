@@ -9,7 +9,7 @@ import ./core/batch { Batch }
 import ./core/block_map { SavedMap }
 import ./core/incoming { Finding, Incoming, open }
 import ./core/readback { Readback }
-import ./core/receiver { Receiver, ReceiverSettings, has, receive_batch, record_of }
+import ./core/receiver { Receiver, ReceiverSettings, has, last_opened, receive_batch, record_for }
 import ./core/sender { Sender }
 import ./core/wire
 import ./folder_store {
@@ -279,10 +279,20 @@ pub fn restart_in_folder(
   _ = receiver.receive(datagram, now)
 
   // The receiver keeps what `open` gave it, which keeps its map, which is the one that was loaded.
-  prove every open<FolderStore>(_, offered, _) returned opened {
-    opened.image.id != offered.id
-      or (record_of(receiver, opened.image) is some(record)
-        and identical(record.loaded, opened.loaded))
+  spec kept = record_for(receiver, datagram)
+  prove if kept is some(record) and record.loaded is some(map) {
+    every block: Int { not map.records(block) or has(receiver, map.image, block) }
+  }
+
+  spec latest = last_opened(receiver)
+  prove if latest is some(opened) {
+    kept is some(record) and identical(record.loaded, opened.loaded)
+  }
+
+  prove every open<FolderStore>(_, _, _) returned opened { identical(latest, opened) }
+
+  prove every open<FolderStore>(_, _, _) returned opened {
+    kept is some(record) and identical(record.loaded, opened.loaded)
   }
 
   prove every open<FolderStore>(_, _, saved) returned opened {
@@ -305,7 +315,7 @@ pub fn restart_in_folder(
     if loaded is some(bytes) and block_map.decode(bytes) returns map and map.image.id == id {
       FolderStore.resume returned false
         or is_refused(map)
-        or (record_of(receiver, map.image) is some(record) and identical(record.loaded, map))
+        or (kept is some(record) and identical(record.loaded, map))
     }
   }
 

@@ -60,7 +60,7 @@ pub type Incoming {
 
   // Only a write adds a block, and nothing takes one away.
   claim every method { @image == old @image and identical(@loaded, old @loaded) }
-  claim every method except [write, write_all] {
+  claim every method except [write, note_written, write_all] {
     every block in 0..@image.block_count() { @has(block) == (old self).has(block) }
   }
 
@@ -244,14 +244,23 @@ pub fn Incoming.write<S: Store>(edit self, edit store: S, block: Size, bytes: [u
     @has(other) == ((old self).has(other) or (other == block and succeeds and result == :stored))
   }
 
-  if edit @stage is :receiving(received) and received.map.lacks(block) {
-    if store.write(@image, @image.offset_of(block), bytes) == :busy { return :dropped }
-    received.map.add(block)
-    received.has_unsaved = true
-    return :stored
+  :receiving(received) = @stage else return :duplicate
+  if not received.map.lacks(block) { return :duplicate }
+  if store.write(@image, @image.offset_of(block), bytes) == :busy { return :dropped }
+  @note_written(block)
+  :stored
+}
+
+// This is apart from `write`, so that a proof about the store's calls needn't look into it.
+fn Incoming.note_written(edit self, block: Size) {
+  proved require block < @image.block_count()
+  claim every other in 0..@image.block_count() {
+    @has(other) == ((old self).has(other) or other == block)
   }
 
-  :duplicate
+  :receiving(received) = edit @stage else return
+  received.map.add(block)
+  received.has_unsaved = true
 }
 
 // Whether the blocks from..to exist, and are all missing.
@@ -375,7 +384,7 @@ pub fn Incoming.try_complete<S: Store>(edit self, edit store: S) -> Bool fails S
 // name the first time, and then for as long as that's taken.
 pub fn Incoming.hear_label<S: Store>(edit self, edit store: S, label: Label) -> Bool
     fails S.Failure {
-  require @image.is_labeled()
+  proved require @image.is_labeled()
   claim if succeeds {
     result == (@history.label == label) and @history.label == ((old @history).label else label)
   }

@@ -90,6 +90,10 @@ pub unique type Receiver<S: Store> {
 
   // The images that `receive` or `check` has returned.
   completed: ProofOnly<List<Image>> = proof_only([]),
+
+  // The latest image to be opened, as it was then. The receiver's claims can't ask about calls that
+  // reach a store, so this is how proved.stet follows a saved map into the table.
+  last_opened: ProofOnly<Incoming?> = proof_only(none),
 }
   claim every at, open in @images { @positions.get(open.incoming.image.id) == at }
   claim every id, at in @positions { @images.get(at)?.incoming.image.id == id }

@@ -14,6 +14,7 @@ type Admission = open(Size) | refused(Refusal)
 inline fn Receiver.admit(edit self, image: Image, now: MonotonicTime) -> Admission fails S.Failure {
   claim if succeeds { is_fair(self, image, result) }
   claim has_only_opened(old self, self, image.id)
+  claim if succeeds { keeps_what_was_opened(old self, self, image.id) }
 
   if edit @images.get(@recent) is some(open) and open.incoming.image == image {
     open.used_at = now
@@ -27,6 +28,7 @@ fn Receiver.admit_another(edit self, image: Image, now: MonotonicTime) -> Admiss
     fails S.Failure {
   claim if succeeds { is_fair(self, image, result) }
   claim has_only_opened(old self, self, image.id)
+  claim if succeeds { keeps_what_was_opened(old self, self, image.id) }
 
   if not @positions.has(image.id) {
     if image.block_count() > @settings.max_blocks { return :refused(:too_many_blocks) }
@@ -34,6 +36,7 @@ fn Receiver.admit_another(edit self, image: Image, now: MonotonicTime) -> Admiss
 
     saved = @load_map(image.id)
     opened = incoming.open(edit @store, image, saved)
+    @last_opened = proof_only(opened)
     @positions[image.id] = @images.size
     @images.push(OpenImage { incoming: opened, used_at: now })
   }

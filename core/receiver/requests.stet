@@ -25,6 +25,10 @@ pub fn Receiver.receive(edit self, datagram: [u8], now: MonotonicTime) -> Image?
 
   claim if wire.decode_request(datagram) returns read { refuses_fairly(old self, self, read.label) }
 
+  claim if succeeds and wire.decode_request(datagram) returns read {
+    keeps_what_was_opened(old self, self, read.header.image.id)
+  }
+
   // A drop is counted for a block that got here and wasn't stored, and never for a gap.
   claim if wire.decode_request(datagram) returns read and was_turned_away(self, read) {
     fails or @tally.drops() > 0
@@ -72,6 +76,7 @@ inline fn Receiver.take_request(edit self, request: Request, now: MonotonicTime)
   }
 
   claim has_taken_only(old self, self, request)
+  claim if succeeds { keeps_what_was_opened(old self, self, named.id) }
   claim refuses_fairly(old self, self, request.label)
   claim if succeeds { has_dealt_with(old self, self, named) }
   claim if @tally.drops() > (old @tally).drops() { was_turned_away(self, request) }
@@ -111,6 +116,10 @@ inline fn Receiver.take_request(edit self, request: Request, now: MonotonicTime)
 // Opens a request's image and records its label, if it carries one. Or says why it's refused.
 inline fn Receiver.admit_request(edit self, request: Request, now: MonotonicTime) -> Admission
     fails S.Failure {
+  claim if succeeds {
+    keeps_what_was_opened(old self, self, request.header.image.id)
+  }
+
   image = request.header.image
   admission = @admit(image, now)
   if image.is_labeled() and admission is :open(at) {
@@ -139,7 +148,8 @@ fn Receiver.admit_labeled(edit self, at: Size, request: Request, now: MonotonicT
     return :refused(:id_in_use)
   }
 
-  reason = @images[at].incoming.refusal() else return :open(at)
+  open = @images.get(at) else not_open()
+  reason = open.incoming.refusal() else return :open(at)
 
   // The image keeps its blocks, and a refusal lasts only as long as it has a saved map.
   if reason == :name_taken { @save_image(at) }
@@ -161,7 +171,7 @@ fn Receiver.record_label(
     @images[at].incoming.history.label is some(known) and result == (known == label)
   }
 
-  edit open = @images[at]
+  edit open = @images.get(at) else not_open()
   if not open.incoming.hear_label(edit @store, label) { return false }
   open.last_poll = poll
   if open.incoming.has_unsaved() { @start_save_timer(now) }

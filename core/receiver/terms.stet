@@ -17,6 +17,21 @@ pub spec fn record_of<S: Store>(receiver: Receiver<S>, image: Image) -> Incoming
   if open.incoming.image == image { open.incoming } else { none }
 }
 
+spec fn record_with_id<S: Store>(receiver: Receiver<S>, id: u64) -> Incoming? {
+  receiver.images.get(try receiver.positions.get(id))?.incoming
+}
+
+// The record of whichever image is open under a datagram's id.
+pub spec fn record_for<S: Store>(receiver: Receiver<S>, datagram: [u8]) -> Incoming? {
+  if wire.decode_request(datagram) returns request {
+    record_with_id(receiver, request.header.image.id)
+  } else {
+    none
+  }
+}
+
+pub spec fn last_opened<S: Store>(receiver: Receiver<S>) -> Incoming? { receiver.last_opened }
+
 spec fn is_complete_and_saved<S: Store>(receiver: Receiver<S>, image: Image) -> Bool {
   record_of(receiver, image) is some(record)
     and record.is_complete()
@@ -144,6 +159,14 @@ spec fn has_only_opened<S: Store>(earlier: Receiver<S>, later: Receiver<S>, id: 
         and every block in 0..image.block_count() { record.has(block) == record.was_loaded(block) }
     }
   }
+}
+
+// Whether any image that has been opened since is open under this id, with the map that it loaded.
+spec fn keeps_what_was_opened<S: Store>(earlier: Receiver<S>, later: Receiver<S>, id: u64) -> Bool {
+  identical(later.last_opened, earlier.last_opened)
+    or (later.last_opened is some(opened)
+      and record_with_id(later, id) is some(record)
+      and identical(record.loaded, opened.loaded))
 }
 
 spec fn has_only_closed<S: Store>(earlier: Receiver<S>, later: Receiver<S>) -> Bool {
