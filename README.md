@@ -1,18 +1,23 @@
 # longhaul
-A Stet package that moves very large files (*images*) across a fast, lossy link with a long round trip.
+longhaul is a Stet package that moves very large files, such as a night's telescope images, across a fast, lossy link with a long round trip. It sends at a rate that you set without waiting for answers, and it resumes after either side restarts.
 
-- The sender streams blocks at a set rate, and never waits for an acknowledgment.
-- The receiver writes each block straight to its final offset. It reports the holes as ranges or as a bitmap, whichever is shorter.
-- Later passes fill the holes while the next image is already on its way.
-- Loss on the line is just sent again. Only a slow receiving disk lowers the rate.
-- Each side keeps one bit for each block. The receiver saves its map, so a restart resumes.
-- An image with a label is read back, checked against its SHA-256, and then delivered under its name.
+It's meant for one sender at a time, on a link that's reserved for it and trusted. It has no encryption, authentication or congestion control, so on a shared link it would crowd others out. NOTES.md has the rules that always hold, and the finer limits.
 
-It's meant for one sender at a time, on a link that's reserved for it and trusted: there's no congestion control, encryption or authentication.
+## How it works
+Each file is called an *image*, and has an id that you choose. The sender cuts it into *blocks*, and puts each in one datagram. The receiver writes each block straight to its final offset in a *store*, which is usually a folder.
+
+The sender goes through an image in *passes*. Each pass begins with a *poll*, which asks what's missing. The receiver answers with *reports*, which list the holes as ranges or as a bitmap, whichever is shorter. Later passes fill those holes while the next image is already on its way. Blocks that the line loses are just sent again, and only a slow receiving disk lowers the rate.
+
+The receiver keeps a *map* of each image, with one bit for each block. It saves that map about once a second, so a restart only costs the blocks that came since.
+
+An image may have a *label*, which is a name and the SHA-256 of its contents. When a labeled image has all its blocks, the receiver *checks* it, by reading it back and comparing its SHA-256. If that doesn't match, the image is fetched once more.
+
+The last step is the *handover*, in which the store gives the image's file its final name, and then turns its map into a *receipt*. Only then is the image *complete*. It's *delivered* when the sender hears so.
 
 ## Try it
-The demo sends your own files across a simulated link into a folder. Stop it dead partway, and run it again to see it resume on a slower disk.
+The demo sends your own files across a simulated link into a folder. Run these commands in this package's folder. The first run stops dead partway, and exits with 1. The second resumes it on a slower disk.
 
+    mkdir -p tmp
     stet build demo/main.stet -o tmp/demo
     head -c 500000000 /dev/urandom > tmp/m83.fits
     tmp/demo --label --to tmp/archive --crash-at 1.5s tmp/m83.fits
@@ -20,12 +25,12 @@ The demo sends your own files across a simulated link into a folder. Stop it dea
 
 The file arrives as tmp/archive/images/m83.fits. Without `--label` it would be `ID.image`, and wouldn't be checked.
 
-`--under FOLDER` puts a folder in front of each name, so that each night can have an m83.fits of its own. It needs `--label`. This one arrives as tmp/archive/images/2027-01-08/m83.fits:
+With `--label`, you can add `--under FOLDER` to put a folder in front of each name. This one arrives as tmp/archive/images/2027-01-08/m83.fits:
 
     tmp/demo --label --under 2027-01-08 --to tmp/archive tmp/m83.fits
 
-## Use it
-Add it with `stet add DIR observatory/longhaul`. The package opens no socket and reads no clock. You give each side the time and carry its datagrams, as this program does with no network in between.
+## Use it in a program
+Add it with `stet add DIR observatory/longhaul`, where DIR is this folder. The package opens no socket and reads no clock. You give each side the time and carry its datagrams, as this program does with no network in between.
 
 ```stet
 import observatory/longhaul { Label, Receiver, Sender, SenderSettings }
@@ -62,7 +67,23 @@ fn read(picture: [u8], at: Size, edit into: [u8]) -> Int {
 }
 ```
 
-On a network, each side waits for a datagram or for its `wake_at()`, whichever comes first. Keep an image's source until the sender returns `:delivered`, and never use its id for other contents.
+It prints "stored and checked m83.fits" and then "the sender knows". A real program also has these duties:
+
+- **Wait for a datagram or for `wake_at()`** on each side, whichever comes first.
+- **Keep an image's source until the sender returns `:delivered`,** and never use its id for other contents.
+- **Call `check` each time that the receiver wakes,** or labeled images never complete and `wake_at()` stays in the past. Each call reads back up to `check_bytes`, which is 1 MiB by default, so pass on all the datagrams that are waiting before the next call. A simulation calls it for you.
+- **Tell the receiver when its disk falls behind.** A store that queues its writes answers `:busy`. One that blocks, as `FolderStore` does, makes your socket's buffer overflow, so pass that count to `note_overflow`, or it looks like line loss. Make that buffer large enough for all that arrives during a sync, or the rate falls until it is.
+- **Lock the folder,** since only one receiver may use it at a time, and a package can't call `io.lock`. Without a lock, two receivers can undo each other's maps and receipts, and an unlabeled image can arrive with holes.
+
+The demo locks like this. A second job waits its turn for as long as it takes, and the lock ends with the process, even if that's killed. On NFS or SMB it may only keep out receivers on the same machine, so lock a file of your own there.
+
+```stet
+io.make_folders(folder)
+_lock = io.lock(folder)  // It's held to the end of this block, so use the receiver in here.
+var receiver = Receiver.new(FolderStore.new(grants.writable(folder)))
+```
+
+A label's name may have folders, as in `2027-01-08/r/m83.fits`, and has at most 200 characters in all. Each part between its slashes is one or more ASCII letters, digits and `. _ - + :`, and doesn't begin with a dot. `Label.new` fails with any other name.
 
 | Module | What it has |
 |-|-|
@@ -71,45 +92,40 @@ On a network, each side waits for a datagram or for its `wake_at()`, whichever c
 | `memory_store` | `MemoryStore`, for tests |
 | `simulation` | A lossy line, a slow disk, and a loop that runs both sides in simulated time |
 
-**Only one receiver may use a folder at a time,** and your program has to see to that, since a package can't call `io.lock`. The demo does it like this. A second job waits its turn, and the lock ends with the process, even if that's killed.
+store.stet says what a store of your own has to do, core/wire.stet describes the datagrams, and core/outgoing.stet describes the passes.
 
-```stet
-io.make_folders(folder)
-_lock = io.lock(folder)  // It's held to the end of this block, so use the receiver in here.
-var receiver = Receiver.new(FolderStore.new(grants.writable(folder)))
-```
-
-On NFS or SMB, that may only keep out receivers on the same machine, so lock a file of your own there. Without a lock, two receivers can undo each other's maps and receipts, and an unlabeled image can arrive with holes.
-
-The receiver learns of a slow disk in two ways. A store that queues its writes answers `:busy`. One that blocks, as `FolderStore` does, makes your socket's buffer or your own queue overflow, so pass that count to `note_overflow`. Otherwise it looks like line loss. Make that buffer large enough for all that arrives during a sync, or the rate falls until it is.
-
-core/wire.stet describes the datagrams, and core/outgoing.stet the passes.
-
-## Labels
-A label is optional, and has a name and the SHA-256 of the contents. Only polls carry the label, so blocks are no longer, and a poll is up to 283 bytes.
-
-A name is a file's name, with any number of folders in front that are each followed by `/`, as in `2027-01-08/r/m83.fits`. A file's or a folder's name is one or more ASCII letters, digits and `. _ - + :`, and doesn't begin with a dot. The whole name has at most 200 characters, counting each `/`. So it can't begin or end with `/`, have two together, or have `..` as a folder. `Label.new` fails with any other name. A receiver from before folders counts a poll that has one as damaged, so update the receiver first.
-
-`receive` returns an unlabeled image when it's complete, and `check` returns a labeled one with its label. **If labeled images may arrive, call `check` each time that you wake,** or they never complete and `wake_at()` stays in the past. Each call reads back at most `check_bytes`, which is 1 MiB by default, so pass on all the datagrams that are waiting before you make the next. A simulation calls it for you, and has the event `checked`.
-
-| What the check finds | What happens |
+## Looking after the folder
+### Its files
+| File | What it is |
 |-|-|
-| A match | The image gets its name, which in a `FolderStore` is `images/NAME`, and then the sender is told. Missing folders are made now. After that you may move it away, or its whole folder |
-| A first mismatch | Its blocks are discarded, and it's fetched again. `failed_checks` counts each mismatch |
-| A second | Its blocks are discarded, and it's refused with `:checksum_mismatch` until you remove `ID.map` |
-| Something else has the whole name, or a file or a link is in the place of one of its folders | It's refused with `:name_taken`, and keeps its blocks. Free the name and add it again |
+| `ID.part` | An image that's still arriving |
+| `ID.image` | An unlabeled image that has been handed over |
+| `images/NAME` | A labeled image that has been handed over. Its folders are made at the handover |
+| `ID.map` | The saved map, and after the handover the receipt. Remove it to have the image fetched again |
+| `ID.sync` | An empty file that's there from the start of a sync until that succeeds |
+| `ID.finish` | A note that older versions kept during a handover |
 
-A store of your own needs five more operations, which store.stet describes: `read`, `is_name_taken`, `finish_as`, `discard` and `recreate`. They're only called for labeled images, whose names may have folders, which `Label.folders` lists. Its `resume` also has to return false for a labeled image that it has handed over. If it can't tell whether an interrupted handover got as far as the name, its `finish_as` can answer `:in_doubt` to have that file checked.
+### When you may move an image
+You may move or remove an image, or its whole folder, once `receive` or `check` has returned it, or the demo has said that it arrived. Don't take a file the moment that it appears. If it's moved, touched or replaced before it has its receipt, it's fetched again or refused, so you may get it twice.
 
-## Receipts
-A `FolderStore` turns `ID.map` into a receipt once it has renamed the image's own file and seen it under its name. Only then is the image complete or delivered. While you keep the receipt, the image stays delivered and untouched, even if you move it away, copy the whole archive, or earlier files of its transfer turn up beside it.
+While you keep the receipt, the image stays delivered and untouched, even if you copy the whole archive. Working files that lie beside a receipt are ignored, and left where they are.
 
-Without a receipt, an interrupted handover is finished if its file is still there, under either name, and that costs no saved block. A labeled one is checked again first. Where the receiver can't tell, the image is fetched again, or refused if its name is taken. These are the limits:
+### What to do about a refusal
+The sender returns `:refused` with one of these reasons, and forgets the image. Mend the cause, and then add the image again. If more than one of the last three applies, you get the earliest.
 
-- **An older version's receipt may be false.** That version saved the same map before the rename as it kept afterward. Such a map counts as a receipt if no `ID.part`, `ID.sync` or `ID.finish` lies beside it, so it does too if a handover failed and you cleared those out. Beside a leftover it doesn't count, so remove leftovers from such an archive only where you know that you have the image. An older version takes today's receipts for damaged maps.
-- **A file that's swapped in at the very last instant can get the name.** That's between the last look at `ID.part` and the rename, which syncs the file first. It's never called delivered, and the image starts again. An unlabeled image then replaces it, and a labeled one is refused as "name taken" until you remove it.
-- **An image that's moved before it has its receipt is fetched again,** so you may get it twice. A program that empties the folder should wait until `receive` or `check` has returned the image, and not take each file the moment that it appears.
-- **An unlabeled image has no checksum.** After a restart, its handover knows its file by the inode, the size and the time of the last write. Earlier in its transfer, only the size is compared.
+| Reason | What it means | What to do |
+|-|-|-|
+| `:too_many_blocks` | The image has more blocks than the receiver's `max_blocks`. | Raise that setting, or the sender's `block_size`. |
+| `:id_in_use` | The receiver knows the id with another size, block size or label. Other folders make another label, and so does adding or dropping one. | Send it as you did before, so don't change `block_size` partway. Or use another id, or remove `ID.map` and restart the receiver. |
+| `:checksum_mismatch` | The image failed two checks, and its blocks were discarded. `failed_checks` counts each one. | See that the source matches its label, and remove `ID.map`. |
+| `:name_taken` | Something has the whole name, even an empty folder, or this same image if its receipt is gone or damaged. Or a file, a link or anything else is where one of its folders should be. | Move that away. The image keeps its blocks, and is checked again. To send it under another name, see `:id_in_use`. |
+
+Trouble with the disk isn't a refusal. The receiver's call fails, the sender is told nothing, and the image is tried again until you've mended it. The demo just stops with an error, so run it again. Such trouble includes a full disk, a folder that can't be written, and an `images` that's a file or a link out of the store's folder.
+
+### Where a file can be wrong
+- **An unlabeled image has no checksum.** Nobody notices if its source or its `.part` file is changed, or if its id is used again for other contents of the same size. After a restart, its file is known only by its size, and during its handover also by its inode and the time of its last write.
+- **A file that's swapped in at the very last instant can get the name.** That's between the last look at `ID.part` and the rename, which syncs the file first. It's never called delivered, and the image starts again. An unlabeled image then replaces it, and a labeled one is refused until you remove it.
+- **An older version's receipt may be false,** since that version saved the same map before the rename as it kept afterward. Such a map counts as a receipt just when no `ID.part`, `ID.sync` or `ID.finish` lies beside it. So remove those from an older archive only where you know that you have the image.
 
 ## Speed
 bench/main.stet simulates 10 Gbit/s with a round trip of 200 ms and 1% loss, and sends four images of 10 GB. The last column is how fast one core ran both sides and the line, with no real disk.
@@ -120,57 +136,39 @@ bench/main.stet simulates 10 Gbit/s with a round trip of 200 ms and 1% loss, and
 | 1,400 bytes | fast | 9.36 Gbit/s | 0 | 44 Gbit/s |
 | 8,192 bytes | 3 Gbit/s | 2.98 Gbit/s | 0 | 40 Gbit/s |
 
-Small images need a higher `max_overlap` to keep a lossy link busy. With the default, 500 images of 8 MB arrive at 4.5 Gbit/s.
-
-bench/night.stet sends a whole night over the same link: two mosaics of 6.4 GB among 200 frames of 32 MB, with a restart of the receiver halfway. These are the middle of three runs on a shared machine, whose times vary by a quarter.
-
-| `night` | Blocks | Store | Real time | Memory |
-|-|-|-|-|-|
-| `fast-store --whole` | 1,400 bytes | keeps up | 4.1 s | 130 MiB |
-| `slow-disk --whole` | 8,192 bytes | 3 Gbit/s | 3.8 s | 122 MiB |
-| `files --folder DIR` | 1,400 bytes | 60 real frames, into a `FolderStore` | 3.9 s | 125 MiB |
-
-The simulated line itself holds 119 MiB at that rate and delay. The first two runs go about as fast as one core can move those bytes through memory, and the third is mostly system calls. Jitter makes a simulation much slower: 10 GB takes 2 s with none, 19 s with 5 ms and 130 s with 50 ms.
-
-In a simulation, consecutive blocks share one write if the store sets `longest_write`, as `FolderStore` does. `Receiver.receive` always makes one write for each block.
-
-A save writes an image's whole map, which is 15 MB for a terabyte in blocks of 8,192 bytes. For images of that size, raise `save_interval`.
-
-A check costs a second read of the image, and its SHA-256. bench/check.stet checked a file of 4 GB in a real folder in 3.5 s, which is 9 Gbit/s, or 0.9 ms for each call of `check`. That's the middle of three runs, on a core with SHA instructions and with the file still in the system's cache. A disk that has to be read adds its own time. That time is taken from the receiver's thread, so one core can't both receive and check a steady 10 Gbit/s. The sending program reads the image once more as well, to make its label.
+- Small images need a higher `max_overlap` to keep a lossy link busy, since only that many are under way at once. With the default, 500 images of 8 MB arrive at 4.5 Gbit/s.
+- A save writes an image's whole map, which is 15 MB for a terabyte in blocks of 8,192 bytes. For images of that size, raise `save_interval`.
+- A check reads the image again on the receiver's thread, so one core can't both receive and check a steady 10 Gbit/s. bench/check.stet checked 4 GB at 9 Gbit/s, or 0.9 ms a call, with SHA instructions and the file still in the system's cache. The sending program also reads the image once more, to make its label.
+- bench/night.stet simulates a whole night of 19 GB, with a restart, in about 4 s and 130 MiB, of which the line holds 119 MiB. Jitter makes a simulation much slower: 10 GB takes 2 s with none, 19 s with 5 ms and 130 s with 50 ms.
 
 ## What's proved
-These hold for every call of the sender and the receiver, whatever bytes arrive. What they say of a store's calls is proved with a `FolderStore`, in proved.stet.
+`stet prove` shows that these hold for every call of the sender and the receiver, whatever bytes arrive. What they say about files is proved with a `FolderStore`, in proved.stet, and covers which operations it asks for and what it has seen of their results.
 
-The proofs cover what the receiver records, which file operations it asks for and what it has seen of their results. They have no model of the disk, so that a delivered image's bytes are really in the folder is only tested.
+- **Completion.** An image is complete only when a saved map records every block, and an unlabeled one is complete as soon as it has them all. The receiver only says so of an image that `receive` or `check` has returned. The sender returns `:delivered` exactly when it gets that word, in its own session, for an image that's under way. For a labeled image, it ignores an answer to an earlier `add`.
+- **Contents.** A block's datagram carries the bytes at that block's place in a source that's in memory. The receiver writes just those bytes, at that offset of that image's file, even where a simulation has blocks share a write. It counts a block only once it's written or if a saved map records it, and never writes over one that it counts. A datagram whose CRC-32C is wrong never reaches the store.
+- **Reports.** A report says that a block is stored exactly when the receiver has it, and says nothing past the point where it was cut short. The sender applies it only to the blocks that it covers, in that image alone.
+- **Restarts.** A saved map reads back as it was written, and an image keeps its label and mismatches even if its file is gone. `receive` and `next_datagram` open an image with the map that the store gives for it. No report asks for a block that this map records, unless the image's file is gone, has the wrong size or isn't the one whose handover began, or the image has failed a check.
+- **Checks.** A labeled image is handed over or returned only after as many bytes as it has were read back, and had its label's SHA-256. A match that an earlier run saved counts too, unless the store has doubts about the file. A check finds a mismatch only if there is one. `receive` and `next_datagram` never read an image back or give it a label's name, and a labeled image never completes as an unlabeled one.
+- **Refusals.** `receive` refuses an image only if it has too many blocks, if its id is in use, or if the receiver has noted two mismatches or a taken name for it.
+- **Names.** No part of a label's name is empty or begins with a dot, and it has only visible ASCII and no backslash.
+- **Handovers.** `FolderStore` renames a labeled image only to its name inside `images`, durably, and with the call that can't replace anything. It has first seen that each of the name's folders is missing or is a real folder, and has made each one durable. The code that completes an unlabeled image renames it only when it has every block. `MemoryStore` never replaces a labeled image.
+- **Receipts.** `FolderStore` says that an image is handed over only if it has found or saved its receipt. A handover saves one only if its latest look at the name found a file with the right size, and the inode and time that it expected. One that finds a receipt renames, removes and makes nothing. `save_map` never saves a map that could pass for a receipt, and an older version's counts only without a working file beside it.
+- **The order of file operations.** An old map is removed, durably, before a new image's file is made. When blocks are discarded, the map is replaced before the file is removed. Except in a check or a discard, a map is saved only after its image's sync has succeeded. After a failed save, the receiver forgets what it had in memory for that image.
+- **Passes.** The sender sends only the blocks that are still to go in the current pass, and skips none. It chooses the oldest image that has work, and keeps each until it's delivered, refused or canceled. Its `wake_at` is exactly when the next datagram is due, and after any report an image still has a block to send or a poll to repeat.
+- **The rate.** Between any two datagrams, the sender sends no more than its rate allows for that time, plus `burst` and one microsecond. That goes by the times that you give it, short of `distant_future()`.
+- **Loss and the disk.** The rate falls only when the receiver says that its disk dropped blocks. The receiver counts a drop for a block that arrived and wasn't stored, unless its image is refused, and never for a lost or damaged one.
+- **Bad input.** No bytes can make the readers of datagrams and saved maps panic. The sender and receiver can only panic at a few written `panic` calls, which guard their own bookkeeping and a store's contract, or if a counter passes 2^56.
 
-- **Completion.** `Receiver.receive` returns an image only when it's unlabeled and a saved map records every block, and completes such an image as soon as it has them all. The receiver sends `complete` only for an image that `receive` or `check` has returned. `Sender.receive` returns `:delivered` exactly when it gets that word, in its own session, for an image that's under way. For a labeled image, it ignores an answer to an earlier `add`.
-- **Refusals.** `receive` refuses an image only if it has too many blocks, if its id is in use for another image or label, or if the receiver has noted two mismatches or a taken name for it. That those notes are right, and what `check` refuses, is only tested.
-- **Checks.** `check` returns an image only after a match, in this run or in an earlier one that its saved map records. A match means that it read back as many bytes as the image has, and their SHA-256 is the label's. Only then does it ask the store to name the image, or record a match, and a file that's in doubt has to match in this run. It finds a mismatch only if there is one. `receive` and `next_datagram` never read an image back or give it a label's name, and the code that completes unlabeled images never renames a labeled one. That the bytes are read in order from the whole file is only tested.
-- **Names.** Wherever a label came from, no part of its name is empty or begins with a dot, and it has only visible ASCII and no backslash. The rest of the rule for names, and that good ones are accepted, is only tested.
-- **Handovers.** `FolderStore` renames a labeled image only to `images/` and its whole name, durably, and with the call that can't replace anything. On a disk that has neither that call nor hard links, Stet looks before it renames, and could replace a file that arrives in between. `MemoryStore` never replaces an image.
-- **Receipts.** `FolderStore` says that an image is handed over only if it has found or saved its receipt. A handover saves one only if its latest look at the image's name found a file of the right size and the expected identity. `save_map` never saves a map that could pass for a receipt, and an older version's counts only without a working file beside it. A handover that finds a receipt renames, removes and makes nothing. That the expected identity is the one of the file that has the blocks, and that nothing else disturbs a receipt, is only tested.
-- **Folders.** A handover makes a folder or renames only after it has seen that each of the name's folders is missing or is a real folder, and not a link. It makes each of them durable before it renames. A link is still followed if it's `images` itself or is swapped in during the handover, though never out of the store's own folder. That no folder is made before the handover is only tested.
-- **Reports.** Read from its bytes, a report says that a block is stored exactly when the receiver has it, and says nothing past the point where it was cut short. The sender applies it to that image alone, and only to the blocks that it covers. That polls get answers is only tested.
-- **Restarts.** A saved map reads back from its bytes, with its label and mismatches, which an image keeps even if its file is gone. `receive` and `next_datagram` open an image with the map that the store gives for it. It keeps every block that the map records, and no report asks for one, unless its file is gone, has the wrong size or isn't the one whose handover began, it has had two mismatches, or a check discards them. A check does that only after a mismatch, or if the file is lost. That the folder gives back the last map that was saved, and that `check` reopens an image with its map, is only tested.
-- **Contents.** A block's datagram carries the bytes at that block's place in its source, which is proved with a source in memory. The receiver writes just those bytes, at that offset of the file that it opened for that image. It counts a block only once it's written or if a saved map records it, and never writes over one that it counts. A datagram whose CRC-32C is wrong never reaches the store.
-- **Shared writes.** In a simulation, a write that blocks share puts each one's bytes at its own place, and counts no other block. When that write is made is only tested.
-- **The order of file operations.** An old map is removed, durably, before a new image's file is made. When blocks are discarded, the map is replaced before the file is removed. Except in a check or a discard, a map is saved only after its image's sync has succeeded. The code that completes an unlabeled image renames its file only when it has every block. After a failed save, the receiver forgets what it had in memory for that image. That nothing else renames a file or removes a delivered one, and that this order is enough to survive a power cut, is only tested.
-- **Passes.** The sender sends only blocks that are still to go in the current pass, and skips none of them. It keeps each image until its `Outcome` or a `cancel`, and chooses the oldest one that has work. Its `wake_at` is exactly when the next datagram is due, and after any report an image still has a block to send or a poll to repeat.
-- **The rate.** From one datagram up to any later one, the sender sends no more than the setting allows for the time between them, plus `burst` and one microsecond. That goes by the times that you give it, short of `distant_future()`.
-- **Loss and the disk.** The rate falls only when the receiver says that its disk dropped blocks. The receiver counts a drop for a block that arrived and wasn't stored, unless its image is refused, and never for a lost or damaged one. That `note_overflow` counts too, and that the rate settles at the disk's and climbs back, is only tested.
-- **Bad input.** No bytes can make the readers of datagrams and saved maps panic. The sender and receiver can only panic at a few written `panic` calls, which guard their own bookkeeping and a store's contract, or if a counter passes 2^56. Running out of memory isn't ruled out: the default `max_blocks` allows a map of 512 MiB for each open image.
+## What's only tested
+The proofs have no model of the disk, and each is about one call. `stet test --scripts` tries the rest.
 
-## What else is only tested
-- That every image arrives intact in the end, through loss, reordering, repeats, damage, outages and restarts of either side.
-- That all the receiver says is true of what a store really holds, over whole runs in which any of the store's calls may fail.
-- That an image starts again if its file is moved, removed or cut short before its rename, or if its receipt is removed afterward.
-- That nothing is falsely delivered, wherever a transfer is killed, whichever of its files are removed, whatever takes their inodes and however late one is swapped. And that a delivered image stays so beside any of its earlier files.
-- That an older version's folders resume, and that two jobs that lock the folder both deliver their image.
-- That a labeled image is delivered under its name through a power cut at any step, that mismatches are counted and refused as above, and that a verdict names the right poll.
-- That names that differ only in their folders are all delivered, and that both stores refuse the same names as taken.
-- That a call of `check` keeps to `check_bytes`, and that `wake_at` covers the checking that's left.
-- That maps are saved within `save_interval`, and before an image is closed to make room.
-- That the simulation gives the same events, at the same times, as a plain one that keeps each datagram by itself and shares no writes.
-- That a report takes the shorter form and fits its room, that large images keep the link busy, and that the counts in the stats are right. NOTES.md says when `lost_on_line` isn't.
+- **Whole transfers.** Every image arrives intact in the end, through loss, reordering, repeats, damage, outages and restarts of either side. All that the receiver says is true of what its store really holds, even when the store's calls fail. Two jobs that lock one folder both deliver their image.
+- **Power cuts.** A power cut at any step loses no saved block and no delivered image. Maps are saved within `save_interval` and before an image is closed to make room, the folder gives back the last one, and `check` reopens an image with it. An older version's folders resume.
+- **Disturbed files.** A delivered image's bytes are really in the folder, wherever a transfer is killed, whichever of its files are removed, whatever takes their inodes and however late one is swapped. An image starts again if its file is lost before its rename, or its receipt afterward. Nothing but a handover renames an image, and nothing disturbs a delivered one or its receipt.
+- **Checks.** A check reads the whole file in order, within `check_bytes` at a time, and `wake_at` covers what's left. Mismatches and taken names are noted and refused as above, and each verdict names the right poll.
+- **Names.** Just the names that are described above are allowed. Names that differ only in their folders are all delivered, both stores refuse the same ones as taken, and no folder is made before its handover.
+- **Reports and the rate.** Polls get answers, and a report takes the shorter form and fits its room. Large images keep the link busy. The rate settles at a slow disk's and climbs back, and `note_overflow` counts as the disk's drops. The stats are right, but for the limit that NOTES.md gives for `lost_on_line`.
+- **The simulation.** It gives the same events, at the same times, as a plain one that shares no writes.
 
-Each datagram and saved map has a CRC-32C, which is checked at run time, so damage that leaves it right goes unnoticed. Only a labeled image has a checksum of the whole. It's of what the store gives back, which may come from the system's cache, and it can't notice a change to bytes that it has already read. A store of your own has to do what store.stet says, and nothing checks that.
+## What nothing checks
+Damage that leaves a datagram's or a map's CRC-32C right goes unnoticed, unless a label's check finds it. That check sees what the store gives back, which may come from the system's cache, and misses a change to bytes that it has already read. Running out of memory isn't ruled out, since the default `max_blocks` allows a map of 512 MiB for each open image. Nothing checks that a store of your own does what store.stet says.
