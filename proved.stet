@@ -6,7 +6,7 @@
 import grants
 import io
 import ./core/batch { Batch }
-import ./core/block_map { SavedMap }
+import ./core/block_map { SavedMap, Stamp }
 import ./core/incoming { Finding, Incoming, open }
 import ./core/readback { Readback }
 import ./core/receiver { Receiver, ReceiverSettings, has, last_opened, receive_batch, record_for }
@@ -167,6 +167,7 @@ pub fn check_in_folder(edit incoming: Incoming, edit store: FolderStore, limit: 
 pub fn finish_in_folder(edit store: FolderStore, image: Image) {
   claim before grants.Writable.save(_, _, _) { was_seen_as(image_name(image.id), image) }
   claim if succeeds { has_receipt(image) }
+  claim before FolderStore.is_receipt(_, id, stamp) { was_read_with(id, stamp) }
   claim leaves_delivered_alone()
 
   store.finish(image)
@@ -175,6 +176,7 @@ pub fn finish_in_folder(edit store: FolderStore, image: Image) {
 pub fn hand_over_in_folder(edit store: FolderStore, image: Image, label: Label) -> Handover {
   claim before grants.Writable.save(_, _, _) { was_seen_as(labeled_name(label), image) }
   claim if succeeds { (result == :handed_over) == has_receipt(image) }
+  claim before FolderStore.is_receipt(_, id, stamp) { was_read_with(id, stamp) }
   claim leaves_delivered_alone()
 
   // The only rename is a durable one that can't replace anything, to its name inside `images`.
@@ -204,6 +206,12 @@ spec fn was_seen_as(name: Str, image: Image) -> Bool {
     and last grants.Readable.stat(name: name) returned some(found)
     and found.size == image.size
     and identity_of(found) == identity
+}
+
+// Whether the map that was last read for this id is whole, and has this stamp.
+spec fn was_read_with(id: u64, stamp: Stamp) -> Bool {
+  last grants.Readable.read(name: map_name(id)) returned map
+    and block_map.decode_whole(map)?.stamp == stamp
 }
 
 // Whether a receipt was found, or has been saved.

@@ -396,7 +396,7 @@ pub fn Incoming.hear_label<S: Store>(edit self, edit store: S, label: Label) -> 
 
   if @history.label != label { return false }
 
-  // Once its handover has begun, it's for that to find whether the name is taken.
+  // From here on the image itself may have the name, so only `finish_as` can tell if it's taken.
   if @stage is :handing_over | :complete { return true }
   if @name != :free and @history.mismatches < most_mismatches {
     @name = if store.is_name_taken(@image, label) { :taken } else { :free }
